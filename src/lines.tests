@@ -1,0 +1,37 @@
+table Ending | text: Str {
+  unix       | "\n"
+  windows    | "\r\n"
+  mac        | "\r"
+}
+
+test "each kind of line ending gives the same lines" (lengths: List<u8>, ending: Ending) {
+  written = lengths.map(length => "x".repeat(length % 3))
+  text = written.map(line => "{line}{ending.text}").join("")
+  expect split(text).map(line => line.utf8_lossy()) == written
+}
+
+test "the last line needs no ending" {
+  expect split("").size == 0
+  expect split("a").size == 1
+  expect split(each("a\nb", "a\r\nb", "a\rb")).size == 2
+}
+
+test "a stray CR doesn't end a line in a file that has LF" { expect split("a\rb\n").size == 1 }
+
+test "a byte-order mark is dropped, and UTF-16 is converted" {
+  expect decode([0xEF, 0xBB, 0xBF, '#']) == "#".bytes
+  expect decode([0xFF, 0xFE, '#', 0, 0xE9, 0]) == "#é".bytes
+  expect decode([0xFE, 0xFF, 0, '#', 0, 0xE9]) == "#é".bytes
+  expect decode([0xFE, 0xFF, 0, '#', 0]) == "#\u{FFFD}".bytes
+}
+
+test "old encodings, padding and slight damage are still text" {
+  expect decode(['c', 'a', 'f', 0xE9]).size == 4
+  expect decode(['a', 0, 0, 0, 0]).size == 5
+  expect decode(concat(["x".repeat(30), "\u{0}y"])).size == 32
+}
+
+test "binary data is refused" {
+  expect decode([0x7F, 'E', 'L', 'F', 2, 1, 1, 0, 0, 3]) fails NotText {}
+  expect decode([0, 0, 0]) fails NotText {}
+}
