@@ -1,0 +1,48 @@
+// The labels, the kinds of mark that recognizers report, and what each is worth.
+
+// `silence` is what a label loses for each line of text that none of its marks covers. It's low for
+// markups in which bare prose is normal. Of two labels that tie, the earlier one wins.
+pub table Label | silence: Int {
+  plain         | 0
+  html          | 5
+  xml           | 5
+  bbcode        | 1
+  roff          | 5
+  latex         | 5
+  markdown      | 1
+  rst           | 1
+  mediawiki     | 1
+}
+
+pub type Grade =
+  | structure  // unlikely to be written by accident
+  | hint       // well formed, but common in plain text too
+  | stray      // looks like a mark, and forms nothing
+
+// What a mark covers besides its own rows.
+pub type Spread = nowhere | rest_of_paragraph | paragraph
+
+// A pair has a mark at each end, so it's worth twice the points of its kind.
+pub table Kind     | grade: Grade | points: Int | spread: Spread | description: Str {
+  paired_block_tag | :structure   | 12          | :nowhere       | "block tag with its partner"
+  heading          | :structure   | 16          | :nowhere       | "heading"
+  link             | :structure   | 16          | :paragraph     | "link or image"
+  emphasis         | :hint        | 4           | :paragraph     | "paired emphasis"
+  unpaired_tag     | :stray       | -2          | :nowhere       | "tag with no partner"
+  stray_asterisk   | :stray       | 0           | :nowhere       | "stray asterisks"
+}
+
+// A structure or a hint always gains points, and a stray never does.
+claim every kind: Kind { (kind.points > 0) == (kind.grade != :stray) }
+
+// A mark stands in `row`, and covers the text from there to `last_row`.
+pub data Mark { label: Label, kind: Kind, row: Size, last_row: Size }
+
+// Collects one recognizer's marks.
+pub data Found { label: Label, marks: List<Mark> = [] }
+
+pub fn Found.add(edit self, kind: Kind, row: Size) { @add_span(kind, row, row) }
+
+pub fn Found.add_span(edit self, kind: Kind, row: Size, last_row: Size) {
+  @marks.push(Mark { label: @label, kind, row, last_row })
+}

@@ -1,0 +1,104 @@
+// Turns marks into points: for each row, and with the evidence, for a run of rows.
+import ./marks { Kind, Label, Mark }
+import ./rows { Row }
+
+const points_to_qualify = 20
+const max_hint_points_to_qualify = 8
+
+// A paragraph is only followed this far, since some files have no blank lines at all.
+const max_spread_rows = 30
+const max_lines_cited = 3
+
+// Whether a file shows enough of a markup for any of it to get that label.
+pub fn qualifies(marks: [Mark], label: Label) -> Bool {
+  var hints = 0, others = 0
+  for mark in marks {
+    if mark.label != label { continue }
+    if mark.kind.grade == :hint { hints += mark.kind.points } else { others += mark.kind.points }
+  }
+
+  others + min(hints, max_hint_points_to_qualify) >= points_to_qualify
+}
+
+// `lines` has the first few lines where it was seen.
+pub data Evidence { what: Text, count: Int, points: Int, lines: List<Int> }
+
+fn Evidence.add(edit self, points: Int, line: Int) {
+  @count += 1
+  @points += points
+  if @lines.size < max_lines_cited { @lines.push_unique(line) }
+}
+
+// One label's marks in order, and the rows of text that they leave uncovered.
+pub type Track { pub readonly label: Label, marks: List<Mark>, is_silent: List<Bool> }
+
+pub fn Track.new(rows: [Row], all_marks: [Mark], label: Label) -> Track {
+  var marks = all_marks.filter(mark => mark.label == label)
+  marks.sort_by_int(mark => mark.row)
+
+  // For each row, where the longest cover that starts there ends.
+  var cover_ends = List.filled(rows.size, 0)
+  for mark in marks {
+    if mark.kind.grade == :stray { continue }
+    (start, end) = cover(rows, mark)
+    cover_ends[start] = max(cover_ends[start], end)
+  }
+
+  var is_silent = List<Bool>(), covered_until = 0
+  for at, row in rows {
+    covered_until = max(covered_until, cover_ends[at])
+    is_silent.push(at >= covered_until and not row.text.is_empty())
+  }
+
+  Track { label, marks, is_silent }
+}
+
+fn cover(rows: [Row], mark: Mark) -> (Int, Int) {
+  var start: Int = mark.row, end: Int = mark.last_row + 1
+  if mark.kind.spread == :paragraph {
+    lowest = max(start - max_spread_rows, 0)
+    while start > lowest and not rows[start - 1].is_blank() { start -= 1 }
+  }
+
+  if mark.kind.spread != :nowhere {
+    highest = min(end + max_spread_rows, rows.size)
+    while end < highest and not rows[end].is_blank() { end += 1 }
+  }
+
+  (start, end)
+}
+
+pub fn Track.points_by_row(self) -> List<Int> {
+  var points = @is_silent.map(is_silent => if is_silent { -@label.silence } else { 0 })
+  for mark in @marks { points[mark.row] += mark.kind.points }
+  points
+}
+
+fn Track.marks_in(self, start: Int, end: Int) -> [Mark] {
+  from_start = @marks[@marks.partition_point(mark => mark.row < start)..]
+  from_start[..from_start.partition_point(mark => mark.row < end)]
+}
+
+pub fn Track.has_marks_in(self, start: Int, end: Int) -> Bool {
+  not @marks_in(start, end).is_empty()
+}
+
+// The evidence in the rows from `start` up to `end`, the strongest first.
+pub fn Track.evidence(self, rows: [Row], start: Int, end: Int) -> List<Evidence> {
+  var by_kind = Map<Kind, Evidence>()
+  for mark in @marks_in(start, end) {
+    edit entry = by_kind.get_or_insert_by(mark.kind, () => no_evidence(mark.kind.description))
+    entry.add(mark.kind.points, rows[mark.row].first_line)
+  }
+
+  var silence = no_evidence("line outside its marks")
+  for at in start..end {
+    if @is_silent[at] { silence.add(-@label.silence, rows[at].first_line) }
+  }
+
+  var evidence = by_kind.values()
+  if silence.points != 0 { evidence.push(silence) }
+  evidence.sorted_by(entry => -entry.points)
+}
+
+fn no_evidence(what: Str) -> Evidence { Evidence { what, count: 0, points: 0, lines: [] } }

@@ -1,0 +1,41 @@
+import ./rows
+
+fn markdown(kind: Kind, row: Size) -> Mark { Mark { label: :markdown, kind, row, last_row: row } }
+
+test "a markup qualifies by its structures, with a little help from hints" {
+  heading = markdown(:heading, 0)
+  expect not qualifies([heading], :markdown)
+  expect qualifies([heading, heading], :markdown)
+  expect not qualifies([heading, heading], :rst)
+  expect qualifies([heading, markdown(:emphasis, 0)], :markdown)
+  expect not qualifies([heading, markdown(:emphasis, 0), markdown(:unpaired_tag, 0)], :markdown)
+  expect not qualifies(List.filled(1000, markdown(:emphasis, 0)), :markdown)
+}
+
+fn points_with(mark: Mark) -> List<Int> {
+  Track(rows.split(["a", "", "b", "c", "d", "", "e"]), [mark], :markdown).points_by_row()
+}
+
+test "text costs points unless a mark covers it" {
+  expect points_with(markdown(:heading, 3)) == [-1, 0, -1, 16, -1, 0, -1]
+  expect points_with(Mark { ..markdown(:heading, 3), last_row: 6 }) == [-1, 0, -1, 16, 0, 0, 0]
+  expect points_with(markdown(:link, 3)) == [-1, 0, 0, 16, 0, 0, -1]
+  expect points_with(markdown(:stray_asterisk, 3)) == [-1, 0, -1, -1, -1, 0, -1]
+}
+
+test "the evidence adds up to the points of its rows" (placed: List<(Kind, u8)>, cut: u8) {
+  text = rows.split(["a", "", "b", "c", "d", "", "e"])
+  track = Track(text, placed.map(((kind, row)) => markdown(kind, row % 7)), :markdown)
+  start = Int(cut % 7)
+  expect track.evidence(text, start, 7).sum(entry => entry.points)
+    == track.points_by_row()[start..].sum()
+}
+
+test "evidence is counted by kind, and cites its first lines" {
+  text = rows.split(["a", "", "", "b", "c", "d", "e"])
+  track = Track(text, [5, 4, 3, 2, 2].map(row => markdown(:heading, row)), :markdown)
+  expect track.evidence(text, 0, 6) == [
+    Evidence { what: "heading", count: 5, points: 80, lines: [4, 5, 6] },
+    Evidence { what: "line outside its marks", count: 1, points: -1, lines: [1] },
+  ]
+}
