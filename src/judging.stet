@@ -1,0 +1,83 @@
+// Divides a file into labeled stretches by its marks, and explains each label.
+import ./marks { Label, Mark }
+import ./rows { Row }
+import ./scoring { Evidence, Track }
+import ./segments { Contender }
+
+// What it costs to start or end a markup. A paste in another markup pays four times.
+const edge_cost_between_paragraphs = 8
+const edge_cost_in_paragraph = 12
+
+// A markup that doesn't qualify can't be chosen, however high it scores.
+pub data Candidate { label: Label, score: Int, qualifies: Bool, evidence: List<Evidence> }
+
+// There's no runner-up for plain text that has no marks at all.
+pub data Verdict { chosen: Candidate, runner_up: Candidate? }
+
+pub data Stretch { first_line: Int, last_line: Int, verdict: Verdict }
+
+// The markups that have marks in a file, and those of them that qualify.
+type Contest { tracks: List<Track>, qualified: List<Label> }
+
+fn Contest.new(rows: [Row], marks: [Mark]) -> Contest {
+  seen = Label.all.filter(label => marks.any(mark => mark.label == label))
+  Contest {
+    tracks: seen.map(label => Track(rows, marks, label)),
+    qualified: seen.filter(label => scoring.qualifies(marks, label)),
+  }
+}
+
+fn Contest.best_labels(self, rows: [Row]) -> List<Label> {
+  contenders = @tracks
+    .filter(track => @qualified.has(track.label))
+    .map(track => Contender { label: track.label, points: track.points_by_row() })
+  segments.best_labels(contenders, List.filled_by(rows.size, at => edge_cost(rows, at)))
+}
+
+fn edge_cost(rows: [Row], at: Int) -> Int? {
+  if at == 0 or rows[at].is_blank() { return none }
+  if rows[at - 1].is_blank() { edge_cost_between_paragraphs } else { edge_cost_in_paragraph }
+}
+
+// Plain text, and each markup that has a mark in the rows from `start` up to `end`.
+fn Contest.candidates(self, rows: [Row], start: Int, end: Int) -> List<Candidate> {
+  var candidates: List<Candidate> = [
+    Candidate { label: :plain, score: 0, qualifies: true, evidence: [] },
+  ]
+  for track in @tracks {
+    if not track.has_marks_in(start, end) { continue }
+    evidence = track.evidence(rows, start, end)
+    score = evidence.sum(entry => entry.points)
+    qualifies = @qualified.has(track.label)
+    candidates.push(Candidate { label: track.label, score, qualifies, evidence })
+  }
+
+  candidates
+}
+
+fn verdict_for(label: Label, candidates: [Candidate]) -> Verdict {
+  chosen = candidates.first_where(candidate => candidate.label == label)
+    else panic("a markup only wins rows where it has marks")
+  others = candidates.filter(candidate => candidate.label != label)
+  Verdict { chosen, runner_up: others.max_by(candidate => candidate.score) }
+}
+
+pub fn stretches(rows: [Row], marks: [Mark]) -> List<Stretch> {
+  contest = Contest(rows, marks)
+  labels = contest.best_labels(rows)
+  var stretches = List<Stretch>(), start = 0
+  for at, row in rows {
+    end = at + 1
+    if end < rows.size and labels[end] == labels[at] { continue }
+    verdict = verdict_for(labels[at], contest.candidates(rows, start, end))
+    stretches.push(Stretch {
+      first_line: rows[start].first_line,
+      last_line: row.last_line,
+      verdict,
+    })
+
+    start = end
+  }
+
+  stretches
+}
