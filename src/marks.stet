@@ -27,9 +27,11 @@ pub table Kind     | grade: Grade | points: Int | spread: Spread | description: 
   paired_block_tag | :structure   | 12          | :nowhere       | "block tag with its partner"
   heading          | :structure   | 16          | :nowhere       | "heading"
   link             | :structure   | 16          | :paragraph     | "link or image"
+  paired_forum_tag | :structure   | 12          | :paragraph     | "forum tag with its partner"
   emphasis         | :hint        | 4           | :paragraph     | "paired emphasis"
   unpaired_tag     | :stray       | -2          | :nowhere       | "tag with no partner"
   stray_asterisk   | :stray       | 0           | :nowhere       | "stray asterisks"
+  stray_bracket    | :stray       | 0           | :nowhere       | "stray brackets"
 }
 
 // A structure or a hint always gains points, and a stray never does.

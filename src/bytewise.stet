@@ -1,0 +1,19 @@
+// Small helpers for reading marks out of a line.
+
+pub const letters = ascii_set_where(c => c is 'a'..='z' | 'A'..='Z')
+pub const spaces = ascii_set(" \t")
+
+// The two ends of an inline mark are looked for only this far apart, which keeps a huge line of
+// unpaired marks from taking quadratic time.
+const max_inline_bytes = 1000
+
+// The part of a line, from `at` on, in which an inline mark may end.
+pub fn ahead(line: [u8], at: Int) -> [u8] { line[at..].first_items(max_inline_bytes) }
+
+// Whether there's a letter or a digit at this position, which may be outside the line.
+pub fn is_word_at(line: [u8], at: Int) -> Bool {
+  line.get(at) is some(byte) and (byte.is_letter() or byte.is_digit())
+}
+
+// Makes a set from names that have spaces between them.
+pub fn name_set(names: Str) -> Set<List<u8>> { Set.of(names.words().map(name => copy name.bytes)) }

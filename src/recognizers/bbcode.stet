@@ -1,0 +1,57 @@
+// Forum brackets, such as [b]bold[/b] and [quote=Ann].
+import ../bytewise { ahead, letters, name_set }
+import ../marks { Found, Mark }
+import ../rows { Row }
+import ./pairing { Bracket }
+
+const tag_names = name_set("""
+  b i u s strike sub sup color colour size font highlight url email img image video youtube media
+  attach attachment quote spoiler hide center left right indent align list ul ol li table tr td th
+  """)
+
+pub fn recognize(rows: [Row]) -> List<Mark> {
+  var found = Found { label: :bbcode }, tags = List<Bracket>(), tag_rows = List<Size>()
+  for row, content in rows {
+    var has_strays = false
+    for at, byte in content.text {
+      if byte != '[' { continue }
+      if read_tag(ahead(content.text, at + 1)) is some(tag) {
+        tags.push(tag)
+        tag_rows.push(row)
+      } else {
+        has_strays = true
+      }
+    }
+
+    if has_strays { found.add(:stray_bracket, row) }
+  }
+
+  for at, partner in pairing.partners(tags) {
+    row = tag_rows[at]
+    if partner is some(other) {
+      found.add_span(:paired_forum_tag, row, max(row, tag_rows[other]))
+    } else {
+      // An opening tag alone is as likely to be an index, as in a[i], so it isn't held against it.
+      found.add(if tags[at].is_closing { :unpaired_tag } else { :stray_bracket }, row)
+    }
+  }
+
+  found.marks
+}
+
+// Reads what follows a "[". phpBB stores its tags with an id, as in [b:1x2y3z].
+fn read_tag(text: [u8]) -> Bracket? {
+  is_closing = text.starts_with("/")
+  start = if is_closing { 1 } else { 0 }
+  end = text.skip(start, letters)
+  name = text[start..end].lower_ascii()
+  if not tag_names.has(name) { return none }
+  parameters = text[end..][..try text[end..].find(']')]
+  is_tag = match parameters {
+    [] | [':', ..] => true
+    ['=' | ' ', ..] => parameters.has('=') and not is_closing
+    else => false
+  }
+
+  if is_tag { Bracket { name, is_closing } } else { none }
+}
