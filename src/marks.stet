@@ -30,8 +30,8 @@ pub table Kind     | grade: Grade | points: Int | spread: Spread | description: 
   paired_forum_tag | :structure   | 12          | :paragraph     | "forum tag with its partner"
   emphasis         | :hint        | 4           | :paragraph     | "paired emphasis"
   unpaired_tag     | :stray       | -2          | :nowhere       | "tag with no partner"
-  stray_asterisk   | :stray       | 0           | :nowhere       | "stray asterisks"
-  stray_bracket    | :stray       | 0           | :nowhere       | "stray brackets"
+  stray_asterisk   | :stray       | 0           | :nowhere       | "line with stray asterisks"
+  stray_bracket    | :stray       | 0           | :nowhere       | "line with stray brackets"
 }
 
 // A structure or a hint always gains points, and a stray never does.

@@ -20,12 +20,13 @@ pub fn qualifies(marks: [Mark], label: Label) -> Bool {
   others + min(hints, max_hint_points_to_qualify) >= points_to_qualify
 }
 
-// `lines` has the first few lines where it was seen.
-pub data Evidence { what: Text, count: Int, points: Int, lines: List<Int> }
+// `lines` has the first few lines where it was seen, and `last_line` is the last of them all.
+pub data Evidence { what: Text, count: Int, points: Int, lines: List<Int>, last_line: Int }
 
 fn Evidence.add(edit self, points: Int, line: Int) {
   @count += 1
   @points += points
+  @last_line = line
   if @lines.size < max_lines_cited { @lines.push_unique(line) }
 }
 
@@ -101,4 +102,6 @@ pub fn Track.evidence(self, rows: [Row], start: Int, end: Int) -> List<Evidence>
   evidence.sorted_by(entry => -entry.points)
 }
 
-fn no_evidence(what: Str) -> Evidence { Evidence { what, count: 0, points: 0, lines: [] } }
+fn no_evidence(what: Str) -> Evidence {
+  Evidence { what, count: 0, points: 0, lines: [], last_line: 0 }
+}

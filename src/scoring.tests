@@ -35,7 +35,7 @@ test "evidence is counted by kind, and cites its first lines" {
   text = rows.split(["a", "", "", "b", "c", "d", "e"])
   track = Track(text, [5, 4, 3, 2, 2].map(row => markdown(:heading, row)), :markdown)
   expect track.evidence(text, 0, 6) == [
-    Evidence { what: "heading", count: 5, points: 80, lines: [4, 5, 6] },
-    Evidence { what: "line outside its marks", count: 1, points: -1, lines: [1] },
+    Evidence { what: "heading", count: 5, points: 80, lines: [4, 5, 6], last_line: 7 },
+    Evidence { what: "line outside its marks", count: 1, points: -1, lines: [1], last_line: 1 },
   ]
 }

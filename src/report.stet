@@ -1,0 +1,43 @@
+// Writes out an analysis.
+import printf
+import ./analysis { Analysis }
+import ./judging { Candidate, Verdict }
+
+pub fn full(name: Str, analysis: Analysis) -> Text {
+  var report = brief(name, analysis)
+  for stretch in analysis.stretches {
+    report.add("  {line_range(stretch.first_line, stretch.last_line)}: ")
+    report.add(explain(stretch.verdict, indent: "    "))
+  }
+
+  report
+}
+
+fn brief(name: Str, analysis: Analysis) -> Text {
+  labels = analysis.labels().map(label => label.name).join(", ")
+  "{printf.replace_control_chars(name)}: {labels}\n"
+}
+
+fn line_range(first: Int, last: Int) -> Text {
+  if first == last { "line {first}" } else { "lines {first}-{last}" }
+}
+
+fn explain(verdict: Verdict, indent: Str) -> Text {
+  chosen = describe(verdict.chosen, indent)
+  runner_up = verdict.runner_up else return "{chosen}{indent}runner-up: none, there are no marks\n"
+  "{chosen}{indent}runner-up: {describe(runner_up, indent)}"
+}
+
+fn describe(candidate: Candidate, indent: Str) -> Text {
+  caveat = if candidate.qualifies { "" } else { ", too little structure to qualify" }
+  var text = "{candidate.label.name}, score {candidate.score}{caveat}\n"
+  for entry in candidate.evidence {
+    points = if entry.points > 0 { "+{entry.points}" } else { "{entry.points}" }
+    noun = if entry.lines.size == 1 { "line" } else { "lines" }
+    lines = entry.lines.map(line => "{line}").join(", ")
+    more = if entry.last_line == entry.lines.last() { "" } else { " ... {entry.last_line}" }
+    text.add("{indent}{points.pad_start(5)}  {entry.count} x {entry.what} ({noun} {lines}{more})\n")
+  }
+
+  text
+}
