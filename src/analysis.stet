@@ -2,6 +2,7 @@
 import ./judging { Stretch }
 import ./marks { Label, Mark }
 import ./recognizers/bbcode
+import ./recognizers/tags
 import ./rows { Row }
 
 pub data Analysis { line_count: Int, stretches: List<Stretch> }
@@ -11,7 +12,11 @@ pub fn analyze(lines: [[u8]]) -> Analysis {
   Analysis { line_count: lines.size, stretches: judging.stretches(outer, find_marks(outer)) }
 }
 
-fn find_marks(outer: [Row]) -> List<Mark> { bbcode.recognize(outer) }
+fn find_marks(outer: [Row]) -> List<Mark> {
+  var marks = tags.recognize(outer)
+  marks.append(bbcode.recognize(outer))
+  marks
+}
 
 // The labels of the stretches, beginning with the one that has the most lines.
 pub fn Analysis.labels(self) -> List<Label> {

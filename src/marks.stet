@@ -23,15 +23,22 @@ pub type Grade =
 pub type Spread = nowhere | rest_of_paragraph | paragraph
 
 // A pair has a mark at each end, so it's worth twice the points of its kind.
-pub table Kind     | grade: Grade | points: Int | spread: Spread | description: Str {
-  paired_block_tag | :structure   | 12          | :nowhere       | "block tag with its partner"
-  heading          | :structure   | 16          | :nowhere       | "heading"
-  link             | :structure   | 16          | :paragraph     | "link or image"
-  paired_forum_tag | :structure   | 12          | :paragraph     | "forum tag with its partner"
-  emphasis         | :hint        | 4           | :paragraph     | "paired emphasis"
-  unpaired_tag     | :stray       | -2          | :nowhere       | "tag with no partner"
-  stray_asterisk   | :stray       | 0           | :nowhere       | "line with stray asterisks"
-  stray_bracket    | :stray       | 0           | :nowhere       | "line with stray brackets"
+pub table Kind         | grade: Grade | points: Int | spread: Spread     | description: Str {
+  paired_block_tag     | :structure   | 12          | :nowhere           | "block tag with its partner"
+  heading              | :structure   | 16          | :nowhere           | "heading"
+  link                 | :structure   | 16          | :paragraph         | "link or image"
+  paired_forum_tag     | :structure   | 12          | :paragraph         | "forum tag with its partner"
+  declaration          | :structure   | 24          | :rest_of_paragraph | "start of a document"
+  paired_inline_tag    | :structure   | 5           | :paragraph         | "inline tag with its partner"
+  lone_tag             | :structure   | 8           | :paragraph         | "tag that needs no partner"
+  resolved_reference   | :structure   | 16          | :paragraph         | "resolved reference"
+  emphasis             | :hint        | 4           | :paragraph         | "paired emphasis"
+  comment              | :hint        | 2           | :nowhere           | "comment"
+  unpaired_tag         | :stray       | -2          | :nowhere           | "tag with no partner"
+  stray_asterisk       | :stray       | 0           | :nowhere           | "line with stray asterisks"
+  stray_bracket        | :stray       | 0           | :nowhere           | "line with stray brackets"
+  unresolved_reference | :stray       | 0           | :nowhere           | "reference to nothing"
+  placeholder          | :stray       | 0           | :nowhere           | "word in angle brackets"
 }
 
 // A structure or a hint always gains points, and a stray never does.

@@ -1,0 +1,113 @@
+// Web tags. The two markups nest in each other and share some names, so the outermost element
+// decides: all that's in it is HTML if it has an HTML name, and otherwise XML.
+import ../bytewise { name_set }
+import ../marks { Found, Kind, Label, Mark }
+import ../rows { Row }
+import ./pairing { Bracket }
+import ./references { References }
+import ./tag_reader { Tag }
+
+const inline_names = name_set("""
+  a abbr acronym b big cite code del dfn em font i img ins kbd mark q s samp small span strike
+  strong sub sup time tt u var
+  """)
+
+const block_names = name_set("""
+  address area article aside audio base blockquote body br button canvas caption center col colgroup
+  dd details dir div dl dt embed fieldset figcaption figure footer form frame frameset h1 h2 h3 h4
+  h5 h6 head header hr html iframe input label legend li link main map marquee meta nav noframes
+  noscript object ol option p param picture pre script section select source style summary table
+  tbody td textarea tfoot th thead title tr ul video
+  """)
+
+// These need no closing tag, and unlike <input> or <option> they aren't placeholders in manuals.
+const lone_names = name_set("br hr p li dt dd tr td th")
+
+pub fn recognize(rows: [Row]) -> List<Mark> {
+  tags = tag_reader.read_all(rows)
+  partners = find_partners(tags)
+  labels = find_labels(rows, tags, partners)
+  var marks = List<Mark>(), html = Found { label: :html }, references = References()
+  for at, tag in tags {
+    (kind, last_row) = weigh(rows, tags, partners, at, labels[at])
+    marks.push(Mark { label: labels[at], kind, row: tag.row, last_row })
+    if labels[at] != :html { continue }
+    if (tag.attribute("id") else tag.attribute("name")) is some(name) { references.define(name) }
+    if tag.attribute("href") is some(target) and target.strip_prefix("#") is some(anchor) {
+      references.refer_to(anchor, tag.row)
+    }
+  }
+
+  references.resolve(edit html)
+  marks + html.marks
+}
+
+fn find_partners(tags: [Tag]) -> List<Int?> {
+  // Only opening and closing tags have a name here, and nothing closes the empty name.
+  pairing.partners(tags.map(tag => Bracket {
+    name: if tag.form is :opening | :closing { copy tag.name } else { [] },
+    is_closing: tag.form == :closing,
+  }))
+}
+
+fn label_of_name(name: [u8]) -> Label {
+  if inline_names.has(name) or block_names.has(name) { :html } else { :xml }
+}
+
+// Returns the last tag of the element that opens at `at`. A document's root may have lost its end.
+fn end_of_element(rows: [Row], tags: [Tag], partners: [Int?], at: Int) -> Int? {
+  tag = tags[at]
+  if tag.form != :opening { return none }
+  is_declared = at > 0 and tags[at - 1].form == :declaration
+  line = rows[tag.row].text
+  is_page = tag.name == "html".bytes and line.starts_with_no_case_ascii("<html")
+  partners[at] else if is_declared or is_page { tags.size - 1 } else { none }
+}
+
+fn find_labels(rows: [Row], tags: [Tag], partners: [Int?]) -> List<Label> {
+  var labels = List<Label>(), outer_label = Label.html, outer_end = -1
+  for at, tag in tags {
+    if at > outer_end {
+      outer_label = if tag.form == :comment { :html } else { label_of_name(tag.name) }
+      outer_end = end_of_element(rows, tags, partners, at) else at
+    }
+
+    labels.push(outer_label)
+  }
+
+  // What comes before a root, such as the "<?xml" of an XHTML page, goes with that root.
+  for at in reverse 1..tags.size {
+    is_prolog = tags[at - 1].form is :declaration | :comment
+    if is_prolog and tags[at].row <= tags[at - 1].last_row + 2 { labels[at - 1] = labels[at] }
+  }
+
+  labels
+}
+
+// Returns the tag's kind of mark, and the last row that it covers.
+fn weigh(rows: [Row], tags: [Tag], partners: [Int?], at: Int, label: Label) -> (Kind, Size) {
+  tag = tags[at]
+  end = end_of_element(rows, tags, partners, at)
+  has_attributes = tag.attributes.has('=')
+  kind: Kind = if tag.form == :declaration {
+    :declaration
+  } else if tag.form == :comment {
+    :comment
+  } else if partners[at] is not none {
+    if label == :html and not block_names.has(tag.name) {
+      :paired_inline_tag
+    } else {
+      :paired_block_tag
+    }
+  } else if tag.form == :closing {
+    :unpaired_tag
+  } else if end is not none or (has_attributes and tag.form == :empty) {
+    :lone_tag
+  } else if label_of_name(tag.name) == :html and (has_attributes or lone_names.has(tag.name)) {
+    :lone_tag
+  } else {
+    :placeholder
+  }
+
+  (kind, tags[end else at].last_row)
+}
