@@ -2,6 +2,7 @@
 import ./judging { Stretch }
 import ./marks { Label, Mark }
 import ./recognizers/bbcode
+import ./recognizers/markdown
 import ./recognizers/tags
 import ./rows { Row }
 
@@ -15,6 +16,7 @@ pub fn analyze(lines: [[u8]]) -> Analysis {
 fn find_marks(outer: [Row]) -> List<Mark> {
   var marks = tags.recognize(outer)
   marks.append(bbcode.recognize(outer))
+  marks.append(markdown.recognize(outer))
   marks
 }
 

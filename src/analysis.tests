@@ -11,13 +11,14 @@ fn outline(text: Str) -> Text {
 
 // A short document in each markup.
 table sample(label: Label) -> Str {
-  :html   => "<html>\n<body>\n<h1>Bees</h1>\n\n<p>They are <b>busy</b>.\n</body>\n</html>\n"
-  :xml    => "<hive>\n  <title>Bees</title>\n\n  <queen age='2'>Ada</queen>\n</hive>\n"
-  :bbcode => "[quote=Ann]Are they [i]busy[/i]?[/quote]\n\n[b]Very.[/b] See [url=/bees]this[/url].\n"
-  else    => "Dear Ann,\n\nThe bees are busy.\n"
+  :html     => "<html>\n<body>\n<h1>Bees</h1>\n\n<p>They are <b>busy</b>.\n</body>\n</html>\n"
+  :xml      => "<hive>\n  <title>Bees</title>\n\n  <queen age='2'>Ada</queen>\n</hive>\n"
+  :bbcode   => "[quote=Ann]Are they [i]busy[/i]?[/quote]\n\n[b]Very.[/b] See [url=/bees]this[/url].\n"
+  :markdown => "# Bees\n\nThey are *busy*.\n\n## Queens\n\nSee [this](/queens).\n"
+  else      => "Dear Ann,\n\nThe bees are busy.\n"
 }
 
-const markups: List<Label> = [:html, :xml, :bbcode]
+const markups: List<Label> = [:html, :xml, :bbcode, :markdown]
 
 fn line_count(text: Str) -> Int { text.lines().size }
 
@@ -38,4 +39,47 @@ test "a change from one markup to another is found at the exact line" {
 test "a page that's pasted in a letter is told from the letter" {
   expect outline("{sample(:plain)}\n{sample(:html)}\nYours,\nBob\n")
     == "1-4 plain, 5-12 html, 13-14 plain"
+}
+
+test "a paste inside a document leaves the document's label on both sides" {
+  expect outline("{sample(:markdown)}\n{sample(:html)}\n## Drones\n\nIdle.\n")
+    == "1-8 markdown, 9-16 html, 17-19 markdown"
+  expect outline("<div>\n<p>Before</p>\n\n{sample(:markdown)}\n<p>After</p>\n</div>\n")
+    == "1-3 html, 4-11 markdown, 12-13 html"
+}
+
+test "a tag or two in Markdown doesn't divide it" {
+  expect outline("{sample(:markdown)}\nPress <kbd>q</kbd>.<br>\n\n## Drones\n") == "1-11 markdown"
+}
+
+table Scrap    | text: Str {
+  asterisk     | "*"
+  open_square  | "["
+  close_square | "]"
+  open_round   | "("
+  close_round  | ")"
+  open_curly   | "\{"
+  close_curly  | "}"
+  tag_name     | "b"
+  word         | "code"
+  number       | "1"
+  space        | " "
+  comma        | ", "
+  line_break   | "\n"
+}
+
+test "no mix of words, asterisks and brackets is markup" (scraps: List<Scrap>) {
+  text = scraps.map(scrap => scrap.text).join("").repeat(each(1, 20))
+  expect analyze_text(text).labels() == [:plain]
+}
+
+test "accidental punctuation leaves a file plain" {
+  text = each(
+    "It costs 2 * 3 pounds* [sic], which is *far* too much [1].\n\n* Or so he says.\n",
+    "From: Ann <ann@example.org>\n\n> Is a < b, or b > c?\n\nSee a[i] and x[b].\n",
+    "usage: diff <a> <b> [options] <input>\n",
+    "#!/bin/sh\n# Counts the\n# bees.\n\n# Start\n\nls *.txt\n",
+    "To do:\n\n- **feed** the bees\n- *paint* the hive\n",
+  )
+  expect analyze_text(text).labels() == [:plain]
 }

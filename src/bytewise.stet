@@ -1,6 +1,7 @@
 // Small helpers for reading marks out of a line.
 
 pub const letters = ascii_set_where(c => c is 'a'..='z' | 'A'..='Z')
+pub const digits = ascii_set("0123456789")
 pub const spaces = ascii_set(" \t")
 
 // The two ends of an inline mark are looked for only this far apart, which keeps a huge line of
@@ -13,6 +14,11 @@ pub fn ahead(line: [u8], at: Int) -> [u8] { line[at..].first_items(max_inline_by
 // Whether there's a letter or a digit at this position, which may be outside the line.
 pub fn is_word_at(line: [u8], at: Int) -> Bool {
   line.get(at) is some(byte) and (byte.is_letter() or byte.is_digit())
+}
+
+// How many times the byte at `at` comes in a row.
+pub fn run_length(line: [u8], at: Int) -> Int {
+  line[at..].find_where(byte => byte != line[at]) else (line.size - at)
 }
 
 // Makes a set from names that have spaces between them.

@@ -7,7 +7,7 @@ const post_report = """
   post: bbcode
     lines 1-4: bbcode, score 47
         +48  4 x forum tag with its partner (line 1)
-          0  1 x line with stray brackets (line 4)
+          0  1 x stray bracket (line 4)
          -1  1 x line outside its marks (line 4)
       runner-up: plain, score 0
 

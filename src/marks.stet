@@ -32,13 +32,19 @@ pub table Kind         | grade: Grade | points: Int | spread: Spread     | descr
   paired_inline_tag    | :structure   | 5           | :paragraph         | "inline tag with its partner"
   lone_tag             | :structure   | 8           | :paragraph         | "tag that needs no partner"
   resolved_reference   | :structure   | 16          | :paragraph         | "resolved reference"
+  underlined_heading   | :structure   | 10          | :nowhere           | "underlined heading"
+  table_rule           | :structure   | 20          | :paragraph         | "table"
   emphasis             | :hint        | 4           | :paragraph         | "paired emphasis"
   comment              | :hint        | 2           | :nowhere           | "comment"
+  definition           | :hint        | 2           | :nowhere           | "definition of a reference"
+  crowded_heading      | :hint        | 4           | :rest_of_paragraph | "heading that may be a comment"
+  list                 | :hint        | 4           | :nowhere           | "list"
   unpaired_tag         | :stray       | -2          | :nowhere           | "tag with no partner"
-  stray_asterisk       | :stray       | 0           | :nowhere           | "line with stray asterisks"
-  stray_bracket        | :stray       | 0           | :nowhere           | "line with stray brackets"
+  stray_asterisk       | :stray       | 0           | :nowhere           | "stray asterisk"
+  stray_bracket        | :stray       | 0           | :nowhere           | "stray bracket"
   unresolved_reference | :stray       | 0           | :nowhere           | "reference to nothing"
   placeholder          | :stray       | 0           | :nowhere           | "word in angle brackets"
+  script_comment       | :stray       | -4          | :nowhere           | "line in a run of # comments"
 }
 
 // A structure or a hint always gains points, and a stray never does.

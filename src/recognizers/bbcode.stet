@@ -12,18 +12,15 @@ const tag_names = name_set("""
 pub fn recognize(rows: [Row]) -> List<Mark> {
   var found = Found { label: :bbcode }, tags = List<Bracket>(), tag_rows = List<Size>()
   for row, content in rows {
-    var has_strays = false
     for at, byte in content.text {
       if byte != '[' { continue }
       if read_tag(ahead(content.text, at + 1)) is some(tag) {
         tags.push(tag)
         tag_rows.push(row)
       } else {
-        has_strays = true
+        found.add(:stray_bracket, row)
       }
     }
-
-    if has_strays { found.add(:stray_bracket, row) }
   }
 
   for at, partner in pairing.partners(tags) {

@@ -14,6 +14,7 @@ test "tags pair up, in any case and across lines" {
 }
 
 test "brackets that form no pair are strays" {
-  expect kinds(each("a[i]", "[sic]", "[b", "[i think so]", "[foo]x[/foo]")) == [:stray_bracket]
+  expect kinds(each("a[i]", "[sic]", "[b", "[i think so]")) == [:stray_bracket]
+  expect kinds("[foo]x[/foo]") == [:stray_bracket, :stray_bracket]
   expect kinds("[/b] [b]") == [:unpaired_tag, :stray_bracket]
 }

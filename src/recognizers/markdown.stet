@@ -1,0 +1,107 @@
+// Markdown, with GitHub's tables and footnotes.
+import ../bytewise { ahead, is_word_at, run_length }
+import ../marks { Found, Kind, Mark }
+import ../rows { Row }
+import ./lightweight { is_gap }
+import ./references { References }
+
+const square_brackets = ascii_set("[]")
+const address_signs = ascii_set("/.#:")
+const table_rule_bytes = ascii_set("|-: ")
+
+pub fn recognize(rows: [Row]) -> List<Mark> {
+  var found = Found { label: :markdown }, references = References()
+  for row, content in rows {
+    if heading_kind(rows, row) is some(kind) {
+      found.add_span(kind, row, if kind.grade == :structure { rows.size - 1 } else { row })
+    }
+
+    if row > 0 and is_table(rows[row - 1].text, content.text) { found.add(:table_rule, row) }
+    if defined_name(content.text) is some(name) {
+      references.define(name)
+      found.add(:definition, row)
+    } else {
+      find_links(content.text, row, edit found, edit references)
+    }
+  }
+
+  // Any bracketed words might be a reference, so those that lead nowhere are just brackets.
+  references.resolve(edit found, unresolved: :stray_bracket)
+  lightweight.find_lists(rows, edit found)
+  lightweight.find_emphasis(rows, edit found)
+  found.marks
+}
+
+fn heading_kind(rows: [Row], at: Int) -> Kind? {
+  if lightweight.underline(rows, at) is some(underline) {
+    if underline.has_overline { return none }
+
+    // Dashes that are much longer than their title are more often a divider.
+    is_title = underline.symbol == '=' or (underline.symbol == '-' and underline.excess.abs() <= 3)
+    if is_title { return :underlined_heading }
+  }
+
+  // "#" also begins a comment in scripts, where it comes in runs, or just above the code.
+  level = try hash_level(rows[at].text)
+  if is_same_comment(rows, at - 1, level) or is_same_comment(rows, at + 1, level) {
+    return :script_comment
+  }
+
+  is_apart = is_gap(rows, at - 1) and is_gap(rows, at + 1)
+  if level > 1 or is_apart { :heading } else { :crowded_heading }
+}
+
+fn hash_level(line: [u8]) -> Int? {
+  if not line.starts_with("#") { return none }
+  level = run_length(line, 0)
+  if level <= 6 and line.get(level) == ' ' { level } else { none }
+}
+
+fn is_same_comment(rows: [Row], at: Int, level: Int) -> Bool {
+  line = (rows.get(at) else return false).text
+  line.starts_with("#") and (hash_level(line) else level) == level
+}
+
+// A table has a rule below its header, with a cell for each of the header's.
+fn is_table(header: [u8], rule: [u8]) -> Bool {
+  is_rule = rule.has('|') and rule.has('-') and rule.skip(0, table_rule_bytes) == rule.size
+  is_rule and header.any(byte => byte.is_letter()) and dividers(header) == dividers(rule) > 0
+}
+
+fn dividers(line: [u8]) -> Int { line.trim().trim_chars("|").count(byte => byte == '|') }
+
+// Reads `[name]: address`, or a footnote's `[^name]: text`.
+fn defined_name(line: [u8]) -> [u8]? {
+  (name, rest) = (try line.trim_start().strip_prefix("[")).cut(']')
+  target = try (try (try rest).strip_prefix(":")).words().first()
+  if name.starts_with("^") or is_address(target) { name } else { none }
+}
+
+fn find_links(line: [u8], row: Size, edit found: Found, edit references: References) {
+  for at, byte in line {
+    if byte != '[' { continue }
+    rest = line[at + 1..]
+    end = rest.find_in_or_end(square_brackets)
+    if rest.get(end) != ']' { continue }
+    name = rest[..end]
+
+    // A bracket just after a word is an index, as in handlers[i](event.name), or a footnote.
+    if is_word_at(line, at - 1) and not name.starts_with("^") { continue }
+    after = ahead(rest, end + 1)
+    if is_link_target(after) {
+      found.add(:link, row)
+    } else if not name.is_empty() and (after.starts_with("[]") or not after.starts_with("[")) {
+      references.refer_to(name, row)
+    }
+  }
+}
+
+// Reads `(address)` or `(address "title")`.
+fn is_link_target(text: [u8]) -> Bool {
+  (target, some(_)) = (text.strip_prefix("(") else return false).cut(')') else return false
+  (address, title) = target.cut(' ')
+  is_address(address) and (title else "\"").starts_with("\"")
+}
+
+// The dot that ends a sentence doesn't make its last word an address.
+fn is_address(word: [u8]) -> Bool { word.trim_end_chars(".").find_in(address_signs) is not none }
