@@ -1,16 +1,57 @@
 // Everything that's found out about one text.
-import ./judging { Stretch }
+import ./fences/fence { Fence }
+import ./judging { Stretch, Verdict }
 import ./marks { Label, Mark }
 import ./recognizers/bbcode
 import ./recognizers/markdown
 import ./recognizers/tags
-import ./rows { Row }
+import ./rows { Row, Split }
 
-pub data Analysis { line_count: Int, stretches: List<Stretch> }
+// A fenced example, and the markup that it's written in. Its lines include those of the fence.
+pub data Example {
+  first_line: Int,
+  last_line: Int,
+  marker: Text,
+  language: Text?,
+  verdict: Verdict,
+}
+
+pub data Analysis { line_count: Int, stretches: List<Stretch>, examples: List<Example> }
 
 pub fn analyze(lines: [[u8]]) -> Analysis {
-  outer = rows.split(lines)
-  Analysis { line_count: lines.size, stretches: judging.stretches(outer, find_marks(outer)) }
+  split = rows.split(lines)
+  examples = split.fences.map(((_, fence)) => judge_example(fence))
+  Analysis { line_count: lines.size, stretches: judge(split), examples }
+}
+
+fn judge(split: Split) -> List<Stretch> {
+  var marks = find_marks(split.rows)
+  for (row, fence) in split.fences {
+    marks.push(Mark { label: fence.host, kind: :fence, row, last_row: row })
+  }
+
+  judging.stretches(split.rows, marks)
+}
+
+// An example is judged like a file of its own, and gets the verdict of its strongest stretch.
+fn judge_example(fence: Fence) -> Example {
+  var split = rows.split(fence.body.map(line => line[..]))
+
+  // Its evidence has to cite the lines of the file.
+  for edit row in split.rows {
+    row.first_line += fence.body_line
+    row.last_line += fence.body_line
+  }
+
+  verdicts = judge(split).map(stretch => stretch.verdict)
+  unmarked = Verdict { chosen: judging.plain_text(), runner_up: none }
+  Example {
+    first_line: fence.first_line + 1,
+    last_line: fence.last_line + 1,
+    marker: fence.marker,
+    language: fence.language,
+    verdict: verdicts.max_by(verdict => verdict.chosen.score) else unmarked,
+  }
 }
 
 fn find_marks(outer: [Row]) -> List<Mark> {
@@ -30,4 +71,10 @@ pub fn Analysis.labels(self) -> List<Label> {
   }
 
   line_counts.entry_list().sorted_by(entry => -entry.value).map(entry => entry.key)
+}
+
+pub fn Analysis.examples_in(self, stretch: Stretch) -> [Example] {
+  start = @examples.partition_point(example => example.first_line < stretch.first_line)
+  rest = @examples[start..]
+  rest[..rest.partition_point(example => example.first_line <= stretch.last_line)]
 }

@@ -83,3 +83,45 @@ test "accidental punctuation leaves a file plain" {
   )
   expect analyze_text(text).labels() == [:plain]
 }
+
+// Each way to fence an example.
+table Fencing | opening: Str | closing: Str {
+  backticks   | "```"        | "```"
+  tildes      | "~~~ text"   | "~~~"
+}
+
+fn fenced(fencing: Fencing, body: Str) -> Text { "{fencing.opening}\n{body}{fencing.closing}\n" }
+
+test "a fenced example is embedded, and its host keeps its label" {
+  host = each(markups)
+  guest = each(markups + [:plain])
+  example = fenced(each(Fencing.all), sample(guest).repeat(3))
+  found = analyze_text("{sample(host)}\n{example}\n{example}\n{sample(host)}\n{example}")
+  expect found.labels() == [host]
+  expect found.examples.map(embedded => embedded.verdict.chosen.label) == [guest, guest, guest]
+  expect found.examples[0].first_line == line_count(sample(host)) + 2
+  expect found.examples[0].last_line == line_count(sample(host)) + 1 + line_count(example)
+}
+
+// The lines of all the samples, which can be shuffled into unpaired and misplaced marks.
+fn shuffled(picks: [u8]) -> Text {
+  all_samples = Label.all.map(label => sample(label)).join("")
+  lines = all_samples.lines()
+  picks.map(pick => "{lines[pick % lines.size]}\n").join("")
+}
+
+test "what an example holds changes nothing outside it" (
+  before: List<u8>,
+  inside: List<u8>,
+  after: List<u8>,
+  fencing: Fencing,
+) {
+  with_marks = "{shuffled(before)}\n{fenced(fencing, shuffled(inside))}{shuffled(after)}"
+  with_prose = "{shuffled(before)}\n{fenced(fencing, "x\n".repeat(inside.size))}{shuffled(after)}"
+  expect analyze_text(with_marks).stretches == analyze_text(with_prose).stretches
+}
+
+test "a fence is evidence for its own markup" {
+  expect outline("# Bees\n\n```\n{sample(:html)}```\n") == "1-11 markdown"
+  expect outline("Like so:\n\n```\n{sample(:html)}```\n") == "1-11 markdown"
+}

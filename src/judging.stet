@@ -11,6 +11,10 @@ const edge_cost_in_paragraph = 12
 // A markup that doesn't qualify can't be chosen, however high it scores.
 pub data Candidate { label: Label, score: Int, qualifies: Bool, evidence: List<Evidence> }
 
+pub fn plain_text() -> Candidate {
+  Candidate { label: :plain, score: 0, qualifies: true, evidence: [] }
+}
+
 // There's no runner-up for plain text that has no marks at all.
 pub data Verdict { chosen: Candidate, runner_up: Candidate? }
 
@@ -41,9 +45,7 @@ fn edge_cost(rows: [Row], at: Int) -> Int? {
 
 // Plain text, and each markup that has a mark in the rows from `start` up to `end`.
 fn Contest.candidates(self, rows: [Row], start: Int, end: Int) -> List<Candidate> {
-  var candidates: List<Candidate> = [
-    Candidate { label: :plain, score: 0, qualifies: true, evidence: [] },
-  ]
+  var candidates: List<Candidate> = [plain_text()]
   for track in @tracks {
     if not track.has_marks_in(start, end) { continue }
     evidence = track.evidence(rows, start, end)
@@ -62,8 +64,28 @@ fn verdict_for(label: Label, candidates: [Candidate]) -> Verdict {
   Verdict { chosen, runner_up: others.max_by(candidate => candidate.score) }
 }
 
+// A fence is evidence for the markup that it belongs to, but not against another: <pre> doesn't
+// interrupt Markdown. So the rows are labeled without their fences first, and a fence that stands
+// in another markup's rows is dropped.
+fn without_foreign_fences(rows: [Row], marks: [Mark]) -> List<Mark> {
+  unfenced = marks.filter(mark => mark.kind != :fence)
+  if unfenced.size == marks.size { return unfenced }
+  var contest = Contest(rows, unfenced)
+
+  // Fences may still help a markup to qualify, if it has some other structure.
+  contest.qualified = Label.all.filter(label => {
+    has_structure = unfenced.any(mark => mark.label == label and mark.kind.grade == :structure)
+    has_structure and scoring.qualifies(marks, label)
+  })
+
+  labels = contest.best_labels(rows)
+  marks.filter(
+    mark => mark.kind != :fence or labels[mark.row] == :plain or labels[mark.row] == mark.label
+  )
+}
+
 pub fn stretches(rows: [Row], marks: [Mark]) -> List<Stretch> {
-  contest = Contest(rows, marks)
+  contest = Contest(rows, without_foreign_fences(rows, marks))
   labels = contest.best_labels(rows)
   var stretches = List<Stretch>(), start = 0
   for at, row in rows {

@@ -2,7 +2,7 @@ import ./marks { Kind }
 import ./rows
 
 // Ten paragraphs of one line each, in the even rows.
-fn paragraphs() -> List<Row> { rows.split("text\n\n".repeat(10).bytes.lines()) }
+fn paragraphs() -> List<Row> { rows.split("text\n\n".repeat(10).bytes.lines()).rows }
 
 fn mark(label: Label, kind: Kind, row: Size) -> Mark { Mark { label, kind, row, last_row: row } }
 

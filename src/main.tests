@@ -23,6 +23,22 @@ test "a report has each stretch's evidence and runner-up" with scenarios {
   })
 }
 
+test "an example is reported under its stretch, with the file's line numbers" with scenarios {
+  with_tool(() => {
+    expect run_command("", input: "# Tags\n\n```html\n<p>Hi</p>\n```\n").stdout == """
+      -: markdown
+        lines 1-5: markdown, score 36
+            +20  1 x fenced example (line 3)
+            +16  1 x heading (line 1)
+          runner-up: plain, score 0
+          embedded at lines 3-5 (```, said to be html): html, score 24
+              +24  2 x block tag with its partner (line 4)
+            runner-up: plain, score 0
+
+      """
+  })
+}
+
 test "standard input is read if no file is named, or for a dash" with scenarios {
   arguments = each("", "-")
   with_tool(() => {

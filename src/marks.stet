@@ -34,6 +34,7 @@ pub table Kind         | grade: Grade | points: Int | spread: Spread     | descr
   resolved_reference   | :structure   | 16          | :paragraph         | "resolved reference"
   underlined_heading   | :structure   | 10          | :nowhere           | "underlined heading"
   table_rule           | :structure   | 20          | :paragraph         | "table"
+  fence                | :structure   | 20          | :nowhere           | "fenced example"
   emphasis             | :hint        | 4           | :paragraph         | "paired emphasis"
   comment              | :hint        | 2           | :nowhere           | "comment"
   definition           | :hint        | 2           | :nowhere           | "definition of a reference"

@@ -8,6 +8,12 @@ pub fn full(name: Str, analysis: Analysis) -> Text {
   for stretch in analysis.stretches {
     report.add("  {line_range(stretch.first_line, stretch.last_line)}: ")
     report.add(explain(stretch.verdict, indent: "    "))
+    for example in analysis.examples_in(stretch) {
+      language = if example.language is some(word) { ", said to be {word}" } else { "" }
+      place = line_range(example.first_line, example.last_line)
+      report.add("    embedded at {place} ({example.marker}{language}): ")
+      report.add(explain(example.verdict, indent: "      "))
+    }
   }
 
   report

@@ -1,22 +1,44 @@
-// Recognizers read a file as rows. A row is a line, or a run of blank lines.
+// Recognizers read a file as rows. A row is a line, a run of blank lines, or the lines of a fenced
+// example with the example taken out. So no recognizer can see an example, and no stretch can end
+// in the middle of one.
+import ./fences/fence { Fence }
+import ./fences/ruled
 
 // Lines are numbered from 1. `text` has no space at its end.
-pub data Row { first_line: Int, last_line: Int, text: List<u8> }
+pub data Row { first_line: Int, last_line: Int, text: List<u8>, has_fence: Bool }
 
-pub fn Row.is_blank(self) -> Bool { @text.is_empty() }
+pub fn Row.is_blank(self) -> Bool { @text.is_empty() and not @has_fence }
 
-pub fn split(lines: [[u8]]) -> List<Row> {
-  var rows = List<Row>(), at = 0
+// Each fence comes with the position of its row.
+pub data Split { rows: List<Row>, fences: List<(Size, Fence)> }
+
+pub fn split(lines: [[u8]]) -> Split {
+  var rows = List<Row>(), fences = List<(Size, Fence)>(), reader = Reader {}, at = 0
   while at < lines.size {
-    text = lines[at].trim_end()
-    var end = at + 1
-    while text.is_empty() and end < lines.size and lines[end].trim_end().is_empty() { end += 1 }
-    rows.push(Row { first_line: at + 1, last_line: end, text: copy text })
+    Piece { end, text, found } = reader.read(lines, at)
+    has_fence = not found.is_empty()
+    for fence in take found { fences.push((rows.size, fence)) }
+    rows.push(Row { first_line: at + 1, last_line: end, text, has_fence })
     at = end
   }
 
-  rows
+  Split { rows, fences }
 }
 
-expect split(["a ", "", " ", "b"]).map(row => (row.first_line, row.last_line))
-  == [(1, 1), (2, 3), (4, 4)]
+// One row's worth of the file, which stops before the line at `end`.
+data Piece { end: Int, text: List<u8> = [], found: List<Fence> = [] }
+
+type Reader { ruled: ruled.Finder = ruled.Finder() }
+
+fn Reader.read(edit self, lines: [[u8]], at: Int) -> Piece {
+  if lines[at].trim_end().is_empty() {
+    blank_count = lines[at..].find_where(line => not line.trim_end().is_empty())
+    return Piece { end: at + (blank_count else (lines.size - at)) }
+  }
+
+  if @ruled.fence_at(lines, at) is some(fence) {
+    return Piece { end: fence.last_line + 1, found: [fence] }
+  }
+
+  Piece { end: at + 1, text: copy lines[at].trim_end() }
+}

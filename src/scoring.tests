@@ -13,7 +13,7 @@ test "a markup qualifies by its structures, with a little help from hints" {
 }
 
 fn points_with(mark: Mark) -> List<Int> {
-  Track(rows.split(["a", "", "b", "c", "d", "", "e"]), [mark], :markdown).points_by_row()
+  Track(rows.split(["a", "", "b", "c", "d", "", "e"]).rows, [mark], :markdown).points_by_row()
 }
 
 test "text costs points unless a mark covers it" {
@@ -24,7 +24,7 @@ test "text costs points unless a mark covers it" {
 }
 
 test "the evidence adds up to the points of its rows" (placed: List<(Kind, u8)>, cut: u8) {
-  text = rows.split(["a", "", "b", "c", "d", "", "e"])
+  text = rows.split(["a", "", "b", "c", "d", "", "e"]).rows
   track = Track(text, placed.map(((kind, row)) => markdown(kind, row % 7)), :markdown)
   start = Int(cut % 7)
   expect track.evidence(text, start, 7).sum(entry => entry.points)
@@ -32,7 +32,7 @@ test "the evidence adds up to the points of its rows" (placed: List<(Kind, u8)>,
 }
 
 test "evidence is counted by kind, and cites its first lines" {
-  text = rows.split(["a", "", "", "b", "c", "d", "e"])
+  text = rows.split(["a", "", "", "b", "c", "d", "e"]).rows
   track = Track(text, [5, 4, 3, 2, 2].map(row => markdown(:heading, row)), :markdown)
   expect track.evidence(text, 0, 6) == [
     Evidence { what: "heading", count: 5, points: 80, lines: [4, 5, 6], last_line: 7 },

@@ -4,7 +4,9 @@ import ./helpers
 fn kinds(text: Str) -> List<Kind> { helpers.kinds(recognize, text) }
 
 fn labels(text: Str) -> List<Label> {
-  recognize(rows.split(text.bytes.lines())).map(mark => mark.label).sorted_by(label => Int(label))
+  recognize(rows.split(text.bytes.lines()).rows)
+    .map(mark => mark.label)
+    .sorted_by(label => Int(label))
 }
 
 test "tags pair up, in any case and across lines" {

@@ -1,0 +1,63 @@
+// Markdown's fences, which are lines of backticks or tildes.
+import ../bytewise { run_length }
+import ./fence { Fence, language_at_start }
+
+const margin_bytes = ascii_set(" \t>")
+const max_bare_tildes = 6
+
+// A fence in a list or a quotation is nested, and can't close one that's at the top level.
+data Rule { symbol: u8, length: Int, is_nested: Bool, margin: [u8], info: [u8] }
+
+fn read_rule(line: [u8]) -> Rule? {
+  start = line.skip(0, margin_bytes)
+  symbol = try line.get(start)
+  if symbol is not '`' | '~' { return none }
+  length = run_length(line, start)
+  info = line[start + length..].trim()
+  if length < 3 or info.has(symbol) { return none }
+  margin = line[..start]
+  Rule { symbol, length, is_nested: start > 3 or margin.any(byte => byte != ' '), margin, info }
+}
+
+// Tildes also underline titles and divide plain text. What follows them isn't looked at, because
+// it might be the example.
+fn is_decoration(rule: Rule, line_above: [u8]) -> Bool {
+  above = line_above.trim()
+  is_underline = 0 < above.size <= rule.length
+  rule.symbol == '~' and rule.info.is_empty() and (is_underline or rule.length > max_bare_tildes)
+}
+
+// A search that reaches the end of the file notes the longest closing rule that it saw, so that a
+// file full of unclosed fences isn't searched again for each.
+pub type Finder { longest_left: Map<(u8, Bool), Int> = Map() }
+
+pub fn Finder.new() -> Finder { Finder {} }
+
+pub fn Finder.fence_at(edit self, lines: [[u8]], at: Int) -> Fence? {
+  opening = try read_rule(lines[at])
+  if is_decoration(opening, if at > 0 { lines[at - 1] } else { [] }) { return none }
+  key = (opening.symbol, opening.is_nested)
+  if @longest_left.get(key) is some(length) and length < opening.length { return none }
+  var longest = 0
+  for last in at + 1..lines.size {
+    closing = read_rule(lines[last]) else continue
+    if closing.symbol != opening.symbol or not closing.info.is_empty() { continue }
+    if closing.is_nested and not opening.is_nested { continue }
+    if closing.length >= opening.length {
+      return Fence {
+        host: :markdown,
+        marker: if opening.symbol == '`' { "```" } else { "~~~" },
+        language: language_at_start(opening.info),
+        first_line: at,
+        last_line: last,
+        body_line: at + 1,
+        body: lines[at + 1..last].map(line => copy (line.strip_prefix(opening.margin) else line)),
+      }
+    }
+
+    longest = max(longest, closing.length)
+  }
+
+  @longest_left[key] = longest
+  none
+}
