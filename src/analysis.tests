@@ -88,6 +88,9 @@ test "accidental punctuation leaves a file plain" {
 table Fencing | opening: Str | closing: Str {
   backticks   | "```"        | "```"
   tildes      | "~~~ text"   | "~~~"
+  pre         | "<pre>"      | "</pre>"
+  cdata       | "<![CDATA["  | "]]>"
+  forum_code  | "[code]"     | "[/code]"
 }
 
 fn fenced(fencing: Fencing, body: Str) -> Text { "{fencing.opening}\n{body}{fencing.closing}\n" }
@@ -124,4 +127,8 @@ test "what an example holds changes nothing outside it" (
 test "a fence is evidence for its own markup" {
   expect outline("# Bees\n\n```\n{sample(:html)}```\n") == "1-11 markdown"
   expect outline("Like so:\n\n```\n{sample(:html)}```\n") == "1-11 markdown"
+}
+
+test "a post with only a [code] fence is still a forum post" {
+  expect outline("Like so:\n[code]<p>a</p>\n<p>b</p>[/code]\n") == "1-3 bbcode"
 }

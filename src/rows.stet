@@ -1,8 +1,11 @@
 // Recognizers read a file as rows. A row is a line, a run of blank lines, or the lines of a fenced
 // example with the example taken out. So no recognizer can see an example, and no stretch can end
 // in the middle of one.
+import ./fences/delimited
 import ./fences/fence { Fence }
 import ./fences/ruled
+
+const fence_starts = ascii_set("<[")
 
 // Lines are numbered from 1. `text` has no space at its end.
 pub data Row { first_line: Int, last_line: Int, text: List<u8>, has_fence: Bool }
@@ -28,7 +31,10 @@ pub fn split(lines: [[u8]]) -> Split {
 // One row's worth of the file, which stops before the line at `end`.
 data Piece { end: Int, text: List<u8> = [], found: List<Fence> = [] }
 
-type Reader { ruled: ruled.Finder = ruled.Finder() }
+type Reader {
+  ruled: ruled.Finder = ruled.Finder(),
+  delimited: delimited.Finder = delimited.Finder(),
+}
 
 fn Reader.read(edit self, lines: [[u8]], at: Int) -> Piece {
   if lines[at].trim_end().is_empty() {
@@ -40,5 +46,29 @@ fn Reader.read(edit self, lines: [[u8]], at: Int) -> Piece {
     return Piece { end: fence.last_line + 1, found: [fence] }
   }
 
-  Piece { end: at + 1, text: copy lines[at].trim_end() }
+  @read_text(lines, at)
+}
+
+// Where a fence opens in the line, the row goes on with whatever follows its closing delimiter.
+fn Reader.read_text(edit self, lines: [[u8]], first: Int) -> Piece {
+  var text = List<u8>(), found = List<Fence>(), at = first, column = 0
+  while column < lines[at].size {
+    rest = lines[at][column..]
+    if not fence_starts.has(rest[0]) {
+      length = rest.find_in_or_end(fence_starts)
+      text.extend(rest[..length])
+      column += length
+    } else if @delimited.fence_at(lines, at, column) is some((fence, end)) {
+      at = fence.last_line
+      column = end
+      found.push(fence)
+      text.push(' ')
+    } else {
+      text.push(rest[0])
+      column += 1
+    }
+  }
+
+  text.truncate(text.trim_end().size)
+  Piece { end: at + 1, text, found }
 }

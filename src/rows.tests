@@ -38,3 +38,25 @@ test "an unclosed fence hides nothing, and later ones are still found" {
 test "tildes that underline or divide aren't fences" {
   expect examples(each("Bees\n~~~~\na\n\nAnts\n~~~~", "~~~~~~~~~~\na\n~~~~~~~~~~")) == ""
 }
+
+test "a delimited fence leaves the text on either side of it" {
+  expect layout("a[code]b\nc[/CODE]d[code]e[/code]\nf") == "1-2:a d 3:f"
+  expect examples("a[code=html]b\nc[/CODE]d[code]e[/code]") == "[code]html(b|c) [code](e)"
+  expect examples("<a><![CDATA[<b>]]></a>") == "<![CDATA[(<b>)"
+  expect examples("<code>\na\n</code>") == "<code>(|a|)"
+}
+
+test "the first fence to open holds any others" {
+  expect examples("<pre>\n```\n</pre>\n```") == "<pre>(|```|)"
+  expect examples("```\n<pre>\n```\n</pre>") == "```(<pre>)"
+}
+
+test "a web page's example is read as it's displayed" {
+  expect examples("<pre class=a><code>&lt;<b>p</b>&gt;&amp;lt;</code></pre>") == "<pre>(<p>&lt;)"
+}
+
+test "a delimiter that's mentioned, empty or unclosed isn't a fence" {
+  expect examples("use the <pre> tag\nlike so: <pre>a</pre>") == "<pre>(a)"
+  text = each("<script src=a></script>", "<pre/>a</pre>", "[code]a", "<press>a</press>")
+  expect layout(text) == "1:{text}"
+}

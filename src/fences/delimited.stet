@@ -1,0 +1,129 @@
+// Fences that open and close anywhere in a line, such as <pre> and [code].
+import ../bytewise { ahead, is_word_at }
+import ../marks { Label }
+import ./fence { Fence, language_at_start }
+
+// How a delimiter goes on after its name.
+type Syntax = angle_tag | square_tag | complete
+
+table Delimiter | host: Label | syntax: Syntax | opening: Str      | closing: Str {
+  pre           | :html       | :angle_tag     | "<pre"            | "</pre"
+  xmp           | :html       | :angle_tag     | "<xmp"            | "</xmp"
+  code          | :html       | :angle_tag     | "<code"           | "</code"
+  script        | :html       | :angle_tag     | "<script"         | "</script"
+  style         | :html       | :angle_tag     | "<style"          | "</style"
+  listing       | :xml        | :angle_tag     | "<programlisting" | "</programlisting"
+  cdata         | :xml        | :complete      | "<![CDATA["       | "]]>"
+  forum_code    | :bbcode     | :square_tag    | "[code"           | "[/code"
+  noparse       | :bbcode     | :square_tag    | "[noparse"        | "[/noparse"
+  forum_html    | :bbcode     | :square_tag    | "[html"           | "[/html"
+  forum_php     | :bbcode     | :square_tag    | "[php"            | "[/php"
+}
+
+fn Delimiter.marker(self) -> Text {
+  match @syntax {
+    :angle_tag => "{@opening}>"
+    :square_tag => "{@opening}]"
+    :complete => @opening
+  }
+}
+
+// Returns the length of the delimiter with this name that `text` starts with.
+fn Syntax.length(self, name: Str, text: [u8]) -> Int? {
+  if not text.starts_with_no_case_ascii(name) { return none }
+  rest = ahead(text, name.size)
+  more = match self {
+    :angle_tag if rest is ['>' | ' ', ..] => (try rest.find('>')) + 1
+    :square_tag if rest is [']' | '=' | ':', ..] => (try rest.find(']')) + 1
+    :complete => 0
+    else => return none
+  }
+
+  if rest[..more].ends_with("/>") { none } else { name.size + more }
+}
+
+// Returns where the first closing delimiter starts and ends.
+fn Delimiter.find_closing(self, text: [u8]) -> (Int, Int)? {
+  for at, byte in text {
+    if byte == @closing[0] and @syntax.length(@closing, text[at..]) is some(length) {
+      return (at, at + length)
+    }
+  }
+
+  none
+}
+
+// A delimiter that failed to close once is never searched for again, which would be quadratic.
+pub type Finder { unclosed: Set<Delimiter> = Set() }
+
+pub fn Finder.new() -> Finder { Finder {} }
+
+// Returns the fence that opens at this column, and the column in its last line where it ends.
+pub fn Finder.fence_at(edit self, lines: [[u8]], at: Int, column: Int) -> (Fence, Int)? {
+  text = lines[at][column..]
+  delimiter =
+    try Delimiter.all.first_where(each => each.syntax.length(each.opening, text) is not none)
+  if @unclosed.has(delimiter) { return none }
+  start = column + (try delimiter.syntax.length(delimiter.opening, text))
+  if is_mere_mention(delimiter, lines[at], column, start) { return none }
+  for last in at..lines.size {
+    from = if last == at { start } else { 0 }
+    (body_end, end) = delimiter.find_closing(lines[last][from..]) else continue
+    if last == at and body_end == 0 { return none }  // As in <script src="a.js"></script>.
+    var body = lines[at..last + 1].map(line => copy line)
+    body[last - at].truncate(from + body_end)
+    body[0].remove_range(0, start)
+    fence = Fence {
+      host: delimiter.host,
+      marker: delimiter.marker(),
+      language: language(lines[at][column..start]),
+      first_line: at,
+      last_line: last,
+      body_line: at,
+      body: if delimiter.syntax == :angle_tag { as_displayed(body) } else { body },
+    }
+
+    return (fence, from + end)
+  }
+
+  @unclosed.add(delimiter)
+  none
+}
+
+// A sentence such as "use the <pre> tag" mustn't hide all that's between it and a later </pre>.
+// And <code> is only a fence where it ends its line, since it's mostly used for single words.
+fn is_mere_mention(delimiter: Delimiter, line: [u8], column: Int, start: Int) -> Bool {
+  after = ahead(line, start)
+  if delimiter == :code { return not after.trim().is_empty() }
+  follows_word = is_word_at(line, column - 2) and line[column - 1] == ' '
+  follows_word and after is [' ' | ',' | '.', ..] and delimiter.find_closing(after) is none
+}
+
+// Reads the language from an opening delimiter such as [code=html].
+fn language(opening: [u8]) -> Text? {
+  language_at_start(try (opening.strip_prefix("[code=") else opening.cut_bytes("lang=\"").1))
+}
+
+// An example in a web page has its own tags escaped, and the real ones only color it.
+fn as_displayed(take body: List<List<u8>>) -> List<List<u8>> {
+  is_escaped = body[0].starts_with("<code") or body.any(line => line.contains("&lt;"))
+  if not is_escaped { return body }
+  body.map(line => {
+    without_tags(line)
+      .replace("&lt;", "<")
+      .replace("&gt;", ">")
+      .replace("&quot;", "\"")
+      .replace("&amp;", "&")
+  })
+}
+
+fn without_tags(line: [u8]) -> List<u8> {
+  var text = List<u8>(), is_in_tag = false
+  for byte in line {
+    if byte == '<' { is_in_tag = true }
+    if not is_in_tag { text.push(byte) }
+    if byte == '>' { is_in_tag = false }
+  }
+
+  text
+}
