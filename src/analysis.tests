@@ -132,3 +132,8 @@ test "a fence is evidence for its own markup" {
 test "a post with only a [code] fence is still a forum post" {
   expect outline("Like so:\n[code]<p>a</p>\n<p>b</p>[/code]\n") == "1-3 bbcode"
 }
+
+test "a guide that quotes another markup in backticks keeps its label" {
+  quotes = "Write `[b]x[/b]` or `<p>x</p>`.\n".repeat(9)
+  expect outline("# Tags\n\n{quotes}") == "1-11 markdown"
+}

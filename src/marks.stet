@@ -40,6 +40,7 @@ pub table Kind         | grade: Grade | points: Int | spread: Spread     | descr
   definition           | :hint        | 2           | :nowhere           | "definition of a reference"
   crowded_heading      | :hint        | 4           | :rest_of_paragraph | "heading that may be a comment"
   list                 | :hint        | 4           | :nowhere           | "list"
+  inline_code          | :hint        | 2           | :paragraph         | "line with code in backticks"
   unpaired_tag         | :stray       | -2          | :nowhere           | "tag with no partner"
   stray_asterisk       | :stray       | 0           | :nowhere           | "stray asterisk"
   stray_bracket        | :stray       | 0           | :nowhere           | "stray bracket"

@@ -1,11 +1,13 @@
 // Recognizers read a file as rows. A row is a line, a run of blank lines, or the lines of a fenced
 // example with the example taken out. So no recognizer can see an example, and no stretch can end
 // in the middle of one.
+import ./bytewise { run_length }
 import ./fences/delimited
 import ./fences/fence { Fence }
+import ./fences/inline
 import ./fences/ruled
 
-const fence_starts = ascii_set("<[")
+const fence_starts = ascii_set("<[`")
 
 // Lines are numbered from 1. `text` has no space at its end.
 pub data Row { first_line: Int, last_line: Int, text: List<u8>, has_fence: Bool }
@@ -58,14 +60,19 @@ fn Reader.read_text(edit self, lines: [[u8]], first: Int) -> Piece {
       length = rest.find_in_or_end(fence_starts)
       text.extend(rest[..length])
       column += length
+    } else if inline.defuse(rest) is some(quoted) {
+      text.extend(quoted)
+      column += quoted.size
     } else if @delimited.fence_at(lines, at, column) is some((fence, end)) {
       at = fence.last_line
       column = end
       found.push(fence)
       text.push(' ')
     } else {
-      text.push(rest[0])
-      column += 1
+      // The rest of an unpaired run of backticks isn't a shorter run.
+      length = if rest[0] == '`' { run_length(rest, 0) } else { 1 }
+      text.extend(rest[..length])
+      column += length
     }
   }
 

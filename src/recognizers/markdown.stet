@@ -1,5 +1,6 @@
 // Markdown, with GitHub's tables and footnotes.
 import ../bytewise { ahead, is_word_at, run_length }
+import ../fences/inline
 import ../marks { Found, Kind, Mark }
 import ../rows { Row }
 import ./lightweight { is_gap }
@@ -17,6 +18,7 @@ pub fn recognize(rows: [Row]) -> List<Mark> {
     }
 
     if row > 0 and is_table(rows[row - 1].text, content.text) { found.add(:table_rule, row) }
+    if inline.has_span(content.text, ticks: 1) { found.add(:inline_code, row) }
     if defined_name(content.text) is some(name) {
       references.define(name)
       found.add(:definition, row)

@@ -47,3 +47,8 @@ test "a list counts once" {
   expect kinds(each("- a\n- b\n- c", "1. a\n   more\n\n2. b")) == [:list]
   expect kinds("- a\ntext\n- b").is_empty()
 }
+
+test "code in backticks is a hint, and the marks in it are nothing" {
+  expect kinds("Write `*a*` or `[a](a.png)`.") == [:inline_code]
+  expect kinds("Write `this' or `that'.").is_empty()
+}
