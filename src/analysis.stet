@@ -4,6 +4,7 @@ import ./judging { Stretch, Verdict }
 import ./marks { Label, Mark }
 import ./recognizers/bbcode
 import ./recognizers/markdown
+import ./recognizers/roff
 import ./recognizers/tags
 import ./rows { Row, Split }
 
@@ -58,6 +59,7 @@ fn find_marks(outer: [Row]) -> List<Mark> {
   var marks = tags.recognize(outer)
   marks.append(bbcode.recognize(outer))
   marks.append(markdown.recognize(outer))
+  marks.append(roff.recognize(outer))
   marks
 }
 

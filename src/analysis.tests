@@ -15,10 +15,11 @@ table sample(label: Label) -> Str {
   :xml      => "<hive>\n  <title>Bees</title>\n\n  <queen age='2'>Ada</queen>\n</hive>\n"
   :bbcode   => "[quote=Ann]Are they [i]busy[/i]?[/quote]\n\n[b]Very.[/b] See [url=/bees]this[/url].\n"
   :markdown => "# Bees\n\nThey are *busy*.\n\n## Queens\n\nSee [this](/queens).\n"
+  :roff     => ".TH BEES 7\n.SH NAME\nbees \\- busy insects\n.PP\nThey are \\fIbusy\\fR.\n"
   else      => "Dear Ann,\n\nThe bees are busy.\n"
 }
 
-const markups: List<Label> = [:html, :xml, :bbcode, :markdown]
+const markups: List<Label> = [:html, :xml, :bbcode, :markdown, :roff]
 
 fn line_count(text: Str) -> Int { text.lines().size }
 
@@ -91,6 +92,7 @@ table Fencing | opening: Str | closing: Str {
   pre         | "<pre>"      | "</pre>"
   cdata       | "<![CDATA["  | "]]>"
   forum_code  | "[code]"     | "[/code]"
+  man_example | ".EX"        | ".EE"
 }
 
 fn fenced(fencing: Fencing, body: Str) -> Text { "{fencing.opening}\n{body}{fencing.closing}\n" }

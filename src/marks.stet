@@ -35,12 +35,17 @@ pub table Kind         | grade: Grade | points: Int | spread: Spread     | descr
   underlined_heading   | :structure   | 10          | :nowhere           | "underlined heading"
   table_rule           | :structure   | 20          | :paragraph         | "table"
   fence                | :structure   | 20          | :nowhere           | "fenced example"
+  section              | :structure   | 16          | :rest_of_paragraph | "start of a section"
+  request              | :structure   | 8           | :rest_of_paragraph | "request"
+  paired_request       | :structure   | 12          | :rest_of_paragraph | "request with its partner"
+  font_change          | :structure   | 8           | :paragraph         | "line with a change of font"
   emphasis             | :hint        | 4           | :paragraph         | "paired emphasis"
   comment              | :hint        | 2           | :nowhere           | "comment"
   definition           | :hint        | 2           | :nowhere           | "definition of a reference"
   crowded_heading      | :hint        | 4           | :rest_of_paragraph | "heading that may be a comment"
   list                 | :hint        | 4           | :nowhere           | "list"
   inline_code          | :hint        | 2           | :paragraph         | "line with code in backticks"
+  unknown_request      | :hint        | 2           | :rest_of_paragraph | "unknown request"
   unpaired_tag         | :stray       | -2          | :nowhere           | "tag with no partner"
   stray_asterisk       | :stray       | 0           | :nowhere           | "stray asterisk"
   stray_bracket        | :stray       | 0           | :nowhere           | "stray bracket"

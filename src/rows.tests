@@ -67,3 +67,8 @@ test "the marks in quoted code are defused" {
   text = each("`<b>", "``<b>`", "`a' <b> `c'", "`Bees <b.html>`_")
   expect layout(text) == "1:{text}"
 }
+
+test "roff's fences start their lines" {
+  expect examples(".nf\na .fi\n.find\n.fi") == ".nf(|a .fi|.find|)"
+  expect examples(each("a .EX\nb\n.EE", ".ex\nb\n.ee")) == ""
+}

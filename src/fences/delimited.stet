@@ -4,7 +4,7 @@ import ../marks { Label }
 import ./fence { Fence, language_at_start }
 
 // How a delimiter goes on after its name.
-type Syntax = angle_tag | square_tag | complete
+type Syntax = angle_tag | square_tag | request | complete
 
 table Delimiter | host: Label | syntax: Syntax | opening: Str      | closing: Str {
   pre           | :html       | :angle_tag     | "<pre"            | "</pre"
@@ -18,23 +18,31 @@ table Delimiter | host: Label | syntax: Syntax | opening: Str      | closing: St
   noparse       | :bbcode     | :square_tag    | "[noparse"        | "[/noparse"
   forum_html    | :bbcode     | :square_tag    | "[html"           | "[/html"
   forum_php     | :bbcode     | :square_tag    | "[php"            | "[/php"
+  no_fill       | :roff       | :request       | ".nf"             | ".fi"
+  man_example   | :roff       | :request       | ".EX"             | ".EE"
+  pod_example   | :roff       | :request       | ".Vb"             | ".Ve"
+  mdoc_example  | :roff       | :request       | ".Bd -literal"    | ".Ed"
+  display       | :roff       | :request       | ".DS"             | ".DE"
 }
 
 fn Delimiter.marker(self) -> Text {
   match @syntax {
     :angle_tag => "{@opening}>"
     :square_tag => "{@opening}]"
-    :complete => @opening
+    :request | :complete => @opening
   }
 }
 
-// Returns the length of the delimiter with this name that `text` starts with.
-fn Syntax.length(self, name: Str, text: [u8]) -> Int? {
+// Returns the length of the delimiter with this name, if there's one at this column.
+fn Syntax.length(self, name: Str, line: [u8], column: Int) -> Int? {
+  text = line[column..]
   if not text.starts_with_no_case_ascii(name) { return none }
   rest = ahead(text, name.size)
   more = match self {
     :angle_tag if rest is ['>' | ' ', ..] => (try rest.find('>')) + 1
     :square_tag if rest is [']' | '=' | ':', ..] => (try rest.find(']')) + 1
+    :request if column == 0 and text.starts_with(name) and rest is [] | [' ', ..] =>
+      return text.size
     :complete => 0
     else => return none
   }
@@ -42,12 +50,22 @@ fn Syntax.length(self, name: Str, text: [u8]) -> Int? {
   if rest[..more].ends_with("/>") { none } else { name.size + more }
 }
 
-// Returns where the first closing delimiter starts and ends.
-fn Delimiter.find_closing(self, text: [u8]) -> (Int, Int)? {
-  for at, byte in text {
-    if byte == @closing[0] and @syntax.length(@closing, text[at..]) is some(length) {
-      return (at, at + length)
+// Returns where the first closing delimiter starts and ends, looking from the column `from`.
+fn Delimiter.find_closing(self, line: [u8], from: Int) -> (Int, Int)? {
+  for column in from..line.size {
+    if line[column] == @closing[0] and @syntax.length(@closing, line, column) is some(length) {
+      return (column, column + length)
     }
+  }
+
+  none
+}
+
+fn opening_at(line: [u8], column: Int) -> (Delimiter, Int)? {
+  for delimiter in Delimiter.all {
+    if delimiter.opening[0] != line[column] { continue }
+    length = delimiter.syntax.length(delimiter.opening, line, column) else continue
+    return (delimiter, column + length)
   }
 
   none
@@ -60,18 +78,17 @@ pub fn Finder.new() -> Finder { Finder {} }
 
 // Returns the fence that opens at this column, and the column in its last line where it ends.
 pub fn Finder.fence_at(edit self, lines: [[u8]], at: Int, column: Int) -> (Fence, Int)? {
-  text = lines[at][column..]
-  delimiter =
-    try Delimiter.all.first_where(each => each.syntax.length(each.opening, text) is not none)
-  if @unclosed.has(delimiter) { return none }
-  start = column + (try delimiter.syntax.length(delimiter.opening, text))
-  if is_mere_mention(delimiter, lines[at], column, start) { return none }
+  (delimiter, start) = try opening_at(lines[at], column)
+  if @unclosed.has(delimiter) or is_mere_mention(delimiter, lines[at], column, start) {
+    return none
+  }
+
   for last in at..lines.size {
-    from = if last == at { start } else { 0 }
-    (body_end, end) = delimiter.find_closing(lines[last][from..]) else continue
-    if last == at and body_end == 0 { return none }  // As in <script src="a.js"></script>.
+    (body_end, end) =
+      delimiter.find_closing(lines[last], if last == at { start } else { 0 }) else continue
+    if last == at and body_end == start { return none }  // As in <script src="a.js"></script>.
     var body = lines[at..last + 1].map(line => copy line)
-    body[last - at].truncate(from + body_end)
+    body[last - at].truncate(body_end)
     body[0].remove_range(0, start)
     fence = Fence {
       host: delimiter.host,
@@ -83,7 +100,7 @@ pub fn Finder.fence_at(edit self, lines: [[u8]], at: Int, column: Int) -> (Fence
       body: if delimiter.syntax == :angle_tag { as_displayed(body) } else { body },
     }
 
-    return (fence, from + end)
+    return (fence, end)
   }
 
   @unclosed.add(delimiter)
@@ -96,7 +113,7 @@ fn is_mere_mention(delimiter: Delimiter, line: [u8], column: Int, start: Int) ->
   after = ahead(line, start)
   if delimiter == :code { return not after.trim().is_empty() }
   follows_word = is_word_at(line, column - 2) and line[column - 1] == ' '
-  follows_word and after is [' ' | ',' | '.', ..] and delimiter.find_closing(after) is none
+  follows_word and after is [' ' | ',' | '.', ..] and delimiter.find_closing(after, 0) is none
 }
 
 // Reads the language from an opening delimiter such as [code=html].

@@ -1,0 +1,94 @@
+// The requests of the roff typesetters, with the man, mdoc, ms and me macros.
+import ../bytewise { ahead, name_set }
+import ../marks { Found, Kind, Mark }
+import ../rows { Row }
+import ./pairing { Bracket }
+
+const title_names = name_set("TH Dt TL")
+const heading_names = name_set("SH SS Sh Ss NH")
+
+const request_names = name_set("""
+  ad am bp br ce ds el fi ft hy ie if in ll ls na ne nf nh nr pl po ps rm so sp ta ti tr ul vs
+  B BI BR HP I IB IP IR LP OP P PD PP RB RI SB SM TP TQ AI AU QP XP ip lp np pp uh
+  An Ar Cm Dd Dl Dq Dv Em Er Ev Fa Fl Fn Ft Ic In It Li Nd Nm Op Os Pa Pp Ql Sq Sy Va Xr
+  """)
+
+// Each opening request, with the one that closes it. ".." is the request whose name is a dot.
+const blocks: List<(Text, Text)> = [
+  ("RS", "RE"),
+  ("TS", "TE"),
+  ("EQ", "EN"),
+  ("AB", "AE"),
+  ("FS", "FE"),
+  ("KS", "KE"),
+  ("UR", "UE"),
+  ("Bl", "El"),
+  ("Bd", "Ed"),
+  ("de", "."),
+  ("de1", "."),
+  ("ig", "."),
+]
+
+data Request { name: [u8], arguments: [u8], row: Size }
+
+pub fn recognize(rows: [Row]) -> List<Mark> {
+  var found = Found { label: :roff }, requests = List<Request>()
+  for row, content in rows {
+    if content.text is ['.' | '\'', '\\', '"', ..] {
+      found.add(:request, row)  // A comment.
+    } else if read_request(content.text, row) is some(request) {
+      requests.push(request)
+    }
+
+    if has_font_change(content.text) { found.add(:font_change, row) }
+  }
+
+  macros = Set.of(requests.filter_map(request => defined_macro(request)))
+  partners = pairing.partners(requests.map(request => as_bracket(request.name)))
+  for at, request in requests {
+    if partners[at] is some(other) {
+      found.add_span(:paired_request, request.row, max(request.row, requests[other].row))
+    } else if kind_of(request.name, macros) is some(kind) {
+      // A section may have blank lines in it, so it's taken to last as long as the requests do.
+      last = if kind == :section { requests.size - 1 } else { at }
+      found.add_span(kind, request.row, requests[last].row)
+    }
+  }
+
+  found.marks
+}
+
+fn read_request(line: [u8], row: Size) -> Request? {
+  (name, arguments) = (try line.strip_prefix(".")).cut(' ')
+  if name.is_empty() { none } else { Request { name, arguments: arguments else [], row } }
+}
+
+fn defined_macro(request: Request) -> List<u8>? {
+  if request.name != "de".bytes and request.name != "de1".bytes { return none }
+  copy (try request.arguments.words().first())
+}
+
+// A request that opens no block gets the empty name, which nothing closes.
+fn as_bracket(name: [u8]) -> Bracket {
+  for (opening, closing) in blocks {
+    if name == opening.bytes or name == closing.bytes {
+      return Bracket { name: copy closing.bytes, is_closing: name == closing.bytes }
+    }
+  }
+
+  Bracket { name: [], is_closing: false }
+}
+
+fn kind_of(name: [u8], macros: Set<List<u8>>) -> Kind? {
+  if title_names.has(name) { return :declaration }
+  if heading_names.has(name) { return :section }
+  if request_names.has(name) { return :request }
+  if macros.has(name) { return :resolved_reference }
+  if name.size <= 2 and name.all(byte => byte.is_letter()) { :unknown_request } else { none }
+}
+
+// Looks for a change such as \fB that's undone by \fR or \fP.
+fn has_font_change(line: [u8]) -> Bool {
+  start = line.find_bytes("\\fB") else line.find_bytes("\\fI") else return false
+  ahead(line, start).contains("\\fR") or ahead(line, start).contains("\\fP")
+}
