@@ -3,6 +3,7 @@ import ./fences/fence { Fence }
 import ./judging { Stretch, Verdict }
 import ./marks { Label, Mark }
 import ./recognizers/bbcode
+import ./recognizers/latex
 import ./recognizers/markdown
 import ./recognizers/roff
 import ./recognizers/tags
@@ -60,6 +61,7 @@ fn find_marks(outer: [Row]) -> List<Mark> {
   marks.append(bbcode.recognize(outer))
   marks.append(markdown.recognize(outer))
   marks.append(roff.recognize(outer))
+  marks.append(latex.recognize(outer))
   marks
 }
 

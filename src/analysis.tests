@@ -16,10 +16,11 @@ table sample(label: Label) -> Str {
   :bbcode   => "[quote=Ann]Are they [i]busy[/i]?[/quote]\n\n[b]Very.[/b] See [url=/bees]this[/url].\n"
   :markdown => "# Bees\n\nThey are *busy*.\n\n## Queens\n\nSee [this](/queens).\n"
   :roff     => ".TH BEES 7\n.SH NAME\nbees \\- busy insects\n.PP\nThey are \\fIbusy\\fR.\n"
+  :latex    => "\\documentclass\{book}\n\\begin\{document}\nThey are \\emph\{busy}.\n\\end\{document}\n"
   else      => "Dear Ann,\n\nThe bees are busy.\n"
 }
 
-const markups: List<Label> = [:html, :xml, :bbcode, :markdown, :roff]
+const markups: List<Label> = [:html, :xml, :bbcode, :markdown, :roff, :latex]
 
 fn line_count(text: Str) -> Int { text.lines().size }
 
@@ -86,13 +87,14 @@ test "accidental punctuation leaves a file plain" {
 }
 
 // Each way to fence an example.
-table Fencing | opening: Str | closing: Str {
-  backticks   | "```"        | "```"
-  tildes      | "~~~ text"   | "~~~"
-  pre         | "<pre>"      | "</pre>"
-  cdata       | "<![CDATA["  | "]]>"
-  forum_code  | "[code]"     | "[/code]"
-  man_example | ".EX"        | ".EE"
+table Fencing | opening: Str       | closing: Str {
+  backticks   | "```"              | "```"
+  tildes      | "~~~ text"         | "~~~"
+  pre         | "<pre>"            | "</pre>"
+  cdata       | "<![CDATA["        | "]]>"
+  forum_code  | "[code]"           | "[/code]"
+  man_example | ".EX"              | ".EE"
+  verbatim    | `\begin{verbatim}` | `\end{verbatim}`
 }
 
 fn fenced(fencing: Fencing, body: Str) -> Text { "{fencing.opening}\n{body}{fencing.closing}\n" }

@@ -39,6 +39,8 @@ pub table Kind         | grade: Grade | points: Int | spread: Spread     | descr
   request              | :structure   | 8           | :rest_of_paragraph | "request"
   paired_request       | :structure   | 12          | :rest_of_paragraph | "request with its partner"
   font_change          | :structure   | 8           | :paragraph         | "line with a change of font"
+  command              | :structure   | 8           | :paragraph         | "command"
+  paired_environment   | :structure   | 12          | :nowhere           | "begin or end with its partner"
   emphasis             | :hint        | 4           | :paragraph         | "paired emphasis"
   comment              | :hint        | 2           | :nowhere           | "comment"
   definition           | :hint        | 2           | :nowhere           | "definition of a reference"
@@ -46,6 +48,7 @@ pub table Kind         | grade: Grade | points: Int | spread: Spread     | descr
   list                 | :hint        | 4           | :nowhere           | "list"
   inline_code          | :hint        | 2           | :paragraph         | "line with code in backticks"
   unknown_request      | :hint        | 2           | :rest_of_paragraph | "unknown request"
+  unknown_command      | :hint        | 2           | :paragraph         | "unknown command"
   unpaired_tag         | :stray       | -2          | :nowhere           | "tag with no partner"
   stray_asterisk       | :stray       | 0           | :nowhere           | "stray asterisk"
   stray_bracket        | :stray       | 0           | :nowhere           | "stray bracket"

@@ -7,7 +7,7 @@ import ./fences/fence { Fence }
 import ./fences/inline
 import ./fences/ruled
 
-const fence_starts = ascii_set("<[`.")
+const fence_starts = ascii_set("<[`.\\")
 
 // Lines are numbered from 1. `text` has no space at its end.
 pub data Row { first_line: Int, last_line: Int, text: List<u8>, has_fence: Bool }

@@ -63,6 +63,7 @@ test "a delimiter that's mentioned, empty or unclosed isn't a fence" {
 
 test "the marks in quoted code are defused" {
   expect layout("a `<b>` ``[i]`x`` <code>*y*</code>") == "1:a `?b?` ``?i??x`` <code>?y?</code>"
+  expect layout(`\verb|<b>| \verbose<b>o`) == `1:\verb|?b?| \verbose<b>o`
   expect layout("`<pre>`\n`</pre>`") == "1:`?pre?` 2:`?/pre?`"
   text = each("`<b>", "``<b>`", "`a' <b> `c'", "`Bees <b.html>`_")
   expect layout(text) == "1:{text}"

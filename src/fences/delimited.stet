@@ -6,23 +6,26 @@ import ./fence { Fence, language_at_start }
 // How a delimiter goes on after its name.
 type Syntax = angle_tag | square_tag | request | complete
 
-table Delimiter | host: Label | syntax: Syntax | opening: Str      | closing: Str {
-  pre           | :html       | :angle_tag     | "<pre"            | "</pre"
-  xmp           | :html       | :angle_tag     | "<xmp"            | "</xmp"
-  code          | :html       | :angle_tag     | "<code"           | "</code"
-  script        | :html       | :angle_tag     | "<script"         | "</script"
-  style         | :html       | :angle_tag     | "<style"          | "</style"
-  listing       | :xml        | :angle_tag     | "<programlisting" | "</programlisting"
-  cdata         | :xml        | :complete      | "<![CDATA["       | "]]>"
-  forum_code    | :bbcode     | :square_tag    | "[code"           | "[/code"
-  noparse       | :bbcode     | :square_tag    | "[noparse"        | "[/noparse"
-  forum_html    | :bbcode     | :square_tag    | "[html"           | "[/html"
-  forum_php     | :bbcode     | :square_tag    | "[php"            | "[/php"
-  no_fill       | :roff       | :request       | ".nf"             | ".fi"
-  man_example   | :roff       | :request       | ".EX"             | ".EE"
-  pod_example   | :roff       | :request       | ".Vb"             | ".Ve"
-  mdoc_example  | :roff       | :request       | ".Bd -literal"    | ".Ed"
-  display       | :roff       | :request       | ".DS"             | ".DE"
+table Delimiter | host: Label | syntax: Syntax | opening: Str         | closing: Str {
+  pre           | :html       | :angle_tag     | "<pre"               | "</pre"
+  xmp           | :html       | :angle_tag     | "<xmp"               | "</xmp"
+  code          | :html       | :angle_tag     | "<code"              | "</code"
+  script        | :html       | :angle_tag     | "<script"            | "</script"
+  style         | :html       | :angle_tag     | "<style"             | "</style"
+  listing       | :xml        | :angle_tag     | "<programlisting"    | "</programlisting"
+  cdata         | :xml        | :complete      | "<![CDATA["          | "]]>"
+  forum_code    | :bbcode     | :square_tag    | "[code"              | "[/code"
+  noparse       | :bbcode     | :square_tag    | "[noparse"           | "[/noparse"
+  forum_html    | :bbcode     | :square_tag    | "[html"              | "[/html"
+  forum_php     | :bbcode     | :square_tag    | "[php"               | "[/php"
+  no_fill       | :roff       | :request       | ".nf"                | ".fi"
+  man_example   | :roff       | :request       | ".EX"                | ".EE"
+  pod_example   | :roff       | :request       | ".Vb"                | ".Ve"
+  mdoc_example  | :roff       | :request       | ".Bd -literal"       | ".Ed"
+  display       | :roff       | :request       | ".DS"                | ".DE"
+  verbatim      | :latex      | :complete      | `\begin{verbatim}`   | `\end{verbatim}`
+  lstlisting    | :latex      | :complete      | `\begin{lstlisting}` | `\end{lstlisting}`
+  minted        | :latex      | :complete      | `\begin{minted}`     | `\end{minted}`
 }
 
 fn Delimiter.marker(self) -> Text {

@@ -7,7 +7,7 @@ const mark_bytes = ascii_set("<>[]\{}*\\|'`")
 // If `text` starts with quoted code, returns that with its marks defused. The quotes stay, as they
 // are evidence themselves, and so does the length, which an underline may have to match.
 pub fn defuse(text: [u8]) -> List<u8>? {
-  (start, end, length) = try (backtick_span(text) else code_element(text))
+  (start, end, length) = try (backtick_span(text) else code_element(text) else verb_command(text))
   var quoted = copy text[..length]
 
   // This is a link in reStructuredText, whose address is in angle brackets.
@@ -41,6 +41,14 @@ fn code_element(text: [u8]) -> (Int, Int, Int)? {
   window = ahead(text, 0)
   end = try (window.find_bytes("</code>") else window.find_bytes("</CODE>"))
   ("<code>".size, end, end + "</code>".size)
+}
+
+fn verb_command(text: [u8]) -> (Int, Int, Int)? {
+  quote = try (try text.strip_prefix(`\verb`)).first()
+  if quote.is_letter() { return none }
+  start = `\verb`.size + 1
+  end = start + (try ahead(text, start).find(quote))
+  (start, end, end + 1)
 }
 
 // Whether the line has code that's quoted with exactly this many backticks.
