@@ -6,6 +6,7 @@ import ./recognizers/bbcode
 import ./recognizers/latex
 import ./recognizers/markdown
 import ./recognizers/roff
+import ./recognizers/rst
 import ./recognizers/tags
 import ./rows { Row, Split }
 
@@ -22,14 +23,31 @@ pub data Analysis { line_count: Int, stretches: List<Stretch>, examples: List<Ex
 
 pub fn analyze(lines: [[u8]]) -> Analysis {
   split = rows.split(lines)
-  examples = split.fences.map(((_, fence)) => judge_example(fence))
-  Analysis { line_count: lines.size, stretches: judge(split), examples }
+  stretches = judge(split)
+  var examples = List<Example>()
+  for (_, fence) in split.fences {
+    example = judge_example(fence)
+    host = stretches[stretches.partition_point(stretch => stretch.last_line < example.first_line)]
+    if fence.is_certain
+        or is_indented_example(host.verdict.chosen.label, example.verdict.chosen.label) {
+      examples.push(example)
+    }
+  }
+
+  Analysis { line_count: lines.size, stretches, examples }
+}
+
+// In Markdown an indented block is always an example. Elsewhere it has to be in another markup.
+fn is_indented_example(host: Label, guest: Label) -> Bool {
+  host == :markdown or (guest != :plain and guest != host)
 }
 
 fn judge(split: Split) -> List<Stretch> {
   var marks = find_marks(split.rows)
   for (row, fence) in split.fences {
-    marks.push(Mark { label: fence.host, kind: :fence, row, last_row: row })
+    if fence.is_certain {
+      marks.push(Mark { label: fence.host, kind: :fence, row, last_row: row })
+    }
   }
 
   judging.stretches(split.rows, marks)
@@ -62,6 +80,7 @@ fn find_marks(outer: [Row]) -> List<Mark> {
   marks.append(markdown.recognize(outer))
   marks.append(roff.recognize(outer))
   marks.append(latex.recognize(outer))
+  marks.append(rst.recognize(outer))
   marks
 }
 

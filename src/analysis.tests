@@ -17,10 +17,11 @@ table sample(label: Label) -> Str {
   :markdown => "# Bees\n\nThey are *busy*.\n\n## Queens\n\nSee [this](/queens).\n"
   :roff     => ".TH BEES 7\n.SH NAME\nbees \\- busy insects\n.PP\nThey are \\fIbusy\\fR.\n"
   :latex    => "\\documentclass\{book}\n\\begin\{document}\nThey are \\emph\{busy}.\n\\end\{document}\n"
+  :rst      => "Bees\n====\n\nThey are ``busy``.\n\n.. note:: See Bees_.\n"
   else      => "Dear Ann,\n\nThe bees are busy.\n"
 }
 
-const markups: List<Label> = [:html, :xml, :bbcode, :markdown, :roff, :latex]
+const markups: List<Label> = [:html, :xml, :bbcode, :markdown, :roff, :latex, :rst]
 
 fn line_count(text: Str) -> Int { text.lines().size }
 
@@ -140,4 +141,30 @@ test "a post with only a [code] fence is still a forum post" {
 test "a guide that quotes another markup in backticks keeps its label" {
   quotes = "Write `[b]x[/b]` or `<p>x</p>`.\n".repeat(9)
   expect outline("# Tags\n\n{quotes}") == "1-11 markdown"
+}
+
+test "underlined headings alone are Markdown, with reStructuredText just as likely" {
+  verdict = analyze_text("Bees\n====\n\nBusy.\n\nAnts\n----\n").stretches[0].verdict
+  expect (verdict.chosen.label, verdict.chosen.score) == (:markdown, 20)
+  expect (verdict.runner_up?.label, verdict.runner_up?.score) == (:rst, 20)
+}
+
+fn indented(text: Str) -> Text { text.lines().map(line => "    {line}\n").join("") }
+
+test "an indented example is embedded, and its host keeps its label" {
+  (host, introduction) = each(
+    (Label.markdown, "Like so:"),
+    (Label.rst, "Like so::"),
+    (Label.rst, ".. code-block:: text"),
+  )
+  guest = each(markups + [:plain])
+  found = analyze_text("{sample(host)}\n{introduction}\n\n{indented(sample(guest).repeat(3))}")
+  expect found.labels() == [host]
+  expect found.examples.map(embedded => embedded.verdict.chosen.label) == [guest]
+}
+
+test "in plain text, an indented block is only reported if it has markup" {
+  expect analyze_text("He said:\n\n    Buzz.\n").examples.is_empty()
+  found = analyze_text("He wrote:\n\n{indented(sample(:html))}")
+  expect found.labels() == [:plain] and found.examples.size == 1
 }

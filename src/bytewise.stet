@@ -11,6 +11,9 @@ const max_inline_bytes = 1000
 // The part of a line, from `at` on, in which an inline mark may end.
 pub fn ahead(line: [u8], at: Int) -> [u8] { line[at..].first_items(max_inline_bytes) }
 
+// The part of a line, before `at`, in which an inline mark may start.
+pub fn behind(line: [u8], at: Int) -> [u8] { line[..at].last_items(max_inline_bytes) }
+
 // Whether there's a letter or a digit at this position, which may be outside the line.
 pub fn is_word_at(line: [u8], at: Int) -> Bool {
   line.get(at) is some(byte) and (byte.is_letter() or byte.is_digit())

@@ -2,7 +2,7 @@
 import ./marks { Label, Mark }
 import ./rows { Row }
 import ./scoring { Evidence, Track }
-import ./segments { Contender }
+import ./segments { Contender, Edge }
 
 // What it costs to start or end a markup. A paste in another markup pays four times.
 const edge_cost_between_paragraphs = 8
@@ -21,13 +21,14 @@ pub data Verdict { chosen: Candidate, runner_up: Candidate? }
 pub data Stretch { first_line: Int, last_line: Int, verdict: Verdict }
 
 // The markups that have marks in a file, and those of them that qualify.
-type Contest { tracks: List<Track>, qualified: List<Label> }
+type Contest { tracks: List<Track>, qualified: List<Label>, heading_rows: Set<Int> }
 
 fn Contest.new(rows: [Row], marks: [Mark]) -> Contest {
   seen = Label.all.filter(label => marks.any(mark => mark.label == label))
   Contest {
     tracks: seen.map(label => Track(rows, marks, label)),
     qualified: seen.filter(label => scoring.qualifies(marks, label)),
+    heading_rows: Set.of(marks.filter(mark => mark.kind.is_heading()).map(mark => Int(mark.row))),
   }
 }
 
@@ -35,12 +36,13 @@ fn Contest.best_labels(self, rows: [Row]) -> List<Label> {
   contenders = @tracks
     .filter(track => @qualified.has(track.label))
     .map(track => Contender { label: track.label, points: track.points_by_row() })
-  segments.best_labels(contenders, List.filled_by(rows.size, at => edge_cost(rows, at)))
+  segments.best_labels(contenders, List.filled_by(rows.size, at => @edge(rows, at)))
 }
 
-fn edge_cost(rows: [Row], at: Int) -> Int? {
+fn Contest.edge(self, rows: [Row], at: Int) -> Edge? {
   if at == 0 or rows[at].is_blank() { return none }
-  if rows[at - 1].is_blank() { edge_cost_between_paragraphs } else { edge_cost_in_paragraph }
+  cost = if rows[at - 1].is_blank() { edge_cost_between_paragraphs } else { edge_cost_in_paragraph }
+  Edge { cost, is_heading: @heading_rows.has(at) }
 }
 
 // Plain text, and each markup that has a mark in the rows from `start` up to `end`.

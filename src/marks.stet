@@ -41,6 +41,10 @@ pub table Kind         | grade: Grade | points: Int | spread: Spread     | descr
   font_change          | :structure   | 8           | :paragraph         | "line with a change of font"
   command              | :structure   | 8           | :paragraph         | "command"
   paired_environment   | :structure   | 12          | :nowhere           | "begin or end with its partner"
+  overlined_heading    | :structure   | 14          | :nowhere           | "heading between two rules"
+  directive            | :structure   | 20          | :paragraph         | "directive"
+  target               | :structure   | 10          | :paragraph         | "target of a reference"
+  role                 | :structure   | 12          | :paragraph         | "role"
   emphasis             | :hint        | 4           | :paragraph         | "paired emphasis"
   comment              | :hint        | 2           | :nowhere           | "comment"
   definition           | :hint        | 2           | :nowhere           | "definition of a reference"
@@ -49,6 +53,7 @@ pub table Kind         | grade: Grade | points: Int | spread: Spread     | descr
   inline_code          | :hint        | 2           | :paragraph         | "line with code in backticks"
   unknown_request      | :hint        | 2           | :rest_of_paragraph | "unknown request"
   unknown_command      | :hint        | 2           | :paragraph         | "unknown command"
+  inline_literal       | :hint        | 4           | :paragraph         | "line with code in double backticks"
   unpaired_tag         | :stray       | -2          | :nowhere           | "tag with no partner"
   stray_asterisk       | :stray       | 0           | :nowhere           | "stray asterisk"
   stray_bracket        | :stray       | 0           | :nowhere           | "stray bracket"
@@ -59,6 +64,8 @@ pub table Kind         | grade: Grade | points: Int | spread: Spread     | descr
 
 // A structure or a hint always gains points, and a stray never does.
 claim every kind: Kind { (kind.points > 0) == (kind.grade != :stray) }
+
+pub fn Kind.is_heading(self) -> Bool { self is :heading | :underlined_heading | :overlined_heading }
 
 // A mark stands in `row`, and covers the text from there to `last_row`.
 pub data Mark { label: Label, kind: Kind, row: Size, last_row: Size }

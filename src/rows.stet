@@ -4,6 +4,7 @@
 import ./bytewise { run_length }
 import ./fences/delimited
 import ./fences/fence { Fence }
+import ./fences/indented
 import ./fences/inline
 import ./fences/ruled
 
@@ -20,7 +21,7 @@ pub data Split { rows: List<Row>, fences: List<(Size, Fence)> }
 pub fn split(lines: [[u8]]) -> Split {
   var rows = List<Row>(), fences = List<(Size, Fence)>(), reader = Reader {}, at = 0
   while at < lines.size {
-    Piece { end, text, found } = reader.read(lines, at)
+    Piece { end, text, found } = reader.read(lines, at, paragraph_above(rows))
     has_fence = not found.is_empty()
     for fence in take found { fences.push((rows.size, fence)) }
     rows.push(Row { first_line: at + 1, last_line: end, text, has_fence })
@@ -28,6 +29,11 @@ pub fn split(lines: [[u8]]) -> Split {
   }
 
   Split { rows, fences }
+}
+
+// If the last row is blank, returns the text of the one before it.
+fn paragraph_above(rows: [Row]) -> [u8]? {
+  if rows is [.., above, gap] and gap.is_blank() { above.text[..] } else { none }
 }
 
 // One row's worth of the file, which stops before the line at `end`.
@@ -38,13 +44,13 @@ type Reader {
   delimited: delimited.Finder = delimited.Finder(),
 }
 
-fn Reader.read(edit self, lines: [[u8]], at: Int) -> Piece {
+fn Reader.read(edit self, lines: [[u8]], at: Int, above: [u8]?) -> Piece {
   if lines[at].trim_end().is_empty() {
     blank_count = lines[at..].find_where(line => not line.trim_end().is_empty())
     return Piece { end: at + (blank_count else (lines.size - at)) }
   }
 
-  if @ruled.fence_at(lines, at) is some(fence) {
+  if (@ruled.fence_at(lines, at) else indented.fence_at(lines, at, above)) is some(fence) {
     return Piece { end: fence.last_line + 1, found: [fence] }
   }
 

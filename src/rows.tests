@@ -73,3 +73,16 @@ test "roff's fences start their lines" {
   expect examples(".nf\na .fi\n.find\n.fi") == ".nf(|a .fi|.find|)"
   expect examples(each("a .EX\nb\n.EE", ".ex\nb\n.ee")) == ""
 }
+
+test "an indented block is an example after a code directive, two colons or prose" {
+  expect examples(".. code-block:: html\n\n   a\n\n    b\n\nc") == ".. code-block::html(|a|| b)"
+  expect layout(".. code-block:: html\n\n   a\n\n    b\n\nc") == "1-5: 6: 7:c"
+  expect examples("- Like so::\n\n  a\nb") == "::(a)"
+  expect examples("Like so:\n\n\ta\n\tb\nc") == "indented(a|b)"
+}
+
+test "other indented text isn't" {
+  above = each("<div>\n", "- Item\n", ".. note::\n", `\item Bees` + "\n", "Like so:")
+  expect examples("{above}\n    a") == ""
+  expect examples(each("Like so:\n\n  a", "Like so::\n\na", "Like so:\n\n    - a")) == ""
+}

@@ -4,7 +4,11 @@ import ./marks { Label }
 // A markup that may be chosen, and its points in each row. Plain text always scores 0.
 pub data Contender { label: Label, points: List<Int> }
 
+// A place where the label may change. `cost` is paid to start a markup there, and again to end one.
+pub data Edge { cost: Int, is_heading: Bool = false }
+
 // The best way found to reach a row. Of two that score the same, the one with fewer changes wins.
+// A change at a heading counts half, so a heading that two markups share goes with the text below.
 data Route { score: Int, changes: Int }
 
 fn Route.beats(self, other: Route) -> Bool {
@@ -15,23 +19,22 @@ fn toll(label: Label, edge_cost: Int) -> Int {
   if label == :plain { 0 } else { edge_cost }
 }
 
-// `edge_costs` has what it costs to start a markup at each row, and the same again to end one just
-// before it. It's none where the label mustn't change.
-pub fn best_labels(markups: [Contender], edge_costs: [Int?]) -> List<Label> {
-  row_count = edge_costs.size
+// `edges` has the edge above each row, or none where the label mustn't change.
+pub fn best_labels(markups: [Contender], edges: [Edge?]) -> List<Label> {
+  row_count = edges.size
   var contenders: List<Contender> = [Contender { label: :plain, points: List.filled(row_count, 0) }]
   contenders.extend(markups)
 
   // For each row and contender, the contender that its best route had in the row before.
   var came_from = List<u8>()
   var routes = List.filled(contenders.size, Route { score: 0, changes: 0 })
-  for row, edge_cost in edge_costs {
-    (leader, leaving) = best_to_leave(contenders, routes, edge_cost else 0)
+  for row, edge in edges {
+    (leader, leaving) = best_to_leave(contenders, routes, edge?.cost else 0)
     for at, contender in contenders {
       var previous = at
-      if edge_cost is some(cost) {
+      if edge is some(Edge { cost, is_heading }) {
         score = leaving.score - toll(contender.label, cost)
-        changed = Route { score, changes: leaving.changes + 1 }
+        changed = Route { score, changes: leaving.changes + if is_heading { 1 } else { 2 } }
 
         // On a tie, change as late as possible, so that neutral rows stay with the text above.
         if not routes[at].beats(changed) {

@@ -1,11 +1,14 @@
 type Points = Int where -9 <= it <= 9
 type Cost = Int where 0 <= it <= 5
-data Step { html: Points, roff: Points, edge_cost: Cost? }
+data Step { html: Points, roff: Points, edge_cost: Cost?, is_heading: Bool = false }
 
 fn choose(steps: [Step]) -> List<Label> {
   html = Contender { label: :html, points: steps.map(step => Int(step.html)) }
   roff = Contender { label: :roff, points: steps.map(step => Int(step.roff)) }
-  best_labels([html, roff], steps.map(step => step.edge_cost.map(cost => Int(cost))))
+  best_labels([html, roff], steps.map(step => step.edge_cost.map(cost => Edge {
+    cost,
+    is_heading: step.is_heading,
+  })))
 }
 
 // Returns none if a label changes where it mustn't.
@@ -41,4 +44,9 @@ test "ties go to plain text, then to fewer changes, then to the later change" {
   expect choose([step(9, 0), step(0, 8), step(9, 0)]) == [:html, :html, :html]
   expect choose([step(9, 0), step(0, 9), step(9, 0)]) == [:html, :roff, :html]
   expect choose([step(9, 0), step(0, 0), step(0, 9)]) == [:html, :html, :roff]
+}
+
+test "a neutral heading goes with the text below it" {
+  heading = Step { ..step(1, 1), is_heading: true }
+  expect choose([step(9, 0), heading, step(0, 9)]) == [:html, :roff, :roff]
 }

@@ -7,6 +7,7 @@ pub data Fence {
   host: Label,
   marker: Text,
   language: Text? = none,
+  is_certain: Bool = true,  // false for mere indentation, which plain text has too
   first_line: Int,
   last_line: Int,
   body_line: Int,

@@ -1,0 +1,57 @@
+// Examples that are set apart by being indented.
+import ../bytewise { spaces }
+import ../recognizers/lightweight
+import ./fence { Fence, language_at_start }
+
+const code_directives: List<Text> = [".. code-block::", ".. sourcecode::", ".. code::", ".. raw::"]
+const markdown_indent = 4
+
+// A tab counts as four spaces.
+fn indent(line: [u8]) -> Int {
+  line[..line.skip(0, spaces)].sum(byte => if byte == '\t' { markdown_indent } else { 1 })
+}
+
+// `paragraph_above` is the line before the blank ones that come before the line at `at`.
+pub fn fence_at(lines: [[u8]], at: Int, paragraph_above: [u8]?) -> Fence? {
+  line = lines[at]
+  for directive in code_directives {
+    argument = line.trim_start().strip_prefix(directive) else continue
+    block = try read_block(lines, at + 1, indent(line) + 1)
+    language = language_at_start(argument.trim())
+    return Fence { ..block, marker: directive, language, first_line: at }
+  }
+
+  introduction = try paragraph_above
+  if introduction.ends_with("::") and not introduction.trim_start().starts_with(".. ") {
+    return read_block(lines, at, indent(introduction) + 1)
+  }
+
+  if not is_prose(introduction) or lightweight.is_list_item(line) { return none }
+  block = try read_block(lines, at, markdown_indent)
+  Fence { ..block, host: :markdown, marker: "indented", is_certain: false }
+}
+
+// Other markups indent what's inside their own tags and directives, and a list its items.
+fn is_prose(line: [u8]) -> Bool {
+  [first, ..] = line else return false
+  if first.is_space() or first is '<' | '.' | '\\' or lightweight.is_list_item(line) {
+    return false
+  }
+
+  line is not [.., '>' | ']' | '{' | '}']
+}
+
+// Reads the lines from `first` on that are blank or indented this much, if there are any.
+fn read_block(lines: [[u8]], first: Int, min_indent: Int) -> Fence? {
+  var last_text: Int? = none, margin = Int.max_value()
+  for at in first..lines.size {
+    if lines[at].trim().is_empty() { continue }
+    if indent(lines[at]) < min_indent { break }
+    last_text = at
+    margin = min(margin, lines[at].skip(0, spaces))
+  }
+
+  last = try last_text
+  body = lines[first..last + 1].map(line => copy line[min(margin, line.size)..])
+  Fence { host: :rst, marker: "::", first_line: first, last_line: last, body_line: first, body }
+}
