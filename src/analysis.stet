@@ -5,6 +5,7 @@ import ./marks { Label, Mark }
 import ./recognizers/bbcode
 import ./recognizers/latex
 import ./recognizers/markdown
+import ./recognizers/mediawiki
 import ./recognizers/roff
 import ./recognizers/rst
 import ./recognizers/tags
@@ -81,6 +82,7 @@ fn find_marks(outer: [Row]) -> List<Mark> {
   marks.append(roff.recognize(outer))
   marks.append(latex.recognize(outer))
   marks.append(rst.recognize(outer))
+  marks.append(mediawiki.recognize(outer))
   marks
 }
 

@@ -54,6 +54,8 @@ pub table Kind         | grade: Grade | points: Int | spread: Spread     | descr
   unknown_request      | :hint        | 2           | :rest_of_paragraph | "unknown request"
   unknown_command      | :hint        | 2           | :paragraph         | "unknown command"
   inline_literal       | :hint        | 4           | :paragraph         | "line with code in double backticks"
+  template             | :hint        | 4           | :paragraph         | "template"
+  bare_page_link       | :hint        | 4           | :paragraph         | "page name in double brackets"
   unpaired_tag         | :stray       | -2          | :nowhere           | "tag with no partner"
   stray_asterisk       | :stray       | 0           | :nowhere           | "stray asterisk"
   stray_bracket        | :stray       | 0           | :nowhere           | "stray bracket"

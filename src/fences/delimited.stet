@@ -26,6 +26,8 @@ table Delimiter | host: Label | syntax: Syntax | opening: Str         | closing:
   verbatim      | :latex      | :complete      | `\begin{verbatim}`   | `\end{verbatim}`
   lstlisting    | :latex      | :complete      | `\begin{lstlisting}` | `\end{lstlisting}`
   minted        | :latex      | :complete      | `\begin{minted}`     | `\end{minted}`
+  nowiki        | :mediawiki  | :angle_tag     | "<nowiki"            | "</nowiki"
+  highlighted   | :mediawiki  | :angle_tag     | "<syntaxhighlight"   | "</syntaxhighlight"
 }
 
 fn Delimiter.marker(self) -> Text {

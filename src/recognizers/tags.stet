@@ -1,5 +1,6 @@
 // Web tags. The two markups nest in each other and share some names, so the outermost element
-// decides: all that's in it is HTML if it has an HTML name, and otherwise XML.
+// decides: all that's in it is HTML if it has an HTML name, and otherwise XML. MediaWiki's few
+// tags of its own are found here too.
 import ../bytewise { name_set }
 import ../marks { Found, Kind, Label, Mark }
 import ../rows { Row }
@@ -19,6 +20,8 @@ const block_names = name_set("""
   noscript object ol option p param picture pre script section select source style summary table
   tbody td textarea tfoot th thead title tr ul video
   """)
+
+const wiki_names = name_set("ref references gallery noinclude includeonly")
 
 // These need no closing tag, and unlike <input> or <option> they aren't placeholders in manuals.
 const lone_names = name_set("br hr p li dt dd tr td th")
@@ -51,6 +54,7 @@ fn find_partners(tags: [Tag]) -> List<Int?> {
 }
 
 fn label_of_name(name: [u8]) -> Label {
+  if wiki_names.has(name) { return :mediawiki }
   if inline_names.has(name) or block_names.has(name) { :html } else { :xml }
 }
 

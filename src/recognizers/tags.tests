@@ -37,6 +37,7 @@ test "a link to an anchor is resolved if the anchor exists" {
 
 test "the outermost element decides between HTML and XML" {
   expect labels("<item><title>x</title></item>") == [:xml, :xml, :xml, :xml]
+  expect labels("<ref>x</ref>") == [:mediawiki, :mediawiki]
   expect labels("<div><svg>x</svg></div>") == [:html, :html, :html, :html]
   expect labels("<?xml version='1.0'?>\n<html></html>") == [:html, :html, :html]
   expect labels("<?xml version='1.0'?>\n<rss><title>cut</title>") == [:xml, :xml, :xml, :xml]

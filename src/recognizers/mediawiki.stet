@@ -1,0 +1,82 @@
+// The markup of MediaWiki, which Wikipedia uses.
+import ../bytewise { ahead, is_word_at, run_length }
+import ../marks { Found, Kind, Mark }
+import ../rows { Row }
+import ./pairing { Bracket }
+
+pub fn recognize(rows: [Row]) -> List<Mark> {
+  var found = Found { label: :mediawiki }, brackets = List<Bracket>(), bracket_rows = List<Size>()
+  for row, content in rows {
+    line = content.text
+    if is_heading(line) { found.add_span(:heading, row, rows.size - 1) }
+    var at = 0
+    while at < line.size {
+      if read_bracket(line, at) is some(bracket) {
+        brackets.push(bracket)
+        bracket_rows.push(row)
+        at += 2
+      } else if read_inline(line, at) is some((kind, length)) {
+        found.add(kind, row)
+        at += length
+      } else {
+        at += 1
+      }
+    }
+  }
+
+  for at, partner in pairing.partners(brackets) {
+    other = partner else continue
+    if brackets[at].is_closing { continue }
+    kind: Kind = if brackets[at].name == "table".bytes { :table_rule } else { :template }
+    found.add_span(kind, bracket_rows[at], bracket_rows[other])
+  }
+
+  found.marks
+}
+
+// Reads "== Title ==". With more than four signs, it's more often a banner in a log.
+fn is_heading(line: [u8]) -> Bool {
+  if not line.starts_with("==") { return false }
+  level = run_length(line, 0)
+  title = line.trim_chars("=")
+  level <= 4
+    and line.size == title.size + 2 * level
+    and not title.has('=')
+    and title.any(byte => byte.is_letter() or byte >= 0x80)
+}
+
+// Reads either end of a {| table |} or a {{template}}.
+fn read_bracket(line: [u8], at: Int) -> Bracket? {
+  (name, is_closing) = match line[at..] {
+    ['{', '|', ..] if at == 0 => ("table", false)
+    ['|', '}'] if at == 0 => ("table", true)
+    ['{', '{', first, ..] if first.is_letter() => ("template", false)
+    ['}', '}', ..] => ("template", true)
+    else => return none
+  }
+
+  Bracket { name: copy name.bytes, is_closing }
+}
+
+// Returns the kind and the length of a link, or of text in ''italics'' or '''bold'''.
+fn read_inline(line: [u8], at: Int) -> (Kind, Int)? {
+  if line[at] is not '[' | '\'' or is_word_at(line, at - 1) { return none }
+  text = ahead(line, at)
+  if text.starts_with("[[") {
+    (page, some([']', ..])) = text[2..].cut(']') else return none
+    if not is_word_at(page, 0) and page is not [0x80..=0xFF, ..] { return none }
+
+    // A bare [[name]] is also a table in TOML and an anchor in AsciiDoc.
+    is_sure = page.has('|') or page.starts_with("Category:")
+    return (if is_sure { :link } else { :bare_page_link }, page.size + 4)
+  }
+
+  if text.starts_with("[http://") or text.starts_with("[https://") {
+    end = try text.find(']')
+    return if text[..end].has(' ') { (:link, end + 1) } else { none }
+  }
+
+  quotes = run_length(text, 0)
+  if text[0] != '\'' or quotes is not 2 | 3 | 5 or not is_word_at(text, quotes) { return none }
+  (:emphasis, 2 * quotes + (try text[quotes..].find_bytes(text[..quotes])))
+}
