@@ -1,4 +1,4 @@
-// whichmarkup [FILE...]
+// whichmarkup [PATH...]
 //
 // Exits with 1 if a file couldn't be judged, 2 for a wrong command line and 3 if output was lost.
 import cli
@@ -8,11 +8,11 @@ import ./analysis
 import ./lines
 import ./report
 
-// Says which markup each stretch of a text file is written in, and why. With no file, or with -, it
-// reads standard input.
-data Options { files: List<cli.FileOrDash> }
+// Says which markup each stretch of a text file is written in, and why. A folder stands for all the
+// files below it. With no path, or with -, it reads standard input.
+data Options { paths: List<cli.FileOrDash> }
 
-Options is cli.Cli { files as "FILE" }
+Options is cli.Cli { paths as "PATH" }
 
 // A file that can't be judged is reported, and the run goes on to the next.
 type Run { has_skipped: Bool = false }
@@ -35,12 +35,35 @@ fn Run.judge_file(edit self, name: Str, path: Path?) {
   io.with_stdout(add => add(report.full(name, found)))
 }
 
+// In a folder, links and special files are passed over. A named pipe would never end.
+fn Run.judge_folder(edit self, name: Str, folder: Path) {
+  entries = io.walk(folder, enter: _ => true, on_failure: (_, e) => @skip(e.unquoted())) catch e {
+    return @skip(e.unquoted())
+  }
+
+  for entry in entries {
+    if entry.stat.kind == :file {
+      @judge_file("{name.trim_suffix("/")}/{entry.name}", entry.path)
+    }
+  }
+}
+
+fn Run.judge_operand(edit self, operand: cli.FileOrDash) {
+  path = operand.path() else return @judge_file("-", none)
+  stat = io.stat(path) catch e { return @skip(e.unquoted()) }
+  if stat?.kind == :folder {
+    @judge_folder(operand.text(), path)
+  } else {
+    @judge_file(operand.text(), path)
+  }
+}
+
 fn main() -> u8 {
   options = cli.read<Options>("whichmarkup") catch e { return cli.report(e) }
   var run = Run {}
   {
-    if options.files.is_empty() { run.judge_file("-", none) }
-    for file in options.files { run.judge_file(file.text(), file.path()) }
+    if options.paths.is_empty() { run.judge_file("-", none) }
+    for operand in options.paths { run.judge_operand(operand) }
   } catch e {
     return io.report(3, "whichmarkup: the output is incomplete: {e}")
   }

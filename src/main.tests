@@ -59,6 +59,15 @@ test "a file that can't be judged doesn't stop the rest" with scenarios {
   })
 }
 
+test "a folder stands for the files below it, in order" with scenarios {
+  files = [("box/b", ""), ("box/a/deep", ""), ("box/c\n", "")]
+  folder = each("box", "box/")
+  scenarios.run(main, autostart: false, files: files.map(x => (x.0, x.1.bytes)), () => {
+    expect run_command(folder)
+      == CommandResult { stdout: "box/a/deep: plain\nbox/b: plain\nbox/c\u{FFFD}: plain\n" }
+  })
+}
+
 test "the command line is checked" with scenarios {
   with_tool(() => {
     expect run_command("--help").stdout.contains("usage")
