@@ -1,4 +1,5 @@
 // Divides a file into labeled stretches by its marks, and explains each label.
+import json { Json }
 import ./marks { Label, Mark }
 import ./rows { Row }
 import ./scoring { Evidence, Track }
@@ -17,6 +18,8 @@ pub fn plain_text() -> Candidate {
 
 // There's no runner-up for plain text that has no marks at all.
 pub data Verdict { chosen: Candidate, runner_up: Candidate? }
+
+pub Verdict is Json { writes_null = true }
 
 pub data Stretch { first_line: Int, last_line: Int, verdict: Verdict }
 

@@ -1,4 +1,4 @@
-// whichmarkup [PATH...]
+// whichmarkup [--brief | --json] [PATH...]
 //
 // Exits with 1 if a file couldn't be judged, 2 for a wrong command line and 3 if output was lost.
 import cli
@@ -10,12 +10,16 @@ import ./report
 
 // Says which markup each stretch of a text file is written in, and why. A folder stands for all the
 // files below it. With no path, or with -, it reads standard input.
-data Options { paths: List<cli.FileOrDash> }
+data Options {
+  paths: List<cli.FileOrDash>,
+  brief: Bool,  // print only each file's labels
+  json: Bool,   // print a line of JSON for each file
+} where not (brief and json), "--brief and --json can't be used together"
 
-Options is cli.Cli { paths as "PATH" }
+Options is cli.Cli { paths as "PATH", brief as "-b --brief" }
 
 // A file that can't be judged is reported, and the run goes on to the next.
-type Run { has_skipped: Bool = false }
+type Run { format: report.Format, has_skipped: Bool = false }
 
 fn Run.skip(edit self, reason: Str) {
   io.print_error("whichmarkup: {system.unquoted_line(reason)}")
@@ -32,7 +36,7 @@ fn Run.judge_file(edit self, name: Str, path: Path?) {
   }
 
   found = analysis.analyze(lines.split(text))
-  io.with_stdout(add => add(report.full(name, found)))
+  io.with_stdout(add => add(report.write(@format, name, found)))
 }
 
 // In a folder, links and special files are passed over. A named pipe would never end.
@@ -60,7 +64,10 @@ fn Run.judge_operand(edit self, operand: cli.FileOrDash) {
 
 fn main() -> u8 {
   options = cli.read<Options>("whichmarkup") catch e { return cli.report(e) }
-  var run = Run {}
+  var run = Run {
+    format: if options.json { :json } else if options.brief { :brief } else { :full },
+  }
+
   {
     if options.paths.is_empty() { run.judge_file("-", none) }
     for operand in options.paths { run.judge_operand(operand) }

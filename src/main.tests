@@ -39,6 +39,32 @@ test "an example is reported under its stretch, with the file's line numbers" wi
   })
 }
 
+test "a brief report has the labels, starting with the one that has most lines" with scenarios {
+  with_tool(() => {
+    write_file("mixed", "Ann,\n\nHere:\n\n<html>\n<p>a\n<p>b\n<p>c\n</html>\n")
+    expect run_command("-b post mixed").stdout == "post: bbcode\nmixed: html, plain\n"
+  })
+}
+
+test "a JSON report is one line for each file" with scenarios {
+  plain = `{"label":"plain","score":0,"qualifies":true,"evidence":[]}`
+  evidence = `{"what":"fenced example","count":1,"points":20,"lines":[1],"last_line":1}`
+  expected = [
+    `{"file":"-","labels":["markdown"],"line_count":2,"stretches":[{"first_line":1,"last_line":2,`,
+    `"verdict":{"chosen":{"label":"markdown","score":20,"qualifies":true,"evidence":[`,
+    evidence,
+    `]},"runner_up":`,
+    plain,
+    `}}],"embedded":[{"first_line":1,"last_line":2,"marker":"~~~","language":"sh",`,
+    `"verdict":{"chosen":`,
+    plain,
+    `,"runner_up":null}}]}`,
+  ].join("")
+  with_tool(() => {
+    expect run_command("--json", input: "~~~sh\n~~~\n").stdout == "{expected}\n"
+  })
+}
+
 test "standard input is read if no file is named, or for a dash" with scenarios {
   arguments = each("", "-")
   with_tool(() => {
@@ -72,6 +98,7 @@ test "the command line is checked" with scenarios {
   with_tool(() => {
     expect run_command("--help").stdout.contains("usage")
     expect run_command("--nonsense").exit_code == 2
+    expect run_command("--brief --json").exit_code == 2
   })
 }
 

@@ -1,9 +1,41 @@
 // Writes out an analysis.
+import json { Json }
 import printf
-import ./analysis { Analysis }
-import ./judging { Candidate, Verdict }
+import ./analysis { Analysis, Example }
+import ./judging { Candidate, Stretch, Verdict }
+import ./marks { Label }
 
-pub fn full(name: Str, analysis: Analysis) -> Text {
+pub type Format = full | brief | json
+
+pub fn write(format: Format, name: Str, analysis: Analysis) -> Text {
+  match format {
+    :full => full(name, analysis)
+    :brief => brief(name, analysis)
+    :json => json_line(name, analysis)
+  }
+}
+
+data JsonReport is Json {
+  file: Text,
+  labels: List<Label>,
+  line_count: Int,
+  stretches: List<Stretch>,
+  embedded: List<Example>,
+}
+
+fn json_line(name: Str, analysis: Analysis) -> Text {
+  report = JsonReport {
+    file: name,
+    labels: analysis.labels(),
+    line_count: analysis.line_count,
+    stretches: analysis.stretches,
+    embedded: analysis.examples,
+  }
+
+  "{json.encode(report)}\n"
+}
+
+fn full(name: Str, analysis: Analysis) -> Text {
   var report = brief(name, analysis)
   for stretch in analysis.stretches {
     report.add("  {line_range(stretch.first_line, stretch.last_line)}: ")
