@@ -58,21 +58,37 @@ fn label_of_name(name: [u8]) -> Label {
   if inline_names.has(name) or block_names.has(name) { :html } else { :xml }
 }
 
+// If a doctype or an "<?xml" comes just before this tag, apart from comments, returns its name.
+fn declared_name(tags: [Tag], at: Int) -> [u8]? {
+  previous = tags[try tags[..at].find_last_where(tag => tag.form != :comment)]
+  if previous.form == :declaration { previous.name[..] } else { none }
+}
+
 // Returns the last tag of the element that opens at `at`. A document's root may have lost its end.
 fn end_of_element(rows: [Row], tags: [Tag], partners: [Int?], at: Int) -> Int? {
   tag = tags[at]
   if tag.form != :opening { return none }
-  is_declared = at > 0 and tags[at - 1].form == :declaration
   line = rows[tag.row].text
   is_page = tag.name == "html".bytes and line.starts_with_no_case_ascii("<html")
-  partners[at] else if is_declared or is_page { tags.size - 1 } else { none }
+  partners[at]
+    else if is_page or declared_name(tags, at) is not none { tags.size - 1 } else { none }
+}
+
+fn label_of_outermost(tags: [Tag], at: Int) -> Label {
+  tag = tags[at]
+  if tag.form == :comment { return :html }
+
+  // DocBook's root is <article>, which is also a name in HTML.
+  is_xml_root =
+    tag.name != "html".bytes and declared_name(tags, at) is some(name) and name != "html".bytes
+  if is_xml_root { :xml } else { label_of_name(tag.name) }
 }
 
 fn find_labels(rows: [Row], tags: [Tag], partners: [Int?]) -> List<Label> {
   var labels = List<Label>(), outer_label = Label.html, outer_end = -1
   for at, tag in tags {
     if at > outer_end {
-      outer_label = if tag.form == :comment { :html } else { label_of_name(tag.name) }
+      outer_label = label_of_outermost(tags, at)
       outer_end = end_of_element(rows, tags, partners, at) else at
     }
 

@@ -42,3 +42,11 @@ test "the outermost element decides between HTML and XML" {
   expect labels("<?xml version='1.0'?>\n<html></html>") == [:html, :html, :html]
   expect labels("<?xml version='1.0'?>\n<rss><title>cut</title>") == [:xml, :xml, :xml, :xml]
 }
+
+test "a declared root holds its document, even after a comment or if it was cut off" {
+  expect labels("<?xml version='1.0'?>\n<!-- a -->\n<rss><title>cut</title>")
+    .all(label => label == :xml)
+  expect labels("<!DOCTYPE article>\n<article><title>a</title></article>")
+    .all(label => label == :xml)
+  expect labels("<!DOCTYPE html>\n<title>a</title>").all(label => label == :html)
+}
