@@ -170,3 +170,8 @@ test "in plain text, an indented block is only reported if it has markup" {
   found = analyze_text("He wrote:\n\n{indented(sample(:html))}")
   expect found.labels() == [:plain] and found.examples.size == 1
 }
+
+test "prose after a manual page belongs to it only if the page has such paragraphs" {
+  expect outline("{sample(:roff)}\nYours,\nBob\n") == "1-6 roff, 7-8 plain"
+  expect outline(".TH BEES 7\n.SH NAME\n\nBees\n.SH NOTES\n\nThey are\nbusy.\n") == "1-8 roff"
+}

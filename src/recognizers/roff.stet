@@ -43,19 +43,31 @@ pub fn recognize(rows: [Row]) -> List<Mark> {
     if has_font_change(content.text) { found.add(:font_change, row) }
   }
 
+  last_request = requests.last() else return found.marks
+
+  // The sections last as long as the requests do, or to the end of the file if this author starts
+  // paragraphs with a blank line and no request.
+  body = rows[requests[0].row..last_request.row]
+  sections_end = if has_bare_paragraph(body) { rows.size - 1 } else { last_request.row }
   macros = Set.of(requests.filter_map(request => defined_macro(request)))
   partners = pairing.partners(requests.map(request => as_bracket(request.name)))
   for at, request in requests {
     if partners[at] is some(other) {
       found.add_span(:paired_request, request.row, max(request.row, requests[other].row))
     } else if kind_of(request.name, macros) is some(kind) {
-      // A section may have blank lines in it, so it's taken to last as long as the requests do.
-      last = if kind == :section { requests.size - 1 } else { at }
-      found.add_span(kind, request.row, requests[last].row)
+      found.add_span(kind, request.row, if kind == :section { sections_end } else { request.row })
     }
   }
 
   found.marks
+}
+
+fn has_bare_paragraph(rows: [Row]) -> Bool {
+  for at in 1..rows.size {
+    if rows[at - 1].is_blank() and rows[at].text is [first, ..] and first != '.' { return true }
+  }
+
+  false
 }
 
 fn read_request(line: [u8], row: Size) -> Request? {
