@@ -61,7 +61,7 @@ pub table Kind         | grade: Grade | points: Int | spread: Spread     | descr
   stray_bracket        | :stray       | 0           | :nowhere           | "stray bracket"
   unresolved_reference | :stray       | 0           | :nowhere           | "reference to nothing"
   placeholder          | :stray       | 0           | :nowhere           | "word in angle brackets"
-  script_comment       | :stray       | -4          | :nowhere           | "line in a run of # comments"
+  script_comment       | :stray       | -4          | :nowhere           | "# comment, as in a script"
 }
 
 // A structure or a hint always gains points, and a stray never does.

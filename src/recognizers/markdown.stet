@@ -45,6 +45,7 @@ fn heading_kind(rows: [Row], at: Int) -> Kind? {
 
   // "#" also begins a comment in scripts, where it comes in runs, or just above the code.
   level = try hash_level(rows[at].text)
+  if rows[0].text.starts_with("#!/") { return :script_comment }
   if is_same_comment(rows, at - 1, level) or is_same_comment(rows, at + 1, level) {
     return :script_comment
   }

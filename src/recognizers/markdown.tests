@@ -7,7 +7,8 @@ test "a heading stands apart, and a script's comment doesn't" {
   expect kinds("# Bees\n## Queens") == [:crowded_heading, :heading]
   expect kinds("# Count them\nn = 1") == [:crowded_heading]
   expect kinds("# Count\n# them") == [:script_comment, :script_comment]
-  expect kinds("#!/bin/sh\n# Count") == [:script_comment]
+  expect kinds(each("#!/bin/sh\n# Count", "#!/bin/sh\n\n## Count", "#\n# Count"))
+    == [:script_comment]
   expect kinds(each("#1 fan", "#include", "Item # 5", "####### x")).is_empty()
 }
 
