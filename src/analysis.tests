@@ -175,3 +175,8 @@ test "prose after a manual page belongs to it only if the page has such paragrap
   expect outline("{sample(:roff)}\nYours,\nBob\n") == "1-6 roff, 7-8 plain"
   expect outline(".TH BEES 7\n.SH NAME\n\nBees\n.SH NOTES\n\nThey are\nbusy.\n") == "1-8 roff"
 }
+
+test "single backticks don't turn reStructuredText into Markdown" {
+  sections = "Ants\n----\n\n{"Call `march`.\n".repeat(20)}\n".repeat(2)
+  expect analyze_text("{sample(:rst)}\n{sections}").labels() == [:rst]
+}

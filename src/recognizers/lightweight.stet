@@ -1,5 +1,6 @@
 // The marks that Markdown and reStructuredText share with each other, and with plain text.
 import ../bytewise { ahead, digits, is_word_at, run_length }
+import ../fences/inline
 import ../marks { Found }
 import ../rows { Row }
 
@@ -30,8 +31,16 @@ pub fn is_list_item(line: [u8]) -> Bool {
   if end > 0 { text[end..] is ['.', ' ', _, ..] } else { text is ['-' | '*' | '+', ' ', _, ..] }
 }
 
+pub fn find_hints(rows: [Row], edit found: Found) {
+  find_lists(rows, edit found)
+  find_emphasis(rows, edit found)
+  for row, content in rows {
+    if inline.has_span(content.text, ticks: 1) { found.add(:inline_code, row) }
+  }
+}
+
 // A list counts once, at its first item, since a long one is no surer a sign than a short one.
-pub fn find_lists(rows: [Row], edit found: Found) {
+fn find_lists(rows: [Row], edit found: Found) {
   var first_item: Size? = none, last_item: Size = 0
   for row, content in rows {
     if is_list_item(content.text) {
@@ -49,7 +58,7 @@ fn add_list(first_item: Size?, last_item: Size, edit found: Found) {
   if first_item is some(first) and first < last_item { found.add_span(:list, first, last_item) }
 }
 
-pub fn find_emphasis(rows: [Row], edit found: Found) {
+fn find_emphasis(rows: [Row], edit found: Found) {
   for row, content in rows {
     line = content.text
     var at = if is_list_item(line) { line.size - line.trim_start().size + 1 } else { 0 }

@@ -1,6 +1,5 @@
 // Markdown, with GitHub's tables and footnotes.
 import ../bytewise { ahead, is_word_at, run_length }
-import ../fences/inline
 import ../marks { Found, Kind, Mark }
 import ../rows { Row }
 import ./lightweight { is_gap }
@@ -18,7 +17,6 @@ pub fn recognize(rows: [Row]) -> List<Mark> {
     }
 
     if row > 0 and is_table(rows[row - 1].text, content.text) { found.add(:table_rule, row) }
-    if inline.has_span(content.text, ticks: 1) { found.add(:inline_code, row) }
     if defined_name(content.text) is some(name) {
       references.define(name)
       found.add(:definition, row)
@@ -29,8 +27,7 @@ pub fn recognize(rows: [Row]) -> List<Mark> {
 
   // Any bracketed words might be a reference, so those that lead nowhere are just brackets.
   references.resolve(edit found, unresolved: :stray_bracket)
-  lightweight.find_lists(rows, edit found)
-  lightweight.find_emphasis(rows, edit found)
+  lightweight.find_hints(rows, edit found)
   found.marks
 }
 

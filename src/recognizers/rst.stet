@@ -31,8 +31,7 @@ pub fn recognize(rows: [Row]) -> List<Mark> {
   }
 
   references.resolve(edit found)
-  lightweight.find_lists(rows, edit found)
-  lightweight.find_emphasis(rows, edit found)
+  lightweight.find_hints(rows, edit found)
   found.marks
 }
 

@@ -15,15 +15,16 @@ test "a directive has two dots before it and two colons after" {
 }
 
 test "roles, links and literals are in backticks" {
-  expect kinds("See :py:func:`buzz`.") == [:role]
-  expect kinds(each("See `bees <b.html>`_.", "`bees <b.html>`__")) == [:link]
+  expect kinds("See :py:func:`buzz`.") == [:role, :inline_code]
+  expect kinds(each("See `bees <b.html>`_.", "`bees <b.html>`__")) == [:link, :inline_code]
   expect kinds("Call ``buzz``.") == [:inline_literal]
-  expect kinds("Note:`buzz`").is_empty()
+  expect kinds("Note:`buzz`") == [:inline_code]
 }
 
 test "a reference counts if it has a target" {
-  expect kinds(each("Bees_.\n\n.. _bees: /b", "`a b`_\n\n.. _a b:", "[1]_\n\n.. [1] Mostly"))
+  expect kinds(each("Bees_.\n\n.. _bees: /b", "[1]_\n\n.. [1] Mostly"))
     == [:resolved_reference, :target]
+  expect kinds("`a b`_\n\n.. _a b:") == [:resolved_reference, :inline_code, :target]
   expect kinds("Bees\n====\n\nSee Bees_") == [:underlined_heading, :resolved_reference]
   expect kinds("wasps_") == [:unresolved_reference]
   expect kinds("snake_case").is_empty()
