@@ -3,12 +3,15 @@
 
 pub data NotText {}
 
-// Returns the file's text without its byte-order mark.
+// Returns the file's text without its byte-order mark. UTF-16 that has no such mark is known by
+// starting with two ASCII characters.
 pub fn decode(take file: List<u8>) -> List<u8> {
   text = match file[..] {
     [0xFF, 0xFE, ..] => from_utf16(file[2..], is_big_endian: false)
     [0xFE, 0xFF, ..] => from_utf16(file[2..], is_big_endian: true)
     [0xEF, 0xBB, 0xBF, ..] => copy file[3..]
+    ['\t'..='~', 0, '\t'..='~', 0, ..] => from_utf16(file, is_big_endian: false)
+    [0, '\t'..='~', 0, '\t'..='~', ..] => from_utf16(file, is_big_endian: true)
     else => file
   }
 

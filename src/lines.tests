@@ -25,6 +25,11 @@ test "a byte-order mark is dropped, and UTF-16 is converted" {
   expect decode([0xFE, 0xFF, 0, '#', 0]) == "#\u{FFFD}".bytes
 }
 
+test "UTF-16 is known without its mark" {
+  expect decode(['<', 0, 'p', 0, '>', 0]) == "<p>".bytes
+  expect decode([0, '<', 0, 'p', 0, '>']) == "<p>".bytes
+}
+
 test "old encodings, padding and slight damage are still text" {
   expect decode(['c', 'a', 'f', 0xE9]).size == 4
   expect decode(['a', 0, 0, 0, 0]).size == 5
