@@ -92,9 +92,7 @@ pub fn Finder.fence_at(edit self, lines: [[u8]], at: Int, column: Int) -> (Fence
     (body_end, end) =
       delimiter.find_closing(lines[last], if last == at { start } else { 0 }) else continue
     if last == at and body_end == start { return none }  // As in <script src="a.js"></script>.
-    var body = lines[at..last + 1].map(line => copy line)
-    body[last - at].truncate(body_end)
-    body[0].remove_range(0, start)
+    body = between(lines[at..last + 1], start, body_end)
     fence = Fence {
       host: delimiter.host,
       marker: delimiter.marker(),
@@ -110,6 +108,15 @@ pub fn Finder.fence_at(edit self, lines: [[u8]], at: Int, column: Int) -> (Fence
 
   @unclosed.add(delimiter)
   none
+}
+
+// Copies the text from a column in the first line to a column in the last. Only that much is
+// copied, because one huge line may hold many fences.
+fn between(lines: [[u8]], start: Int, end: Int) -> List<List<u8>> {
+  List.filled_by(lines.size, at => {
+    line = if at == lines.size - 1 { lines[at][..end] } else { lines[at] }
+    copy (if at == 0 { line[start..] } else { line })
+  })
 }
 
 // A sentence such as "use the <pre> tag" mustn't hide all that's between it and a later </pre>.

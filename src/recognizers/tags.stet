@@ -86,7 +86,7 @@ fn label_of_outermost(tags: [Tag], at: Int) -> Label {
 
 fn find_labels(rows: [Row], tags: [Tag], partners: [Int?]) -> List<Label> {
   var labels = List<Label>(), outer_label = Label.html, outer_end = -1
-  for at, tag in tags {
+  for at in 0..tags.size {
     if at > outer_end {
       outer_label = label_of_outermost(tags, at)
       outer_end = end_of_element(rows, tags, partners, at) else at

@@ -1,0 +1,28 @@
+#!/bin/sh
+# Runs the built program on a large archive, and on files that are made to be slow to read.
+set -eu
+
+# Writes $2 copies of a text, in which \n is a line break.
+repeat() {
+  awk -v text="$1" -v count="$2" 'BEGIN { for (i = 0; i < count; i++) printf "%s", text }'
+}
+
+mkdir archive
+awk 'BEGIN {
+  for (i = 0; i < 5000; i++) {
+    file = "archive/" i
+    print "# Bees\n\nSee [this](/bees).\n\n```\n[b]Buzz[/b]\n```" > file
+    close(file)
+  }
+}'
+[ "$("$PROGRAM" --brief archive | grep -c ': markdown$')" = 5000 ]
+
+repeat '# Bees\n\nSee [this](/bees).\n\n<div>\n<p>Buzz</p>\n</div>\n\n' 50000 > mixed
+[ "$("$PROGRAM" mixed | grep -c '^  lines')" = 100000 ]
+
+# Each takes under a second, and would take minutes if the work grew with the square of the size.
+for text in '[' '[b]' '[/b]' '<a ' '<a>' '</a>' '<!---->' '*a ' '`a``' 'a_ ' '\\begin{a}' '{{a' \
+  "''a " '[a](' 'a <pre> b ' '<script>' '[code]a[/code]' '```x\n' '.nf\n' '.SH\n' 'a::\n\n'; do
+  repeat "$text" 300000 > hostile
+  timeout 30 "$PROGRAM" --brief hostile > out || { echo "failed on copies of $text"; exit 1; }
+done
