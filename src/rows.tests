@@ -27,6 +27,10 @@ test "a ruled fence is one row, without its example" {
   expect examples("> ```\n> b\n> ```") == "```(b)"
 }
 
+test "a fence may open on a list's bullet" {
+  expect examples("  * ```\n    a\n    ```\n\ntext\n\n```\nb\n```") == "```(a) ```(b)"
+}
+
 test "only a rule that's as long, bare and no deeper closes a fence" {
   expect examples("````\n```\n~~~~\n````x\n    ````\n`````") == "```(```|~~~~|````x|    ````)"
 }

@@ -1,22 +1,34 @@
 // Markdown's fences, which are lines of backticks or tildes.
-import ../bytewise { run_length }
+import ../bytewise { run_length, spaces }
+import ../recognizers/lightweight
 import ./fence { Fence, language_at_start }
 
 const margin_bytes = ascii_set(" \t>")
 const max_bare_tildes = 6
 
 // A fence in a list or a quotation is nested, and can't close one that's at the top level.
-data Rule { symbol: u8, length: Int, is_nested: Bool, margin: [u8], info: [u8] }
+data Rule { symbol: u8, length: Int, is_nested: Bool, is_list_item: Bool, margin: [u8], info: [u8] }
 
 fn read_rule(line: [u8]) -> Rule? {
-  start = line.skip(0, margin_bytes)
+  var start = line.skip(0, margin_bytes)
+  is_list_item = lightweight.is_list_item(line[start..])
+  if is_list_item {
+    start = line.skip(start + line[start..].find_or_end(' '), spaces)
+  }
+
   symbol = try line.get(start)
   if symbol is not '`' | '~' { return none }
   length = run_length(line, start)
   info = line[start + length..].trim()
   if length < 3 or info.has(symbol) { return none }
   margin = line[..start]
-  Rule { symbol, length, is_nested: start > 3 or margin.any(byte => byte != ' '), margin, info }
+  is_nested = start > 3 or margin.any(byte => byte != ' ')
+  Rule { symbol, length, is_nested, is_list_item, margin, info }
+}
+
+// The lines of an example have the margin of its fence, with spaces in place of a list's bullet.
+fn Rule.without_margin(self, line: [u8]) -> List<u8> {
+  copy line[min(@margin.size, line.skip(0, if @margin.has('>') { margin_bytes } else { spaces }))..]
 }
 
 // Tildes also underline titles and divide plain text. What follows them isn't looked at, because
@@ -41,7 +53,10 @@ pub fn Finder.fence_at(edit self, lines: [[u8]], at: Int) -> Fence? {
   var longest = 0
   for last in at + 1..lines.size {
     closing = read_rule(lines[last]) else continue
-    if closing.symbol != opening.symbol or not closing.info.is_empty() { continue }
+    if closing.symbol != opening.symbol or closing.is_list_item or not closing.info.is_empty() {
+      continue
+    }
+
     if closing.is_nested and not opening.is_nested { continue }
     if closing.length >= opening.length {
       return Fence {
@@ -51,7 +66,7 @@ pub fn Finder.fence_at(edit self, lines: [[u8]], at: Int) -> Fence? {
         first_line: at,
         last_line: last,
         body_line: at + 1,
-        body: lines[at + 1..last].map(line => copy (line.strip_prefix(opening.margin) else line)),
+        body: lines[at + 1..last].map(line => opening.without_margin(line)),
       }
     }
 
