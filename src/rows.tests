@@ -60,7 +60,8 @@ test "a web page's example is read as it's displayed" {
 }
 
 test "a delimiter that's mentioned, empty or unclosed isn't a fence" {
-  expect examples("use the <pre> tag\nlike so: <pre>a</pre>") == "<pre>(a)"
+  mention = each("use the <pre> tag", `the last \<pre>`, `write "<pre>" first`)
+  expect examples("{mention}\nlike so: <pre>a</pre>") == "<pre>(a)"
   text = each("<script src=a></script>", "<pre/>a</pre>", "[code]a", "<press>a</press>")
   expect layout(text) == "1:{text}"
 }

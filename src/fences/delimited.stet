@@ -125,7 +125,9 @@ fn is_mere_mention(delimiter: Delimiter, line: [u8], column: Int, start: Int) ->
   after = ahead(line, start)
   if delimiter == :code { return not after.trim().is_empty() }
   follows_word = is_word_at(line, column - 2) and line[column - 1] == ' '
-  follows_word and after is [' ' | ',' | '.', ..] and delimiter.find_closing(after, 0) is none
+  is_in_sentence = follows_word and after is [' ' | ',' | '.', ..]
+  is_quoted = line.get(column - 1) is some('\\' | '"' | '\'' | '(')
+  (is_in_sentence or is_quoted) and delimiter.find_closing(after, 0) is none
 }
 
 // Reads the language from an opening delimiter such as [code=html].
