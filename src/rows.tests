@@ -41,6 +41,7 @@ test "an unclosed fence hides nothing, and later ones are still found" {
 
 test "tildes that underline or divide aren't fences" {
   expect examples(each("Bees\n~~~~\na\n\nAnts\n~~~~", "~~~~~~~~~~\na\n~~~~~~~~~~")) == ""
+  expect examples("~~~~<br>\na\n~~~~") == ""
 }
 
 test "a delimited fence leaves the text on either side of it" {

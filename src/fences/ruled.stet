@@ -36,7 +36,9 @@ fn Rule.without_margin(self, line: [u8]) -> List<u8> {
 fn is_decoration(rule: Rule, line_above: [u8]) -> Bool {
   above = line_above.trim()
   is_underline = 0 < above.size <= rule.length
-  rule.symbol == '~' and rule.info.is_empty() and (is_underline or rule.length > max_bare_tildes)
+  if rule.symbol != '~' { return false }
+  if rule.info.first() is some(first) { return not first.is_letter() and first != '{' }
+  is_underline or rule.length > max_bare_tildes
 }
 
 // A search that reaches the end of the file notes the longest closing rule that it saw, so that a
