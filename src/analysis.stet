@@ -23,6 +23,9 @@ pub data Example {
 pub data Analysis { line_count: Int, stretches: List<Stretch>, examples: List<Example> }
 
 pub fn analyze(lines: [[u8]]) -> Analysis {
+  // Every line is in exactly one stretch.
+  claim judging.tile(result.stretches, lines.size)
+
   split = rows.split(lines)
   stretches = judge(split)
   var examples = List<Example>()

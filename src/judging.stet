@@ -1,7 +1,7 @@
 // Divides a file into labeled stretches by its marks, and explains each label.
 import json { Json }
 import ./marks { Label, Mark }
-import ./rows { Row }
+import ./rows { Row, rows_tile }
 import ./scoring { Evidence, Track }
 import ./segments { Contender, Edge }
 
@@ -89,11 +89,46 @@ fn without_foreign_fences(rows: [Row], marks: [Mark]) -> List<Mark> {
   )
 }
 
+// The stretches follow each other with no gap or overlap, from line 1 to this last line.
+pub spec fn tile(stretches: [Stretch], last_line: Int) -> Bool {
+  if stretches.size == 0 { return last_line == 0 }
+  stretches[0].first_line == 1
+    and stretches[stretches.size - 1].last_line == last_line
+    and (every stretch in stretches { stretch.first_line <= stretch.last_line })
+    and (every at in 1..stretches.size {
+      stretches[at].first_line == stretches[at - 1].last_line + 1
+    })
+}
+
+// Which means that no line is lost or labeled twice, and that no line is made up.
+pub proof fn each_line_once(stretches: [Stretch], last_line: Int, line: Int) {
+  require tile(stretches, last_line)
+  claim stretches.count(stretch => stretch.first_line <= line <= stretch.last_line)
+    == if 1 <= line <= last_line { 1 } else { 0 }
+  claim last_line >= 0
+
+  if stretches.last() is some(last) {
+    each_line_once(stretches[..stretches.size - 1], last.first_line - 1, line)
+  }
+}
+
 pub fn stretches(rows: [Row], marks: [Mark]) -> List<Stretch> {
+  spec line_count = if rows.size == 0 { 0 } else { rows[rows.size - 1].last_line }
+  claim if rows_tile(rows, line_count) { tile(result, line_count) }
+
   contest = Contest(rows, without_foreign_fences(rows, marks))
   labels = contest.best_labels(rows)
   var stretches = List<Stretch>(), start = 0
   for at, row in rows {
+    invariant 0 <= start <= at and (at < rows.size or start == at)
+    invariant if rows_tile(rows, line_count) {
+      tile(stretches, if start == 0 { 0 } else { rows[start - 1].last_line })
+    }
+
+    invariant if rows_tile(rows, line_count) and at < rows.size {
+      rows[start].first_line <= rows[at].first_line
+    }
+
     end = at + 1
     if end < rows.size and labels[end] == labels[at] { continue }
     verdict = verdict_for(labels[at], contest.candidates(rows, start, end))

@@ -18,9 +18,22 @@ pub fn Row.is_blank(self) -> Bool { @text.is_empty() and not @has_fence }
 // Each fence comes with the position of its row.
 pub data Split { rows: List<Row>, fences: List<(Size, Fence)> }
 
+// The rows follow each other with no gap or overlap, from line 1 to this last line.
+pub spec fn rows_tile(rows: [Row], last_line: Int) -> Bool {
+  if rows.size == 0 { return last_line == 0 }
+  rows[0].first_line == 1
+    and rows[rows.size - 1].last_line == last_line
+    and (every row in rows { row.first_line <= row.last_line })
+    and (every at in 1..rows.size { rows[at].first_line == rows[at - 1].last_line + 1 })
+}
+
 pub fn split(lines: [[u8]]) -> Split {
+  claim rows_tile(result.rows, lines.size)
+
   var rows = List<Row>(), fences = List<(Size, Fence)>(), reader = Reader {}, at = 0
   while at < lines.size {
+    invariant at <= lines.size and rows_tile(rows, at)
+
     Piece { end, text, found } = reader.read(lines, at, paragraph_above(rows))
     has_fence = not found.is_empty()
     for fence in take found { fences.push((rows.size, fence)) }
@@ -45,6 +58,8 @@ type Reader {
 }
 
 fn Reader.read(edit self, lines: [[u8]], at: Int, above: [u8]?) -> Piece {
+  claim at < result.end <= lines.size
+
   if lines[at].trim_end().is_empty() {
     blank_count = lines[at..].find_where(line => not line.trim_end().is_empty())
     return Piece { end: at + (blank_count else (lines.size - at)) }
@@ -59,6 +74,8 @@ fn Reader.read(edit self, lines: [[u8]], at: Int, above: [u8]?) -> Piece {
 
 // Where a fence opens in the line, the row goes on with whatever follows its closing delimiter.
 fn Reader.read_text(edit self, lines: [[u8]], first: Int) -> Piece {
+  claim first < result.end <= lines.size
+
   var text = List<u8>(), found = List<Fence>(), at = first, column = 0
   while column < lines[at].size {
     rest = lines[at][column..]

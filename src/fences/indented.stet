@@ -13,6 +13,8 @@ fn indent(line: [u8]) -> Int {
 
 // `paragraph_above` is the line before the blank ones that come before the line at `at`.
 pub fn fence_at(lines: [[u8]], at: Int, paragraph_above: [u8]?) -> Fence? {
+  claim if result is some(fence) { at <= fence.last_line < lines.size }
+
   line = lines[at]
   for directive in code_directives {
     argument = line.trim_start().strip_prefix(directive) else continue
@@ -43,6 +45,8 @@ fn is_prose(line: [u8]) -> Bool {
 
 // Reads the lines from `first` on that are blank or indented this much, if there are any.
 fn read_block(lines: [[u8]], first: Int, min_indent: Int) -> Fence? {
+  claim if result is some(fence) { first <= fence.last_line < lines.size }
+
   var last_text: Int? = none, margin = Int.max_value()
   for at in first..lines.size {
     if lines[at].trim().is_empty() { continue }

@@ -48,6 +48,8 @@ pub type Finder { longest_left: Map<(u8, Bool), Int> = Map() }
 pub fn Finder.new() -> Finder { Finder {} }
 
 pub fn Finder.fence_at(edit self, lines: [[u8]], at: Int) -> Fence? {
+  claim if result is some(fence) { at <= fence.last_line < lines.size }
+
   opening = try read_rule(lines[at])
   if is_decoration(opening, if at > 0 { lines[at - 1] } else { [] }) { return none }
   key = (opening.symbol, opening.is_nested)
