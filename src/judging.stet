@@ -2,7 +2,7 @@
 import json { Json }
 import ./marks { Label, Mark }
 import ./rows { Row, rows_tile }
-import ./scoring { Evidence, Track }
+import ./scoring { Evidence, Track, has_structure }
 import ./segments { Contender, Edge }
 
 // What it costs to start or end a markup. A paste in another markup pays four times.
@@ -27,6 +27,8 @@ pub data Stretch { first_line: Int, last_line: Int, verdict: Verdict }
 type Contest { tracks: List<Track>, qualified: List<Label>, heading_rows: Set<Int> }
 
 fn Contest.new(rows: [Row], marks: [Mark]) -> Contest {
+  claim every label in result.qualified { has_structure(marks, label) }
+
   seen = Label.all.filter(label => marks.any(mark => mark.label == label))
   Contest {
     tracks: seen.map(label => Track(rows, marks, label)),
@@ -36,6 +38,9 @@ fn Contest.new(rows: [Row], marks: [Mark]) -> Contest {
 }
 
 fn Contest.best_labels(self, rows: [Row]) -> List<Label> {
+  claim result.size == rows.size
+  claim every label in result { label == :plain or @qualified.has(label) }
+
   contenders = @tracks
     .filter(track => @qualified.has(track.label))
     .map(track => Contender { label: track.label, points: track.points_by_row() })
@@ -63,6 +68,8 @@ fn Contest.candidates(self, rows: [Row], start: Int, end: Int) -> List<Candidate
 }
 
 fn verdict_for(label: Label, candidates: [Candidate]) -> Verdict {
+  claim result.chosen.label == label
+
   chosen = candidates.first_where(candidate => candidate.label == label)
     else panic("a markup only wins rows where it has marks")
   others = candidates.filter(candidate => candidate.label != label)
@@ -73,14 +80,17 @@ fn verdict_for(label: Label, candidates: [Candidate]) -> Verdict {
 // interrupt Markdown. So the rows are labeled without their fences first, and a fence that stands
 // in another markup's rows is dropped.
 fn without_foreign_fences(rows: [Row], marks: [Mark]) -> List<Mark> {
+  claim every mark in result { marks.has(mark) }
+
   unfenced = marks.filter(mark => mark.kind != :fence)
   if unfenced.size == marks.size { return unfenced }
   var contest = Contest(rows, unfenced)
 
   // Fences may still help a markup to qualify, if it has some other structure.
   contest.qualified = Label.all.filter(label => {
-    has_structure = unfenced.any(mark => mark.label == label and mark.kind.grade == :structure)
-    has_structure and scoring.qualifies(marks, label)
+    has_other_structure =
+      unfenced.any(mark => mark.label == label and mark.kind.grade == :structure)
+    has_other_structure and scoring.qualifies(marks, label)
   })
 
   labels = contest.best_labels(rows)
@@ -115,6 +125,11 @@ pub proof fn each_line_once(stretches: [Stretch], last_line: Int, line: Int) {
 pub fn stretches(rows: [Row], marks: [Mark]) -> List<Stretch> {
   spec line_count = if rows.size == 0 { 0 } else { rows[rows.size - 1].last_line }
   claim if rows_tile(rows, line_count) { tile(result, line_count) }
+
+  // A markup is never named unless the file has one of its structures.
+  claim every stretch in result {
+    stretch.verdict.chosen.label == :plain or has_structure(marks, stretch.verdict.chosen.label)
+  }
 
   contest = Contest(rows, without_foreign_fences(rows, marks))
   labels = contest.best_labels(rows)

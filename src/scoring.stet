@@ -9,10 +9,19 @@ const max_hint_points_to_qualify = 8
 const max_spread_rows = 30
 const max_lines_cited = 3
 
+pub spec fn has_structure(marks: [Mark], label: Label) -> Bool {
+  any mark in marks { mark.label == label and mark.kind.grade == :structure }
+}
+
 // Whether a file shows enough of a markup for any of it to get that label.
 pub fn qualifies(marks: [Mark], label: Label) -> Bool {
+  // No number of hints and strays is enough.
+  claim if result { has_structure(marks, label) }
+
   var hints = 0, others = 0
-  for mark in marks {
+  for at, mark in marks {
+    invariant others <= 0 or has_structure(marks[..at], label)
+
     if mark.label != label { continue }
     if mark.kind.grade == :hint { hints += mark.kind.points } else { others += mark.kind.points }
   }

@@ -21,6 +21,11 @@ fn toll(label: Label, edge_cost: Int) -> Int {
 
 // `edges` has the edge above each row, or none where the label mustn't change.
 pub fn best_labels(markups: [Contender], edges: [Edge?]) -> List<Label> {
+  claim result.size == edges.size
+  claim every label in result {
+    label == :plain or any markup in markups { markup.label == label }
+  }
+
   row_count = edges.size
   var contenders: List<Contender> = [Contender { label: :plain, points: List.filled(row_count, 0) }]
   contenders.extend(markups)
