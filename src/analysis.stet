@@ -25,6 +25,8 @@ pub data Analysis { line_count: Int, stretches: List<Stretch>, examples: List<Ex
 pub fn analyze(lines: [[u8]]) -> Analysis {
   // Every line is in exactly one stretch.
   claim judging.tile(result.stretches, lines.size)
+  claim every stretch in result.stretches { judging.is_explained(stretch.verdict) }
+  claim every example in result.examples { judging.is_explained(example.verdict) }
 
   split = rows.split(lines)
   stretches = judge(split)

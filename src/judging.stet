@@ -12,6 +12,10 @@ const edge_cost_in_paragraph = 12
 // A markup that doesn't qualify can't be chosen, however high it scores.
 pub data Candidate { label: Label, score: Int, qualifies: Bool, evidence: List<Evidence> }
 
+pub spec fn adds_up(candidate: Candidate) -> Bool {
+  candidate.score == candidate.evidence.sum(entry => entry.points)
+}
+
 pub fn plain_text() -> Candidate {
   Candidate { label: :plain, score: 0, qualifies: true, evidence: [] }
 }
@@ -20,6 +24,14 @@ pub fn plain_text() -> Candidate {
 pub data Verdict { chosen: Candidate, runner_up: Candidate? }
 
 pub Verdict is Json { writes_null = true }
+
+// Both scores are the sums of their evidence, and a markup always has a rival of another label.
+pub spec fn is_explained(verdict: Verdict) -> Bool {
+  adds_up(verdict.chosen) and match verdict.runner_up {
+    some(second) => adds_up(second) and second.label != verdict.chosen.label
+    none => verdict.chosen.label == :plain
+  }
+}
 
 pub data Stretch { first_line: Int, last_line: Int, verdict: Verdict }
 
@@ -55,6 +67,9 @@ fn Contest.edge(self, rows: [Row], at: Int) -> Edge? {
 
 // Plain text, and each markup that has a mark in the rows from `start` up to `end`.
 fn Contest.candidates(self, rows: [Row], start: Int, end: Int) -> List<Candidate> {
+  claim result.size > 0 and result[0].label == :plain
+  claim every candidate in result { adds_up(candidate) }
+
   var candidates: List<Candidate> = [plain_text()]
   for track in @tracks {
     if not track.has_marks_in(start, end) { continue }
@@ -68,7 +83,15 @@ fn Contest.candidates(self, rows: [Row], start: Int, end: Int) -> List<Candidate
 }
 
 fn verdict_for(label: Label, candidates: [Candidate]) -> Verdict {
-  claim result.chosen.label == label
+  claim result.chosen.label == label and candidates.has(result.chosen)
+
+  // The runner-up is the best of the other labels, and is only missing if there's no other.
+  claim (result.runner_up is none) == every candidate in candidates { candidate.label == label }
+  claim if result.runner_up is some(second) {
+    second.label != label and candidates.has(second) and every candidate in candidates {
+      candidate.label == label or candidate.score <= second.score
+    }
+  }
 
   chosen = candidates.first_where(candidate => candidate.label == label)
     else panic("a markup only wins rows where it has marks")
@@ -125,6 +148,8 @@ pub proof fn each_line_once(stretches: [Stretch], last_line: Int, line: Int) {
 pub fn stretches(rows: [Row], marks: [Mark]) -> List<Stretch> {
   spec line_count = if rows.size == 0 { 0 } else { rows[rows.size - 1].last_line }
   claim if rows_tile(rows, line_count) { tile(result, line_count) }
+
+  claim every stretch in result { is_explained(stretch.verdict) }
 
   // A markup is never named unless the file has one of its structures.
   claim every stretch in result {
