@@ -180,3 +180,24 @@ test "single backticks don't turn reStructuredText into Markdown" {
   sections = "Ants\n----\n\n{"Call `march`.\n".repeat(20)}\n".repeat(2)
   expect analyze_text("{sample(:rst)}\n{sections}").labels() == [:rst]
 }
+
+// Pieces of every markup's marks, to be joined into damaged ones.
+const fragments: List<Str> = """
+  < > </ <p> </p> <!-- --> <?xml <!doctype <a href=# <pre> </pre> <code> </code> <![CDATA[ ]]>
+  [ ] [b] [/b] [code] [/code] [[ ]] ]( ]: ) # == --- ~~~ ``` ` * _ | '' \{\{ }} \{| :: .. code::
+  .SH .RS .RE .de .nf .fi \\ \\begin\{ \\end\{ \\verb \\fB } a é - 1.
+  """.words()
+    .list()
+  + ["\n", "\n", "\n\n", " ", "    "]
+
+test "damaged marks never crash it, and each example lies in one stretch" (picks: List<u16>) {
+  text = picks.map(pick => fragments[pick % fragments.size]).join("")
+  found = analyze_text(text)
+  for example in found.examples {
+    expect found.stretches.any(stretch => {
+      stretch.first_line <= example.first_line <= example.last_line <= stretch.last_line
+    })
+  }
+
+  expect found.stretches.sum(stretch => found.examples_in(stretch).size) == found.examples.size
+}
