@@ -7,6 +7,9 @@
   of these.
 - **Is a fence that never closes a fence?** We say no, so that one stray mark can't hide the rest of
   a file. An example that was cut off with its file is then read as pasted text.
+- **Does the fence itself count?** What's inside never does. The fence is evidence for its own markup,
+  so plain text with a ``` fence is Markdown. But it's ignored where another markup holds the text
+  around it, so `<pre>` doesn't interrupt Markdown.
 - **Who is runner-up when there are no marks at all?** Nobody. We say so, and don't pick one at random.
 
 ## Rules that must always hold
@@ -16,3 +19,23 @@
 4. A markup is never named without a real structure to show for it.
 5. Every decision shows evidence that adds up to its score, and the best of the other labels.
 6. No file, however damaged, stops the others from being judged, and none of my files is changed.
+
+## Other rules
+- The fences are ``` and ~~~; `<pre>`, `<xmp>`, `<script>`, `<style>`, and `<code>` at the end of a
+  line; CDATA and `<programlisting>`; `[code]`, `[noparse]`, `[html]` and `[php]`; `.nf`, `.EX`, `.Vb`,
+  `.DS` and `.Bd -literal`; verbatim, lstlisting and minted; `<nowiki>` and `<syntaxhighlight>`; and
+  the block after `::` or a code directive.
+- Bare tildes aren't a fence if they underline a title, or if there are more than six.
+- A block that's indented four spaces below prose is an example too. Outside Markdown it's only
+  reported if it's in a markup other than its host's.
+- Code that's quoted within a line (backticks, `<code>`, `\verb`) is ignored, and isn't reported.
+- An example gets one verdict, that of its strongest stretch. Examples inside it aren't listed.
+- Markup that's pasted without a fence is a stretch of its own, if it outweighs the cost of the change.
+- Blank lines belong to the stretch above. An empty file is plain, and has no stretches.
+- One heading alone isn't enough to qualify. Underlined headings that fit both Markdown and
+  reStructuredText go to Markdown.
+- A runner-up can outscore the chosen label, if it doesn't qualify or can't pay for a change.
+- The outermost element decides whether the tags in it are HTML or XML.
+- Lines end at LF or CR LF, or at CR in a file with no LF. UTF-16 and any encoding that extends ASCII
+  are read. A file that has zero bytes and is over 5% control bytes, padding aside, isn't text.
+- In a folder, files are judged in order of name, and links and special files are passed over.

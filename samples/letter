@@ -1,0 +1,5 @@
+Dear Ann,
+
+The jars cost 2 * 3 pounds* [sic], which is *far* too much.
+
+* Lids not included.
