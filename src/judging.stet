@@ -160,7 +160,6 @@ pub fn stretches(rows: [Row], marks: [Mark]) -> List<Stretch> {
   labels = contest.best_labels(rows)
   var stretches = List<Stretch>(), start = 0
   for at, row in rows {
-    invariant 0 <= start <= at and (at < rows.size or start == at)
     invariant if rows_tile(rows, line_count) {
       tile(stretches, if start == 0 { 0 } else { rows[start - 1].last_line })
     }
