@@ -1,17 +1,5 @@
 # Notes
 
-## Open questions
-- **Which markups?** SPEC.md names four families and no members. We take web tags to be HTML and XML,
-  forum brackets to be BBCode, typesetter requests to be roff and LaTeX, and lightweight headings to
-  be Markdown, reStructuredText and MediaWiki. Any other markup comes out as plain, or as the nearest
-  of these.
-- **Is a fence that never closes a fence?** We say no, so that one stray mark can't hide the rest of
-  a file. An example that was cut off with its file is then read as pasted text.
-- **Does the fence itself count?** What's inside never does. The fence is evidence for its own markup,
-  so plain text with a ``` fence is Markdown. But it's ignored where another markup holds the text
-  around it, so `<pre>` doesn't interrupt Markdown.
-- **Who is runner-up when there are no marks at all?** Nobody. We say so, and don't pick one at random.
-
 ## Rules that must always hold
 1. Every line of my file is in exactly one stretch, and the stretches come in order.
 2. What's inside a fenced example never changes a label outside it, and the example is reported.
@@ -21,6 +9,11 @@
 6. No file, however damaged, stops the others from being judged, and none of my files is changed.
 
 ## Other rules
+- Any markup other than the eight in README.md comes out as plain, or as the nearest of them.
+- A fence that never closes is no fence, so an example that was cut off is read as pasted text.
+- A fence is evidence for its own markup, so plain text with a ``` fence is Markdown. But it's ignored
+  where another markup holds the text around it, so `<pre>` doesn't interrupt Markdown.
+- Text with no marks at all has no runner-up.
 - The fences are ``` and ~~~; `<pre>`, `<xmp>`, `<script>`, `<style>`, and `<code>` at the end of a
   line; CDATA and `<programlisting>`; `[code]`, `[noparse]`, `[html]` and `[php]`; `.nf`, `.EX`, `.Vb`,
   `.DS` and `.Bd -literal`; verbatim, lstlisting and minted; `<nowiki>` and `<syntaxhighlight>`; and
