@@ -39,6 +39,57 @@ test "an example is reported under its stretch, with the file's line numbers" wi
   })
 }
 
+fn report_on(text: Str) -> Text { run_command("", input: text).stdout }
+
+test "a post's example may open in mid-sentence and close lines later" with scenarios {
+  text = """
+    [b]Help[/b] please, here is my page [code] <html>
+    <body>
+    <p>One</p>
+    <p>Two</p>
+    </body>
+    </html> [/code]
+    What is [i]wrong[/i] with it?
+
+    """
+  with_tool(() => {
+    expect report_on(text) == """
+      -: bbcode
+        lines 1-7: bbcode, score 68
+            +48  4 x forum tag with its partner (lines 1, 7)
+            +20  1 x fenced example (line 1)
+          runner-up: plain, score 0
+          embedded at lines 1-6 ([code]): html, score 96
+              +96  8 x block tag with its partner (lines 1, 2, 3 ... 6)
+            runner-up: plain, score 0
+
+      """
+  })
+}
+
+test "a mention of [code] doesn't hide what lies between it and a later example" with scenarios {
+  text = "# Posting\n\n## Rules\n\nWrap it in the [code] tag first.\n\n"
+    + "<div>\n<p>One</p>\n<p>Two</p>\n</div>\n\n## Example\n\n[code]x[/code]\n\n## Thanks\n"
+  with_tool(() => {
+    expect report_on(text) == """
+      -: markdown, html
+        lines 1-6: markdown, score 32
+            +32  2 x heading (lines 1, 3)
+              0  1 x stray bracket (line 5)
+          runner-up: plain, score 0
+        lines 7-11: html, score 72
+            +72  6 x block tag with its partner (lines 7, 8, 9 ... 10)
+          runner-up: plain, score 0
+        lines 12-16: markdown, score 32
+            +32  2 x heading (lines 12, 16)
+          runner-up: plain, score 0
+          embedded at line 14 ([code]): plain, score 0
+            runner-up: none, there are no marks
+
+      """
+  })
+}
+
 test "a brief report has the labels, starting with the one that has most lines" with scenarios {
   with_tool(() => {
     write_file("mixed", "Ann,\n\nHere:\n\n<html>\n<p>a\n<p>b\n<p>c\n</html>\n")
