@@ -113,6 +113,16 @@ test "a fenced example is embedded, and its host keeps its label" {
   expect found.examples[0].last_line == line_count(sample(host)) + 1 + line_count(example)
 }
 
+test "an example that opens in mid-sentence is embedded, and its host keeps its label" {
+  host = each(markups)
+  guest = each(markups)
+  fencing = each(Fencing.pre, :cdata, :forum_code, :verbatim, :nowiki)
+  example = "See my page {fencing.opening} \n{sample(guest).repeat(3)}{fencing.closing} here.\n"
+  found = analyze_text("{sample(host)}\n{example}\n{sample(host)}")
+  expect found.labels() == [host]
+  expect found.examples.map(embedded => embedded.verdict.chosen.label) == [guest]
+}
+
 // The lines of all the samples, which can be shuffled into unpaired and misplaced marks.
 fn shuffled(picks: [u8]) -> Text {
   all_samples = Label.all.map(label => sample(label)).join("")

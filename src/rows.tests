@@ -67,6 +67,57 @@ test "a delimiter that's mentioned, empty or unclosed isn't a fence" {
   expect layout(text) == "1:{text}"
 }
 
+// Each fence that can open in the middle of a line.
+table Pair    | opening: Str         | closing: Str {
+  pre         | "<pre class=a>"      | "</pre>"
+  xmp         | "<XMP>"              | "</xmp>"
+  script      | "<script>"           | "</script>"
+  style       | "<style>"            | "</style>"
+  listing     | "<programlisting>"   | "</programlisting>"
+  cdata       | "<![CDATA["          | "]]>"
+  forum_code  | "[code=html]"        | "[/code]"
+  noparse     | "[noparse]"          | "[/noparse]"
+  forum_html  | "[html]"             | "[/html]"
+  forum_php   | "[php]"              | "[/php]"
+  verbatim    | `\begin{verbatim}`   | `\end{verbatim}`
+  lstlisting  | `\begin{lstlisting}` | `\end{lstlisting}`
+  minted      | `\begin{minted}`     | `\end{minted}`
+  nowiki      | "<nowiki>"           | "</nowiki>"
+  highlighted | "<syntaxhighlight>"  | "</syntaxhighlight>"
+}
+
+type Phrase = opening | closing | other_kind | long_text | line_break
+
+test "a mark in mid-sentence opens a fence just if the next of its kind closes it" (
+  pair: Pair,
+  phrases: List<Phrase>,
+) {
+  var text = "", line = 0, open_line: Int? = none, expected = List<(Int, Int)>()
+  for phrase in phrases {
+    text.add(match phrase {
+      :opening => "see {pair.opening} here "
+      :closing => "{pair.closing} "
+      :other_kind => if pair == :pre { "a [code] b " } else { "a <pre> b " }
+      :long_text => "word ".repeat(250)
+      :line_break => "\n"
+    })
+
+    if phrase == :line_break { line += 1 }
+    if phrase == :opening { open_line = line }
+    if phrase == :closing and open_line.take() is some(first) { expected.push((first, line)) }
+  }
+
+  fences = split(text.bytes.lines()).fences.map(((_, fence)) => fence)
+  expect fences.map(fence => (fence.first_line, fence.last_line)) == expected
+  expect fences.all(fence => not fence.body.any(held => held.contains(pair.opening)))
+}
+
+test "escaped marks, quoted marks and <code> don't open a fence of several lines" {
+  expect examples("a {each(`\<pre>`, `"<pre>"`, "'<pre>'", "(<pre>)", "`<pre>`")} b\n</pre>") == ""
+  expect examples("a <code> b\n</code>") == ""
+  expect examples(`a "<pre>" b <pre>c</pre>`) == `<pre>(" b <pre>c)`
+}
+
 test "the marks in quoted code are defused" {
   expect layout("a `<b>` ``[i]`x`` <code>*y*</code>") == "1:a `?b?` ``?i??x`` <code>?y?</code>"
   expect layout(`\verb|<b>| \verbose<b>o`) == `1:\verb|?b?| \verbose<b>o`
