@@ -1,5 +1,11 @@
 # Notes
 
+## Open questions
+- **Where is mid-sentence?** We say between a word and more of its line, as README.md spells out. A
+  mention that happens to end its line is then taken for a fence, if a closing mark ever follows.
+- **Do quoted marks decide whether a mark in mid-sentence is a fence?** We say yes: the next opening or
+  closing mark of its kind decides, wherever it stands.
+
 ## Rules that must always hold
 1. Every line of my file is in exactly one stretch, and the stretches come in order.
 2. What's inside a fenced example never changes a label outside it, and the example is reported.
@@ -18,6 +24,7 @@
   line; CDATA and `<programlisting>`; `[code]`, `[noparse]`, `[html]` and `[php]`; `.nf`, `.EX`, `.Vb`,
   `.DS` and `.Bd -literal`; verbatim, lstlisting and minted; `<nowiki>` and `<syntaxhighlight>`; and
   the block after `::` or a code directive.
+- An opening mark just after a backslash, a quote or `(` is a fence only if it closes in the same line.
 - Bare tildes aren't a fence if they underline a title, or if there are more than six.
 - A block that's indented four spaces below prose is an example too. Outside Markdown it's only
   reported if it's in a markup other than its host's.

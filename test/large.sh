@@ -26,3 +26,9 @@ for text in '[' '[b]' '[/b]' '<a ' '<a>' '</a>' '<!---->' '*a ' '`a``' 'a_ ' '\\
   repeat "$text" 300000 > hostile
   timeout 30 "$PROGRAM" --brief hostile > out || { echo "failed on copies of $text"; exit 1; }
 done
+
+# Each mention looks ahead for its closing mark, and only the last one may find it.
+for text in 'a <pre> b ' 'a <pre> b\n'; do
+  { repeat "$text" 300000; echo '</pre>'; } > mentions
+  [ "$(timeout 30 "$PROGRAM" mentions | grep -c 'embedded at')" = 1 ]
+done

@@ -55,21 +55,39 @@ fn Syntax.length(self, name: Str, line: [u8], column: Int) -> Int? {
   if rest[..more].ends_with("/>") { none } else { name.size + more }
 }
 
+fn Delimiter.opening_length(self, line: [u8], column: Int) -> Int? {
+  if line[column] == @opening[0] { @syntax.length(@opening, line, column) } else { none }
+}
+
+fn Delimiter.closing_length(self, line: [u8], column: Int) -> Int? {
+  if line[column] == @closing[0] { @syntax.length(@closing, line, column) } else { none }
+}
+
 // Returns where the first closing delimiter starts and ends, looking from the column `from`.
 fn Delimiter.find_closing(self, line: [u8], from: Int) -> (Int, Int)? {
   for column in from..line.size {
-    if line[column] == @closing[0] and @syntax.length(@closing, line, column) is some(length) {
-      return (column, column + length)
-    }
+    if @closing_length(line, column) is some(length) { return (column, column + length) }
   }
 
   none
 }
 
+// Looks from the column `from` in the first line. It stops at the next delimiter of either sort, so
+// a file full of mentions is only read once.
+fn Delimiter.closes_before_reopening(self, lines: [[u8]], from: Int) -> Bool {
+  for at, line in lines {
+    for column in (if at == 0 { from } else { 0 })..line.size {
+      if @closing_length(line, column) is not none { return true }
+      if @opening_length(line, column) is not none { return false }
+    }
+  }
+
+  false
+}
+
 fn opening_at(line: [u8], column: Int) -> (Delimiter, Int)? {
   for delimiter in Delimiter.all {
-    if delimiter.opening[0] != line[column] { continue }
-    length = delimiter.syntax.length(delimiter.opening, line, column) else continue
+    length = delimiter.opening_length(line, column) else continue
     return (delimiter, column + length)
   }
 
@@ -86,7 +104,7 @@ pub fn Finder.fence_at(edit self, lines: [[u8]], at: Int, column: Int) -> (Fence
   claim if result is some((fence, _)) { at <= fence.last_line < lines.size }
 
   (delimiter, start) = try opening_at(lines[at], column)
-  if @unclosed.has(delimiter) or is_mere_mention(delimiter, lines[at], column, start) {
+  if @unclosed.has(delimiter) or is_mere_mention(delimiter, lines[at..], column, start) {
     return none
   }
 
@@ -121,15 +139,18 @@ fn between(lines: [[u8]], start: Int, end: Int) -> List<List<u8>> {
   })
 }
 
-// A sentence such as "use the <pre> tag" mustn't hide all that's between it and a later </pre>.
-// And <code> is only a fence where it ends its line, since it's mostly used for single words.
-fn is_mere_mention(delimiter: Delimiter, line: [u8], column: Int, start: Int) -> Bool {
+// A sentence such as "use the <pre> tag" mustn't hide all that's between it and a later example's
+// </pre>. And <code> is only a fence where it ends its line, since it's mostly used for single words.
+// The opening delimiter runs from `column` to `start` in the first of these lines.
+fn is_mere_mention(delimiter: Delimiter, lines: [[u8]], column: Int, start: Int) -> Bool {
+  line = lines[0]
   after = ahead(line, start)
   if delimiter == :code { return not after.trim().is_empty() }
+  is_quoted = line.get(column - 1) is some('\\' | '"' | '\'' | '(')
+  if is_quoted { return delimiter.find_closing(after, 0) is none }
   follows_word = is_word_at(line, column - 2) and line[column - 1] == ' '
   is_in_sentence = follows_word and after is [' ' | ',' | '.', ..]
-  is_quoted = line.get(column - 1) is some('\\' | '"' | '\'' | '(')
-  (is_in_sentence or is_quoted) and delimiter.find_closing(after, 0) is none
+  is_in_sentence and not delimiter.closes_before_reopening(lines, start)
 }
 
 // Reads the language from an opening delimiter such as [code=html].
