@@ -90,6 +90,38 @@ test "a mention of [code] doesn't hide what lies between it and a later example"
   })
 }
 
+test "an older wiki's example is in <source lang>" with scenarios {
+  text = "== Bees ==\nSee [[Queen bee|queens]].\n"
+    + "<source lang=\"html\">\n<div>\n<p>One</p>\n<p>Two</p>\n</div>\n</source>\n== Drones ==\n"
+  with_tool(() => {
+    expect report_on(text) == """
+      -: mediawiki
+        lines 1-9: mediawiki, score 68
+            +32  2 x heading (lines 1, 9)
+            +20  1 x fenced example (line 3)
+            +16  1 x link or image (line 2)
+          runner-up: plain, score 0
+          embedded at lines 3-8 (<source>, said to be html): html, score 72
+              +72  6 x block tag with its partner (lines 4, 5, 6 ... 7)
+            runner-up: plain, score 0
+
+      """
+  })
+}
+
+test "a build file's <source> is an ordinary tag" with scenarios {
+  text = "<build>\n  <source>1.8</source>\n  <target>1.8</target>\n</build>\n"
+  with_tool(() => {
+    expect report_on(text) == """
+      -: xml
+        lines 1-4: xml, score 72
+            +72  6 x block tag with its partner (lines 1, 2, 3 ... 4)
+          runner-up: plain, score 0
+
+      """
+  })
+}
+
 test "a brief report has the labels, starting with the one that has most lines" with scenarios {
   with_tool(() => {
     write_file("mixed", "Ann,\n\nHere:\n\n<html>\n<p>a\n<p>b\n<p>c\n</html>\n")
