@@ -89,15 +89,17 @@ test "accidental punctuation leaves a file plain" {
 }
 
 // Each way to fence an example.
-table Fencing | opening: Str       | closing: Str {
-  backticks   | "```"              | "```"
-  tildes      | "~~~ text"         | "~~~"
-  pre         | "<pre>"            | "</pre>"
-  cdata       | "<![CDATA["        | "]]>"
-  forum_code  | "[code]"           | "[/code]"
-  man_example | ".EX"              | ".EE"
-  verbatim    | `\begin{verbatim}` | `\end{verbatim}`
-  nowiki      | "<nowiki>"         | "</nowiki>"
+table Fencing | opening: Str         | closing: Str {
+  backticks   | "```"                | "```"
+  tildes      | "~~~ text"           | "~~~"
+  pre         | "<pre>"              | "</pre>"
+  cdata       | "<![CDATA["          | "]]>"
+  forum_code  | "[code]"             | "[/code]"
+  man_example | ".EX"                | ".EE"
+  verbatim    | `\begin{verbatim}`   | `\end{verbatim}`
+  nowiki      | "<nowiki>"           | "</nowiki>"
+  highlighted | "<syntaxhighlight>"  | "</syntaxhighlight>"
+  source      | "<source lang=text>" | "</source>"
 }
 
 fn fenced(fencing: Fencing, body: Str) -> Text { "{fencing.opening}\n{body}{fencing.closing}\n" }

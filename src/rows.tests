@@ -56,6 +56,32 @@ test "the first fence to open holds any others" {
   expect examples("```\n<pre>\n```\n</pre>") == "```(<pre>)"
 }
 
+table Attribute | text: Str       | is_lang: Bool {
+  double_quoted | `lang="html"`   | true
+  single_quoted | "lang='c'"      | true
+  unquoted      | "LANG=c"        | true
+  spaced        | ` lang = "c"`   | true
+  empty         | "lang"          | true
+  longer        | `language="c"`  | false
+  hyphenated    | `lang-id="c"`   | false
+  prefixed      | `xml:lang="en"` | false
+  address       | `src="lang"`    | false
+  flag          | "line"          | false
+}
+
+test "<source> is <syntaxhighlight> if its first attribute is lang, and else is no fence" (
+  attributes: List<Attribute>,
+) {
+  written = attributes.first_items(4).map(attribute => " {attribute.text}").join("")
+  before = each("", "see ", "\"")
+  body = each("&lt;b>", " a\nb\n", "")
+  older = "{before}<source{written}>{body}</source>"
+  newer = older.replace("source", "syntaxhighlight")
+  is_fence = attributes.first()?.is_lang else false
+  expect examples(older)
+    == if is_fence { examples(newer).replace("syntaxhighlight", "source") } else { "" }
+}
+
 test "a web page's example is read as it's displayed" {
   expect examples("<pre class=a><code>&lt;<b>p</b>&gt;&amp;lt;</code></pre>") == "<pre>(<p>&lt;)"
 }
@@ -84,6 +110,7 @@ table Pair    | opening: Str         | closing: Str {
   minted      | `\begin{minted}`     | `\end{minted}`
   nowiki      | "<nowiki>"           | "</nowiki>"
   highlighted | "<syntaxhighlight>"  | "</syntaxhighlight>"
+  source      | "<source lang=c>"    | "</source>"
 }
 
 type Phrase = opening | closing | other_kind | long_text | line_break
