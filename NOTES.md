@@ -22,8 +22,8 @@
 - Text with no marks at all has no runner-up.
 - The fences are ``` and ~~~; `<pre>`, `<xmp>`, `<script>`, `<style>`, and `<code>` at the end of a
   line; CDATA and `<programlisting>`; `[code]`, `[noparse]`, `[html]` and `[php]`; `.nf`, `.EX`, `.Vb`,
-  `.DS` and `.Bd -literal`; verbatim, lstlisting and minted; `<nowiki>` and `<syntaxhighlight>`; and
-  the block after `::` or a code directive.
+  `.DS` and `.Bd -literal`; verbatim, lstlisting and minted; `<nowiki>`, `<syntaxhighlight>`, and a
+  `<source>` whose first attribute is `lang`; and the block after `::` or a code directive.
 - An opening mark just after a backslash, a quote or `(` is a fence only if it closes in the same line.
 - Bare tildes aren't a fence if they underline a title, or if there are more than six.
 - A block that's indented four spaces below prose is an example too. Outside Markdown it's only

@@ -3,6 +3,8 @@ import ../bytewise { ahead, is_word_at }
 import ../marks { Label }
 import ./fence { Fence, language_at_start }
 
+const name_ends = ascii_set(" \t=>")
+
 // How a delimiter goes on after its name.
 type Syntax = angle_tag | square_tag | request | complete
 
@@ -28,6 +30,7 @@ table Delimiter | host: Label | syntax: Syntax | opening: Str         | closing:
   minted        | :latex      | :complete      | `\begin{minted}`     | `\end{minted}`
   nowiki        | :mediawiki  | :angle_tag     | "<nowiki"            | "</nowiki"
   highlighted   | :mediawiki  | :angle_tag     | "<syntaxhighlight"   | "</syntaxhighlight"
+  source        | :mediawiki  | :angle_tag     | "<source"            | "</source"
 }
 
 fn Delimiter.marker(self) -> Text {
@@ -56,7 +59,17 @@ fn Syntax.length(self, name: Str, line: [u8], column: Int) -> Int? {
 }
 
 fn Delimiter.opening_length(self, line: [u8], column: Int) -> Int? {
-  if line[column] == @opening[0] { @syntax.length(@opening, line, column) } else { none }
+  if line[column] != @opening[0] { return none }
+  length = try @syntax.length(@opening, line, column)
+
+  // HTML and XML have a <source> too, which holds no example.
+  if self == :source and not starts_with_lang(ahead(line, column + @opening.size)) { return none }
+  length
+}
+
+fn starts_with_lang(attributes: [u8]) -> Bool {
+  text = attributes.trim_start()
+  text[..text.find_in_or_end(name_ends)].equals_no_case_ascii("lang")
 }
 
 fn Delimiter.closing_length(self, line: [u8], column: Int) -> Int? {
