@@ -177,6 +177,45 @@ test "an indented example is embedded, and its host keeps its label" {
   expect found.examples.map(embedded => embedded.verdict.chosen.label) == [guest]
 }
 
+// As in "3-5 html".
+fn embedded(text: Str) -> Text {
+  analyze_text(text).examples
+    .map(example => "{example.first_line}-{example.last_line} {example.verdict.chosen.label.name}")
+    .join(", ")
+}
+
+test "an example under a numbered step or a nested bullet is embedded" {
+  steps = """
+    # Guide
+
+    ## Steps
+
+    1. Write this:
+
+           <div>
+           <p>One</p>
+           <p>Two</p>
+           </div>
+
+    2. Save it.
+    """
+  expect (outline(steps), embedded(steps)) == ("1-12 markdown", "7-10 html")
+  bullets = """
+    # Guide
+
+    ## Steps
+
+    - Open the form.
+      - Type this:
+
+            [b]One[/b] [i]two[/i]
+            [b]Three[/b] [i]four[/i]
+
+    - Send it.
+    """
+  expect (outline(bullets), embedded(bullets)) == ("1-11 markdown", "8-9 bbcode")
+}
+
 test "in plain text, an indented block is only reported if it has markup" {
   expect analyze_text("He said:\n\n    Buzz.\n").examples.is_empty()
   found = analyze_text("He wrote:\n\n{indented(sample(:html))}")
