@@ -216,6 +216,16 @@ test "an example under a numbered step or a nested bullet is embedded" {
   expect (outline(bullets), embedded(bullets)) == ("1-11 markdown", "8-9 bbcode")
 }
 
+test "what an example in a list holds changes nothing outside it" (inside: List<u8>) {
+  head = "{sample(each(markups + [:plain]))}\n- Open it.\n  1.  Type this:\n\n"
+  tail = "\n      Then save.\n\n- Send it.\n"
+  start = each("x\nx\nx\n", "```\nx\n```\n", ".. code:: c\n\n  x\n")
+  with_marks = indented(indented(indented("{start}{shuffled(inside)}x\n")))
+  with_prose = indented(indented(indented("x\n".repeat(inside.size + 4))))
+  expect analyze_text("{head}{with_marks}{tail}").stretches
+    == analyze_text("{head}{with_prose}{tail}").stretches
+}
+
 test "in plain text, an indented block is only reported if it has markup" {
   expect analyze_text("He said:\n\n    Buzz.\n").examples.is_empty()
   found = analyze_text("He wrote:\n\n{indented(sample(:html))}")

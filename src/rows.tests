@@ -170,3 +170,70 @@ test "other indented text isn't" {
   expect examples("{above}\n    a") == ""
   expect examples(each("Like so:\n\n  a", "Like so::\n\na", "Like so:\n\n    - a")) == ""
 }
+
+table Bullet   | text: Str {
+  dash         | "- "
+  star         | "* "
+  wide_plus    | "+   "
+  number       | "1. "
+  long_number  | "100.  "
+  round_number | "2) "
+}
+
+// What an item may have between its first line and the block.
+type Filler = wrapped_line | badly_wrapped_line | paragraph | fence | example | sublist
+
+fn filler_text(filler: Filler, margin: Str) -> Text {
+  match filler {
+    :wrapped_line => "{margin}and press [Save]\n"
+    :badly_wrapped_line => "{margin}and so\n on\n"
+    :paragraph => "\n{margin}Then:\n"
+    :fence => "\n{margin}```\n- a\n{margin}```\n"
+    :example => "\n{margin}    - a\n{margin}Then:\n"
+    :sublist => "{margin}- a\n{margin}  1. b\n\n{margin}Then:\n"
+  }
+}
+
+test "in a list's item, a block is an example just if it's four columns past the item's text" (
+  outer: Bullet,
+  inner: List<Bullet>,
+  fillers: List<Filler>,
+) {
+  var text = "10. An earlier item\n{outer.text}Do [this]\n", margin = " ".repeat(outer.text.size)
+  for bullet in inner.first_items(3) {
+    text.add("{margin}{bullet.text}Do this:\n")
+    margin.add(" ".repeat(bullet.text.size))
+  }
+
+  for filler in fillers.first_items(4) { text.add(filler_text(filler, margin)) }
+  first = text.lines().size + 1
+  past = each(0..7)
+  block = "{margin}{" ".repeat(past)}"
+  text.add("\n{block}{each("<p>", "- a")}\n\n{block}  b\n{margin}The item goes on.\n")
+  found = split(text.bytes.lines()).fences
+    .filter(((_, fence)) => fence.first_line == first)
+    .map(((_, fence)) => (fence.marker, fence.last_line))
+  expect found == if past >= 4 { [("indented", first + 2)] } else { [] }
+}
+
+test "an item's text starts after all of its bullets, or at the next tab stop" {
+  expect examples("- 1. a\n\n         b\n\n        c") == "indented(b)"
+  expect examples("-\ta\n\t-\tb\n\n\t\t\tc\n\n\t\td") == "indented(c)"
+}
+
+test "a list goes on past a line that's wrapped to the margin" {
+  expect examples("1. Write\nthis.\n\n   Like so:\n\n       a") == "indented(a)"
+}
+
+test "a deep block isn't an item's example without a blank line, or after the list has ended" {
+  expect examples("- a\n      b") == ""
+  expect examples("- a\n{each("<div>", "\n<div>", "\n b")}\n\n      c") == ""
+}
+
+test "a directive in a list's item keeps its own body" {
+  expect examples("- a\n\n  .. note::\n\n      b\n\n      c\n\n  d\n\n      e") == "indented(e)"
+}
+
+test "two colons in a list's item still introduce their own block" {
+  expect examples("- Like so::\n\n      a") == "::(a)"
+}
