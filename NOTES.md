@@ -28,6 +28,9 @@
 - Bare tildes aren't a fence if they underline a title, or if there are more than six.
 - A block that's indented four spaces below prose is an example too. Outside Markdown it's only
   reported if it's in a markup other than its host's.
+- So is a block after a blank line in a list's item, at any depth, if it's indented four columns or
+  more past the start of the item's text. That holds whatever the block starts with, even ```. But
+  the block after `::` is still reStructuredText's, and the body of a `..` directive is no example.
 - Code that's quoted within a line (backticks, `<code>`, `\verb`) is ignored, and isn't reported.
 - An example gets one verdict, that of its strongest stretch. Examples inside it aren't listed.
 - Markup that's pasted without a fence is a stretch of its own, if it outweighs the cost of the change.

@@ -6,6 +6,7 @@ import ./fences/delimited
 import ./fences/fence { Fence }
 import ./fences/indented
 import ./fences/inline
+import ./fences/lists
 import ./fences/ruled
 
 const fence_starts = ascii_set("<[`.\\")
@@ -34,7 +35,7 @@ pub fn split(lines: [[u8]]) -> Split {
   while at < lines.size {
     invariant at <= lines.size and rows_tile(rows, at)
 
-    Piece { end, text, found } = reader.read(lines, at, paragraph_above(rows))
+    Piece { end, text, found } = reader.read(lines, at, rows)
     has_fence = not found.is_empty()
     for fence in take found { fences.push((rows.size, fence)) }
     rows.push(Row { first_line: at + 1, last_line: end, text, has_fence })
@@ -55,9 +56,10 @@ data Piece { end: Int, text: List<u8> = [], found: List<Fence> = [] }
 type Reader {
   ruled: ruled.Finder = ruled.Finder(),
   delimited: delimited.Finder = delimited.Finder(),
+  lists: lists.Nesting = lists.Nesting(),
 }
 
-fn Reader.read(edit self, lines: [[u8]], at: Int, above: [u8]?) -> Piece {
+fn Reader.read(edit self, lines: [[u8]], at: Int, rows_above: [Row]) -> Piece {
   claim at < result.end <= lines.size
 
   if lines[at].trim_end().is_empty() {
@@ -65,10 +67,15 @@ fn Reader.read(edit self, lines: [[u8]], at: Int, above: [u8]?) -> Piece {
     return Piece { end: at + (blank_count else (lines.size - at)) }
   }
 
-  if (@ruled.fence_at(lines, at) else indented.fence_at(lines, at, above)) is some(fence) {
-    return Piece { end: fence.last_line + 1, found: [fence] }
-  }
+  above = paragraph_above(rows_above)
+  is_below_text = rows_above.last() is some(row) and not row.text.is_empty()
+  item_column = @lists.advance(lines[at], is_below_text)
 
+  // An item's example comes first, since its first line may look like another fence.
+  found = indented.fence_in_item(lines, at, above, item_column)
+    else @ruled.fence_at(lines, at)
+    else indented.fence_at(lines, at, above)
+  if found is some(fence) { return Piece { end: fence.last_line + 1, found: [fence] } }
   @read_text(lines, at)
 }
 

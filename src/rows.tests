@@ -228,6 +228,7 @@ test "a list goes on past a line that's wrapped to the margin" {
 test "a deep block isn't an item's example without a blank line, or after the list has ended" {
   expect examples("- a\n      b") == ""
   expect examples("- a\n{each("<div>", "\n<div>", "\n b")}\n\n      c") == ""
+  expect examples("- a\n# Heading\n\n      b\n    c") == "indented(  b|c)"
 }
 
 test "a directive in a list's item keeps its own body" {

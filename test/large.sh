@@ -23,7 +23,7 @@ repeat '# Bees\n\nSee [this](/bees).\n\n<div>\n<p>Buzz</p>\n</div>\n\n' 50000 > 
 # Each takes under a second, and would take minutes if the work grew with the square of the size.
 for text in '[' '[b]' '[/b]' '<a ' '<a>' '</a>' '<!---->' '*a ' '`a``' 'a_ ' '\\begin{a}' '{{a' \
   "''a " '[a](' 'a <pre> b ' '<script>' '[code]a[/code]' '```x\n' '.nf\n' '.SH\n' 'a::\n\n' \
-  '<source ' '<source lang=a>'; do
+  '<source ' '<source lang=a>' '- ' '- a\n\n      b\n'; do
   repeat "$text" 300000 > hostile
   timeout 30 "$PROGRAM" --brief hostile > out || { echo "failed on copies of $text"; exit 1; }
 done

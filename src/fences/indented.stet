@@ -5,10 +5,11 @@ import ./fence { Fence, language_at_start }
 
 const code_directives: List<Text> = [".. code-block::", ".. sourcecode::", ".. code::", ".. raw::"]
 const markdown_indent = 4
+pub const tab_width = 4
 
 // A tab counts as four spaces.
-fn indent(line: [u8]) -> Int {
-  line[..line.skip(0, spaces)].sum(byte => if byte == '\t' { markdown_indent } else { 1 })
+pub fn indent(line: [u8]) -> Int {
+  line[..line.skip(0, spaces)].sum(byte => if byte == '\t' { tab_width } else { 1 })
 }
 
 // `paragraph_above` is the line before the blank ones that come before the line at `at`.
@@ -24,21 +25,37 @@ pub fn fence_at(lines: [[u8]], at: Int, paragraph_above: [u8]?) -> Fence? {
   }
 
   introduction = try paragraph_above
-  if introduction.ends_with("::") and not introduction.trim_start().starts_with(".. ") {
-    return read_block(lines, at, indent(introduction) + 1)
-  }
+  if introduces_literal(introduction) { return read_block(lines, at, indent(introduction) + 1) }
 
   if not is_prose(introduction) or lightweight.is_list_item(line) { return none }
-  block = try read_block(lines, at, markdown_indent)
+  read_markdown_block(lines, at, text_column: 0)
+}
+
+// The same in a list's item, whose text starts at `item_column`.
+pub fn fence_in_item(lines: [[u8]], at: Int, paragraph_above: [u8]?, item_column: Int?) -> Fence? {
+  claim if result is some(fence) { at <= fence.last_line < lines.size }
+
+  if introduces_literal(try paragraph_above) { return none }
+  read_markdown_block(lines, at, try item_column)
+}
+
+fn introduces_literal(line: [u8]) -> Bool {
+  line.ends_with("::") and not line.trim_start().starts_with(".. ")
+}
+
+fn read_markdown_block(lines: [[u8]], at: Int, text_column: Int) -> Fence? {
+  claim if result is some(fence) { at <= fence.last_line < lines.size }
+
+  block = try read_block(lines, at, text_column + markdown_indent)
   Fence { ..block, host: :markdown, marker: "indented", is_certain: false }
 }
+
+pub fn starts_as_markup(text: [u8]) -> Bool { text is ['<' | '.' | '\\', ..] }
 
 // Other markups indent what's inside their own tags and directives, and a list its items.
 fn is_prose(line: [u8]) -> Bool {
   [first, ..] = line else return false
-  if first.is_space() or first is '<' | '.' | '\\' or lightweight.is_list_item(line) {
-    return false
-  }
+  if first.is_space() or starts_as_markup(line) or lightweight.is_list_item(line) { return false }
 
   line is not [.., '>' | ']' | '{' | '}']
 }
