@@ -163,6 +163,14 @@ test "underlined headings alone are Markdown, with reStructuredText just as like
   expect (verdict.runner_up?.label, verdict.runner_up?.score) == (:rst, 20)
 }
 
+test "a fence decides between Markdown and reStructuredText if their headings don't" {
+  headings = "Hive Tool\n=========\n\nIt counts bees.\n\nUsage\n-----\n\n"
+  expect outline("{headings}.. code-block:: sh\n\n   hive count\n") == "1-11 rst"
+  expect outline("{headings}Run it like so::\n\n   hive count\n") == "1-11 rst"
+  expect outline("{headings}Run it.\n") == "1-9 markdown"
+  expect outline("{headings}Run it.\n\n```sh\nhive count\n```\n") == "1-13 markdown"
+}
+
 fn indented(text: Str) -> Text { text.lines().map(line => "    {line}\n").join("") }
 
 test "an indented example is embedded, and its host keeps its label" {
