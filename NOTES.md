@@ -35,8 +35,10 @@
 - An example gets one verdict, that of its strongest stretch. Examples inside it aren't listed.
 - Markup that's pasted without a fence is a stretch of its own, if it outweighs the cost of the change.
 - Blank lines belong to the stretch above. An empty file is plain, and has no stretches.
-- One heading alone isn't enough to qualify. Underlined headings that fit both Markdown and
-  reStructuredText go to Markdown.
+- One heading alone isn't enough to qualify.
+- Where Markdown and reStructuredText would tie over a stretch, as underlined headings make them, each
+  one's own fences count for it and show in its evidence. A code directive or a `::` block is
+  reStructuredText's. The winner takes the whole stretch, and a tie that remains goes to Markdown.
 - A runner-up can outscore the chosen label, if it doesn't qualify or can't pay for a change.
 - The outermost element decides whether the tags in it are HTML or XML.
 - Lines end at LF or CR LF, or at CR in a file with no LF. UTF-16 and any encoding that extends ASCII

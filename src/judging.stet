@@ -35,10 +35,16 @@ pub spec fn is_explained(verdict: Verdict) -> Bool {
 
 pub data Stretch { first_line: Int, last_line: Int, verdict: Verdict }
 
-// The markups that have marks in a file, and those of them that qualify.
-type Contest { tracks: List<Track>, qualified: List<Label>, heading_rows: Set<Int> }
+// The markups that have marks in a file, and those of them that qualify. The label can't change
+// between two rows that are tied, since the fences in them choose one winner for them all.
+type Contest {
+  tracks: List<Track>,
+  qualified: List<Label>,
+  heading_rows: Set<Int>,
+  tied_rows: Set<Int>,
+}
 
-fn Contest.new(rows: [Row], marks: [Mark]) -> Contest {
+fn Contest.new(rows: [Row], marks: [Mark], tied_rows: Set<Int>) -> Contest {
   claim every label in result.qualified { has_structure(marks, label) }
 
   seen = Label.all.filter(label => marks.any(mark => mark.label == label))
@@ -46,6 +52,7 @@ fn Contest.new(rows: [Row], marks: [Mark]) -> Contest {
     tracks: seen.map(label => Track(rows, marks, label)),
     qualified: seen.filter(label => scoring.qualifies(marks, label)),
     heading_rows: Set.of(marks.filter(mark => mark.kind.is_heading()).map(mark => Int(mark.row))),
+    tied_rows,
   }
 }
 
@@ -61,8 +68,36 @@ fn Contest.best_labels(self, rows: [Row]) -> List<Label> {
 
 fn Contest.edge(self, rows: [Row], at: Int) -> Edge? {
   if at == 0 or rows[at].is_blank() { return none }
+  if @tied_rows.has(at) and @tied_rows.has(at - 1) { return none }
   cost = if rows[at - 1].is_blank() { edge_cost_between_paragraphs } else { edge_cost_in_paragraph }
   Edge { cost, is_heading: @heading_rows.has(at) }
+}
+
+// The rows of each stretch that Markdown only won by a tie, and that has one of the fences of
+// reStructuredText. `labels` is this contest's result, and `marks` includes the fences.
+fn Contest.find_tied_rows(self, labels: [Label], marks: [Mark]) -> Set<Int> {
+  var tied_rows = Set<Int>(), start = 0
+  rst_fences = marks.filter(mark => mark.kind == :fence and mark.label == :rst)
+  if rst_fences.is_empty() { return tied_rows }
+  fence_rows = Set.of(rst_fences.map(mark => Int(mark.row)))
+  markdown = @points_if_qualified(:markdown) else return tied_rows
+  rst = @points_if_qualified(:rst) else return tied_rows
+  for stretch in labels.chunks_by(label => label) {
+    end = start + stretch.size
+    if stretch[0] == :markdown and markdown[start..end].sum() == rst[start..end].sum() {
+      stretch_rows = List.filled_by(stretch.size, at => start + at)
+      if stretch_rows.any(row => fence_rows.has(row)) { tied_rows.extend(stretch_rows) }
+    }
+
+    start = end
+  }
+
+  tied_rows
+}
+
+fn Contest.points_if_qualified(self, label: Label) -> List<Int>? {
+  if not @qualified.has(label) { return none }
+  @tracks.first_where(track => track.label == label)?.points_by_row()
 }
 
 // Plain text, and each markup that has a mark in the rows from `start` up to `end`.
@@ -101,13 +136,14 @@ fn verdict_for(label: Label, candidates: [Candidate]) -> Verdict {
 
 // A fence is evidence for the markup that it belongs to, but not against another: <pre> doesn't
 // interrupt Markdown. So the rows are labeled without their fences first, and a fence that stands
-// in another markup's rows is dropped.
-fn without_foreign_fences(rows: [Row], marks: [Mark]) -> List<Mark> {
-  claim every mark in result { marks.has(mark) }
+// in another markup's rows is dropped. Rows where Markdown ties with reStructuredText belong to
+// both. Returns the marks that are left, and those rows.
+fn without_foreign_fences(rows: [Row], marks: [Mark]) -> (List<Mark>, Set<Int>) {
+  claim every mark in result.0 { marks.has(mark) }
 
   unfenced = marks.filter(mark => mark.kind != :fence)
-  if unfenced.size == marks.size { return unfenced }
-  var contest = Contest(rows, unfenced)
+  if unfenced.size == marks.size { return (unfenced, Set()) }
+  var contest = Contest(rows, unfenced, tied_rows: Set())
 
   // Fences may still help a markup to qualify, if it has some other structure.
   contest.qualified = Label.all.filter(label => {
@@ -117,9 +153,15 @@ fn without_foreign_fences(rows: [Row], marks: [Mark]) -> List<Mark> {
   })
 
   labels = contest.best_labels(rows)
-  marks.filter(
-    mark => mark.kind != :fence or labels[mark.row] == :plain or labels[mark.row] == mark.label
-  )
+  tied_rows = contest.find_tied_rows(labels, marks)
+  kept = marks.filter(mark => {
+    mark.kind != :fence
+      or labels[mark.row] == :plain
+      or labels[mark.row] == mark.label
+      or (mark.label == :rst and tied_rows.has(mark.row))
+  })
+
+  (kept, tied_rows)
 }
 
 // The stretches follow each other with no gap or overlap, from line 1 to this last line.
@@ -156,7 +198,8 @@ pub fn stretches(rows: [Row], marks: [Mark]) -> List<Stretch> {
     stretch.verdict.chosen.label == :plain or has_structure(marks, stretch.verdict.chosen.label)
   }
 
-  contest = Contest(rows, without_foreign_fences(rows, marks))
+  (kept, tied_rows) = without_foreign_fences(rows, marks)
+  contest = Contest(rows, kept, tied_rows)
   labels = contest.best_labels(rows)
   var stretches = List<Stretch>(), start = 0
   for at, row in rows {

@@ -33,3 +33,6 @@ for text in 'a <pre> b ' 'a <pre> b\n'; do
   { repeat "$text" 300000; echo '</pre>'; } > mentions
   [ "$(timeout 30 "$PROGRAM" mentions | grep -c 'embedded at')" = 1 ]
 done
+
+repeat 'Bees\n====\n\nLike so::\n\n  a\n\n' 100000 > tied
+[ "$(timeout 30 "$PROGRAM" --brief tied)" = 'tied: rst' ]
