@@ -291,6 +291,17 @@ test "in plain text, an indented block is only reported if it has markup" {
   expect found.labels() == [:plain] and found.examples.size == 1
 }
 
+test "tildes between a story's scenes leave it plain, with no example" {
+  story =
+    "Ann opened the hive.\n\n~~~\n\nBy noon the bees had gone.\n\n~~~\n\nThey came back in May.\n"
+  expect (outline(story), embedded(story)) == ("1-9 plain", "")
+  letter =
+    "Dear Ann, this is the page.\n\n~~~\n<div>\n<p>One</p>\n<p>Two</p>\n</div>\n~~~\n\nYours, Bob\n"
+  expect (outline(letter), embedded(letter)) == ("1-10 plain", "3-8 html")
+  bees = "# Bees\n\n~~~\n<div>\n<p>One</p>\n</div>\n~~~\n"
+  expect (outline(bees), embedded(bees)) == ("1-7 markdown", "3-7 html")
+}
+
 test "prose after a manual page belongs to it only if the page has such paragraphs" {
   expect outline("{sample(:roff)}\nYours,\nBob\n") == "1-6 roff, 7-8 plain"
   expect outline(".TH BEES 7\n.SH NAME\n\nBees\n.SH NOTES\n\nThey are\nbusy.\n") == "1-8 roff"
