@@ -70,11 +70,13 @@ table Scrap    | text: Str {
   space        | " "
   comma        | ", "
   line_break   | "\n"
+  divider      | "\n\n~~~\n"
 }
 
-test "no mix of words, asterisks and brackets is markup" (scraps: List<Scrap>) {
+test "no mix of words, asterisks, brackets and dividers is markup" (scraps: List<Scrap>) {
   text = scraps.map(scrap => scrap.text).join("").repeat(each(1, 20))
-  expect analyze_text(text).labels() == [:plain]
+  found = analyze_text(text)
+  expect found.labels() == [:plain] and found.examples.is_empty()
 }
 
 test "accidental punctuation leaves a file plain" {
@@ -300,6 +302,53 @@ test "tildes between a story's scenes leave it plain, with no example" {
   expect (outline(letter), embedded(letter)) == ("1-10 plain", "3-8 html")
   bees = "# Bees\n\n~~~\n<div>\n<p>One</p>\n</div>\n~~~\n"
   expect (outline(bees), embedded(bees)) == ("1-7 markdown", "3-7 html")
+}
+
+test "without a Markdown structure, bare tildes score nothing and only embed another markup" {
+  host = each(Label.html, :xml, :bbcode, :roff, :latex, :mediawiki, :plain)
+  guest = each(Label.all)
+  rule = each("~~~", "~~~~~~ ", "> ~~~")
+  found = analyze_text("{sample(host)}\n{"{rule}\n{sample(guest)}{rule}\n\n".repeat(2)}")
+  expect found.labels() == [host]
+  verdict = found.stretches[0].verdict
+  expect fence_count(verdict.chosen) == 0 and verdict.runner_up?.label != :markdown
+  expect found.examples.map(example => example.verdict.chosen.label)
+    == if guest == :plain or guest == host { [] } else { [guest, guest] }
+}
+
+// Text that may come with bare tildes, and whether it has a Markdown structure.
+table Company    | is_structure: Bool | text: Str {
+  heading        | true               | "## Bees"
+  underline      | true               | "Bees\n===="
+  link           | true               | "[Bees](/bees)"
+  backticks      | true               | "```\nx\n```"
+  named_tildes   | true               | "~~~ sh\nx\n~~~"
+  class_tildes   | true               | "~~~ \{.sh}\nx\n~~~"
+  bare_tildes    | false              | "~~~\n## Bees\n\n## Ants\n~~~"
+  hints          | false              | "- *One*\n- `Two`"
+  indented_block | false              | "Like so:\n\n    x"
+}
+
+test "bare tildes are Markdown's fence just if the file has another of its structures" (
+  company: List<Company>,
+) {
+  found = analyze_text("~~~\nx\n~~~\n\n{company.map(other => "{other.text}\n\n").join("")}")
+  is_markdown = company.any(other => other.is_structure)
+  expect found.labels() == [if is_markdown { Label.markdown } else { Label.plain }]
+  expect found.examples.any(example => example.first_line == 1) == is_markdown
+  fences =
+    company.count(other => other is :backticks | :named_tildes | :class_tildes | :bare_tildes)
+  expect fence_count(found.stretches[0].verdict.chosen) == if is_markdown { fences + 1 } else { 0 }
+}
+
+test "what bare tildes hold changes nothing outside them" (
+  before: List<u8>,
+  inside: List<u8>,
+  after: List<u8>,
+) {
+  with_marks = "{shuffled(before)}\n~~~\n{shuffled(inside)}~~~\n{shuffled(after)}"
+  with_prose = "{shuffled(before)}\n~~~\n{"x\n".repeat(inside.size)}~~~\n{shuffled(after)}"
+  expect analyze_text(with_marks).stretches == analyze_text(with_prose).stretches
 }
 
 test "prose after a manual page belongs to it only if the page has such paragraphs" {
