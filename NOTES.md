@@ -9,6 +9,7 @@
 ## Rules that must always hold
 1. Every line of my file is in exactly one stretch, and the stretches come in order.
 2. What's inside a fenced example never changes a label outside it, and the example is reported.
+   Indenting and bare tildes don't always mark an example: see below, and README.md.
 3. Stray asterisks and brackets never turn my plain text into markup.
 4. A markup is never named without a real structure to show for it.
 5. Every decision shows evidence that adds up to its score, and the best of the other labels.
@@ -18,7 +19,8 @@
 - Any markup other than the eight in README.md comes out as plain, or as the nearest of them.
 - A fence that never closes is no fence, so an example that was cut off is read as pasted text.
 - A fence is evidence for its own markup, so plain text with a ``` fence is Markdown. But it's ignored
-  where another markup holds the text around it, so `<pre>` doesn't interrupt Markdown.
+  where another markup holds the text around it, so `<pre>` doesn't interrupt Markdown. Bare tildes
+  count only as README.md says, and `~~~ {.sh}` isn't bare.
 - Text with no marks at all has no runner-up.
 - The fences are ``` and ~~~; `<pre>`, `<xmp>`, `<script>`, `<style>`, and `<code>` at the end of a
   line; CDATA and `<programlisting>`; `[code]`, `[noparse]`, `[html]` and `[php]`; `.nf`, `.EX`, `.Vb`,

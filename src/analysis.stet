@@ -29,13 +29,14 @@ pub fn analyze(lines: [[u8]]) -> Analysis {
   claim every example in result.examples { judging.is_explained(example.verdict) }
 
   split = rows.split(lines)
-  stretches = judge(split)
+  Survey { marks, has_markdown } = survey(split)
+  stretches = judging.stretches(split.rows, marks)
   var examples = List<Example>()
   for (_, fence) in split.fences {
     example = judge_example(fence)
     host = stretches[stretches.partition_point(stretch => stretch.last_line < example.first_line)]
-    if fence.is_certain
-        or is_indented_example(host.verdict.chosen.label, example.verdict.chosen.label) {
+    if fence.is_evidence(has_markdown)
+        or is_example_anyway(host.verdict.chosen.label, example.verdict.chosen.label) {
       examples.push(example)
     }
   }
@@ -43,20 +44,26 @@ pub fn analyze(lines: [[u8]]) -> Analysis {
   Analysis { line_count: lines.size, stretches, examples }
 }
 
-// In Markdown an indented block is always an example. Elsewhere it has to be in another markup.
-fn is_indented_example(host: Label, guest: Label) -> Bool {
+// For a fence that's no evidence. In Markdown it always holds an example, and elsewhere what it
+// holds has to be in another markup.
+fn is_example_anyway(host: Label, guest: Label) -> Bool {
   host == :markdown or (guest != :plain and guest != host)
 }
 
-fn judge(split: Split) -> List<Stretch> {
+// All of a text's marks, and whether it has a Markdown structure other than bare tildes.
+data Survey { marks: List<Mark>, has_markdown: Bool }
+
+fn survey(split: Split) -> Survey {
   var marks = find_marks(split.rows)
+  has_markdown = marks.any(mark => mark.label == :markdown and mark.kind.grade == :structure)
+    or split.fences.any(((_, fence)) => fence.host == :markdown and fence.counts == :always)
   for (row, fence) in split.fences {
-    if fence.is_certain {
+    if fence.is_evidence(has_markdown) {
       marks.push(Mark { label: fence.host, kind: :fence, row, last_row: row })
     }
   }
 
-  judging.stretches(split.rows, marks)
+  Survey { marks, has_markdown }
 }
 
 // An example is judged like a file of its own, and gets the verdict of its strongest stretch.
@@ -69,7 +76,7 @@ fn judge_example(fence: Fence) -> Example {
     row.last_line += fence.body_line
   }
 
-  verdicts = judge(split).map(stretch => stretch.verdict)
+  verdicts = judging.stretches(split.rows, survey(split).marks).map(stretch => stretch.verdict)
   unmarked = Verdict { chosen: judging.plain_text(), runner_up: none }
   Example {
     first_line: fence.first_line + 1,

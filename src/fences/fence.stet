@@ -1,17 +1,32 @@
 // A fence sets an example apart from the text around it.
 import ../marks { Label }
 
+// When a fence is evidence for its markup.
+pub type Counts =
+  | always
+  | in_markdown  // tildes that name no language, which also divide a story's scenes
+  | not_at_all   // mere indentation, which plain text has too
+
 // `host` is the markup that the fence belongs to, and `marker` is how a report names it.
 // `language` is what the author says is inside. Lines are positions in the file, from 0.
 pub data Fence {
   host: Label,
   marker: Text,
   language: Text? = none,
-  is_certain: Bool = true,  // false for mere indentation, which plain text has too
+  counts: Counts = :always,
   first_line: Int,
   last_line: Int,
   body_line: Int,
   body: List<List<u8>>,
+}
+
+// `has_markdown` says whether the file has a Markdown structure other than bare tildes.
+pub fn Fence.is_evidence(self, has_markdown: Bool) -> Bool {
+  match @counts {
+    :always => true
+    :in_markdown => has_markdown
+    :not_at_all => false
+  }
 }
 
 const language_bytes =

@@ -31,6 +31,9 @@ fn Rule.without_margin(self, line: [u8]) -> List<u8> {
   copy line[min(@margin.size, line.skip(0, if @margin.has('>') { margin_bytes } else { spaces }))..]
 }
 
+// A language may be named in braces too, as in "~~~ {.sh}".
+fn Rule.is_bare_tildes(self) -> Bool { @symbol == '~' and not @info.any(byte => byte.is_letter()) }
+
 // Tildes also underline titles and divide plain text. What follows them isn't looked at, because
 // it might be the example.
 fn is_decoration(rule: Rule, line_above: [u8]) -> Bool {
@@ -67,6 +70,7 @@ pub fn Finder.fence_at(edit self, lines: [[u8]], at: Int) -> Fence? {
         host: :markdown,
         marker: if opening.symbol == '`' { "```" } else { "~~~" },
         language: language_at_start(opening.info),
+        counts: if opening.is_bare_tildes() { :in_markdown } else { :always },
         first_line: at,
         last_line: last,
         body_line: at + 1,
