@@ -153,8 +153,8 @@ fn between(lines: [[u8]], start: Int, end: Int) -> List<List<u8>> {
 }
 
 // A sentence such as "use the <pre> tag" mustn't hide all that's between it and a later example's
-// </pre>. And <code> is only a fence where it ends its line, since it's mostly used for single words.
-// The opening delimiter runs from `column` to `start` in the first of these lines.
+// </pre>. And <code> is only a fence where it ends its line, since it's mostly used for single
+// words. The opening delimiter runs from `column` to `start` in the first of these lines.
 fn is_mere_mention(delimiter: Delimiter, lines: [[u8]], column: Int, start: Int) -> Bool {
   line = lines[0]
   after = ahead(line, start)
