@@ -28,11 +28,12 @@
   `<source>` whose first attribute is `lang`; and the block after `::` or a code directive.
 - An opening mark just after a backslash, a quote or `(` is a fence only if it closes in the same line.
 - Bare tildes aren't a fence if they underline a title, or if there are more than six.
-- A block that's indented four spaces below prose is an example too. Outside Markdown it's only
-  reported if it's in a markup other than its host's.
-- So is a block after a blank line in a list's item, at any depth, if it's indented four columns or
-  more past the start of the item's text. That holds whatever the block starts with, even ```. But
-  the block after `::` is still reStructuredText's, and the body of a `..` directive is no example.
+- A block that's indented four spaces below prose is an example too, unless it starts with a list's
+  item. Outside Markdown it's only reported if it's in a markup other than its host's.
+- In a list's item, at any depth, a block after a blank line is an example just if it's indented four
+  columns or more past the start of the item's text. But the block after `::` is still
+  reStructuredText's, and the body of a `..` directive is no example.
+- Each of those blocks is one example even if it starts like another fence, such as ``` or `.. code::`.
 - Code that's quoted within a line (backticks, `<code>`, `\verb`) is ignored, and isn't reported.
 - An example gets one verdict, that of its strongest stretch. Examples inside it aren't listed.
 - Markup that's pasted without a fence is a stretch of its own, if it outweighs the cost of the change.

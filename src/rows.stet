@@ -71,10 +71,10 @@ fn Reader.read(edit self, lines: [[u8]], at: Int, rows_above: [Row]) -> Piece {
   is_below_text = rows_above.last() is some(row) and not row.text.is_empty()
   item_column = @lists.advance(lines[at], is_below_text)
 
-  // An item's example comes first, since its first line may look like another fence.
-  found = indented.fence_in_item(lines, at, above, item_column)
+  // An indented block comes first, since its first line may look like another fence.
+  found = indented.block_at(lines, at, above, item_column)
     else @ruled.fence_at(lines, at)
-    else indented.fence_at(lines, at, above)
+    else indented.directive_at(lines, at)
   if found is some(fence) { return Piece { end: fence.last_line + 1, found: [fence] } }
   @read_text(lines, at)
 }

@@ -165,6 +165,14 @@ test "an indented block is an example after a code directive, two colons or pros
   expect examples("Like so:\n\n\ta\n\tb\nc") == "indented(a|b)"
 }
 
+test "an indented block is one example, even if it starts like another fence" {
+  (introduction, marker) = each(("Like so:", "indented"), ("Like so::", "::"))
+  start = each("```|a|```", "~~~ sh|a|~~~", ".. code:: c||  a", "```|a|b")
+  text = "{introduction}\n\n    {start.replace("|", "\n    ")}\n    <p>\nOutside\n```"
+  expect examples(text) == "{marker}({start}|<p>)"
+  expect layout(text) == "1:{introduction} 2: 3-6: 7:Outside 8:```"
+}
+
 test "other indented text isn't" {
   above = each("<div>\n", "- Item\n", ".. note::\n", `\item Bees` + "\n", "Like so:")
   expect examples("{above}\n    a") == ""
@@ -181,12 +189,20 @@ table Bullet   | text: Str {
 }
 
 // What an item may have between its first line and the block.
-type Filler = wrapped_line | badly_wrapped_line | paragraph | fence | example | sublist
+type Filler =
+  | wrapped_line
+  | badly_wrapped_line
+  | unindented_line
+  | paragraph
+  | fence
+  | example
+  | sublist
 
 fn filler_text(filler: Filler, margin: Str) -> Text {
   match filler {
     :wrapped_line => "{margin}and press [Save]\n"
     :badly_wrapped_line => "{margin}and so\n on\n"
+    :unindented_line => "{margin}and so\non\n"
     :paragraph => "\n{margin}Then:\n"
     :fence => "\n{margin}```\n- a\n{margin}```\n"
     :example => "\n{margin}    - a\n{margin}Then:\n"
@@ -223,6 +239,8 @@ test "an item's text starts after all of its bullets, or at the next tab stop" {
 
 test "a list goes on past a line that's wrapped to the margin" {
   expect examples("1. Write\nthis.\n\n   Like so:\n\n       a") == "indented(a)"
+  expect examples("1. Write\nthis.\n\n    a") == ""
+  expect examples("1. Write\nthis.\n\n    ```\n    a\n    ```\n    b") == "```(a)"
 }
 
 test "a deep block isn't an item's example without a blank line, or after the list has ended" {

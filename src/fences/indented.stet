@@ -12,8 +12,21 @@ pub fn indent(line: [u8]) -> Int {
   line[..line.skip(0, spaces)].sum(byte => if byte == '\t' { tab_width } else { 1 })
 }
 
-// `paragraph_above` is the line before the blank ones that come before the line at `at`.
-pub fn fence_at(lines: [[u8]], at: Int, paragraph_above: [u8]?) -> Fence? {
+// A block that's an example because of the paragraph above it, whatever the block holds.
+// `paragraph_above` is the line before the blank ones that come before the line at `at`. If a
+// list's item holds the block, `item_column` is where that item's text starts.
+pub fn block_at(lines: [[u8]], at: Int, paragraph_above: [u8]?, item_column: Int?) -> Fence? {
+  claim if result is some(fence) { at <= fence.last_line < lines.size }
+
+  introduction = try paragraph_above
+  if introduces_literal(introduction) { return read_block(lines, at, indent(introduction) + 1) }
+  if item_column is some(column) { return read_markdown_block(lines, at, column) }
+  if not is_prose(introduction) or lightweight.is_list_item(lines[at]) { return none }
+  read_markdown_block(lines, at, text_column: 0)
+}
+
+// A code directive of reStructuredText, with its body.
+pub fn directive_at(lines: [[u8]], at: Int) -> Fence? {
   claim if result is some(fence) { at <= fence.last_line < lines.size }
 
   line = lines[at]
@@ -24,19 +37,7 @@ pub fn fence_at(lines: [[u8]], at: Int, paragraph_above: [u8]?) -> Fence? {
     return Fence { ..block, marker: directive, language, first_line: at }
   }
 
-  introduction = try paragraph_above
-  if introduces_literal(introduction) { return read_block(lines, at, indent(introduction) + 1) }
-
-  if not is_prose(introduction) or lightweight.is_list_item(line) { return none }
-  read_markdown_block(lines, at, text_column: 0)
-}
-
-// The same in a list's item, whose text starts at `item_column`.
-pub fn fence_in_item(lines: [[u8]], at: Int, paragraph_above: [u8]?, item_column: Int?) -> Fence? {
-  claim if result is some(fence) { at <= fence.last_line < lines.size }
-
-  if introduces_literal(try paragraph_above) { return none }
-  read_markdown_block(lines, at, try item_column)
+  none
 }
 
 fn introduces_literal(line: [u8]) -> Bool {
