@@ -27,7 +27,8 @@
   `.DS` and `.Bd -literal`; verbatim, lstlisting and minted; `<nowiki>`, `<syntaxhighlight>`, and a
   `<source>` whose first attribute is `lang`; and the block after `::` or a code directive.
 - An opening mark just after a backslash, a quote or `(` is a fence only if it closes in the same line.
-- Bare tildes aren't a fence if they underline a title, or if there are more than six.
+- Bare tildes aren't a fence if they underline a title, or if there are more than six. An example's
+  last line is no title.
 - A block that's indented four spaces below prose is an example too, unless it starts with a list's
   item. Outside Markdown it's only reported if it's in a markup other than its host's.
 - In a list's item, at any depth, a block after a blank line is an example just if it's indented four

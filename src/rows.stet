@@ -50,6 +50,11 @@ fn paragraph_above(rows: [Row]) -> [u8]? {
   if rows is [.., above, gap] and gap.is_blank() { above.text[..] } else { none }
 }
 
+// The text of the last row, which is no title if it ends an example.
+fn title_above(rows: [Row]) -> [u8] {
+  if rows is [.., above] and not above.has_fence { above.text[..] } else { [] }
+}
+
 // One row's worth of the file, which stops before the line at `end`.
 data Piece { end: Int, text: List<u8> = [], found: List<Fence> = [] }
 
@@ -73,7 +78,7 @@ fn Reader.read(edit self, lines: [[u8]], at: Int, rows_above: [Row]) -> Piece {
 
   // An indented block comes first, since its first line may look like another fence.
   found = indented.block_at(lines, at, above, item_column)
-    else @ruled.fence_at(lines, at)
+    else @ruled.fence_at(lines, at, title_above(rows_above))
     else indented.directive_at(lines, at)
   if found is some(fence) { return Piece { end: fence.last_line + 1, found: [fence] } }
   @read_text(lines, at)

@@ -44,6 +44,11 @@ test "tildes that underline or divide aren't fences" {
   expect examples("~~~~<br>\na\n~~~~") == ""
 }
 
+test "tildes just below an example don't underline its last line" {
+  above = each("Like so:\n\n    x", "```\nx\n```", ".nf\nx\n.fi", "a<![CDATA[\n]]>")
+  expect examples("{above}\n~~~\n<p>\n~~~").ends_with(" ~~~(<p>)")
+}
+
 test "a delimited fence leaves the text on either side of it" {
   expect layout("a[code]b\nc[/CODE]d[code]e[/code]\nf") == "1-2:a d 3:f"
   expect examples("a[code=html]b\nc[/CODE]d[code]e[/code]") == "[code]html(b|c) [code](e)"

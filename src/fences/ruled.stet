@@ -36,9 +36,8 @@ fn Rule.is_bare_tildes(self) -> Bool { @symbol == '~' and not @info.any(byte => 
 
 // Tildes also underline titles and divide plain text. What follows them isn't looked at, because
 // it might be the example.
-fn is_decoration(rule: Rule, line_above: [u8]) -> Bool {
-  above = line_above.trim()
-  is_underline = 0 < above.size <= rule.length
+fn is_decoration(rule: Rule, title: [u8]) -> Bool {
+  is_underline = 0 < title.trim().size <= rule.length
   if rule.symbol != '~' { return false }
   if rule.info.first() is some(first) { return not first.is_letter() and first != '{' }
   is_underline or rule.length > max_bare_tildes
@@ -50,11 +49,12 @@ pub type Finder { longest_left: Map<(u8, Bool), Int> = Map() }
 
 pub fn Finder.new() -> Finder { Finder {} }
 
-pub fn Finder.fence_at(edit self, lines: [[u8]], at: Int) -> Fence? {
+// `title` is the text just above the line at `at`, which tildes may underline.
+pub fn Finder.fence_at(edit self, lines: [[u8]], at: Int, title: [u8]) -> Fence? {
   claim if result is some(fence) { at <= fence.last_line < lines.size }
 
   opening = try read_rule(lines[at])
-  if is_decoration(opening, if at > 0 { lines[at - 1] } else { [] }) { return none }
+  if is_decoration(opening, title) { return none }
   key = (opening.symbol, opening.is_nested)
   if @longest_left.get(key) is some(length) and length < opening.length { return none }
   var longest = 0
