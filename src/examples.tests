@@ -1,0 +1,221 @@
+// What an example holds changes nothing outside it. These tests draw whole files, with every way to
+// fence an example, and with the marks of fences both inside the examples and between them.
+import ./analysis { analyze }
+import ./helpers { sample }
+import ./marks { Label }
+import ./rows
+
+// Each pair of marks that NOTES.md lists, and whether it can open in the middle of a line.
+table Pair     | is_inline: Bool | opening: Str         | closing: Str {
+  backticks    | false           | "``` sh"             | "```"
+  tildes       | false           | "~~~ sh"             | "~~~"
+  code         | false           | "<code>"             | "</code>"
+  no_fill      | false           | ".nf"                | ".fi"
+  man_example  | false           | ".EX"                | ".EE"
+  pod_example  | false           | ".Vb 3"              | ".Ve"
+  display      | false           | ".DS"                | ".DE"
+  mdoc_example | false           | ".Bd -literal"       | ".Ed"
+  pre          | true            | "<pre>"              | "</pre>"
+  xmp          | true            | "<xmp>"              | "</xmp>"
+  script       | true            | "<script>"           | "</script>"
+  style        | true            | "<style>"            | "</style>"
+  cdata        | true            | "<![CDATA["          | "]]>"
+  listing      | true            | "<programlisting>"   | "</programlisting>"
+  forum_code   | true            | "[code]"             | "[/code]"
+  noparse      | true            | "[noparse]"          | "[/noparse]"
+  forum_html   | true            | "[html]"             | "[/html]"
+  forum_php    | true            | "[php]"              | "[/php]"
+  verbatim     | true            | `\begin{verbatim}`   | `\end{verbatim}`
+  lstlisting   | true            | `\begin{lstlisting}` | `\end{lstlisting}`
+  minted       | true            | `\begin{minted}`     | `\end{minted}`
+  nowiki       | true            | "<nowiki>"           | "</nowiki>"
+  highlighted  | true            | "<syntaxhighlight>"  | "</syntaxhighlight>"
+  source       | true            | "<source lang=c>"    | "</source>"
+}
+
+type InlinePair = Pair where it.is_inline
+
+// Each way to set an example apart by indenting it.
+table Block   | margin: Int | introduction: Str {
+  below_prose | 4           | "Like so:"
+  literal     | 2           | "Like so::"
+  directive   | 3           | ".. code-block:: text"
+  in_item     | 7           | "1. Type this:"
+}
+
+type Form =
+  | own_lines(Pair)
+  | mid_line(InlinePair)
+  | mid_sentence(InlinePair)
+  | bare_tildes
+  | indented(Block)
+
+fn Form.pair(self) -> Pair? {
+  match self {
+    :own_lines(pair) => pair
+    :mid_line(pair) | :mid_sentence(pair) => pair
+    :bare_tildes => :tildes
+    :indented(_) => none
+  }
+}
+
+// The lines of the samples, and others whose meaning depends on the lines around them.
+const texts: List<Text> = Label.all.flat_map(label => sample(label).lines().map(line => "{line}"))
+  + ["x", "`", "- a", "    x", "Like so::", ".. code:: c", "#!/bin/sh", "<!--", "-->"]
+  + ["[bee]: /bees", "See [bee].", ".. _bees: /bees"]
+
+type Line = text(u8) | opening(Pair) | closing(Pair) | mention(Pair)
+
+fn Line.written(self) -> Text {
+  match self {
+    :text(pick) => texts[pick % texts.size]
+    :opening(pair) => pair.opening
+    :closing(pair) => pair.closing
+    :mention(pair) => "Use the {pair.opening} mark."
+  }
+}
+
+fn Line.pair(self) -> Pair? {
+  match self {
+    :text(_) => none
+    :opening(pair) | :closing(pair) | :mention(pair) => pair
+  }
+}
+
+// An example can't hold its own closing mark, nor its own opening mark if it starts in
+// mid-sentence.
+fn Form.can_hold(self, line: Line) -> Bool {
+  if line.pair() is none or line.pair() != @pair() { return true }
+  line is not :closing(_) and self is not :mid_sentence(_)
+}
+
+// A file that's being written, and a twin whose examples have prose in place of what they hold.
+type Draft {
+  text: Text = "",
+  twin: Text = "",
+  examples: List<(Int, Int)> = [],  // the first and the last line of each, counted from 0
+  left_open: Set<Pair> = Set(),
+  ends_with_text: Bool = false,
+}
+
+// This is the limit that rule 2 in NOTES.md names. A mark that's left open outside the examples may
+// pair with any later mark of its kind, so no more of those are written.
+fn Draft.may_use(self, pair: Pair?) -> Bool { not (pair is some(used) and @left_open.has(used)) }
+
+fn Draft.add(edit self, text: Str) {
+  @text.add(text)
+  @twin.add(text)
+}
+
+fn Draft.add_outer(edit self, line: Line) {
+  if not @may_use(line.pair()) { return }
+  @add("{line.written().trim_start()}\n")  // If it were indented, a block above would go on.
+  @ends_with_text = true
+  pair = line.pair() else return
+  if line is not :closing(_) or pair is :backticks | :tildes { @left_open.add(pair) }
+}
+
+fn Draft.add_example(edit self, form: Form, lines: [Line]) {
+  if not @may_use(form.pair()) { return }
+  var body =
+    lines.filter(line => @may_use(line.pair()) and form.can_hold(line)).map(line => line.written())
+
+  // A blank line at either end would be outside a block, and a list below prose is no example.
+  if (body.first() else "").is_empty() or (form == :indented(:below_prose) and body[0] == "- a") {
+    body.insert(0, "x")
+  }
+
+  if body[body.size - 1].is_empty() { body.push("x") }
+  (before, margin, after) = match form {
+    :own_lines(pair) => ("{pair.opening}\n", 0, "\n{pair.closing}\n")
+    :mid_line(pair) => ("[b]Look:{pair.opening}", 0, "{pair.closing}[/b]\n")
+    :mid_sentence(pair) => ("See my page {pair.opening} ", 0, "{pair.closing} here.\n")
+    :bare_tildes => ("~~~\n", 0, "\n~~~\n")
+    :indented(block) => ("\n{block.introduction}\n\n", block.margin, "\n")
+  }
+
+  if form == :bare_tildes and @ends_with_text { @add("\n") }  // Or they might underline a title.
+  first = @text.lines().size + match form {
+    :indented(:directive) => 1
+    :indented(_) => 3
+    else => 0
+  }
+
+  indent = " ".repeat(margin)
+  @text.add("{before}{body.map(line => "{indent}{line}").join("\n")}{after}")
+  @twin.add("{before}{body.map(_ => "{indent}Only some prose.").join("\n")}{after}")
+  @examples.push((first, @text.lines().size - 1))
+  @ends_with_text = false
+}
+
+fn Draft.check(self) {
+  lines = @text.bytes.lines()
+  expect rows.split(lines).fences.map(((_, fence)) => (fence.first_line, fence.last_line))
+    == @examples
+  expect analyze(lines).stretches == analyze(@twin.bytes.lines()).stretches
+}
+
+type Part = outer(Line) | document(Label) | example(Form, List<Line>)
+
+test "what its examples hold changes no stretch of a file" (parts: List<Part>) {
+  var draft = Draft {}
+  for part in parts {
+    match part {
+      :outer(line) => draft.add_outer(line)
+      :document(label) => draft.add("\n{sample(label)}\n")
+      :example(form, lines) => draft.add_example(form, lines)
+    }
+  }
+
+  draft.check()
+}
+
+fn all_forms() -> List<Form> {
+  var forms: List<Form> = [:bare_tildes]
+  for block in Block.all { forms.push(:indented(block)) }
+  for pair in Pair.all {
+    forms.push(:own_lines(pair))
+    if pair.is_inline { forms.extend([:mid_line(pair), :mid_sentence(pair)]) }
+  }
+
+  forms
+}
+
+test "no fence's mark reaches out of an example, in any form of fence" {
+  form = each(all_forms())
+  var draft = Draft {}
+
+  // Each mark has a partner waiting outside, and an example of its own kind after that.
+  for pair in Pair.all {
+    for mark in [Line.opening(pair), :mention(pair), :closing(pair)] {
+      draft.add_example(form, [mark])
+      if pair is not :backticks | :tildes { draft.add_outer(:closing(pair)) }
+      draft.add_example(:own_lines(pair), [])
+    }
+  }
+
+  draft.check()
+}
+
+test "no line reaches out of an example, into one of any form just below it" {
+  form = each(all_forms())
+  var draft = Draft {}
+  for pick in 0..texts.size {
+    draft.add_example(form, [:text(u8(pick))])
+    draft.add_example(:bare_tildes, [])
+  }
+
+  draft.check()
+}
+
+// The owner's rule for mid-sentence asks for the first of these, and the others are as ambiguous.
+test "the limit: a mark that's left open pairs with one in what looks like a later example" {
+  (text, marker) = each(
+    ("Use the [code] tag.\n```\n[/code]\n```", "[code]"),
+    ("[code]\nThis was cut off.\n```\n[/code]\n```", "[code]"),
+    ("```\nThis was cut off.\n[code]\n```\n[/code]", "```"),
+  )
+  expect analyze(text.bytes.lines()).examples.map(example => (example.marker, example.first_line))
+    == [("{marker}", 1)]
+  expect analyze("It's 5` [code]a`b[/code]".bytes.lines()).examples.is_empty()
+}

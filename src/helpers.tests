@@ -1,0 +1,14 @@
+import ./marks { Label }
+
+// A short document in each markup.
+pub table sample(label: Label) -> Str {
+  :html      => "<html>\n<body>\n<h1>Bees</h1>\n\n<p>They are <b>busy</b>.\n</body>\n</html>\n"
+  :xml       => "<hive>\n  <title>Bees</title>\n\n  <queen age='2'>Ada</queen>\n</hive>\n"
+  :bbcode    => "[quote=Ann]Are they [i]busy[/i]?[/quote]\n\n[b]Very.[/b] See [url=/bees]this[/url].\n"
+  :markdown  => "# Bees\n\nThey are *busy*.\n\n## Queens\n\nSee [this](/queens).\n"
+  :roff      => ".TH BEES 7\n.SH NAME\nbees \\- busy insects\n.PP\nThey are \\fIbusy\\fR.\n"
+  :latex     => "\\documentclass\{book}\n\\begin\{document}\nThey are \\emph\{busy}.\n\\end\{document}\n"
+  :rst       => "Bees\n====\n\nThey are ``busy``.\n\n.. note:: See Bees_.\n"
+  :mediawiki => "== Bees ==\nThey are ''busy''.\n\nSee [[Queen bee|queens]].\n"
+  :plain     => "Dear Ann,\n\nThe bees are busy.\n"
+}
