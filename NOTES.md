@@ -5,11 +5,18 @@
   mention that happens to end its line is then taken for a fence, if a closing mark ever follows.
 - **Do quoted marks decide whether a mark in mid-sentence is a fence?** We say yes: the next opening or
   closing mark of its kind decides, wherever it stands.
+- **Should a mark that's left open pair with one in a later example?** We say yes, as the rule for
+  mid-sentence asks, though it limits rule 2. The same text can be read as an example that holds a
+  lone ```, so if we said no, rule 2 would fail for that reading instead.
 
 ## Rules that must always hold
 1. Every line of my file is in exactly one stretch, and the stretches come in order.
 2. What's inside a fenced example never changes a label outside it, and the example is reported.
    Indenting and bare tildes don't always mark an example: see below, and README.md.
+   **Its limit is a mark that's left open:** a mention, or the start of a fence that was cut off. That
+   pairs with the next closing mark of its kind, even one in a later example, and hides the text
+   between. A lone backtick does the same within its line. And an example that opens in mid-sentence
+   isn't seen to start there if it holds its own opening mark.
 3. Stray asterisks and brackets never turn my plain text into markup.
 4. A markup is never named without a real structure to show for it.
 5. Every decision shows evidence that adds up to its score, and the best of the other labels.
