@@ -46,6 +46,8 @@
 - An example gets one verdict, that of its strongest stretch. Examples inside it aren't listed.
 - Markup that's pasted without a fence is a stretch of its own, if it outweighs the cost of the change.
 - Blank lines belong to the stretch above. An empty file is plain, and has no stretches.
+- A Markdown link, a wiki's table and a target in reStructuredText need a letter or a digit in them.
+  Brackets that spell a structure around a word, as `[a](/)` and `<b>a</b>` do, aren't stray.
 - One heading alone isn't enough to qualify.
 - Where Markdown and reStructuredText would tie over a stretch, as underlined headings make them, each
   one's own fences count for it and show in its evidence. A code directive or a `::` block is

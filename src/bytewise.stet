@@ -19,6 +19,11 @@ pub fn is_word_at(line: [u8], at: Int) -> Bool {
   line.get(at) is some(byte) and (byte.is_letter() or byte.is_digit())
 }
 
+// Any byte outside ASCII may be part of a word.
+pub fn has_word(text: [u8]) -> Bool {
+  text.any(byte => byte.is_letter() or byte.is_digit() or byte >= 0x80)
+}
+
 // How many times the byte at `at` comes in a row.
 pub fn run_length(line: [u8], at: Int) -> Int {
   line[at..].find_where(byte => byte != line[at]) else (line.size - at)

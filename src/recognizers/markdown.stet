@@ -1,5 +1,5 @@
 // Markdown, with GitHub's tables and footnotes.
-import ../bytewise { ahead, is_word_at, run_length }
+import ../bytewise { ahead, has_word, is_word_at, run_length }
 import ../marks { Found, Kind, Mark }
 import ../rows { Row }
 import ./lightweight { is_gap }
@@ -88,7 +88,7 @@ fn find_links(line: [u8], row: Size, edit found: Found, edit references: Referen
     // A bracket just after a word is an index, as in handlers[i](event.name), or a footnote.
     if is_word_at(line, at - 1) and not name.starts_with("^") { continue }
     after = ahead(rest, end + 1)
-    if is_link_target(after) {
+    if link_target(after) is some(target) and (has_word(name) or has_word(target)) {
       found.add(:link, row)
     } else if not name.is_empty() and (after.starts_with("[]") or not after.starts_with("[")) {
       references.refer_to(name, row)
@@ -97,10 +97,10 @@ fn find_links(line: [u8], row: Size, edit found: Found, edit references: Referen
 }
 
 // Reads `(address)` or `(address "title")`.
-fn is_link_target(text: [u8]) -> Bool {
-  (target, some(_)) = (text.strip_prefix("(") else return false).cut(')') else return false
+fn link_target(text: [u8]) -> [u8]? {
+  (target, some(_)) = (try text.strip_prefix("(")).cut(')') else return none
   (address, title) = target.cut(' ')
-  is_address(address) and (title else "\"").starts_with("\"")
+  if is_address(address) and (title else "\"").starts_with("\"") { target } else { none }
 }
 
 // The dot that ends a sentence doesn't make its last word an address.

@@ -20,6 +20,7 @@ test "an underline makes a heading, and a divider doesn't" {
 
 test "a link has an address" {
   expect kinds(each("[a](http://a.example)", `![a](a.png "A bee")`, "[a](#top)")) == [:link]
+  expect kinds(each("![](a.png)", "[Home](/)")) == [:link]
   expect kinds("handlers[i](event.name)").is_empty()
   expect kinds(each("[sic](or so. I think)", "[a](b)", "[a](etc.)", "[a](a.png"))
     == [:stray_bracket]

@@ -1,19 +1,24 @@
 // The markup of MediaWiki, which Wikipedia uses.
-import ../bytewise { ahead, is_word_at, run_length }
+import ../bytewise { ahead, has_word, is_word_at, run_length }
 import ../marks { Found, Kind, Mark }
 import ../rows { Row }
 import ./pairing { Bracket }
 
+// Where a bracket stands, and the last row up to there that has a word.
+data Place { row: Size, last_word_row: Int }
+
 pub fn recognize(rows: [Row]) -> List<Mark> {
-  var found = Found { label: :mediawiki }, brackets = List<Bracket>(), bracket_rows = List<Size>()
+  var found = Found { label: :mediawiki }, brackets = List<Bracket>(), places = List<Place>()
+  var last_word_row = -1
   for row, content in rows {
     line = content.text
+    if has_word(line) { last_word_row = row }
     if is_heading(line) { found.add_span(:heading, row, rows.size - 1) }
     var at = 0
     while at < line.size {
       if read_bracket(line, at) is some(bracket) {
         brackets.push(bracket)
-        bracket_rows.push(row)
+        places.push(Place { row, last_word_row })
         at += 2
       } else if read_inline(line, at) is some((kind, length)) {
         found.add(kind, row)
@@ -26,9 +31,9 @@ pub fn recognize(rows: [Row]) -> List<Mark> {
 
   for at, partner in pairing.partners(brackets) {
     other = partner else continue
-    if brackets[at].is_closing { continue }
+    if brackets[at].is_closing or places[other].last_word_row < places[at].row { continue }
     kind: Kind = if brackets[at].name == "table".bytes { :table_rule } else { :template }
-    found.add_span(kind, bracket_rows[at], bracket_rows[other])
+    found.add_span(kind, places[at].row, places[other].row)
   }
 
   found.marks

@@ -18,6 +18,7 @@ test "links and emphasis are closed" {
 
 test "tables and templates pair up across lines" {
   expect kinds("\{| border=1\n| a\n|}") == [:table_rule]
+  expect kinds(each("\{| border=1\n|}", "\{|\n| é\n|}")) == [:table_rule]
   expect kinds("\{\{Infobox\n| a = \{\{b}}\n}}") == [:template, :template]
   expect kinds(each("\{\{a", "}}", "|}")).is_empty()
 }

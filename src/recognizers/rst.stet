@@ -1,5 +1,5 @@
 // reStructuredText.
-import ../bytewise { ahead, behind, is_word_at }
+import ../bytewise { ahead, behind, has_word, is_word_at }
 import ../fences/inline
 import ../marks { Found, Kind, Mark }
 import ../rows { Row }
@@ -21,7 +21,7 @@ pub fn recognize(rows: [Row]) -> List<Mark> {
     if line.trim_start().strip_prefix(".. ") is some(block) {
       if defined_name(block) is some(name) {
         references.define(name)
-        found.add(:target, row)
+        if has_word(block) { found.add(:target, row) }  // ".. [...]" marks a cut in a quotation.
       } else if is_directive(block) {
         found.add(:directive, row)
       }

@@ -26,6 +26,7 @@ test "a reference counts if it has a target" {
     == [:resolved_reference, :target]
   expect kinds("`a b`_\n\n.. _a b:") == [:resolved_reference, :inline_code, :target]
   expect kinds("Bees\n====\n\nSee Bees_") == [:underlined_heading, :resolved_reference]
+  expect kinds("[#]_\n\n.. [#]\n   Mostly") == [:resolved_reference]
   expect kinds("wasps_") == [:unresolved_reference]
   expect kinds("snake_case").is_empty()
 }

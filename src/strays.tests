@@ -1,0 +1,103 @@
+// Stray asterisks and brackets leave a file plain. Some mixes of them with words do spell a real
+// structure, so these tests say which, without the recognizers' help.
+import random
+import ./analysis { analyze }
+import ./marks { Label }
+
+const punctuation: List<Text> = [
+  "*",
+  "[",
+  "]",
+  "(",
+  ")",
+  "\{",
+  "}",
+  "<",
+  ">",
+  "|",
+  ".",
+  "/",
+  " ",
+  "\n",
+]
+
+// Near misses are rare if they're drawn a byte at a time.
+const clusters: List<Text> = ["**", "[[", "]]", "](", "[/", "\{\{", "}}", "</", "/>", "/)", ", "]
+  + ["\n\{|", "\n|}\n", "\n.. [", "\n\n"]
+
+const words: List<Text> = ["b", "code", "ann", "1", "<b>", "</b>", "<ann>", "[b]", "[/b]", "*b*"]
+
+// Each text also comes in five copies, since one structure may be too few to qualify.
+fn drawn_texts(seed: u64, scraps: [Text]) -> List<Text> {
+  var rng = random.new(seed), texts = List<Text>()
+  for _ in 0..20 {
+    text = List.filled_by(rng.between(1, 30), _ => scraps[rng.below(scraps.size)]).join("")
+    texts.extend([text, "{text}\n".repeat(5)])
+  }
+
+  texts
+}
+
+fn markups(text: Str) -> List<Label> {
+  analyze(text.bytes.lines()).labels().filter(label => label != :plain)
+}
+
+test "punctuation with no word in it is never markup" (seed: u64) {
+  for text in drawn_texts(seed, punctuation + clusters) {
+    expect (text, markups(text)) == (text, [])
+  }
+}
+
+test "nor is punctuation that has the shape of a link, a table or a footnote" {
+  text = each("[](/)", "[*](./)", "\{|\n|}", "\{|\n|*|\n|}", ".. []", ".. [...]", ".. [*]")
+  expect markups("Dear Ann,\n\n{"{text}\n".repeat(5)}\nBob\n").is_empty()
+}
+
+// Whether the text has each of these parts, one after another.
+fn has_in_order(text: Str, parts: [Str]) -> Bool {
+  [first, ..] = parts else return true
+  text.cut_text(first).1 is some(rest) and has_in_order(rest, parts[1..])
+}
+
+fn has_paired_tag(text: Str) -> Bool {
+  text.split_text("</").any(closing => {
+    name = closing.cut('>').0.trim()
+    name.get(0) is some('a'..='z') and has_in_order(text, ["<{name}", ">", "</{name}", ">"])
+  })
+}
+
+// The least that a text of these scraps needs, to have a structure of this markup.
+fn could_be(label: Label, text: Str) -> Bool {
+  lines = text.lines()
+  match label {
+    :html | :xml => has_paired_tag(text)
+    :bbcode => has_in_order(text, ["[b]", "[/b]"]) or has_in_order(text, ["[code]", "[/code]"])
+    :markdown => lines.any(line => {
+      has_in_order(line, ["[", "](", "/", ")"]) or has_in_order(line, ["[", "](", ".", ")"])
+    })
+    :mediawiki => has_in_order("\n{text}", ["\n\{|", "\n|}"])
+      or lines.any(line => has_in_order(line, ["[[", "|", "]]"]))
+    :rst => lines.any(line => line.trim_start().starts_with(".. [") and line.has(']'))
+    :roff | :latex | :plain => false
+  }
+}
+
+test "punctuation among words is only markup where it spells a structure" (seed: u64) {
+  for text in drawn_texts(seed, punctuation + clusters + words) {
+    expect (text, markups(text).filter(label => not could_be(label, text))) == (text, [])
+  }
+}
+
+test "everyday angle brackets, bars, dots and slashes leave a file plain" {
+  line = each(
+    "If a < b and b > c, then x <> y, or 1 << 2 >> 3.",
+    "Write to <ann@example.org> or see <http://example.org/b>.",
+    "usage: hive <file> [-a|-b] [<b>|<i>]... <dir/> | less",
+    "| Ann | 3 | [sic] |",
+    "See a[i](x.y), m[[i]] and [1] (p. 3/4).",
+    "... and so on ... [and/or] ./run ../*.c /* so */",
+    "That's all </b> [/b] </rant> |} }}",
+    "<<< Ann >>> <-- here --> <3 </3",
+  )
+  expect markups("{line}\n".repeat(each(1, 20))).is_empty()
+}
