@@ -43,9 +43,19 @@ type Contest {
   heading_rows: Set<Int>,
   tied_rows: Set<Int>,
 }
+  claim every later in 0..@tracks.size {
+    every earlier in 0..later { @tracks[earlier].label != @tracks[later].label }
+  }
 
 fn Contest.new(rows: [Row], marks: [Mark], tied_rows: Set<Int>) -> Contest {
   claim every label in result.qualified { has_structure(marks, label) }
+
+  // No mark is left out, and none is made up.
+  claim every mark in marks {
+    any track in result.tracks { track.label == mark.label }
+  }
+
+  claim every track in result.tracks { track.is_made_of(marks) }
 
   seen = Label.all.filter(label => marks.any(mark => mark.label == label))
   Contest {
@@ -60,10 +70,20 @@ fn Contest.best_labels(self, rows: [Row]) -> List<Label> {
   claim result.size == rows.size
   claim every label in result { label == :plain or @qualified.has(label) }
 
-  contenders = @tracks
+  segments.best_labels(@contenders(), List.filled_by(rows.size, at => @edge(rows, at)))
+}
+
+// The markups that qualify, with the points that choose among them.
+fn Contest.contenders(self) -> List<Contender> {
+  spec tracks = @tracks.filter(track => @qualified.has(track.label))
+  claim result.size == tracks.size and every at, contender in result {
+    contender.label == tracks[at].label
+      and every row, points in contender.points { points == tracks[at].worth(row, row + 1) }
+  }
+
+  @tracks
     .filter(track => @qualified.has(track.label))
     .map(track => Contender { label: track.label, points: track.points_by_row() })
-  segments.best_labels(contenders, List.filled_by(rows.size, at => @edge(rows, at)))
 }
 
 fn Contest.edge(self, rows: [Row], at: Int) -> Edge? {
@@ -100,10 +120,43 @@ fn Contest.points_if_qualified(self, label: Label) -> List<Int>? {
   @tracks.first_where(track => track.label == label)?.points_by_row()
 }
 
+// The candidate's score is what the rows from `start` up to `end` are worth to its label.
+spec fn Contest.gives(self, candidate: Candidate, start: Int, end: Int) -> Bool {
+  (candidate.label == :plain and candidate.score == 0) or any track in @tracks {
+    track.label == candidate.label
+      and candidate.score == track.worth(start, end)
+      and candidate.qualifies == @qualified.has(track.label)
+  }
+}
+
+// Both scores are right, and no other label is worth more than the runner-up: neither plain text,
+// nor any markup that has a mark in these rows.
+spec fn Contest.is_fair(self, verdict: Verdict, start: Int, end: Int) -> Bool {
+  chosen = verdict.chosen
+  @gives(chosen, start, end) and match verdict.runner_up {
+    some(second) => @gives(second, start, end)
+      and (chosen.label == :plain or second.score >= 0)
+      and every track in @tracks {
+        track.label == chosen.label
+          or not track.is_marked(start, end)
+          or track.worth(start, end) <= second.score
+      }
+    none => chosen.label == :plain
+      and every track in @tracks { track.label == :plain or not track.is_marked(start, end) }
+  }
+}
+
 // Plain text, and each markup that has a mark in the rows from `start` up to `end`.
 fn Contest.candidates(self, rows: [Row], start: Int, end: Int) -> List<Candidate> {
-  claim result.size > 0 and result[0].label == :plain
-  claim every candidate in result { adds_up(candidate) }
+  claim result.size > 0 and result[0].label == :plain and result[0].score == 0
+  claim every candidate in result { adds_up(candidate) and @gives(candidate, start, end) }
+  claim every track in @tracks {
+    if track.is_marked(start, end) {
+      any candidate in result {
+        candidate.label == track.label and candidate.score == track.worth(start, end)
+      }
+    }
+  }
 
   var candidates: List<Candidate> = [plain_text()]
   for track in @tracks {
@@ -134,12 +187,19 @@ fn verdict_for(label: Label, candidates: [Candidate]) -> Verdict {
   Verdict { chosen, runner_up: others.max_by(candidate => candidate.score) }
 }
 
+fn Contest.judge(self, rows: [Row], label: Label, start: Int, end: Int) -> Verdict {
+  claim result.chosen.label == label and is_explained(result) and @is_fair(result, start, end)
+
+  verdict_for(label, @candidates(rows, start, end))
+}
+
 // A fence is evidence for the markup that it belongs to, but not against another: <pre> doesn't
 // interrupt Markdown. So the rows are labeled without their fences first, and a fence that stands
 // in another markup's rows is dropped. Rows where Markdown ties with reStructuredText belong to
 // both. Returns the marks that are left, and those rows.
 fn without_foreign_fences(rows: [Row], marks: [Mark]) -> (List<Mark>, Set<Int>) {
   claim every mark in result.0 { marks.has(mark) }
+  claim result.0.filter(mark => mark.kind != :fence) == marks.filter(mark => mark.kind != :fence)
 
   unfenced = marks.filter(mark => mark.kind != :fence)
   if unfenced.size == marks.size { return (unfenced, Set()) }
@@ -187,6 +247,35 @@ pub proof fn each_line_once(stretches: [Stretch], last_line: Int, line: Int) {
   }
 }
 
+fn hold_contest(rows: [Row], marks: [Mark]) -> Contest {
+  claim every label in result.qualified { has_structure(marks, label) }
+
+  // Only a fence can be dropped, so any other mark makes its markup a candidate.
+  claim every mark in marks {
+    mark.kind == :fence or any track in result.tracks {
+      track.label == mark.label and track.is_marked(mark.row, mark.row + 1)
+    }
+  }
+
+  (kept, tied_rows) = without_foreign_fences(rows, marks)
+  Contest(rows, kept, tied_rows)
+}
+
+// The stretch is a run of rows that all won its label, and its verdict is fair to those rows.
+spec fn Contest.explains(self, stretch: Stretch, rows: [Row], labels: [Label]) -> Bool {
+  any start in 0..rows.size {
+    any end in start + 1..=rows.size {
+      is_run(stretch, rows, labels, start, end) and @is_fair(stretch.verdict, start, end)
+    }
+  }
+}
+
+spec fn is_run(stretch: Stretch, rows: [Row], labels: [Label], start: Int, end: Int) -> Bool {
+  rows.get(start)?.first_line == stretch.first_line
+    and rows.get(end - 1)?.last_line == stretch.last_line
+    and every at in start..end { labels.get(at) == stretch.verdict.chosen.label }
+}
+
 pub fn stretches(rows: [Row], marks: [Mark]) -> List<Stretch> {
   spec line_count = if rows.size == 0 { 0 } else { rows[rows.size - 1].last_line }
   claim if rows_tile(rows, line_count) { tile(result, line_count) }
@@ -198,8 +287,12 @@ pub fn stretches(rows: [Row], marks: [Mark]) -> List<Stretch> {
     stretch.verdict.chosen.label == :plain or has_structure(marks, stretch.verdict.chosen.label)
   }
 
-  (kept, tied_rows) = without_foreign_fences(rows, marks)
-  contest = Contest(rows, kept, tied_rows)
+  // Each stretch is scored by the points that chose its label, and so is the best of the others.
+  spec held = hold_contest(rows, marks)
+  spec won = held.best_labels(rows)
+  claim every stretch in result { held.explains(stretch, rows, won) }
+
+  contest = hold_contest(rows, marks)
   labels = contest.best_labels(rows)
   var stretches = List<Stretch>(), start = 0
   for at, row in rows {
@@ -211,15 +304,17 @@ pub fn stretches(rows: [Row], marks: [Mark]) -> List<Stretch> {
       rows[start].first_line <= rows[at].first_line
     }
 
+    invariant every stretch in stretches { contest.explains(stretch, rows, labels) }
+    invariant start <= at
+      and every done in start..at { at < rows.size and labels[done] == labels[at] }
+
     end = at + 1
     if end < rows.size and labels[end] == labels[at] { continue }
-    verdict = verdict_for(labels[at], contest.candidates(rows, start, end))
-    stretches.push(Stretch {
-      first_line: rows[start].first_line,
-      last_line: row.last_line,
-      verdict,
-    })
-
+    verdict = contest.judge(rows, labels[at], start, end)
+    stretch = Stretch { first_line: rows[start].first_line, last_line: row.last_line, verdict }
+    prove is_run(stretch, rows, labels, start, end) and contest.is_fair(stretch.verdict, start, end)
+    prove contest.explains(stretch, rows, labels)
+    stretches.push(stretch)
     start = end
   }
 

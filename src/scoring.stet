@@ -41,8 +41,46 @@ fn Evidence.add(edit self, points: Int, line: Int) {
 
 // One label's marks in order, and the rows of text that they leave uncovered.
 pub type Track { pub readonly label: Label, marks: List<Mark>, is_silent: List<Bool> }
+  claim every mark in @marks { mark.label == @label }
+  claim every later in 0..@marks.size {
+    every earlier in 0..later { @marks[earlier].row <= @marks[later].row }
+  }
+
+// Whether the track has all of its label's marks, and no others.
+pub spec fn Track.is_made_of(self, all_marks: [Mark]) -> Bool {
+  is_permutation(@marks, all_marks.filter(mark => mark.label == @label))
+}
+
+// What the rows from `start` up to `end` are worth to the track's label. Both the points that
+// choose a label and the scores that are printed are proved to be this.
+pub spec fn Track.worth(self, start: Int, end: Int) -> Int {
+  mark_points(@marks, start, end) - @silence(start, end)
+}
+
+spec fn mark_points(marks: [Mark], start: Int, end: Int) -> Int {
+  marks.sum(mark => if start <= mark.row < end { mark.kind.points } else { 0 })
+}
+
+spec fn Track.silence(self, start: Int, end: Int) -> Int {
+  range_list(start, end).sum(at => if @is_silent.get(at) == true { @label.silence } else { 0 })
+}
+
+// So a stretch is worth just what its rows are worth, one by one.
+pub proof fn worth_adds_up(track: Track, start: Int, end: Int) {
+  require start <= end
+  claim track.worth(start, end) == range_list(start, end).sum(at => track.worth(at, at + 1))
+  decreases end - start
+
+  if start < end {
+    worth_adds_up(track, start, end - 1)
+    prove mark_points(track.marks, start, end)
+      == mark_points(track.marks, start, end - 1) + mark_points(track.marks, end - 1, end)
+  }
+}
 
 pub fn Track.new(rows: [Row], all_marks: [Mark], label: Label) -> Track {
+  claim result.label == label and result.is_made_of(all_marks)
+
   var marks = all_marks.filter(mark => mark.label == label)
   marks.sort_by_int(mark => mark.row)
 
@@ -79,30 +117,49 @@ fn cover(rows: [Row], mark: Mark) -> (Int, Int) {
 }
 
 pub fn Track.points_by_row(self) -> List<Int> {
+  claim every at in 0..result.size { result[at] == @worth(at, at + 1) }
+
   var points = @is_silent.map(is_silent => if is_silent { -@label.silence } else { 0 })
   for mark in @marks { points[mark.row] += mark.kind.points }
   points
 }
 
 fn Track.marks_in(self, start: Int, end: Int) -> [Mark] {
+  claim result == @marks.filter(mark => start <= mark.row < end)
+
   from_start = @marks[@marks.partition_point(mark => mark.row < start)..]
   from_start[..from_start.partition_point(mark => mark.row < end)]
 }
 
+pub spec fn Track.is_marked(self, start: Int, end: Int) -> Bool {
+  any mark in @marks { start <= mark.row < end }
+}
+
 pub fn Track.has_marks_in(self, start: Int, end: Int) -> Bool {
+  claim result == @is_marked(start, end)
+
   not @marks_in(start, end).is_empty()
 }
 
 // The evidence in the rows from `start` up to `end`, the strongest first.
 pub fn Track.evidence(self, rows: [Row], start: Int, end: Int) -> List<Evidence> {
+  claim result.sum(entry => entry.points) == @worth(start, end)
+
   var by_kind = Map<Kind, Evidence>()
-  for mark in @marks_in(start, end) {
+  marks = @marks_in(start, end)
+  for at, mark in marks {
+    invariant by_kind.values().sum(entry => entry.points)
+      == marks[..at].sum(done => done.kind.points)
+
     edit entry = by_kind.get_or_insert_by(mark.kind, () => no_evidence(mark.kind.description))
     entry.add(mark.kind.points, rows[mark.row].first_line)
   }
 
+  prove marks.sum(mark => mark.kind.points) == mark_points(@marks, start, end)
   var silence = no_evidence("line outside its marks")
   for at in start..end {
+    invariant silence.points == -@silence(start, at)
+
     if @is_silent[at] { silence.add(-@label.silence, rows[at].first_line) }
   }
 
