@@ -10,6 +10,7 @@ import ./recognizers/roff
 import ./recognizers/rst
 import ./recognizers/tags
 import ./rows { Row, Split }
+import ./scoring { has_structure }
 
 // A fenced example, and the markup that it's written in. Its lines include those of the fence.
 pub data Example {
@@ -22,11 +23,38 @@ pub data Example {
 
 pub data Analysis { line_count: Int, stretches: List<Stretch>, examples: List<Example> }
 
+// A label needs a structure among the marks that the recognizers found, or a fence of its own. Bare
+// tildes and indented blocks are never enough.
+spec fn is_shown(label: Label, marks: [Mark], fences: [(Size, Fence)]) -> Bool {
+  label == :plain
+    or has_structure(marks, label)
+    or any (_, fence) in fences { fence.host == label and fence.counts == :always }
+}
+
 pub fn analyze(lines: [[u8]]) -> Analysis {
   // Every line is in exactly one stretch.
-  claim judging.tile(result.stretches, lines.size)
+  claim judging.tile(result.stretches, lines.size) and result.line_count == lines.size
   claim every stretch in result.stretches { judging.is_explained(stretch.verdict) }
   claim every example in result.examples { judging.is_explained(example.verdict) }
+
+  // A markup is never named without a structure: outside the examples for a stretch, and inside its
+  // own fence for an example.
+  spec outer = rows.split(lines)
+  claim every stretch in result.stretches {
+    is_shown(stretch.verdict.chosen.label, find_marks(outer.rows), outer.fences)
+  }
+
+  claim every example in result.examples {
+    any (_, fence) in outer.fences {
+      example.first_line == fence.first_line + 1
+        and example.last_line == fence.last_line + 1
+        and is_shown(
+          example.verdict.chosen.label,
+          find_marks(inside(fence).rows),
+          inside(fence).fences,
+        )
+    }
+  }
 
   split = rows.split(lines)
   Survey { marks, has_markdown } = survey(split)
@@ -54,6 +82,10 @@ fn is_example_anyway(host: Label, guest: Label) -> Bool {
 data Survey { marks: List<Mark>, has_markdown: Bool }
 
 fn survey(split: Split) -> Survey {
+  claim every mark in result.marks {
+    mark.kind.grade != :structure or is_shown(mark.label, find_marks(split.rows), split.fences)
+  }
+
   var marks = find_marks(split.rows)
   has_markdown = marks.any(mark => mark.label == :markdown and mark.kind.grade == :structure)
     or split.fences.any(((_, fence)) => fence.host == :markdown and fence.counts == :always)
@@ -66,8 +98,8 @@ fn survey(split: Split) -> Survey {
   Survey { marks, has_markdown }
 }
 
-// An example is judged like a file of its own, and gets the verdict of its strongest stretch.
-fn judge_example(fence: Fence) -> Example {
+// The rows and fences of what a fence holds.
+fn inside(fence: Fence) -> Split {
   var split = rows.split(fence.body.map(line => line[..]))
 
   // Its evidence has to cite the lines of the file.
@@ -76,6 +108,16 @@ fn judge_example(fence: Fence) -> Example {
     row.last_line += fence.body_line
   }
 
+  split
+}
+
+// An example is judged like a file of its own, and gets the verdict of its strongest stretch.
+fn judge_example(fence: Fence) -> Example {
+  claim result.first_line == fence.first_line + 1 and result.last_line == fence.last_line + 1
+  claim judging.is_explained(result.verdict)
+  claim is_shown(result.verdict.chosen.label, find_marks(inside(fence).rows), inside(fence).fences)
+
+  split = inside(fence)
   verdicts = judging.stretches(split.rows, survey(split).marks).map(stretch => stretch.verdict)
   unmarked = Verdict { chosen: judging.plain_text(), runner_up: none }
   Example {

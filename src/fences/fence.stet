@@ -18,7 +18,7 @@ pub data Fence {
   last_line: Int,
   body_line: Int,
   body: List<List<u8>>,
-}
+} where counts == :always or host == :markdown
 
 // `has_markdown` says whether the file has a Markdown structure other than bare tildes.
 pub fn Fence.is_evidence(self, has_markdown: Bool) -> Bool {
