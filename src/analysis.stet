@@ -1,5 +1,5 @@
 // Everything that's found out about one text.
-import ./fences/fence { Fence }
+import ./fences/fence { Counts, Fence }
 import ./judging { Stretch, Verdict }
 import ./marks { Label, Mark }
 import ./recognizers/bbcode
@@ -25,10 +25,10 @@ pub data Analysis { line_count: Int, stretches: List<Stretch>, examples: List<Ex
 
 // A label needs a structure among the marks that the recognizers found, or a fence of its own. Bare
 // tildes and indented blocks are never enough.
-spec fn is_shown(label: Label, marks: [Mark], fences: [(Size, Fence)]) -> Bool {
+spec fn is_shown(label: Label, marks: [Mark], fences: [Sign]) -> Bool {
   label == :plain
     or has_structure(marks, label)
-    or any (_, fence) in fences { fence.host == label and fence.counts == :always }
+    or any fence in fences { fence.host == label and fence.counts == :always }
 }
 
 pub fn analyze(lines: [[u8]]) -> Analysis {
@@ -41,7 +41,7 @@ pub fn analyze(lines: [[u8]]) -> Analysis {
   // own fence for an example.
   spec outer = rows.split(lines)
   claim every stretch in result.stretches {
-    is_shown(stretch.verdict.chosen.label, find_marks(outer.rows), outer.fences)
+    is_shown(stretch.verdict.chosen.label, find_marks(outer.rows), signs(outer))
   }
 
   claim every example in result.examples {
@@ -51,19 +51,28 @@ pub fn analyze(lines: [[u8]]) -> Analysis {
         and is_shown(
           example.verdict.chosen.label,
           find_marks(inside(fence).rows),
-          inside(fence).fences,
+          signs(inside(fence)),
         )
     }
   }
 
+  // The stretches are worked out from nothing but the rows and the fences' signs.
+  claim result.stretches == survey(outer.rows, signs(outer)).stretches
+
+  // Every fence is reported, apart from bare tildes and indented blocks.
+  claim every (_, fence) in outer.fences {
+    fence.counts != :always or any example in result.examples {
+      example.first_line == fence.first_line + 1 and example.last_line == fence.last_line + 1
+    }
+  }
+
   split = rows.split(lines)
-  Survey { marks, has_markdown } = survey(split)
-  stretches = judging.stretches(split.rows, marks)
+  Survey { stretches, has_markdown } = survey(split.rows, signs(split))
   var examples = List<Example>()
   for (_, fence) in split.fences {
     example = judge_example(fence)
     host = stretches[stretches.partition_point(stretch => stretch.last_line < example.first_line)]
-    if fence.is_evidence(has_markdown)
+    if fence.counts.is_evidence(has_markdown)
         or is_example_anyway(host.verdict.chosen.label, example.verdict.chosen.label) {
       examples.push(example)
     }
@@ -78,24 +87,60 @@ fn is_example_anyway(host: Label, guest: Label) -> Bool {
   host == :markdown or (guest != :plain and guest != host)
 }
 
-// All of a text's marks, and whether it has a Markdown structure other than bare tildes.
-data Survey { marks: List<Mark>, has_markdown: Bool }
+// All that the text around a fence may know of it. What the fence holds is left out on purpose.
+data Sign { row: Size, host: Label, counts: Counts } where counts == :always or host == :markdown
 
-fn survey(split: Split) -> Survey {
-  claim every mark in result.marks {
-    mark.kind.grade != :structure or is_shown(mark.label, find_marks(split.rows), split.fences)
+fn signs(split: Split) -> List<Sign> {
+  split.fences.map(((row, fence)) => Sign { row, host: fence.host, counts: fence.counts })
+}
+
+// A text's stretches, and whether it has a Markdown structure other than bare tildes.
+data Survey { stretches: List<Stretch>, has_markdown: Bool }
+
+fn survey(outer: [Row], fences: [Sign]) -> Survey {
+  spec line_count = if outer.size == 0 { 0 } else { outer[outer.size - 1].last_line }
+  claim if rows.rows_tile(outer, line_count) { judging.tile(result.stretches, line_count) }
+  claim every stretch in result.stretches { judging.is_explained(stretch.verdict) }
+  claim every stretch in result.stretches {
+    is_shown(stretch.verdict.chosen.label, find_marks(outer), fences)
   }
 
-  var marks = find_marks(split.rows)
+  var marks = find_marks(outer)
+  spec found = marks
   has_markdown = marks.any(mark => mark.label == :markdown and mark.kind.grade == :structure)
-    or split.fences.any(((_, fence)) => fence.host == :markdown and fence.counts == :always)
-  for (row, fence) in split.fences {
-    if fence.is_evidence(has_markdown) {
-      marks.push(Mark { label: fence.host, kind: :fence, row, last_row: row })
+    or fences.any(fence => fence.host == :markdown and fence.counts == :always)
+  for Sign { row, host, counts } in fences {
+    invariant every mark in marks {
+      mark.kind.grade != :structure or is_shown(mark.label, found, fences)
+    }
+
+    if counts.is_evidence(has_markdown) {
+      marks.push(Mark { label: host, kind: :fence, row, last_row: row })
     }
   }
 
-  Survey { marks, has_markdown }
+  Survey { stretches: judging.stretches(outer, marks), has_markdown }
+}
+
+// Two texts get the same stretches, evidence and all, if they only differ in what their fences
+// hold.
+pub proof fn examples_change_no_stretch(one: [[u8]], other: [[u8]]) {
+  claim if analyze(one) returns first and analyze(other) returns second {
+    not are_alike_outside(rows.split(one), rows.split(other)) or first.stretches == second.stretches
+  }
+
+  prove if are_alike_outside(rows.split(one), rows.split(other)) {
+    signs(rows.split(one)) == signs(rows.split(other))
+  }
+}
+
+spec fn are_alike_outside(one: Split, other: Split) -> Bool {
+  one.rows == other.rows
+    and one.fences.size == other.fences.size
+    and every at, (row, fence) in one.fences {
+      (other_row, other_fence) = other.fences[at]
+      row == other_row and fence.host == other_fence.host and fence.counts == other_fence.counts
+    }
 }
 
 // The rows and fences of what a fence holds.
@@ -115,10 +160,10 @@ fn inside(fence: Fence) -> Split {
 fn judge_example(fence: Fence) -> Example {
   claim result.first_line == fence.first_line + 1 and result.last_line == fence.last_line + 1
   claim judging.is_explained(result.verdict)
-  claim is_shown(result.verdict.chosen.label, find_marks(inside(fence).rows), inside(fence).fences)
+  claim is_shown(result.verdict.chosen.label, find_marks(inside(fence).rows), signs(inside(fence)))
 
   split = inside(fence)
-  verdicts = judging.stretches(split.rows, survey(split).marks).map(stretch => stretch.verdict)
+  verdicts = survey(split.rows, signs(split)).stretches.map(stretch => stretch.verdict)
   unmarked = Verdict { chosen: judging.plain_text(), runner_up: none }
   Example {
     first_line: fence.first_line + 1,

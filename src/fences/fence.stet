@@ -7,6 +7,15 @@ pub type Counts =
   | in_markdown  // tildes that name no language, which also divide a story's scenes
   | not_at_all   // mere indentation, which plain text has too
 
+// `has_markdown` says whether the file has a Markdown structure other than bare tildes.
+pub fn Counts.is_evidence(self, has_markdown: Bool) -> Bool {
+  match self {
+    :always => true
+    :in_markdown => has_markdown
+    :not_at_all => false
+  }
+}
+
 // `host` is the markup that the fence belongs to, and `marker` is how a report names it.
 // `language` is what the author says is inside. Lines are positions in the file, from 0.
 pub data Fence {
@@ -19,15 +28,6 @@ pub data Fence {
   body_line: Int,
   body: List<List<u8>>,
 } where counts == :always or host == :markdown
-
-// `has_markdown` says whether the file has a Markdown structure other than bare tildes.
-pub fn Fence.is_evidence(self, has_markdown: Bool) -> Bool {
-  match @counts {
-    :always => true
-    :in_markdown => has_markdown
-    :not_at_all => false
-  }
-}
 
 const language_bytes =
   ascii_set_where(c => c.is_letter() or c.is_digit() or c is '+' | '#' | '-' | '_')
