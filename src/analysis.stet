@@ -66,7 +66,15 @@ pub fn analyze(lines: [[u8]]) -> Analysis {
     }
   }
 
+  // The label never changes in the middle of an example.
+  claim every example in result.examples {
+    every stretch in result.stretches {
+      not example.first_line <= stretch.last_line < example.last_line
+    }
+  }
+
   split = rows.split(lines)
+  proof rows.rows_are_apart(split.rows, lines.size)
   Survey { stretches, has_markdown } = survey(split.rows, signs(split))
   var examples = List<Example>()
   for (_, fence) in split.fences {
@@ -101,6 +109,10 @@ fn survey(outer: [Row], fences: [Sign]) -> Survey {
   spec line_count = if outer.size == 0 { 0 } else { outer[outer.size - 1].last_line }
   claim if rows.rows_tile(outer, line_count) { judging.tile(result.stretches, line_count) }
   claim every stretch in result.stretches { judging.is_explained(stretch.verdict) }
+  claim every stretch in result.stretches {
+    any row in outer { row.last_line == stretch.last_line }
+  }
+
   claim every stretch in result.stretches {
     is_shown(stretch.verdict.chosen.label, find_marks(outer), fences)
   }

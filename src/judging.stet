@@ -287,6 +287,10 @@ pub fn stretches(rows: [Row], marks: [Mark]) -> List<Stretch> {
     stretch.verdict.chosen.label == :plain or has_structure(marks, stretch.verdict.chosen.label)
   }
 
+  claim every stretch in result {
+    any row in rows { row.last_line == stretch.last_line }
+  }
+
   // Each stretch is scored by the points that chose its label, and so is the best of the others.
   spec held = hold_contest(rows, marks)
   spec won = held.best_labels(rows)

@@ -28,12 +28,25 @@ pub spec fn rows_tile(rows: [Row], last_line: Int) -> Bool {
     and (every at in 1..rows.size { rows[at].first_line == rows[at - 1].last_line + 1 })
 }
 
+// The row has all of the fence's lines. The fences of Markdown and reStructuredText take whole
+// lines, so they leave it no text at all.
+pub spec fn Row.hides(self, fence: Fence) -> Bool {
+  fence.is_within(@first_line - 1, @last_line)
+    and (fence.host is not :markdown | :rst or @text.size == 0)
+}
+
+pub spec fn hide_all(rows: [Row], fences: [(Size, Fence)]) -> Bool {
+  every (row, fence) in fences { row < rows.size and rows[row].hides(fence) }
+}
+
 pub fn split(lines: [[u8]]) -> Split {
   claim rows_tile(result.rows, lines.size)
+  claim hide_all(result.rows, result.fences)
 
   var rows = List<Row>(), fences = List<(Size, Fence)>(), reader = Reader {}, at = 0
   while at < lines.size {
     invariant at <= lines.size and rows_tile(rows, at)
+    invariant hide_all(rows, fences)
 
     Piece { end, text, found } = reader.read(lines, at, rows)
     has_fence = not found.is_empty()
@@ -43,6 +56,14 @@ pub fn split(lines: [[u8]]) -> Split {
   }
 
   Split { rows, fences }
+}
+
+// No row ends in the middle of another.
+pub proof fn rows_are_apart(rows: [Row], last_line: Int) {
+  require rows_tile(rows, last_line)
+  claim every later in 0..rows.size {
+    every earlier in 0..later { rows[earlier].last_line < rows[later].first_line }
+  }
 }
 
 // If the last row is blank, returns the text of the one before it.
@@ -66,6 +87,10 @@ type Reader {
 
 fn Reader.read(edit self, lines: [[u8]], at: Int, rows_above: [Row]) -> Piece {
   claim at < result.end <= lines.size
+  claim every fence in result.found {
+    fence.is_within(at, result.end)
+      and (fence.host is not :markdown | :rst or result.text.size == 0)
+  }
 
   if lines[at].trim_end().is_empty() {
     blank_count = lines[at..].find_where(line => not line.trim_end().is_empty())
@@ -87,9 +112,16 @@ fn Reader.read(edit self, lines: [[u8]], at: Int, rows_above: [Row]) -> Piece {
 // Where a fence opens in the line, the row goes on with whatever follows its closing delimiter.
 fn Reader.read_text(edit self, lines: [[u8]], first: Int) -> Piece {
   claim first < result.end <= lines.size
+  claim every fence in result.found {
+    fence.is_within(first, result.end) and fence.host is not :markdown | :rst
+  }
 
   var text = List<u8>(), found = List<Fence>(), at = first, column = 0
   while column < lines[at].size {
+    invariant first <= at and every fence in found {
+      fence.is_within(first, at + 1) and fence.host is not :markdown | :rst
+    }
+
     rest = lines[at][column..]
     if not fence_starts.has(rest[0]) {
       length = rest.find_in_or_end(fence_starts)

@@ -114,7 +114,8 @@ pub fn Finder.new() -> Finder { Finder {} }
 
 // Returns the fence that opens at this column, and the column in its last line where it ends.
 pub fn Finder.fence_at(edit self, lines: [[u8]], at: Int, column: Int) -> (Fence, Int)? {
-  claim if result is some((fence, _)) { at <= fence.last_line < lines.size }
+  claim if result is some((fence, _)) { fence.is_within(at, lines.size) }
+  claim if result is some((fence, _)) { fence.host is not :markdown | :rst }
 
   (delimiter, start) = try opening_at(lines[at], column)
   if @unclosed.has(delimiter) or is_mere_mention(delimiter, lines[at..], column, start) {

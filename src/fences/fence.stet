@@ -29,6 +29,11 @@ pub data Fence {
   body: List<List<u8>>,
 } where counts == :always or host == :markdown
 
+// The fence lies within the lines from `first` up to `end`.
+pub spec fn Fence.is_within(self, first: Int, end: Int) -> Bool {
+  first <= @first_line <= @last_line < end
+}
+
 const language_bytes =
   ascii_set_where(c => c.is_letter() or c.is_digit() or c is '+' | '#' | '-' | '_')
 

@@ -16,7 +16,7 @@ pub fn indent(line: [u8]) -> Int {
 // `paragraph_above` is the line before the blank ones that come before the line at `at`. If a
 // list's item holds the block, `item_column` is where that item's text starts.
 pub fn block_at(lines: [[u8]], at: Int, paragraph_above: [u8]?, item_column: Int?) -> Fence? {
-  claim if result is some(fence) { at <= fence.last_line < lines.size }
+  claim if result is some(fence) { fence.is_within(at, lines.size) }
 
   introduction = try paragraph_above
   if introduces_literal(introduction) { return read_block(lines, at, indent(introduction) + 1) }
@@ -27,7 +27,7 @@ pub fn block_at(lines: [[u8]], at: Int, paragraph_above: [u8]?, item_column: Int
 
 // A code directive of reStructuredText, with its body.
 pub fn directive_at(lines: [[u8]], at: Int) -> Fence? {
-  claim if result is some(fence) { at <= fence.last_line < lines.size }
+  claim if result is some(fence) { fence.is_within(at, lines.size) }
 
   line = lines[at]
   for directive in code_directives {
@@ -45,7 +45,7 @@ fn introduces_literal(line: [u8]) -> Bool {
 }
 
 fn read_markdown_block(lines: [[u8]], at: Int, text_column: Int) -> Fence? {
-  claim if result is some(fence) { at <= fence.last_line < lines.size }
+  claim if result is some(fence) { fence.is_within(at, lines.size) }
 
   block = try read_block(lines, at, text_column + markdown_indent)
   Fence { ..block, host: :markdown, marker: "indented", counts: :not_at_all }
@@ -63,7 +63,7 @@ fn is_prose(line: [u8]) -> Bool {
 
 // Reads the lines from `first` on that are blank or indented this much, if there are any.
 fn read_block(lines: [[u8]], first: Int, min_indent: Int) -> Fence? {
-  claim if result is some(fence) { first <= fence.last_line < lines.size }
+  claim if result is some(fence) { fence.is_within(first, lines.size) }
 
   var last_text: Int? = none, margin = Int.max_value()
   for at in first..lines.size {

@@ -51,7 +51,7 @@ pub fn Finder.new() -> Finder { Finder {} }
 
 // `title` is the text just above the line at `at`, which tildes may underline.
 pub fn Finder.fence_at(edit self, lines: [[u8]], at: Int, title: [u8]) -> Fence? {
-  claim if result is some(fence) { at <= fence.last_line < lines.size }
+  claim if result is some(fence) { fence.is_within(at, lines.size) }
 
   opening = try read_rule(lines[at])
   if is_decoration(opening, title) { return none }
