@@ -2,6 +2,7 @@
 // fence an example, and with the marks of fences both inside the examples and between them.
 import ./analysis { analyze }
 import ./helpers { sample }
+import ./judging { Verdict }
 import ./marks { Label }
 import ./rows
 
@@ -89,10 +90,12 @@ fn Form.can_hold(self, line: Line) -> Bool {
   line is not :closing(_) and self is not :mid_sentence(_)
 }
 
-// A file that's being written, and a twin whose examples have prose in place of what they hold.
+// A file that's being written, and a twin whose examples have prose in place of what they hold. In
+// the short twin, each has just one line of it.
 type Draft {
   text: Text = "",
   twin: Text = "",
+  short_twin: Text = "",
   examples: List<(Int, Int)> = [],  // the first and the last line of each, counted from 0
   left_open: Set<Pair> = Set(),
   ends_with_text: Bool = false,
@@ -105,6 +108,7 @@ fn Draft.may_use(self, pair: Pair?) -> Bool { not (pair is some(used) and @left_
 fn Draft.add(edit self, text: Str) {
   @text.add(text)
   @twin.add(text)
+  @short_twin.add(text)
 }
 
 fn Draft.add_outer(edit self, line: Line) {
@@ -144,8 +148,17 @@ fn Draft.add_example(edit self, form: Form, lines: [Line]) {
   indent = " ".repeat(margin)
   @text.add("{before}{body.map(line => "{indent}{line}").join("\n")}{after}")
   @twin.add("{before}{body.map(_ => "{indent}Only some prose.").join("\n")}{after}")
+  @short_twin.add("{before}{indent}Only some prose.{after}")
   @examples.push((first, @text.lines().size - 1))
   @ends_with_text = false
+}
+
+// The labels and scores of the stretches, without their lines.
+fn scores(text: Str) -> List<(Label, Int, Label?, Int?)> {
+  analyze(text.bytes.lines()).stretches.map(stretch => {
+    Verdict { chosen, runner_up } = stretch.verdict
+    (chosen.label, chosen.score, runner_up?.label, runner_up?.score)
+  })
 }
 
 fn Draft.check(self) {
@@ -153,6 +166,7 @@ fn Draft.check(self) {
   expect rows.split(lines).fences.map(((_, fence)) => (fence.first_line, fence.last_line))
     == @examples
   expect analyze(lines).stretches == analyze(@twin.bytes.lines()).stretches
+  expect scores(@text) == scores(@short_twin)
 }
 
 type Part = outer(Line) | document(Label) | example(Form, List<Line>)
