@@ -4,6 +4,7 @@
 import cli
 import io
 import system
+import tasks
 import ./analysis
 import ./lines
 import ./report
@@ -26,17 +27,24 @@ fn Run.skip(edit self, reason: Str) {
   @has_skipped = true
 }
 
-// Only fails if the report can't be written.
+fn read_and_judge(format: report.Format, name: Str, path: Path?) -> Text {
+  text = lines.decode(io.reader_or_stdin(path).read_all())
+  report.write(format, name, analysis.analyze(lines.split(text)))
+}
+
+// Only fails if the report can't be written. The work is isolated, so that a panic or a lack of
+// memory ends only this file's turn.
 fn Run.judge_file(edit self, name: Str, path: Path?) {
-  text = lines.decode(io.reader_or_stdin(path).read_all()) catch e {
+  format = @format
+  text = tasks.isolated(() => read_and_judge(format, name, path)) catch e {
     return @skip(match e {
       io.Error(error) => error.unquoted()
       lines.NotText(_) => "{name}: not a text file"
+      tasks.StopReport(stop) => "{name}: couldn't be judged: {stop}"
     })
   }
 
-  found = analysis.analyze(lines.split(text))
-  io.with_stdout(add => add(report.write(@format, name, found)))
+  io.with_stdout(add => add(text))
 }
 
 // In a folder, links and special files are passed over. A named pipe would never end.

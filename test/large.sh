@@ -36,3 +36,11 @@ done
 
 repeat 'Bees\n====\n\nLike so::\n\n  a\n\n' 100000 > tied
 [ "$(timeout 30 "$PROGRAM" --brief tied)" = 'tied: rst' ]
+
+# A file that needs more memory than there is doesn't stop the next from being judged.
+repeat '[' 5000000 > greedy
+code=0
+STET_MEMORY=64M "$PROGRAM" --brief greedy archive/0 > out 2> err || code=$?
+[ "$code" = 1 ]
+[ "$(cat out)" = 'archive/0: markdown' ]
+grep -qx "whichmarkup: greedy: couldn't be judged: the work ran out of memory" err
