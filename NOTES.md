@@ -57,3 +57,4 @@
 - Lines end at LF or CR LF, or at CR in a file with no LF. UTF-16 and any encoding that extends ASCII
   are read. A file that has zero bytes and is over 5% control bytes, padding aside, isn't text.
 - In a folder, files are judged in order of name, and links and special files are passed over.
+  An entry that can't be looked up is reported, and the rest of its folder is still judged.

@@ -47,17 +47,32 @@ fn Run.judge_file(edit self, name: Str, path: Path?) {
   io.with_stdout(add => add(text))
 }
 
-// In a folder, links and special files are passed over. A named pipe would never end.
-fn Run.judge_folder(edit self, name: Str, folder: Path) {
-  entries = io.walk(folder, enter: _ => true, on_failure: (_, e) => @skip(e.unquoted())) catch e {
-    return @skip(e.unquoted())
-  }
+data File { name: Text, path: Path }
 
-  for entry in entries {
-    if entry.stat.kind == :file {
-      @judge_file("{name.trim_suffix("/")}/{entry.name}", entry.path)
+// Links and special files are passed over, since a named pipe would never end. Each name is looked
+// up on its own, because io.walk gives up on a whole folder if one of its entries is damaged.
+fn Run.find_files(edit self, folder_name: Str, folder: Path, edit files: List<File>) {
+  names = io.list_names(folder) catch e { return @skip(e.unquoted()) }
+  for name in names {
+    file = File { name: "{folder_name}/{name}", path: "{folder}/{name}" }
+    stat = io.stat_no_follow(file.path) catch e {
+      @skip(e.unquoted())
+      continue
+    }
+
+    match stat?.kind {
+      some(:folder) => @find_files(file.name, file.path, edit files)
+      some(:file) | none => files.push(file)  // Reading one that's missing will report it.
+      else => {}
     }
   }
+}
+
+fn Run.judge_folder(edit self, name: Str, folder: Path) {
+  var files = List<File>()
+  @find_files(name.trim_suffix("/"), folder, edit files)
+  files.sort_by(file => file.name[..])
+  for file in files { @judge_file(file.name, file.path) }
 }
 
 fn Run.judge_operand(edit self, operand: cli.FileOrDash) {

@@ -1,5 +1,6 @@
 // These tests run the real main on a simulated machine.
-import server/scenarios { CommandResult, run_command, start_command, write_file }
+import file_details
+import server/scenarios { CommandResult, main_host, run_command, start_command, write_file }
 
 const post = "[quote=Ann]Is it [b]on[/b]?[/quote]\nYes.\n\nBob [sic]\n"
 
@@ -164,6 +165,21 @@ test "a file that can't be judged doesn't stop the rest" with scenarios {
       exit_code: 1,
       stdout: post_report,
       stderr: "whichmarkup: gone: no such file or folder\nwhichmarkup: binary: not a text file\n",
+    }
+  })
+}
+
+test "nor does a file or a folder that can't be looked up or listed" with scenarios {
+  files = ["box/a", "box/b/c", "box/d", "box/e", "box/f/g", "shut/f"].map(name => (name, "".bytes))
+  scenarios.run(main, autostart: false, files: files, () => {
+    main_host().edit_disk(disk => disk.denied = ["box/b", "box/d", "shut"])
+    main_host().run_function(() => file_details.chmod("box/f", 0))
+    expect run_command("shut shut/f box") == CommandResult {
+      exit_code: 1,
+      stdout: "box/a: plain\nbox/e: plain\n",
+      stderr: ["shut", "shut/f", "box/b", "box/d", "box/f"]
+        .map(name => "whichmarkup: {name}: access is denied\n")
+        .join(""),
     }
   })
 }

@@ -26,5 +26,19 @@ expect_exit 1 "$PROGRAM" missing post
 expect_text err 'no such file or folder'
 expect_text out 'post: bbcode'
 
+# In a folder, files come in order of their whole names, and links and pipes are passed over.
+mkdir -p box/a
+touch box/a/z box/a.txt box/b
+ln -s ../post box/link
+ln -s .. box/loop
+mkfifo box/pipe
+expect_exit 0 timeout 30 "$PROGRAM" --brief box
+[ "$(cat out)" = "$(printf 'box/a.txt: plain\nbox/a/z: plain\nbox/b: plain')" ]
+
+if [ -e /dev/full ]; then
+  expect_exit 3 sh -c '"$PROGRAM" post > /dev/full'
+  expect_text err 'the output is incomplete'
+fi
+
 expect_exit 0 "$PROGRAM" --help
 expect_text out usage
