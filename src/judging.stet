@@ -43,6 +43,7 @@ type Contest {
   heading_rows: Set<Int>,
   tied_rows: Set<Int>,
 }
+  claim every track in @tracks { track.label != :plain }
   claim every later in 0..@tracks.size {
     every earlier in 0..later { @tracks[earlier].label != @tracks[later].label }
   }
@@ -69,13 +70,15 @@ fn Contest.new(rows: [Row], marks: [Mark], tied_rows: Set<Int>) -> Contest {
 fn Contest.best_labels(self, rows: [Row]) -> List<Label> {
   claim result.size == rows.size
   claim every label in result { label == :plain or @qualified.has(label) }
+  claim segments.is_best(@contenders(), @edges(rows), result)
 
-  segments.best_labels(@contenders(), List.filled_by(rows.size, at => @edge(rows, at)))
+  segments.best_labels(@contenders(), @edges(rows))
 }
 
 // The markups that qualify, with the points that choose among them.
 fn Contest.contenders(self) -> List<Contender> {
   spec tracks = @tracks.filter(track => @qualified.has(track.label))
+  claim segments.are_distinct(result)
   claim result.size == tracks.size and every at, contender in result {
     contender.label == tracks[at].label
       and every row, points in contender.points { points == tracks[at].worth(row, row + 1) }
@@ -84,6 +87,10 @@ fn Contest.contenders(self) -> List<Contender> {
   @tracks
     .filter(track => @qualified.has(track.label))
     .map(track => Contender { label: track.label, points: track.points_by_row() })
+}
+
+fn Contest.edges(self, rows: [Row]) -> List<Edge?> {
+  List.filled_by(rows.size, at => @edge(rows, at))
 }
 
 fn Contest.edge(self, rows: [Row], at: Int) -> Edge? {
@@ -141,8 +148,7 @@ spec fn Contest.is_fair(self, verdict: Verdict, start: Int, end: Int) -> Bool {
           or not track.is_marked(start, end)
           or track.worth(start, end) <= second.score
       }
-    none => chosen.label == :plain
-      and every track in @tracks { track.label == :plain or not track.is_marked(start, end) }
+    none => chosen.label == :plain and every track in @tracks { not track.is_marked(start, end) }
   }
 }
 

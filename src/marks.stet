@@ -70,7 +70,7 @@ claim every kind: Kind { (kind.points > 0) == (kind.grade != :stray) }
 pub fn Kind.is_heading(self) -> Bool { self is :heading | :underlined_heading | :overlined_heading }
 
 // A mark stands in `row`, and covers the text from there to `last_row`.
-pub data Mark { label: Label, kind: Kind, row: Size, last_row: Size }
+pub data Mark { label: Label, kind: Kind, row: Size, last_row: Size } where label != :plain
 
 // Collects one recognizer's marks.
 pub data Found { label: Label, marks: List<Mark> = [] }
