@@ -50,6 +50,9 @@ type Contest {
 
 fn Contest.new(rows: [Row], marks: [Mark], tied_rows: Set<Int>) -> Contest {
   claim every label in result.qualified { has_structure(marks, label) }
+  claim every label: Label {
+    result.qualified.has(label) == scoring.has_enough(marks, label)
+  }
 
   // No mark is left out, and none is made up.
   claim every mark in marks {

@@ -13,14 +13,38 @@ pub spec fn has_structure(marks: [Mark], label: Label) -> Bool {
   any mark in marks { mark.label == label and mark.kind.grade == :structure }
 }
 
+// README.md's rule, with its own numbers: 20 points in the whole file, of which hints may give 8.
+pub spec fn has_enough(marks: [Mark], label: Label) -> Bool {
+  firm_points(marks, label) + min(hint_points(marks, label), 8) >= 20
+}
+
+spec fn hint_points(marks: [Mark], label: Label) -> Int {
+  marks.sum(mark => if mark.label == label and mark.kind.grade == :hint {
+    mark.kind.points
+  } else {
+    0
+  })
+}
+
+spec fn firm_points(marks: [Mark], label: Label) -> Int {
+  marks.sum(mark => if mark.label == label and mark.kind.grade != :hint {
+    mark.kind.points
+  } else {
+    0
+  })
+}
+
 // Whether a file shows enough of a markup for any of it to get that label.
 pub fn qualifies(marks: [Mark], label: Label) -> Bool {
+  claim result == has_enough(marks, label)
+
   // No number of hints and strays is enough.
   claim if result { has_structure(marks, label) }
 
   var hints = 0, others = 0
   for at, mark in marks {
     invariant others <= 0 or has_structure(marks[..at], label)
+    invariant hints == hint_points(marks[..at], label) and others == firm_points(marks[..at], label)
 
     if mark.label != label { continue }
     if mark.kind.grade == :hint { hints += mark.kind.points } else { others += mark.kind.points }
