@@ -56,14 +56,31 @@ fn Contest.new(rows: [Row], marks: [Mark], tied_rows: Set<Int>) -> Contest {
 
   // No mark is left out, and none is made up.
   claim every mark in marks {
-    any track in result.tracks { track.label == mark.label }
+    any track in result.tracks {
+      track.label == mark.label and track.is_marked(mark.row, mark.row + 1)
+    }
   }
 
   claim every track in result.tracks { track.is_made_of(marks) }
 
   seen = Label.all.filter(label => marks.any(mark => mark.label == label))
+  var tracks = List<Track>()
+
+  // These facts keep the prover's search short.
+  prove every mark in marks { seen.has(mark.label) }
+  prove every later in 0..seen.size {
+    every earlier in 0..later { seen[earlier] != seen[later] }
+  }
+
+  for at, label in seen {
+    invariant tracks.size == at and every done, track in tracks { track.label == seen[done] }
+    invariant every track in tracks { track.is_made_of(marks) }
+
+    tracks.push(Track(rows, marks, label))
+  }
+
   Contest {
-    tracks: seen.map(label => Track(rows, marks, label)),
+    tracks,
     qualified: seen.filter(label => scoring.qualifies(marks, label)),
     heading_rows: Set.of(marks.filter(mark => mark.kind.is_heading()).map(mark => Int(mark.row))),
     tied_rows,
@@ -208,6 +225,7 @@ fn Contest.judge(self, rows: [Row], label: Label, start: Int, end: Int) -> Verdi
 // both. Returns the marks that are left, and those rows.
 fn without_foreign_fences(rows: [Row], marks: [Mark]) -> (List<Mark>, Set<Int>) {
   claim every mark in result.0 { marks.has(mark) }
+  claim every mark in marks { mark.kind == :fence or result.0.has(mark) }
   claim result.0.filter(mark => mark.kind != :fence) == marks.filter(mark => mark.kind != :fence)
 
   unfenced = marks.filter(mark => mark.kind != :fence)

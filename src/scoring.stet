@@ -104,6 +104,9 @@ pub proof fn worth_adds_up(track: Track, start: Int, end: Int) {
 
 pub fn Track.new(rows: [Row], all_marks: [Mark], label: Label) -> Track {
   claim result.label == label and result.is_made_of(all_marks)
+  claim every mark in all_marks {
+    mark.label != label or result.is_marked(mark.row, mark.row + 1)
+  }
 
   var marks = all_marks.filter(mark => mark.label == label)
   marks.sort_by_int(mark => mark.row)
