@@ -140,10 +140,6 @@ pub proof fn examples_change_no_stretch(one: [[u8]], other: [[u8]]) {
   claim if analyze(one) returns first and analyze(other) returns second {
     not are_alike_outside(rows.split(one), rows.split(other)) or first.stretches == second.stretches
   }
-
-  prove if are_alike_outside(rows.split(one), rows.split(other)) {
-    signs(rows.split(one)) == signs(rows.split(other))
-  }
 }
 
 spec fn are_alike_outside(one: Split, other: Split) -> Bool {

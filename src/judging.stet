@@ -343,8 +343,6 @@ pub fn stretches(rows: [Row], marks: [Mark]) -> List<Stretch> {
     if end < rows.size and labels[end] == labels[at] { continue }
     verdict = contest.judge(rows, labels[at], start, end)
     stretch = Stretch { first_line: rows[start].first_line, last_line: row.last_line, verdict }
-    prove is_run(stretch, rows, labels, start, end) and contest.is_fair(stretch.verdict, start, end)
-    prove contest.explains(stretch, rows, labels)
     stretches.push(stretch)
     start = end
   }

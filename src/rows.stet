@@ -45,8 +45,8 @@ pub fn split(lines: [[u8]]) -> Split {
 
   var rows = List<Row>(), fences = List<(Size, Fence)>(), reader = Reader {}, at = 0
   while at < lines.size {
-    invariant at <= lines.size and rows_tile(rows, at)
-    invariant hide_all(rows, fences)
+    // The rows so far cover the lines so far, and hide their fences.
+    invariant at <= lines.size and rows_tile(rows, at) and hide_all(rows, fences)
 
     Piece { end, text, found } = reader.read(lines, at, rows)
     has_fence = not found.is_empty()
@@ -118,10 +118,6 @@ fn Reader.read_text(edit self, lines: [[u8]], first: Int) -> Piece {
 
   var text = List<u8>(), found = List<Fence>(), at = first, column = 0
   while column < lines[at].size {
-    invariant first <= at and every fence in found {
-      fence.is_within(first, at + 1) and fence.host is not :markdown | :rst
-    }
-
     rest = lines[at][column..]
     if not fence_starts.has(rest[0]) {
       length = rest.find_in_or_end(fence_starts)

@@ -95,11 +95,7 @@ pub proof fn worth_adds_up(track: Track, start: Int, end: Int) {
   claim track.worth(start, end) == range_list(start, end).sum(at => track.worth(at, at + 1))
   decreases end - start
 
-  if start < end {
-    worth_adds_up(track, start, end - 1)
-    prove mark_points(track.marks, start, end)
-      == mark_points(track.marks, start, end - 1) + mark_points(track.marks, end - 1, end)
-  }
+  if start < end { worth_adds_up(track, start, end - 1) }
 }
 
 pub fn Track.new(rows: [Row], all_marks: [Mark], label: Label) -> Track {

@@ -95,9 +95,7 @@ pub fn best_labels(markups: [Contender], edges: [Edge?]) -> List<Label> {
       and every route in history[0] { route.score == 0 }
     invariant is_searched(contenders, edges, history, came_from)
 
-    spec before = came_from
     advance(contenders, row, edge, edit routes, edit came_from)
-    proof one_more_row(contenders, edges, history, before, routes, came_from)
     spec history = history + [routes]
   }
 
@@ -149,21 +147,6 @@ fn advance(
 
   (leader, leaving) = best_to_leave(contenders, routes, edge?.cost else 0)
   for at, contender in contenders {
-    invariant routes.size == contenders.size and came_from.size == old came_from.size + at
-    invariant (old came_from).is_prefix_of(came_from)
-    invariant every later in at..contenders.size { routes[later] == (old routes)[later] }
-    invariant every done in 0..at {
-      is_best_step(
-        contenders,
-        row,
-        edge,
-        old routes,
-        done,
-        came_from[old came_from.size + done],
-        routes[done].score,
-      )
-    }
-
     var previous = at
     if edge is some(Edge { cost, is_heading }) {
       score = leaving.score - toll(contender.label, cost)

@@ -62,44 +62,6 @@ spec fn is_searched(
     }
 }
 
-proof fn one_more_row(
-  contenders: [Contender],
-  edges: [Edge?],
-  history: [[Route]],
-  before: [u8],
-  routes: [Route],
-  came_from: [u8],
-) {
-  spec row = history.size - 1
-
-  require is_searched(contenders, edges, history, before), row < edges.size
-  require before.size == row * contenders.size, before.is_prefix_of(came_from)
-  require routes.size == contenders.size, came_from.size == before.size + contenders.size
-  require every at in 0..contenders.size {
-    is_best_step(
-      contenders,
-      row,
-      edges[row],
-      history[row],
-      at,
-      came_from[before.size + at],
-      routes[at].score,
-    )
-  }
-
-  claim is_searched(contenders, edges, history + [routes], came_from)
-
-  prove every done in 0..row {
-    every at in 0..contenders.size {
-      origin(came_from, contenders.size, done, at) == origin(before, contenders.size, done, at)
-    }
-  }
-
-  prove every at in 0..contenders.size {
-    origin(came_from, contenders.size, row, at) == came_from[before.size + at]
-  }
-}
-
 // The contenders are plain text and the markups, and every route starts with no points.
 spec fn is_field(markups: [Contender], contenders: [Contender], history: [[Route]]) -> Bool {
   are_distinct(markups)
@@ -129,9 +91,6 @@ proof fn gain_of_step(
   claim step_score(contenders, row, edges[row], history[row], from, to)
     == history[row][from].score
       + gain(markups, edges, row, contenders[from].label, contenders[to].label)
-
-  prove every at in 1..contenders.size { contenders[at] == markups[at - 1] }
-  prove points_of(markups, contenders[to].label, row) == (contenders[to].points.get(row) else 0)
 }
 
 spec fn position(contenders: [Contender], label: Label) -> Int {
@@ -156,24 +115,11 @@ proof fn routes_are_bounds(
   row = labels.size - 1
   from = position(contenders, labels[max(row - 1, 0)])
   to = position(contenders, labels[row])
-  prove every at in 0..markups.size { contenders[at + 1] == markups[at] }
-  prove contenders[to].label == labels[row] and contenders[from].label == labels[max(row - 1, 0)]
   if row > 0 {
     routes_are_bounds(markups, contenders, edges, history, came_from, labels[..row])
   }
 
   gain_of_step(markups, contenders, edges, history, row, from, to)
-  prove is_best_step(
-    contenders,
-    row,
-    edges[row],
-    history[row],
-    to,
-    origin(came_from, contenders.size, row, to),
-    history[row + 1][to].score,
-  )
-  prove step_score(contenders, row, edges[row], history[row], from, to)
-    <= history[row + 1][to].score
 }
 
 // `path` has the contender of each row, after the one that it started from.
@@ -209,17 +155,6 @@ proof fn path_meets_route(
   if end > 0 {
     row = end - 1
     path_meets_route(markups, contenders, edges, history, came_from, path, labels, row)
-    gain_of_step(markups, contenders, edges, history, row, path[max(row, 1)], path[end])
-    prove is_best_step(
-      contenders,
-      row,
-      edges[row],
-      history[row],
-      path[end],
-      path[row],
-      history[end][path[end]].score,
-    )
-    prove labels[..end][..row] == labels[..row]
   }
 }
 
@@ -243,8 +178,6 @@ proof fn traced_path_is_best(
 
   if is_field(markups, contenders, history) {
     path_meets_route(markups, contenders, edges, history, came_from, path, labels, labels.size)
-    prove every at in 1..contenders.size { contenders[at] == markups[at - 1] }
-    prove is_allowed(markups, edges, labels)
     prove every other: [Label] {
       if other.size == labels.size > 0 and is_allowed(markups, edges, other) {
         total_points(markups, edges, other) <= total_points(markups, edges, labels)
