@@ -66,6 +66,11 @@ pub fn analyze(lines: [[u8]]) -> Analysis {
     }
   }
 
+  // Each example's verdict comes from its own fence, and from nothing else.
+  claim every example in result.examples {
+    any (_, fence) in outer.fences { example == judge_example(fence) }
+  }
+
   // The label never changes in the middle of an example.
   claim every example in result.examples {
     every stretch in result.stretches {
@@ -75,7 +80,7 @@ pub fn analyze(lines: [[u8]]) -> Analysis {
 
   split = rows.split(lines)
   proof rows.rows_are_apart(split.rows, lines.size)
-  Survey { stretches, has_markdown } = survey(split.rows, signs(split))
+  Survey { stretches, has_markdown, .. } = survey(split.rows, signs(split))
   var examples = List<Example>()
   for (_, fence) in split.fences {
     example = judge_example(fence)
@@ -99,11 +104,15 @@ fn is_example_anyway(host: Label, guest: Label) -> Bool {
 data Sign { row: Size, host: Label, counts: Counts } where counts == :always or host == :markdown
 
 fn signs(split: Split) -> List<Sign> {
+  claim result.size == split.fences.size and every at, (row, fence) in split.fences {
+    result[at].row == row and result[at].host == fence.host and result[at].counts == fence.counts
+  }
+
   split.fences.map(((row, fence)) => Sign { row, host: fence.host, counts: fence.counts })
 }
 
-// A text's stretches, and whether it has a Markdown structure other than bare tildes.
-data Survey { stretches: List<Stretch>, has_markdown: Bool }
+// A text's marks and stretches, and whether it has a Markdown structure other than bare tildes.
+data Survey { marks: List<Mark>, stretches: List<Stretch>, has_markdown: Bool }
 
 fn survey(outer: [Row], fences: [Sign]) -> Survey {
   spec line_count = if outer.size == 0 { 0 } else { outer[outer.size - 1].last_line }
@@ -116,6 +125,10 @@ fn survey(outer: [Row], fences: [Sign]) -> Survey {
   claim every stretch in result.stretches {
     is_shown(stretch.verdict.chosen.label, find_marks(outer), fences)
   }
+
+  // All that was found is judged, so what's claimed of the scores holds for these stretches.
+  claim find_marks(outer).is_prefix_of(result.marks)
+  claim result.stretches == judging.stretches(outer, result.marks)
 
   var marks = find_marks(outer)
   spec found = marks
@@ -131,7 +144,8 @@ fn survey(outer: [Row], fences: [Sign]) -> Survey {
     }
   }
 
-  Survey { stretches: judging.stretches(outer, marks), has_markdown }
+  stretches = judging.stretches(outer, marks)
+  Survey { marks, stretches, has_markdown }
 }
 
 // Two texts get the same stretches, evidence and all, if they only differ in what their fences
@@ -169,6 +183,10 @@ fn judge_example(fence: Fence) -> Example {
   claim result.first_line == fence.first_line + 1 and result.last_line == fence.last_line + 1
   claim judging.is_explained(result.verdict)
   claim is_shown(result.verdict.chosen.label, find_marks(inside(fence).rows), signs(inside(fence)))
+
+  spec parts = survey(inside(fence).rows, signs(inside(fence))).stretches
+  claim parts.is_empty() or any part in parts { part.verdict == result.verdict }
+  claim every part in parts { part.verdict.chosen.score <= result.verdict.chosen.score }
 
   split = inside(fence)
   verdicts = survey(split.rows, signs(split)).stretches.map(stretch => stretch.verdict)

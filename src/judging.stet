@@ -277,6 +277,12 @@ pub proof fn each_line_once(stretches: [Stretch], last_line: Int, line: Int) {
 fn hold_contest(rows: [Row], marks: [Mark]) -> Contest {
   claim every label in result.qualified { has_structure(marks, label) }
 
+  spec counted = without_foreign_fences(rows, marks).0
+  claim every track in result.tracks { track.is_made_of(counted) }
+  claim every label: Label {
+    result.qualified.has(label) == scoring.has_enough(counted, label)
+  }
+
   // Only a fence can be dropped, so any other mark makes its markup a candidate.
   claim every mark in marks {
     mark.kind == :fence or any track in result.tracks {
