@@ -29,6 +29,18 @@ test "a paste gets a stretch of its own, with the blank line after it" {
     == [(1, 8, :markdown, :plain), (9, 10, :html, :plain), (11, 20, :markdown, :plain)]
 }
 
+test "a paste has to outweigh 16 points between paragraphs, and 24 within one" {
+  (ending, row, kinds) = each(
+    ("\n\n", Size(20), [Kind.paired_block_tag, :crowded_heading]),
+    ("\n", Size(10), [Kind.paired_block_tag, :paired_block_tag]),
+  )
+  text = rows.split("text{ending}".repeat(21).bytes.lines()).rows
+  even =
+    List.filled(3, mark(:html, :paired_block_tag, 0)) + kinds.map(kind => mark(:html, kind, row))
+  expect stretches(text, even).size == 2
+  expect stretches(text, even + [mark(:html, :comment, row)]).size == 4
+}
+
 type Rival = Label where it is :html | :markdown | :rst
 
 test "a markup scores above 0, and no rival that qualifies beats it" (

@@ -34,6 +34,10 @@ for text in 'a <pre> b ' 'a <pre> b\n'; do
   [ "$(timeout 30 "$PROGRAM" mentions | grep -c 'embedded at')" = 1 ]
 done
 
+# Tables that nest and have no word in them.
+{ repeat '{|\n' 300000; repeat '|}\n' 300000; } > tables
+[ "$(timeout 30 "$PROGRAM" --brief tables)" = 'tables: plain' ]
+
 repeat 'Bees\n====\n\nLike so::\n\n  a\n\n' 100000 > tied
 [ "$(timeout 30 "$PROGRAM" --brief tied)" = 'tied: rst' ]
 
