@@ -341,6 +341,7 @@ pub fn stretches(rows: [Row], marks: [Mark]) -> List<Stretch> {
       rows[start].first_line <= rows[at].first_line
     }
 
+    // The stretches so far are explained, and the rows since the last of them share one label.
     invariant every stretch in stretches { contest.explains(stretch, rows, labels) }
     invariant start <= at
       and every done in start..at { at < rows.size and labels[done] == labels[at] }
