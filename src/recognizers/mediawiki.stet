@@ -4,6 +4,9 @@ import ../marks { Found, Kind, Mark }
 import ../rows { Row }
 import ./pairing { Bracket }
 
+// The bytes that a mark can start with, past the first column.
+const mark_starts = ascii_set("\{}['")
+
 // Where a bracket stands, and the last row up to there that has a word.
 data Place { row: Size, last_word_row: Int }
 
@@ -24,7 +27,7 @@ pub fn recognize(rows: [Row]) -> List<Mark> {
         found.add(kind, row)
         at += length
       } else {
-        at += 1
+        at += 1 + line[at + 1..].find_in_or_end(mark_starts)
       }
     }
   }
