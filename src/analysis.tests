@@ -115,6 +115,12 @@ test "an example that opens in mid-sentence is embedded, and its host keeps its 
   expect found.examples.map(embedded => embedded.verdict.chosen.label) == [guest]
 }
 
+test "a mention hides nothing, wherever it stands in its sentence" {
+  mention = each("Have you tried [code]?\n", "Use the [code]\ntag.", "Use the\n[code] tag.")
+  text = "# Posting\n\n## Rules\n\n{mention}\n\n{sample(:html)}\n[code]x[/code]\n"
+  expect (outline(text), embedded(text)) == ("1-7 markdown, 8-16 html", "16-16 plain")
+}
+
 // The lines of all the samples, which can be shuffled into unpaired and misplaced marks.
 fn shuffled(picks: [u8]) -> Text {
   all_samples = Label.all.map(label => sample(label)).join("")
