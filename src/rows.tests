@@ -18,6 +18,11 @@ fn examples(text: Str) -> Text {
     .join(" ")
 }
 
+// Each fence's first and last line, counted from 0.
+fn line_ranges(text: Str) -> List<(Int, Int)> {
+  split(text.bytes.lines()).fences.map(((_, fence)) => (fence.first_line, fence.last_line))
+}
+
 test "blank lines share a row" { expect layout("a \n\n \nb") == "1:a 2-3: 4:b" }
 
 test "a ruled fence is one row, without its example" {
@@ -142,6 +147,25 @@ test "a mark in mid-sentence opens a fence just if the next of its kind closes i
   fences = split(text.bytes.lines()).fences.map(((_, fence)) => fence)
   expect fences.map(fence => (fence.first_line, fence.last_line)) == expected
   expect fences.all(fence => not fence.body.any(held => held.contains(pair.opening)))
+}
+
+test "the words and the punctuation around a mark in mid-sentence don't change what it is" (
+  pair: Pair,
+) {
+  lead = each("use ", "use\t", "clé ", "тег ", "if so, ", "use **the** ", "tags: ", "use\n", "é\n ")
+  tail = each(" it", "?", "; so", "-tags", "(a.py)", "'s", "\nit")
+  if lead.has('\n') and tail.has('\n') { return }  // Then it has a line of its own.
+  sentence = "{lead}{pair.opening}{tail}\n"
+  expect line_ranges("{sentence}a\n{pair.closing}")
+    == [(lead.count("\n"), sentence.count("\n") + 1)]
+  last = sentence.count("\n")
+  expect line_ranges("{sentence}{pair.opening}a{pair.closing}") == [(last, last)]
+}
+
+test "a mark that's in no sentence opens a fence even if that holds another" (pair: Pair) {
+  (lead, tail) = each(("", " a"), ("<p>a</p> ", " a"), ("a:", " a"), ("a.\n", " a"), ("a\n", "\n"))
+  text = "{lead}{pair.opening}{tail} {pair.opening} b{pair.closing}"
+  expect line_ranges(text) == [(lead.count("\n"), text.count("\n"))]
 }
 
 test "escaped marks, quoted marks and <code> don't open a fence of several lines" {
