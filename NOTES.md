@@ -1,8 +1,9 @@
 # Notes
 
 ## Open questions
-- **Where is mid-sentence?** We say between a word and more of its line, as README.md spells out. A
-  mention that happens to end its line is then taken for a fence, if a closing mark ever follows.
+- **Where is mid-sentence?** We say after a word in the same line, or where a sentence was wrapped, as
+  README.md spells out. A mention that starts a paragraph is then taken for a fence, if a closing mark
+  ever follows.
 - **Do quoted marks decide whether a mark in mid-sentence is a fence?** We say yes: the next opening or
   closing mark of its kind decides, wherever it stands.
 - **Should a mark that's left open pair with one in a later example?** We say yes, as the rule for

@@ -2,7 +2,7 @@
 // example with the example taken out. So no recognizer can see an example, and no stretch can end
 // in the middle of one.
 import ./bytewise { run_length }
-import ./fences/delimited
+import ./fences/delimited { Lead }
 import ./fences/fence { Fence }
 import ./fences/indented
 import ./fences/inline
@@ -71,8 +71,8 @@ fn paragraph_above(rows: [Row]) -> [u8]? {
   if rows is [.., above, gap] and gap.is_blank() { above.text[..] } else { none }
 }
 
-// The text of the last row, which is no title if it ends an example.
-fn title_above(rows: [Row]) -> [u8] {
+// The text of the last row, unless that ends an example.
+fn text_above(rows: [Row]) -> [u8] {
   if rows is [.., above] and not above.has_fence { above.text[..] } else { [] }
 }
 
@@ -103,14 +103,14 @@ fn Reader.read(edit self, lines: [[u8]], at: Int, rows_above: [Row]) -> Piece {
 
   // An indented block comes first, since its first line may look like another fence.
   found = indented.block_at(lines, at, above, item_column)
-    else @ruled.fence_at(lines, at, title_above(rows_above))
+    else @ruled.fence_at(lines, at, text_above(rows_above))
     else indented.directive_at(lines, at)
   if found is some(fence) { return Piece { end: fence.last_line + 1, found: [fence] } }
-  @read_text(lines, at)
+  @read_text(lines, at, text_above(rows_above))
 }
 
 // Where a fence opens in the line, the row goes on with whatever follows its closing delimiter.
-fn Reader.read_text(edit self, lines: [[u8]], first: Int) -> Piece {
+fn Reader.read_text(edit self, lines: [[u8]], first: Int, above: [u8]) -> Piece {
   claim first < result.end <= lines.size
   claim every fence in result.found {
     fence.is_within(first, result.end) and fence.host is not :markdown | :rst
@@ -126,7 +126,8 @@ fn Reader.read_text(edit self, lines: [[u8]], first: Int) -> Piece {
     } else if inline.defuse(rest) is some(quoted) {
       text.extend(quoted)
       column += quoted.size
-    } else if @delimited.fence_at(lines, at, column) is some((fence, end)) {
+    } else if @delimited.fence_at(lines, at, column, Lead { above, before: text })
+        is some((fence, end)) {
       at = fence.last_line
       column = end
       found.push(fence)

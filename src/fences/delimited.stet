@@ -1,5 +1,5 @@
 // Fences that open and close anywhere in a line, such as <pre> and [code].
-import ../bytewise { ahead, is_word_at }
+import ../bytewise { ahead, behind, has_word }
 import ../marks { Label }
 import ./fence { Fence, language_at_start }
 
@@ -113,12 +113,18 @@ pub type Finder { unclosed: Set<Delimiter> = Set() }
 pub fn Finder.new() -> Finder { Finder {} }
 
 // Returns the fence that opens at this column, and the column in its last line where it ends.
-pub fn Finder.fence_at(edit self, lines: [[u8]], at: Int, column: Int) -> (Fence, Int)? {
+pub fn Finder.fence_at(
+  edit self,
+  lines: [[u8]],
+  at: Int,
+  column: Int,
+  lead: Lead,
+) -> (Fence, Int)? {
   claim if result is some((fence, _)) { fence.is_within(at, lines.size) }
   claim if result is some((fence, _)) { fence.host is not :markdown | :rst }
 
   (delimiter, start) = try opening_at(lines[at], column)
-  if @unclosed.has(delimiter) or is_mere_mention(delimiter, lines[at..], column, start) {
+  if @unclosed.has(delimiter) or is_mere_mention(delimiter, lines[at..], column, start, lead) {
     return none
   }
 
@@ -156,15 +162,35 @@ fn between(lines: [[u8]], start: Int, end: Int) -> List<List<u8>> {
 // A sentence such as "use the <pre> tag" mustn't hide all that's between it and a later example's
 // </pre>. And <code> is only a fence where it ends its line, since it's mostly used for single
 // words. The opening delimiter runs from `column` to `start` in the first of these lines.
-fn is_mere_mention(delimiter: Delimiter, lines: [[u8]], column: Int, start: Int) -> Bool {
+fn is_mere_mention(
+  delimiter: Delimiter,
+  lines: [[u8]],
+  column: Int,
+  start: Int,
+  lead: Lead,
+) -> Bool {
   line = lines[0]
   after = ahead(line, start)
   if delimiter == :code { return not after.trim().is_empty() }
   is_quoted = line.get(column - 1) is some('\\' | '"' | '\'' | '(')
   if is_quoted { return delimiter.find_closing(after, 0) is none }
-  follows_word = is_word_at(line, column - 2) and line[column - 1] == ' '
-  is_in_sentence = follows_word and after is [' ' | ',' | '.', ..]
-  is_in_sentence and not delimiter.closes_before_reopening(lines, start)
+  lead.is_mid_sentence(after) and not delimiter.closes_before_reopening(lines, start)
+}
+
+// The text that leads up to a mark, in its own row and in the one above. Examples are left out of
+// it, so that what they hold can't decide whether the mark is a fence.
+pub data Lead { above: [u8], before: [u8] }
+
+// `after` is what follows the mark in its line. Just after a tag, it's in markup and not in prose.
+fn Lead.is_mid_sentence(self, after: [u8]) -> Bool {
+  near = behind(@before, @before.size)
+  words = near.trim_end()
+  if not words.is_empty() {
+    return words.size < near.size and has_word(words) and not words.ends_with(">")
+  }
+
+  // The sentence may have been wrapped just before the mark.
+  (has_word(@above.last_items(1)) or @above.ends_with(",")) and not after.trim().is_empty()
 }
 
 // Reads the language from an opening delimiter such as [code=html].
