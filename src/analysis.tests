@@ -271,6 +271,13 @@ test "an example under a numbered step or a nested bullet is embedded" {
   expect (outline(bullets), embedded(bullets)) == ("1-11 markdown", "8-9 bbcode")
 }
 
+test "an example may open on the first line of a numbered step" {
+  fence = "# Guide\n\n## Steps\n\n1) ```\n{indented(sample(:html))}   ```\n"
+  expect (outline(fence), embedded(fence)) == ("1-13 markdown", "5-13 html")
+  directive = "{sample(:rst)}\n1. .. code::\n\n{indented(sample(:html))}"
+  expect (outline(directive), embedded(directive)) == ("1-16 rst", "8-16 html")
+}
+
 test "what an example in a list holds changes nothing outside it" (inside: List<u8>) {
   head = "{sample(each(markups + [:plain]))}\n- Open it.\n  1.  Type this:\n\n"
   tail = "\n      Then save.\n\n- Send it.\n"
