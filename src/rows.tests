@@ -261,6 +261,24 @@ test "in a list's item, a block is an example just if it's four columns past the
   expect found == if past >= 4 { [("indented", first + 2)] } else { [] }
 }
 
+test "a fence or a code directive may open after any bullets" (outer: Bullet, inner: List<Bullet>) {
+  bullets = each(outer.text, "{outer.text.trim()}\t")
+    + inner.first_items(2).map(bullet => bullet.text).join("")
+  margin = bullets.char_list().map(c => if c == '\t' { "\t" } else { " " }).join("")
+  (opening, body, closing) = each(
+    ("```", "<p>", "```"),
+    ("~~~ sh", "<p>", "~~~"),
+    ("> ```", "> <p>", "> ```"),
+    (".. code::", "", "  <p>"),
+  )
+  text = "{bullets}{opening}\n{margin}{body}\n{margin}{closing}\n{margin}The item goes on."
+  expect line_ranges(text) == [(0, 2)] and examples(text).ends_with("<p>)")
+}
+
+test "an indented list below prose is no example, whatever its bullet" (bullet: Bullet) {
+  expect examples("Like so:\n\n    {each(bullet.text, "{bullet.text.trim()}\t")}a") == ""
+}
+
 test "an item's text starts after all of its bullets, or at the next tab stop" {
   expect examples("- 1. a\n\n         b\n\n        c") == "indented(b)"
   expect examples("-\ta\n\t-\tb\n\n\t\t\tc\n\n\t\td") == "indented(c)"
