@@ -39,6 +39,8 @@
   last line is no title.
 - A block that's indented four spaces below prose is an example too, unless it starts with a list's
   item. Outside Markdown it's only reported if it's in a markup other than its host's.
+- An item starts with `-`, `*`, `+`, `1.` or `1)`, and a fence or a code directive may open just after
+  that. A tab goes to the next multiple of four columns.
 - In a list's item, at any depth, a block after a blank line is an example just if it's indented four
   columns or more past the start of the item's text. But the block after `::` is still
   reStructuredText's, and the body of a `..` directive is no example.

@@ -1,16 +1,10 @@
 // Examples that are set apart by being indented.
 import ../bytewise { spaces }
-import ../recognizers/lightweight
 import ./fence { Fence, language_at_start }
+import ./margins { indent, starts_item, text_start, width }
 
 const code_directives: List<Text> = [".. code-block::", ".. sourcecode::", ".. code::", ".. raw::"]
 const markdown_indent = 4
-pub const tab_width = 4
-
-// A tab counts as four spaces.
-pub fn indent(line: [u8]) -> Int {
-  line[..line.skip(0, spaces)].sum(byte => if byte == '\t' { tab_width } else { 1 })
-}
 
 // A block that's an example because of the paragraph above it, whatever the block holds.
 // `paragraph_above` is the line before the blank ones that come before the line at `at`. If a
@@ -21,7 +15,7 @@ pub fn block_at(lines: [[u8]], at: Int, paragraph_above: [u8]?, item_column: Int
   introduction = try paragraph_above
   if introduces_literal(introduction) { return read_block(lines, at, indent(introduction) + 1) }
   if item_column is some(column) { return read_markdown_block(lines, at, column) }
-  if not is_prose(introduction) or lightweight.is_list_item(lines[at]) { return none }
+  if not is_prose(introduction) or starts_item(lines[at]) { return none }
   read_markdown_block(lines, at, text_column: 0)
 }
 
@@ -30,9 +24,10 @@ pub fn directive_at(lines: [[u8]], at: Int) -> Fence? {
   claim if result is some(fence) { fence.is_within(at, lines.size) }
 
   line = lines[at]
+  start = text_start(line)
   for directive in code_directives {
-    argument = line.trim_start().strip_prefix(directive) else continue
-    block = try read_block(lines, at + 1, indent(line) + 1)
+    argument = line[start..].strip_prefix(directive) else continue
+    block = try read_block(lines, at + 1, width(line[..start]) + 1)
     language = language_at_start(argument.trim())
     return Fence { ..block, marker: directive, language, first_line: at }
   }
@@ -56,7 +51,7 @@ pub fn starts_as_markup(text: [u8]) -> Bool { text is ['<' | '.' | '\\', ..] }
 // Other markups indent what's inside their own tags and directives, and a list its items.
 fn is_prose(line: [u8]) -> Bool {
   [first, ..] = line else return false
-  if first.is_space() or starts_as_markup(line) or lightweight.is_list_item(line) { return false }
+  if first.is_space() or starts_as_markup(line) or starts_item(line) { return false }
 
   line is not [.., '>' | ']' | '{' | '}']
 }

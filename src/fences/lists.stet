@@ -1,6 +1,6 @@
 // Follows a file's lists from row to row, to know where the text of the current item starts.
-import ../bytewise { digits, spaces }
-import ./indented { indent, tab_width }
+import ./indented
+import ./margins { bullet_length, indent, starts_item, width }
 
 // An item holds the lines that are indented as far as its text. A directive of reStructuredText
 // holds its body in the same way, and that body is no example however deep it is.
@@ -18,8 +18,7 @@ pub fn Nesting.advance(edit self, line: [u8], is_below_text: Bool) -> Int? {
   text = line.trim()
 
   // A paragraph stays in its item even if it's wrapped too far to the left.
-  starts_block =
-    marker_length(text) is not none or text.starts_with("#") or indented.starts_as_markup(text)
+  starts_block = starts_item(text) or text.starts_with("#") or indented.starts_as_markup(text)
   is_wrapped = is_below_text and not starts_block
   while not is_wrapped and @open.last() is some(last) and last.column > column { @open.pop() }
   item_column = if @open.last() is some(last) and last.is_item { last.column } else { none }
@@ -30,22 +29,11 @@ pub fn Nesting.advance(edit self, line: [u8], is_below_text: Bool) -> Int? {
 // One line may open several, as in "- 1. Text".
 fn Nesting.enter(edit self, text: [u8], first_column: Int) {
   var at = 0, column = first_column
-  while marker_length(text[at..]) is some(length) {
-    end = text.skip(at + length, spaces)
-    for byte in text[at..end] {
-      column += if byte == '\t' { tab_width - column % tab_width } else { 1 }
-    }
-
+  while bullet_length(text[at..]) is some(length) {
+    column = width(text[at..][..length], column)
     @open.push(Container { column, is_item: true })
-    at = end
+    at += length
   }
 
   if text[at..].starts_with(".. ") { @open.push(Container { column: column + 1, is_item: false }) }
-}
-
-// Reads the bullet or the number that starts an item.
-fn marker_length(text: [u8]) -> Int? {
-  end = text.skip(0, digits)
-  is_marker = if end > 0 { text[end..] is ['.' | ')', ..] } else { text is ['-' | '*' | '+', ..] }
-  if is_marker and text.get(end + 1) is some(' ' | '\t') { end + 1 } else { none }
 }

@@ -1,7 +1,7 @@
 // Markdown's fences, which are lines of backticks or tildes.
 import ../bytewise { run_length, spaces }
-import ../recognizers/lightweight
 import ./fence { Fence, language_at_start }
+import ./margins { text_start }
 
 const margin_bytes = ascii_set(" \t>")
 const max_bare_tildes = 6
@@ -10,12 +10,7 @@ const max_bare_tildes = 6
 data Rule { symbol: u8, length: Int, is_nested: Bool, is_list_item: Bool, margin: [u8], info: [u8] }
 
 fn read_rule(line: [u8]) -> Rule? {
-  var start = line.skip(0, margin_bytes)
-  is_list_item = lightweight.is_list_item(line[start..])
-  if is_list_item {
-    start = line.skip(start + line[start..].find_or_end(' '), spaces)
-  }
-
+  start = text_start(line, margin_bytes)
   symbol = try line.get(start)
   if symbol is not '`' | '~' { return none }
   length = run_length(line, start)
@@ -23,6 +18,7 @@ fn read_rule(line: [u8]) -> Rule? {
   if length < 3 or info.has(symbol) { return none }
   margin = line[..start]
   is_nested = start > 3 or margin.any(byte => byte != ' ')
+  is_list_item = margin.skip(0, margin_bytes) < margin.size
   Rule { symbol, length, is_nested, is_list_item, margin, info }
 }
 

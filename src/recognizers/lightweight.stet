@@ -25,7 +25,7 @@ pub fn underline(rows: [Row], at: Int) -> Underline? {
   Underline { symbol, excess: rule.size - width, has_overline }
 }
 
-pub fn is_list_item(line: [u8]) -> Bool {
+fn is_list_item(line: [u8]) -> Bool {
   text = line.trim_start()
   end = text.skip(0, digits)
   if end > 0 { text[end..] is ['.', ' ', _, ..] } else { text is ['-' | '*' | '+', ' ', _, ..] }
