@@ -278,6 +278,12 @@ test "an example may open on the first line of a numbered step" {
   expect (outline(directive), embedded(directive)) == ("1-16 rst", "8-16 html")
 }
 
+test "a step with two literal blocks has two examples" {
+  page = indented(sample(:html))
+  text = "{sample(:rst)}\n- Write this::\n\n{page}\n  Or this::\n\n{page}"
+  expect (outline(text), embedded(text)) == ("1-26 rst", "10-16 html, 20-26 html")
+}
+
 test "what an example in a list holds changes nothing outside it" (inside: List<u8>) {
   head = "{sample(each(markups + [:plain]))}\n- Open it.\n  1.  Type this:\n\n"
   tail = "\n      Then save.\n\n- Send it.\n"
