@@ -279,6 +279,19 @@ test "an indented list below prose is no example, whatever its bullet" (bullet: 
   expect examples("Like so:\n\n    {each(bullet.text, "{bullet.text.trim()}\t")}a") == ""
 }
 
+test "every kind of block in an item ends where the item's text goes on" (
+  outer: Bullet,
+  inner: List<Bullet>,
+) {
+  bullets = outer.text + inner.first_items(2).map(bullet => bullet.text).join("")
+  margin = " ".repeat(bullets.size)
+  (introduction, least) = each(("Like so:", 4), ("Like so::", 1), (".. code::", 1))
+  head = "{bullets}{each("", "Read this.\n{margin}")}{introduction}\n\n"
+  block = "{margin}{" ".repeat(least + each(0, 3))}"
+  text = "{head}{block}a\n{block}b\n{each("", "\n")}{margin}The item goes on."
+  expect line_ranges(text).map(((_, last)) => last) == [head.count("\n") + 1]
+}
+
 test "an item's text starts after all of its bullets, or at the next tab stop" {
   expect examples("- 1. a\n\n         b\n\n        c") == "indented(b)"
   expect examples("-\ta\n\t-\tb\n\n\t\t\tc\n\n\t\td") == "indented(c)"
