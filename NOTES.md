@@ -43,7 +43,8 @@
   that. A tab goes to the next multiple of four columns.
 - In a list's item, at any depth, a block after a blank line is an example just if it's indented four
   columns or more past the start of the item's text. But the block after `::` is still
-  reStructuredText's, and the body of a `..` directive is no example.
+  reStructuredText's, and the body of a `..` directive is no example. A block that's deeper than the
+  item's text ends where that text goes on.
 - Each of those blocks is one example even if it starts like another fence, such as ``` or `.. code::`.
 - Code that's quoted within a line (backticks, `<code>`, `\verb`) is ignored, and isn't reported.
 - An example gets one verdict, that of its strongest stretch. Examples inside it aren't listed.

@@ -13,7 +13,10 @@ pub fn block_at(lines: [[u8]], at: Int, paragraph_above: [u8]?, item_column: Int
   claim if result is some(fence) { fence.is_within(at, lines.size) }
 
   introduction = try paragraph_above
-  if introduces_literal(introduction) { return read_block(lines, at, indent(introduction) + 1) }
+  if introduces_literal(introduction) {
+    return read_block(lines, at, literal_indent(introduction, lines[at]))
+  }
+
   if item_column is some(column) { return read_markdown_block(lines, at, column) }
   if not is_prose(introduction) or starts_item(lines[at]) { return none }
   read_markdown_block(lines, at, text_column: 0)
@@ -37,6 +40,13 @@ pub fn directive_at(lines: [[u8]], at: Int) -> Fence? {
 
 fn introduces_literal(line: [u8]) -> Bool {
   line.ends_with("::") and not line.trim_start().starts_with(".. ")
+}
+
+// A literal block is deeper than the text that introduces it, which may come after a bullet. If its
+// first line isn't that deep, it only has to be deeper than the bullet.
+fn literal_indent(introduction: [u8], first_line: [u8]) -> Int {
+  text_column = width(introduction[..text_start(introduction)])
+  1 + if indent(first_line) > text_column { text_column } else { indent(introduction) }
 }
 
 fn read_markdown_block(lines: [[u8]], at: Int, text_column: Int) -> Fence? {
