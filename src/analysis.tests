@@ -284,6 +284,17 @@ test "a step with two literal blocks has two examples" {
   expect (outline(text), embedded(text)) == ("1-26 rst", "10-16 html, 20-26 html")
 }
 
+test "a fence in a list or a quotation is closed by its own rule, and by no other" {
+  page = indented(sample(:html))
+  (text, examples) = each(
+    ("1. Type:\n   ```\n\n{page}    ```\n", "6-15 html"),
+    ("- Type:\n\n    ```\n    > ```\n{page}    ```\n", "7-16 html"),
+    ("> ```\n> Cut off\n\n```\n{page}```\n", "8-16 html"),
+  )
+  guide = "# Guide\n\n## Steps\n\n{text}"
+  expect (outline(guide), embedded(guide)) == ("1-{line_count(guide)} markdown", examples)
+}
+
 test "what an example in a list holds changes nothing outside it" (inside: List<u8>) {
   head = "{sample(each(markups + [:plain]))}\n- Open it.\n  1.  Type this:\n\n"
   tail = "\n      Then save.\n\n- Send it.\n"
