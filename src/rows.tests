@@ -292,6 +292,40 @@ test "every kind of block in an item ends where the item's text goes on" (
   expect line_ranges(text).map(((_, last)) => last) == [head.count("\n") + 1]
 }
 
+// Where a fence may stand: what comes before its opening rule, and before each later line.
+table Container  | opening: Str     | margin: Str {
+  top_level      | ""               | ""
+  indented       | "  "             | ""
+  below_a_list   | "- a\n"          | ""
+  on_a_bullet    | "- "             | "  "
+  in_an_item     | "- a\n  "        | "  "
+  in_a_step      | "1. a\n\n   "    | "   "
+  deep_in_a_step | "1. a\n\n     "  | "   "
+  after_a_tab    | "-\ta\n\n\t"     | "\t"
+  in_a_note      | "!!! note\n    " | "    "
+  quotation      | "> "             | "> "
+  reply          | "> > "           | "> > "
+  quoted_item    | "> - "           | ">   "
+}
+
+test "a rule closes a fence just if it's in the same quotation, and under four columns deeper" {
+  container = each(Container.all)
+  rule = each("```", "~~~")
+  margin = container.margin
+  (inner, closes) = each(
+    (margin, true),
+    ("{margin}   ", true),
+    ("{margin}    ", false),
+    ("{margin}\t\t", false),
+    ("{margin}> ", false),
+    ("{margin}- ", false),
+    (margin.replace(">", " "), not margin.has('>')),
+  )
+  first = container.opening.count("\n")
+  text = "{container.opening}{rule} sh\n{inner}{rule}\n{margin}a\n{margin}{rule}"
+  expect line_ranges(text) == [(first, first + if closes { 1 } else { 3 })]
+}
+
 test "an item's text starts after all of its bullets, or at the next tab stop" {
   expect examples("- 1. a\n\n         b\n\n        c") == "indented(b)"
   expect examples("-\ta\n\t-\tb\n\n\t\t\tc\n\n\t\td") == "indented(c)"
