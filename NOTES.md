@@ -35,6 +35,8 @@
   `.DS` and `.Bd -literal`; verbatim, lstlisting and minted; `<nowiki>`, `<syntaxhighlight>`, and a
   `<source>` whose first attribute is `lang`; and the block after `::` or a code directive.
 - An opening mark just after a backslash, a quote or `(` is a fence only if it closes in the same line.
+- A line of backticks or tildes closes a fence if it's as long, is behind as many `>`, and is under four
+  columns deeper than the text around the fence.
 - Bare tildes aren't a fence if they underline a title, or if there are more than six. An example's
   last line is no title.
 - A block that's indented four spaces below prose is an example too, unless it starts with a list's

@@ -103,7 +103,7 @@ fn Reader.read(edit self, lines: [[u8]], at: Int, rows_above: [Row]) -> Piece {
 
   // An indented block comes first, since its first line may look like another fence.
   found = indented.block_at(lines, at, above, item_column)
-    else @ruled.fence_at(lines, at, text_above(rows_above))
+    else @ruled.fence_at(lines, at, text_above(rows_above), item_column)
     else indented.directive_at(lines, at)
   if found is some(fence) { return Piece { end: fence.last_line + 1, found: [fence] } }
   @read_text(lines, at, text_above(rows_above))

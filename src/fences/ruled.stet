@@ -1,13 +1,13 @@
 // Markdown's fences, which are lines of backticks or tildes.
 import ../bytewise { run_length, spaces }
 import ./fence { Fence, language_at_start }
-import ./margins { text_start }
+import ./margins { text_start, width }
 
 const margin_bytes = ascii_set(" \t>")
 const max_bare_tildes = 6
+const max_rule_indent = 3
 
-// A fence in a list or a quotation is nested, and can't close one that's at the top level.
-data Rule { symbol: u8, length: Int, is_nested: Bool, is_list_item: Bool, margin: [u8], info: [u8] }
+data Rule { symbol: u8, length: Int, margin: [u8], info: [u8] }
 
 fn read_rule(line: [u8]) -> Rule? {
   start = text_start(line, margin_bytes)
@@ -16,10 +16,22 @@ fn read_rule(line: [u8]) -> Rule? {
   length = run_length(line, start)
   info = line[start + length..].trim()
   if length < 3 or info.has(symbol) { return none }
-  margin = line[..start]
-  is_nested = start > 3 or margin.any(byte => byte != ' ')
-  is_list_item = margin.skip(0, margin_bytes) < margin.size
-  Rule { symbol, length, is_nested, is_list_item, margin, info }
+  Rule { symbol, length, margin: line[..start], info }
+}
+
+fn Rule.quote_depth(self) -> Int { @margin.count(byte => byte == '>') }
+
+// A rule that has a bullet or names a language can only open a fence.
+fn Rule.can_close(self) -> Bool {
+  @info.is_empty() and @margin.skip(0, margin_bytes) == @margin.size
+}
+
+// The last column in which the closing rule may start, since a deeper one is part of the example.
+// It's measured from the text around the fence, or else from the opening rule.
+fn Rule.deepest_closing(self, text_column: Int) -> Int {
+  column = width(@margin)
+  is_in_text = @margin.trim().is_empty() and 0 <= column - text_column <= max_rule_indent
+  max_rule_indent + if is_in_text { text_column } else { column }
 }
 
 // The lines of an example have the margin of its fence, with spaces in place of a list's bullet.
@@ -41,26 +53,32 @@ fn is_decoration(rule: Rule, title: [u8]) -> Bool {
 
 // A search that reaches the end of the file notes the longest closing rule that it saw, so that a
 // file full of unclosed fences isn't searched again for each.
-pub type Finder { longest_left: Map<(u8, Bool), Int> = Map() }
+pub type Finder { longest_left: Map<(u8, Int, Int), Int> = Map() }
 
 pub fn Finder.new() -> Finder { Finder {} }
 
-// `title` is the text just above the line at `at`, which tildes may underline.
-pub fn Finder.fence_at(edit self, lines: [[u8]], at: Int, title: [u8]) -> Fence? {
+// `title` is the text just above the line at `at`, which tildes may underline. If a list's item
+// holds that line, `item_column` is where the item's text starts.
+pub fn Finder.fence_at(
+  edit self,
+  lines: [[u8]],
+  at: Int,
+  title: [u8],
+  item_column: Int?,
+) -> Fence? {
   claim if result is some(fence) { fence.is_within(at, lines.size) }
 
   opening = try read_rule(lines[at])
   if is_decoration(opening, title) { return none }
-  key = (opening.symbol, opening.is_nested)
+  depth = opening.quote_depth()
+  deepest = opening.deepest_closing(item_column else 0)
+  key = (opening.symbol, depth, deepest)
   if @longest_left.get(key) is some(length) and length < opening.length { return none }
   var longest = 0
   for last in at + 1..lines.size {
     closing = read_rule(lines[last]) else continue
-    if closing.symbol != opening.symbol or closing.is_list_item or not closing.info.is_empty() {
-      continue
-    }
-
-    if closing.is_nested and not opening.is_nested { continue }
+    if closing.symbol != opening.symbol or not closing.can_close() { continue }
+    if closing.quote_depth() != depth or width(closing.margin) > deepest { continue }
     if closing.length >= opening.length {
       return Fence {
         host: :markdown,
