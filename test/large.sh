@@ -34,6 +34,11 @@ for text in 'a <pre> b ' 'a <pre> b\n'; do
   [ "$(timeout 30 "$PROGRAM" mentions | grep -c 'embedded at')" = 1 ]
 done
 
+# Fences that never close, since each is shorter than the last, above a long text.
+{ awk 'BEGIN { for (i = 0; i < 2500; i++) rule = rule "`"
+    for (i = 2500; i > 2; i--) print substr(rule, 1, i) }'; repeat 'a\n' 2000000; } > rules
+[ "$(timeout 30 "$PROGRAM" --brief rules)" = 'rules: plain' ]
+
 # Tables that nest and have no word in them.
 { repeat '{|\n' 300000; repeat '|}\n' 300000; } > tables
 [ "$(timeout 30 "$PROGRAM" --brief tables)" = 'tables: plain' ]
