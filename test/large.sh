@@ -39,6 +39,19 @@ done
     for (i = 2500; i > 2; i--) print substr(rule, 1, i) }'; repeat 'a\n' 2000000; } > rules
 [ "$(timeout 30 "$PROGRAM" --brief rules)" = 'rules: plain' ]
 
+# The same for other marks that are all different, so that one search can't spare the next. Each has
+# one copy fewer, or one more, of its first part than the one above.
+repeat '\n' 4000000 > text
+for parts in '`,' '~,sh' '>,```' ' ,```sh' '1,. ```' ' ,<pre>' 'a,[code]'; do
+  for step in -1 1; do
+    awk -v part="${parts%,*}" -v rest="${parts#*,}" -v step="$step" 'BEGIN {
+      for (i = 0; i < 2500; i++) run = run part
+      for (i = step > 0 ? 3 : 2500; 3 <= i && i <= 2500; i += step) print substr(run, 1, i) rest
+    }' | cat - text > varied
+    timeout 30 "$PROGRAM" --brief varied > out || { echo "failed on $parts by $step"; exit 1; }
+  done
+done
+
 # Tables that nest and have no word in them.
 { repeat '{|\n' 300000; repeat '|}\n' 300000; } > tables
 [ "$(timeout 30 "$PROGRAM" --brief tables)" = 'tables: plain' ]
