@@ -43,7 +43,8 @@ pub fn split(lines: [[u8]]) -> Split {
   claim rows_tile(result.rows, lines.size)
   claim hide_all(result.rows, result.fences)
 
-  var rows = List<Row>(), fences = List<(Size, Fence)>(), reader = Reader {}, at = 0
+  var rows = List<Row>(), fences = List<(Size, Fence)>(), at = 0
+  var reader = Reader { ruled: ruled.Finder(lines) }
   while at < lines.size {
     // The rows so far cover the lines so far, and hide their fences.
     invariant at <= lines.size and rows_tile(rows, at) and hide_all(rows, fences)
@@ -80,7 +81,7 @@ fn text_above(rows: [Row]) -> [u8] {
 data Piece { end: Int, text: List<u8> = [], found: List<Fence> = [] }
 
 type Reader {
-  ruled: ruled.Finder = ruled.Finder(),
+  ruled: ruled.Finder,
   delimited: delimited.Finder = delimited.Finder(),
   lists: lists.Nesting = lists.Nesting(),
 }

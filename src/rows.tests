@@ -44,6 +44,23 @@ test "an unclosed fence hides nothing, and later ones are still found" {
   expect layout("````\na\n```\nb\n```") == "1:```` 2:a 3-5:"
 }
 
+test "a fence ends at the first later rule that's as long, whatever came before" (
+  drawn: List<(u8, Bool)>,
+) {
+  rules = drawn.map(((pick, is_quoted)) => (3 + pick % 4, is_quoted))
+  var expected = List<(Int, Int)>(), free = 0
+  for at, (length, is_quoted) in rules {
+    if at < free { continue }
+    held =
+      rules[at + 1..].find_where(rule => rule.0 >= length and rule.1 == is_quoted) else continue
+    expected.push((at, at + 1 + held))
+    free = at + 2 + held
+  }
+
+  text = rules.map(rule => "{if rule.1 { "> " } else { "" }}{"`".repeat(rule.0)}\n").join("")
+  expect line_ranges(text) == expected
+}
+
 test "tildes that underline or divide aren't fences" {
   expect examples(each("Bees\n~~~~\na\n\nAnts\n~~~~", "~~~~~~~~~~\na\n~~~~~~~~~~")) == ""
   expect examples("~~~~<br>\na\n~~~~") == ""

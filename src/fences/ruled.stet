@@ -51,50 +51,75 @@ fn is_decoration(rule: Rule, title: [u8]) -> Bool {
   is_underline or rule.length > max_bare_tildes
 }
 
-// A search that reaches the end of the file notes the longest closing rule that it saw, so that a
-// file full of unclosed fences isn't searched again for each.
-pub type Finder { longest_left: Map<(u8, Int, Int), Int> = Map() }
+// Closing rules that only differ in their length.
+data Family { symbol: u8, quote_depth: Int, column: Int }
 
-pub fn Finder.new() -> Finder { Finder {} }
+fn Rule.family(self) -> Family {
+  Family { symbol: @symbol, quote_depth: @quote_depth(), column: width(@margin) }
+}
+
+data Closing { line: Int, length: Int }
+
+// It knows whether a fence will close before it searches, so a file full of unclosed fences isn't
+// searched for each. Each family has the rules that are longer than any below them, the lowest
+// first.
+pub type Finder { longest: Map<Family, List<Closing>> }
+
+pub fn Finder.new(lines: [[u8]]) -> Finder {
+  var longest = Map<Family, List<Closing>>()
+  for line, text in reverse lines {
+    rule = read_rule(text) else continue
+    if not rule.can_close() { continue }
+    edit below = longest.get_or_insert(rule.family(), [])
+    if rule.length > (below.last()?.length else 0) {
+      below.push(Closing { line, length: rule.length })
+    }
+  }
+
+  Finder { longest }
+}
+
+// Whether a rule below the line at `at` closes this one.
+fn Finder.will_close(self, opening: Rule, at: Int, deepest: Int) -> Bool {
+  family = opening.family()
+  for column in 0..=deepest {
+    closings = @longest.get(Family { ..family, column }) else continue
+    below = closings[..closings.partition_point(closing => closing.line > at)]
+    if (below.last()?.length else 0) >= opening.length { return true }
+  }
+
+  false
+}
+
+fn Rule.closes(self, opening: Rule, deepest: Int) -> Bool {
+  @can_close()
+    and @symbol == opening.symbol
+    and @length >= opening.length
+    and @quote_depth() == opening.quote_depth()
+    and width(@margin) <= deepest
+}
 
 // `title` is the text just above the line at `at`, which tildes may underline. If a list's item
 // holds that line, `item_column` is where the item's text starts.
-pub fn Finder.fence_at(
-  edit self,
-  lines: [[u8]],
-  at: Int,
-  title: [u8],
-  item_column: Int?,
-) -> Fence? {
+pub fn Finder.fence_at(self, lines: [[u8]], at: Int, title: [u8], item_column: Int?) -> Fence? {
   claim if result is some(fence) { fence.is_within(at, lines.size) }
 
   opening = try read_rule(lines[at])
   if is_decoration(opening, title) { return none }
-  depth = opening.quote_depth()
   deepest = opening.deepest_closing(item_column else 0)
-  key = (opening.symbol, depth, deepest)
-  if @longest_left.get(key) is some(length) and length < opening.length { return none }
-  var longest = 0
-  for last in at + 1..lines.size {
-    closing = read_rule(lines[last]) else continue
-    if closing.symbol != opening.symbol or not closing.can_close() { continue }
-    if closing.quote_depth() != depth or width(closing.margin) > deepest { continue }
-    if closing.length >= opening.length {
-      return Fence {
-        host: :markdown,
-        marker: if opening.symbol == '`' { "```" } else { "~~~" },
-        language: language_at_start(opening.info),
-        counts: if opening.is_bare_tildes() { :in_markdown } else { :always },
-        first_line: at,
-        last_line: last,
-        body_line: at + 1,
-        body: lines[at + 1..last].map(line => opening.without_margin(line)),
-      }
-    }
-
-    longest = max(longest, closing.length)
+  if not @will_close(opening, at, deepest) { return none }
+  length = lines[at + 1..].find_where(
+    line => read_rule(line) is some(rule) and rule.closes(opening, deepest)
+  ) else panic("the rule that will close it is below")
+  last = at + 1 + length
+  Fence {
+    host: :markdown,
+    marker: if opening.symbol == '`' { "```" } else { "~~~" },
+    language: language_at_start(opening.info),
+    counts: if opening.is_bare_tildes() { :in_markdown } else { :always },
+    first_line: at,
+    last_line: last,
+    body_line: at + 1,
+    body: lines[at + 1..last].map(line => opening.without_margin(line)),
   }
-
-  @longest_left[key] = longest
-  none
 }
