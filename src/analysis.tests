@@ -322,6 +322,11 @@ test "tildes between a story's scenes leave it plain, with no example" {
   expect (outline(bees), embedded(bees)) == ("1-7 markdown", "3-7 html")
 }
 
+test "tildes under a title with accents hide nothing" {
+  text = "{sample(:rst)}\nÉté\n~~~\n\n{sample(:html)}\nHiver\n~~~~~\n"
+  expect (outline(text), embedded(text)) == (outline(text.replace("Été", "May")), "")
+}
+
 test "without a Markdown structure, bare tildes score nothing and only embed another markup" {
   host = each(Label.html, :xml, :bbcode, :roff, :latex, :mediawiki, :plain)
   guest = each(Label.all)
