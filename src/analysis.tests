@@ -327,6 +327,16 @@ test "tildes under a title with accents hide nothing" {
   expect (outline(text), embedded(text)) == (outline(text.replace("Été", "May")), "")
 }
 
+// Paragraphs in which each x stands for a letter of a word.
+const worded: List<Text> = ["xxx\n~~~", "xxxxxx\n~~~~~~", "xxxx\n----", "====\nxxxx\n====", "## xx"]
+  + ["== xx ==", "| xx | xx |\n|--|--|", "\{|\n| xx\n|}", "[xx](/)", "[[xx|xx]]", "*xx* and ''xx''"]
+  + ["[b]xx[/b]", "<p>xx</p>", ".. _xx: /", "- xx\n- xx", "xx [code] xx", "[code]xx[/code]", "xx"]
+
+test "a text is judged the same in any alphabet" (picks: List<u8>) {
+  text = picks.map(pick => "{worded[pick % worded.size]}\n\n").join("")
+  expect analyze_text(text.replace("x", each("é", "ж"))) == analyze_text(text)
+}
+
 test "without a Markdown structure, bare tildes score nothing and only embed another markup" {
   host = each(Label.html, :xml, :bbcode, :roff, :latex, :mediawiki, :plain)
   guest = each(Label.all)
