@@ -54,6 +54,8 @@
 - Blank lines belong to the stretch above. An empty file is plain, and has no stretches.
 - A Markdown link, a wiki's table and a target in reStructuredText need a letter or a digit in them.
   Brackets that spell a structure around a word, as `[a](/)` and `<b>a</b>` do, aren't stray.
+- Titles, tables and text may be in any alphabet. The names of tags, templates and commands are ASCII,
+  and so is a reference in reStructuredText that has no backticks.
 - One heading alone isn't enough to qualify.
 - Where Markdown and reStructuredText would tie over a stretch, as underlined headings make them, each
   one's own fences count for it and show in its evidence. A code directive or a `::` block is

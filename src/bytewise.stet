@@ -24,6 +24,13 @@ pub fn has_word(text: [u8]) -> Bool {
   text.any(byte => byte.is_letter() or byte.is_digit() or byte >= 0x80)
 }
 
+pub fn has_letter(text: [u8]) -> Bool { text.any(byte => byte.is_letter() or byte >= 0x80) }
+
+pub fn starts_with_word(text: [u8]) -> Bool { has_word(text.first_items(1)) }
+
+// How long a title is, for its underline. The later bytes of a UTF-8 character don't count.
+pub fn title_length(title: [u8]) -> Int { title.count(byte => byte is not 0x80..=0xBF) }
+
 // How many times the byte at `at` comes in a row.
 pub fn run_length(line: [u8], at: Int) -> Int {
   line[at..].find_where(byte => byte != line[at]) else (line.size - at)

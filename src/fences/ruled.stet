@@ -1,5 +1,5 @@
 // Markdown's fences, which are lines of backticks or tildes.
-import ../bytewise { run_length, spaces }
+import ../bytewise { run_length, spaces, title_length }
 import ./fence { Fence, language_at_start }
 import ./margins { text_start, width }
 
@@ -45,7 +45,7 @@ fn Rule.is_bare_tildes(self) -> Bool { @symbol == '~' and not @info.any(byte => 
 // Tildes also underline titles and divide plain text. What follows them isn't looked at, because
 // it might be the example.
 fn is_decoration(rule: Rule, title: [u8]) -> Bool {
-  is_underline = 0 < title.trim().size <= rule.length
+  is_underline = 0 < title_length(title.trim()) <= rule.length
   if rule.symbol != '~' { return false }
   if rule.info.first() is some(first) { return not first.is_letter() and first != '{' }
   is_underline or rule.length > max_bare_tildes

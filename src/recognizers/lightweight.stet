@@ -1,5 +1,5 @@
 // The marks that Markdown and reStructuredText share with each other, and with plain text.
-import ../bytewise { ahead, digits, is_word_at, run_length }
+import ../bytewise { ahead, digits, has_letter, is_word_at, run_length, title_length }
 import ../fences/inline
 import ../marks { Found }
 import ../rows { Row }
@@ -17,12 +17,11 @@ pub fn underline(rows: [Row], at: Int) -> Underline? {
   symbol = try rule.first()
   if symbol is not '=' | '-' | '~' | '^' | '"' | '+' | '#' { return none }
   if rule.size < 3 or run_length(rule, 0) < rule.size { return none }
-  if not title.any(byte => byte.is_letter() or byte >= 0x80) { return none }
+  if not has_letter(title) { return none }
   has_overline = at > 0 and rows[at - 1].text == rule
   if not is_gap(rows, if has_overline { at - 2 } else { at - 1 }) { return none }
   if not has_overline and title[0].is_space() { return none }
-  width = title.count(byte => byte is not 0x80..=0xBF)
-  Underline { symbol, excess: rule.size - width, has_overline }
+  Underline { symbol, excess: rule.size - title_length(title), has_overline }
 }
 
 fn is_list_item(line: [u8]) -> Bool {

@@ -1,5 +1,5 @@
 // Markdown, with GitHub's tables and footnotes.
-import ../bytewise { ahead, has_word, is_word_at, run_length }
+import ../bytewise { ahead, has_letter, has_word, is_word_at, run_length }
 import ../marks { Found, Kind, Mark }
 import ../rows { Row }
 import ./lightweight { is_gap }
@@ -65,7 +65,7 @@ fn is_same_comment(rows: [Row], at: Int, level: Int) -> Bool {
 // A table has a rule below its header, with a cell for each of the header's.
 fn is_table(header: [u8], rule: [u8]) -> Bool {
   is_rule = rule.has('|') and rule.has('-') and rule.skip(0, table_rule_bytes) == rule.size
-  is_rule and header.any(byte => byte.is_letter()) and dividers(header) == dividers(rule) > 0
+  is_rule and has_letter(header) and dividers(header) == dividers(rule) > 0
 }
 
 fn dividers(line: [u8]) -> Int { line.trim().trim_chars("|").count(byte => byte == '|') }

@@ -1,5 +1,5 @@
 // The markup of MediaWiki, which Wikipedia uses.
-import ../bytewise { ahead, has_word, is_word_at, run_length }
+import ../bytewise { ahead, has_letter, has_word, is_word_at, run_length, starts_with_word }
 import ../marks { Found, Kind, Mark }
 import ../rows { Row }
 import ./pairing { Bracket }
@@ -47,10 +47,7 @@ fn is_heading(line: [u8]) -> Bool {
   if not line.starts_with("==") { return false }
   level = run_length(line, 0)
   title = line.trim_chars("=")
-  level <= 4
-    and line.size == title.size + 2 * level
-    and not title.has('=')
-    and title.any(byte => byte.is_letter() or byte >= 0x80)
+  level <= 4 and line.size == title.size + 2 * level and not title.has('=') and has_letter(title)
 }
 
 // Reads either end of a {| table |} or a {{template}}.
@@ -72,7 +69,7 @@ fn read_inline(line: [u8], at: Int) -> (Kind, Int)? {
   text = ahead(line, at)
   if text.starts_with("[[") {
     (page, some([']', ..])) = text[2..].cut(']') else return none
-    if not is_word_at(page, 0) and page is not [0x80..=0xFF, ..] { return none }
+    if not starts_with_word(page) { return none }
 
     // A bare [[name]] is also a table in TOML and an anchor in AsciiDoc.
     is_sure = page.has('|') or page.starts_with("Category:")
@@ -85,6 +82,9 @@ fn read_inline(line: [u8], at: Int) -> (Kind, Int)? {
   }
 
   quotes = run_length(text, 0)
-  if text[0] != '\'' or quotes is not 2 | 3 | 5 or not is_word_at(text, quotes) { return none }
+  if text[0] != '\'' or quotes is not 2 | 3 | 5 or not starts_with_word(text[quotes..]) {
+    return none
+  }
+
   (:emphasis, 2 * quotes + (try text[quotes..].find_bytes(text[..quotes])))
 }
