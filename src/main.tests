@@ -123,6 +123,12 @@ test "a build file's <source> is an ordinary tag" with scenarios {
   })
 }
 
+test "padding after a file's last line doesn't undo its closing fence" with scenarios {
+  text = "# Tags\n\n```\n<div>\n<p>One</p>\n</div>\n```"
+  padding = each("\u{0}".repeat(40), "\u{1A}")
+  with_tool(() => { expect report_on("{text}{padding}") == report_on(text) })
+}
+
 test "a brief report has the labels, starting with the one that has most lines" with scenarios {
   with_tool(() => {
     write_file("mixed", "Ann,\n\nHere:\n\n<html>\n<p>a\n<p>b\n<p>c\n</html>\n")
