@@ -36,6 +36,23 @@ test "old encodings, padding and slight damage are still text" {
   expect decode(concat(["x".repeat(30), "\u{0}y"])).size == 32
 }
 
+type Encoding = bytes | utf8_with_mark | utf16_little | utf16_big
+
+fn encoded(text: Str, encoding: Encoding) -> List<u8> {
+  match encoding {
+    :bytes => copy text.bytes
+    :utf8_with_mark => concat(["\u{FEFF}", text])
+    :utf16_little => "\u{FEFF}{text}".char_list().flat_map(c => copy u16(Int(c)).le_bytes()[..])
+    :utf16_big => "\u{FEFF}{text}".char_list().flat_map(c => copy u16(Int(c)).be_bytes()[..])
+  }
+}
+
+test "no padding at either end is part of the text" (encoding: Encoding, before: u8, after: u8) {
+  text = each("a", "```\né\n```", "<p>\r\n")
+  file = encoded("{text}{"\u{1A}".repeat(each(0, 1, 50))}", encoding)
+  expect decode(concat([List.filled(before, u8(0)), file, List.filled(after, u8(0))])) == text.bytes
+}
+
 test "binary data is refused" {
   expect decode([0x7F, 'E', 'L', 'F', 2, 1, 1, 0, 0, 3]) fails NotText {}
   expect decode([0, 0, 0]) fails NotText {}
