@@ -64,5 +64,6 @@
 - The outermost element decides whether the tags in it are HTML or XML.
 - Lines end at LF or CR LF, or at CR in a file with no LF. UTF-16 and any encoding that extends ASCII
   are read. A file that has zero bytes and is over 5% control bytes, padding aside, isn't text.
+  Zeros at either end and Ctrl-Z at the end are padding, and belong to no line.
 - In a folder, files are judged in order of name, and links and special files are passed over.
   An entry that can't be looked up is reported, and the rest of its folder is still judged.

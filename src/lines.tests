@@ -22,7 +22,7 @@ test "a byte-order mark is dropped, and UTF-16 is converted" {
   expect decode([0xEF, 0xBB, 0xBF, '#']) == "#".bytes
   expect decode([0xFF, 0xFE, '#', 0, 0xE9, 0]) == "#é".bytes
   expect decode([0xFE, 0xFF, 0, '#', 0, 0xE9]) == "#é".bytes
-  expect decode([0xFE, 0xFF, 0, '#', 0]) == "#\u{FFFD}".bytes
+  expect decode([0xFE, 0xFF, 0, '#', 4]) == "#\u{FFFD}".bytes
 }
 
 test "UTF-16 is known without its mark" {
@@ -32,7 +32,7 @@ test "UTF-16 is known without its mark" {
 
 test "old encodings, padding and slight damage are still text" {
   expect decode(['c', 'a', 'f', 0xE9]).size == 4
-  expect decode(['a', 0, 0, 0, 0]).size == 5
+  expect decode(['a', 0, 0, 0, 0]) == "a".bytes
   expect decode(concat(["x".repeat(30), "\u{0}y"])).size == 32
 }
 
