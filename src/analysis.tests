@@ -116,6 +116,11 @@ test "an example that opens in mid-sentence is embedded, and its host keeps its 
   expect found.examples.map(embedded => embedded.verdict.chosen.label) == [guest]
 }
 
+test "an example is embedded even if its tags are wrapped, as DocBook's tools wrap them" {
+  text = "<P>Type:</P><PRE\nCLASS=\"SCREEN\"\n>{sample(:bbcode).repeat(2)}</PRE\n><P>Post it.</P>"
+  expect (outline(text), embedded(text)) == ("1-10 html", "1-10 bbcode")
+}
+
 test "a mention hides nothing, wherever it stands in its sentence" {
   mention = each("Have you tried [code]?\n", "Use the [code]\ntag.", "Use the\n[code] tag.")
   text = "# Posting\n\n## Rules\n\n{mention}\n\n{sample(:html)}\n[code]x[/code]\n"
