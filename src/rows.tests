@@ -109,6 +109,25 @@ test "<source> is <syntaxhighlight> if its first attribute is lang, and else is 
     == if is_fence { examples(newer).replace("syntaxhighlight", "source") } else { "" }
 }
 
+test "any white space may stand in a fence's tags, even a line break" {
+  name =
+    each("pre", "xmp", "script", "style", "programlisting", "nowiki", "syntaxhighlight", "source")
+  first = each(" ", "\t", "\n", "\n  ")
+  second = each("", " ", "\n")
+  third = each("", "\t", "\n  ")
+  opening = `<` + name + first + `lang="c"` + second + ">"
+  text = "a{opening}b\nc</{name}{third}>d"
+  expect examples(text) == "<{name}>c(b|c)"
+  expect layout(text) == "1-{text.count("\n") + 1}:a d"
+  expect split(text.bytes.lines()).fences[0].1.body_line == opening.count("\n")
+}
+
+test "a tag that's broken off is no fence's" {
+  expect examples(each("<pre\n\n>a</pre>", "<pre\n<b>a</pre>", "<pre>a</pre\n", "<pre\n/>a</pre>"))
+    == ""
+  expect examples("<script\n  src=a\n></script>") == ""
+}
+
 test "a web page's example is read as it's displayed" {
   expect examples("<pre class=a><code>&lt;<b>p</b>&gt;&amp;lt;</code></pre>") == "<pre>(<p>&lt;)"
 }
