@@ -34,6 +34,8 @@
   line; CDATA and `<programlisting>`; `[code]`, `[noparse]`, `[html]` and `[php]`; `.nf`, `.EX`, `.Vb`,
   `.DS` and `.Bd -literal`; verbatim, lstlisting and minted; `<nowiki>`, `<syntaxhighlight>`, and a
   `<source>` whose first attribute is `lang`; and the block after `::` or a code directive.
+- A fence's tag may be wrapped, but not past a blank line. A tag of a fence, a link or code that's
+  quoted within a line is only followed for 1,000 bytes.
 - An opening mark just after a backslash, a quote or `(` is a fence only if it closes in the same line.
 - A line of backticks or tildes closes a fence if it's as long, is behind as many `>`, and is under four
   columns deeper than the text around the fence.

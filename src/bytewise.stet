@@ -6,7 +6,7 @@ pub const spaces = ascii_set(" \t")
 
 // The two ends of an inline mark are looked for only this far apart, which keeps a huge line of
 // unpaired marks from taking quadratic time.
-const max_inline_bytes = 1000
+pub const max_inline_bytes = 1000
 
 // The part of a line, from `at` on, in which an inline mark may end.
 pub fn ahead(line: [u8], at: Int) -> [u8] { line[at..].first_items(max_inline_bytes) }

@@ -2,7 +2,7 @@
 // example with the example taken out. So no recognizer can see an example, and no stretch can end
 // in the middle of one.
 import ./bytewise { run_length }
-import ./fences/delimited { Lead }
+import ./fences/delimited { Lead, Place }
 import ./fences/fence { Fence }
 import ./fences/indented
 import ./fences/inline
@@ -127,7 +127,7 @@ fn Reader.read_text(edit self, lines: [[u8]], first: Int, above: [u8]) -> Piece 
     } else if inline.defuse(rest) is some(quoted) {
       text.extend(quoted)
       column += quoted.size
-    } else if @delimited.fence_at(lines, at, column, Lead { above, before: text })
+    } else if @delimited.fence_at(lines, Place { line: at, column }, Lead { above, before: text })
         is some((fence, end)) {
       at = fence.last_line
       column = end

@@ -1,5 +1,5 @@
 // Fences that open and close anywhere in a line, such as <pre> and [code].
-import ../bytewise { ahead, behind, has_word }
+import ../bytewise { ahead, behind, has_word, max_inline_bytes }
 import ../marks { Label }
 import ./fence { Fence, language_at_start }
 
@@ -41,30 +41,65 @@ fn Delimiter.marker(self) -> Text {
   }
 }
 
-// Returns the length of the delimiter with this name, if there's one at this column.
-fn Syntax.length(self, name: Str, line: [u8], column: Int) -> Int? {
-  text = line[column..]
+// A line and a column of the file, both from 0.
+pub data Place { line: Int, column: Int }
+
+// Returns where the delimiter with this name ends, if there's one at this place.
+fn Syntax.end(self, name: Str, lines: [[u8]], start: Place) -> Place? {
+  claim if result is some(end) { start.line <= end.line < lines.size }
+
+  text = lines[start.line][start.column..]
   if not text.starts_with_no_case_ascii(name) { return none }
   rest = ahead(text, name.size)
+  name_end = Place { ..start, column: start.column + name.size }
   more = match self {
-    :angle_tag if rest is ['>' | ' ', ..] => (try rest.find('>')) + 1
+    :angle_tag if rest is [] | ['>' | ' ' | '\t', ..] => return tag_end(lines, name_end)
     :square_tag if rest is [']' | '=' | ':', ..] => (try rest.find(']')) + 1
-    :request if column == 0 and text.starts_with(name) and rest is [] | [' ', ..] =>
-      return text.size
+    :request if start.column == 0 and text.starts_with(name) and rest is [] | [' ' | '\t', ..] =>
+      text.size - name.size
     :complete => 0
     else => return none
   }
 
-  if rest[..more].ends_with("/>") { none } else { name.size + more }
+  Place { ..start, column: name_end.column + more }
 }
 
-fn Delimiter.opening_length(self, line: [u8], column: Int) -> Int? {
-  if line[column] != @opening[0] { return none }
-  length = try @syntax.length(@opening, line, column)
+// A tag may be wrapped, but not past a blank line or another tag. One that ends with "/>" is empty.
+fn tag_end(lines: [[u8]], name_end: Place) -> Place? {
+  claim if result is some(end) { name_end.line <= end.line < lines.size }
+
+  var bytes_left = max_inline_bytes
+  for line in name_end.line..lines.size {
+    column = if line == name_end.line { name_end.column } else { 0 }
+    text = lines[line][column..].first_items(bytes_left)
+    (inside, after) = text.cut('>')
+    if line > name_end.line and (text.trim().is_empty() or inside.has('<')) { return none }
+    if after is not none {
+      return if inside.ends_with("/") {
+        none
+      } else {
+        Place { line, column: column + inside.size + 1 }
+      }
+    }
+
+    bytes_left -= text.size
+  }
+
+  none
+}
+
+fn Delimiter.opening_end(self, lines: [[u8]], start: Place) -> Place? {
+  claim if result is some(end) { start.line <= end.line < lines.size }
+
+  if lines[start.line][start.column] != @opening[0] { return none }
+  end = try @syntax.end(@opening, lines, start)
 
   // HTML and XML have a <source> too, which holds no example.
-  if self == :source and not starts_with_lang(ahead(line, column + @opening.size)) { return none }
-  length
+  if self == :source and not starts_with_lang(unwrapped(lines, start, end)[@opening.size..]) {
+    return none
+  }
+
+  end
 }
 
 fn starts_with_lang(attributes: [u8]) -> Bool {
@@ -72,36 +107,48 @@ fn starts_with_lang(attributes: [u8]) -> Bool {
   text[..text.find_in_or_end(name_ends)].equals_no_case_ascii("lang")
 }
 
-fn Delimiter.closing_length(self, line: [u8], column: Int) -> Int? {
-  if line[column] == @closing[0] { @syntax.length(@closing, line, column) } else { none }
+fn Delimiter.closing_end(self, lines: [[u8]], start: Place) -> Place? {
+  claim if result is some(end) { start.line <= end.line < lines.size }
+
+  if lines[start.line][start.column] == @closing[0] {
+    @syntax.end(@closing, lines, start)
+  } else {
+    none
+  }
 }
 
-// Returns where the first closing delimiter starts and ends, looking from the column `from`.
-fn Delimiter.find_closing(self, line: [u8], from: Int) -> (Int, Int)? {
-  for column in from..line.size {
-    if @closing_length(line, column) is some(length) { return (column, column + length) }
+// Returns where the first closing delimiter starts and ends, looking from this place.
+fn Delimiter.find_closing(self, lines: [[u8]], from: Place) -> (Place, Place)? {
+  claim if result is some((_, end)) { from.line <= end.line < lines.size }
+
+  for line in from.line..lines.size {
+    for column in (if line == from.line { from.column } else { 0 })..lines[line].size {
+      start = Place { line, column }
+      if @closing_end(lines, start) is some(end) { return (start, end) }
+    }
   }
 
   none
 }
 
-// Looks from the column `from` in the first line. It stops at the next delimiter of either sort, so
-// a file full of mentions is only read once.
-fn Delimiter.closes_before_reopening(self, lines: [[u8]], from: Int) -> Bool {
-  for at, line in lines {
-    for column in (if at == 0 { from } else { 0 })..line.size {
-      if @closing_length(line, column) is not none { return true }
-      if @opening_length(line, column) is not none { return false }
+// It stops at the next delimiter of either sort, so a file full of mentions is only read once.
+fn Delimiter.closes_before_reopening(self, lines: [[u8]], from: Place) -> Bool {
+  for line in from.line..lines.size {
+    for column in (if line == from.line { from.column } else { 0 })..lines[line].size {
+      if @closing_end(lines, Place { line, column }) is not none { return true }
+      if @opening_end(lines, Place { line, column }) is not none { return false }
     }
   }
 
   false
 }
 
-fn opening_at(line: [u8], column: Int) -> (Delimiter, Int)? {
+fn opening_at(lines: [[u8]], start: Place) -> (Delimiter, Place)? {
+  claim if result is some((_, end)) { start.line <= end.line }
+
   for delimiter in Delimiter.all {
-    length = delimiter.opening_length(line, column) else continue
-    return (delimiter, column + length)
+    end = delimiter.opening_end(lines, start) else continue
+    return (delimiter, end)
   }
 
   none
@@ -112,69 +159,68 @@ pub type Finder { unclosed: Set<Delimiter> = Set() }
 
 pub fn Finder.new() -> Finder { Finder {} }
 
-// Returns the fence that opens at this column, and the column in its last line where it ends.
-pub fn Finder.fence_at(
-  edit self,
-  lines: [[u8]],
-  at: Int,
-  column: Int,
-  lead: Lead,
-) -> (Fence, Int)? {
-  claim if result is some((fence, _)) { fence.is_within(at, lines.size) }
+// Returns the fence that opens at this place, and the column in its last line where it ends.
+pub fn Finder.fence_at(edit self, lines: [[u8]], start: Place, lead: Lead) -> (Fence, Int)? {
+  claim if result is some((fence, _)) { fence.is_within(start.line, lines.size) }
   claim if result is some((fence, _)) { fence.host is not :markdown | :rst }
 
-  (delimiter, start) = try opening_at(lines[at], column)
-  if @unclosed.has(delimiter) or is_mere_mention(delimiter, lines[at..], column, start, lead) {
+  (delimiter, body_start) = try opening_at(lines, start)
+  if @unclosed.has(delimiter) or is_mere_mention(delimiter, lines, start, body_start, lead) {
     return none
   }
 
-  for last in at..lines.size {
-    (body_end, end) =
-      delimiter.find_closing(lines[last], if last == at { start } else { 0 }) else continue
-    if last == at and body_end == start { return none }  // As in <script src="a.js"></script>.
-    body = between(lines[at..last + 1], start, body_end)
-    fence = Fence {
-      host: delimiter.host,
-      marker: delimiter.marker(),
-      language: language(lines[at][column..start]),
-      first_line: at,
-      last_line: last,
-      body_line: at,
-      body: if delimiter.syntax == :angle_tag { as_displayed(body) } else { body },
-    }
-
-    return (fence, end)
+  (body_end, end) = delimiter.find_closing(lines, body_start) else {
+    @unclosed.add(delimiter)
+    return none
   }
 
-  @unclosed.add(delimiter)
-  none
+  if body_end == body_start { return none }  // As in <script src="a.js"></script>.
+  body = between(lines, body_start, body_end)
+  fence = Fence {
+    host: delimiter.host,
+    marker: delimiter.marker(),
+    language: language(unwrapped(lines, start, body_start)),
+    first_line: start.line,
+    last_line: end.line,
+    body_line: body_start.line,
+    body: if delimiter.syntax == :angle_tag { as_displayed(body) } else { body },
+  }
+
+  (fence, end.column)
 }
 
-// Copies the text from a column in the first line to a column in the last. Only that much is
-// copied, because one huge line may hold many fences.
-fn between(lines: [[u8]], start: Int, end: Int) -> List<List<u8>> {
-  List.filled_by(lines.size, at => {
-    line = if at == lines.size - 1 { lines[at][..end] } else { lines[at] }
-    copy (if at == 0 { line[start..] } else { line })
+// Copies the text from one place to another. Only that much is copied, because one huge line may
+// hold many fences.
+fn between(lines: [[u8]], start: Place, end: Place) -> List<List<u8>> {
+  List.filled_by(end.line - start.line + 1, at => {
+    line = lines[start.line + at]
+    text = if start.line + at == end.line { line[..end.column] } else { line }
+    copy (if at == 0 { text[start.column..] } else { text })
   })
+}
+
+fn unwrapped(lines: [[u8]], start: Place, end: Place) -> List<u8> {
+  between(lines, start, end).join(" ")
 }
 
 // A sentence such as "use the <pre> tag" mustn't hide all that's between it and a later example's
 // </pre>. And <code> is only a fence where it ends its line, since it's mostly used for single
-// words. The opening delimiter runs from `column` to `start` in the first of these lines.
+// words. The opening delimiter runs from `start` to `end`.
 fn is_mere_mention(
   delimiter: Delimiter,
   lines: [[u8]],
-  column: Int,
-  start: Int,
+  start: Place,
+  end: Place,
   lead: Lead,
 ) -> Bool {
-  line = lines[0]
-  after = ahead(line, start)
+  after = ahead(lines[end.line], end.column)
   if delimiter == :code { return not after.trim().is_empty() }
-  is_quoted = line.get(column - 1) is some('\\' | '"' | '\'' | '(')
-  if is_quoted { return delimiter.find_closing(after, 0) is none }
-  lead.is_mid_sentence(after) and not delimiter.closes_before_reopening(lines, start)
+  is_quoted = lines[start.line].get(start.column - 1) is some('\\' | '"' | '\'' | '(')
+  if is_quoted {
+    return delimiter.find_closing([after], Place { line: 0, column: 0 }) is none
+  }
+
+  lead.is_mid_sentence(after) and not delimiter.closes_before_reopening(lines, end)
 }
 
 // The text that leads up to a mark, in its own row and in the one above. Examples are left out of
