@@ -159,6 +159,13 @@ test "a guide that quotes another markup in backticks keeps its label" {
   expect outline("# Tags\n\n{quotes}") == "1-11 markdown"
 }
 
+test "so does one that quotes it in <code> with a class, or in a starred \\verb" {
+  page = `<p>Write <code class="bb">[b]x[/b] [i]y[/i]</code>`
+  expect outline("{sample(:html)}\n{"{page}\n".repeat(3)}") == "1-11 html"
+  paper = `Write \verb*|<p>x</p> <p>y</p>|.`
+  expect outline("{sample(:latex)}\n{"{paper}\n".repeat(3)}") == "1-5 latex, 6-8 plain"
+}
+
 test "underlined headings alone are Markdown, with reStructuredText just as likely" {
   verdict = analyze_text("Bees\n====\n\nBusy.\n\nAnts\n----\n").stretches[0].verdict
   expect (verdict.chosen.label, verdict.chosen.score) == (:markdown, 20)
