@@ -222,6 +222,27 @@ test "no line reaches out of an example, into one of any form just below it" {
   draft.check()
 }
 
+// Each way to quote code within a line.
+table Quoting     | opening: Str              | closing: Str {
+  backtick        | "`"                       | "`"
+  two_backticks   | "``"                      | "``"
+  element         | "<code>"                  | "</code>"
+  capitals        | "<CODE>"                  | "</CODE>"
+  mixed_case      | "<Code>"                  | "</Code>"
+  with_attributes | `<code class="a" id="b">` | "</code>"
+  with_a_tab      | "<code\tclass=a>"         | "</code>"
+  verb            | `\verb!`                  | "!"
+  starred_verb    | `\verb*!`                 | "!"
+}
+
+test "no mark in code that's quoted within a line changes a stretch, or is reported" {
+  quoting = each(Quoting.all)
+  code = each("<p>x</p>", "[b]x[/b]", "[a](/)", "*a*", `\emph{a}`, "[[a|b]]", "[code]x[/code]")
+  lines =
+    [code, "x".repeat(code.size)].map(held => "Type {quoting.opening}{held}{quoting.closing}.\n")
+  expect analyze(lines[0].repeat(5).bytes.lines()) == analyze(lines[1].repeat(5).bytes.lines())
+}
+
 // The owner's rule for mid-sentence asks for the first of these, and the others are as ambiguous.
 test "the limit: a mark that's left open pairs with one in what looks like a later example" {
   (text, marker) = each(
