@@ -37,16 +37,20 @@ fn backtick_span(text: [u8]) -> (Int, Int, Int)? {
 }
 
 fn code_element(text: [u8]) -> (Int, Int, Int)? {
-  if not text.starts_with_no_case_ascii("<code>") { return none }
+  if not text.starts_with_no_case_ascii("<code") { return none }
   window = ahead(text, 0)
-  end = try (window.find_bytes("</code>") else window.find_bytes("</CODE>"))
-  ("<code>".size, end, end + "</code>".size)
+  if window["<code".size..] is not ['>' | ' ' | '\t', ..] { return none }
+  start = (try window.find('>')) + 1
+  if window[..start].ends_with("/>") { return none }
+  end = start + (try window[start..].lower_ascii().find_bytes("</code>"))
+  (start, end, end + "</code>".size)
 }
 
 fn verb_command(text: [u8]) -> (Int, Int, Int)? {
-  quote = try (try text.strip_prefix(`\verb`)).first()
+  quoted = try (text.strip_prefix(`\verb*`) else text.strip_prefix(`\verb`))
+  quote = try quoted.first()
   if quote.is_letter() { return none }
-  start = `\verb`.size + 1
+  start = text.size - quoted.size + 1
   end = start + (try ahead(text, start).find(quote))
   (start, end, end + 1)
 }
