@@ -121,6 +121,13 @@ test "an example is embedded even if its tags are wrapped, as DocBook's tools wr
   expect (outline(text), embedded(text)) == ("1-10 html", "1-10 bbcode")
 }
 
+test "an example's label is that of what it shows" {
+  page = "<div>\n<p>1 &lt; 2</p>\n</div>\n"
+  expect embedded("<syntaxhighlight>\n{page}</syntaxhighlight>") == "1-5 html"
+  expect embedded("<programlisting><![CDATA[\n{page}]]></programlisting>") == "1-5 html"
+  expect embedded("<pre><nowiki>\n{page}</nowiki></pre>") == "1-5 html"
+}
+
 test "a mention hides nothing, wherever it stands in its sentence" {
   mention = each("Have you tried [code]?\n", "Use the [code]\ntag.", "Use the\n[code] tag.")
   text = "# Posting\n\n## Rules\n\n{mention}\n\n{sample(:html)}\n[code]x[/code]\n"
