@@ -222,6 +222,52 @@ test "no line reaches out of an example, into one of any form just below it" {
   draft.check()
 }
 
+// What an author does to a text to show it in a fence.
+type Escaping = none_needed | entities | entities_and_colors
+
+table Display    | escaping: Escaping   | opening: Str                | closing: Str {
+  backticks      | :none_needed         | "```"                       | "```"
+  forum_code     | :none_needed         | "[code]"                    | "[/code]"
+  verbatim       | :none_needed         | `\begin{verbatim}`          | `\end{verbatim}`
+  man_example    | :none_needed         | ".EX"                       | ".EE"
+  cdata          | :none_needed         | "<![CDATA["                 | "]]>"
+  xmp            | :none_needed         | "<xmp>"                     | "</xmp>"
+  script         | :none_needed         | "<script>"                  | "</script>"
+  style          | :none_needed         | "<style>"                   | "</style>"
+  highlighted    | :none_needed         | "<syntaxhighlight>"         | "</syntaxhighlight>"
+  source         | :none_needed         | "<source lang=c>"           | "</source>"
+  nowiki         | :none_needed         | "<nowiki>"                  | "</nowiki>"
+  pre_nowiki     | :none_needed         | "<pre><nowiki>"             | "</nowiki></pre>"
+  listing_cdata  | :none_needed         | "<programlisting><![CDATA[" | "]]></programlisting>"
+  script_cdata   | :none_needed         | "<script><![CDATA["         | "]]></script>"
+  escaped_nowiki | :entities            | "<nowiki>"                  | "</nowiki>"
+  pre            | :entities            | "<pre>"                     | "</pre>"
+  listing        | :entities            | "<programlisting>"          | "</programlisting>"
+  code           | :entities            | "<code>"                    | "</code>"
+  pre_code       | :entities_and_colors | "<pre><code>"               | "</code></pre>"
+  capitals       | :entities_and_colors | "<PRE> <CODE>"              | "</CODE></PRE>"
+}
+
+fn Display.showing(self, text: Str) -> Text {
+  escaped = text.replace("&", "&amp;").replace("<", "&lt;").replace(">", "&gt;")
+  body = match @escaping {
+    :none_needed => "{text}"
+    :entities => escaped
+    :entities_and_colors => escaped.lines().map(line => "<b>{line}</b>\n").join("")
+  }
+
+  "{@opening}\n{body}{@closing}\n"
+}
+
+test "an example gets the verdict that its text would get as a file, in any fence" {
+  display = each(Display.all)
+  text = each(Label.all.map(label => "{sample(label)}")) + each("", "1 &lt; 2\n")
+  alone = analyze(text.bytes.lines()).stretches.map(stretch => stretch.verdict.chosen)
+  expect analyze(display.showing(text).bytes.lines()).examples
+      .map(example => (example.verdict.chosen.label, example.verdict.chosen.score))
+    == alone.map(chosen => (chosen.label, chosen.score))
+}
+
 // Each way to quote code within a line.
 table Quoting     | opening: Str              | closing: Str {
   backtick        | "`"                       | "`"
