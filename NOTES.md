@@ -51,6 +51,9 @@
   item's text ends where that text goes on.
 - Each of those blocks is one example even if it starts like another fence, such as ``` or `.. code::`.
 - Code that's quoted within a line (backticks, `<code>`, `\verb`) is ignored, and isn't reported.
+- An example is judged as its reader sees it. In `<pre>`, `<code>` and `<programlisting>`, entities are
+  decoded, and tags only color it if it has `&lt;` or starts with `<code>`. CDATA or `<nowiki>` in them
+  is a second fence around the same example.
 - An example gets one verdict, that of its strongest stretch. Examples inside it aren't listed.
 - Markup that's pasted without a fence is a stretch of its own, if it outweighs the cost of the change.
 - Blank lines belong to the stretch above. An empty file is plain, and has no stretches.

@@ -1,6 +1,7 @@
 // Fences that open and close anywhere in a line, such as <pre> and [code].
 import ../bytewise { ahead, behind, has_word, max_inline_bytes }
 import ../marks { Label }
+import ./display { Display }
 import ./fence { Fence, language_at_start }
 
 const name_ends = ascii_set(" \t=>")
@@ -8,29 +9,29 @@ const name_ends = ascii_set(" \t=>")
 // How a delimiter goes on after its name.
 type Syntax = angle_tag | square_tag | request | complete
 
-table Delimiter | host: Label | syntax: Syntax | opening: Str         | closing: Str {
-  pre           | :html       | :angle_tag     | "<pre"               | "</pre"
-  xmp           | :html       | :angle_tag     | "<xmp"               | "</xmp"
-  code          | :html       | :angle_tag     | "<code"              | "</code"
-  script        | :html       | :angle_tag     | "<script"            | "</script"
-  style         | :html       | :angle_tag     | "<style"             | "</style"
-  listing       | :xml        | :angle_tag     | "<programlisting"    | "</programlisting"
-  cdata         | :xml        | :complete      | "<![CDATA["          | "]]>"
-  forum_code    | :bbcode     | :square_tag    | "[code"              | "[/code"
-  noparse       | :bbcode     | :square_tag    | "[noparse"           | "[/noparse"
-  forum_html    | :bbcode     | :square_tag    | "[html"              | "[/html"
-  forum_php     | :bbcode     | :square_tag    | "[php"               | "[/php"
-  no_fill       | :roff       | :request       | ".nf"                | ".fi"
-  man_example   | :roff       | :request       | ".EX"                | ".EE"
-  pod_example   | :roff       | :request       | ".Vb"                | ".Ve"
-  mdoc_example  | :roff       | :request       | ".Bd -literal"       | ".Ed"
-  display       | :roff       | :request       | ".DS"                | ".DE"
-  verbatim      | :latex      | :complete      | `\begin{verbatim}`   | `\end{verbatim}`
-  lstlisting    | :latex      | :complete      | `\begin{lstlisting}` | `\end{lstlisting}`
-  minted        | :latex      | :complete      | `\begin{minted}`     | `\end{minted}`
-  nowiki        | :mediawiki  | :angle_tag     | "<nowiki"            | "</nowiki"
-  highlighted   | :mediawiki  | :angle_tag     | "<syntaxhighlight"   | "</syntaxhighlight"
-  source        | :mediawiki  | :angle_tag     | "<source"            | "</source"
+table Delimiter | host: Label | syntax: Syntax | shown: Display | opening: Str         | closing: Str {
+  pre           | :html       | :angle_tag     | :element       | "<pre"               | "</pre"
+  xmp           | :html       | :angle_tag     | :literal       | "<xmp"               | "</xmp"
+  code          | :html       | :angle_tag     | :element       | "<code"              | "</code"
+  script        | :html       | :angle_tag     | :program       | "<script"            | "</script"
+  style         | :html       | :angle_tag     | :program       | "<style"             | "</style"
+  listing       | :xml        | :angle_tag     | :element       | "<programlisting"    | "</programlisting"
+  cdata         | :xml        | :complete      | :literal       | "<![CDATA["          | "]]>"
+  forum_code    | :bbcode     | :square_tag    | :literal       | "[code"              | "[/code"
+  noparse       | :bbcode     | :square_tag    | :literal       | "[noparse"           | "[/noparse"
+  forum_html    | :bbcode     | :square_tag    | :literal       | "[html"              | "[/html"
+  forum_php     | :bbcode     | :square_tag    | :literal       | "[php"               | "[/php"
+  no_fill       | :roff       | :request       | :literal       | ".nf"                | ".fi"
+  man_example   | :roff       | :request       | :literal       | ".EX"                | ".EE"
+  pod_example   | :roff       | :request       | :literal       | ".Vb"                | ".Ve"
+  mdoc_example  | :roff       | :request       | :literal       | ".Bd -literal"       | ".Ed"
+  display       | :roff       | :request       | :literal       | ".DS"                | ".DE"
+  verbatim      | :latex      | :complete      | :literal       | `\begin{verbatim}`   | `\end{verbatim}`
+  lstlisting    | :latex      | :complete      | :literal       | `\begin{lstlisting}` | `\end{lstlisting}`
+  minted        | :latex      | :complete      | :literal       | `\begin{minted}`     | `\end{minted}`
+  nowiki        | :mediawiki  | :angle_tag     | :entities      | "<nowiki"            | "</nowiki"
+  highlighted   | :mediawiki  | :angle_tag     | :literal       | "<syntaxhighlight"   | "</syntaxhighlight"
+  source        | :mediawiki  | :angle_tag     | :literal       | "<source"            | "</source"
 }
 
 fn Delimiter.marker(self) -> Text {
@@ -175,7 +176,6 @@ pub fn Finder.fence_at(edit self, lines: [[u8]], start: Place, lead: Lead) -> (F
   }
 
   if body_end == body_start { return none }  // As in <script src="a.js"></script>.
-  body = between(lines, body_start, body_end)
   fence = Fence {
     host: delimiter.host,
     marker: delimiter.marker(),
@@ -183,7 +183,7 @@ pub fn Finder.fence_at(edit self, lines: [[u8]], start: Place, lead: Lead) -> (F
     first_line: start.line,
     last_line: end.line,
     body_line: body_start.line,
-    body: if delimiter.syntax == :angle_tag { as_displayed(body) } else { body },
+    body: delimiter.shown.apply(between(lines, body_start, body_end)),
   }
 
   (fence, end.column)
@@ -242,28 +242,4 @@ fn Lead.is_mid_sentence(self, after: [u8]) -> Bool {
 // Reads the language from an opening delimiter such as [code=html].
 fn language(opening: [u8]) -> Text? {
   language_at_start(try (opening.strip_prefix("[code=") else opening.cut_bytes("lang=\"").1))
-}
-
-// An example in a web page has its own tags escaped, and the real ones only color it.
-fn as_displayed(take body: List<List<u8>>) -> List<List<u8>> {
-  is_escaped = body[0].starts_with("<code") or body.any(line => line.contains("&lt;"))
-  if not is_escaped { return body }
-  body.map(line => {
-    without_tags(line)
-      .replace("&lt;", "<")
-      .replace("&gt;", ">")
-      .replace("&quot;", "\"")
-      .replace("&amp;", "&")
-  })
-}
-
-fn without_tags(line: [u8]) -> List<u8> {
-  var text = List<u8>(), is_in_tag = false
-  for byte in line {
-    if byte == '<' { is_in_tag = true }
-    if not is_in_tag { text.push(byte) }
-    if byte == '>' { is_in_tag = false }
-  }
-
-  text
 }
