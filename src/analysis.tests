@@ -128,6 +128,12 @@ test "an example's label is that of what it shows" {
   expect embedded("<pre><nowiki>\n{page}</nowiki></pre>") == "1-5 html"
 }
 
+test "a script's comments aren't headings, in a post or with a space in its first line" {
+  comments = "\n\n# Start\n\nls\n\n# End\n\nls\n"
+  expect embedded("[code]\n#!/bin/sh{comments}[/code]") == "1-11 plain"
+  expect outline("#! /bin/sh{comments}") == "1-9 plain"
+}
+
 test "a mention hides nothing, wherever it stands in its sentence" {
   mention = each("Have you tried [code]?\n", "Use the [code]\ntag.", "Use the\n[code] tag.")
   text = "# Posting\n\n## Rules\n\n{mention}\n\n{sample(:html)}\n[code]x[/code]\n"
