@@ -268,6 +268,13 @@ test "an example gets the verdict that its text would get as a file, in any fenc
     == alone.map(chosen => (chosen.label, chosen.score))
 }
 
+test "a script is plain, alone or in any fence" {
+  script = "{each("", "\n")}#!{each("", " ", "\t")}/bin/sh\n{"\n## Step\n\nls\n".repeat(3)}"
+  expect analyze(script.bytes.lines()).labels() == [:plain]
+  found = analyze(each(Display.all).showing(script).bytes.lines())
+  expect found.examples.map(example => example.verdict.chosen.label) == [:plain]
+}
+
 // Each way to quote code within a line.
 table Quoting     | opening: Str              | closing: Str {
   backtick        | "`"                       | "`"
