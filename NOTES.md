@@ -61,7 +61,8 @@
   Brackets that spell a structure around a word, as `[a](/)` and `<b>a</b>` do, aren't stray.
 - Titles, tables and text may be in any alphabet. The names of tags, templates and commands are ASCII,
   and so is a reference in reStructuredText that has no backticks.
-- One heading alone isn't enough to qualify.
+- One heading alone isn't enough to qualify, and a text that starts with `#!` and a path has no `#`
+  headings.
 - Where Markdown and reStructuredText would tie over a stretch, as underlined headings make them, each
   one's own fences count for it and show in its evidence. A code directive or a `::` block is
   reStructuredText's. The winner takes the whole stretch, and a tie that remains goes to Markdown.

@@ -42,13 +42,19 @@ fn heading_kind(rows: [Row], at: Int) -> Kind? {
 
   // "#" also begins a comment in scripts, where it comes in runs, or just above the code.
   level = try hash_level(rows[at].text)
-  if rows[0].text.starts_with("#!/") { return :script_comment }
+  if is_script(rows) { return :script_comment }
   if is_same_comment(rows, at - 1, level) or is_same_comment(rows, at + 1, level) {
     return :script_comment
   }
 
   is_apart = is_gap(rows, at - 1) and is_gap(rows, at + 1)
   if level > 1 or is_apart { :heading } else { :crowded_heading }
+}
+
+// In most fences, an example starts with a blank row: the rest of the opening line.
+fn is_script(rows: [Row]) -> Bool {
+  first = rows.first_where(row => not row.is_blank()) else return false
+  ahead(first.text, 0).strip_prefix("#!") is some(program) and program.trim_start().starts_with("/")
 }
 
 fn hash_level(line: [u8]) -> Int? {
