@@ -134,6 +134,11 @@ test "a script's comments aren't headings, in a post or with a space in its firs
   expect outline("#! /bin/sh{comments}") == "1-9 plain"
 }
 
+test "an XML file doesn't start as a web page because of a comment" {
+  prolog = "<?xml version='1.0'?>\n<!-- Bees -->\n\n<?hive a?>\n"
+  expect outline("{prolog}\n{sample(:xml)}") == "1-10 xml"
+}
+
 test "a mention hides nothing, wherever it stands in its sentence" {
   mention = each("Have you tried [code]?\n", "Use the [code]\ntag.", "Use the\n[code] tag.")
   text = "# Posting\n\n## Rules\n\n{mention}\n\n{sample(:html)}\n[code]x[/code]\n"
