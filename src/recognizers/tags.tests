@@ -50,3 +50,22 @@ test "a declared root holds its document, even after a comment or if it was cut 
     .all(label => label == :xml)
   expect labels("<!DOCTYPE html>\n<title>a</title>").all(label => label == :html)
 }
+
+// What may stand between a document's first line and its root.
+table Prolog   | text: Str {
+  comment      | "<!-- a -->\n"
+  long_comment | "<!--\n a\n\n b\n-->\n"
+  instruction  | "<?hive a?>\n"
+  entity       | "<!ENTITY a 'b'>\n"
+  blank        | "\n"
+}
+
+test "all of a document's prolog has the label of its kind" (prolog: List<Prolog>) {
+  (start, root, expected) = each(
+    ("<?xml version='1.0'?>", "rss", Label.xml),
+    ("<!DOCTYPE article>", "article", Label.xml),
+    ("<!DOCTYPE html>", "html", Label.html),
+  )
+  text = "{start}\n{prolog.map(part => part.text).join("")}<{root}><title>a</title></{root}>"
+  expect labels(text).filter(label => label != expected).is_empty()
+}
