@@ -77,6 +77,9 @@ fn end_of_element(rows: [Row], tags: [Tag], partners: [Int?], at: Int) -> Int? {
 fn label_of_outermost(tags: [Tag], at: Int) -> Label {
   tag = tags[at]
   if tag.form == :comment { return :html }
+  if tag.form == :declaration {
+    return if tag.name == "html".bytes { :html } else { :xml }
+  }
 
   // DocBook's root is <article>, which is also a name in HTML.
   is_xml_root =
@@ -85,9 +88,11 @@ fn label_of_outermost(tags: [Tag], at: Int) -> Label {
 }
 
 fn find_labels(rows: [Row], tags: [Tag], partners: [Int?]) -> List<Label> {
-  var labels = List<Label>(), outer_label = Label.html, outer_end = -1
-  for at in 0..tags.size {
-    if at > outer_end {
+  var labels = List<Label>(), outer_label = Label.html, outer_end = -1, is_declared = false
+  for at, tag in tags {
+    // The comments after a declaration keep its label.
+    if tag.form != :comment { is_declared = tag.form == :declaration }
+    if at > outer_end and not (tag.form == :comment and is_declared) {
       outer_label = label_of_outermost(tags, at)
       outer_end = end_of_element(rows, tags, partners, at) else at
     }
