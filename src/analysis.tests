@@ -342,6 +342,12 @@ test "in plain text, an indented block is only reported if it has markup" {
   expect found.labels() == [:plain] and found.examples.size == 1
 }
 
+test "a paper's verbatim text is reported even if it's indented" {
+  verbatim = indented(fenced(:verbatim, sample(:html)))
+  text = "\\begin\{document}\n\\section\{Bees}\nLike so:\n\n{verbatim}\n\\end\{document}\n"
+  expect (outline(text), embedded(text)) == ("1-15 latex", "5-13 html")
+}
+
 test "tildes between a story's scenes leave it plain, with no example" {
   story =
     "Ann opened the hive.\n\n~~~\n\nBy noon the bees had gone.\n\n~~~\n\nThey came back in May.\n"
