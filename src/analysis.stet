@@ -66,6 +66,13 @@ pub fn analyze(lines: [[u8]]) -> Analysis {
     }
   }
 
+  // If one of those isn't reported, the fences in it are.
+  claim every (_, fence) in outer.fences {
+    result.examples.has(judge_example(fence)) or every (_, inner) in inside(fence).fences {
+      inner.counts != :always or result.examples.has(judge_example(inner))
+    }
+  }
+
   // Each example's verdict comes from its own fence, and from nothing else.
   claim every example in result.examples {
     any (_, fence) in outer.fences { example == judge_example(fence) }

@@ -348,6 +348,21 @@ test "a paper's verbatim text is reported even if it's indented" {
   expect (outline(text), embedded(text)) == ("1-15 latex", "5-13 html")
 }
 
+test "indenting or dividers around a fence never keep its example out of the report" {
+  host = each(Label.all)
+  example = fenced(each(Fencing.all), sample(each(Label.html, :bbcode, :plain)))
+  (head, body, tail) = each(
+    ("Like so:\n\n", indented(example), ""),
+    ("Like so:\n\n", indented("{"Read on.\n".repeat(9)}{example}{"Read on.\n".repeat(9)}"), ""),
+    ("~~~~~\n", example, "~~~~~\n"),
+  )
+  above = "{sample(host)}\n{head}"
+  middle = line_count(above) + line_count(body) / 2
+  expect analyze_text("{above}{body}{tail}").examples
+      .count(found => found.first_line <= middle <= found.last_line)
+    == 1
+}
+
 test "tildes between a story's scenes leave it plain, with no example" {
   story =
     "Ann opened the hive.\n\n~~~\n\nBy noon the bees had gone.\n\n~~~\n\nThey came back in May.\n"
