@@ -55,6 +55,7 @@
   decoded, and tags only color it if it has `&lt;` or starts with `<code>`. CDATA or `<nowiki>` in them
   is a second fence around the same example.
 - An example gets one verdict, that of its strongest stretch. Examples inside it aren't listed.
+  But if an indented block or bare tildes aren't reported, the other fences just inside them are.
 - Markup that's pasted without a fence is a stretch of its own, if it outweighs the cost of the change.
 - Blank lines belong to the stretch above. An empty file is plain, and has no stretches.
 - A Markdown link, a wiki's table and a target in reStructuredText need a letter or a digit in them.

@@ -31,6 +31,27 @@ spec fn is_shown(label: Label, marks: [Mark], fences: [Sign]) -> Bool {
     or any fence in fences { fence.host == label and fence.counts == :always }
 }
 
+spec fn comes_from(example: Example, fence: Fence) -> Bool {
+  example == judge_example(fence)
+    and example.first_line == fence.first_line + 1
+    and example.last_line == fence.last_line + 1
+    and is_shown(example.verdict.chosen.label, find_marks(inside(fence).rows), signs(inside(fence)))
+}
+
+spec fn is_found_in(example: Example, fence: Fence) -> Bool {
+  comes_from(example, fence)
+    or (fence.counts != :always
+      and any (_, inner) in inside(fence).fences { comes_from(example, inner) })
+}
+
+// Only bare tildes and indented blocks may be left out, and then the other fences in them aren't.
+spec fn is_reported(fence: Fence, examples: [Example]) -> Bool {
+  examples.has(judge_example(fence))
+    or (fence.counts != :always and every (_, inner) in inside(fence).fences {
+      inner.counts != :always or examples.has(judge_example(inner))
+    })
+}
+
 pub fn analyze(lines: [[u8]]) -> Analysis {
   // Every line is in exactly one stretch.
   claim judging.tile(result.stretches, lines.size) and result.line_count == lines.size
@@ -38,45 +59,20 @@ pub fn analyze(lines: [[u8]]) -> Analysis {
   claim every example in result.examples { judging.is_explained(example.verdict) }
 
   // A markup is never named without a structure: outside the examples for a stretch, and inside its
-  // own fence for an example.
+  // own fence for an example. An example's verdict comes from that fence, and from nothing else.
   spec outer = rows.split(lines)
   claim every stretch in result.stretches {
     is_shown(stretch.verdict.chosen.label, find_marks(outer.rows), signs(outer))
   }
 
   claim every example in result.examples {
-    any (_, fence) in outer.fences {
-      example.first_line == fence.first_line + 1
-        and example.last_line == fence.last_line + 1
-        and is_shown(
-          example.verdict.chosen.label,
-          find_marks(inside(fence).rows),
-          signs(inside(fence)),
-        )
-    }
+    any (_, fence) in outer.fences { is_found_in(example, fence) }
   }
 
   // The stretches are worked out from nothing but the rows and the fences' signs.
   claim result.stretches == survey(outer.rows, signs(outer)).stretches
 
-  // Every fence is reported, apart from bare tildes and indented blocks.
-  claim every (_, fence) in outer.fences {
-    fence.counts != :always or any example in result.examples {
-      example.first_line == fence.first_line + 1 and example.last_line == fence.last_line + 1
-    }
-  }
-
-  // If one of those isn't reported, the fences in it are.
-  claim every (_, fence) in outer.fences {
-    result.examples.has(judge_example(fence)) or every (_, inner) in inside(fence).fences {
-      inner.counts != :always or result.examples.has(judge_example(inner))
-    }
-  }
-
-  // Each example's verdict comes from its own fence, and from nothing else.
-  claim every example in result.examples {
-    any (_, fence) in outer.fences { example == judge_example(fence) }
-  }
+  claim every (_, fence) in outer.fences { is_reported(fence, result.examples) }
 
   // The label never changes in the middle of an example.
   claim every example in result.examples {
@@ -89,16 +85,46 @@ pub fn analyze(lines: [[u8]]) -> Analysis {
   proof rows.rows_are_apart(split.rows, lines.size)
   Survey { stretches, has_markdown, .. } = survey(split.rows, signs(split))
   var examples = List<Example>()
-  for (_, fence) in split.fences {
-    example = judge_example(fence)
-    host = stretches[stretches.partition_point(stretch => stretch.last_line < example.first_line)]
-    if fence.counts.is_evidence(has_markdown)
-        or is_example_anyway(host.verdict.chosen.label, example.verdict.chosen.label) {
-      examples.push(example)
-    }
+  for at, (_, fence) in split.fences {
+    invariant every (_, done) in split.fences[..at] { is_reported(done, examples) }
+
+    host = stretches[stretches.partition_point(stretch => stretch.last_line <= fence.first_line)]
+    found = examples_to_report(fence, host.verdict.chosen.label, has_markdown)
+    proof stays_reported(split.fences, examples, found)
+    examples.append(found)
   }
 
   Analysis { line_count: lines.size, stretches, examples }
+}
+
+proof fn stays_reported(fences: [(Size, Fence)], earlier: [Example], later: [Example]) {
+  claim every (_, fence) in fences {
+    if is_reported(fence, earlier) or is_reported(fence, later) {
+      is_reported(fence, earlier + later)
+    }
+  }
+}
+
+fn examples_to_report(fence: Fence, host: Label, has_markdown: Bool) -> List<Example> {
+  claim is_reported(fence, result)
+  claim every example in result { is_found_in(example, fence) }
+  claim every example in result { judging.is_explained(example.verdict) }
+  claim every example in result {
+    fence.first_line < example.first_line and example.last_line <= fence.last_line + 1
+  }
+
+  whole = judge_example(fence)
+  if fence.counts.is_evidence(has_markdown) or is_example_anyway(host, whole.verdict.chosen.label) {
+    return [whole]
+  }
+
+  // It's only text that was set apart, and a fence in that text still holds an example.
+  var examples = List<Example>()
+  for (_, inner) in inside(fence).fences {
+    if inner.counts == :always { examples.push(judge_example(inner)) }
+  }
+
+  examples
 }
 
 // For a fence that's no evidence. In Markdown it always holds an example, and elsewhere what it
@@ -174,6 +200,8 @@ spec fn are_alike_outside(one: Split, other: Split) -> Bool {
 
 // The rows and fences of what a fence holds.
 fn inside(fence: Fence) -> Split {
+  claim every (_, inner) in result.fences { inner.is_within(fence.first_line, fence.last_line + 1) }
+
   var split = rows.split(fence.body.map(line => line[..]))
 
   // Its evidence has to cite the lines of the file.
@@ -182,6 +210,7 @@ fn inside(fence: Fence) -> Split {
     row.last_line += fence.body_line
   }
 
+  for edit found in split.fences { found.1 = found.1.moved_down(fence.body_line) }
   split
 }
 

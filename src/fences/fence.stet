@@ -27,7 +27,18 @@ pub data Fence {
   last_line: Int,
   body_line: Int,
   body: List<List<u8>>,
-} where counts == :always or host == :markdown
+}
+  where (counts == :always or host == :markdown)
+    and first_line <= body_line <= last_line + 1 - body.size
+
+pub fn Fence.moved_down(take self, lines: Int) -> Fence {
+  Fence {
+    ..self,
+    first_line: @first_line + lines,
+    last_line: @last_line + lines,
+    body_line: @body_line + lines,
+  }
+}
 
 // The fence lies within the lines from `first` up to `end`.
 pub spec fn Fence.is_within(self, first: Int, end: Int) -> Bool {
