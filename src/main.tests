@@ -129,6 +129,14 @@ test "padding after a file's last line doesn't undo its closing fence" with scen
   with_tool(() => { expect report_on("{text}{padding}") == report_on(text) })
 }
 
+test "a mark after the end of an example is cited on its own line" with scenarios {
+  with_tool(() => {
+    report = report_on("[code]\na\n[/code] and [b]so[/b] [code]b[/code]\n")
+    expect report.contains("2 x fenced example (lines 1, 3)")
+    expect report.contains("2 x forum tag with its partner (line 3)")
+  })
+}
+
 test "a brief report has the labels, starting with the one that has most lines" with scenarios {
   with_tool(() => {
     write_file("mixed", "Ann,\n\nHere:\n\n<html>\n<p>a\n<p>b\n<p>c\n</html>\n")
