@@ -222,6 +222,32 @@ test "no line reaches out of an example, into one of any form just below it" {
   draft.check()
 }
 
+// Marks that can stand anywhere in a line, and two that can come just after an example.
+const inline_marks: List<Text> = ["<p id=a><a href=#a></a></p> <!-- a -->", "[b]a[/b] [sic] [/i]"]
+  + ["[a](/) [a] *a* a* `a`", `\fBa\fR`, `\emph{a} \begin{a} \end{a} \label{a} \ref{a}`]
+  + [":ref:`a` ``a`` a_ `a <b/c>`_", "[[a|b]] ''a'' \{\{a}}", ".. note::", "[^a]: [a](/)"]
+
+fn long_examples(lengths: [u8]) -> Text {
+  lengths.first_items(4).map(length => "[code]a{"\n".repeat(length % 3)}[/code]").join("")
+}
+
+test "evidence cites the line of each mark, however many examples share its row" (
+  before: List<u8>,
+  after: List<u8>,
+) {
+  head = long_examples(before)
+  marks = "{each(inline_marks)} ".repeat(3)
+  found = analyze("{head}{marks}{long_examples(after)}".bytes.lines())
+  var fence_lines = found.examples.map(example => example.first_line)
+  fence_lines.dedup()
+  Verdict { chosen, runner_up } = found.stretches[0].verdict
+  for entry in chosen.evidence + (runner_up?.evidence else []) {
+    lines = if entry.what == "fenced example" { fence_lines } else { [head.count("\n") + 1] }
+    expect (entry.what, entry.lines, entry.last_line)
+      == (entry.what, lines.first_items(3), lines[lines.size - 1])
+  }
+}
+
 // What an author does to a text to show it in a fence.
 type Escaping = none_needed | entities | entities_and_colors
 
