@@ -134,14 +134,23 @@ fn is_example_anyway(host: Label, guest: Label) -> Bool {
 }
 
 // All that the text around a fence may know of it. What the fence holds is left out on purpose.
-data Sign { row: Size, host: Label, counts: Counts } where counts == :always or host == :markdown
+data Sign { row: Size, first_line: Int, host: Label, counts: Counts }
+  where counts == :always or host == :markdown
 
 fn signs(split: Split) -> List<Sign> {
   claim result.size == split.fences.size and every at, (row, fence) in split.fences {
-    result[at].row == row and result[at].host == fence.host and result[at].counts == fence.counts
+    result[at].row == row
+      and result[at].first_line == fence.first_line
+      and result[at].host == fence.host
+      and result[at].counts == fence.counts
   }
 
-  split.fences.map(((row, fence)) => Sign { row, host: fence.host, counts: fence.counts })
+  split.fences.map(((row, fence)) => Sign {
+    row,
+    first_line: fence.first_line,
+    host: fence.host,
+    counts: fence.counts,
+  })
 }
 
 // A text's marks and stretches, and whether it has a Markdown structure other than bare tildes.
@@ -167,13 +176,13 @@ fn survey(outer: [Row], fences: [Sign]) -> Survey {
   spec found = marks
   has_markdown = marks.any(mark => mark.label == :markdown and mark.kind.grade == :structure)
     or fences.any(fence => fence.host == :markdown and fence.counts == :always)
-  for Sign { row, host, counts } in fences {
+  for Sign { row, first_line, host, counts } in fences {
     invariant every mark in marks {
       mark.kind.grade != :structure or is_shown(mark.label, found, fences)
     }
 
     if counts.is_evidence(has_markdown) {
-      marks.push(Mark { label: host, kind: :fence, row, last_row: row })
+      marks.push(Mark { label: host, kind: :fence, row, last_row: row, line: first_line + 1 })
     }
   }
 
@@ -194,7 +203,10 @@ spec fn are_alike_outside(one: Split, other: Split) -> Bool {
     and one.fences.size == other.fences.size
     and every at, (row, fence) in one.fences {
       (other_row, other_fence) = other.fences[at]
-      row == other_row and fence.host == other_fence.host and fence.counts == other_fence.counts
+      row == other_row
+        and fence.first_line == other_fence.first_line
+        and fence.host == other_fence.host
+        and fence.counts == other_fence.counts
     }
 }
 

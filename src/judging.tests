@@ -4,7 +4,9 @@ import ./rows
 // Ten paragraphs of one line each, in the even rows.
 fn paragraphs() -> List<Row> { rows.split("text\n\n".repeat(10).bytes.lines()).rows }
 
-fn mark(label: Label, kind: Kind, row: Size) -> Mark { Mark { label, kind, row, last_row: row } }
+fn mark(label: Label, kind: Kind, row: Size) -> Mark {
+  Mark { label, kind, row, last_row: row, line: row + 1 }
+}
 
 fn outline(marks: [Mark]) -> List<(Int, Int, Label, Label?)> {
   stretches(paragraphs(), marks).map(stretch => {

@@ -1,4 +1,5 @@
 // The labels, the kinds of mark that recognizers report, and what each is worth.
+import ./rows { Row }
 
 // `silence` is what a label loses for each line of text that none of its marks covers. It's low for
 // markups in which bare prose is normal. Of two labels that tie, the earlier one wins.
@@ -69,14 +70,18 @@ claim every kind: Kind { (kind.points > 0) == (kind.grade != :stray) }
 
 pub fn Kind.is_heading(self) -> Bool { self is :heading | :underlined_heading | :overlined_heading }
 
-// A mark stands in `row`, and covers the text from there to `last_row`.
-pub data Mark { label: Label, kind: Kind, row: Size, last_row: Size } where label != :plain
+// A mark stands in `row`, and covers the text from there to `last_row`. `line` is the one of that
+// row's lines that has it.
+pub data Mark { label: Label, kind: Kind, row: Size, last_row: Size, line: Int }
+  where label != :plain
 
-// Collects one recognizer's marks.
-pub data Found { label: Label, marks: List<Mark> = [] }
+// Collects one recognizer's marks. `column` is where a mark starts in the text of its row.
+pub data Found { label: Label, rows: [Row], marks: List<Mark> = [] }
 
-pub fn Found.add(edit self, kind: Kind, row: Size) { @add_span(kind, row, row) }
+pub fn Found.add(edit self, kind: Kind, row: Size, column: Int = 0) {
+  @add_span(kind, row, row, column)
+}
 
-pub fn Found.add_span(edit self, kind: Kind, row: Size, last_row: Size) {
-  @marks.push(Mark { label: @label, kind, row, last_row })
+pub fn Found.add_span(edit self, kind: Kind, row: Size, last_row: Size, column: Int = 0) {
+  @marks.push(Mark { label: @label, kind, row, last_row, line: @rows[row].line_at(column) })
 }

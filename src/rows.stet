@@ -1,7 +1,7 @@
 // Recognizers read a file as rows. A row is a line, a run of blank lines, or the lines of a fenced
 // example with the example taken out. So no recognizer can see an example, and no stretch can end
 // in the middle of one.
-import ./bytewise { run_length }
+import ./bytewise { run_length, spaces }
 import ./fences/delimited { Lead, Place }
 import ./fences/fence { Fence }
 import ./fences/indented
@@ -12,7 +12,19 @@ import ./fences/ruled
 const fence_starts = ascii_set("<[`.\\")
 
 // Lines are numbered from 1. `text` has no space at its end.
-pub data Row { first_line: Int, last_line: Int, text: List<u8>, has_fence: Bool }
+pub data Row { first_line: Int, last_line: Int, text: List<u8>, has_fence: Bool, jumps: List<Jump> }
+
+// After an example of several lines, the text from `column` on is this far below the row's first
+// line.
+pub data Jump { column: Int, lines_down: Int }
+
+// The line that has the row's next text, from this column on.
+pub fn Row.line_at(self, column: Int) -> Int {
+  if @jumps.is_empty() { return @first_line }
+  start = @text.skip(column, spaces)
+  passed = @jumps[..@jumps.partition_point(jump => jump.column <= start)]
+  @first_line + (passed.last()?.lines_down else 0)
+}
 
 pub fn Row.is_blank(self) -> Bool { @text.is_empty() and not @has_fence }
 
@@ -49,10 +61,10 @@ pub fn split(lines: [[u8]]) -> Split {
     // The rows so far cover the lines so far, and hide their fences.
     invariant at <= lines.size and rows_tile(rows, at) and hide_all(rows, fences)
 
-    Piece { end, text, found } = reader.read(lines, at, rows)
+    Piece { end, text, found, jumps } = reader.read(lines, at, rows)
     has_fence = not found.is_empty()
     for fence in take found { fences.push((rows.size, fence)) }
-    rows.push(Row { first_line: at + 1, last_line: end, text, has_fence })
+    rows.push(Row { first_line: at + 1, last_line: end, text, has_fence, jumps })
     at = end
   }
 
@@ -78,7 +90,7 @@ fn text_above(rows: [Row]) -> [u8] {
 }
 
 // One row's worth of the file, which stops before the line at `end`.
-data Piece { end: Int, text: List<u8> = [], found: List<Fence> = [] }
+data Piece { end: Int, text: List<u8> = [], found: List<Fence> = [], jumps: List<Jump> = [] }
 
 type Reader {
   ruled: ruled.Finder,
@@ -117,7 +129,7 @@ fn Reader.read_text(edit self, lines: [[u8]], first: Int, above: [u8]) -> Piece 
     fence.is_within(first, result.end) and fence.host is not :markdown | :rst
   }
 
-  var text = List<u8>(), found = List<Fence>(), at = first, column = 0
+  var text = List<u8>(), found = List<Fence>(), jumps = List<Jump>(), at = first, column = 0
   while column < lines[at].size {
     rest = lines[at][column..]
     if not fence_starts.has(rest[0]) {
@@ -129,6 +141,10 @@ fn Reader.read_text(edit self, lines: [[u8]], first: Int, above: [u8]) -> Piece 
       column += quoted.size
     } else if @delimited.fence_at(lines, Place { line: at, column }, Lead { above, before: text })
         is some((fence, end)) {
+      if fence.last_line > at {
+        jumps.push(Jump { column: text.size, lines_down: fence.last_line - first })
+      }
+
       at = fence.last_line
       column = end
       found.push(fence)
@@ -142,5 +158,5 @@ fn Reader.read_text(edit self, lines: [[u8]], first: Int, above: [u8]) -> Piece 
   }
 
   text.truncate(text.trim_end().size)
-  Piece { end: at + 1, text, found }
+  Piece { end: at + 1, text, found, jumps }
 }

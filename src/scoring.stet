@@ -56,11 +56,18 @@ pub fn qualifies(marks: [Mark], label: Label) -> Bool {
 // `lines` has the first few lines where it was seen, and `last_line` is the last of them all.
 pub data Evidence { what: Text, count: Int, points: Int, lines: List<Int>, last_line: Int }
 
+// The marks of one row may come in any order.
 fn Evidence.add(edit self, points: Int, line: Int) {
+  claim @points == old @points + points
+
   @count += 1
   @points += points
-  @last_line = line
-  if @lines.size < max_lines_cited { @lines.push_unique(line) }
+  @last_line = max(@last_line, line)
+  at = @lines.partition_point(cited => cited < line)
+  if at < max_lines_cited and @lines.get(at) != line {
+    @lines.insert(at, line)
+    @lines.truncate(max_lines_cited)
+  }
 }
 
 // One label's marks in order, and the rows of text that they leave uncovered.
@@ -175,7 +182,7 @@ pub fn Track.evidence(self, rows: [Row], start: Int, end: Int) -> List<Evidence>
       == marks[..at].sum(done => done.kind.points)
 
     edit entry = by_kind.get_or_insert_by(mark.kind, () => no_evidence(mark.kind.description))
-    entry.add(mark.kind.points, rows[mark.row].first_line)
+    entry.add(mark.kind.points, mark.line)
   }
 
   prove marks.sum(mark => mark.kind.points) == mark_points(@marks, start, end)
@@ -183,7 +190,7 @@ pub fn Track.evidence(self, rows: [Row], start: Int, end: Int) -> List<Evidence>
   for at in start..end {
     invariant silence.points == -@silence(start, at)
 
-    if @is_silent[at] { silence.add(-@label.silence, rows[at].first_line) }
+    if @is_silent[at] { silence.add(-@label.silence, rows[at].line_at(0)) }
   }
 
   var evidence = by_kind.values()

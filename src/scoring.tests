@@ -1,6 +1,8 @@
 import ./rows
 
-fn markdown(kind: Kind, row: Size) -> Mark { Mark { label: :markdown, kind, row, last_row: row } }
+fn markdown(kind: Kind, row: Size) -> Mark {
+  Mark { label: :markdown, kind, row, last_row: row, line: row + 1 }
+}
 
 test "a markup qualifies by its structures, with a little help from hints" {
   heading = markdown(:heading, 0)
@@ -33,7 +35,8 @@ test "the evidence adds up to the points of its rows" (placed: List<(Kind, u8)>,
 
 test "evidence is counted by kind, and cites its first lines" {
   text = rows.split(["a", "", "", "b", "c", "d", "e"]).rows
-  track = Track(text, [5, 4, 3, 2, 2].map(row => markdown(:heading, row)), :markdown)
+  marks = [5, 4, 3, 2, 2].map(row => Mark { ..markdown(:heading, row), line: text[row].first_line })
+  track = Track(text, marks, :markdown)
   expect track.evidence(text, 0, 6) == [
     Evidence { what: "heading", count: 5, points: 80, lines: [4, 5, 6], last_line: 7 },
     Evidence { what: "line outside its marks", count: 1, points: -1, lines: [1], last_line: 1 },

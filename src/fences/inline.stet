@@ -55,18 +55,18 @@ fn verb_command(text: [u8]) -> (Int, Int, Int)? {
   (start, end, end + 1)
 }
 
-// Whether the line has code that's quoted with exactly this many backticks.
-pub fn has_span(line: [u8], ticks: Int) -> Bool {
+// Where the line first has code that's quoted with exactly this many backticks.
+pub fn find_span(line: [u8], ticks: Int) -> Int? {
   var at = 0
   while line[at..].find('`') is some(distance) {
     at += distance
     if backtick_span(line[at..]) is some((start, _, length)) {
-      if start == ticks { return true }
+      if start == ticks { return at }
       at += length
     } else {
       at += run_length(line, at)
     }
   }
 
-  false
+  none
 }

@@ -10,26 +10,26 @@ const tag_names = name_set("""
   """)
 
 pub fn recognize(rows: [Row]) -> List<Mark> {
-  var found = Found { label: :bbcode }, tags = List<Bracket>(), tag_rows = List<Size>()
+  var found = Found { label: :bbcode, rows }, tags = List<Bracket>(), places = List<(Size, Int)>()
   for row, content in rows {
     for at, byte in content.text {
       if byte != '[' { continue }
       if read_tag(ahead(content.text, at + 1)) is some(tag) {
         tags.push(tag)
-        tag_rows.push(row)
+        places.push((row, at))
       } else {
-        found.add(:stray_bracket, row)
+        found.add(:stray_bracket, row, at)
       }
     }
   }
 
   for at, partner in pairing.partners(tags) {
-    row = tag_rows[at]
+    (row, column) = places[at]
     if partner is some(other) {
-      found.add_span(:paired_forum_tag, row, max(row, tag_rows[other]))
+      found.add_span(:paired_forum_tag, row, max(row, places[other].0), column)
     } else {
       // An opening tag alone is as likely to be an index, as in a[i], so it isn't held against it.
-      found.add(if tags[at].is_closing { :unpaired_tag } else { :stray_bracket }, row)
+      found.add(if tags[at].is_closing { :unpaired_tag } else { :stray_bracket }, row, column)
     }
   }
 

@@ -19,10 +19,10 @@ const command_names = name_set("""
 const bare_names = name_set("item maketitle tableofcontents noindent newpage hline centering")
 
 // `argument` is what's in the first braces, up to the end of the line.
-data Command { name: [u8], argument: [u8]?, row: Size }
+data Command { name: [u8], argument: [u8]?, row: Size, column: Int }
 
 pub fn recognize(rows: [Row]) -> List<Mark> {
-  var found = Found { label: :latex }, references = References(), commands = List<Command>()
+  var found = Found { label: :latex, rows }, references = References(), commands = List<Command>()
   for row, content in rows {
     if content.text.starts_with("%") {
       found.add(:comment, row)
@@ -30,7 +30,7 @@ pub fn recognize(rows: [Row]) -> List<Mark> {
     }
 
     for at, byte in content.text {
-      if byte == '\\' and read_command(ahead(content.text, at + 1), row) is some(command) {
+      if byte == '\\' and read_command(ahead(content.text, at + 1), row, at) is some(command) {
         commands.push(command)
       }
     }
@@ -46,13 +46,14 @@ pub fn recognize(rows: [Row]) -> List<Mark> {
     }
 
     if partners[at] is some(other) {
-      found.add_span(:paired_environment, command.row, max(command.row, commands[other].row))
+      last_row = max(command.row, commands[other].row)
+      found.add_span(:paired_environment, command.row, last_row, command.column)
     } else if command.argument is some(name) and referring_names.has(command.name) {
-      references.refer_to(name.cut(',').0, command.row)
+      references.refer_to(name.cut(',').0, command.row, command.column)
     } else if kind_of(command) is some(kind) {
       if kind == :definition and command.argument is some(name) { references.define(name) }
       last_row = if kind is :declaration | :section { document_end } else { command.row }
-      found.add_span(kind, command.row, last_row)
+      found.add_span(kind, command.row, last_row, command.column)
     }
   }
 
@@ -61,7 +62,7 @@ pub fn recognize(rows: [Row]) -> List<Mark> {
 }
 
 // Reads what follows a backslash, as in `section*[short]{long}`.
-fn read_command(text: [u8], row: Size) -> Command? {
+fn read_command(text: [u8], row: Size, column: Int) -> Command? {
   end = text.skip(0, letters)
   if end < 2 { return none }
   var rest = text[end..].strip_prefix("*") else text[end..]
@@ -70,6 +71,7 @@ fn read_command(text: [u8], row: Size) -> Command? {
     name: text[..end],
     argument: rest.strip_prefix("\{").map(inside => inside.cut('}').0),
     row,
+    column,
   }
 }
 

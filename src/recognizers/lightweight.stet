@@ -34,7 +34,7 @@ pub fn find_hints(rows: [Row], edit found: Found) {
   find_lists(rows, edit found)
   find_emphasis(rows, edit found)
   for row, content in rows {
-    if inline.has_span(content.text, ticks: 1) { found.add(:inline_code, row) }
+    if inline.find_span(content.text, ticks: 1) is some(at) { found.add(:inline_code, row, at) }
   }
 }
 
@@ -64,10 +64,10 @@ fn find_emphasis(rows: [Row], edit found: Found) {
     while line[at..].find('*') is some(distance) {
       at += distance
       if emphasis_length(line, at) is some(length) {
-        found.add(:emphasis, row)
+        found.add(:emphasis, row, at)
         at += length
       } else {
-        found.add(:stray_asterisk, row)
+        found.add(:stray_asterisk, row, at)
         at += run_length(line, at)
       }
     }

@@ -10,7 +10,7 @@ const address_signs = ascii_set("/.#:")
 const table_rule_bytes = ascii_set("|-: ")
 
 pub fn recognize(rows: [Row]) -> List<Mark> {
-  var found = Found { label: :markdown }, references = References()
+  var found = Found { label: :markdown, rows }, references = References()
   for row, content in rows {
     if heading_kind(rows, row) is some(kind) {
       found.add_span(kind, row, if kind.grade == :structure { rows.size - 1 } else { row })
@@ -95,9 +95,9 @@ fn find_links(line: [u8], row: Size, edit found: Found, edit references: Referen
     if is_word_at(line, at - 1) and not name.starts_with("^") { continue }
     after = ahead(rest, end + 1)
     if link_target(after) is some(target) and (has_word(name) or has_word(target)) {
-      found.add(:link, row)
+      found.add(:link, row, at)
     } else if not name.is_empty() and (after.starts_with("[]") or not after.starts_with("[")) {
-      references.refer_to(name, row)
+      references.refer_to(name, row, at)
     }
   }
 }

@@ -8,10 +8,10 @@ import ./pairing { Bracket }
 const mark_starts = ascii_set("\{}['")
 
 // Where a bracket stands, and the last row up to there that has a word.
-data Place { row: Size, last_word_row: Int }
+data Place { row: Size, column: Int, last_word_row: Int }
 
 pub fn recognize(rows: [Row]) -> List<Mark> {
-  var found = Found { label: :mediawiki }, brackets = List<Bracket>(), places = List<Place>()
+  var found = Found { label: :mediawiki, rows }, brackets = List<Bracket>(), places = List<Place>()
   var last_word_row = -1
   for row, content in rows {
     line = content.text
@@ -21,10 +21,10 @@ pub fn recognize(rows: [Row]) -> List<Mark> {
     while at < line.size {
       if read_bracket(line, at) is some(bracket) {
         brackets.push(bracket)
-        places.push(Place { row, last_word_row })
+        places.push(Place { row, column: at, last_word_row })
         at += 2
       } else if read_inline(line, at) is some((kind, length)) {
-        found.add(kind, row)
+        found.add(kind, row, at)
         at += length
       } else {
         at += 1 + line[at + 1..].find_in_or_end(mark_starts)
@@ -36,7 +36,7 @@ pub fn recognize(rows: [Row]) -> List<Mark> {
     other = partner else continue
     if brackets[at].is_closing or places[other].last_word_row < places[at].row { continue }
     kind: Kind = if brackets[at].name == "table".bytes { :table_rule } else { :template }
-    found.add_span(kind, places[at].row, places[other].row)
+    found.add_span(kind, places[at].row, places[other].row, places[at].column)
   }
 
   found.marks

@@ -1,7 +1,7 @@
 // Matches references with the names that a file defines, before or after them.
 import ../marks { Found, Kind }
 
-data Use { name: List<u8>, row: Size }
+data Use { name: List<u8>, row: Size, column: Int }
 
 pub type References { defined: Set<List<u8>> = Set(), used: List<Use> = [] }
 
@@ -9,13 +9,14 @@ pub fn References.new() -> References { References {} }
 
 pub fn References.define(edit self, name: [u8]) { @defined.add(name.lower_ascii()) }
 
-pub fn References.refer_to(edit self, name: [u8], row: Size) {
-  @used.push(Use { name: name.lower_ascii(), row })
+pub fn References.refer_to(edit self, name: [u8], row: Size, column: Int) {
+  @used.push(Use { name: name.lower_ascii(), row, column })
 }
 
 // `unresolved` is what a reference counts as if it leads nowhere.
 pub fn References.resolve(self, edit found: Found, unresolved: Kind = :unresolved_reference) {
   for use in @used {
-    found.add(if @defined.has(use.name) { :resolved_reference } else { unresolved }, use.row)
+    kind: Kind = if @defined.has(use.name) { :resolved_reference } else { unresolved }
+    found.add(kind, use.row, use.column)
   }
 }

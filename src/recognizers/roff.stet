@@ -32,7 +32,7 @@ const blocks: List<(Text, Text)> = [
 data Request { name: [u8], arguments: [u8], row: Size }
 
 pub fn recognize(rows: [Row]) -> List<Mark> {
-  var found = Found { label: :roff }, requests = List<Request>()
+  var found = Found { label: :roff, rows }, requests = List<Request>()
   for row, content in rows {
     if content.text is ['.' | '\'', '\\', '"', ..] {
       found.add(:request, row)  // A comment.
@@ -40,7 +40,7 @@ pub fn recognize(rows: [Row]) -> List<Mark> {
       requests.push(request)
     }
 
-    if has_font_change(content.text) { found.add(:font_change, row) }
+    if find_font_change(content.text) is some(at) { found.add(:font_change, row, at) }
   }
 
   last_request = requests.last() else return found.marks
@@ -100,7 +100,8 @@ fn kind_of(name: [u8], macros: Set<List<u8>>) -> Kind? {
 }
 
 // Looks for a change such as \fB that's undone by \fR or \fP.
-fn has_font_change(line: [u8]) -> Bool {
-  start = line.find_bytes("\\fB") else line.find_bytes("\\fI") else return false
-  ahead(line, start).contains("\\fR") or ahead(line, start).contains("\\fP")
+fn find_font_change(line: [u8]) -> Int? {
+  start = try (line.find_bytes("\\fB") else line.find_bytes("\\fI"))
+  rest = ahead(line, start)
+  if rest.contains("\\fR") or rest.contains("\\fP") { start } else { none }
 }

@@ -9,7 +9,7 @@ import ./references { References }
 const name_bytes = ascii_set_where(c => c.is_letter() or c.is_digit() or c is '-' | ':')
 
 pub fn recognize(rows: [Row]) -> List<Mark> {
-  var found = Found { label: :rst }, references = References()
+  var found = Found { label: :rst, rows }, references = References()
   for row, content in rows {
     line = content.text
     if heading_kind(rows, row) is some(kind) {
@@ -17,7 +17,7 @@ pub fn recognize(rows: [Row]) -> List<Mark> {
       references.define(line.trim())
     }
 
-    if inline.has_span(line, ticks: 2) { found.add(:inline_literal, row) }
+    if inline.find_span(line, ticks: 2) is some(at) { found.add(:inline_literal, row, at) }
     if line.trim_start().strip_prefix(".. ") is some(block) {
       if defined_name(block) is some(name) {
         references.define(name)
@@ -58,15 +58,15 @@ fn is_directive(block: [u8]) -> Bool {
 
 fn find_inline_marks(line: [u8], row: Size, edit found: Found, edit references: References) {
   for at, byte in line {
-    if byte == '`' and is_role(line, at) { found.add(:role, row) }
+    if byte == '`' and is_role(line, at) { found.add(:role, row, at) }
 
     // A reference ends with an underscore, as in name_, `two words`_ or [1]_.
     if byte != '_' or at == 0 or line[at - 1] == '_' or is_word_at(line, at + 1) { continue }
     name = name_at_end(behind(line, at)) else continue
     if name.ends_with(">") and name.has('<') {
-      found.add(:link, row)
+      found.add(:link, row, at)
     } else {
-      references.refer_to(name, row)
+      references.refer_to(name, row, at)
     }
   }
 }

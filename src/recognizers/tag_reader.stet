@@ -11,19 +11,35 @@ const quotes = ascii_set("\"'")
 pub type Form = opening | closing | empty | declaration | comment
 
 // `name` is in lower case. A doctype's is that of the root element that it announces.
-pub data Tag { form: Form, name: List<u8>, attributes: List<u8>, row: Size, last_row: Size }
+pub data Tag {
+  form: Form,
+  name: List<u8>,
+  attributes: List<u8>,
+  row: Size,
+  column: Int,
+  last_row: Size,
+}
 
 pub fn read_all(rows: [Row]) -> List<Tag> {
-  var tags = List<Tag>(), comment_row: Size? = none
+  var tags = List<Tag>(), comment_start: (Size, Int)? = none
   for row, content in rows {
     for at, byte in content.text {
-      if byte == '>' and content.text[..at].ends_with("--") and comment_row.take() is some(first) {
-        tags.push(Tag { form: :comment, name: [], attributes: [], row: first, last_row: row })
+      if byte == '>'
+          and content.text[..at].ends_with("--")
+          and comment_start.take() is some((first, column)) {
+        tags.push(Tag {
+          form: :comment,
+          name: [],
+          attributes: [],
+          row: first,
+          column,
+          last_row: row,
+        })
       }
 
       if byte != '<' { continue }
       if content.text[at..].starts_with("<!--") {
-        comment_row = row
+        comment_start = (row, at)
       } else if read_tag(rows, row, at + 1) is some(tag) {
         tags.push(tag)
       }
@@ -43,7 +59,11 @@ fn read_tag(rows: [Row], row: Size, at: Int) -> Tag? {
     inside.extend(rest[..end])
     if end < rest.size {
       // A doctype may hold further declarations.
-      return if rest[end] == '>' or first == '!' { parse(inside, row, last_row) } else { none }
+      return if rest[end] == '>' or first == '!' {
+        parse(inside, row, at - 1, last_row)
+      } else {
+        none
+      }
     }
 
     last_row += 1
@@ -53,7 +73,7 @@ fn read_tag(rows: [Row], row: Size, at: Int) -> Tag? {
   }
 }
 
-fn parse(inside: [u8], row: Size, last_row: Size) -> Tag? {
+fn parse(inside: [u8], row: Size, column: Int, last_row: Size) -> Tag? {
   (form, body) = if inside.starts_with("?xml") {
     (Form.declaration, inside[1..])
   } else if inside.starts_with_no_case_ascii("!doctype ") {
@@ -77,7 +97,7 @@ fn parse(inside: [u8], row: Size, last_row: Size) -> Tag? {
   }
 
   if not are_plausible { return none }
-  Tag { form, name: body[..end].lower_ascii(), attributes: copy attributes, row, last_row }
+  Tag { form, name: body[..end].lower_ascii(), attributes: copy attributes, row, column, last_row }
 }
 
 pub fn Tag.attribute(self, name: Str) -> [u8]? {

@@ -30,14 +30,15 @@ pub fn recognize(rows: [Row]) -> List<Mark> {
   tags = tag_reader.read_all(rows)
   partners = find_partners(tags)
   labels = find_labels(rows, tags, partners)
-  var marks = List<Mark>(), html = Found { label: :html }, references = References()
+  var marks = List<Mark>(), html = Found { label: :html, rows }, references = References()
   for at, tag in tags {
     (kind, last_row) = weigh(rows, tags, partners, at, labels[at])
-    marks.push(Mark { label: labels[at], kind, row: tag.row, last_row })
+    line = rows[tag.row].line_at(tag.column)
+    marks.push(Mark { label: labels[at], kind, row: tag.row, last_row, line })
     if labels[at] != :html { continue }
     if (tag.attribute("id") else tag.attribute("name")) is some(name) { references.define(name) }
     if tag.attribute("href") is some(target) and target.strip_prefix("#") is some(anchor) {
-      references.refer_to(anchor, tag.row)
+      references.refer_to(anchor, tag.row, tag.column)
     }
   }
 
