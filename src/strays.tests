@@ -88,6 +88,10 @@ test "punctuation among words is only markup where it spells a structure" (seed:
   }
 }
 
+test "a form that asks for three dates isn't a web page" {
+  expect markups("Born <dd>/<mm>/<yyyy>\nWed <dd>/<mm>/<yyyy>\nDied <dd>/<mm>/<yyyy>\n").is_empty()
+}
+
 test "everyday angle brackets, bars, dots and slashes leave a file plain" {
   line = each(
     "If a < b and b > c, then x <> y, or 1 << 2 >> 3.",
