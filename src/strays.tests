@@ -92,6 +92,17 @@ test "a form that asks for three dates isn't a web page" {
   expect markups("Born <dd>/<mm>/<yyyy>\nWed <dd>/<mm>/<yyyy>\nDied <dd>/<mm>/<yyyy>\n").is_empty()
 }
 
+test "a pattern of words in angle brackets is plain, even if one of them names a tag" {
+  name = each("br", "hr", "p", "li", "dt", "dd", "tr", "td", "th", "b", "input")
+  joint = each("", "-", "/", ":", ".")
+  parts = each(["<{name}>", "<mm>"], ["<yyyy>", "<{name}>"], ["<a1>", "<{name}>", "<a2>"])
+  expect markups("Write {parts.join(joint)} here.\n".repeat(each(3, 20))).is_empty()
+}
+
+test "but such a word elsewhere in the line takes nothing from a tag" {
+  expect markups("{each("<p>Run it on <file>", "<li> <file>", "<p>/<br>")}\n".repeat(3)) == [:html]
+}
+
 test "everyday angle brackets, bars, dots and slashes leave a file plain" {
   line = each(
     "If a < b and b > c, then x <> y, or 1 << 2 >> 3.",
