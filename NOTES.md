@@ -62,6 +62,7 @@
   Brackets that spell a structure around a word, as `[a](/)` and `<b>a</b>` do, aren't stray.
 - Titles, tables and text may be in any alphabet. The names of tags, templates and commands are ASCII,
   and so is a reference in reStructuredText that has no backticks.
+- A tag that needs no partner is a stray if it's joined to a made-up one, as in `<dd>/<mm>`.
 - One heading alone isn't enough to qualify, and a text that starts with `#!` and a path has no `#`
   headings.
 - Where Markdown and reStructuredText would tie over a stretch, as underlined headings make them, each

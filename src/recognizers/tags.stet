@@ -129,11 +129,30 @@ fn weigh(rows: [Row], tags: [Tag], partners: [Int?], at: Int, label: Label) -> (
     :unpaired_tag
   } else if end is not none or (has_attributes and tag.form == :empty) {
     :lone_tag
-  } else if label_of_name(tag.name) == :html and (has_attributes or lone_names.has(tag.name)) {
+  } else if label_of_name(tag.name) == :html and has_attributes {
+    :lone_tag
+  } else if lone_names.has(tag.name) and not is_in_pattern(rows, tags, partners, at) {
     :lone_tag
   } else {
     :placeholder
   }
 
   (kind, tags[end else at].last_row)
+}
+
+// Whether the tag is joined to a made-up one, as in <dd>/<mm>.
+fn is_in_pattern(rows: [Row], tags: [Tag], partners: [Int?], at: Int) -> Bool {
+  [at - 1, at + 1].any(beside => {
+    tags.get(beside) is some(other)
+      and other.form == :opening
+      and partners[beside] is none
+      and label_of_name(other.name) == :xml
+      and are_joined(rows, tags[min(at, beside)], tags[max(at, beside)])
+  })
+}
+
+fn are_joined(rows: [Row], first: Tag, second: Tag) -> Bool {
+  if first.row != second.row { return false }
+  after_name = rows[first.row].text[first.column..second.column][first.name.size + 1..]
+  after_name is ['>'] | ['>', '-' | '/' | ':' | '.']
 }
