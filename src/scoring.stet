@@ -147,6 +147,7 @@ fn cover(rows: [Row], mark: Mark) -> (Int, Int) {
 }
 
 pub fn Track.points_by_row(self) -> List<Int> {
+  claim result.size == @is_silent.size
   claim every at in 0..result.size { result[at] == @worth(at, at + 1) }
 
   var points = @is_silent.map(is_silent => if is_silent { -@label.silence } else { 0 })
