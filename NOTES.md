@@ -9,6 +9,15 @@
 - **Should a mark that's left open pair with one in a later example?** We say yes, as the rule for
   mid-sentence asks, though it limits rule 2. The same text can be read as an example that holds a
   lone ```, so if we said no, rule 2 would fail for that reading instead.
+- **Should a fence that opens in an indented block reach out of it?** We say no, since in Markdown the
+  block is the whole example. So if `\begin{verbatim}` is indented four spaces below prose and its
+  text is at the margin, that text is read as pasted. Saying yes would break rule 2 for an indented
+  example that only shows an opening mark.
+- **Is an indented block an example wherever Markdown says so?** We say only below prose and a blank
+  line, since other markups indent their own text. So one just below a heading, at the top of a file,
+  or below a line that ends with `]` is read as pasted text.
+- **Can asterisks underline a title, as in reStructuredText?** We say no, because of rule 3: plain
+  text has such banners too. A file whose titles all have them may come out as plain or as Markdown.
 
 ## Rules that must always hold
 1. Every line of my file is in exactly one stretch, and the stretches come in order.
@@ -17,7 +26,8 @@
    **Its limit is a mark that's left open:** a mention, or the start of a fence that was cut off. That
    pairs with the next closing mark of its kind, even one in a later example, and hides the text
    between. A lone backtick does the same within its line. And an example that opens in mid-sentence
-   isn't seen to start there if it holds its own opening mark.
+   isn't seen to start there if it holds its own opening mark. Nor is a fence seen if its opening mark
+   is in an indented block and its text isn't.
 3. Stray asterisks and brackets never turn my plain text into markup.
 4. A markup is never named without a real structure to show for it.
 5. Every decision shows evidence that adds up to its score, and the best of the other labels.
@@ -34,15 +44,16 @@
   line; CDATA and `<programlisting>`; `[code]`, `[noparse]`, `[html]` and `[php]`; `.nf`, `.EX`, `.Vb`,
   `.DS` and `.Bd -literal`; verbatim, lstlisting and minted; `<nowiki>`, `<syntaxhighlight>`, and a
   `<source>` whose first attribute is `lang`; and the block after `::` or a code directive.
-- A fence's tag may be wrapped, but not past a blank line. A tag of a fence, a link or code that's
-  quoted within a line is only followed for 1,000 bytes.
+- A fence's tag may be wrapped, but not past a blank line. Such a tag, a link, emphasis and code
+  that's quoted within a line are only followed for 1,000 bytes.
 - An opening mark just after a backslash, a quote or `(` is a fence only if it closes in the same line.
 - A line of backticks or tildes closes a fence if it's as long, is behind as many `>`, and is under four
   columns deeper than the text around the fence.
 - Bare tildes aren't a fence if they underline a title, or if there are more than six. An example's
   last line is no title.
 - A block that's indented four spaces below prose is an example too, unless it starts with a list's
-  item. Outside Markdown it's only reported if it's in a markup other than its host's.
+  item. Prose is at the margin, doesn't start with `<`, `.` or `\`, and doesn't end with `>`, `]` or a
+  brace. Outside Markdown it's only reported if it's in a markup other than its host's.
 - An item starts with `-`, `*`, `+`, `1.` or `1)`, and a fence or a code directive may open just after
   that. A tab goes to the next multiple of four columns.
 - In a list's item, at any depth, a block after a blank line is an example just if it's indented four
@@ -55,7 +66,8 @@
   decoded, and tags only color it if it has `&lt;` or starts with `<code>`. CDATA or `<nowiki>` in them
   is a second fence around the same example.
 - An example gets one verdict, that of its strongest stretch. Examples inside it aren't listed.
-  But if an indented block or bare tildes aren't reported, the other fences just inside them are.
+  But if an indented block or bare tildes aren't reported, the fences of other kinds in them are.
+  That goes one level deep.
 - Markup that's pasted without a fence is a stretch of its own, if it outweighs the cost of the change.
 - Blank lines belong to the stretch above. An empty file is plain, and has no stretches.
 - A Markdown link, a wiki's table and a target in reStructuredText need a letter or a digit in them.
@@ -63,6 +75,7 @@
 - Titles, tables and text may be in any alphabet. The names of tags, templates and commands are ASCII,
   and so is a reference in reStructuredText that has no backticks.
 - A tag that needs no partner is a stray if it's joined to a made-up one, as in `<dd>/<mm>`.
+  Anywhere else it's a structure, so three of `<p>` or `<dt>` can make a text HTML.
 - One heading alone isn't enough to qualify, and a text that starts with `#!` and a path has no `#`
   headings.
 - Where Markdown and reStructuredText would tie over a stretch, as underlined headings make them, each

@@ -44,7 +44,8 @@ spec fn is_found_in(example: Example, fence: Fence) -> Bool {
       and any (_, inner) in inside(fence).fences { comes_from(example, inner) })
 }
 
-// Only bare tildes and indented blocks may be left out, and then the other fences in them aren't.
+// Only bare tildes and indented blocks may be left out, and then the fences of other kinds
+// in them have to be there.
 spec fn is_reported(fence: Fence, examples: [Example]) -> Bool {
   examples.has(judge_example(fence))
     or (fence.counts != :always and every (_, inner) in inside(fence).fences {
@@ -72,6 +73,7 @@ pub fn analyze(lines: [[u8]]) -> Analysis {
   // The stretches are worked out from nothing but the rows and the fences' signs.
   claim result.stretches == survey(outer.rows, signs(outer)).stretches
 
+  // No example is missing from the report.
   claim every (_, fence) in outer.fences { is_reported(fence, result.examples) }
 
   // The label never changes in the middle of an example.
