@@ -428,11 +428,17 @@ test "bare tildes are Markdown's fence just if the file has another of its struc
 ) {
   found = analyze_text("~~~\nx\n~~~\n\n{company.map(other => "{other.text}\n\n").join("")}")
   is_markdown = company.any(other => other.is_structure)
-  expect found.labels() == [if is_markdown { Label.markdown } else { Label.plain }]
+  expected = if is_markdown { Label.markdown } else { Label.plain }
+  expect found.stretches[0].verdict.chosen.label == expected
+
+  // Nine lines of prose that no mark covers can pay for a stretch of their own.
+  has_much_prose = company.count(other => other == :indented_block) > 8
+  expect found.labels().all(label => label == expected or (has_much_prose and label == :plain))
   expect found.examples.any(example => example.first_line == 1) == is_markdown
   fences =
     company.count(other => other is :backticks | :named_tildes | :class_tildes | :bare_tildes)
-  expect fence_count(found.stretches[0].verdict.chosen) == if is_markdown { fences + 1 } else { 0 }
+  expect found.stretches.sum(stretch => fence_count(stretch.verdict.chosen))
+    == if is_markdown { fences + 1 } else { 0 }
 }
 
 test "what bare tildes hold changes nothing outside them" (
