@@ -1,14 +1,6 @@
 # Notes
 
 ## Open questions
-- **Where is mid-sentence?** We say after a word in the same line, or where a sentence was wrapped, as
-  README.md spells out. A mention that starts a paragraph is then taken for a fence, if a closing mark
-  ever follows.
-- **Do quoted marks decide whether a mark in mid-sentence is a fence?** We say yes: the next opening or
-  closing mark of its kind decides, wherever it stands.
-- **Should a mark that's left open pair with one in a later example?** We say yes, as the rule for
-  mid-sentence asks, though it limits rule 2. The same text can be read as an example that holds a
-  lone ```, so if we said no, rule 2 would fail for that reading instead.
 - **Should a fence that opens in an indented block reach out of it?** We say no, since in Markdown the
   block is the whole example. So if `\begin{verbatim}` is indented four spaces below prose and its
   text is at the margin, that text is read as pasted. Saying yes would break rule 2 for an indented
@@ -16,8 +8,6 @@
 - **Is an indented block an example wherever Markdown says so?** We say only below prose and a blank
   line, since other markups indent their own text. So one just below a heading, at the top of a file,
   or below a line that ends with `]` is read as pasted text.
-- **Can asterisks underline a title, as in reStructuredText?** We say no, because of rule 3: plain
-  text has such banners too. A file whose titles all have them may come out as plain or as Markdown.
 
 ## Rules that must always hold
 1. Every line of my file is in exactly one stretch, and the stretches come in order.
@@ -46,6 +36,8 @@
   `<source>` whose first attribute is `lang`; and the block after `::` or a code directive.
 - A fence's tag may be wrapped, but not past a blank line. Such a tag, a link, emphasis and code
   that's quoted within a line are only followed for 1,000 bytes.
+- Whether a mark in mid-sentence is a fence is decided by the next opening or closing mark of its
+  kind, wherever that stands, even in quotes.
 - An opening mark just after a backslash, a quote or `(` is a fence only if it closes in the same line.
 - A line of backticks or tildes closes a fence if it's as long, is behind as many `>`, and is under four
   columns deeper than the text around the fence.
@@ -76,6 +68,8 @@
   and so is a reference in reStructuredText that has no backticks.
 - A tag that needs no partner is a stray if it's joined to a made-up one, as in `<dd>/<mm>`.
   Anywhere else it's a structure, so three of `<p>` or `<dt>` can make a text HTML.
+- Asterisks don't underline a title, so a file whose titles all have them may come out as plain or as
+  Markdown.
 - One heading alone isn't enough to qualify, and a text that starts with `#!` and a path has no `#`
   headings.
 - Where Markdown and reStructuredText would tie over a stretch, as underlined headings make them, each
