@@ -1,10 +1,6 @@
 # Notes
 
 ## Open questions
-- **Should a fence that opens in an indented block reach out of it?** We say no, since in Markdown the
-  block is the whole example. So if `\begin{verbatim}` is indented four spaces below prose and its
-  text is at the margin, that text is read as pasted. Saying yes would break rule 2 for an indented
-  example that only shows an opening mark.
 - **Is an indented block an example wherever Markdown says so?** We say only below prose and a blank
   line, since other markups indent their own text. So one just below a heading, at the top of a file,
   or below a line that ends with `]` is read as pasted text.
@@ -16,8 +12,8 @@
    **Its limit is a mark that's left open:** a mention, or the start of a fence that was cut off. That
    pairs with the next closing mark of its kind, even one in a later example, and hides the text
    between. A lone backtick does the same within its line. And an example that opens in mid-sentence
-   isn't seen to start there if it holds its own opening mark. Nor is a fence seen if its opening mark
-   is in an indented block and its text isn't.
+   isn't seen to start there if it holds its own opening mark. A mark that an indented example shows
+   is left open too, if that example runs straight into less indented text.
 3. Stray asterisks and brackets never turn my plain text into markup.
 4. A markup is never named without a real structure to show for it.
 5. Every decision shows evidence that adds up to its score, and the best of the other labels.
@@ -53,6 +49,9 @@
   reStructuredText's, and the body of a `..` directive is no example. A block that's deeper than the
   item's text ends where that text goes on.
 - Each of those blocks is one example even if it starts like another fence, such as ``` or `.. code::`.
+- A fence that reaches out of an indented block, as README.md says, may close at the margin or be
+  indented there too. Its text keeps its own indenting. roff's requests are fences in such a block,
+  though elsewhere they have to start their lines.
 - Code that's quoted within a line (backticks, `<code>`, `\verb`) is ignored, and isn't reported.
 - An example is judged as its reader sees it. In `<pre>`, `<code>` and `<programlisting>`, entities are
   decoded, and tags only color it if it has `&lt;` or starts with `<code>`. CDATA or `<nowiki>` in them

@@ -37,11 +37,11 @@ table Pair     | is_inline: Bool | opening: Str         | closing: Str {
 type InlinePair = Pair where it.is_inline
 
 // Each way to set an example apart by indenting it.
-table Block   | margin: Int | introduction: Str {
-  below_prose | 4           | "Like so:"
-  literal     | 2           | "Like so::"
-  directive   | 3           | ".. code-block:: text"
-  in_item     | 7           | "1. Type this:"
+table Block   | is_markdown: Bool | margin: Int | introduction: Str {
+  below_prose | true              | 4           | "Like so:"
+  literal     | false             | 2           | "Like so::"
+  directive   | false             | 3           | ".. code-block:: text"
+  in_item     | true              | 7           | "1. Type this:"
 }
 
 type Form =
@@ -83,6 +83,10 @@ fn Line.pair(self) -> Pair? {
   }
 }
 
+fn Line.may_open(self) -> Bool {
+  self is :opening(_) | :mention(_) | :closing(:backticks | :tildes)
+}
+
 // An example can't hold its own closing mark, nor its own opening mark if it starts in
 // mid-sentence.
 fn Form.can_hold(self, line: Line) -> Bool {
@@ -116,7 +120,7 @@ fn Draft.add_outer(edit self, line: Line) {
   @add("{line.written().trim_start()}\n")  // If it were indented, a block above would go on.
   @ends_with_text = true
   pair = line.pair() else return
-  if line is not :closing(_) or pair is :backticks | :tildes { @left_open.add(pair) }
+  if line.may_open() { @left_open.add(pair) }
 }
 
 fn Draft.add_example(edit self, form: Form, lines: [Line]) {
@@ -151,6 +155,11 @@ fn Draft.add_example(edit self, form: Form, lines: [Line]) {
   @short_twin.add("{before}{indent}Only some prose.{after}")
   @examples.push((first, @text.lines().size - 1))
   @ends_with_text = false
+
+  // This is a limit of rule 2 as well. If the block ran into text, a fence could reach out of it.
+  if form is :indented(block) and block.is_markdown and lines.any(line => line.may_open()) {
+    @add("\n")
+  }
 }
 
 // The labels and scores of the stretches, without their lines.
@@ -274,10 +283,12 @@ test "a block is no example just if it runs into text with a fence open that clo
   rest = ending.text.replace("MARGIN", margin).replace("CLOSING", pair.closing)
   text = "{block.introduction}\n\n{margin}x\n{margin}{pair.opening}\n{rest}"
   fence = rows.split(text.bytes.lines()).fences[0].1
-  expect (fence.first_line, fence.last_line) == match block {
-    :below_prose | :in_item if ending.is_open => (3, text.count("\n"))
-    else => (if block == :directive { 0 } else { 2 }, if ending == :closed_within { 4 } else { 3 })
-  }
+  expect (fence.first_line, fence.last_line)
+    == if block.is_markdown and ending.is_open {
+      (3, text.count("\n"))
+    } else {
+      (if block == :directive { 0 } else { 2 }, if ending == :closed_within { 4 } else { 3 })
+    }
 }
 
 // Marks that can stand anywhere in a line, and two that can come just after an example.
@@ -390,4 +401,10 @@ test "the limit: a mark that's left open pairs with one in what looks like a lat
   expect analyze(text.bytes.lines()).examples.map(example => (example.marker, example.first_line))
     == [("{marker}", 1)]
   expect analyze("It's 5` [code]a`b[/code]".bytes.lines()).examples.is_empty()
+}
+
+test "the limit: so does one that an indented example shows, if text comes just below that" {
+  text = "Start with:\n\n    [code]\nand end with:\n\n    [/code]\n"
+  expect analyze(text.bytes.lines()).examples.map(example => (example.marker, example.last_line))
+    == [("[code]", 6)]
 }

@@ -56,16 +56,15 @@ pub fn split(lines: [[u8]]) -> Split {
   claim hide_all(result.rows, result.fences)
 
   var rows = List<Row>(), fences = List<(Size, Fence)>(), at = 0
-  var reader = Reader { ruled: ruled.Finder(lines) }
+  var reader = Reader { ruled: Frozen.of(ruled.Finder(lines)) }
   while at < lines.size {
     // The rows so far cover the lines so far, and hide their fences.
     invariant at <= lines.size and rows_tile(rows, at) and hide_all(rows, fences)
 
-    Piece { end, text, found, jumps } = reader.read(lines, at, rows)
-    has_fence = not found.is_empty()
+    (row, found) = reader.read(lines, at, rows).into_row(at)
     for fence in take found { fences.push((rows.size, fence)) }
-    rows.push(Row { first_line: at + 1, last_line: end, text, has_fence, jumps })
-    at = end
+    at = row.last_line
+    rows.push(row)
   }
 
   Split { rows, fences }
@@ -92,10 +91,19 @@ fn text_above(rows: [Row]) -> [u8] {
 // One row's worth of the file, which stops before the line at `end`.
 data Piece { end: Int, text: List<u8> = [], found: List<Fence> = [], jumps: List<Jump> = [] }
 
+// Returns the row that starts with the line at `at`, and its fences.
+fn Piece.into_row(take self, at: Int) -> (Row, List<Fence>) {
+  Piece { end, text, found, jumps } = take self
+  (Row { first_line: at + 1, last_line: end, text, has_fence: not found.is_empty(), jumps }, found)
+}
+
+// An indented block that leaves a fence open is read as text. The last one ends at
+// `open_block_end`.
 type Reader {
-  ruled: ruled.Finder,
+  ruled: Frozen<ruled.Finder>,
   delimited: delimited.Finder = delimited.Finder(),
   lists: lists.Nesting = lists.Nesting(),
+  open_block_end: Int = 0,
 }
 
 fn Reader.read(edit self, lines: [[u8]], at: Int, rows_above: [Row]) -> Piece {
@@ -110,16 +118,64 @@ fn Reader.read(edit self, lines: [[u8]], at: Int, rows_above: [Row]) -> Piece {
     return Piece { end: at + (blank_count else (lines.size - at)) }
   }
 
-  above = paragraph_above(rows_above)
   is_below_text = rows_above.last() is some(row) and not row.text.is_empty()
   item_column = @lists.advance(lines[at], is_below_text)
 
   // An indented block comes first, since its first line may look like another fence.
-  found = indented.block_at(lines, at, above, item_column)
-    else @ruled.fence_at(lines, at, text_above(rows_above), item_column)
+  found = @block_at(lines, at, rows_above, item_column)
+    else @ruled.fence_at(lines, at, text_above(rows_above), item_column, @open_block_end)
     else indented.directive_at(lines, at)
   if found is some(fence) { return Piece { end: fence.last_line + 1, found: [fence] } }
   @read_text(lines, at, text_above(rows_above))
+}
+
+// The example that indenting sets apart from this line on, unless a fence reaches out of it.
+fn Reader.block_at(
+  edit self,
+  lines: [[u8]],
+  at: Int,
+  rows_above: [Row],
+  item_column: Int?,
+) -> Fence? {
+  claim if result is some(fence) { fence.is_within(at, lines.size) }
+
+  above = paragraph_above(rows_above)
+  if above is some(introduction) and indented.introduces_literal(introduction) {
+    return indented.literal_at(lines, at, introduction)
+  }
+
+  if at < @open_block_end { return none }
+  block = try indented.block_at(lines, at, above, item_column)
+  end = block.last_line + 1
+  runs_into_text = lines.get(end) is some(next) and not next.trim().is_empty()
+  if runs_into_text and @leaves_fence_open(lines, at, end, rows_above) {
+    @open_block_end = end
+    return none
+  }
+
+  block
+}
+
+// Tries reading a block's lines as text, to see whether a fence in them closes at `end` or later.
+fn Reader.leaves_fence_open(
+  edit self,
+  lines: [[u8]],
+  first: Int,
+  end: Int,
+  rows_above: [Row],
+) -> Bool {
+  var trial = Reader { ..copy self, open_block_end: end }
+  var rows = copy rows_above.last_items(2)
+  var at = first
+  while at < end {
+    (row, _) = trial.read(lines, at, rows).into_row(at)
+    at = row.last_line
+    rows.push(row)
+  }
+
+  // What never closes needn't be searched for again, unless these lines are going to be reread.
+  if at == end { @delimited = trial.delimited }
+  at > end
 }
 
 // Where a fence opens in the line, the row goes on with whatever follows its closing delimiter.
@@ -139,8 +195,12 @@ fn Reader.read_text(edit self, lines: [[u8]], first: Int, above: [u8]) -> Piece 
     } else if inline.defuse(rest) is some(quoted) {
       text.extend(quoted)
       column += quoted.size
-    } else if @delimited.fence_at(lines, Place { line: at, column }, Lead { above, before: text })
-        is some((fence, end)) {
+    } else if @delimited.fence_at(
+      lines,
+      Place { line: at, column },
+      Lead { above, before: text },
+      is_in_block: at < @open_block_end,
+    ) is some((fence, end)) {
       if fence.last_line > at {
         jumps.push(Jump { column: text.size, lines_down: fence.last_line - first })
       }

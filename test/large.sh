@@ -23,7 +23,8 @@ repeat '# Bees\n\nSee [this](/bees).\n\n<div>\n<p>Buzz</p>\n</div>\n\n' 50000 > 
 # Each takes under a second, and would take minutes if the work grew with the square of the size.
 for text in '[' '[b]' '[/b]' '<a ' '<a>' '</a>' '<!---->' '*a ' '`a``' 'a_ ' '\\begin{a}' '{{a' \
   "''a " '[a](' 'a <pre> b ' '<script>' '[code]a[/code]' '```x\n' '.nf\n' '.SH\n' 'a::\n\n' \
-  '<source ' '<source lang=a>' '- ' '- a\n\n      b\n'; do
+  '<source ' '<source lang=a>' '- ' '- a\n\n      b\n' 'a\n\n    <pre>\n' \
+  'a\n\n    .nf\n' 'a\n\n    ```x\n' 'a\n\n    a <pre> b\n' 'a\n\n    <pre>\n</pre>\n'; do
   repeat "$text" 300000 > hostile
   timeout 30 "$PROGRAM" --brief hostile > out || { echo "failed on copies of $text"; exit 1; }
 done
@@ -33,6 +34,10 @@ for text in 'a <pre> b ' 'a <pre> b\n'; do
   { repeat "$text" 300000; echo '</pre>'; } > mentions
   [ "$(timeout 30 "$PROGRAM" mentions | grep -c 'embedded at')" = 1 ]
 done
+
+# One long block in a list's item, which is only found to leave a fence open in its last line.
+{ echo '- a'; repeat '\n      b\n' 300000; printf '      <pre>\n</pre>\n'; } > open
+[ "$(timeout 30 "$PROGRAM" open | grep -c 'embedded at')" = 1 ]
 
 # Fences that never close, since each is shorter than the last, above a long text.
 { awk 'BEGIN { for (i = 0; i < 2500; i++) rule = rule "`"

@@ -56,13 +56,19 @@ fn Syntax.end(self, name: Str, lines: [[u8]], start: Place) -> Place? {
   more = match self {
     :angle_tag if rest is [] | ['>' | ' ' | '\t', ..] => return tag_end(lines, name_end)
     :square_tag if rest is [']' | '=' | ':', ..] => (try rest.find(']')) + 1
-    :request if start.column == 0 and text.starts_with(name) and rest is [] | [' ' | '\t', ..] =>
-      text.size - name.size
+    :request
+      if is_first_in_line(lines, start)
+        and text.starts_with(name)
+        and rest is [] | [' ' | '\t', ..] => text.size - name.size
     :complete => 0
     else => return none
   }
 
   Place { ..start, column: name_end.column + more }
+}
+
+fn is_first_in_line(lines: [[u8]], place: Place) -> Bool {
+  lines[place.line][..place.column].trim_end().is_empty()
 }
 
 // A tag may be wrapped, but not past a blank line or another tag. One that ends with "/>" is empty.
@@ -118,14 +124,26 @@ fn Delimiter.closing_end(self, lines: [[u8]], start: Place) -> Place? {
   }
 }
 
+// roff's requests start their lines. One that's indented only opens a fence in an indented block,
+// and only closes a fence that opened so.
+fn Delimiter.is_indented_request(self, start: Place) -> Bool {
+  @syntax == :request and start.column > 0
+}
+
 // Returns where the first closing delimiter starts and ends, looking from this place.
-fn Delimiter.find_closing(self, lines: [[u8]], from: Place) -> (Place, Place)? {
+fn Delimiter.find_closing(
+  self,
+  lines: [[u8]],
+  from: Place,
+  is_indented: Bool = false,
+) -> (Place, Place)? {
   claim if result is some((_, end)) { from.line <= end.line < lines.size }
 
   for line in from.line..lines.size {
     for column in (if line == from.line { from.column } else { 0 })..lines[line].size {
       start = Place { line, column }
-      if @closing_end(lines, start) is some(end) { return (start, end) }
+      end = @closing_end(lines, start) else continue
+      if is_indented or not @is_indented_request(start) { return (start, end) }
     }
   }
 
@@ -155,23 +173,33 @@ fn opening_at(lines: [[u8]], start: Place) -> (Delimiter, Place)? {
   none
 }
 
-// A delimiter that failed to close once is never searched for again, which would be quadratic.
-pub type Finder { unclosed: Set<Delimiter> = Set() }
+// A delimiter that failed to close once is never searched for again, which would be quadratic. Each
+// comes with whether it was an indented request.
+pub type Finder { unclosed: Set<(Delimiter, Bool)> = Set() }
 
 pub fn Finder.new() -> Finder { Finder {} }
 
 // Returns the fence that opens at this place, and the column in its last line where it ends.
-pub fn Finder.fence_at(edit self, lines: [[u8]], start: Place, lead: Lead) -> (Fence, Int)? {
+pub fn Finder.fence_at(
+  edit self,
+  lines: [[u8]],
+  start: Place,
+  lead: Lead,
+  is_in_block: Bool,
+) -> (Fence, Int)? {
   claim if result is some((fence, _)) { fence.is_within(start.line, lines.size) }
   claim if result is some((fence, _)) { fence.host is not :markdown | :rst }
 
   (delimiter, body_start) = try opening_at(lines, start)
-  if @unclosed.has(delimiter) or is_mere_mention(delimiter, lines, start, body_start, lead) {
+  is_indented = delimiter.is_indented_request(start)
+  if is_indented and not is_in_block { return none }
+  if @unclosed.has((delimiter, is_indented))
+      or is_mere_mention(delimiter, lines, start, body_start, lead) {
     return none
   }
 
-  (body_end, end) = delimiter.find_closing(lines, body_start) else {
-    @unclosed.add(delimiter)
+  (body_end, end) = delimiter.find_closing(lines, body_start, is_indented) else {
+    @unclosed.add((delimiter, is_indented))
     return none
   }
 

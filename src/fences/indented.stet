@@ -13,13 +13,16 @@ pub fn block_at(lines: [[u8]], at: Int, paragraph_above: [u8]?, item_column: Int
   claim if result is some(fence) { fence.is_within(at, lines.size) }
 
   introduction = try paragraph_above
-  if introduces_literal(introduction) {
-    return read_block(lines, at, literal_indent(introduction, lines[at]))
-  }
-
   if item_column is some(column) { return read_markdown_block(lines, at, column) }
   if not is_prose(introduction) or starts_item(lines[at]) { return none }
   read_markdown_block(lines, at, text_column: 0)
+}
+
+// The block below a paragraph that ends with "::".
+pub fn literal_at(lines: [[u8]], at: Int, introduction: [u8]) -> Fence? {
+  claim if result is some(fence) { fence.is_within(at, lines.size) }
+
+  read_block(lines, at, literal_indent(introduction, lines[at]))
 }
 
 // A code directive of reStructuredText, with its body.
@@ -38,7 +41,7 @@ pub fn directive_at(lines: [[u8]], at: Int) -> Fence? {
   none
 }
 
-fn introduces_literal(line: [u8]) -> Bool {
+pub fn introduces_literal(line: [u8]) -> Bool {
   line.ends_with("::") and not line.trim_start().starts_with(".. ")
 }
 

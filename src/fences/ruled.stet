@@ -39,6 +39,11 @@ fn Rule.without_margin(self, line: [u8]) -> List<u8> {
   copy line[min(@margin.size, line.skip(0, if @margin.has('>') { margin_bytes } else { spaces }))..]
 }
 
+// The same rule, if it were indented no further than this column.
+fn Rule.moved_left(self, column: Int) -> Rule {
+  Rule { ..self, margin: @margin.last_items(column + @margin.trim_start().size) }
+}
+
 // A language may be named in braces too, as in "~~~ {.sh}".
 fn Rule.is_bare_tildes(self) -> Bool { @symbol == '~' and not @info.any(byte => byte.is_letter()) }
 
@@ -100,8 +105,16 @@ fn Rule.closes(self, opening: Rule, deepest: Int) -> Bool {
 }
 
 // `title` is the text just above the line at `at`, which tildes may underline. If a list's item
-// holds that line, `item_column` is where the item's text starts.
-pub fn Finder.fence_at(self, lines: [[u8]], at: Int, title: [u8], item_column: Int?) -> Fence? {
+// holds that line, `item_column` is where the item's text starts. If an indented block holds it,
+// `block_end` is where that ends.
+pub fn Finder.fence_at(
+  self,
+  lines: [[u8]],
+  at: Int,
+  title: [u8],
+  item_column: Int?,
+  block_end: Int,
+) -> Fence? {
   claim if result is some(fence) { fence.is_within(at, lines.size) }
 
   opening = try read_rule(lines[at])
@@ -112,6 +125,9 @@ pub fn Finder.fence_at(self, lines: [[u8]], at: Int, title: [u8], item_column: I
     line => read_rule(line) is some(rule) and rule.closes(opening, deepest)
   ) else panic("the rule that will close it is below")
   last = at + 1 + length
+
+  // An example that reaches out of its block isn't indented along with its opening rule.
+  frame = if at < block_end <= last { opening.moved_left(item_column else 0) } else { opening }
   Fence {
     host: :markdown,
     marker: if opening.symbol == '`' { "```" } else { "~~~" },
@@ -120,6 +136,6 @@ pub fn Finder.fence_at(self, lines: [[u8]], at: Int, title: [u8], item_column: I
     first_line: at,
     last_line: last,
     body_line: at + 1,
-    body: lines[at + 1..last].map(line => opening.without_margin(line)),
+    body: lines[at + 1..last].map(line => frame.without_margin(line)),
   }
 }
