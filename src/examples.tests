@@ -37,11 +37,18 @@ table Pair     | is_inline: Bool | opening: Str         | closing: Str {
 type InlinePair = Pair where it.is_inline
 
 // Each way to set an example apart by indenting it.
-table Block   | is_markdown: Bool | margin: Int | introduction: Str {
-  below_prose | true              | 4           | "Like so:"
-  literal     | false             | 2           | "Like so::"
-  directive   | false             | 3           | ".. code-block:: text"
-  in_item     | true              | 7           | "1. Type this:"
+table Block     | is_markdown: Bool | margin: Int | introduction: Str {
+  below_prose   | true              | 4           | "Like so:\n\n"
+  below_bracket | true              | 4           | "Like so [1]\n\n"
+  below_heading | true              | 4           | "## Usage\n"
+  literal       | false             | 2           | "Like so::\n\n"
+  directive     | false             | 3           | ".. code-block:: text\n\n"
+  in_item       | true              | 7           | "1. Type this:\n\n"
+}
+
+// How far below the start of its introduction the example starts. A directive is part of it.
+fn Block.first_line(self) -> Int {
+  if self == :directive { 0 } else { @introduction.count("\n") }
 }
 
 type Form =
@@ -128,8 +135,9 @@ fn Draft.add_example(edit self, form: Form, lines: [Line]) {
   var body =
     lines.filter(line => @may_use(line.pair()) and form.can_hold(line)).map(line => line.written())
 
-  // A blank line at either end would be outside a block, and a list below prose is no example.
-  if (body.first() else "").is_empty() or (form == :indented(:below_prose) and body[0] == "- a") {
+  // A blank line at either end would be outside a block, and a list there is no example.
+  if (body.first() else "").is_empty()
+      or (form is :indented(:below_prose | :below_bracket | :below_heading) and body[0] == "- a") {
     body.insert(0, "x")
   }
 
@@ -139,16 +147,11 @@ fn Draft.add_example(edit self, form: Form, lines: [Line]) {
     :mid_line(pair) => ("[b]Look:{pair.opening}", 0, "{pair.closing}[/b]\n")
     :mid_sentence(pair) => ("See my page {pair.opening} ", 0, "{pair.closing} here.\n")
     :bare_tildes => ("~~~\n", 0, "\n~~~\n")
-    :indented(block) => ("\n{block.introduction}\n\n", block.margin, "\n")
+    :indented(block) => ("\n{block.introduction}", block.margin, "\n")
   }
 
   if form == :bare_tildes and @ends_with_text { @add("\n") }  // Or they might underline a title.
-  first = @text.lines().size + match form {
-    :indented(:directive) => 1
-    :indented(_) => 3
-    else => 0
-  }
-
+  first = @text.lines().size + if form is :indented(block) { 1 + block.first_line() } else { 0 }
   indent = " ".repeat(margin)
   @text.add("{before}{body.map(line => "{indent}{line}").join("\n")}{after}")
   @twin.add("{before}{body.map(_ => "{indent}Only some prose.").join("\n")}{after}")
@@ -281,13 +284,14 @@ test "a block is no example just if it runs into text with a fence open that clo
   ending = each(Ending.all)
   margin = " ".repeat(block.margin)
   rest = ending.text.replace("MARGIN", margin).replace("CLOSING", pair.closing)
-  text = "{block.introduction}\n\n{margin}x\n{margin}{pair.opening}\n{rest}"
+  text = "{block.introduction}{margin}x\n{margin}{pair.opening}\n{rest}"
   fence = rows.split(text.bytes.lines()).fences[0].1
+  opening_line = block.introduction.count("\n") + 1
   expect (fence.first_line, fence.last_line)
     == if block.is_markdown and ending.is_open {
-      (3, text.count("\n"))
+      (opening_line, text.count("\n"))
     } else {
-      (if block == :directive { 0 } else { 2 }, if ending == :closed_within { 4 } else { 3 })
+      (block.first_line(), opening_line + if ending == :closed_within { 1 } else { 0 })
     }
 }
 

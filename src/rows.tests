@@ -272,6 +272,57 @@ test "other indented text isn't" {
   expect examples(each("Like so:\n\n  a", "Like so::\n\na", "Like so:\n\n    - a")) == ""
 }
 
+// Whether an indented block below some text is an example.
+type Starts = always | after_a_blank_line | not_at_all
+
+table Above            | starts: Starts      | text: Str {
+  nothing              | :not_at_all         | ""
+  prose                | :after_a_blank_line | "Like so:\n"
+  title                | :always             | "# Bees\n"
+  deepest_heading      | :always             | "###### Bees\n"
+  empty_heading        | :always             | "## \n"
+  heading_with_marks   | :always             | "## Bees \{#bees} <br>\n"
+  heading_with_a_tag   | :always             | "## Use [b]\n"
+  heading_below_a_list | :always             | "- a\n## Bees\n"
+  seven_signs          | :after_a_blank_line | "####### Bees\n"
+  no_space             | :after_a_blank_line | "#Bees\n"
+  indented_heading     | :not_at_all         | " # Bees\n"
+  backticks            | :always             | "```sh\na\n```\n"
+  tildes               | :always             | "~~~\na\n~~~~ \n"
+  fence_below_a_list   | :always             | "- a\n```\nb\n```\n"
+  fence_out_of_a_block | :always             | "a\n\n    ```\nb\n```\n"
+  indented_fence       | :not_at_all         | "  ```\na\n  ```\n"
+  quoted_fence         | :not_at_all         | "> ```\n> a\n> ```\n"
+  unclosed_fence       | :after_a_blank_line | "```\n"
+  other_fence          | :not_at_all         | "<pre>\na\n</pre>\n"
+  heading_in_a_fence   | :not_at_all         | "<pre>\n# a</pre>\n"
+  rule_in_a_fence      | :not_at_all         | "<pre>\n```</pre>\n"
+  reference            | :after_a_blank_line | "See [the guide][1]\n"
+  page_link            | :after_a_blank_line | "See [[b]]\n"
+  made_up_tag          | :after_a_blank_line | "See [/bees]\n"
+  earlier_forum_tag    | :after_a_blank_line | "See [b]this[/b] [1]\n"
+  lone_bracket         | :after_a_blank_line | "See b]\n"
+  bracket_in_markup    | :not_at_all         | "\\item[a]\n"
+  opening_forum_tag    | :not_at_all         | "[quote=Ann]\n"
+  closing_forum_tag    | :not_at_all         | "[B]See this[/B]\n"
+  tag_with_an_id       | :not_at_all         | "See this[/b:1x2y]\n"
+  tag_with_brackets    | :not_at_all         | "[quote=\"[Hive] Ann\"]\n"
+  tag_of_a_fence       | :not_at_all         | "Start with [code=html]\n"
+  end_of_no_fence      | :not_at_all         | "End with [/noparse]\n"
+}
+
+test "what stands above an indented block decides whether it's an example" {
+  above = each(Above.all)
+  gap = each("", "\n", " \n\n")
+  (margin, is_deep) = each(("   ", false), ("    ", true), ("\t", true), ("     ", true))
+  (start, is_item) = each(("<p>", false), ("- a", true), ("1. a", true))
+  head = "{above.text}{gap}"
+  first = head.count("\n")
+  may_start = above.starts == :always or (above.starts == :after_a_blank_line and gap != "")
+  expect line_ranges("{head}{margin}{start}\n\n{margin}b\nText").has((first, first + 2))
+    == (may_start and is_deep and not is_item)
+}
+
 table Bullet   | text: Str {
   dash         | "- "
   star         | "* "
