@@ -1,9 +1,7 @@
 # Notes
 
 ## Open questions
-- **Is an indented block an example wherever Markdown says so?** We say only below prose and a blank
-  line, since other markups indent their own text. So one just below a heading, at the top of a file,
-  or below a line that ends with `]` is read as pasted text.
+None.
 
 ## Rules that must always hold
 1. Every line of my file is in exactly one stretch, and the stretches come in order.
@@ -39,9 +37,13 @@
   columns deeper than the text around the fence.
 - Bare tildes aren't a fence if they underline a title, or if there are more than six. An example's
   last line is no title.
-- A block that's indented four spaces below prose is an example too, unless it starts with a list's
-  item. Prose is at the margin, doesn't start with `<`, `.` or `\`, and doesn't end with `>`, `]` or a
-  brace. Outside Markdown it's only reported if it's in a markup other than its host's.
+- A block that's indented four columns is an example too, unless it starts with a list's item. Outside
+  Markdown it's only reported if it's in a markup other than its host's. It has to be in one of these
+  places, so one at the top of a file is no example:
+  - Below prose and a blank line. Prose is at the margin, doesn't start with `<`, `.` or `\`, and doesn't
+    end with `>`, a brace or a forum tag that the program knows, such as `[/b]` or `[code]`.
+  - Below a line that starts with one to six `#` and a space, with or without a blank line between.
+  - Below a line of backticks or tildes that's at the margin and closes a fence, likewise.
 - An item starts with `-`, `*`, `+`, `1.` or `1)`, and a fence or a code directive may open just after
   that. A tab goes to the next multiple of four columns.
 - In a list's item, at any depth, a block after a blank line is an example just if it's indented four

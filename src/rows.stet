@@ -8,6 +8,7 @@ import ./fences/indented
 import ./fences/inline
 import ./fences/lists
 import ./fences/ruled
+import ./recognizers/markdown
 
 const fence_starts = ascii_set("<[`.\\")
 
@@ -83,6 +84,15 @@ fn paragraph_above(rows: [Row]) -> [u8]? {
   if rows is [.., above, gap] and gap.is_blank() { above.text[..] } else { none }
 }
 
+// Whether the last row that isn't blank is a "#" heading, or a ruled fence that closes at the
+// margin. No other row with a fence ends with such a line, so an example's own lines are never
+// taken for it.
+fn is_below_heading_or_fence(lines: [[u8]], rows: [Row]) -> Bool {
+  above = rows.last_where(row => not row.is_blank()) else return false
+  markdown.hash_level(lines[above.first_line - 1]) is not none
+    or (above.has_fence and ruled.can_close_at_margin(lines[above.last_line - 1]))
+}
+
 // The text of the last row, unless that ends an example.
 fn text_above(rows: [Row]) -> [u8] {
   if rows is [.., above] and not above.has_fence { above.text[..] } else { [] }
@@ -145,7 +155,13 @@ fn Reader.block_at(
   }
 
   if at < @open_block_end { return none }
-  block = try indented.block_at(lines, at, above, item_column)
+  block = try indented.block_at(
+    lines,
+    at,
+    above,
+    item_column,
+    is_below_heading_or_fence(lines, rows_above),
+  )
   end = block.last_line + 1
   runs_into_text = lines.get(end) is some(next) and not next.trim().is_empty()
   if runs_into_text and @leaves_fence_open(lines, at, end, rows_above) {

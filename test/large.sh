@@ -24,7 +24,8 @@ repeat '# Bees\n\nSee [this](/bees).\n\n<div>\n<p>Buzz</p>\n</div>\n\n' 50000 > 
 for text in '[' '[b]' '[/b]' '<a ' '<a>' '</a>' '<!---->' '*a ' '`a``' 'a_ ' '\\begin{a}' '{{a' \
   "''a " '[a](' 'a <pre> b ' '<script>' '[code]a[/code]' '```x\n' '.nf\n' '.SH\n' 'a::\n\n' \
   '<source ' '<source lang=a>' '- ' '- a\n\n      b\n' 'a\n\n    <pre>\n' \
-  'a\n\n    .nf\n' 'a\n\n    ```x\n' 'a\n\n    a <pre> b\n' 'a\n\n    <pre>\n</pre>\n'; do
+  'a\n\n    .nf\n' 'a\n\n    ```x\n' 'a\n\n    a <pre> b\n' 'a\n\n    <pre>\n</pre>\n' \
+  '# a\n    <pre>\n' 'a]\n\n    b\n'; do
   repeat "$text" 300000 > hostile
   timeout 30 "$PROGRAM" --brief hostile > out || { echo "failed on copies of $text"; exit 1; }
 done

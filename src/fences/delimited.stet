@@ -173,6 +173,12 @@ fn opening_at(lines: [[u8]], start: Place) -> (Delimiter, Place)? {
   none
 }
 
+pub fn starts_with_delimiter(text: [u8]) -> Bool {
+  start = Place { line: 0, column: 0 }
+  opening_at([text], start) is not none
+    or Delimiter.all.any(delimiter => delimiter.closing_end([text], start) is not none)
+}
+
 // A delimiter that failed to close once is never searched for again, which would be quadratic. Each
 // comes with whether it was an indented request.
 pub type Finder { unclosed: Set<(Delimiter, Bool)> = Set() }

@@ -1,16 +1,27 @@
 // Examples that are set apart by being indented.
 import ../bytewise { spaces }
+import ../recognizers/bbcode
 import ./fence { Fence, language_at_start }
 import ./margins { indent, starts_item, text_start, width }
 
 const code_directives: List<Text> = [".. code-block::", ".. sourcecode::", ".. code::", ".. raw::"]
 const markdown_indent = 4
 
-// A block that's an example because of the paragraph above it, whatever the block holds.
+// A block that's an example because of what's above it, whatever the block holds.
 // `paragraph_above` is the line before the blank ones that come before the line at `at`. If a
 // list's item holds the block, `item_column` is where that item's text starts.
-pub fn block_at(lines: [[u8]], at: Int, paragraph_above: [u8]?, item_column: Int?) -> Fence? {
+pub fn block_at(
+  lines: [[u8]],
+  at: Int,
+  paragraph_above: [u8]?,
+  item_column: Int?,
+  is_below_heading_or_fence: Bool,
+) -> Fence? {
   claim if result is some(fence) { fence.is_within(at, lines.size) }
+
+  if is_below_heading_or_fence and not starts_item(lines[at]) {
+    return read_markdown_block(lines, at, text_column: 0)
+  }
 
   introduction = try paragraph_above
   if item_column is some(column) { return read_markdown_block(lines, at, column) }
@@ -66,7 +77,7 @@ fn is_prose(line: [u8]) -> Bool {
   [first, ..] = line else return false
   if first.is_space() or starts_as_markup(line) or starts_item(line) { return false }
 
-  line is not [.., '>' | ']' | '{' | '}']
+  line is not [.., '>' | '{' | '}'] and not bbcode.ends_with_tag(line)
 }
 
 // Reads the lines from `first` on that are blank or indented this much, if there are any.

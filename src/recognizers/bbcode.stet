@@ -1,5 +1,6 @@
 // Forum brackets, such as [b]bold[/b] and [quote=Ann].
 import ../bytewise { ahead, letters, name_set }
+import ../fences/delimited
 import ../marks { Found, Mark }
 import ../rows { Row }
 import ./pairing { Bracket }
@@ -34,6 +35,26 @@ pub fn recognize(rows: [Row]) -> List<Mark> {
   }
 
   found.marks
+}
+
+// The tags of fences count too, such as [code].
+pub fn ends_with_tag(line: [u8]) -> Bool {
+  start = opening_of_last_bracket(line) else return false
+  read_tag(ahead(line, start + 1)) is not none or delimited.starts_with_delimiter(line[start..])
+}
+
+// If the line ends with "]", returns where its "[" is. A tag may hold others, as [quote=[A]Ann]
+// does.
+fn opening_of_last_bracket(line: [u8]) -> Int? {
+  if not line.ends_with("]") { return none }
+  var depth = 0
+  for at, byte in reverse line {
+    if byte == ']' { depth += 1 }
+    if byte == '[' { depth -= 1 }
+    if depth == 0 { return at }
+  }
+
+  none
 }
 
 // Reads what follows a "[". phpBB stores its tags with an id, as in [b:1x2y3z].

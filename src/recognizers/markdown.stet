@@ -57,7 +57,7 @@ fn is_script(rows: [Row]) -> Bool {
   ahead(first.text, 0).strip_prefix("#!") is some(program) and program.trim_start().starts_with("/")
 }
 
-fn hash_level(line: [u8]) -> Int? {
+pub fn hash_level(line: [u8]) -> Int? {
   if not line.starts_with("#") { return none }
   level = run_length(line, 0)
   if level <= 6 and line.get(level) == ' ' { level } else { none }
