@@ -286,6 +286,27 @@ test "what a post indents below a forum tag is its own text" with scenarios {
   })
 }
 
+test "tags that are named in sentences don't make a web page, and others do" with scenarios {
+  with_tool(() => {
+    write_file(
+      "letter",
+      "Hi Ann,\n\nYou only need three tags. Use <p> for a paragraph, <br> for a\n"
+        + "line break, and <hr> for a rule across the page.\n\nBob\n",
+    )
+    write_file("usage", "Usage: frob <p> <dt> <p>\n\nThe port is <p>, and the time step is <dt>.\n")
+    write_file(
+      "old",
+      "The hive was moved in spring.<p>\nWe counted the frames <p>\n<p>The queen was well.\n",
+    )
+    write_file(
+      "poem",
+      "<h1>Bees</h1>\nRoses are red <br> violets are blue <br> bees are busy <br> and so are you\n",
+    )
+    expect run_command("--brief letter usage old poem").stdout
+      == "letter: plain\nusage: plain\nold: html\npoem: html\n"
+  })
+}
+
 test "padding after a file's last line doesn't undo its closing fence" with scenarios {
   text = "# Tags\n\n```\n<div>\n<p>One</p>\n</div>\n```"
   padding = each("\u{0}".repeat(40), "\u{1A}")
