@@ -3,6 +3,9 @@
 import random
 import ./analysis { analyze }
 import ./marks { Label }
+import ./recognizers/tags
+import ./rows
+import ./scoring
 
 const punctuation: List<Text> = [
   "*",
@@ -101,6 +104,69 @@ test "a pattern of words in angle brackets is plain, even if one of them names a
 
 test "but such a word elsewhere in the line takes nothing from a tag" {
   expect markups("{each("<p>Run it on <file>", "<li> <file>", "<p>/<br>")}\n".repeat(3)) == [:html]
+}
+
+type LoneName = br | hr | p | li | dt | dd | tr | td | th
+
+// What may come before a tag and after it in its line, and whether a sentence would have it there.
+table Before        | is_in_sentence: Bool | text: Str {
+  word              | true                 | "Use "
+  tab               | true                 | "Use\t"
+  comma             | true                 | "If so, "
+  other_alphabet    | true                 | "Тег "
+  placeholder       | true                 | "Run <file> "
+  far_word          | true                 | "Use {"-".repeat(2000)} "
+  example_and_space | true                 | "Use [php]a\nb[/php] "
+  nothing           | false                | ""
+  indenting         | false                | "  "
+  bullet            | false                | "- "
+  no_space          | false                | "Use"
+  full_stop         | false                | "So it is."
+  line_above        | false                | "Use\n "
+  example           | false                | "Use [php]a[/php]"
+}
+
+table After  | is_in_sentence: Bool | text: Str {
+  comma      | true                 | ","
+  full_stop  | true                 | "."
+  word       | true                 | " here"
+  tab        | true                 | "\t(here)"
+  nothing    | false                | ""
+  spaces     | false                | "  "
+  no_space   | false                | "here"
+  semicolon  | false                | "; here"
+  line_below | false                | " \nhere"
+  example    | false                | "[php]a[/php] here"
+}
+
+fn html_qualifies(text: Str) -> Bool {
+  scoring.qualifies(tags.recognize(rows.split(text.bytes.lines()).rows), :html)
+}
+
+test "a tag that needs no partner can make a page just if it isn't named in a sentence" (
+  name: LoneName,
+) {
+  (before, after) = (each(Before.all), each(After.all))
+  (tag, is_bare) = each(
+    ("<{name.name}>", true),
+    ("<{name.name.upper_ascii()} />", true),
+    ("<{name.name} nowrap>", false),
+    ("<{name.name} class=a>", false),
+  )
+  is_named = is_bare and before.is_in_sentence and after.is_in_sentence
+  expect html_qualifies("{before.text}{tag}{after.text}\n".repeat(3)) == not is_named
+}
+
+test "no number of sentences that name tags makes a letter markup" (named: List<(LoneName, u8)>) {
+  endings = [", and", ".", " for that.\n", ".\n\n"]
+  text = named.map(((name, pick)) => " use <{name.name}>{endings[pick % endings.size]}").join("")
+  expect markups("Dear Ann,\n\n{text.repeat(each(1, 20))}\nBob\n").is_empty()
+}
+
+test "but in a page, such tags still hold their lines for it" {
+  verses = "Roses are red <br> and so\n\n".repeat(20)
+  expect analyze("<h1>Bees</h1>\n\n{verses}".bytes.lines()).labels() == [:html]
+  expect markups("Use <p> here </p>\n") == [:html]
 }
 
 test "everyday angle brackets, bars, dots and slashes leave a file plain" {
