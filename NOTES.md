@@ -68,7 +68,8 @@ None.
 - Titles, tables and text may be in any alphabet. The names of tags, templates and commands are ASCII,
   and so is a reference in reStructuredText that has no backticks.
 - A tag that needs no partner is a stray if it's joined to a made-up one, as in `<dd>/<mm>`.
-  Anywhere else it's a structure, so three of `<p>` or `<dt>` can make a text HTML.
+  It's a hint if it's named in a sentence, as README.md says, and a structure anywhere else. There a tab
+  is a space, `<br/>` has no attributes, and examples are left out of the line.
 - Asterisks don't underline a title, so a file whose titles all have them may come out as plain or as
   Markdown.
 - One heading alone isn't enough to qualify, and a text that starts with `#!` and a path has no `#`

@@ -20,9 +20,9 @@ pub fn is_word_at(line: [u8], at: Int) -> Bool {
 }
 
 // Any byte outside ASCII may be part of a word.
-pub fn has_word(text: [u8]) -> Bool {
-  text.any(byte => byte.is_letter() or byte.is_digit() or byte >= 0x80)
-}
+pub fn is_word_byte(byte: u8) -> Bool { byte.is_letter() or byte.is_digit() or byte >= 0x80 }
+
+pub fn has_word(text: [u8]) -> Bool { text.any(is_word_byte) }
 
 pub fn has_letter(text: [u8]) -> Bool { text.any(byte => byte.is_letter() or byte >= 0x80) }
 

@@ -57,6 +57,7 @@ pub table Kind         | grade: Grade | points: Int | spread: Spread     | descr
   inline_literal       | :hint        | 4           | :paragraph         | "line with code in double backticks"
   template             | :hint        | 4           | :paragraph         | "template"
   bare_page_link       | :hint        | 4           | :paragraph         | "page name in double brackets"
+  named_tag            | :hint        | 4           | :paragraph         | "tag named in a sentence"
   unpaired_tag         | :stray       | -2          | :nowhere           | "tag with no partner"
   stray_asterisk       | :stray       | 0           | :nowhere           | "stray asterisk"
   stray_bracket        | :stray       | 0           | :nowhere           | "stray bracket"

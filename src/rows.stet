@@ -15,8 +15,8 @@ const fence_starts = ascii_set("<[`.\\")
 // Lines are numbered from 1. `text` has no space at its end.
 pub data Row { first_line: Int, last_line: Int, text: List<u8>, has_fence: Bool, jumps: List<Jump> }
 
-// After an example of several lines, the text from `column` on is this far below the row's first
-// line.
+// An example leaves a space at `column`, and the text from there on is this far below the row's
+// first line.
 pub data Jump { column: Int, lines_down: Int }
 
 // The line that has the row's next text, from this column on.
@@ -25,6 +25,13 @@ pub fn Row.line_at(self, column: Int) -> Int {
   start = @text.skip(column, spaces)
   passed = @jumps[..@jumps.partition_point(jump => jump.column <= start)]
   @first_line + (passed.last()?.lines_down else 0)
+}
+
+// Whether the file has a space at this column, which may be outside the row. One that only stands
+// for an example doesn't count.
+pub fn Row.has_space_at(self, column: Int) -> Bool {
+  next_jump = @jumps.get(@jumps.partition_point(jump => jump.column < column))
+  @text.get(column) is some(byte) and spaces.has(byte) and next_jump?.column != column
 }
 
 pub fn Row.is_blank(self) -> Bool { @text.is_empty() and not @has_fence }
@@ -217,10 +224,7 @@ fn Reader.read_text(edit self, lines: [[u8]], first: Int, above: [u8]) -> Piece 
       Lead { above, before: text },
       is_in_block: at < @open_block_end,
     ) is some((fence, end)) {
-      if fence.last_line > at {
-        jumps.push(Jump { column: text.size, lines_down: fence.last_line - first })
-      }
-
+      jumps.push(Jump { column: text.size, lines_down: fence.last_line - first })
       at = fence.last_line
       column = end
       found.push(fence)

@@ -36,6 +36,10 @@ for text in 'a <pre> b ' 'a <pre> b\n'; do
   [ "$(timeout 30 "$PROGRAM" mentions | grep -c 'embedded at')" = 1 ]
 done
 
+# Each tag looks for a word before it, and the line starts with none.
+{ repeat '-' 2000000; repeat ' <p>' 300000; echo '.'; } > named
+[ "$(timeout 30 "$PROGRAM" --brief named)" = 'named: plain' ]
+
 # One long block in a list's item, which is only found to leave a fence open in its last line.
 { echo '- a'; repeat '\n      b\n' 300000; printf '      <pre>\n</pre>\n'; } > open
 [ "$(timeout 30 "$PROGRAM" open | grep -c 'embedded at')" = 1 ]

@@ -1,7 +1,7 @@
 // Web tags. The two markups nest in each other and share some names, so the outermost element
 // decides: all that's in it is HTML if it has an HTML name, and otherwise XML. MediaWiki's few
 // tags of its own are found here too.
-import ../bytewise { name_set }
+import ../bytewise { is_word_byte, name_set }
 import ../marks { Found, Kind, Label, Mark }
 import ../rows { Row }
 import ./pairing { Bracket }
@@ -132,12 +132,28 @@ fn weigh(rows: [Row], tags: [Tag], partners: [Int?], at: Int, label: Label) -> (
   } else if label_of_name(tag.name) == :html and has_attributes {
     :lone_tag
   } else if lone_names.has(tag.name) and not is_in_pattern(rows, tags, partners, at) {
-    :lone_tag
+    if tag.attributes.is_empty() and is_in_sentence(rows[tag.row], tag.column) {
+      :named_tag
+    } else {
+      :lone_tag
+    }
   } else {
     :placeholder
   }
 
   (kind, tags[end else at].last_row)
+}
+
+// Whether the tag that starts at this column stands as a word would, as in "use <br> for that".
+fn is_in_sentence(row: Row, column: Int) -> Bool {
+  length = row.text[column..].find('>') else return false
+  end = column + length + 1
+
+  // The word is looked for backward, so that a line full of tags is only read once. A row has no
+  // space at its end, so there's more text after any space in it.
+  row.has_space_at(column - 1)
+    and row.text[..column].find_last_where(is_word_byte) is not none
+    and (row.text.get(end) is some(',' | '.') or row.has_space_at(end))
 }
 
 // Whether the tag is joined to a made-up one, as in <dd>/<mm>.
