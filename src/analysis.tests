@@ -270,6 +270,12 @@ fn embedded(text: Str) -> Text {
     .join(", ")
 }
 
+test "a C header doesn't become Markdown by indenting the code below its # lines" {
+  expect outline(
+    "struct a \{\n# if A\n    int a;\n# else\n    long a;\n# endif\n\n# if B\n    int b;\n};\n"
+  ) == "1-10 plain"
+}
+
 test "an example under a numbered step or a nested bullet is embedded" {
   steps = """
     # Guide
