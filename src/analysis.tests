@@ -447,6 +447,31 @@ test "bare tildes are Markdown's fence just if the file has another of its struc
     == if is_markdown { fences + 1 } else { 0 }
 }
 
+type Code = comment | statement | blank
+
+test "indenting a program's statements never gives it a markup" (code: List<Code>) {
+  labels = ["", "    "].map(margin => {
+    text = code.map(line => match line {
+      :comment => "# step\n{margin}run();\n"
+      :statement => "{margin}run();\n"
+      :blank => "\n"
+    })
+
+    analyze_text(text.join("")).labels()
+  })
+
+  expect labels == [[Label.plain], [Label.plain]]
+}
+
+test "a # line just above a block is a heading just if the file has another Markdown structure" (
+  company: List<Company>,
+) {
+  text = "# Usage\n    <p>x</p>\n\n{company.map(other => "{other.text}\n\n").join("")}"
+  first = find_marks(rows.split(text.bytes.lines()).rows).first_where(mark => mark.line == 1)
+  expect first?.kind
+    == if company.any(other => other.is_structure) { :heading } else { :crowded_heading }
+}
+
 test "what bare tildes hold changes nothing outside them" (
   before: List<u8>,
   inside: List<u8>,
