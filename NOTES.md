@@ -74,6 +74,8 @@ None.
   Markdown.
 - One heading alone isn't enough to qualify, and a text that starts with `#!` and a path has no `#`
   headings.
+- A line with one `#` that has an indented block just below it may be a comment, or C's `# else`. So
+  it's a heading only if the file has some other Markdown structure, and otherwise a hint.
 - Where Markdown and reStructuredText would tie over a stretch, as underlined headings make them, each
   one's own fences count for it and show in its evidence. A code directive or a `::` block is
   reStructuredText's. The winner takes the whole stretch, and a tie that remains goes to Markdown.

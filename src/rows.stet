@@ -3,7 +3,7 @@
 // in the middle of one.
 import ./bytewise { run_length, spaces }
 import ./fences/delimited { Lead, Place }
-import ./fences/fence { Fence }
+import ./fences/fence { Counts, Fence }
 import ./fences/indented
 import ./fences/inline
 import ./fences/lists
@@ -12,8 +12,16 @@ import ./recognizers/markdown
 
 const fence_starts = ascii_set("<[`.\\")
 
-// Lines are numbered from 1. `text` has no space at its end.
-pub data Row { first_line: Int, last_line: Int, text: List<u8>, has_fence: Bool, jumps: List<Jump> }
+// Lines are numbered from 1. `text` has no space at its end. If the row is a fence of Markdown's,
+// `markdown_fence` says when that is evidence.
+pub data Row {
+  first_line: Int,
+  last_line: Int,
+  text: List<u8>,
+  has_fence: Bool,
+  markdown_fence: Counts?,
+  jumps: List<Jump>,
+}
 
 // An example leaves a space at `column`, and the text from there on is this far below the row's
 // first line.
@@ -111,7 +119,9 @@ data Piece { end: Int, text: List<u8> = [], found: List<Fence> = [], jumps: List
 // Returns the row that starts with the line at `at`, and its fences.
 fn Piece.into_row(take self, at: Int) -> (Row, List<Fence>) {
   Piece { end, text, found, jumps } = take self
-  (Row { first_line: at + 1, last_line: end, text, has_fence: not found.is_empty(), jumps }, found)
+  has_fence = not found.is_empty()
+  markdown_fence = found.first_where(fence => fence.host == :markdown)?.counts
+  (Row { first_line: at + 1, last_line: end, text, has_fence, markdown_fence, jumps }, found)
 }
 
 // An indented block that leaves a fence open is read as text. The last one ends at

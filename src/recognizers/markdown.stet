@@ -28,7 +28,21 @@ pub fn recognize(rows: [Row]) -> List<Mark> {
   // Any bracketed words might be a reference, so those that lead nowhere are just brackets.
   references.resolve(edit found, unresolved: :stray_bracket)
   lightweight.find_hints(rows, edit found)
+  if has_structure(rows, found.marks) { confirm_headings(rows, edit found.marks) }
   found.marks
+}
+
+fn has_structure(rows: [Row], marks: [Mark]) -> Bool {
+  marks.any(mark => mark.kind.grade == :structure) or rows.any(row => row.markdown_fence == :always)
+}
+
+// In a text that's known to have Markdown, an indented block doesn't crowd a heading.
+fn confirm_headings(rows: [Row], edit marks: [Mark]) {
+  for edit mark in marks {
+    if mark.kind == :crowded_heading and is_gap(rows, mark.row - 1) and is_gap(rows, mark.row + 1) {
+      mark = Mark { ..mark, kind: :heading, last_row: rows.size - 1 }
+    }
+  }
 }
 
 fn heading_kind(rows: [Row], at: Int) -> Kind? {
@@ -47,8 +61,13 @@ fn heading_kind(rows: [Row], at: Int) -> Kind? {
     return :script_comment
   }
 
-  is_apart = is_gap(rows, at - 1) and is_gap(rows, at + 1)
+  is_apart = [at - 1, at + 1].all(beside => is_gap(rows, beside) and not may_be_code(rows, beside))
   if level > 1 or is_apart { :heading } else { :crowded_heading }
+}
+
+// An indented block with no blank line above it may be a program's own text, as below "# else".
+fn may_be_code(rows: [Row], at: Int) -> Bool {
+  rows.get(at)?.markdown_fence == :not_at_all and not rows[at - 1].is_blank()
 }
 
 // In most fences, an example starts with a blank row: the rest of the opening line.
