@@ -99,13 +99,12 @@ fn paragraph_above(rows: [Row]) -> [u8]? {
   if rows is [.., above, gap] and gap.is_blank() { above.text[..] } else { none }
 }
 
-// Whether the last row that isn't blank is a "#" heading, or a ruled fence that closes at the
-// margin. No other row with a fence ends with such a line, so an example's own lines are never
-// taken for it.
+// Whether the last row that isn't blank is a "#" heading, or a fence of backticks or tildes that
+// closes at the margin.
 fn is_below_heading_or_fence(lines: [[u8]], rows: [Row]) -> Bool {
   above = rows.last_where(row => not row.is_blank()) else return false
   markdown.hash_level(lines[above.first_line - 1]) is not none
-    or (above.has_fence and ruled.can_close_at_margin(lines[above.last_line - 1]))
+    or (above.markdown_fence is not none and lines[above.last_line - 1] is ['`' | '~', ..])
 }
 
 // The text of the last row, unless that ends an example.

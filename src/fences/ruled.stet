@@ -26,10 +26,6 @@ fn Rule.can_close(self) -> Bool {
   @info.is_empty() and @margin.skip(0, margin_bytes) == @margin.size
 }
 
-pub fn can_close_at_margin(line: [u8]) -> Bool {
-  read_rule(line) is some(rule) and rule.margin.is_empty() and rule.can_close()
-}
-
 // The last column in which the closing rule may start, since a deeper one is part of the example.
 // It's measured from the text around the fence, or else from the opening rule.
 fn Rule.deepest_closing(self, text_column: Int) -> Int {
