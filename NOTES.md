@@ -1,7 +1,13 @@
 # Notes
 
 ## Open questions
-None.
+- **Is a line with one `#` a heading if an indented block comes just below it?** We say only if the
+  file has some other Markdown structure. Otherwise it's a hint, since C's `# else` and a program's
+  comments look the same. So a guide that has only such headings comes out as plain. The block is an
+  indented example either way.
+- **Is an earlier tag's name "a word earlier in the line"?** We say yes, as it is for mid-sentence. So
+  in `<tr> <td> 1`, the `<td>` is only a hint.
+- **Is a fence "at the margin" if only one of its two lines is?** We go by its closing line.
 
 ## Rules that must always hold
 1. Every line of my file is in exactly one stretch, and the stretches come in order.
@@ -50,10 +56,11 @@ None.
   columns or more past the start of the item's text. But the block after `::` is still
   reStructuredText's, and the body of a `..` directive is no example. A block that's deeper than the
   item's text ends where that text goes on.
-- Each of those blocks is one example even if it starts like another fence, such as ``` or `.. code::`.
-- A fence that reaches out of an indented block, as README.md says, may close at the margin or be
-  indented there too. Its text keeps its own indenting. roff's requests are fences in such a block,
-  though elsewhere they have to start their lines.
+- Each of those blocks is one example even if it starts like another fence, such as ``` or `.. code::`,
+  unless a fence reaches out of it as README.md says.
+- The closing mark of a fence that reaches out may be at the margin, or indented like its opening mark.
+  That goes for roff's requests too, which elsewhere have to start their lines. The fence's text keeps
+  its own indenting.
 - Code that's quoted within a line (backticks, `<code>`, `\verb`) is ignored, and isn't reported.
 - An example is judged as its reader sees it. In `<pre>`, `<code>` and `<programlisting>`, entities are
   decoded, and tags only color it if it has `&lt;` or starts with `<code>`. CDATA or `<nowiki>` in them
@@ -68,14 +75,12 @@ None.
 - Titles, tables and text may be in any alphabet. The names of tags, templates and commands are ASCII,
   and so is a reference in reStructuredText that has no backticks.
 - A tag that needs no partner is a stray if it's joined to a made-up one, as in `<dd>/<mm>`.
-  It's a hint if it's named in a sentence, as README.md says, and a structure anywhere else. There a tab
-  is a space, `<br/>` has no attributes, and examples are left out of the line.
+  It's a hint if it's named in a sentence, as README.md says, and a structure anywhere else. For
+  that rule a tab is a space, `<br/>` has no attributes, and examples are left out of the line.
 - Asterisks don't underline a title, so a file whose titles all have them may come out as plain or as
   Markdown.
 - One heading alone isn't enough to qualify, and a text that starts with `#!` and a path has no `#`
   headings.
-- A line with one `#` that has an indented block just below it may be a comment, or C's `# else`. So
-  it's a heading only if the file has some other Markdown structure, and otherwise a hint.
 - Where Markdown and reStructuredText would tie over a stretch, as underlined headings make them, each
   one's own fences count for it and show in its evidence. A code directive or a `::` block is
   reStructuredText's. The winner takes the whole stretch, and a tie that remains goes to Markdown.
