@@ -1,13 +1,7 @@
 # Notes
 
 ## Open questions
-- **Is a line with one `#` a heading if an indented block comes just below it?** We say only if the
-  file has some other Markdown structure. Otherwise it's a hint, since C's `# else` and a program's
-  comments look the same. So a guide that has only such headings comes out as plain. The block is an
-  indented example either way.
-- **Is an earlier tag's name "a word earlier in the line"?** We say yes, as it is for mid-sentence. So
-  in `<tr> <td> 1`, the `<td>` is only a hint.
-- **Is a fence "at the margin" if only one of its two lines is?** We go by its closing line.
+None.
 
 ## Rules that must always hold
 1. Every line of my file is in exactly one stretch, and the stretches come in order.
@@ -49,7 +43,11 @@
   - Below prose and a blank line. Prose is at the margin, doesn't start with `<`, `.` or `\`, and doesn't
     end with `>`, a brace or a forum tag that the program knows, such as `[/b]` or `[code]`.
   - Below a line that starts with one to six `#` and a space, with or without a blank line between.
-  - Below a line of backticks or tildes that's at the margin and closes a fence, likewise.
+  - Below a line of backticks or tildes that's at the margin and closes a fence, likewise. Where the
+    fence's opening line stands doesn't matter.
+- A line with one `#` just above an indented block is a heading only if the file has some other
+  Markdown structure. Otherwise it's a hint, since C's `# else` and a program's comments look the same.
+  So a guide that has only such headings comes out as plain. The block is an example either way.
 - An item starts with `-`, `*`, `+`, `1.` or `1)`, and a fence or a code directive may open just after
   that. A tab goes to the next multiple of four columns.
 - In a list's item, at any depth, a block after a blank line is an example just if it's indented four
