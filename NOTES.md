@@ -1,7 +1,11 @@
 # Notes
 
 ## Open questions
-None.
+- **What of a path to sort that's only there once FOLDER is made,** such as FOLDER itself, a name in it
+  or a new folder above it? We say it's missing, as it was when the run began. So it's reported, and
+  the sort exits with 1.
+- **Is a piece of a private file private?** We say no: pieces are new files, with the permissions and
+  the date of any new file. To keep them private, set the umask or sort below a private folder.
 
 ## Rules that must always hold
 1. Every line of my file is in exactly one stretch, and the stretches come in order.
@@ -15,7 +19,14 @@ None.
 3. Stray asterisks and brackets never turn my plain text into markup.
 4. A markup is never named without a real structure to show for it.
 5. Every decision shows evidence that adds up to its score, and the best of the other labels.
-6. No file, however damaged, stops the others from being judged, and none of my files is changed.
+6. No file, however damaged, stops the others from being judged or sorted, and none of my files is
+   changed.
+7. A file's pieces, joined in the order listed, give back that file byte for byte, and each holds just
+   the lines of its stretch.
+8. A sort changes, overwrites and removes nothing that was there before it, and writes no file outside
+   FOLDER. Without `--sort-into`, no file is written at all.
+9. Nothing in FOLDER is ever judged.
+10. The index never lists a file until all its pieces are complete.
 
 ## Other rules
 - Any markup other than the eight in README.md comes out as plain, or as the nearest of them.
@@ -89,3 +100,11 @@ None.
   Zeros at either end and Ctrl-Z at the end are padding, and belong to no line.
 - In a folder, files are judged in order of name, and links and special files are passed over.
   An entry that can't be looked up is reported, and the rest of its folder is still judged.
+- A sort looks up all its paths before it makes FOLDER, so a file that turns up later isn't sorted.
+- A sort that has no file to number still makes FOLDER, with an empty index.
+- A file that isn't text and doesn't fit in memory counts as one that can't be judged, and isn't copied.
+- A sort that stops leaves what it has written, and prints no counts. A file's line is printed only once
+  the index has it. The file that it stopped at may have some of its pieces, each of them whole.
+- If a sort is killed or the power fails, the index's last line may be cut short, and a pile may have a
+  hidden, unfinished file. Rule 10 still holds, since each piece is synced before it's listed.
+- If the reader of the output goes away, as after `| head`, a sort exits with 3. A report exits with 141.
