@@ -12,3 +12,19 @@ pub table sample(label: Label) -> Str {
   :mediawiki => "== Bees ==\nThey are ''busy''.\n\nSee [[Queen bee|queens]].\n"
   :plain     => "Dear Ann,\n\nThe bees are busy.\n"
 }
+
+// The ways to save a text. All but the first have a byte-order mark.
+pub type Form = bytes | utf8_with_mark | utf16_little | utf16_big
+
+pub fn encoded(text: Str, form: Form) -> List<u8> {
+  in_units(if form == :bytes { "{text}" } else { "\u{FEFF}{text}" }, form)
+}
+
+// Like `encoded`, without the mark.
+pub fn in_units(text: Str, form: Form) -> List<u8> {
+  match form {
+    :bytes | :utf8_with_mark => copy text.bytes
+    :utf16_little => text.char_list().flat_map(c => copy u16(Int(c)).le_bytes()[..])
+    :utf16_big => text.char_list().flat_map(c => copy u16(Int(c)).be_bytes()[..])
+  }
+}

@@ -18,17 +18,29 @@ pub fn decode(take file: List<u8>) -> List<u8> {
 
 fn leading_zeros(bytes: [u8]) -> Int { bytes.find_where(byte => byte != 0) else bytes.size }
 
-// UTF-16 that has no byte-order mark is known by starting with two ASCII characters.
-fn to_bytes(take file: List<u8>) -> List<u8> {
+type Encoding = bytes | utf16_little | utf16_big
+
+// How a file is encoded, and where its units start, which is after any byte-order mark. UTF-16 that
+// has no mark is known by starting with two ASCII characters.
+fn layout(file: [u8]) -> (Encoding, Int) {
   start = leading_zeros(file)
-  units = file[start - start % 2..]
-  match (file[start..], units) {
-    ([0xFF, 0xFE, ..], _) => from_utf16(file[start + 2..], is_big_endian: false)
-    ([0xFE, 0xFF, ..], _) => from_utf16(file[start + 2..], is_big_endian: true)
-    ([0xEF, 0xBB, 0xBF, ..], _) => copy file[start + 3..]
-    (_, ['\t'..='~', 0, '\t'..='~', 0, ..]) => from_utf16(units, is_big_endian: false)
-    (_, [0, '\t'..='~', 0, '\t'..='~', ..]) => from_utf16(units, is_big_endian: true)
-    else => file
+  even_start = start - start % 2
+  match (file[start..], file[even_start..]) {
+    ([0xFF, 0xFE, ..], _) => (:utf16_little, start + 2)
+    ([0xFE, 0xFF, ..], _) => (:utf16_big, start + 2)
+    ([0xEF, 0xBB, 0xBF, ..], _) => (:bytes, start + 3)
+    (_, ['\t'..='~', 0, '\t'..='~', 0, ..]) => (:utf16_little, even_start)
+    (_, [0, '\t'..='~', 0, '\t'..='~', ..]) => (:utf16_big, even_start)
+    else => (:bytes, 0)
+  }
+}
+
+fn to_bytes(take file: List<u8>) -> List<u8> {
+  (encoding, start) = layout(file)
+  match encoding {
+    :bytes => if start == 0 { file } else { copy file[start..] }
+    :utf16_little => from_utf16(file[start..], is_big_endian: false)
+    :utf16_big => from_utf16(file[start..], is_big_endian: true)
   }
 }
 
@@ -55,4 +67,29 @@ pub fn split(text: [u8]) -> List<[u8]> {
   var lines = text.split('\r').list()
   if lines.last() is some(last) and last.is_empty() { lines.pop() }
   lines
+}
+
+// For each of a file's lines that has an ending, the offset just after it in the file's own bytes.
+// These are the lines that `decode` and `split` give.
+pub fn ends(file: [u8]) -> List<Int> {
+  feeds = offsets_after(file, '\n')
+  if feeds.is_empty() { offsets_after(file, '\r') } else { feeds }
+}
+
+// In UTF-16 only a whole unit counts, since the same byte is also half of other characters.
+fn offsets_after(file: [u8], character: u8) -> List<Int> {
+  (encoding, start) = layout(file)
+  width = if encoding == :bytes { 1 } else { 2 }
+  var offsets = List<Int>()
+  for at in start..file.size by width {
+    is_match = match encoding {
+      :bytes => file[at] == character
+      :utf16_little => file.le16(at) == u16(character)
+      :utf16_big => file.be16(at) == u16(character)
+    }
+
+    if is_match { offsets.push(at + width) }
+  }
+
+  offsets
 }

@@ -1,3 +1,5 @@
+import ./helpers { Form, encoded }
+
 table Ending | text: Str {
   unix       | "\n"
   windows    | "\r\n"
@@ -36,24 +38,66 @@ test "old encodings, padding and slight damage are still text" {
   expect decode(concat(["x".repeat(30), "\u{0}y"])).size == 32
 }
 
-type Encoding = bytes | utf8_with_mark | utf16_little | utf16_big
-
-fn encoded(text: Str, encoding: Encoding) -> List<u8> {
-  match encoding {
-    :bytes => copy text.bytes
-    :utf8_with_mark => concat(["\u{FEFF}", text])
-    :utf16_little => "\u{FEFF}{text}".char_list().flat_map(c => copy u16(Int(c)).le_bytes()[..])
-    :utf16_big => "\u{FEFF}{text}".char_list().flat_map(c => copy u16(Int(c)).be_bytes()[..])
-  }
-}
-
-test "no padding at either end is part of the text" (encoding: Encoding, before: u8, after: u8) {
+test "no padding at either end is part of the text" (form: Form, before: u8, after: u8) {
   text = each("a", "```\né\n```", "<p>\r\n")
-  file = encoded("{text}{"\u{1A}".repeat(each(0, 1, 50))}", encoding)
+  file = encoded("{text}{"\u{1A}".repeat(each(0, 1, 50))}", form)
   expect decode(concat([List.filled(before, u8(0)), file, List.filled(after, u8(0))])) == text.bytes
 }
 
 test "binary data is refused" {
   expect decode([0x7F, 'E', 'L', 'F', 2, 1, 1, 0, 0, 3]) fails NotText {}
   expect decode([0, 0, 0]) fails NotText {}
+}
+
+test "a line ends just after its LF, or after its CR in a file with no LF" {
+  expect ends("a\nbc\r\n\nd") == [2, 6, 7]
+  expect ends("a\rb\r") == [2, 4]
+  expect ends("a\rb\n") == [4]
+  expect ends(each("", "a")).is_empty()
+}
+
+test "a line's end is counted in the file's own bytes" {
+  expect ends([0, 0, 0xEF, 0xBB, 0xBF, 'a', '\n', 0]) == [7]
+  expect ends([0, 0xFF, 0xFE, 'a', 0, '\n', 0, 0]) == [7]
+  expect ends([0xFE, 0xFF, 0, 'a', 0, '\r', 0, 'b']) == [6]
+  expect ends([0, 0, 'a', 0, '\n', 0, 'b', 0]) == [6]
+  expect ends([0, 0, 0, 'a', 0, '\n', 0, 'b']) == [6]
+}
+
+test "half of a character in UTF-16 doesn't end a line" {
+  form = each(Form.utf16_little, :utf16_big)
+  expect ends(encoded("\u{100}\u{A05}\u{100}\u{10A}\r", form)) == [12]
+  expect ends([0xFF, 0xFE, 'a', 0, '\r', 0, '\n']) == [6]
+}
+
+// What a file's layout and its lines' ends depend on. 0xD8 starts half of a pair in UTF-16.
+table Scrap   | bytes: [u8] {
+  zero        | [0]
+  feed        | ['\n']
+  cr          | ['\r']
+  letter      | ['a']
+  ctrl_z      | [0x1A]
+  surrogate   | [0xD8]
+  little_mark | [0xFF, 0xFE]
+  big_mark    | [0xFE, 0xFF]
+  utf8_mark   | [0xEF, 0xBB, 0xBF]
+  little_line | ['a', 0, '\n', 0]
+  big_line    | [0, 'a', 0, '\n']
+}
+
+test "however damaged a file is, the bytes up to a line's end hold just the lines so far" (
+  scraps: List<Scrap>,
+) {
+  file = scraps.flat_map(scrap => copy scrap.bytes)
+  text = decode(file) catch _ { return }
+  all_lines = split(text)
+  offsets = ends(file)
+  expect all_lines.size - 1 <= offsets.size <= all_lines.size
+  for at, offset in offsets {
+    // The first four bytes of UTF-16 may be all that tells it from other text.
+    if offset < leading_zeros(file) + 4 { continue }
+    head = to_bytes(file[..offset])
+    expect head.last() is some('\n' | '\r')
+    expect split(head[leading_zeros(head)..]) == all_lines[..at + 1]
+  }
 }
