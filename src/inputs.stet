@@ -15,14 +15,18 @@ pub fn stdin() -> Input { :file(File { name: "-", path: none }) }
 // The files come in the order that they're judged in.
 pub fn find(operand: cli.FileOrDash) -> List<Input> {
   path = operand.path() else return [stdin()]
-  stat = io.stat(path) catch e { return [:problem(e.unquoted())] }
-  if stat?.kind != :folder { return [:file(File { name: operand.text(), path })] }
+  stat = look_up(path) catch e { return [:problem(e.unquoted())] }
+  if stat.kind != :folder { return [:file(File { name: operand.text(), path })] }
   var listing = Listing {}
   listing.add_folder(operand.text().trim_suffix("/"), path)
   listing.files.sort_by(file => file.name[..])
   listing.problems.map(reason => Input.problem(reason))
     + listing.files.map(file => Input.file(file))
 }
+
+// A missing path fails here, and not when it's read, since a sort may have made it by then. Opening
+// it gives the reason.
+fn look_up(path: Path) -> io.Stat { io.stat(path) else io.open(path).stat() }
 
 data Listing { files: List<File> = [], problems: List<Text> = [] }
 

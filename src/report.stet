@@ -52,8 +52,12 @@ fn full(name: Str, analysis: Analysis) -> Text {
 }
 
 fn brief(name: Str, analysis: Analysis) -> Text {
-  labels = analysis.labels().map(label => label.name).join(", ")
-  "{printf.replace_control_chars(name)}: {labels}\n"
+  file_line(name, analysis.labels().map(label => "{label.name}"))
+}
+
+// A file's name, and then its labels or its pieces.
+pub fn file_line(name: Str, items: [Text]) -> Text {
+  "{printf.replace_control_chars(name)}: {items.join(", ")}\n"
 }
 
 fn line_range(first: Int, last: Int) -> Text {

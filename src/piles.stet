@@ -1,0 +1,39 @@
+// Makes the folder of piles, and writes in it. No other module changes a file.
+import file_details
+import io
+import ./pieces { Piece }
+
+// Something has the folder's name already.
+pub data Taken {}
+
+// `counts` has the piles that have been made, and the number of pieces in each.
+pub type Piles { folder: io.Folder, counts: Map<Text, Int> }
+
+pub fn Piles.make(path: Path) -> Piles {
+  // make_folder calls a name like `.` invalid. If the lookup fails, make_folder will say why.
+  if io.exists(path) catch _ { false } { fail Taken {} }
+  file_details.make_folder(path, 0o777) catch io.Error(error) {
+    match error.reason {
+      :exists => fail Taken {}
+      :missing => io.make_folders(path)
+      else => fail error
+    }
+  }
+
+  Piles { folder: io.Folder.open_to_edit(path), counts: Map() }
+}
+
+// A piece gets its name only once it's whole and synced, and never replaces anything.
+pub fn Piles.add(edit self, file_pieces: [Piece]) {
+  for piece in file_pieces {
+    if not @counts.has(piece.pile) { @folder.make_folders(piece.pile) }
+    @folder.save_new(piece.path(), piece.bytes)
+    @counts.increment(piece.pile)
+  }
+}
+
+// A line for each pile, in order of name.
+pub fn Piles.summary(self) -> Text {
+  piles = @counts.entry_list().sorted_by(pile => pile.key[..])
+  piles.map(pile => "{pile.value} in {pile.key}\n").join("")
+}
