@@ -93,7 +93,7 @@ fn report_only(operands: [cli.FileOrDash], format: report.Format) -> u8 {
 }
 
 // All that a sort writes for one file.
-data Sorted { pieces: List<Piece>, line: Text, is_text: Bool }
+data Sorted { pieces: List<Piece>, index_line: Text, line: Text, is_text: Bool }
 
 fn read_and_cut(number: Int, file: File) -> Sorted {
   bytes = file.read()
@@ -104,7 +104,12 @@ fn read_and_cut(number: Int, file: File) -> Sorted {
   }
 
   paths = parts.map(piece => piece.path())
-  Sorted { pieces: parts, line: report.file_line(file.name, paths), is_text: judged is not none }
+  Sorted {
+    pieces: parts,
+    index_line: report.index_line(file.name, judged, paths),
+    line: report.file_line(file.name, paths),
+    is_text: judged is not none,
+  }
 }
 
 fn analyze_if_text(bytes: [u8]) -> analysis.Analysis? {
@@ -121,7 +126,7 @@ fn Run.sort(edit self, found: [Input], edit output: Piles) {
     number = numbered + 1
     sorted = @attempt(input, file => read_and_cut(number, file)) else continue
     if not sorted.is_text and input is :file(file) { @skip(not_text(file)) }
-    output.add(sorted.pieces)
+    output.add(sorted.pieces, sorted.index_line)
     io.write_stdout(sorted.line)
     numbered = number
   }

@@ -3,11 +3,13 @@ import file_details
 import io
 import ./pieces { Piece }
 
+const index_name = "index.jsonl"
+
 // Something has the folder's name already.
 pub data Taken {}
 
 // `counts` has the piles that have been made, and the number of pieces in each.
-pub type Piles { folder: io.Folder, counts: Map<Text, Int> }
+pub type Piles { folder: io.Folder, index: io.Appender, counts: Map<Text, Int> }
 
 pub fn Piles.make(path: Path) -> Piles {
   // make_folder calls a name like `.` invalid. If the lookup fails, make_folder will say why.
@@ -20,16 +22,23 @@ pub fn Piles.make(path: Path) -> Piles {
     }
   }
 
-  Piles { folder: io.Folder.open_to_edit(path), counts: Map() }
+  // make_folders lets two runs make the folder at once, but only one of them can make its index.
+  folder = io.Folder.open_to_edit(path)
+  folder.save_new(index_name, "") catch io.Error { reason: :exists | :busy, .. } { fail Taken {} }
+  Piles { index: folder.open_appender(index_name), folder, counts: Map() }
 }
 
-// A piece gets its name only once it's whole and synced, and never replaces anything.
-pub fn Piles.add(edit self, file_pieces: [Piece]) {
+// Writes a file's pieces, and then lists it. A piece gets its name only once it's whole and synced,
+// and never replaces anything. A line that can't be added whole is taken out again.
+pub fn Piles.add(edit self, file_pieces: [Piece], index_line: Str) {
   for piece in file_pieces {
     if not @counts.has(piece.pile) { @folder.make_folders(piece.pile) }
     @folder.save_new(piece.path(), piece.bytes)
     @counts.increment(piece.pile)
   }
+
+  @index.add(index_line)
+  @index.sync()
 }
 
 // A line for each pile, in order of name.

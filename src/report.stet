@@ -11,25 +11,36 @@ pub fn write(format: Format, name: Str, analysis: Analysis) -> Text {
   match format {
     :full => full(name, analysis)
     :brief => brief(name, analysis)
-    :json => json_line(name, analysis)
+    :json => json_line(name, analysis, pieces: none)
   }
 }
 
+// Only a sort's index has `pieces`.
 data JsonReport is Json {
   file: Text,
   labels: List<Label>,
   line_count: Int,
   stretches: List<Stretch>,
   embedded: List<Example>,
+  pieces: List<Text>?,
 }
 
-fn json_line(name: Str, analysis: Analysis) -> Text {
+data NotTextEntry is Json { file: Text, pieces: List<Text> }
+
+// A file's line in a sort's index. A file that isn't text has no analysis.
+pub fn index_line(name: Str, analysis: read Analysis?, pieces: [Text]) -> Text {
+  found = analysis else return "{json.encode(NotTextEntry { file: name, pieces })}\n"
+  json_line(name, found, copy pieces)
+}
+
+fn json_line(name: Str, analysis: Analysis, take pieces: List<Text>?) -> Text {
   report = JsonReport {
     file: name,
     labels: analysis.labels(),
     line_count: analysis.line_count,
     stretches: analysis.stretches,
     embedded: analysis.examples,
+    pieces,
   }
 
   "{json.encode(report)}\n"

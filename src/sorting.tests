@@ -222,3 +222,30 @@ test "a reader that goes away ends the sort with 3" with scenarios {
     expect read_file("piles/markdown/000002.1-4.md") is none
   })
 }
+
+test "the index has each file's JSON report, and its pieces" with scenarios {
+  with_files([("notes", notes), ("image", image), ("empty\n", "")], () => {
+    operands = "notes gone image 'empty\n'"
+    reports = run_command("--json {operands}").stdout.lines().map(line => "{line.trim_suffix("}")}")
+    expect run_command("--sort-into piles {operands}").exit_code == 1
+    expect read_file("piles/index.jsonl")
+      == [
+        reports[0],
+        `,"pieces":["markdown/000001.1-4.md","html/000001.5-8.html","markdown/000001.9-15.md"]}`,
+        "\n",
+        `{"file":"image","pieces":["other/000002.bin"]}`,
+        "\n",
+        reports[1],
+        `,"pieces":["plain/000003.txt"]}`,
+        "\n",
+      ].join("")
+  })
+}
+
+test "a sort of nothing makes only an empty index" with scenarios {
+  with_files([], () => {
+    main_host().run_function(() => io.make_folders("box"))
+    expect run_command("--sort-into piles box") == CommandResult {}
+    expect entries("piles") == ["index.jsonl"] and read_file("piles/index.jsonl") == ""
+  })
+}
