@@ -1,6 +1,8 @@
 // These tests run the real main with --sort-into, on a simulated machine.
 import file_details
 import io
+import json { Json }
+import tasks
 import server/scenarios {
   CommandResult, main_host, read_file, read_file_bytes, run_command, start_command, write_file,
 }
@@ -247,5 +249,70 @@ test "a sort of nothing makes only an empty index" with scenarios {
     main_host().run_function(() => io.make_folders("box"))
     expect run_command("--sort-into piles box") == CommandResult {}
     expect entries("piles") == ["index.jsonl"] and read_file("piles/index.jsonl") == ""
+  })
+}
+
+data Listed is Json { file: Text, pieces: List<Text> }
+
+// Returns the files that the index lists, after checking that their pieces give them back. A last
+// line that has no end lists nothing.
+fn checked_index(folder: Str) -> List<Listed> {
+  index = read_file_bytes("{folder}/index.jsonl") else []
+  whole = index[..index.find_last('\n').map(at => at + 1) else 0].utf8_lossy()
+  listed = whole.lines().map(line => json.decode<Listed>(line))
+  for entry in listed {
+    parts = entry.pieces.filter_map(piece => read_file_bytes("{folder}/{piece}"))
+    expect parts.size == entry.pieces.size and read_file_bytes(entry.file) == parts.join([])
+  }
+
+  listed
+}
+
+fn printed(listed: [Listed]) -> Text {
+  listed.map(entry => "{entry.file}: {entry.pieces.join(", ")}\n").join("")
+}
+
+test "whatever fails, the index lists only whole files, and all that were printed" with scenarios {
+  with_files([("box/letter", letter), ("box/notes", notes)], () => {
+    outcome = simulate(() => run_command("--sort-into box/piles box"))
+    listed = checked_index("box/piles")
+    file_lines = outcome.stdout.lines().filter(line => line.has(':')).map(line => "{line}\n")
+    expect printed(listed).starts_with(file_lines.join(""))
+    if outcome.exit_code == 0 { expect listed.size == 2 }
+    expect read_file("box/letter") == letter and read_file("box/notes") == notes
+  })
+}
+
+test "a disk that fills up ends the sort with 3, and leaves whole lines and pieces" with scenarios {
+  room = 100 * each(0..20)
+  with_files([("letter", letter), ("notes", notes)], () => {
+    main_host().edit_disk(disk => disk.free_bytes = room)
+    outcome = run_command("--sort-into piles letter notes")
+    expect outcome.exit_code == 3 and outcome.stderr.contains("the sort is incomplete: piles/")
+    listed = checked_index("piles")
+    expect outcome.stdout == printed(listed)
+    expect read_file("piles/index.jsonl")?.lines().size == listed.size
+    for name in entries("piles").filter(name => name.has('.') and name != "index.jsonl") {
+      piece = read_file("piles/{name}")
+      expect [letter, notes_top, notes_table, notes_end].any(text => piece == text)
+    }
+  })
+}
+
+test "of two sorts into one folder at once, one does it all and the other is refused"
+    with scenarios {
+  folder = each("piles", "out/piles")
+  names: List<Text> = ["letter", "notes"]
+  with_files([("letter", letter), ("notes", notes)], () => {
+    codes = simulate(only: [], () => {
+      tasks.map(names, name => run_command("--sort-into {folder} {name}").exit_code)
+    })
+
+    expect codes.sorted() == [0, 2]
+    listed = checked_index(folder)
+    expect listed.map(entry => entry.file) == [names[if codes[0] == 0 { 0 } else { 1 }]]
+    expect entries(if folder == "piles" { "piles" } else { "out/piles" })
+        .count(name => name.has('.'))
+      == listed[0].pieces.size + 1
   })
 }
