@@ -42,3 +42,47 @@ fi
 
 expect_exit 0 "$PROGRAM" --help
 expect_text out usage
+
+# A sort's pieces give back their files.
+cat > notes <<'END'
+# Hive notes
+
+The bees are *busy*. See [the log](/hive/log).
+
+<table>
+<tr><td>May</td><td>12 kg</td></tr>
+</table>
+END
+expect_exit 0 "$PROGRAM" --sort-into new/piles notes post
+expect_text out 'notes: markdown/000001.1-4.md, html/000001.5-7.html'
+cat new/piles/markdown/000001.1-4.md new/piles/html/000001.5-7.html | cmp - notes
+cmp new/piles/bbcode/000002.bbcode post
+
+# Whatever has the folder's name is left as it is, and no link is followed to make it.
+mkdir empty
+ln -s nowhere dangling
+ln -s itself itself
+before=$(ls -lR new box empty post)
+for name in new/piles empty post box/link box/pipe dangling dangling/ itself itself/ . /; do
+  expect_exit 2 timeout 30 "$PROGRAM" --sort-into "$name" notes
+  expect_text err "$name: already exists"
+done
+[ "$(ls -lR new box empty post)" = "$before" ]
+[ ! -e nowhere ]
+
+# The folder is inside one that's sorted, which is also reached by a link.
+ln -s box alias
+expect_exit 0 timeout 30 "$PROGRAM" --sort-into box/a/piles box alias
+[ "$(tail -n 1 out)" = '6 in plain' ]
+
+# A piece that can't be written stops the sort, and no part of it is left or listed.
+head -c 2000000 /dev/zero > zeros
+expect_exit 3 sh -c 'ulimit -f 1000; "$PROGRAM" --sort-into stopped post zeros notes'
+expect_text err 'the sort is incomplete: stopped/other/000002.bin'
+[ "$(find stopped -type f | sort)" = "$(printf 'stopped/bbcode/000001.bbcode\nstopped/index.jsonl')" ]
+[ "$(wc -l < stopped/index.jsonl)" -eq 1 ]
+
+if [ -e /dev/full ]; then
+  expect_exit 3 sh -c '"$PROGRAM" --sort-into unseen post > /dev/full'
+  expect_text err 'the sort is incomplete: standard output'
+fi
