@@ -3,6 +3,7 @@
 // Exits with 1 if a file couldn't be judged, 2 for a wrong command line or a FOLDER that's there
 // already, and 3 if something couldn't be written.
 import cli
+import file_details
 import io
 import system
 import tasks
@@ -27,6 +28,22 @@ data Options {
 Options is cli.Cli {
   paths as "PATH", brief as "-b --brief", sort_into as "--sort-into FOLDER"
 }
+
+// The program only makes new folders and files, and adds to its index. It has no way to replace or
+// remove anything else, and only Piles.add lists a file.
+claim never uses files except [
+  files.read,
+  file_details.make_folder,
+  io.make_folders,
+  io.Folder.make_folders,
+  io.Folder.open_to_edit,
+  io.Folder.save_new,
+  io.Folder.open_appender,
+  io.Appender.add,
+  io.Appender.sync,
+]
+
+claim never uses io.Appender.add except [Piles.add]
 
 // A file that can't be judged is reported, and the run goes on to the next.
 type Run { has_skipped: Bool = false }
@@ -81,6 +98,8 @@ fn Run.print_reports(edit self, format: report.Format, found: [Input]) {
 }
 
 fn report_only(operands: [cli.FileOrDash], format: report.Format) -> u8 {
+  claim never uses files except [files.read]
+
   var run = Run {}
   {
     if operands.is_empty() { run.print_reports(format, [inputs.stdin()]) }

@@ -31,6 +31,16 @@ pub fn Piles.make(path: Path) -> Piles {
 // Writes a file's pieces, and then lists it. A piece gets its name only once it's whole and synced,
 // and never replaces anything. A line that can't be added whole is taken out again.
 pub fn Piles.add(edit self, file_pieces: [Piece], index_line: Str) {
+  claim before io.Appender.add(_, _) {
+    every piece in file_pieces {
+      any io.Folder.save_new(_, path, bytes, _, is_synced) returned _ {
+        path == piece.path() and bytes == piece.bytes and is_synced
+      }
+    }
+  }
+
+  claim if succeeds { io.Appender.add(_, index_line.bytes) returned _ }
+
   for piece in file_pieces {
     if not @counts.has(piece.pile) { @folder.make_folders(piece.pile) }
     @folder.save_new(piece.path(), piece.bytes)
