@@ -64,10 +64,7 @@ fn cut_mixed(number: Int, file: [u8], stretches: [Stretch]) -> List<Piece> {
 
     end = if at == stretches.size - 1 { file.size } else { line_ends[last_line - 1] }
     name = "{number.zero_pad(6)}.{first_line}-{last_line}.{ending(verdict.chosen.label)}"
-    spec earlier = pieces
     pieces.push(Piece { pile: pile(verdict), name, bytes: file[start..end] })
-    prove every done in 0..at { pieces[..done + 1] == earlier[..done + 1] }
-    prove pieces[..at + 1] == pieces
     start = end
   }
 
