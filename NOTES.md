@@ -1,11 +1,7 @@
 # Notes
 
 ## Open questions
-- **What of a path to sort that's only there once FOLDER is made,** such as FOLDER itself, a name in it
-  or a new folder above it? We say it's missing, as it was when the run began. So it's reported, and
-  the sort exits with 1.
-- **Is a piece of a private file private?** We say no: pieces are new files, with the permissions and
-  the date of any new file. To keep them private, set the umask or sort below a private folder.
+None.
 
 ## Rules that must always hold
 1. Every line of my file is in exactly one stretch, and the stretches come in order.
@@ -101,6 +97,10 @@
 - In a folder, files are judged in order of name, and links and special files are passed over.
   An entry that can't be looked up is reported, and the rest of its folder is still judged.
 - A sort looks up all its paths before it makes FOLDER, so a file that turns up later isn't sorted.
+- A path that's only there once FOLDER is made, such as FOLDER itself, a name in it or a new folder
+  above it, is missing, as it was when the run began. So it's reported, and the sort exits with 1.
+- Pieces are new files, with the permissions and the date of any new file, even if their file is
+  private. To keep them private, set the umask or sort below a private folder.
 - A sort that has no file to number still makes FOLDER, with an empty index.
 - A file that isn't text and doesn't fit in memory counts as one that can't be judged, and isn't copied.
 - A sort that stops leaves what it has written, and prints no counts. A file's line is printed only once
