@@ -1,7 +1,10 @@
 # Notes
 
 ## Open questions
-None.
+- **With `--min-points` at 8 or less, can hints alone qualify a markup?** They can give 8 points, and
+  the ticket says that exactly N is enough. But then `It was *very* cold.` would be Markdown, against
+  rule 4, which the ticket doesn't lift. We say no: a markup needs N points and at least one structure.
+  Above 8, N points always include a structure.
 
 ## Rules that must always hold
 1. Every line of my file is in exactly one stretch, and the stretches come in order.
@@ -23,13 +26,19 @@ None.
    FOLDER. Without `--sort-into`, no file is written at all.
 9. Nothing in FOLDER is ever judged.
 10. The index never lists a file until all its pieces are complete.
+11. A markup with fewer than the N points of `--min-points` is never chosen, for a stretch or for an
+    example. Without the option, N is 20.
+12. With the same N, a sort cuts and labels each file just as its report does.
 
 ## Other rules
 - Any markup other than the eight in README.md comes out as plain, or as the nearest of them.
 - A fence that never closes is no fence, so an example that was cut off is read as pasted text.
-- A fence is evidence for its own markup, so plain text with a ``` fence is Markdown. But it's ignored
-  where another markup holds the text around it, so `<pre>` doesn't interrupt Markdown. Bare tildes
-  count only as README.md says, and `~~~ {.sh}` isn't bare.
+- A fence is evidence for its own markup, so plain text with a ``` fence is Markdown, if N is 20 or less.
+  But it's ignored where another markup holds the text around it, so `<pre>` doesn't interrupt Markdown.
+  A markup only holds text if it qualifies by N, and a fence that's ignored gives no points toward N.
+  Bare tildes count only as README.md says, and `~~~ {.sh}` isn't bare.
+- Where an indented block or bare tildes are reported only if they hold a markup, or are in Markdown,
+  those labels are the ones that N gives. So N can change which of them are reported.
 - Text with no marks at all has no runner-up.
 - The fences are ``` and ~~~; `<pre>`, `<xmp>`, `<script>`, `<style>`, and `<code>` at the end of a
   line; CDATA and `<programlisting>`; `[code]`, `[noparse]`, `[html]` and `[php]`; `.nf`, `.EX`, `.Vb`,
@@ -84,8 +93,8 @@ None.
   that rule a tab is a space, `<br/>` has no attributes, and examples are left out of the line.
 - Asterisks don't underline a title, so a file whose titles all have them may come out as plain or as
   Markdown.
-- One heading alone isn't enough to qualify, and a text that starts with `#!` and a path has no `#`
-  headings.
+- One heading alone isn't enough to qualify unless N is lowered, and a text that starts with `#!` and a
+  path has no `#` headings.
 - Where Markdown and reStructuredText would tie over a stretch, as underlined headings make them, each
   one's own fences count for it and show in its evidence. A code directive or a `::` block is
   reStructuredText's. The winner takes the whole stretch, and a tie that remains goes to Markdown.
