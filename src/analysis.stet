@@ -10,7 +10,7 @@ import ./recognizers/roff
 import ./recognizers/rst
 import ./recognizers/tags
 import ./rows { Row, Split }
-import ./scoring { has_structure }
+import ./scoring { MinPoints, default_min_points, has_structure }
 
 // A fenced example, and the markup that it's written in. Its lines include those of the fence.
 pub data Example {
@@ -31,29 +31,29 @@ spec fn is_shown(label: Label, marks: [Mark], fences: [Sign]) -> Bool {
     or any fence in fences { fence.host == label and fence.counts == :always }
 }
 
-spec fn comes_from(example: Example, fence: Fence) -> Bool {
-  example == judge_example(fence)
+spec fn comes_from(example: Example, fence: Fence, min_points: MinPoints) -> Bool {
+  example == judge_example(fence, min_points)
     and example.first_line == fence.first_line + 1
     and example.last_line == fence.last_line + 1
     and is_shown(example.verdict.chosen.label, find_marks(inside(fence).rows), signs(inside(fence)))
 }
 
-spec fn is_found_in(example: Example, fence: Fence) -> Bool {
-  comes_from(example, fence)
+spec fn is_found_in(example: Example, fence: Fence, min_points: MinPoints) -> Bool {
+  comes_from(example, fence, min_points)
     or (fence.counts != :always
-      and any (_, inner) in inside(fence).fences { comes_from(example, inner) })
+      and any (_, inner) in inside(fence).fences { comes_from(example, inner, min_points) })
 }
 
 // Only bare tildes and indented blocks may be left out, and then the fences of other kinds
 // in them have to be there.
-spec fn is_reported(fence: Fence, examples: [Example]) -> Bool {
-  examples.has(judge_example(fence))
+spec fn is_reported(fence: Fence, examples: [Example], min_points: MinPoints) -> Bool {
+  examples.has(judge_example(fence, min_points))
     or (fence.counts != :always and every (_, inner) in inside(fence).fences {
-      inner.counts != :always or examples.has(judge_example(inner))
+      inner.counts != :always or examples.has(judge_example(inner, min_points))
     })
 }
 
-pub fn analyze(lines: [[u8]]) -> Analysis {
+pub fn analyze(lines: [[u8]], min_points: MinPoints = default_min_points) -> Analysis {
   // Every line is in exactly one stretch.
   claim judging.tile(result.stretches, lines.size) and result.line_count == lines.size
   claim every stretch in result.stretches { judging.is_explained(stretch.verdict) }
@@ -67,14 +67,14 @@ pub fn analyze(lines: [[u8]]) -> Analysis {
   }
 
   claim every example in result.examples {
-    any (_, fence) in outer.fences { is_found_in(example, fence) }
+    any (_, fence) in outer.fences { is_found_in(example, fence, min_points) }
   }
 
   // The stretches are worked out from nothing but the rows and the fences' signs.
-  claim result.stretches == survey(outer.rows, signs(outer)).stretches
+  claim result.stretches == survey(outer.rows, signs(outer), min_points).stretches
 
   // No example is missing from the report.
-  claim every (_, fence) in outer.fences { is_reported(fence, result.examples) }
+  claim every (_, fence) in outer.fences { is_reported(fence, result.examples, min_points) }
 
   // The label never changes in the middle of an example.
   claim every example in result.examples {
@@ -85,37 +85,47 @@ pub fn analyze(lines: [[u8]]) -> Analysis {
 
   split = rows.split(lines)
   proof rows.rows_are_apart(split.rows, lines.size)
-  Survey { stretches, has_markdown, .. } = survey(split.rows, signs(split))
+  Survey { stretches, has_markdown, .. } = survey(split.rows, signs(split), min_points)
   var examples = List<Example>()
   for at, (_, fence) in split.fences {
-    invariant every (_, done) in split.fences[..at] { is_reported(done, examples) }
+    invariant every (_, done) in split.fences[..at] { is_reported(done, examples, min_points) }
 
     host = stretches[stretches.partition_point(stretch => stretch.last_line <= fence.first_line)]
-    found = examples_to_report(fence, host.verdict.chosen.label, has_markdown)
-    proof stays_reported(split.fences, examples, found)
+    found = examples_to_report(fence, host.verdict.chosen.label, has_markdown, min_points)
+    proof stays_reported(split.fences, examples, found, min_points)
     examples.append(found)
   }
 
   Analysis { line_count: lines.size, stretches, examples }
 }
 
-proof fn stays_reported(fences: [(Size, Fence)], earlier: [Example], later: [Example]) {
+proof fn stays_reported(
+  fences: [(Size, Fence)],
+  earlier: [Example],
+  later: [Example],
+  min_points: MinPoints,
+) {
   claim every (_, fence) in fences {
-    if is_reported(fence, earlier) or is_reported(fence, later) {
-      is_reported(fence, earlier + later)
+    if is_reported(fence, earlier, min_points) or is_reported(fence, later, min_points) {
+      is_reported(fence, earlier + later, min_points)
     }
   }
 }
 
-fn examples_to_report(fence: Fence, host: Label, has_markdown: Bool) -> List<Example> {
-  claim is_reported(fence, result)
-  claim every example in result { is_found_in(example, fence) }
+fn examples_to_report(
+  fence: Fence,
+  host: Label,
+  has_markdown: Bool,
+  min_points: MinPoints,
+) -> List<Example> {
+  claim is_reported(fence, result, min_points)
+  claim every example in result { is_found_in(example, fence, min_points) }
   claim every example in result { judging.is_explained(example.verdict) }
   claim every example in result {
     fence.first_line < example.first_line and example.last_line <= fence.last_line + 1
   }
 
-  whole = judge_example(fence)
+  whole = judge_example(fence, min_points)
   if fence.counts.is_evidence(has_markdown) or is_example_anyway(host, whole.verdict.chosen.label) {
     return [whole]
   }
@@ -123,7 +133,7 @@ fn examples_to_report(fence: Fence, host: Label, has_markdown: Bool) -> List<Exa
   // It's only text that was set apart, and a fence in that text still holds an example.
   var examples = List<Example>()
   for (_, inner) in inside(fence).fences {
-    if inner.counts == :always { examples.push(judge_example(inner)) }
+    if inner.counts == :always { examples.push(judge_example(inner, min_points)) }
   }
 
   examples
@@ -158,7 +168,7 @@ fn signs(split: Split) -> List<Sign> {
 // A text's marks and stretches, and whether it has a Markdown structure other than bare tildes.
 data Survey { marks: List<Mark>, stretches: List<Stretch>, has_markdown: Bool }
 
-fn survey(outer: [Row], fences: [Sign]) -> Survey {
+fn survey(outer: [Row], fences: [Sign], min_points: MinPoints) -> Survey {
   spec line_count = if outer.size == 0 { 0 } else { outer[outer.size - 1].last_line }
   claim if rows.rows_tile(outer, line_count) { judging.tile(result.stretches, line_count) }
   claim every stretch in result.stretches { judging.is_explained(stretch.verdict) }
@@ -172,7 +182,7 @@ fn survey(outer: [Row], fences: [Sign]) -> Survey {
 
   // All that was found is judged, so what's claimed of the scores holds for these stretches.
   claim find_marks(outer).is_prefix_of(result.marks)
-  claim result.stretches == judging.stretches(outer, result.marks)
+  claim result.stretches == judging.stretches(outer, result.marks, min_points)
 
   var marks = find_marks(outer)
   spec found = marks
@@ -188,14 +198,14 @@ fn survey(outer: [Row], fences: [Sign]) -> Survey {
     }
   }
 
-  stretches = judging.stretches(outer, marks)
+  stretches = judging.stretches(outer, marks, min_points)
   Survey { marks, stretches, has_markdown }
 }
 
 // Two texts get the same stretches, evidence and all, if they only differ in what their fences
 // hold.
-pub proof fn examples_change_no_stretch(one: [[u8]], other: [[u8]]) {
-  claim if analyze(one) returns first and analyze(other) returns second {
+pub proof fn examples_change_no_stretch(one: [[u8]], other: [[u8]], min_points: MinPoints) {
+  claim if analyze(one, min_points) returns first and analyze(other, min_points) returns second {
     not are_alike_outside(rows.split(one), rows.split(other)) or first.stretches == second.stretches
   }
 }
@@ -229,17 +239,17 @@ fn inside(fence: Fence) -> Split {
 }
 
 // An example is judged like a file of its own, and gets the verdict of its strongest stretch.
-fn judge_example(fence: Fence) -> Example {
+fn judge_example(fence: Fence, min_points: MinPoints) -> Example {
   claim result.first_line == fence.first_line + 1 and result.last_line == fence.last_line + 1
   claim judging.is_explained(result.verdict)
   claim is_shown(result.verdict.chosen.label, find_marks(inside(fence).rows), signs(inside(fence)))
 
-  spec parts = survey(inside(fence).rows, signs(inside(fence))).stretches
+  spec parts = survey(inside(fence).rows, signs(inside(fence)), min_points).stretches
   claim parts.is_empty() or any part in parts { part.verdict == result.verdict }
   claim every part in parts { part.verdict.chosen.score <= result.verdict.chosen.score }
 
   split = inside(fence)
-  verdicts = survey(split.rows, signs(split)).stretches.map(stretch => stretch.verdict)
+  verdicts = survey(split.rows, signs(split), min_points).stretches.map(stretch => stretch.verdict)
   unmarked = Verdict { chosen: judging.plain_text(), runner_up: none }
   Example {
     first_line: fence.first_line + 1,

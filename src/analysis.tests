@@ -2,11 +2,13 @@
 import ./helpers { sample }
 import ./report
 
-fn analyze_text(text: Str) -> Analysis { analyze(text.bytes.lines()) }
+fn analyze_text(text: Str, min_points: MinPoints = default_min_points) -> Analysis {
+  analyze(text.bytes.lines(), min_points)
+}
 
 // As in "1-2 plain, 3-9 html".
-fn outline(text: Str) -> Text {
-  analyze_text(text).stretches
+fn outline(text: Str, min_points: MinPoints = default_min_points) -> Text {
+  analyze_text(text, min_points).stretches
     .map(stretch => "{stretch.first_line}-{stretch.last_line} {stretch.verdict.chosen.label.name}")
     .join(", ")
 }
@@ -264,8 +266,8 @@ test "an indented example is embedded, and its host keeps its label" {
 }
 
 // As in "3-5 html".
-fn embedded(text: Str) -> Text {
-  analyze_text(text).examples
+fn embedded(text: Str, min_points: MinPoints = default_min_points) -> Text {
+  analyze_text(text, min_points).examples
     .map(example => "{example.first_line}-{example.last_line} {example.verdict.chosen.label.name}")
     .join(", ")
 }
@@ -490,6 +492,45 @@ test "prose after a manual page belongs to it only if the page has such paragrap
 test "single backticks don't turn reStructuredText into Markdown" {
   sections = "Ants\n----\n\n{"Call `march`.\n".repeat(20)}\n".repeat(2)
   expect analyze_text("{sample(:rst)}\n{sections}").labels() == [:rst]
+}
+
+test "a markup's points are counted in the whole file, and not in each stretch" {
+  text = "# Bees\n\n## Ants\n\n{sample(:html)}\n## Wasps\n\n## Drones\n"
+  expect outline(text, 64) == "1-4 markdown, 5-12 html, 13-15 markdown"
+  expect outline(text, 65) == "1-4 plain, 5-12 html, 13-15 plain"
+}
+
+test "an example needs as many points as a file, and only those inside it count" {
+  text = "{sample(:markdown)}\n{fenced(each(Fencing.all), "# Ants\n")}"
+  expect embedded(text, 16) == "9-11 markdown"
+  expect embedded(text, 17) == "9-11 plain"
+}
+
+test "so does a fenced example in a block that isn't reported" {
+  prose = "Read on.\n".repeat(9)
+  text = "Like so:\n\n{indented("{prose}{fenced(:pre, "# Ants\n")}{prose}")}"
+  expect embedded(text, 16) == "12-14 markdown"
+  expect embedded(text, 17) == "12-14 plain"
+}
+
+test "in plain text, an indented block is only reported if its markup has the points" {
+  text = "He wrote:\n\n    [b]Buzz[/b]\n"
+  expect (embedded(text, 24), embedded(text, 25)) == ("3-3 bbcode", "")
+}
+
+test "a fence is only ignored as foreign among a markup that has the points" {
+  text = "# Bees\n\n<pre>x</pre>\n"
+  expect (outline(text, 16), embedded(text, 16)) == ("1-3 markdown", "3-3 plain")
+  expect (outline(text, 17), embedded(text, 17)) == ("1-3 html", "3-3 plain")
+  expect (outline(text, 21), embedded(text, 21)) == ("1-3 plain", "3-3 plain")
+}
+
+test "hints name no markup, in a file or in an example, however few points are needed" {
+  hints = each("It was *very* cold, *very* wet.\n", "- One\n- Two\n", "Use <p> here.\n", "% Note\n")
+  min_points = each(1..=9)
+  verdict = analyze_text(hints, min_points).stretches[0].verdict
+  expect verdict.chosen.label == :plain and verdict.runner_up?.qualifies == false
+  expect embedded(fenced(:backticks, hints), min_points) == "1-{line_count(hints) + 2} plain"
 }
 
 // Pieces of every markup's marks, to be joined into damaged ones.

@@ -2,7 +2,7 @@
 import json { Json }
 import ./marks { Label, Mark }
 import ./rows { Row, rows_tile }
-import ./scoring { Evidence, Track, has_structure }
+import ./scoring { Evidence, MinPoints, Track, has_structure }
 import ./segments { Contender, Edge }
 
 // What it costs to start or end a markup. A paste in another markup pays four times.
@@ -48,10 +48,10 @@ type Contest {
     every earlier in 0..later { @tracks[earlier].label != @tracks[later].label }
   }
 
-fn Contest.new(rows: [Row], marks: [Mark], tied_rows: Set<Int>) -> Contest {
+fn Contest.new(rows: [Row], marks: [Mark], min_points: MinPoints, tied_rows: Set<Int>) -> Contest {
   claim every label in result.qualified { has_structure(marks, label) }
   claim every label: Label {
-    result.qualified.has(label) == scoring.has_enough(marks, label)
+    result.qualified.has(label) == scoring.has_enough(marks, label, min_points)
   }
 
   // No mark is left out, and none is made up.
@@ -81,7 +81,7 @@ fn Contest.new(rows: [Row], marks: [Mark], tied_rows: Set<Int>) -> Contest {
 
   Contest {
     tracks,
-    qualified: seen.filter(label => scoring.qualifies(marks, label)),
+    qualified: seen.filter(label => scoring.qualifies(marks, label, min_points)),
     heading_rows: Set.of(marks.filter(mark => mark.kind.is_heading()).map(mark => Int(mark.row))),
     tied_rows,
   }
@@ -223,20 +223,24 @@ fn Contest.judge(self, rows: [Row], label: Label, start: Int, end: Int) -> Verdi
 // interrupt Markdown. So the rows are labeled without their fences first, and a fence that stands
 // in another markup's rows is dropped. Rows where Markdown ties with reStructuredText belong to
 // both. Returns the marks that are left, and those rows.
-fn without_foreign_fences(rows: [Row], marks: [Mark]) -> (List<Mark>, Set<Int>) {
+fn without_foreign_fences(
+  rows: [Row],
+  marks: [Mark],
+  min_points: MinPoints,
+) -> (List<Mark>, Set<Int>) {
   claim every mark in result.0 { marks.has(mark) }
   claim every mark in marks { mark.kind == :fence or result.0.has(mark) }
   claim result.0.filter(mark => mark.kind != :fence) == marks.filter(mark => mark.kind != :fence)
 
   unfenced = marks.filter(mark => mark.kind != :fence)
   if unfenced.size == marks.size { return (unfenced, Set()) }
-  var contest = Contest(rows, unfenced, tied_rows: Set())
+  var contest = Contest(rows, unfenced, min_points, tied_rows: Set())
 
   // Fences may still help a markup to qualify, if it has some other structure.
   contest.qualified = Label.all.filter(label => {
     has_other_structure =
       unfenced.any(mark => mark.label == label and mark.kind.grade == :structure)
-    has_other_structure and scoring.qualifies(marks, label)
+    has_other_structure and scoring.qualifies(marks, label, min_points)
   })
 
   labels = contest.best_labels(rows)
@@ -274,13 +278,13 @@ pub proof fn each_line_once(stretches: [Stretch], last_line: Int, line: Int) {
   }
 }
 
-fn hold_contest(rows: [Row], marks: [Mark]) -> Contest {
+fn hold_contest(rows: [Row], marks: [Mark], min_points: MinPoints) -> Contest {
   claim every label in result.qualified { has_structure(marks, label) }
 
-  spec counted = without_foreign_fences(rows, marks).0
+  spec counted = without_foreign_fences(rows, marks, min_points).0
   claim every track in result.tracks { track.is_made_of(counted) }
   claim every label: Label {
-    result.qualified.has(label) == scoring.has_enough(counted, label)
+    result.qualified.has(label) == scoring.has_enough(counted, label, min_points)
   }
 
   // Only a fence can be dropped, so any other mark makes its markup a candidate.
@@ -290,8 +294,8 @@ fn hold_contest(rows: [Row], marks: [Mark]) -> Contest {
     }
   }
 
-  (kept, tied_rows) = without_foreign_fences(rows, marks)
-  Contest(rows, kept, tied_rows)
+  (kept, tied_rows) = without_foreign_fences(rows, marks, min_points)
+  Contest(rows, kept, min_points, tied_rows)
 }
 
 // The stretch is a run of rows that all won its label, and its verdict is fair to those rows.
@@ -309,7 +313,7 @@ spec fn is_run(stretch: Stretch, rows: [Row], labels: [Label], start: Int, end: 
     and every at in start..end { labels.get(at) == stretch.verdict.chosen.label }
 }
 
-pub fn stretches(rows: [Row], marks: [Mark]) -> List<Stretch> {
+pub fn stretches(rows: [Row], marks: [Mark], min_points: MinPoints) -> List<Stretch> {
   spec line_count = if rows.size == 0 { 0 } else { rows[rows.size - 1].last_line }
   claim if rows_tile(rows, line_count) { tile(result, line_count) }
 
@@ -325,11 +329,11 @@ pub fn stretches(rows: [Row], marks: [Mark]) -> List<Stretch> {
   }
 
   // Each stretch is scored by the points that chose its label, and so is the best of the others.
-  spec held = hold_contest(rows, marks)
+  spec held = hold_contest(rows, marks, min_points)
   spec won = held.best_labels(rows)
   claim every stretch in result { held.explains(stretch, rows, won) }
 
-  contest = hold_contest(rows, marks)
+  contest = hold_contest(rows, marks, min_points)
   labels = contest.best_labels(rows)
   var stretches = List<Stretch>(), start = 0
   for at, row in rows {

@@ -9,7 +9,7 @@ fn mark(label: Label, kind: Kind, row: Size) -> Mark {
 }
 
 fn outline(marks: [Mark]) -> List<(Int, Int, Label, Label?)> {
-  stretches(paragraphs(), marks).map(stretch => {
+  stretches(paragraphs(), marks, 20).map(stretch => {
     verdict = stretch.verdict
     (stretch.first_line, stretch.last_line, verdict.chosen.label, verdict.runner_up?.label)
   })
@@ -17,7 +17,7 @@ fn outline(marks: [Mark]) -> List<(Int, Int, Label, Label?)> {
 
 test "text with no marks is plain, and has no runner-up" {
   expect outline([]) == [(1, 20, :plain, none)]
-  expect stretches([], []).is_empty()
+  expect stretches([], [], 20).is_empty()
 }
 
 test "a markup that doesn't qualify is only the runner-up" {
@@ -39,8 +39,8 @@ test "a paste has to outweigh 16 points between paragraphs, and 24 within one" {
   text = rows.split("text{ending}".repeat(21).bytes.lines()).rows
   even =
     List.filled(3, mark(:html, :paired_block_tag, 0)) + kinds.map(kind => mark(:html, kind, row))
-  expect stretches(text, even).size == 2
-  expect stretches(text, even + [mark(:html, :comment, row)]).size == 4
+  expect stretches(text, even, 20).size == 2
+  expect stretches(text, even + [mark(:html, :comment, row)], 20).size == 4
 }
 
 type Rival = Label where it is :html | :markdown | :rst
@@ -49,7 +49,7 @@ test "a markup scores above 0, and no rival that qualifies beats it" (
   placed: List<(Rival, Kind, u8)>,
 ) {
   marks = placed.map(((label, kind, row)) => mark(label, kind, row % 10 * 2))
-  for stretch in stretches(paragraphs(), marks) {
+  for stretch in stretches(paragraphs(), marks, each(1, 8, 20, 40)) {
     chosen = stretch.verdict.chosen
     if chosen.label == :plain { continue }
     runner_up = stretch.verdict.runner_up else panic("plain text is always a candidate")

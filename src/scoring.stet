@@ -2,7 +2,10 @@
 import ./marks { Kind, Label, Mark }
 import ./rows { Row }
 
-const points_to_qualify = 20
+// How many points a markup needs to qualify.
+pub type MinPoints = Int where 1 <= it <= 10_000
+
+pub const default_min_points: MinPoints = 20
 const max_hint_points_to_qualify = 8
 
 // A paragraph is only followed this far, since some files have no blank lines at all.
@@ -13,9 +16,14 @@ pub spec fn has_structure(marks: [Mark], label: Label) -> Bool {
   any mark in marks { mark.label == label and mark.kind.grade == :structure }
 }
 
-// README.md's rule, with its own numbers: 20 points in the whole file, of which hints may give 8.
-pub spec fn has_enough(marks: [Mark], label: Label) -> Bool {
-  firm_points(marks, label) + min(hint_points(marks, label), 8) >= 20
+// README.md's rule: a structure, and enough points in the whole file.
+pub spec fn has_enough(marks: [Mark], label: Label, min_points: Int) -> Bool {
+  has_structure(marks, label) and file_points(marks, label) >= min_points
+}
+
+// Hints may give 8. That's README.md's own number.
+pub spec fn file_points(marks: [Mark], label: Label) -> Int {
+  firm_points(marks, label) + min(hint_points(marks, label), 8)
 }
 
 spec fn hint_points(marks: [Mark], label: Label) -> Int {
@@ -35,22 +43,26 @@ spec fn firm_points(marks: [Mark], label: Label) -> Int {
 }
 
 // Whether a file shows enough of a markup for any of it to get that label.
-pub fn qualifies(marks: [Mark], label: Label) -> Bool {
-  claim result == has_enough(marks, label)
+pub fn qualifies(marks: [Mark], label: Label, min_points: MinPoints) -> Bool {
+  claim result == has_enough(marks, label, min_points)
 
-  // No number of hints and strays is enough.
+  // No number of hints and strays is enough, however few points are needed.
   claim if result { has_structure(marks, label) }
 
-  var hints = 0, others = 0
+  // Above 8, and so by default, the points alone decide.
+  claim if min_points > 8 { result == (file_points(marks, label) >= min_points) }
+
+  var hints = 0, others = 0, is_structured = false
   for at, mark in marks {
-    invariant others <= 0 or has_structure(marks[..at], label)
+    invariant is_structured == has_structure(marks[..at], label) and (others <= 0 or is_structured)
     invariant hints == hint_points(marks[..at], label) and others == firm_points(marks[..at], label)
 
     if mark.label != label { continue }
+    if mark.kind.grade == :structure { is_structured = true }
     if mark.kind.grade == :hint { hints += mark.kind.points } else { others += mark.kind.points }
   }
 
-  others + min(hints, max_hint_points_to_qualify) >= points_to_qualify
+  is_structured and others + min(hints, max_hint_points_to_qualify) >= min_points
 }
 
 // `lines` has the first few lines where it was seen, and `last_line` is the last of them all.

@@ -6,12 +6,29 @@ fn markdown(kind: Kind, row: Size) -> Mark {
 
 test "a markup qualifies by its structures, with a little help from hints" {
   heading = markdown(:heading, 0)
-  expect not qualifies([heading], :markdown)
-  expect qualifies([heading, heading], :markdown)
-  expect not qualifies([heading, heading], :rst)
-  expect qualifies([heading, markdown(:emphasis, 0)], :markdown)
-  expect not qualifies([heading, markdown(:emphasis, 0), markdown(:unpaired_tag, 0)], :markdown)
-  expect not qualifies(List.filled(1000, markdown(:emphasis, 0)), :markdown)
+  expect not qualifies([heading], :markdown, 20)
+  expect qualifies([heading, heading], :markdown, 20)
+  expect not qualifies([heading, heading], :rst, 20)
+  expect qualifies([heading, markdown(:emphasis, 0)], :markdown, 20)
+  expect not qualifies([heading, markdown(:emphasis, 0), markdown(:unpaired_tag, 0)], :markdown, 20)
+  expect not qualifies(List.filled(1000, markdown(:emphasis, 0)), :markdown, 20)
+}
+
+test "exactly the points that are asked for are enough, with 8 at most from hints" {
+  heading = markdown(:heading, 0)
+  (marks, points) = each(
+    (List.filled(1, heading), 16),
+    (List.filled(1, heading) + List.filled(9, markdown(:emphasis, 0)), 24),
+    (List.filled(1, heading) + List.filled(3, markdown(:script_comment, 0)), 4),
+    (List.filled(624, heading), 9984),
+  )
+  expect qualifies(marks, :markdown, 1) and qualifies(marks, :markdown, points)
+  expect not qualifies(marks, :markdown, points + 1)
+}
+
+test "hints never qualify without a structure, however few points are needed" {
+  hint = markdown(each(Kind.all.filter(kind => kind.grade == :hint)), 0)
+  expect not qualifies(List.filled(each(1, 9), hint), :markdown, each(1..=9))
 }
 
 fn points_with(mark: Mark) -> List<Int> {

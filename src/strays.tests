@@ -140,7 +140,7 @@ table After  | is_in_sentence: Bool | text: Str {
 }
 
 fn html_qualifies(text: Str) -> Bool {
-  scoring.qualifies(tags.recognize(rows.split(text.bytes.lines()).rows), :html)
+  scoring.qualifies(tags.recognize(rows.split(text.bytes.lines()).rows), :html, 20)
 }
 
 test "a tag that needs no partner can make a page just if it isn't named in a sentence" (
