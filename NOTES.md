@@ -103,6 +103,8 @@
 - Lines end at LF or CR LF, or at CR in a file with no LF. UTF-16 and any encoding that extends ASCII
   are read. A file that has zero bytes and is over 5% control bytes, padding aside, isn't text.
   Zeros at either end and Ctrl-Z at the end are padding, and belong to no line.
+- N is written in decimal, and may have a `+` or leading zeros. If `--min-points` is given twice, only the
+  last is read.
 - In a folder, files are judged in order of name, and links and special files are passed over.
   An entry that can't be looked up is reported, and the rest of its folder is still judged.
 - A sort looks up all its paths before it makes FOLDER, so a file that turns up later isn't sorted.

@@ -206,6 +206,45 @@ test "a sort can't be brief or JSON, and a report writes no file" with scenarios
   })
 }
 
+test "a sort follows --min-points, and a close call keeps its 12 and its 8" with scenarios {
+  files: List<(Str, Str)> = [
+    ("box/a-24", "# Bees\n\nIt was *very* cold, *very* wet and *very* dark.\n"),
+    ("box/b-32", "# Bees\n\nThey were moved.\n\n## Honey\n\nIt was taken.\n"),
+    ("box/c-pasted-24", "Dear Ann,\n\nHere is my post.\n\n[b]Honey[/b] for sale\n"),
+  ]
+  with_files(files, () => {
+    expect run_command("--sort-into piles --min-points 25 box") == CommandResult {
+      stdout: """
+        box/a-24: unsure/plain/000001.txt
+        box/b-32: markdown/000002.md
+        box/c-pasted-24: unsure/plain/000003.txt
+        1 in markdown
+        2 in unsure/plain
+
+        """,
+    }
+  })
+}
+
+test "--min-points takes a whole number up to 10000, and anything else writes nothing"
+    with scenarios {
+  wrong = each("0", "10001", "-1", "1.5", "20.0", "1e3", "0x10", "2,000", "ten", "''", "' 5'", "")
+  with_files([("letter", "Dear Ann,\n")], () => {
+    before = entries(".")
+    for others in ["letter", "--brief letter", "--json letter", "--sort-into piles letter"] {
+      for line in ["--min-points {wrong} {others}", "{others} --min-points {wrong}"] {
+        refused = run_command(line)
+        expect refused.exit_code == 2 and refused.stdout == ""
+        expect refused.stderr.lines()[0].contains("--min-points")
+      }
+    }
+
+    expect entries(".") == before
+    expect run_command("--sort-into piles --min-points 10000 letter")
+      == CommandResult { stdout: "letter: plain/000001.txt\n1 in plain\n" }
+  })
+}
+
 test "a folder that can't be made ends the sort with 3" with scenarios {
   with_files([("letter", letter)], () => {
     expect run_command("--sort-into letter/piles letter") == CommandResult {
