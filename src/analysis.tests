@@ -1,5 +1,6 @@
 // Whole texts, from their lines to their stretches.
 import ./helpers { sample }
+import ./judging { Candidate }
 import ./report
 
 fn analyze_text(text: Str, min_points: MinPoints = default_min_points) -> Analysis {
@@ -66,7 +67,7 @@ table Scrap    | text: Str {
 
 test "no mix of words, asterisks, brackets and dividers is markup" (scraps: List<Scrap>) {
   text = scraps.map(scrap => scrap.text).join("").repeat(each(1, 20))
-  found = analyze_text(text)
+  found = analyze_text(text, each(1, 20))
   expect found.labels() == [:plain] and found.examples.is_empty()
 }
 
@@ -78,7 +79,7 @@ test "accidental punctuation leaves a file plain" {
     "#!/bin/sh\n# Counts the\n# bees.\n\n# Start\n\nls *.txt\n",
     "To do:\n\n- **feed** the bees\n- *paint* the hive\n",
   )
-  expect analyze_text(text).labels() == [:plain]
+  expect analyze_text(text, each(1, 20)).labels() == [:plain]
 }
 
 // Each way to fence an example.
@@ -533,6 +534,33 @@ test "hints name no markup, in a file or in an example, however few points are n
   expect embedded(fenced(:backticks, hints), min_points) == "1-{line_count(hints) + 2} plain"
 }
 
+// A markup's points by README.md's words, for a text that has no fences.
+fn points_in(text: Str, label: Label) -> Int? {
+  kinds = find_marks(rows.split(text.bytes.lines()).rows)
+    .filter(mark => mark.label == label)
+    .map(mark => mark.kind)
+  if not kinds.any(kind => kind.grade == :structure) { return none }
+  hints = kinds.filter(kind => kind.grade == :hint).sum(kind => kind.points)
+  kinds.sum(kind => kind.points) - max(hints - 8, 0)
+}
+
+test "a markup is only chosen with its points, and qualifies says who has them" (
+  picks: List<u8>,
+  pick: u8,
+) {
+  text = shuffled(picks)
+  min_points = 1 + Int(pick % 64)
+  verdicts = analyze_text(text, min_points).stretches.map(stretch => stretch.verdict)
+    + analyze_text(fenced(:backticks, text), min_points).examples.map(example => example.verdict)
+  for Verdict { chosen, runner_up } in verdicts {
+    expect chosen.qualifies
+    for Candidate { label, qualifies, .. } in [chosen, runner_up else chosen] {
+      has_points = points_in(text, label) is some(points) and points >= min_points
+      expect qualifies == (label == :plain or has_points)
+    }
+  }
+}
+
 // Pieces of every markup's marks, to be joined into damaged ones.
 const fragments: List<Str> = """
   < > </ <p> </p> <!-- --> <?xml <!doctype <a href=# <pre> </pre> <code> </code> <![CDATA[ ]]>
@@ -544,7 +572,7 @@ const fragments: List<Str> = """
 
 test "damaged marks never crash it, and each example lies in one stretch" (picks: List<u16>) {
   text = picks.map(pick => fragments[pick % fragments.size]).join("")
-  found = analyze_text(text)
+  found = analyze_text(text, each(1, 20, 60))
   for example in found.examples {
     expect found.stretches.any(stretch => {
       stretch.first_line <= example.first_line <= example.last_line <= stretch.last_line

@@ -6,8 +6,10 @@ import tasks
 import server/scenarios {
   CommandResult, main_host, read_file, read_file_bytes, run_command, start_command, write_file,
 }
-import ./helpers { in_units }
+import ./judging { Stretch }
+import ./helpers { in_units, sample }
 import ./main as tool
+import ./marks { Label }
 
 const letter = "Dear Ann,\n\nThe bees were moved in spring.\n"
 const notes_top = "# Hive notes\n\nThe bees are *busy*. See [the log][log].\n\n"
@@ -305,6 +307,30 @@ fn checked_index(folder: Str) -> List<Listed> {
   }
 
   listed
+}
+
+data Reported is Json { stretches: List<Stretch> }
+
+test "with the same --min-points, a sort cuts and labels a file just as its report does" (
+  labels: List<Label>,
+  pick: u8,
+) with scenarios {
+  text = "{notes}{labels.first_items(4).map(label => "\n{sample(label)}").join("")}"
+  arguments = "--min-points {1 + pick % 128} {each("mixed", "-")}"
+
+  // checked_index compares the pieces of standard input with the file called "-".
+  with_files([("mixed", text), ("-", text)], () => {
+    report = run_command("--json {arguments}", input: text).stdout
+    expect run_command("--sort-into piles {arguments}", input: text).exit_code == 0
+    expect read_file("piles/index.jsonl")?.starts_with(report.trim_suffix("}\n")) == true
+    stretches = json.decode<Reported>(report).stretches
+    paths = checked_index("piles")[0].pieces
+    expect paths.size == stretches.size
+    for at, Stretch { first_line, last_line, verdict } in stretches {
+      expect paths[at].trim_prefix("unsure/").cut('/').0 == verdict.chosen.label.name
+      expect read_file("piles/{paths[at]}")?.lines().size == last_line - first_line + 1
+    }
+  })
 }
 
 fn printed(listed: [Listed]) -> Text {

@@ -41,9 +41,12 @@ fn drawn_texts(seed: u64, scraps: [Text]) -> List<Text> {
   texts
 }
 
-fn markups(text: Str) -> List<Label> {
-  analyze(text.bytes.lines()).labels().filter(label => label != :plain)
+fn markups_at(text: Str, min_points: scoring.MinPoints) -> List<Label> {
+  analyze(text.bytes.lines(), min_points).labels().filter(label => label != :plain)
 }
+
+// The markups that a text gets by default, or when a single point is enough.
+fn markups(text: Str) -> List<Label> { Set.of(markups_at(text, 20) + markups_at(text, 1)).keys() }
 
 test "punctuation with no word in it is never markup" (seed: u64) {
   for text in drawn_texts(seed, punctuation + clusters) {
@@ -103,7 +106,8 @@ test "a pattern of words in angle brackets is plain, even if one of them names a
 }
 
 test "but such a word elsewhere in the line takes nothing from a tag" {
-  expect markups("{each("<p>Run it on <file>", "<li> <file>", "<p>/<br>")}\n".repeat(3)) == [:html]
+  expect markups_at("{each("<p>Run it on <file>", "<li> <file>", "<p>/<br>")}\n".repeat(3), 20)
+    == [:html]
 }
 
 type LoneName = br | hr | p | li | dt | dd | tr | td | th
@@ -166,7 +170,7 @@ test "no number of sentences that name tags makes a letter markup" (named: List<
 test "but in a page, such tags still hold their lines for it" {
   verses = "Roses are red <br> and so\n\n".repeat(20)
   expect analyze("<h1>Bees</h1>\n\n{verses}".bytes.lines()).labels() == [:html]
-  expect markups("Use <p> here </p>\n") == [:html]
+  expect markups_at("Use <p> here </p>\n", 20) == [:html]
 }
 
 test "everyday angle brackets, bars, dots and slashes leave a file plain" {
