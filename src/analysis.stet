@@ -31,11 +31,16 @@ spec fn is_shown(label: Label, marks: [Mark], fences: [Sign]) -> Bool {
     or any fence in fences { fence.host == label and fence.counts == :always }
 }
 
+spec fn has_points(label: Label, text: Split, min_points: MinPoints) -> Bool {
+  judging.has_points(label, text.rows, survey(text.rows, signs(text), min_points).marks, min_points)
+}
+
 spec fn comes_from(example: Example, fence: Fence, min_points: MinPoints) -> Bool {
   example == judge_example(fence, min_points)
     and example.first_line == fence.first_line + 1
     and example.last_line == fence.last_line + 1
     and is_shown(example.verdict.chosen.label, find_marks(inside(fence).rows), signs(inside(fence)))
+    and has_points(example.verdict.chosen.label, inside(fence), min_points)
 }
 
 spec fn is_found_in(example: Example, fence: Fence, min_points: MinPoints) -> Bool {
@@ -68,6 +73,11 @@ pub fn analyze(lines: [[u8]], min_points: MinPoints = default_min_points) -> Ana
 
   claim every example in result.examples {
     any (_, fence) in outer.fences { is_found_in(example, fence, min_points) }
+  }
+
+  // Nor is it named with too few points. is_found_in says the same of the examples.
+  claim every stretch in result.stretches {
+    has_points(stretch.verdict.chosen.label, outer, min_points)
   }
 
   // The stretches are worked out from nothing but the rows and the fences' signs.
@@ -180,6 +190,10 @@ fn survey(outer: [Row], fences: [Sign], min_points: MinPoints) -> Survey {
     is_shown(stretch.verdict.chosen.label, find_marks(outer), fences)
   }
 
+  claim every stretch in result.stretches {
+    judging.has_points(stretch.verdict.chosen.label, outer, result.marks, min_points)
+  }
+
   // All that was found is judged, so what's claimed of the scores holds for these stretches.
   claim find_marks(outer).is_prefix_of(result.marks)
   claim result.stretches == judging.stretches(outer, result.marks, min_points)
@@ -243,6 +257,7 @@ fn judge_example(fence: Fence, min_points: MinPoints) -> Example {
   claim result.first_line == fence.first_line + 1 and result.last_line == fence.last_line + 1
   claim judging.is_explained(result.verdict)
   claim is_shown(result.verdict.chosen.label, find_marks(inside(fence).rows), signs(inside(fence)))
+  claim has_points(result.verdict.chosen.label, inside(fence), min_points)
 
   spec parts = survey(inside(fence).rows, signs(inside(fence)), min_points).stretches
   claim parts.is_empty() or any part in parts { part.verdict == result.verdict }

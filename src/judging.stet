@@ -232,6 +232,12 @@ fn without_foreign_fences(
   claim every mark in marks { mark.kind == :fence or result.0.has(mark) }
   claim result.0.filter(mark => mark.kind != :fence) == marks.filter(mark => mark.kind != :fence)
 
+  // No markup is credited with points that aren't in the file.
+  claim every label: Label {
+    scoring.firm_points(result.0, label) <= scoring.firm_points(marks, label)
+      and scoring.hint_points(result.0, label) == scoring.hint_points(marks, label)
+  }
+
   unfenced = marks.filter(mark => mark.kind != :fence)
   if unfenced.size == marks.size { return (unfenced, Set()) }
   var contest = Contest(rows, unfenced, min_points, tied_rows: Set())
@@ -313,6 +319,12 @@ spec fn is_run(stretch: Stretch, rows: [Row], labels: [Label], start: Int, end: 
     and every at in start..end { labels.get(at) == stretch.verdict.chosen.label }
 }
 
+// Plain text needs no points. A markup's are those of all its marks, apart from foreign fences.
+pub spec fn has_points(label: Label, rows: [Row], marks: [Mark], min_points: MinPoints) -> Bool {
+  label == :plain
+    or scoring.file_points(without_foreign_fences(rows, marks, min_points).0, label) >= min_points
+}
+
 pub fn stretches(rows: [Row], marks: [Mark], min_points: MinPoints) -> List<Stretch> {
   spec line_count = if rows.size == 0 { 0 } else { rows[rows.size - 1].last_line }
   claim if rows_tile(rows, line_count) { tile(result, line_count) }
@@ -322,6 +334,11 @@ pub fn stretches(rows: [Row], marks: [Mark], min_points: MinPoints) -> List<Stre
   // A markup is never named unless the file has one of its structures.
   claim every stretch in result {
     stretch.verdict.chosen.label == :plain or has_structure(marks, stretch.verdict.chosen.label)
+  }
+
+  // Nor with too few points.
+  claim every stretch in result {
+    has_points(stretch.verdict.chosen.label, rows, marks, min_points)
   }
 
   claim every stretch in result {

@@ -104,6 +104,7 @@ fn Run.print_reports(edit self, format: report.Format, min_points: MinPoints, fo
 
 fn report_only(operands: [cli.FileOrDash], format: report.Format, min_points: MinPoints) -> u8 {
   claim never uses files except [files.read]
+  claim before analysis.analyze(_, needed) { needed == min_points }
 
   var run = Run {}
   {
@@ -160,6 +161,8 @@ fn Run.sort(edit self, min_points: MinPoints, found: [Input], edit output: Piles
 
 // Every path is looked up before the folder is made, so none of them leads to anything in it.
 fn sort_into(operands: [cli.FileOrDash], folder: cli.File, min_points: MinPoints) -> u8 {
+  claim before analysis.analyze(_, needed) { needed == min_points }
+
   found = if operands.is_empty() { [inputs.stdin()] } else { operands.flat_map(inputs.find) }
   var run = Run {}
   {

@@ -26,7 +26,7 @@ pub spec fn file_points(marks: [Mark], label: Label) -> Int {
   firm_points(marks, label) + min(hint_points(marks, label), 8)
 }
 
-spec fn hint_points(marks: [Mark], label: Label) -> Int {
+pub spec fn hint_points(marks: [Mark], label: Label) -> Int {
   marks.sum(mark => if mark.label == label and mark.kind.grade == :hint {
     mark.kind.points
   } else {
@@ -34,7 +34,7 @@ spec fn hint_points(marks: [Mark], label: Label) -> Int {
   })
 }
 
-spec fn firm_points(marks: [Mark], label: Label) -> Int {
+pub spec fn firm_points(marks: [Mark], label: Label) -> Int {
   marks.sum(mark => if mark.label == label and mark.kind.grade != :hint {
     mark.kind.points
   } else {
