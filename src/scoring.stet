@@ -55,6 +55,8 @@ pub fn qualifies(marks: [Mark], label: Label, min_points: MinPoints) -> Bool {
   var hints = 0, others = 0, is_structured = false
   for at, mark in marks {
     invariant is_structured == has_structure(marks[..at], label) and (others <= 0 or is_structured)
+
+    // The two sums are the rule's, for the marks so far.
     invariant hints == hint_points(marks[..at], label) and others == firm_points(marks[..at], label)
 
     if mark.label != label { continue }

@@ -20,6 +20,12 @@ awk 'BEGIN {
 repeat '# Bees\n\nSee [this](/bees).\n\n<div>\n<p>Buzz</p>\n</div>\n\n' 50000 > mixed
 [ "$("$PROGRAM" mixed | grep -c '^  lines')" = 100000 ]
 
+# The most points that can be asked for: 625 headings have just that many, and 624 don't.
+repeat '## Bees\n\n' 625 > enough
+repeat '## Bees\n\n' 624 > short
+[ "$("$PROGRAM" --brief --min-points 10000 enough short mixed)" = \
+  "$(printf 'enough: markdown\nshort: plain\nmixed: markdown, html')" ]
+
 # Each takes under a second, and would take minutes if the work grew with the square of the size.
 for text in '[' '[b]' '[/b]' '<a ' '<a>' '</a>' '<!---->' '*a ' '`a``' 'a_ ' '\\begin{a}' '{{a' \
   "''a " '[a](' 'a <pre> b ' '<script>' '[code]a[/code]' '```x\n' '.nf\n' '.SH\n' 'a::\n\n' \
