@@ -1,10 +1,7 @@
 # Notes
 
 ## Open questions
-- **With `--min-points` at 8 or less, can hints alone qualify a markup?** They can give 8 points, and
-  the ticket says that exactly N is enough. But then `It was *very* cold.` would be Markdown, against
-  rule 4, which the ticket doesn't lift. We say no: a markup needs N points and at least one structure.
-  Above 8, N points always include a structure.
+None.
 
 ## Rules that must always hold
 1. Every line of my file is in exactly one stretch, and the stretches come in order.
@@ -16,7 +13,7 @@
    isn't seen to start there if it holds its own opening mark. A mark that an indented example shows
    is left open too, if that example runs straight into less indented text.
 3. Stray asterisks and brackets never turn my plain text into markup.
-4. A markup is never named without a real structure to show for it.
+4. A markup is never named without a real structure to show for it, however low `--min-points` is.
 5. Every decision shows evidence that adds up to its score, and the best of the other labels.
 6. No file, however damaged, stops the others from being judged or sorted, and none of my files is
    changed.
@@ -101,7 +98,8 @@
 - A runner-up can outscore the chosen label, if it doesn't qualify or can't pay for a change.
 - The outermost element decides whether the tags in it are HTML or XML.
 - Lines end at LF or CR LF, or at CR in a file with no LF. UTF-16 and any encoding that extends ASCII
-  are read. A file that has zero bytes and is over 5% control bytes, padding aside, isn't text.
+  are read. Shift JIS isn't one of those, since its characters hold bytes that look like marks.
+  A file that has zero bytes and is over 5% control bytes, padding aside, isn't text.
   Zeros at either end and Ctrl-Z at the end are padding, and belong to no line.
 - N is written in decimal, and may have a `+` or leading zeros. If `--min-points` is given twice, only the
   last is read.
