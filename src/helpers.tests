@@ -13,6 +13,9 @@ pub table sample(label: Label) -> Str {
   :plain     => "Dear Ann,\n\nThe bees are busy.\n"
 }
 
+// Enough prose to pay for a stretch of its own, between any two markups.
+pub const long_letter: Text = "Dear Ann, a line of a letter.\n".repeat(12)
+
 // The ways to save a text. All but the first have a byte-order mark.
 pub type Form = bytes | utf8_with_mark | utf16_little | utf16_big
 
