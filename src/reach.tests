@@ -1,0 +1,98 @@
+// How far a document reaches into the text around it.
+import ./analysis { analyze }
+import ./helpers { long_letter }
+import ./marks { Label }
+
+fn line_labels(text: Str) -> List<Label> {
+  analyze(text.bytes.lines()).stretches.flat_map(stretch => {
+    List.filled(stretch.last_line - stretch.first_line + 1, stretch.verdict.chosen.label)
+  })
+}
+
+// Each line of the parts has that part's label. A blank line goes between two parts.
+fn expect_parts(parts: [(Text, Label)]) {
+  text = parts.map(part => part.0).join("\n")
+  expected = parts.flat_map(((part, label)) => List.filled(part.count("\n") + 1, label))
+  expect (text, line_labels("{text}\n")) == (text, expected)
+}
+
+// Each way for a document to announce its start.
+table Start     | label: Label | root: Str | text: Str {
+  page          | :html        | "html"    | "<html>\n"
+  capitals      | :html        | "html"    | "<HTML\n  lang=en>\n"
+  doctype       | :html        | "html"    | "<!DOCTYPE html>\n<html>\n"
+  saved_page    | :html        | "html"    | "<!-- saved -->\n<html>\n"
+  xhtml         | :html        | "html"    | "<?xml version='1.0'?>\n<html>\n"
+  feed          | :xml         | "feed"    | "<?xml version='1.0'?>\n<feed>\n"
+  indented_feed | :xml         | "feed"    | "  <?xml version='1.0'?><feed>\n"
+  marked_feed   | :xml         | "feed"    | "\u{FEFF}<?xml version='1.0'?>\n<feed>\n"
+  article       | :xml         | "article" | "<!doctype article>\n<article>\n"
+}
+
+// What a document may hold. Its tags needn't balance, so they may find partners in another.
+table Content | text: Str {
+  element     | "<p>a</p>\n"
+  opening     | "<div>\n"
+  closing     | "<p>a</p></div>\n"
+  body        | "  <body>a\n"
+  end_of_body | "<p>a</p></body>\n"
+  comment     | "<!-- a -->\n<p>a</p>\n"
+  blank       | "\n"
+}
+
+data Document { start: Start, contents: List<Content>, is_whole: Bool }
+
+fn Document.written(self) -> Text {
+  contents = @contents.map(content => content.text).join("")
+  end = if @is_whole { "</{@start.root}>\n" } else { "<div>It was cut he\n" }
+  "{@start.text}<h1>Bees</h1>\n{contents}{end}"
+}
+
+test "documents that announce their starts keep to their own lines, whole or cut off" (
+  documents: List<Document>,
+) {
+  letter = long_letter + each("", "Type copy <file> to start.\n", "Use <br> here, or </rant>.\n")
+  expect_parts(
+    documents.first_items(4).flat_map(document => {
+      [(document.written(), document.start.label), (letter, Label.plain)]
+    }) + [(long_letter, Label.plain)]
+  )
+}
+
+test "a cut-off document takes no closing tag from the next, of any kind" {
+  (first, second) = (each(Start.all), each(Start.all))
+  cut = Document { start: first, contents: [:body, :opening], is_whole: false }
+  next = Document { start: second, contents: [each(Content.all)], is_whole: each(true, false) }
+  expect_parts([
+    (cut.written(), first.label),
+    (long_letter, :plain),
+    (next.written(), second.label),
+  ])
+}
+
+// A line that may come well below the last pair of tags in a cut-off document.
+table Later     | is_its_own: Bool | text: Str {
+  first_in_line | true             | "<item>It was cut he"
+  indented      | true             | "  <item>It was cut he"
+  comment       | true             | "<!-- a -->"
+  pair          | true             | "It was <b>cut</b>"
+  lone_tag      | true             | "It was cut<br>"
+  placeholder   | false            | "Type copy <file> to start."
+  named_tag     | false            | "Use <br> for that."
+  no_partner    | false            | "That's all </rant>"
+  after_example | false            | "[code]a[/code] <file>"
+}
+
+test "a root with no end lasts to a later tag just if that's a structure or starts a line" {
+  (start, later) = (each(Start.all), each(Later.all))
+  cut = Document { start, contents: [], is_whole: false }
+  labels = line_labels("{cut.written()}\n{long_letter}\n{later.text}\n")
+  expect labels[labels.size - 8] == if later.is_its_own { start.label } else { :plain }
+}
+
+test "a root that closes still holds a document that's inside it, whole or not" (inner: Document) {
+  start = each(Start.all)
+  if inner.start.root == start.root and not inner.is_whole { return }  // It would take the end.
+  outer = "{start.text}<td>\n{long_letter}\n{inner.written()}\n{long_letter}</td></{start.root}>\n"
+  expect_parts([(outer, start.label), (long_letter + "Type copy <file> to start.\n", :plain)])
+}
