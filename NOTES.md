@@ -1,7 +1,10 @@
 # Notes
 
 ## Open questions
-None.
+- **Should a page that was cut off inside `<pre>` end where the next document starts?** If that document
+  has a `</pre>`, all that's between looks like one example of a page. Rule 2 says that an example can't
+  change a label, and rule 13 that the root ends. We keep rule 2. It swallowed the letter for 12 of 100 real
+  pages that we cut in half, and for none of 200 XML files.
 
 ## Rules that must always hold
 1. Every line of my file is in exactly one stretch, and the stretches come in order.
@@ -26,6 +29,8 @@ None.
 11. A markup with fewer than the N points of `--min-points` is never chosen, for a stretch or for an
     example. Without the option, N is 20.
 12. With the same N, a sort cuts and labels each file just as its report does.
+13. A root with no end never takes in the next document that announces its start. Its limit is a fence
+    that was cut off with it, as rule 2 says.
 
 ## Other rules
 - Any markup other than the eight in README.md comes out as plain, or as the nearest of them.
@@ -97,6 +102,11 @@ None.
   reStructuredText's. The winner takes the whole stretch, and a tie that remains goes to Markdown.
 - A runner-up can outscore the chosen label, if it doesn't qualify or can't pay for a change.
 - The outermost element decides whether the tags in it are HTML or XML.
+- A root is an `<html` at the margin, or the first tag after an `<?xml` or a doctype. It closes if a later
+  closing tag of its name is left over, and then holds any document that's announced inside it.
+  If it doesn't, none of its tags finds a partner in the next document.
+- For the end of a root, a tag still starts its line after indenting or a byte-order mark. A comment
+  counts as a tag, but one that's just above the next document belongs to that.
 - Lines end at LF or CR LF, or at CR in a file with no LF. UTF-16 and any encoding that extends ASCII
   are read. Shift JIS isn't one of those, since its characters hold bytes that look like marks.
   A file that has zero bytes and is over 5% control bytes, padding aside, isn't text.

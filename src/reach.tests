@@ -51,7 +51,8 @@ fn Document.written(self) -> Text {
 test "documents that announce their starts keep to their own lines, whole or cut off" (
   documents: List<Document>,
 ) {
-  letter = long_letter + each("", "Type copy <file> to start.\n", "Use <br> here, or </rant>.\n")
+  aside = each("", "Type copy <file> to start.\n", "\nUse <br> here, or </rant>.\n\n{long_letter}")
+  letter = long_letter + aside
   expect_parts(
     documents.first_items(4).flat_map(document => {
       [(document.written(), document.start.label), (letter, Label.plain)]
@@ -88,6 +89,11 @@ test "a root with no end lasts to a later tag just if that's a structure or star
   cut = Document { start, contents: [], is_whole: false }
   labels = line_labels("{cut.written()}\n{long_letter}\n{later.text}\n")
   expect labels[labels.size - 8] == if later.is_its_own { start.label } else { :plain }
+}
+
+test "the limit: a fence that's cut off with its page hides the next document's start" {
+  page = "<html>\n<pre>a</pre>\n</html>\n"
+  expect_parts([("<html>\n<h1>Bees</h1>\n<pre>It was cut he\n\n{long_letter}\n{page}", :html)])
 }
 
 test "a root that closes still holds a document that's inside it, whole or not" (inner: Document) {

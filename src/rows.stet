@@ -42,6 +42,14 @@ pub fn Row.has_space_at(self, column: Int) -> Bool {
   @text.get(column) is some(byte) and spaces.has(byte) and next_jump?.column != column
 }
 
+// Whether only indenting comes before this column. Files that were joined keep their byte-order
+// marks.
+pub fn Row.starts_at(self, column: Int) -> Bool {
+  before = @text[..column].trim_end()
+  (before.is_empty() or before == "\u{FEFF}".bytes)
+    and (@jumps.first()?.column else column) >= column
+}
+
 pub fn Row.is_blank(self) -> Bool { @text.is_empty() and not @has_fence }
 
 // Each fence comes with the position of its row.

@@ -31,7 +31,7 @@ for text in '[' '[b]' '[/b]' '<a ' '<a>' '</a>' '<!---->' '*a ' '`a``' 'a_ ' '\\
   "''a " '[a](' 'a <pre> b ' '<script>' '[code]a[/code]' '```x\n' '.nf\n' '.SH\n' 'a::\n\n' \
   '<source ' '<source lang=a>' '- ' '- a\n\n      b\n' 'a\n\n    <pre>\n' \
   'a\n\n    .nf\n' 'a\n\n    ```x\n' 'a\n\n    a <pre> b\n' 'a\n\n    <pre>\n</pre>\n' \
-  '# a\n    <pre>\n' 'a]\n\n    b\n'; do
+  '# a\n    <pre>\n' 'a]\n\n    b\n' '<html>\n' '<html>\n</a>\n'; do
   repeat "$text" 300000 > hostile
   timeout 30 "$PROGRAM" --brief hostile > out || { echo "failed on copies of $text"; exit 1; }
 done
@@ -45,6 +45,10 @@ done
 # Each tag looks for a word before it, and the line starts with none.
 { repeat '-' 2000000; repeat ' <p>' 300000; echo '.'; } > named
 [ "$(timeout 30 "$PROGRAM" --brief named)" = 'named: plain' ]
+
+# Many roots with no end in one document, which then has many tags that can't end them.
+{ repeat 'a <?xml?><b>' 300000; repeat ' <c>' 300000; printf '\n<html>\n'; } > roots
+timeout 30 "$PROGRAM" --brief roots > out
 
 # One long block in a list's item, which is only found to leave a fence open in its last line.
 { echo '- a'; repeat '\n      b\n' 300000; printf '      <pre>\n</pre>\n'; } > open

@@ -29,12 +29,32 @@ pub fn partners(brackets: [Bracket]) -> List<Int?> {
   partners
 }
 
-// In these tests a small letter opens, and its capital closes.
-fn partners_of(letters: [u8]) -> List<Int?> {
-  partners(letters.map(c => Bracket { name: [c.lower_ascii()], is_closing: c != c.lower_ascii() }))
+// Returns the position of the bracket that closes each opening one, if only those of its own name
+// are counted. So no unbalanced bracket of another name can take it away.
+pub fn closings_by_name(brackets: [Bracket]) -> List<Int?> {
+  var closings = List<Int?>(), open = Map<List<u8>, List<Int>>()
+  for at, bracket in brackets {
+    closings.push(none)
+    edit namesakes = open.get_or_insert(bracket.name, [])
+    if not bracket.is_closing {
+      namesakes.push(at)
+    } else if namesakes.pop() is some(opening) {
+      closings[opening] = at
+    }
+  }
+
+  closings
 }
+
+// In these tests a small letter opens, and its capital closes.
+fn brackets_of(letters: [u8]) -> List<Bracket> {
+  letters.map(c => Bracket { name: [c.lower_ascii()], is_closing: c != c.lower_ascii() })
+}
+
+fn partners_of(letters: [u8]) -> List<Int?> { partners(brackets_of(letters)) }
 
 expect partners_of("abBA") == [3, 2, 1, 0]
 expect partners_of("aaA") == [none, 2, 1]
 expect partners_of("AaBA") == [none, 3, none, 1]
 expect partners_of("abAB") == [2, none, 0, none]
+expect closings_by_name(brackets_of("AabaBA")) == [none, none, 4, 5, none, none]

@@ -11,6 +11,7 @@ const quotes = ascii_set("\"'")
 pub type Form = opening | closing | empty | declaration | comment
 
 // `name` is in lower case. A doctype's is that of the root element that it announces.
+// `document` goes up at each line that announces the start of one, or at the comments just above.
 pub data Tag {
   form: Form,
   name: List<u8>,
@@ -18,11 +19,13 @@ pub data Tag {
   row: Size,
   column: Int,
   last_row: Size,
+  document: Int = 0,
 }
 
 pub fn read_all(rows: [Row]) -> List<Tag> {
-  var tags = List<Tag>(), comment_start: (Size, Int)? = none
+  var tags = List<Tag>(), comment_start: (Size, Int)? = none, document = 0
   for row, content in rows {
+    if announces_document(content) { document += 1 }
     for at, byte in content.text {
       if byte == '>'
           and content.text[..at].ends_with("--")
@@ -34,6 +37,7 @@ pub fn read_all(rows: [Row]) -> List<Tag> {
           row: first,
           column,
           last_row: row,
+          document,
         })
       }
 
@@ -41,12 +45,30 @@ pub fn read_all(rows: [Row]) -> List<Tag> {
       if content.text[at..].starts_with("<!--") {
         comment_start = (row, at)
       } else if read_tag(rows, row, at + 1) is some(tag) {
-        tags.push(tag)
+        tags.push(Tag { ..tag, document })
       }
     }
   }
 
+  for at in reverse 1..tags.size {
+    if tags[at - 1].is_prolog_of(tags[at]) { tags[at - 1].document = tags[at].document }
+  }
+
   tags
+}
+
+// It goes by the text, since the tag may be too damaged to read.
+fn announces_document(row: Row) -> Bool {
+  column = row.text.find('<') else return false
+  text = row.text[column + 1..]
+  is_start = text.starts_with_no_case_ascii("?xml")
+    or text.starts_with_no_case_ascii("!doctype")
+    or text[..text.skip(0, name_bytes)].equals_no_case_ascii("html")
+  is_start and row.starts_at(column)
+}
+
+pub fn Tag.is_prolog_of(self, next: Tag) -> Bool {
+  @form is :declaration | :comment and next.row <= @last_row + 2
 }
 
 // Reads what follows a "<", which may go on for several rows.

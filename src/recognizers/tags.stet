@@ -28,11 +28,13 @@ const lone_names = name_set("br hr p li dt dd tr td th")
 
 pub fn recognize(rows: [Row]) -> List<Mark> {
   tags = tag_reader.read_all(rows)
-  partners = find_partners(tags)
-  labels = find_labels(rows, tags, partners)
+  partners = find_partners(rows, tags)
+  ends = find_ends(rows, tags, partners)
+  labels = find_labels(tags, ends)
   var marks = List<Mark>(), html = Found { label: :html, rows }, references = References()
   for at, tag in tags {
-    (kind, last_row) = weigh(rows, tags, partners, at, labels[at])
+    kind = weigh(rows, tags, partners, at, labels[at])
+    last_row = tags[ends[at] else at].last_row
     line = rows[tag.row].line_at(tag.column)
     marks.push(Mark { label: labels[at], kind, row: tag.row, last_row, line })
     if labels[at] != :html { continue }
@@ -46,12 +48,41 @@ pub fn recognize(rows: [Row]) -> List<Mark> {
   marks + html.marks
 }
 
-fn find_partners(tags: [Tag]) -> List<Int?> {
+fn find_partners(rows: [Row], tags: [Tag]) -> List<Int?> {
   // Only opening and closing tags have a name here, and nothing closes the empty name.
-  pairing.partners(tags.map(tag => Bracket {
+  brackets = tags.map(tag => Bracket {
     name: if tag.form is :opening | :closing { copy tag.name } else { [] },
     is_closing: tag.form == :closing,
-  }))
+  })
+
+  // What a cut-off document leaves open isn't closed by a spare tag in a later one.
+  var partners = List<Int?>()
+  for end in find_cuts(rows, tags, brackets) + [tags.size] {
+    start = partners.size
+    for partner in pairing.partners(brackets[start..end]) {
+      partners.push(partner.map(at => start + at))
+    }
+  }
+
+  partners
+}
+
+// Where the next document starts, after each outermost root that never closes.
+fn find_cuts(rows: [Row], tags: [Tag], brackets: [Bracket]) -> List<Int> {
+  var cuts = List<Int>(), at = 0
+  if tags.first()?.document == tags.last()?.document { return cuts }
+  closings = pairing.closings_by_name(brackets)
+  while at < tags.size {
+    if closings[at] is none and is_root(rows, tags, at) {
+      document = tags[at].document
+      at = tags.partition_point(tag => tag.document <= document)
+      cuts.push(at)
+    } else {
+      at = (closings[at] else at) + 1
+    }
+  }
+
+  cuts
 }
 
 fn label_of_name(name: [u8]) -> Label {
@@ -65,14 +96,30 @@ fn declared_name(tags: [Tag], at: Int) -> [u8]? {
   if previous.form == :declaration { previous.name[..] } else { none }
 }
 
-// Returns the last tag of the element that opens at `at`. A document's root may have lost its end.
-fn end_of_element(rows: [Row], tags: [Tag], partners: [Int?], at: Int) -> Int? {
+fn is_root(rows: [Row], tags: [Tag], at: Int) -> Bool {
   tag = tags[at]
-  if tag.form != :opening { return none }
   line = rows[tag.row].text
   is_page = tag.name == "html".bytes and line.starts_with_no_case_ascii("<html")
-  partners[at]
-    else if is_page or declared_name(tags, at) is not none { tags.size - 1 } else { none }
+  tag.form == :opening and (is_page or declared_name(tags, at) is not none)
+}
+
+// For each tag that opens an element, the last tag of that element. A root that has lost its end
+// lasts to the last tag of its document that's a structure or starts a line.
+fn find_ends(rows: [Row], tags: [Tag], partners: [Int?]) -> List<Int?> {
+  var ends = List<Int?>.filled(tags.size, none), last_sure: Int? = none
+  for at, tag in reverse tags {
+    if tags.get(at + 1)?.document != tag.document { last_sure = none }
+    if last_sure is none {
+      kind = weigh(rows, tags, partners, at, label_of_name(tag.name))
+      if kind.grade == :structure or rows[tag.row].starts_at(tag.column) { last_sure = at }
+    }
+
+    if tag.form == :opening {
+      ends[at] = partners[at] else if is_root(rows, tags, at) { last_sure } else { none }
+    }
+  }
+
+  ends
 }
 
 fn label_of_outermost(tags: [Tag], at: Int) -> Label {
@@ -88,14 +135,14 @@ fn label_of_outermost(tags: [Tag], at: Int) -> Label {
   if is_xml_root { :xml } else { label_of_name(tag.name) }
 }
 
-fn find_labels(rows: [Row], tags: [Tag], partners: [Int?]) -> List<Label> {
+fn find_labels(tags: [Tag], ends: [Int?]) -> List<Label> {
   var labels = List<Label>(), outer_label = Label.html, outer_end = -1, is_declared = false
   for at, tag in tags {
     // The comments after a declaration keep its label.
     if tag.form != :comment { is_declared = tag.form == :declaration }
     if at > outer_end and not (tag.form == :comment and is_declared) {
       outer_label = label_of_outermost(tags, at)
-      outer_end = end_of_element(rows, tags, partners, at) else at
+      outer_end = ends[at] else at
     }
 
     labels.push(outer_label)
@@ -103,19 +150,17 @@ fn find_labels(rows: [Row], tags: [Tag], partners: [Int?]) -> List<Label> {
 
   // What comes before a root, such as the "<?xml" of an XHTML page, goes with that root.
   for at in reverse 1..tags.size {
-    is_prolog = tags[at - 1].form is :declaration | :comment
-    if is_prolog and tags[at].row <= tags[at - 1].last_row + 2 { labels[at - 1] = labels[at] }
+    if tags[at - 1].is_prolog_of(tags[at]) { labels[at - 1] = labels[at] }
   }
 
   labels
 }
 
-// Returns the tag's kind of mark, and the last row that it covers.
-fn weigh(rows: [Row], tags: [Tag], partners: [Int?], at: Int, label: Label) -> (Kind, Size) {
+// Returns the tag's kind of mark. Its grade doesn't depend on the label.
+fn weigh(rows: [Row], tags: [Tag], partners: [Int?], at: Int, label: Label) -> Kind {
   tag = tags[at]
-  end = end_of_element(rows, tags, partners, at)
   has_attributes = tag.attributes.has('=')
-  kind: Kind = if tag.form == :declaration {
+  if tag.form == :declaration {
     :declaration
   } else if tag.form == :comment {
     :comment
@@ -127,7 +172,7 @@ fn weigh(rows: [Row], tags: [Tag], partners: [Int?], at: Int, label: Label) -> (
     }
   } else if tag.form == :closing {
     :unpaired_tag
-  } else if end is not none or (has_attributes and tag.form == :empty) {
+  } else if is_root(rows, tags, at) or (has_attributes and tag.form == :empty) {
     :lone_tag
   } else if label_of_name(tag.name) == :html and has_attributes {
     :lone_tag
@@ -140,8 +185,6 @@ fn weigh(rows: [Row], tags: [Tag], partners: [Int?], at: Int, label: Label) -> (
   } else {
     :placeholder
   }
-
-  (kind, tags[end else at].last_row)
 }
 
 // Whether the tag that starts at this column stands as a word would, as in "use <br> for that".
