@@ -1,6 +1,6 @@
 // How far a document reaches into the text around it.
 import ./analysis { analyze }
-import ./helpers { long_letter }
+import ./helpers { long_letter, sample }
 import ./marks { Label }
 
 fn line_labels(text: Str) -> List<Label> {
@@ -101,4 +101,34 @@ test "a root that closes still holds a document that's inside it, whole or not" 
   if inner.start.root == start.root and not inner.is_whole { return }  // It would take the end.
   outer = "{start.text}<td>\n{long_letter}\n{inner.written()}\n{long_letter}</td></{start.root}>\n"
   expect_parts([(outer, start.label), (long_letter + "Type copy <file> to start.\n", :plain)])
+}
+
+// Lines that start with a dot, and are no structure for roff. The last three are hints.
+const dotted_lines: List<Text> = ["...and love to Bob.", "..", ".", ". So", ".profile", ".5 inch"]
+  + [".NET is big", ".c files", ".Zq", ".RE"]
+
+test "no dotted line gives a letter to the manual page above it or below it" {
+  dotted = each(dotted_lines)
+  above = each(0..=12)
+  line = "Dear Ann, a line of a letter.\n"
+  gap = each("", "\n")
+  letter = "Dear Ann,\n{line.repeat(above)}{dotted}\n{gap}{line.repeat(12 - above)}Bob\n"
+  expect_parts([(letter, :plain), (sample(:roff), :roff), (letter, :plain)])
+}
+
+test "nor do several, or the dots of reStructuredText" (picks: List<u8>) {
+  dotted = picks.map(pick => "{dotted_lines[pick % dotted_lines.size]}\n{long_letter}").join("")
+  letter = each("", "{long_letter}\n") + dotted + long_letter
+  labels = line_labels("{sample(:roff)}\n{letter}\n{sample(:rst)}\n.. A comment\n")
+  expect labels[7..][..letter.count("\n") - 1].all(label => label == :plain)
+}
+
+test "a structure does lengthen a page, and the limit: so does a paragraph with no request" {
+  end = each(".PP\n", ".RS\n.RE\n", ".de HIVE\n..\n", ".HIVE\n", sample(:roff))
+  expect_parts([(".de HIVE\n..\n{sample(:roff)}\n{long_letter}{end}", :roff)])
+  expect_parts([(".TH BEES 7\n.SH NAME\n\nBees\n.SH NOTES\n\n{long_letter}", :roff)])
+}
+
+test "between a page's structures, an unknown request holds its paragraph" {
+  expect_parts([(".TL\nBees\n\n.Zq\n{long_letter}\n.PP\nThey are busy.\n", :roff)])
 }
