@@ -72,15 +72,26 @@ claim every kind: Kind { (kind.points > 0) == (kind.grade != :stray) }
 pub fn Kind.is_heading(self) -> Bool { self is :heading | :underlined_heading | :overlined_heading }
 
 // A mark stands in `row`, and covers the text from there to `last_row`. `line` is the one of that
-// row's lines that has it.
-pub data Mark { label: Label, kind: Kind, row: Size, last_row: Size, line: Int }
-  where label != :plain
+// row's lines that has it. One that's confined doesn't spread as others of its kind do.
+pub data Mark {
+  label: Label,
+  kind: Kind,
+  row: Size,
+  last_row: Size,
+  line: Int,
+  is_confined: Bool = false,
+} where label != :plain
 
 // Collects one recognizer's marks. `column` is where a mark starts in the text of its row.
 pub data Found { label: Label, rows: [Row], marks: List<Mark> = [] }
 
 pub fn Found.add(edit self, kind: Kind, row: Size, column: Int = 0) {
   @add_span(kind, row, row, column)
+}
+
+pub fn Found.add_confined(edit self, kind: Kind, row: Size) {
+  line = @rows[row].line_at(0)
+  @marks.push(Mark { label: @label, kind, row, last_row: row, line, is_confined: true })
 }
 
 pub fn Found.add_span(edit self, kind: Kind, row: Size, last_row: Size, column: Int = 0) {

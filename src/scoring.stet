@@ -147,6 +147,7 @@ pub fn Track.new(rows: [Row], all_marks: [Mark], label: Label) -> Track {
 
 fn cover(rows: [Row], mark: Mark) -> (Int, Int) {
   var start: Int = mark.row, end: Int = mark.last_row + 1
+  if mark.is_confined { return (start, end) }
   if mark.kind.spread == :paragraph {
     lowest = max(start - max_spread_rows, 0)
     while start > lowest and not rows[start - 1].is_blank() { start -= 1 }

@@ -43,23 +43,38 @@ pub fn recognize(rows: [Row]) -> List<Mark> {
     if find_font_change(content.text) is some(at) { found.add(:font_change, row, at) }
   }
 
-  last_request = requests.last() else return found.marks
-
-  // The sections last as long as the requests do, or to the end of the file if this author starts
-  // paragraphs with a blank line and no request.
-  body = rows[requests[0].row..last_request.row]
-  sections_end = if has_bare_paragraph(body) { rows.size - 1 } else { last_request.row }
   macros = Set.of(requests.filter_map(request => defined_macro(request)))
   partners = pairing.partners(requests.map(request => as_bracket(request.name)))
-  for at, request in requests {
-    if partners[at] is some(other) {
-      found.add_span(:paired_request, request.row, max(request.row, requests[other].row))
-    } else if kind_of(request.name, macros) is some(kind) {
-      found.add_span(kind, request.row, if kind == :section { sections_end } else { request.row })
+  kinds: List<Kind?> = List.filled_by(requests.size, at => {
+    if partners[at] is none { kind_of(requests[at].name, macros) } else { :paired_request }
+  })
+
+  page = find_page(rows, requests, kinds)
+  for at, Request { row, .. } in requests {
+    kind = kinds[at] else continue
+    if kind == :section {
+      found.add_span(kind, row, page.last_row)
+    } else if page.first_row <= row <= page.last_row {
+      found.add_span(kind, row, max(row, requests[partners[at] else at].row))
+    } else {
+      found.add_confined(kind, row)
     }
   }
 
   found.marks
+}
+
+data Page { first_row: Size, last_row: Size }
+
+// A page lasts as long as its structures do, or to the end of the file if this author starts
+// paragraphs with a blank line and no request. With no structure, there's none to lengthen.
+fn find_page(rows: [Row], requests: [Request], kinds: [Kind?]) -> Page {
+  first = kinds.find_where(kind => kind?.grade == :structure)
+  last = kinds.find_last_where(kind => kind?.grade == :structure)
+  (some(start), some(end)) = (first, last) else return Page { first_row: 0, last_row: rows.size }
+  (first_row, last_row) = (requests[start].row, requests[end].row)
+  is_open_ended = has_bare_paragraph(rows[first_row..last_row])
+  Page { first_row, last_row: if is_open_ended { rows.size - 1 } else { last_row } }
 }
 
 fn has_bare_paragraph(rows: [Row]) -> Bool {
