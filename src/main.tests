@@ -324,6 +324,31 @@ test "dotted lines don't give a letter to the manual page above it" with scenari
   })
 }
 
+test "a chat or a log isn't Markdown, and links and footnotes still are" with scenarios {
+  chat = "[Ann]: Are you coming?\n[Bob]: Yes. When?\n[Ann]: 3:30 at the station\n[Bob]: Fine\n"
+    + "[Ann]: See you there\n"
+  with_tool(() => {
+    write_file("chat", chat)
+    write_file("short", chat.replace(" at the station", ""))
+    write_file(
+      "log",
+      "[INFO]: Starting up\n[INFO]: config.ini loaded\n[INFO]: Ready\n"
+        + "Lines with [INFO] are harmless, and [INFO] is the default.\n",
+    )
+    write_file(
+      "page",
+      "Read [the guide] and [the rules].\n\n[the guide]: http://a.example/b \"The guide\"\n"
+        + "[the rules]: rules.html (The rules)\n",
+    )
+    write_file(
+      "notes",
+      "Bees dance.[^1] They also hum.[^2]\n\n[^1]: So we were told.\n[^2]: We heard them.\n",
+    )
+    expect run_command("--brief chat short log page notes").stdout
+      == "chat: plain\nshort: plain\nlog: plain\npage: markdown\nnotes: markdown\n"
+  })
+}
+
 test "padding after a file's last line doesn't undo its closing fence" with scenarios {
   text = "# Tags\n\n```\n<div>\n<p>One</p>\n</div>\n```"
   padding = each("\u{0}".repeat(40), "\u{1A}")
