@@ -110,6 +110,27 @@ test "but such a word elsewhere in the line takes nothing from a tag" {
     == [:html]
 }
 
+const speakers: List<Text> = ["Ann", "ann", "Bob", "INFO", "b", "Анна", "Ann Lee", "1"]
+
+// What a speaker may say. The later ones would define a link, if they stood in Markdown.
+const remarks: List<Text> = ["", " Fine", "Yes.", " 3:30 at the station", " U.S. troops came."]
+  + [" config.ini loaded", " 3:30", " http://a.example/b", " a.txt (the new one)", " #1 \"fan\""]
+
+test "no chat is markup, whoever says what" (said: List<(u8, u8)>) {
+  margin = each("", "  ", "\n")
+  chat = said.map(((who, what)) => {
+    "{margin}[{speakers[who % speakers.size]}]:{remarks[what % remarks.size]}\n"
+  })
+
+  expect markups(chat.join("").repeat(each(1, 5))).is_empty()
+}
+
+test "nor is one in which others name a speaker, or quote her" {
+  reply = each("[Bob]: Thanks, [Ann]", "> [Ann]: Fine", "* [Ann] waves")
+  chat = "[Ann]: Hello\n[Ann]:{each(remarks)}\n{reply}\n[Ann]: See you\n{reply}\n"
+  expect markups(chat).is_empty()
+}
+
 type LoneName = br | hr | p | li | dt | dd | tr | td | th
 
 // What may come before a tag and after it in its line, and whether a sentence would have it there.

@@ -33,6 +33,41 @@ test "a reference counts if it's defined" {
   expect kinds("[x][wasp]\n\n[bee]: /bees") == [:stray_bracket, :definition]
 }
 
+// What may follow an address, and whether that's nothing or a title.
+table Tail      | is_title: Bool | text: Str {
+  nothing       | true           | ""
+  double_quotes | true           | ` "Busy bees"`
+  single_quotes | true           | "\t'Busy bees'"
+  brackets      | true           | "  (Busy bees)"
+  wrapped_title | true           | ` "Busy`
+  word          | false          | " loaded"
+  late_title    | false          | ` is "busy"`
+  address       | false          | " /ants"
+}
+
+test "a link is defined just by an address, with at most a title after it" {
+  (target, is_address) = each(("/bees", true), ("<b.html>", true), ("3:30", true), ("bees", false))
+  tail = each(Tail.all)
+  rest = "{each("", " ", "\t")}{target}{tail.text}"
+  expect kinds("[bee]\n\n{each("", "  ")}[bee]:{rest}")
+    == if is_address and tail.is_title {
+      [:resolved_reference, :definition]
+    } else {
+      [:stray_bracket, :stray_bracket]
+    }
+
+  expect kinds("Bees[^1]\n\n[^1]:{rest}") == [:resolved_reference, :definition]
+}
+
+test "a name and a colon are a reference anywhere but at the start of a line" {
+  expect kinds("{each("", "  ")}[bee]:{each("", " busy")}\n[bee]: /bees")
+    == [:stray_bracket, :definition]
+  expect kinds("{each("See [bee]: busy", "[bee] : busy")}\n[bee]: /bees")
+    == [:resolved_reference, :definition]
+  expect kinds("[bee]: see [bee]\n[bee]: /bees")
+    == [:stray_bracket, :resolved_reference, :definition]
+}
+
 test "a table's rule matches its header" {
   expect kinds("| a | b |\n|---|:-:|") == [:table_rule]
   expect kinds("| a | b | c |\n|---|---|").is_empty()
