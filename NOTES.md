@@ -31,6 +31,7 @@
 12. With the same N, a sort cuts and labels each file just as its report does.
 13. A root with no end never takes in the next document that announces its start. Its limit is a fence
     that was cut off with it, as rule 2 says.
+14. Brackets around speakers' names never turn my chat into markup. README.md gives its limit.
 
 ## Other rules
 - Any markup other than the eight in README.md comes out as plain, or as the nearest of them.

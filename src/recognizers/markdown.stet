@@ -1,5 +1,5 @@
 // Markdown, with GitHub's tables and footnotes.
-import ../bytewise { ahead, has_letter, has_word, is_word_at, run_length }
+import ../bytewise { ahead, has_letter, has_word, is_word_at, run_length, spaces }
 import ../marks { Found, Kind, Mark }
 import ../rows { Row }
 import ./lightweight { is_gap }
@@ -11,14 +11,15 @@ const table_rule_bytes = ascii_set("|-: ")
 
 pub fn recognize(rows: [Row]) -> List<Mark> {
   var found = Found { label: :markdown, rows }, references = References()
+  speakers = find_speakers(rows)
   for row, content in rows {
     if heading_kind(rows, row) is some(kind) {
       found.add_span(kind, row, if kind.grade == :structure { rows.size - 1 } else { row })
     }
 
     if row > 0 and is_table(rows[row - 1].text, content.text) { found.add(:table_rule, row) }
-    if defined_name(content.text) is some(name) {
-      references.define(name)
+    if read_entry(content.text) is some(entry) and entry.is_definition() {
+      if not speakers.has(entry.name.lower_ascii()) { references.define(entry.name) }
       found.add(:definition, row)
     } else {
       find_links(content.text, row, edit found, edit references)
@@ -95,11 +96,34 @@ fn is_table(header: [u8], rule: [u8]) -> Bool {
 
 fn dividers(line: [u8]) -> Int { line.trim().trim_chars("|").count(byte => byte == '|') }
 
-// Reads `[name]: address`, or a footnote's `[^name]: text`.
-fn defined_name(line: [u8]) -> [u8]? {
+// A line that starts with `[name]:`, as a definition does, and so does a line of a chat or a log.
+data Entry { name: [u8], text: [u8] }
+
+fn read_entry(line: [u8]) -> Entry? {
   (name, rest) = (try line.trim_start().strip_prefix("[")).cut(']')
-  target = try (try (try rest).strip_prefix(":")).words().first()
-  if name.starts_with("^") or is_address(target) { name } else { none }
+  Entry { name, text: (try (try rest).strip_prefix(":")).trim_start() }
+}
+
+fn Entry.is_footnote(self) -> Bool { @name.starts_with("^") }
+
+// A link has an address, and then at most a title. A footnote has any text.
+fn Entry.is_definition(self) -> Bool {
+  if @is_footnote() { return not @text.is_empty() }
+  end = @text.find_in_or_end(spaces)
+  is_address(@text[..end]) and @text[end..].trim_start() is [] | ['"' | '\'' | '(', ..]
+}
+
+// The names, in lower case, that start more lines of talk than definitions. If a speaker says only
+// "3:30", that doesn't make a link of each later mention of her.
+fn find_speakers(rows: [Row]) -> Set<List<u8>> {
+  var talk = Map<List<u8>, Int>()
+  for row in rows {
+    entry = read_entry(row.text) else continue
+    if entry.is_footnote() { continue }
+    talk.get_or_insert(entry.name.lower_ascii(), 0) += if entry.is_definition() { -1 } else { 1 }
+  }
+
+  Set.of(talk.filter_map((name, excess) => if excess > 0 { copy name } else { none }))
 }
 
 fn find_links(line: [u8], row: Size, edit found: Found, edit references: References) {
@@ -115,6 +139,8 @@ fn find_links(line: [u8], row: Size, edit found: Found, edit references: Referen
     after = ahead(rest, end + 1)
     if link_target(after) is some(target) and (has_word(name) or has_word(target)) {
       found.add(:link, row, at)
+    } else if not name.is_empty() and after.starts_with(":") and line[..at].trim_end().is_empty() {
+      found.add(:stray_bracket, row, at)
     } else if not name.is_empty() and (after.starts_with("[]") or not after.starts_with("[")) {
       references.refer_to(name, row, at)
     }
