@@ -349,6 +349,75 @@ test "a chat or a log isn't Markdown, and links and footnotes still are" with sc
   })
 }
 
+const pasted_div = "<div>\n<p>a</p>\n<p>b</p>\n</div>\n"
+
+test "a paper's example may be in starred verbatim" with scenarios {
+  text = "\\documentclass\{article}\n\\begin\{document}\n\\begin\{verbatim*}\n"
+    + "<div>\n<p>a</p>\n<p>b</p>\n<p>c</p>\n</div>\n\\end\{verbatim*}\n\\end\{document}\n"
+  with_tool(() => {
+    expect report_on(text) == """
+      -: latex
+        lines 1-10: latex, score 68
+            +24  1 x start of a document (line 1)
+            +24  2 x begin or end with its partner (lines 2, 10)
+            +20  1 x fenced example (line 3)
+          runner-up: plain, score 0
+          embedded at lines 3-9 (\\begin\{verbatim}): html, score 96
+              +96  8 x block tag with its partner (lines 4, 5, 6 ... 8)
+            runner-up: plain, score 0
+
+      """
+  })
+}
+
+test "a manual's literal display may have other options first" with scenarios {
+  text = ".Dt A 1\n.Sh NAME\n.Bd -offset indent -literal\n{pasted_div}.Ed\n.Sh MORE\n"
+  with_tool(() => {
+    expect report_on(text) == """
+      -: roff
+        lines 1-9: roff, score 76
+            +32  2 x start of a section (lines 2, 9)
+            +24  1 x start of a document (line 1)
+            +20  1 x fenced example (line 3)
+          runner-up: plain, score 0
+          embedded at lines 3-8 (.Bd -literal): html, score 72
+              +72  6 x block tag with its partner (lines 4, 5, 6 ... 7)
+            runner-up: plain, score 0
+
+      """
+  })
+}
+
+test "[code] may have attributes, and a directive more spaces" with scenarios {
+  with_tool(() => {
+    write_file("post", "[b]Hi[/b]\n[code lang=\"html\"]\n{pasted_div}[/code]\n[i]Bye[/i]\n")
+    write_file(
+      "guide",
+      "Title\n=====\n\n..  code-block:: html\n\n    <div>\n    <p>Hello</p>\n    </div>\n\n"
+        + "More\n====\n",
+    )
+    expect run_command("--brief post guide").stdout == "post: bbcode\nguide: rst\n"
+  })
+}
+
+test "what a page has in a <textarea> is an example" with scenarios {
+  text = "<html>\n<body>\n<textarea name=\"post\">\n[b]Hello[/b]\n[i]there[/i]\n"
+    + "[url=http://a.example]link[/url]\n</textarea>\n</body>\n</html>\n"
+  with_tool(() => {
+    expect report_on(text) == """
+      -: html
+        lines 1-9: html, score 68
+            +48  4 x block tag with its partner (lines 1, 2, 8 ... 9)
+            +20  1 x fenced example (line 3)
+          runner-up: plain, score 0
+          embedded at lines 3-7 (<textarea>): bbcode, score 72
+              +72  6 x forum tag with its partner (lines 4, 5, 6)
+            runner-up: plain, score 0
+
+      """
+  })
+}
+
 test "padding after a file's last line doesn't undo its closing fence" with scenarios {
   text = "# Tags\n\n```\n<div>\n<p>One</p>\n</div>\n```"
   padding = each("\u{0}".repeat(40), "\u{1A}")
