@@ -7,31 +7,44 @@ import ./marks { Label }
 import ./rows
 
 // Each pair of marks that NOTES.md lists, and whether it can open in the middle of a line.
-table Pair     | is_inline: Bool | opening: Str         | closing: Str {
-  backticks    | false           | "``` sh"             | "```"
-  tildes       | false           | "~~~ sh"             | "~~~"
-  code         | false           | "<code>"             | "</code>"
-  no_fill      | false           | ".nf"                | ".fi"
-  man_example  | false           | ".EX"                | ".EE"
-  pod_example  | false           | ".Vb 3"              | ".Ve"
-  display      | false           | ".DS"                | ".DE"
-  mdoc_example | false           | ".Bd -literal"       | ".Ed"
-  pre          | true            | "<pre>"              | "</pre>"
-  xmp          | true            | "<xmp>"              | "</xmp>"
-  script       | true            | "<script>"           | "</script>"
-  style        | true            | "<style>"            | "</style>"
-  cdata        | true            | "<![CDATA["          | "]]>"
-  listing      | true            | "<programlisting>"   | "</programlisting>"
-  forum_code   | true            | "[code]"             | "[/code]"
-  noparse      | true            | "[noparse]"          | "[/noparse]"
-  forum_html   | true            | "[html]"             | "[/html]"
-  forum_php    | true            | "[php]"              | "[/php]"
-  verbatim     | true            | `\begin{verbatim}`   | `\end{verbatim}`
-  lstlisting   | true            | `\begin{lstlisting}` | `\end{lstlisting}`
-  minted       | true            | `\begin{minted}`     | `\end{minted}`
-  nowiki       | true            | "<nowiki>"           | "</nowiki>"
-  highlighted  | true            | "<syntaxhighlight>"  | "</syntaxhighlight>"
-  source       | true            | "<source lang=c>"    | "</source>"
+table Pair     | is_inline: Bool | opening: Str            | closing: Str {
+  backticks    | false           | "``` sh"                | "```"
+  tildes       | false           | "~~~ sh"                | "~~~"
+  code         | false           | "<code>"                | "</code>"
+  no_fill      | false           | ".nf"                   | ".fi"
+  man_example  | false           | ".EX"                   | ".EE"
+  pod_example  | false           | ".Vb 3"                 | ".Ve"
+  display      | false           | ".DS"                   | ".DE"
+  mdoc_example | false           | ".Bd -literal"          | ".Ed"
+  late_literal | false           | ".Bd -compact -literal" | ".Ed"
+  pre          | true            | "<pre>"                 | "</pre>"
+  xmp          | true            | "<xmp>"                 | "</xmp>"
+  script       | true            | "<script>"              | "</script>"
+  style        | true            | "<style>"               | "</style>"
+  textarea     | true            | "<textarea rows=3>"     | "</textarea>"
+  cdata        | true            | "<![CDATA["             | "]]>"
+  listing      | true            | "<programlisting>"      | "</programlisting>"
+  forum_code   | true            | "[code]"                | "[/code]"
+  named_code   | true            | "[code lang=c]"         | "[/code]"
+  noparse      | true            | "[noparse]"             | "[/noparse]"
+  forum_html   | true            | "[html]"                | "[/html]"
+  forum_php    | true            | "[php]"                 | "[/php]"
+  verbatim     | true            | `\begin{verbatim}`      | `\end{verbatim}`
+  starred      | true            | `\begin{verbatim*}`     | `\end{verbatim*}`
+  lstlisting   | true            | `\begin{lstlisting}`    | `\end{lstlisting}`
+  minted       | true            | `\begin{minted}`        | `\end{minted}`
+  nowiki       | true            | "<nowiki>"              | "</nowiki>"
+  highlighted  | true            | "<syntaxhighlight>"     | "</syntaxhighlight>"
+  source       | true            | "<source lang=c>"       | "</source>"
+}
+
+// Two spellings that share a closing mark are one kind of fence.
+fn Pair.kind(self) -> Pair {
+  match self {
+    :late_literal => :mdoc_example
+    :named_code => :forum_code
+    else => self
+  }
 }
 
 type InlinePair = Pair where it.is_inline
@@ -43,12 +56,13 @@ table Block     | is_markdown: Bool | margin: Int | introduction: Str {
   below_heading | true              | 4           | "## Usage\n"
   literal       | false             | 2           | "Like so::\n\n"
   directive     | false             | 3           | ".. code-block:: text\n\n"
+  spaced        | false             | 3           | "..  code:: text\n\n"
   in_item       | true              | 7           | "1. Type this:\n\n"
 }
 
 // How far below the start of its introduction the example starts. A directive is part of it.
 fn Block.first_line(self) -> Int {
-  if self == :directive { 0 } else { @introduction.count("\n") }
+  if self is :directive | :spaced { 0 } else { @introduction.count("\n") }
 }
 
 type Form =
@@ -60,8 +74,8 @@ type Form =
 
 fn Form.pair(self) -> Pair? {
   match self {
-    :own_lines(pair) => pair
-    :mid_line(pair) | :mid_sentence(pair) => pair
+    :own_lines(pair) => pair.kind()
+    :mid_line(pair) | :mid_sentence(pair) => pair.kind()
     :bare_tildes => :tildes
     :indented(_) => none
   }
@@ -86,7 +100,7 @@ fn Line.written(self) -> Text {
 fn Line.pair(self) -> Pair? {
   match self {
     :text(_) => none
-    :opening(pair) | :closing(pair) | :mention(pair) => pair
+    :opening(pair) | :closing(pair) | :mention(pair) => pair.kind()
   }
 }
 
@@ -342,6 +356,8 @@ table Display    | escaping: Escaping   | opening: Str                | closing:
   escaped_nowiki | :entities            | "<nowiki>"                  | "</nowiki>"
   pre            | :entities            | "<pre>"                     | "</pre>"
   listing        | :entities            | "<programlisting>"          | "</programlisting>"
+  textarea       | :entities            | "<textarea>"                | "</textarea>"
+  raw_textarea   | :none_needed         | "<textarea>"                | "</textarea>"
   code           | :entities            | "<code>"                    | "</code>"
   pre_code       | :entities_and_colors | "<pre><code>"               | "</code></pre>"
   capitals       | :entities_and_colors | "<PRE> <CODE>"              | "</CODE></PRE>"

@@ -122,6 +122,49 @@ test "any white space may stand in a fence's tags, even a line break" {
   expect split(text.bytes.lines()).fences[0].1.body_line == opening.count("\n")
 }
 
+test "another spelling of a fence is read just as its usual one is" {
+  (usual, other, closing) = each(
+    (
+      ".Bd -literal",
+      ".Bd {each("", "-offset indent ", "-compact\t")}-literal{each("", " -compact")}",
+      ".Ed",
+    ),
+    ("[code]", "[CODE {each("a=b", `title="A b" line=2`, " first-line='1' wrap")}]", "[/code]"),
+    (".. code::", "..{each("  ", "     ")}code::", ""),
+    ("- .. raw:: html", "- ..  raw:: html", ""),
+    (".. code-block:: c", "..  code-block:: c", ""),
+    (".. sourcecode::", "..   sourcecode::", ""),
+  )
+  rest = "\n\n    <p>\n{closing}\nb"
+  expect examples("{usual}{rest}").contains("<p>")
+  expect examples("{other}{rest}") == examples("{usual}{rest}")
+  expect layout("{other}{rest}") == layout("{usual}{rest}")
+}
+
+test "verbatim has one name, and ends only with the star that it began with" {
+  (star, other) = each(("*", ""), ("", "*"))
+  expect examples("\\begin\{verbatim{star}}a\\end\{verbatim{other}}\\end\{verbatim{star}}")
+    == "\\begin\{verbatim}(a\\end\{verbatim{other}})"
+}
+
+test "what only looks like such a spelling opens nothing" {
+  (opening, closing) = each(
+    ("[code {each("of conduct", "of conduct=a", "=a", "", "a =b")}]", "[/code]"),
+    ("[codes a=b]", "[/code]"),
+    ("[php a=b]", "[/php]"),
+    ("[code a=b]", "[/code a=b]"),
+    (".Bd{each("", " -ragged", " -literally", "-literal", ` -filled \" not -literal`)}", ".Ed"),
+    ("..code:: c", ""),
+  )
+  expect examples("{opening}\n  a\n{closing}") == ""
+}
+
+test "a <textarea> shows its tags as they are, and decodes its entities" {
+  expect examples("<textarea a=b><code><b>&lt;p></b>&amp;lt;</TEXTAREA>")
+    == "<textarea>(<code><b><p></b>&lt;)"
+  expect examples("<textarea name=a></textarea>") == ""
+}
+
 test "a tag that's broken off is no fence's" {
   expect examples(each("<pre\n\n>a</pre>", "<pre\n<b>a</pre>", "<pre>a</pre\n", "<pre\n/>a</pre>"))
     == ""
@@ -145,13 +188,16 @@ table Pair    | opening: Str         | closing: Str {
   xmp         | "<XMP>"              | "</xmp>"
   script      | "<script>"           | "</script>"
   style       | "<style>"            | "</style>"
+  textarea    | "<textarea>"         | "</textarea>"
   listing     | "<programlisting>"   | "</programlisting>"
   cdata       | "<![CDATA["          | "]]>"
   forum_code  | "[code=html]"        | "[/code]"
+  named_code  | "[code lang=c]"      | "[/code]"
   noparse     | "[noparse]"          | "[/noparse]"
   forum_html  | "[html]"             | "[/html]"
   forum_php   | "[php]"              | "[/php]"
   verbatim    | `\begin{verbatim}`   | `\end{verbatim}`
+  starred     | `\begin{verbatim*}`  | `\end{verbatim*}`
   lstlisting  | `\begin{lstlisting}` | `\end{lstlisting}`
   minted      | `\begin{minted}`     | `\end{minted}`
   nowiki      | "<nowiki>"           | "</nowiki>"
