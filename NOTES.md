@@ -43,10 +43,13 @@
 - Where an indented block or bare tildes are reported only if they hold a markup, or are in Markdown,
   those labels are the ones that N gives. So N can change which of them are reported.
 - Text with no marks at all has no runner-up.
-- The fences are ``` and ~~~; `<pre>`, `<xmp>`, `<script>`, `<style>`, and `<code>` at the end of a
-  line; CDATA and `<programlisting>`; `[code]`, `[noparse]`, `[html]` and `[php]`; `.nf`, `.EX`, `.Vb`,
-  `.DS` and `.Bd -literal`; verbatim, lstlisting and minted; `<nowiki>`, `<syntaxhighlight>`, and a
+- The fences are ``` and ~~~; `<pre>`, `<xmp>`, `<script>`, `<style>`, `<textarea>`, and `<code>` at the
+  end of a line; CDATA and `<programlisting>`; `[code]`, `[noparse]`, `[html]` and `[php]`; `.nf`, `.EX`,
+  `.Vb`, `.DS` and `.Bd -literal`; verbatim, lstlisting and minted; `<nowiki>`, `<syntaxhighlight>`, and a
   `<source>` whose first attribute is `lang`; and the block after `::` or a code directive.
+- These are reported under their usual names: starred verbatim, which only a starred end closes; `.Bd` with
+  `-literal` among its options; a `[code` whose first attribute is `name=value`; and a code directive
+  with more spaces after its dots.
 - A fence's tag may be wrapped, but not past a blank line. Such a tag, a link, emphasis and code
   that's quoted within a line are only followed for 1,000 bytes.
 - Whether a mark in mid-sentence is a fence is decided by the next opening or closing mark of its
@@ -81,7 +84,8 @@
 - Code that's quoted within a line (backticks, `<code>`, `\verb`) is ignored, and isn't reported.
 - An example is judged as its reader sees it. In `<pre>`, `<code>` and `<programlisting>`, entities are
   decoded, and tags only color it if it has `&lt;` or starts with `<code>`. CDATA or `<nowiki>` in them
-  is a second fence around the same example.
+  is a second fence around the same example. In `<textarea>`, entities are decoded and tags are shown
+  as they are.
 - An example gets one verdict, that of its strongest stretch. Examples inside it aren't listed.
   But if an indented block or bare tildes aren't reported, the fences of other kinds in them are.
   That goes one level deep.

@@ -31,7 +31,8 @@ for text in '[' '[b]' '[/b]' '<a ' '<a>' '</a>' '<!---->' '*a ' '`a``' 'a_ ' '\\
   "''a " '[a](' 'a <pre> b ' '<script>' '[code]a[/code]' '```x\n' '.nf\n' '.SH\n' 'a::\n\n' \
   '<source ' '<source lang=a>' '- ' '- a\n\n      b\n' 'a\n\n    <pre>\n' \
   'a\n\n    .nf\n' 'a\n\n    ```x\n' 'a\n\n    a <pre> b\n' 'a\n\n    <pre>\n</pre>\n' \
-  '# a\n    <pre>\n' 'a]\n\n    b\n' '<html>\n' '<html>\n</a>\n'; do
+  '# a\n    <pre>\n' 'a]\n\n    b\n' '<html>\n' '<html>\n</a>\n' \
+  '[code a=' '[code a=b]' '.Bd ' '.Bd -compact -literal\n' '<textarea>' '[a]: b\n'; do
   repeat "$text" 300000 > hostile
   timeout 30 "$PROGRAM" --brief hostile > out || { echo "failed on copies of $text"; exit 1; }
 done

@@ -1,10 +1,11 @@
 // Fences that open and close anywhere in a line, such as <pre> and [code].
-import ../bytewise { ahead, behind, has_word, max_inline_bytes }
+import ../bytewise { ahead, behind, has_word, max_inline_bytes, spaces }
 import ../marks { Label }
 import ./display { Display }
 import ./fence { Fence, language_at_start }
 
 const name_ends = ascii_set(" \t=>")
+const attribute_bytes = ascii_set_where(c => c.is_letter() or c.is_digit() or c is '-' | '_')
 
 // How a delimiter goes on after its name.
 type Syntax = angle_tag | square_tag | request | complete
@@ -15,6 +16,7 @@ table Delimiter | host: Label | syntax: Syntax | shown: Display | opening: Str  
   code          | :html       | :angle_tag     | :element       | "<code"              | "</code"
   script        | :html       | :angle_tag     | :program       | "<script"            | "</script"
   style         | :html       | :angle_tag     | :program       | "<style"             | "</style"
+  textarea      | :html       | :angle_tag     | :entities      | "<textarea"          | "</textarea"
   listing       | :xml        | :angle_tag     | :element       | "<programlisting"    | "</programlisting"
   cdata         | :xml        | :complete      | :literal       | "<![CDATA["          | "]]>"
   forum_code    | :bbcode     | :square_tag    | :literal       | "[code"              | "[/code"
@@ -24,9 +26,10 @@ table Delimiter | host: Label | syntax: Syntax | shown: Display | opening: Str  
   no_fill       | :roff       | :request       | :literal       | ".nf"                | ".fi"
   man_example   | :roff       | :request       | :literal       | ".EX"                | ".EE"
   pod_example   | :roff       | :request       | :literal       | ".Vb"                | ".Ve"
-  mdoc_example  | :roff       | :request       | :literal       | ".Bd -literal"       | ".Ed"
+  mdoc_example  | :roff       | :request       | :literal       | ".Bd"                | ".Ed"
   display       | :roff       | :request       | :literal       | ".DS"                | ".DE"
   verbatim      | :latex      | :complete      | :literal       | `\begin{verbatim}`   | `\end{verbatim}`
+  starred       | :latex      | :complete      | :literal       | `\begin{verbatim*}`  | `\end{verbatim*}`
   lstlisting    | :latex      | :complete      | :literal       | `\begin{lstlisting}` | `\end{lstlisting}`
   minted        | :latex      | :complete      | :literal       | `\begin{minted}`     | `\end{minted}`
   nowiki        | :mediawiki  | :angle_tag     | :entities      | "<nowiki"            | "</nowiki"
@@ -35,6 +38,8 @@ table Delimiter | host: Label | syntax: Syntax | shown: Display | opening: Str  
 }
 
 fn Delimiter.marker(self) -> Text {
+  if self == :starred { return Delimiter.verbatim.opening }
+  if self == :mdoc_example { return "{@opening} -literal" }
   match @syntax {
     :angle_tag => "{@opening}>"
     :square_tag => "{@opening}]"
@@ -99,7 +104,8 @@ fn Delimiter.opening_end(self, lines: [[u8]], start: Place) -> Place? {
   claim if result is some(end) { start.line <= end.line < lines.size }
 
   if lines[start.line][start.column] != @opening[0] { return none }
-  end = try @syntax.end(@opening, lines, start)
+  end = try (@syntax.end(@opening, lines, start) else @end_of_attributes(lines, start))
+  if self == :mdoc_example and not is_literal(lines[start.line]) { return none }
 
   // HTML and XML have a <source> too, which holds no example.
   if self == :source and not starts_with_lang(unwrapped(lines, start, end)[@opening.size..]) {
@@ -107,6 +113,24 @@ fn Delimiter.opening_end(self, lines: [[u8]], start: Place) -> Place? {
   }
 
   end
+}
+
+// [code] may have attributes too, if the first is name=value. So "[code of conduct]" is no tag.
+fn Delimiter.end_of_attributes(self, lines: [[u8]], start: Place) -> Place? {
+  claim if result is some(end) { start.line == end.line < lines.size }
+
+  text = lines[start.line][start.column..]
+  if self != :forum_code or not text.starts_with_no_case_ascii(@opening) { return none }
+  rest = ahead(text, @opening.size)
+  name_start = rest.skip(0, spaces)
+  name_end = rest.skip(name_start, attribute_bytes)
+  if not 0 < name_start < name_end or rest.get(name_end) != '=' { return none }
+  Place { ..start, column: start.column + @opening.size + (try rest.find(']')) + 1 }
+}
+
+// Whether a .Bd has this among its options, which end where a comment starts.
+fn is_literal(request: [u8]) -> Bool {
+  request.cut_bytes(`\"`).0.words().any(word => word == "-literal".bytes)
 }
 
 fn starts_with_lang(attributes: [u8]) -> Bool {

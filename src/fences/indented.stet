@@ -4,7 +4,7 @@ import ../recognizers/bbcode
 import ./fence { Fence, language_at_start }
 import ./margins { indent, starts_item, text_start, width }
 
-const code_directives: List<Text> = [".. code-block::", ".. sourcecode::", ".. code::", ".. raw::"]
+const code_directives: List<Text> = ["code-block::", "sourcecode::", "code::", "raw::"]
 const markdown_indent = 4
 
 // A block that's an example because of what's above it, whatever the block holds.
@@ -42,11 +42,12 @@ pub fn directive_at(lines: [[u8]], at: Int) -> Fence? {
 
   line = lines[at]
   start = text_start(line)
+  text = (try line[start..].strip_prefix(".. ")).trim_start()
   for directive in code_directives {
-    argument = line[start..].strip_prefix(directive) else continue
+    argument = text.strip_prefix(directive) else continue
     block = try read_block(lines, at + 1, width(line[..start]) + 1)
     language = language_at_start(argument.trim())
-    return Fence { ..block, marker: directive, language, first_line: at }
+    return Fence { ..block, marker: ".. {directive}", language, first_line: at }
   }
 
   none
