@@ -418,6 +418,24 @@ test "what a page has in a <textarea> is an example" with scenarios {
   })
 }
 
+test "what's in a comment doesn't change a page's label, unless it never closes" with scenarios {
+  link = "See [the site](http://a.example/b).\n"
+  with_tool(() => {
+    write_file(
+      "credit",
+      "<!DOCTYPE html>\n<!-- Made by Ann <webmaster> -->\n<html>\n<body><p>Hello</p></body>\n</html>\n",
+    )
+    write_file("ended", "<html>\n<body>\n<!-- </body></html> -->\nHello\n</body>\n</html>\n")
+    write_file(
+      "draft",
+      "<html>\n<body>\n<p>Hello</p>\n<!--\n# Bees\n\n## Hives\n\n{link}\n## Honey\n-->\n</body>\n</html>\n",
+    )
+    write_file("open", "# Bees\n\nA comment starts with <!-- in a page.\n\n## Hives\n\n{link}")
+    expect run_command("--brief credit ended draft open").stdout
+      == "credit: html\nended: html\ndraft: html\nopen: markdown\n"
+  })
+}
+
 test "padding after a file's last line doesn't undo its closing fence" with scenarios {
   text = "# Tags\n\n```\n<div>\n<p>One</p>\n</div>\n```"
   padding = each("\u{0}".repeat(40), "\u{1A}")
