@@ -1,0 +1,105 @@
+// What a comment holds counts for no markup.
+import ./analysis { analyze }
+import ./helpers { sample }
+import ./judging { Stretch }
+import ./marks { Label }
+import ./recognizers/markdown
+import ./recognizers/tags
+import ./rows
+
+fn stretches(text: Str) -> List<Stretch> { analyze(text.bytes.lines()).stretches }
+
+// The lines of the samples, and others whose partners or definitions may be outside a comment.
+const marked_lines: List<Text> = Label.all.flat_map(
+  label => sample(label).lines().map(line => "{line}")
+)
+  + ["<webmaster>", "<!DOCTYPE a>", "<?xml?>", "[/quote]", "[bee]: /bees", "See [bee].", "% a"]
+  + ["| a | b |", "|---|---|", "\{|", "|}", ".. _bees: /bees", "#!/bin/sh", ".RS", ".RE"]
+
+fn drawn_lines(picks: [u8]) -> Text {
+  picks.map(pick => "{marked_lines[pick % marked_lines.size]}\n").join("")
+}
+
+// The same spaces and lines, with words in place of all else.
+fn as_prose(text: Str) -> Text {
+  text.char_list().map(c => if c.is_space() { "{c}" } else { "x" }).join("")
+}
+
+test "what a comment holds changes no stretch and no evidence" (
+  before: List<u8>,
+  inside: List<u8>,
+  after: List<u8>,
+) {
+  (opening, closing) =
+    each(("<!--\n", "-->\n"), ("<b>a</b><!-- ", " --> <br> a\n"), ("<!--", "-->"))
+  held = drawn_lines(inside).trim_suffix(each("", "\n"))
+  (head, tail) = ("{drawn_lines(before)}{opening}", "{closing}{drawn_lines(after)}")
+  expect stretches("{head}{held}{tail}") == stretches("{head}{as_prose(held)}{tail}")
+}
+
+test "a fence in a comment earns no points, but its example is reported" {
+  (opening, closing) = each(("```", "```"), ("<pre>", "</pre>"), ("[code]", "[/code]"))
+  host = each("{sample(each(Label.all))}\n", "", "# Usage\n    a\n\n~~~\na\n~~~\n\n")
+  fence = "{opening}\n{sample(:xml)}{closing}"
+  with_fence = analyze("{host}<!--\n{fence}\n-->\n".bytes.lines())
+  without = stretches("{host}<!--{"\n".repeat(fence.count("\n") + 2)}-->\n")
+  expect with_fence.stretches.map(stretch => stretch.verdict)
+    == without.map(stretch => stretch.verdict)
+  expect with_fence.examples.last()?.verdict.chosen.label == :xml
+}
+
+type Token = opening | closing | link | fence | line_break
+
+test "a comment runs to the next closing mark, unless another opens first" (tokens: List<Token>) {
+  var text = "[a](/) ", is_open = false, comments = 0, counted = 1, held = 0
+  for token in tokens {
+    text.add(match token {
+      :opening => "<!-- "
+      :closing => "--> "
+      :link => "[a](/) "
+      :fence => "<xmp>--> <!--</xmp> "
+      :line_break => "\n"
+    })
+
+    if token == :link { held += 1 }
+    if token == :closing and is_open {
+      comments += 1
+    } else if token is :opening | :closing {
+      counted += held
+    }
+
+    if token is :opening | :closing {
+      is_open = token == :opening
+      held = 0
+    }
+  }
+
+  found = rows.split(text.bytes.lines()).rows
+  expect markdown.recognize(found).count(mark => mark.kind == :link) == counted + held
+  expect tags.recognize(found).count(mark => mark.kind == :comment) == comments
+}
+
+test "of the fences in a comment's row, just those outside it earn points" {
+  text = "[php]a[/php] <!-- [php]b\nc[/php] --> [php]d[/php]<!--[php]e[/php]--><!-- [php]f[/php]"
+  found = analyze(text.bytes.lines())
+  expect found.examples.size == 5
+  expect found.stretches[0].verdict.chosen.evidence
+      .filter(entry => entry.what == "fenced example")
+      .map(entry => entry.count)
+    == [3]
+}
+
+test "a comment's marks may share their dashes, as they do around old pages' roots" {
+  text = "<!--[if !IE]><!{each("-->", "--->")}\n[b]a[/b]\n<!--<![endif]-->\n"
+  expect analyze(text.bytes.lines()).labels() == [:bbcode]
+}
+
+test "the limit: a mention pairs with a later closing mark, unless either is quoted as code" {
+  (opening, closing, label) = each(
+    ("<!--", "-->", Label.plain),
+    ("`<!--`", "-->", Label.markdown),
+    ("<!--", "`-->`", Label.markdown),
+  )
+  text = "Start with {opening} here.\n\n{sample(:markdown)}\nEnd with {closing} here.\n"
+  expect analyze(text.bytes.lines()).labels() == [label]
+}
