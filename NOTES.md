@@ -30,7 +30,7 @@
     example. Without the option, N is 20.
 12. With the same N, a sort cuts and labels each file just as its report does.
 13. A root with no end never takes in the next document that announces its start. Its limit is a fence
-    that was cut off with it, as rule 2 says.
+    or a comment that was cut off with it, and pairs with a later closing mark.
 14. Brackets around speakers' names never turn my chat into markup. README.md gives its limit.
 
 ## Other rules
@@ -82,6 +82,7 @@
   That goes for roff's requests too, which elsewhere have to start their lines. The fence's text keeps
   its own indenting.
 - Code that's quoted within a line (backticks, `<code>`, `\verb`) is ignored, and isn't reported.
+- `<!-->` is a whole comment. A `<!--` or `-->` in quoted code neither opens nor closes one.
 - An example is judged as its reader sees it. In `<pre>`, `<code>` and `<programlisting>`, entities are
   decoded, and tags only color it if it has `&lt;` or starts with `<code>`. CDATA or `<nowiki>` in them
   is a second fence around the same example. In `<textarea>`, entities are decoded and tags are shown

@@ -24,7 +24,7 @@ pub data Example {
 pub data Analysis { line_count: Int, stretches: List<Stretch>, examples: List<Example> }
 
 // A label needs a structure among the marks that the recognizers found, or a fence of its own. Bare
-// tildes and indented blocks are never enough.
+// tildes, indented blocks and fences in comments are never enough.
 spec fn is_shown(label: Label, marks: [Mark], fences: [Sign]) -> Bool {
   label == :plain
     or has_structure(marks, label)
@@ -157,21 +157,21 @@ fn is_example_anyway(host: Label, guest: Label) -> Bool {
 
 // All that the text around a fence may know of it. What the fence holds is left out on purpose.
 data Sign { row: Size, first_line: Int, host: Label, counts: Counts }
-  where counts == :always or host == :markdown
+  where counts != :in_markdown or host == :markdown
 
 fn signs(split: Split) -> List<Sign> {
   claim result.size == split.fences.size and every at, (row, fence) in split.fences {
     result[at].row == row
       and result[at].first_line == fence.first_line
       and result[at].host == fence.host
-      and result[at].counts == fence.counts
+      and result[at].counts == if fence.is_in_comment { :not_at_all } else { fence.counts }
   }
 
   split.fences.map(((row, fence)) => Sign {
     row,
     first_line: fence.first_line,
     host: fence.host,
-    counts: fence.counts,
+    counts: if fence.is_in_comment { :not_at_all } else { fence.counts },
   })
 }
 
@@ -233,6 +233,7 @@ spec fn are_alike_outside(one: Split, other: Split) -> Bool {
         and fence.first_line == other_fence.first_line
         and fence.host == other_fence.host
         and fence.counts == other_fence.counts
+        and fence.is_in_comment == other_fence.is_in_comment
     }
 }
 

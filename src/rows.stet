@@ -1,7 +1,8 @@
 // Recognizers read a file as rows. A row is a line, a run of blank lines, or the lines of a fenced
 // example with the example taken out. So no recognizer can see an example, and no stretch can end
-// in the middle of one.
+// in the middle of one. Nor can a recognizer see what a comment holds.
 import ./bytewise { run_length, spaces }
+import ./comments
 import ./fences/delimited { Lead, Place }
 import ./fences/fence { Counts, Fence }
 import ./fences/indented
@@ -91,6 +92,7 @@ pub fn split(lines: [[u8]]) -> Split {
     rows.push(row)
   }
 
+  comments.defuse(edit rows, edit fences)
   Split { rows, fences }
 }
 

@@ -32,7 +32,8 @@ for text in '[' '[b]' '[/b]' '<a ' '<a>' '</a>' '<!---->' '*a ' '`a``' 'a_ ' '\\
   '<source ' '<source lang=a>' '- ' '- a\n\n      b\n' 'a\n\n    <pre>\n' \
   'a\n\n    .nf\n' 'a\n\n    ```x\n' 'a\n\n    a <pre> b\n' 'a\n\n    <pre>\n</pre>\n' \
   '# a\n    <pre>\n' 'a]\n\n    b\n' '<html>\n' '<html>\n</a>\n' \
-  '[code a=' '[code a=b]' '.Bd ' '.Bd -compact -literal\n' '<textarea>' '[a]: b\n'; do
+  '[code a=' '[code a=b]' '.Bd ' '.Bd -compact -literal\n' '<textarea>' '[a]: b\n' \
+  '<!--' '<!--\n' '<!-- [code]a[/code] -->'; do
   repeat "$text" 300000 > hostile
   timeout 30 "$PROGRAM" --brief hostile > out || { echo "failed on copies of $text"; exit 1; }
 done

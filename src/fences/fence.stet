@@ -18,11 +18,13 @@ pub fn Counts.is_evidence(self, has_markdown: Bool) -> Bool {
 
 // `host` is the markup that the fence belongs to, and `marker` is how a report names it.
 // `language` is what the author says is inside. Lines are positions in the file, from 0.
+// In a comment it's evidence for nothing, but its example is reported all the same.
 pub data Fence {
   host: Label,
   marker: Text,
   language: Text? = none,
   counts: Counts = :always,
+  is_in_comment: Bool = false,
   first_line: Int,
   last_line: Int,
   body_line: Int,

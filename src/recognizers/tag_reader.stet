@@ -1,5 +1,6 @@
 // Finds the things in angle brackets, for the recognizer of HTML and XML.
 import ../bytewise { spaces }
+import ../comments
 import ../rows { Row }
 
 const name_bytes =
@@ -23,28 +24,17 @@ pub data Tag {
 }
 
 pub fn read_all(rows: [Row]) -> List<Tag> {
-  var tags = List<Tag>(), comment_start: (Size, Int)? = none, document = 0
+  all_comments = comments.find_all(rows)
+  var tags = List<Tag>(), next_comment = 0, document = 0
   for row, content in rows {
     if announces_document(content) { document += 1 }
-    for at, byte in content.text {
-      if byte == '>'
-          and content.text[..at].ends_with("--")
-          and comment_start.take() is some((first, column)) {
-        tags.push(Tag {
-          form: :comment,
-          name: [],
-          attributes: [],
-          row: first,
-          column,
-          last_row: row,
-          document,
-        })
-      }
-
+    for column, byte in content.text {
       if byte != '<' { continue }
-      if content.text[at..].starts_with("<!--") {
-        comment_start = (row, at)
-      } else if read_tag(rows, row, at + 1) is some(tag) {
+      if all_comments.get(next_comment) is some(comment) and comment.start == (row, column) {
+        last_row = comment.end.0
+        tags.push(Tag { form: :comment, name: [], attributes: [], row, column, last_row, document })
+        next_comment += 1
+      } else if read_tag(rows, row, column + 1) is some(tag) {
         tags.push(Tag { ..tag, document })
       }
     }

@@ -1,0 +1,58 @@
+// Comments between "<!--" and "-->". They're found in the rows, so a mark that an example shows
+// neither opens nor closes one.
+import ./fences/fence { Fence }
+import ./rows { Row }
+
+const opening_mark = "<!--"
+const closing_mark = "-->"
+
+// A row, and a column of its text.
+pub type Place = (Size, Int)
+
+// Where its opening mark starts, and where its closing mark does. In "<!-->" the two overlap.
+pub data Comment { start: Place, end: Place }
+
+// An opening mark is passed over if another comes before the next closing mark.
+pub fn find_all(rows: [Row]) -> List<Comment> {
+  var comments = List<Comment>(), open: Place? = none
+  for row, Row { text, .. } in rows {
+    if open is none and not text.contains(opening_mark) { continue }
+    for column, byte in text {
+      if byte == '<' and text[column..].starts_with(opening_mark) { open = (row, column) }
+      if byte == '-' and text[column..].starts_with(closing_mark) and open.take() is some(start) {
+        comments.push(Comment { start, end: (row, column) })
+      }
+    }
+  }
+
+  comments
+}
+
+// Leaves nothing in the comments that a recognizer could take for a mark, and flags their fences.
+pub fn defuse(edit rows: [Row], edit fences: [(Size, Fence)]) {
+  comments = find_all(rows)
+  for comment in comments {
+    for row in comment.start.0..=comment.end.0 { defuse_row(edit rows[row], row, comment) }
+  }
+
+  for at in 0..fences.size {
+    // A fence that takes whole lines leaves no jump.
+    row = fences[at].0
+    earlier_in_row = at - fences.partition_point(found => found.0 < row)
+    place = (row, rows[row].jumps.get(earlier_in_row)?.column else 0)
+    next = comments.get(comments.partition_point(comment => comment.end < place))
+    fences[at].1.is_in_comment = next is some(comment) and comment.start < place
+  }
+}
+
+// The comment's own marks stay, and so do its spaces, so each row is as long and as blank as it
+// was.
+fn defuse_row(edit row: Row, at: Size, comment: Comment) {
+  first = if at == comment.start.0 { comment.start.1 + opening_mark.size } else { 0 }
+  end = if at == comment.end.0 { comment.end.1 } else { row.text.size }
+  for column in first..end {
+    if not row.text[column].is_space() { row.text[column] = '?' }
+  }
+
+  if comment.start.0 < at { row.markdown_fence = none }
+}
