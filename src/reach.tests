@@ -71,6 +71,11 @@ test "a cut-off document takes no closing tag from the next, of any kind" {
   ])
 }
 
+test "a placeholder doesn't become the root of a drawing that was cut off in its first tag" {
+  cut = "<?xml version='1.0'?>\n<svg height\n"
+  expect_parts([(cut, :xml), ("{long_letter}Type copy <file> to start.\n", :plain)])
+}
+
 // A line that may come well below the last pair of tags in a cut-off document.
 table Later     | is_its_own: Bool | text: Str {
   first_in_line | true             | "<item>It was cut he"
