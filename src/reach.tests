@@ -76,6 +76,15 @@ test "a placeholder doesn't become the root of a drawing that was cut off in its
   expect_parts([(cut, :xml), ("{long_letter}Type copy <file> to start.\n", :plain)])
 }
 
+test "wherever a document is cut, a placeholder gives it none of the letter below" {
+  whole = Document { start: each(Start.all), contents: [:comment, :body], is_whole: true }.written()
+  letter = "{long_letter}{each("Type copy <file> to start.", "Type copy <file>")}\n"
+  for size in 0..whole.size {
+    text = "{whole.first_bytes(size)}\n\n{letter}"
+    expect (text, line_labels(text).last_items(13).all(label => label == :plain)) == (text, true)
+  }
+}
+
 // A line that may come well below the last pair of tags in a cut-off document.
 table Later     | is_its_own: Bool | text: Str {
   first_in_line | true             | "<item>It was cut he"
