@@ -108,9 +108,10 @@
   reStructuredText's. The winner takes the whole stretch, and a tie that remains goes to Markdown.
 - A runner-up can outscore the chosen label, if it doesn't qualify or can't pay for a change.
 - The outermost element decides whether the tags in it are HTML or XML.
-- A root is an `<html` at the margin, or the first tag after an `<?xml` or a doctype. It closes if a later
-  closing tag of its name is left over, and then holds any document that's announced inside it.
-  If it doesn't, none of its tags finds a partner in the next document.
+- A root is an `<html` at the margin, or the first tag after an `<?xml` or a doctype, unless that's an XML
+  tag that follows text in a later line. A root closes if a later closing tag of its name is left over,
+  and then holds any document that's announced inside it. If it doesn't, none of its tags finds a partner
+  in the next document.
 - For the end of a root, a tag still starts its line after indenting or a byte-order mark. A comment
   counts as a tag, but one that's just above the next document belongs to that.
 - Lines end at LF or CR LF, or at CR in a file with no LF. UTF-16 and any encoding that extends ASCII

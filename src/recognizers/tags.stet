@@ -98,9 +98,16 @@ fn declared_name(tags: [Tag], at: Int) -> [u8]? {
 
 fn is_root(rows: [Row], tags: [Tag], at: Int) -> Bool {
   tag = tags[at]
+  if tag.form != :opening { return false }
   line = rows[tag.row].text
-  is_page = tag.name == "html".bytes and line.starts_with_no_case_ascii("<html")
-  tag.form == :opening and (is_page or declared_name(tags, at) is not none)
+  if tag.name == "html".bytes and line.starts_with_no_case_ascii("<html") { return true }
+  if declared_name(tags, at) is none { return false }
+
+  // XML has no text before its root. The real one was cut off, and this is a placeholder further
+  // on.
+  is_after_text =
+    tags[at - 1].last_row < tag.row and line[..tag.column].trim_end() is not [] | [.., '>']
+  not (is_after_text and label_of_outermost(tags, at) == :xml)
 }
 
 // For each tag that opens an element, the last tag of that element. A root that has lost its end
