@@ -9,6 +9,7 @@
 ## Rules that must always hold
 1. Every line of my file is in exactly one stretch, and the stretches come in order.
 2. What's inside a fenced example never changes a label outside it, and the example is reported.
+   That goes for each spelling of a fence that's listed below.
    Indenting and bare tildes don't always mark an example: see below, and README.md.
    **Its limit is a mark that's left open:** a mention, or the start of a fence that was cut off. That
    pairs with the next closing mark of its kind, even one in a later example, and hides the text

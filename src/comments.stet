@@ -45,8 +45,7 @@ pub fn defuse(edit rows: [Row], edit fences: [(Size, Fence)]) {
   }
 }
 
-// The comment's own marks stay, and so do its spaces, so each row is as long and as blank as it
-// was.
+// The comment's own marks and its spaces stay, so each row is as long and as blank as it was.
 fn defuse_row(edit row: Row, at: Size, comment: Comment) {
   first = if at == comment.start.0 { comment.start.1 + opening_mark.size } else { 0 }
   end = if at == comment.end.0 { comment.end.1 } else { row.text.size }

@@ -103,8 +103,7 @@ fn is_root(rows: [Row], tags: [Tag], at: Int) -> Bool {
   if tag.name == "html".bytes and line.starts_with_no_case_ascii("<html") { return true }
   if declared_name(tags, at) is none { return false }
 
-  // XML has no text before its root. The real one was cut off, and this is a placeholder further
-  // on.
+  // XML has no text before its root, so such a tag is a placeholder below a root that was cut off.
   is_after_text =
     tags[at - 1].last_row < tag.row and line[..tag.column].trim_end() is not [] | [.., '>']
   not (is_after_text and label_of_outermost(tags, at) == :xml)
