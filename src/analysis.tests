@@ -1,5 +1,5 @@
 // Whole texts, from their lines to their stretches.
-import ./helpers { sample }
+import ./helpers { drawn_lines, sample }
 import ./judging { Candidate }
 import ./report
 
@@ -148,21 +148,15 @@ test "a mention hides nothing, wherever it stands in its sentence" {
   expect (outline(text), embedded(text)) == ("1-7 markdown, 8-16 html", "16-16 plain")
 }
 
-// The lines of all the samples, which can be shuffled into unpaired and misplaced marks.
-fn shuffled(picks: [u8]) -> Text {
-  all_samples = Label.all.map(label => sample(label)).join("")
-  lines = all_samples.lines()
-  picks.map(pick => "{lines[pick % lines.size]}\n").join("")
-}
-
 test "what an example holds changes nothing outside it" (
   before: List<u8>,
   inside: List<u8>,
   after: List<u8>,
   fencing: Fencing,
 ) {
-  with_marks = "{shuffled(before)}\n{fenced(fencing, shuffled(inside))}{shuffled(after)}"
-  with_prose = "{shuffled(before)}\n{fenced(fencing, "x\n".repeat(inside.size))}{shuffled(after)}"
+  with_marks = "{drawn_lines(before)}\n{fenced(fencing, drawn_lines(inside))}{drawn_lines(after)}"
+  with_prose =
+    "{drawn_lines(before)}\n{fenced(fencing, "x\n".repeat(inside.size))}{drawn_lines(after)}"
   expect analyze_text(with_marks).stretches == analyze_text(with_prose).stretches
 }
 
@@ -339,7 +333,7 @@ test "what an example in a list holds changes nothing outside it" (inside: List<
   head = "{sample(each(markups + [:plain]))}\n- Open it.\n  1.  Type this:\n\n"
   tail = "\n      Then save.\n\n- Send it.\n"
   start = each("x\nx\nx\n", "```\nx\n```\n", ".. code:: c\n\n  x\n")
-  with_marks = indented(indented(indented("{start}{shuffled(inside)}x\n")))
+  with_marks = indented(indented(indented("{start}{drawn_lines(inside)}x\n")))
   with_prose = indented(indented(indented("x\n".repeat(inside.size + 4))))
   expect analyze_text("{head}{with_marks}{tail}").stretches
     == analyze_text("{head}{with_prose}{tail}").stretches
@@ -480,8 +474,8 @@ test "what bare tildes hold changes nothing outside them" (
   inside: List<u8>,
   after: List<u8>,
 ) {
-  with_marks = "{shuffled(before)}\n~~~\n{shuffled(inside)}~~~\n{shuffled(after)}"
-  with_prose = "{shuffled(before)}\n~~~\n{"x\n".repeat(inside.size)}~~~\n{shuffled(after)}"
+  with_marks = "{drawn_lines(before)}\n~~~\n{drawn_lines(inside)}~~~\n{drawn_lines(after)}"
+  with_prose = "{drawn_lines(before)}\n~~~\n{"x\n".repeat(inside.size)}~~~\n{drawn_lines(after)}"
   expect analyze_text(with_marks).stretches == analyze_text(with_prose).stretches
 }
 
@@ -548,7 +542,7 @@ test "a markup is only chosen with its points, and qualifies says who has them" 
   picks: List<u8>,
   pick: u8,
 ) {
-  text = shuffled(picks)
+  text = drawn_lines(picks)
   min_points = 1 + Int(pick % 64)
   verdicts = analyze_text(text, min_points).stretches.map(stretch => stretch.verdict)
     + analyze_text(fenced(:backticks, text), min_points).examples.map(example => example.verdict)

@@ -1,6 +1,6 @@
 // What a comment holds counts for no markup.
 import ./analysis { analyze }
-import ./helpers { sample }
+import ./helpers { drawn_lines, sample, sample_lines }
 import ./judging { Stretch }
 import ./marks { Label }
 import ./recognizers/markdown
@@ -10,15 +10,9 @@ import ./rows
 fn stretches(text: Str) -> List<Stretch> { analyze(text.bytes.lines()).stretches }
 
 // The lines of the samples, and others whose partners or definitions may be outside a comment.
-const marked_lines: List<Text> = Label.all.flat_map(
-  label => sample(label).lines().map(line => "{line}")
-)
+const marked_lines: List<Text> = sample_lines
   + ["<webmaster>", "<!DOCTYPE a>", "<?xml?>", "[/quote]", "[bee]: /bees", "See [bee].", "% a"]
   + ["| a | b |", "|---|---|", "\{|", "|}", ".. _bees: /bees", "#!/bin/sh", ".RS", ".RE"]
-
-fn drawn_lines(picks: [u8]) -> Text {
-  picks.map(pick => "{marked_lines[pick % marked_lines.size]}\n").join("")
-}
 
 // The same spaces and lines, with words in place of all else.
 fn as_prose(text: Str) -> Text {
@@ -32,8 +26,9 @@ test "what a comment holds changes no stretch and no evidence" (
 ) {
   (opening, closing) =
     each(("<!--\n", "-->\n"), ("<b>a</b><!-- ", " --> <br> a\n"), ("<!--", "-->"))
-  held = drawn_lines(inside).trim_suffix(each("", "\n"))
-  (head, tail) = ("{drawn_lines(before)}{opening}", "{closing}{drawn_lines(after)}")
+  held = drawn_lines(inside, marked_lines).trim_suffix(each("", "\n"))
+  (head, tail) =
+    ("{drawn_lines(before, marked_lines)}{opening}", "{closing}{drawn_lines(after, marked_lines)}")
   expect stretches("{head}{held}{tail}") == stretches("{head}{as_prose(held)}{tail}")
 }
 

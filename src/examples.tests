@@ -1,7 +1,7 @@
 // What an example holds changes nothing outside it. These tests draw whole files, with every way to
 // fence an example, and with the marks of fences both inside the examples and between them.
 import ./analysis { analyze }
-import ./helpers { sample }
+import ./helpers { sample, sample_lines }
 import ./judging { Verdict }
 import ./marks { Label }
 import ./rows
@@ -82,7 +82,7 @@ fn Form.pair(self) -> Pair? {
 }
 
 // The lines of the samples, and others whose meaning depends on the lines around them.
-const texts: List<Text> = Label.all.flat_map(label => sample(label).lines().map(line => "{line}"))
+const texts: List<Text> = sample_lines
   + ["x", "`", "- a", "    x", "Like so::", ".. code:: c", "#!/bin/sh", "<!--", "-->"]
   + ["[bee]: /bees", "See [bee].", ".. _bees: /bees"]
 

@@ -1,3 +1,5 @@
+import server/scenarios
+import ./main as tool
 import ./marks { Label }
 
 // A short document in each markup.
@@ -16,6 +18,21 @@ pub table sample(label: Label) -> Str {
 // Enough prose to pay for a stretch of its own, between any two markups.
 pub const long_letter: Text = "Dear Ann, a line of a letter.\n".repeat(12)
 
+// The lines of all the samples, which can be shuffled into unpaired and misplaced marks.
+pub const sample_lines: List<Text> =
+  Label.all.flat_map(label => sample(label).lines().map(line => "{line}"))
+
+// A text that has one of the pool's lines for each pick.
+pub fn drawn_lines(picks: [u8], pool: [Text] = sample_lines) -> Text {
+  picks.map(pick => "{pool[pick % pool.size]}\n").join("")
+}
+
+pub table LineEnd | text: Str {
+  unix            | "\n"
+  windows         | "\r\n"
+  mac             | "\r"
+}
+
 // The ways to save a text. All but the first have a byte-order mark.
 pub type Form = bytes | utf8_with_mark | utf16_little | utf16_big
 
@@ -30,4 +47,9 @@ pub fn in_units(text: Str, form: Form) -> List<u8> {
     :utf16_little => text.char_list().flat_map(c => copy u16(Int(c)).le_bytes()[..])
     :utf16_big => text.char_list().flat_map(c => copy u16(Int(c)).be_bytes()[..])
   }
+}
+
+// Runs a scene on a simulated machine that has these files, where `run_command` runs the real main.
+pub fn with_files(files: [(Str, Str)], scene: fn()) {
+  scenarios.run(tool.main, autostart: false, files: files.map(x => (x.0, x.1.bytes)), scene)
 }

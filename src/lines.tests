@@ -1,12 +1,6 @@
-import ./helpers { Form, encoded }
+import ./helpers { Form, LineEnd, encoded }
 
-table Ending | text: Str {
-  unix       | "\n"
-  windows    | "\r\n"
-  mac        | "\r"
-}
-
-test "each kind of line ending gives the same lines" (lengths: List<u8>, ending: Ending) {
+test "each kind of line ending gives the same lines" (lengths: List<u8>, ending: LineEnd) {
   written = lengths.map(length => "x".repeat(length % 3))
   text = written.map(line => "{line}{ending.text}").join("")
   expect split(text).map(line => line.utf8_lossy()) == written

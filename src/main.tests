@@ -1,7 +1,7 @@
 // These tests run the real main on a simulated machine.
 import file_details
 import server/scenarios { CommandResult, main_host, run_command, start_command, write_file }
-import ./helpers { long_letter }
+import ./helpers { long_letter, with_files }
 
 const post = "[quote=Ann]Is it [b]on[/b]?[/quote]\nYes.\n\nBob [sic]\n"
 
@@ -15,18 +15,14 @@ const post_report = """
 
   """
 
-fn with_tool(scene: fn()) {
-  scenarios.run(main, autostart: false, files: [("post", post)], scene)
-}
-
 test "a report has each stretch's evidence and runner-up" with scenarios {
-  with_tool(() => {
+  with_files([("post", post)], () => {
     expect run_command("post") == CommandResult { stdout: post_report }
   })
 }
 
 test "an example is reported under its stretch, with the file's line numbers" with scenarios {
-  with_tool(() => {
+  with_files([], () => {
     expect run_command("", input: "# Tags\n\n```html\n<p>Hi</p>\n```\n").stdout == """
       -: markdown
         lines 1-5: markdown, score 36
@@ -54,7 +50,7 @@ test "a post's example may open in mid-sentence and close lines later" with scen
     What is [i]wrong[/i] with it?
 
     """
-  with_tool(() => {
+  with_files([], () => {
     expect report_on(text) == """
       -: bbcode
         lines 1-7: bbcode, score 68
@@ -72,7 +68,7 @@ test "a post's example may open in mid-sentence and close lines later" with scen
 test "a mention of [code] doesn't hide what lies between it and a later example" with scenarios {
   text = "# Posting\n\n## Rules\n\nWrap it in the [code] tag first.\n\n"
     + "<div>\n<p>One</p>\n<p>Two</p>\n</div>\n\n## Example\n\n[code]x[/code]\n\n## Thanks\n"
-  with_tool(() => {
+  with_files([], () => {
     expect report_on(text) == """
       -: markdown, html
         lines 1-6: markdown, score 32
@@ -95,7 +91,7 @@ test "a mention of [code] doesn't hide what lies between it and a later example"
 test "an older wiki's example is in <source lang>" with scenarios {
   text = "== Bees ==\nSee [[Queen bee|queens]].\n"
     + "<source lang=\"html\">\n<div>\n<p>One</p>\n<p>Two</p>\n</div>\n</source>\n== Drones ==\n"
-  with_tool(() => {
+  with_files([], () => {
     expect report_on(text) == """
       -: mediawiki
         lines 1-9: mediawiki, score 68
@@ -113,7 +109,7 @@ test "an older wiki's example is in <source lang>" with scenarios {
 
 test "a build file's <source> is an ordinary tag" with scenarios {
   text = "<build>\n  <source>1.8</source>\n  <target>1.8</target>\n</build>\n"
-  with_tool(() => {
+  with_files([], () => {
     expect report_on(text) == """
       -: xml
         lines 1-4: xml, score 72
@@ -144,7 +140,7 @@ test "a paper's verbatim text may be at the margin below an indented opening mar
     \\end\{document}
 
     """
-  with_tool(() => {
+  with_files([], () => {
     expect report_on(text) == """
       -: latex
         lines 1-16: latex, score 100
@@ -179,7 +175,7 @@ test "so may a part of the text in a web page's indented <pre>" with scenarios {
     </html>
 
     """
-  with_tool(() => {
+  with_files([], () => {
     expect report_on(text) == """
       -: html
         lines 1-14: html, score 116
@@ -198,7 +194,7 @@ test "an indented example that ends with a blank line may just show an opening m
     with scenarios {
   text = "# Forum help\n\nStart your example with:\n\n    [code]\n\n"
     + "Read [the rules](http://a.example/b), and end it with:\n\n    [/code]\n\n## More\n"
-  with_tool(() => {
+  with_files([], () => {
     expect report_on(text) == """
       -: markdown
         lines 1-11: markdown, score 48
@@ -222,7 +218,7 @@ const widget = "    <div class=\"w\">\n      <p>Hello</p>\n      <p>There</p>\n 
 
 test "an indented example may come just below a heading" with scenarios {
   text = "# Widget\n\nSee [the site](http://a.example/b).\n\n## Usage\n{widget}\n## More\n"
-  with_tool(() => {
+  with_files([], () => {
     expect report_on(text) == """
       -: markdown
         lines 1-11: markdown, score 64
@@ -238,7 +234,7 @@ test "an indented example may come just below a heading" with scenarios {
 }
 
 test "an indented example may come below a fence of backticks" with scenarios {
-  with_tool(() => {
+  with_files([], () => {
     expect report_on("# Widget\n\n```\nmake page\n```\n\n{widget}\n## More\n") == """
       -: markdown
         lines 1-12: markdown, score 52
@@ -258,7 +254,7 @@ test "an indented example may come below a fence of backticks" with scenarios {
 test "an indented example may come below prose that ends with a reference" with scenarios {
   text = "# Widget\n\nPaste this, as in [the guide][1]\n\n{widget}\n## More\n\n"
     + "[1]: http://a.example/b\n"
-  with_tool(() => {
+  with_files([], () => {
     expect report_on(text) == """
       -: markdown
         lines 1-12: markdown, score 50
@@ -276,7 +272,7 @@ test "an indented example may come below prose that ends with a reference" with 
 
 test "what a post indents below a forum tag is its own text" with scenarios {
   text = "[quote=Ann]\n\n    [b]Bees[/b] are [i]busy[/i].\n\n[/quote]\nThey are.\n"
-  with_tool(() => {
+  with_files([], () => {
     expect report_on(text) == """
       -: bbcode
         lines 1-6: bbcode, score 72
@@ -288,7 +284,7 @@ test "what a post indents below a forum tag is its own text" with scenarios {
 }
 
 test "tags that are named in sentences don't make a web page, and others do" with scenarios {
-  with_tool(() => {
+  with_files([], () => {
     write_file(
       "letter",
       "Hi Ann,\n\nYou only need three tags. Use <p> for a paragraph, <br> for a\n"
@@ -310,7 +306,7 @@ test "tags that are named in sentences don't make a web page, and others do" wit
 
 test "dotted lines don't give a letter to the manual page above it" with scenarios {
   text = ".TH A 1\n.SH NAME\na\n\n{long_letter}...and love to Bob.\n..\n.profile is enclosed.\n"
-  with_tool(() => {
+  with_files([], () => {
     expect report_on(text) == """
       -: plain, roff
         lines 1-4: roff, score 40
@@ -327,7 +323,7 @@ test "dotted lines don't give a letter to the manual page above it" with scenari
 test "a chat or a log isn't Markdown, and links and footnotes still are" with scenarios {
   chat = "[Ann]: Are you coming?\n[Bob]: Yes. When?\n[Ann]: 3:30 at the station\n[Bob]: Fine\n"
     + "[Ann]: See you there\n"
-  with_tool(() => {
+  with_files([], () => {
     write_file("chat", chat)
     write_file("short", chat.replace(" at the station", ""))
     write_file(
@@ -354,7 +350,7 @@ const pasted_div = "<div>\n<p>a</p>\n<p>b</p>\n</div>\n"
 test "a paper's example may be in starred verbatim" with scenarios {
   text = "\\documentclass\{article}\n\\begin\{document}\n\\begin\{verbatim*}\n"
     + "<div>\n<p>a</p>\n<p>b</p>\n<p>c</p>\n</div>\n\\end\{verbatim*}\n\\end\{document}\n"
-  with_tool(() => {
+  with_files([], () => {
     expect report_on(text) == """
       -: latex
         lines 1-10: latex, score 68
@@ -372,7 +368,7 @@ test "a paper's example may be in starred verbatim" with scenarios {
 
 test "a manual's literal display may have other options first" with scenarios {
   text = ".Dt A 1\n.Sh NAME\n.Bd -offset indent -literal\n{pasted_div}.Ed\n.Sh MORE\n"
-  with_tool(() => {
+  with_files([], () => {
     expect report_on(text) == """
       -: roff
         lines 1-9: roff, score 76
@@ -389,7 +385,7 @@ test "a manual's literal display may have other options first" with scenarios {
 }
 
 test "[code] may have attributes, and a directive more spaces" with scenarios {
-  with_tool(() => {
+  with_files([], () => {
     write_file("post", "[b]Hi[/b]\n[code lang=\"html\"]\n{pasted_div}[/code]\n[i]Bye[/i]\n")
     write_file(
       "guide",
@@ -403,7 +399,7 @@ test "[code] may have attributes, and a directive more spaces" with scenarios {
 test "what a page has in a <textarea> is an example" with scenarios {
   text = "<html>\n<body>\n<textarea name=\"post\">\n[b]Hello[/b]\n[i]there[/i]\n"
     + "[url=http://a.example]link[/url]\n</textarea>\n</body>\n</html>\n"
-  with_tool(() => {
+  with_files([], () => {
     expect report_on(text) == """
       -: html
         lines 1-9: html, score 68
@@ -420,7 +416,7 @@ test "what a page has in a <textarea> is an example" with scenarios {
 
 test "what's in a comment doesn't change a page's label, unless it never closes" with scenarios {
   link = "See [the site](http://a.example/b).\n"
-  with_tool(() => {
+  with_files([], () => {
     write_file(
       "credit",
       "<!DOCTYPE html>\n<!-- Made by Ann <webmaster> -->\n<html>\n<body><p>Hello</p></body>\n</html>\n",
@@ -439,11 +435,11 @@ test "what's in a comment doesn't change a page's label, unless it never closes"
 test "padding after a file's last line doesn't undo its closing fence" with scenarios {
   text = "# Tags\n\n```\n<div>\n<p>One</p>\n</div>\n```"
   padding = each("\u{0}".repeat(40), "\u{1A}")
-  with_tool(() => { expect report_on("{text}{padding}") == report_on(text) })
+  with_files([], () => { expect report_on("{text}{padding}") == report_on(text) })
 }
 
 test "a mark after the end of an example is cited on its own line" with scenarios {
-  with_tool(() => {
+  with_files([], () => {
     report = report_on("[code]\na\n[/code] and [b]so[/b] [code]b[/code]\n")
     expect report.contains("2 x fenced example (lines 1, 3)")
     expect report.contains("2 x forum tag with its partner (line 3)")
@@ -451,7 +447,7 @@ test "a mark after the end of an example is cited on its own line" with scenario
 }
 
 test "a brief report has the labels, starting with the one that has most lines" with scenarios {
-  with_tool(() => {
+  with_files([("post", post)], () => {
     write_file("mixed", "Ann,\n\nHere:\n\n<html>\n<p>a\n<p>b\n<p>c\n</html>\n")
     expect run_command("-b post mixed").stdout == "post: bbcode\nmixed: html, plain\n"
   })
@@ -471,14 +467,14 @@ test "a JSON report is one line for each file" with scenarios {
     plain,
     `,"runner_up":null}}]}`,
   ].join("")
-  with_tool(() => {
+  with_files([], () => {
     expect run_command("--json", input: "~~~sh\n~~~\n").stdout == "{expected}\n"
   })
 }
 
 test "standard input is read if no file is named, or for a dash" with scenarios {
   arguments = each("", "-")
-  with_tool(() => {
+  with_files([], () => {
     expect run_command(arguments, input: "Hello\n").stdout
       == "-: plain\n  line 1: plain, score 0\n    runner-up: none, there are no marks\n"
     expect run_command(arguments, input: "") == CommandResult { stdout: "-: plain\n" }
@@ -486,7 +482,7 @@ test "standard input is read if no file is named, or for a dash" with scenarios 
 }
 
 test "a file that can't be judged doesn't stop the rest" with scenarios {
-  with_tool(() => {
+  with_files([("post", post)], () => {
     write_file("binary", "\u{0}\u{1}\u{2}")
     expect run_command("gone binary post") == CommandResult {
       exit_code: 1,
@@ -497,8 +493,8 @@ test "a file that can't be judged doesn't stop the rest" with scenarios {
 }
 
 test "nor does a file or a folder that can't be looked up or listed" with scenarios {
-  files = ["box/a", "box/b/c", "box/d", "box/e", "box/f/g", "shut/f"].map(name => (name, "".bytes))
-  scenarios.run(main, autostart: false, files: files, () => {
+  names: List<Str> = ["box/a", "box/b/c", "box/d", "box/e", "box/f/g", "shut/f"]
+  with_files(names.map(name => (name, ""[..])), () => {
     main_host().edit_disk(disk => disk.denied = ["box/b", "box/d", "shut"])
     main_host().run_function(() => file_details.chmod("box/f", 0))
     expect run_command("shut shut/f box") == CommandResult {
@@ -512,9 +508,8 @@ test "nor does a file or a folder that can't be looked up or listed" with scenar
 }
 
 test "a folder stands for the files below it, in order" with scenarios {
-  files = [("box/b", ""), ("box/a/deep", ""), ("box/c\n", "")]
   folder = each("box", "box/")
-  scenarios.run(main, autostart: false, files: files.map(x => (x.0, x.1.bytes)), () => {
+  with_files([("box/b", ""), ("box/a/deep", ""), ("box/c\n", "")], () => {
     expect run_command(folder)
       == CommandResult { stdout: "box/a/deep: plain\nbox/b: plain\nbox/c\u{FFFD}: plain\n" }
   })
@@ -526,7 +521,7 @@ test "--min-points sets how many points a markup needs, and exactly that is enou
     (16, "markdown", "plain", "plain"),
     (17, "plain", "plain", "plain"),
   )
-  with_tool(() => {
+  with_files([], () => {
     write_file("box/heading", "# Bees\n\nThey were moved in spring.\n")
     write_file("box/letter", "Dear Ann,\n\nThe bees were moved in spring.\n")
     write_file("box/tag", "<b>Honey</b> for sale.\n")
@@ -542,7 +537,7 @@ test "an example is judged by the same --min-points, on the points inside it" wi
   notes = "# Hive notes\n\nThe bees are *busy*. See [the log][log].\n\n"
     + "<table>\n<tr><td>May</td><td>12 kg</td></tr>\n</table>\n\n"
     + "## Posting to the forum\n\n```\n[b]Honey[/b] for sale\n```\n\n[log]: /hive/log\n"
-  with_tool(() => {
+  with_files([], () => {
     write_file("notes", notes)
     expect run_command("--min-points 40 notes") == CommandResult {
       stdout: """
@@ -579,7 +574,7 @@ test "in JSON, qualifies follows --min-points" with scenarios {
     `{"what":"heading","count":2,"points":32,"lines":[1,3],"last_line":3}]}}}],"embedded":[]}`,
   ].join("")
   dash = each("", "-")
-  with_tool(() => {
+  with_files([], () => {
     expect run_command("--json --min-points 33 {dash}", input: "# Bees\n\n## Honey\n")
       == CommandResult { stdout: "{expected}\n" }
   })
@@ -587,7 +582,7 @@ test "in JSON, qualifies follows --min-points" with scenarios {
 
 test "without --min-points, 20 are enough and 18 aren't" with scenarios {
   option = each("", "--min-points 20")
-  with_tool(() => {
+  with_files([], () => {
     write_file("20", "# Bees\n\nIt was *very* cold.\n")
     write_file("18", "# Bees\n\nType `buzz`.\n")
     expect run_command("--brief {option} 20 18").stdout == "20: markdown\n18: plain\n"
@@ -595,7 +590,7 @@ test "without --min-points, 20 are enough and 18 aren't" with scenarios {
 }
 
 test "the command line is checked" with scenarios {
-  with_tool(() => {
+  with_files([], () => {
     expect run_command("--help").stdout.contains("usage")
     expect run_command("--help").stdout.lines().any(line => {
       line.contains("--min-points N") and line.contains("20 by default")
@@ -607,7 +602,7 @@ test "the command line is checked" with scenarios {
 }
 
 test "a reader that goes away ends the tool with 141" with scenarios {
-  with_tool(() => {
+  with_files([("post", post)], () => {
     process = start_command("post")
     process.close_output()
     expect process.wait_for_exit(1m) == 141

@@ -1,5 +1,5 @@
 import ./analysis { analyze }
-import ./helpers { Form, encoded, in_units, sample }
+import ./helpers { Form, LineEnd, encoded, in_units, sample }
 import ./judging { Candidate }
 
 fn stretches_of(file: [u8]) -> List<Stretch> { analyze(lines.split(lines.decode(file))).stretches }
@@ -64,12 +64,6 @@ test pile_for {
   19, 12  => "unsure/html"
   20, 12  => "html"
   0, 500  => "unsure/html"
-}
-
-table LineEnd | text: Str {
-  unix        | "\n"
-  windows     | "\r\n"
-  mac         | "\r"
 }
 
 // In UTF-16 the last line has the bytes of an LF and a CR, both in a character and across two.

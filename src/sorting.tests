@@ -7,8 +7,7 @@ import server/scenarios {
   CommandResult, main_host, read_file, read_file_bytes, run_command, start_command, write_file,
 }
 import ./judging { Stretch }
-import ./helpers { in_units, long_letter, sample }
-import ./main as tool
+import ./helpers { in_units, long_letter, sample, with_files }
 import ./marks { Label }
 
 const letter = "Dear Ann,\n\nThe bees were moved in spring.\n"
@@ -17,10 +16,6 @@ const notes_table = "<table>\n<tr><td>May</td><td>12 kg</td></tr>\n</table>\n\n"
 const notes_end = "## Posting to the forum\n\n```\n[b]Honey[/b] for sale\n```\n\n[log]: /hive/log\n"
 const notes = "{notes_top}{notes_table}{notes_end}"
 const image = "\u{1}\u{0}\u{2}\u{3}".repeat(6)
-
-fn with_files(files: [(Str, Str)], scene: fn()) {
-  scenarios.run(tool.main, autostart: false, files: files.map(x => (x.0, x.1.bytes)), scene)
-}
 
 // Everything below a folder, with the folders in it, in order of name.
 fn entries(folder: Path) -> List<Text> {
