@@ -1,4 +1,5 @@
 // Whole texts, from their lines to their stretches.
+import ./fences/helpers as fence_helpers { Pair, fenced }
 import ./helpers { drawn_lines, sample }
 import ./judging { Candidate }
 import ./report
@@ -82,26 +83,10 @@ test "accidental punctuation leaves a file plain" {
   expect analyze_text(text, each(1, 20)).labels() == [:plain]
 }
 
-// Each way to fence an example.
-table Fencing | opening: Str         | closing: Str {
-  backticks   | "```"                | "```"
-  tildes      | "~~~ text"           | "~~~"
-  pre         | "<pre>"              | "</pre>"
-  cdata       | "<![CDATA["          | "]]>"
-  forum_code  | "[code]"             | "[/code]"
-  man_example | ".EX"                | ".EE"
-  verbatim    | `\begin{verbatim}`   | `\end{verbatim}`
-  nowiki      | "<nowiki>"           | "</nowiki>"
-  highlighted | "<syntaxhighlight>"  | "</syntaxhighlight>"
-  source      | "<source lang=text>" | "</source>"
-}
-
-fn fenced(fencing: Fencing, body: Str) -> Text { "{fencing.opening}\n{body}{fencing.closing}\n" }
-
 test "a fenced example is embedded, and its host keeps its label" {
   host = each(markups)
   guest = each(markups + [:plain])
-  example = fenced(each(Fencing.all), sample(guest).repeat(3))
+  example = fenced(each(Pair.all), sample(guest).repeat(3))
   found = analyze_text("{sample(host)}\n{example}\n{example}\n{sample(host)}\n{example}")
   expect found.labels() == [host]
   expect found.examples.map(embedded => embedded.verdict.chosen.label) == [guest, guest, guest]
@@ -112,8 +97,8 @@ test "a fenced example is embedded, and its host keeps its label" {
 test "an example that opens in mid-sentence is embedded, and its host keeps its label" {
   host = each(markups)
   guest = each(markups)
-  fencing = each(Fencing.pre, :cdata, :forum_code, :verbatim, :nowiki)
-  example = "See my page {fencing.opening} \n{sample(guest).repeat(3)}{fencing.closing} here.\n"
+  pair = each(Pair.pre, :cdata, :forum_code, :verbatim, :nowiki)
+  example = "See my page {pair.opening} \n{sample(guest).repeat(3)}{pair.closing} here.\n"
   found = analyze_text("{sample(host)}\n{example}\n{sample(host)}")
   expect found.labels() == [host]
   expect found.examples.map(embedded => embedded.verdict.chosen.label) == [guest]
@@ -152,11 +137,11 @@ test "what an example holds changes nothing outside it" (
   before: List<u8>,
   inside: List<u8>,
   after: List<u8>,
-  fencing: Fencing,
+  pair: Pair,
 ) {
-  with_marks = "{drawn_lines(before)}\n{fenced(fencing, drawn_lines(inside))}{drawn_lines(after)}"
+  with_marks = "{drawn_lines(before)}\n{fenced(pair, drawn_lines(inside))}{drawn_lines(after)}"
   with_prose =
-    "{drawn_lines(before)}\n{fenced(fencing, "x\n".repeat(inside.size))}{drawn_lines(after)}"
+    "{drawn_lines(before)}\n{fenced(pair, "x\n".repeat(inside.size))}{drawn_lines(after)}"
   expect analyze_text(with_marks).stretches == analyze_text(with_prose).stretches
 }
 
@@ -353,7 +338,7 @@ test "a paper's verbatim text is reported even if it's indented" {
 
 test "indenting or dividers around a fence never keep its example out of the report" {
   host = each(Label.all)
-  example = fenced(each(Fencing.all), sample(each(Label.html, :bbcode, :plain)))
+  example = fenced(each(Pair.all), sample(each(Label.html, :bbcode, :plain)))
   (head, body, tail) = each(
     ("Like so:\n\n", indented(example), ""),
     ("Like so:\n\n", indented("{"Read on.\n".repeat(9)}{example}{"Read on.\n".repeat(9)}"), ""),
@@ -496,7 +481,7 @@ test "a markup's points are counted in the whole file, and not in each stretch" 
 }
 
 test "an example needs as many points as a file, and only those inside it count" {
-  text = "{sample(:markdown)}\n{fenced(each(Fencing.all), "# Ants\n")}"
+  text = "{sample(:markdown)}\n{fenced(each(Pair.all), "# Ants\n")}"
   expect embedded(text, 16) == "9-11 markdown"
   expect embedded(text, 17) == "9-11 plain"
 }

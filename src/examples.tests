@@ -1,53 +1,11 @@
 // What an example holds changes nothing outside it. These tests draw whole files, with every way to
 // fence an example, and with the marks of fences both inside the examples and between them.
 import ./analysis { analyze }
+import ./fences/helpers as fence_helpers { Escaping, InlinePair, Pair }
 import ./helpers { sample, sample_lines }
 import ./judging { Verdict }
 import ./marks { Label }
 import ./rows
-
-// Each pair of marks that NOTES.md lists, and whether it can open in the middle of a line.
-table Pair     | is_inline: Bool | opening: Str            | closing: Str {
-  backticks    | false           | "``` sh"                | "```"
-  tildes       | false           | "~~~ sh"                | "~~~"
-  code         | false           | "<code>"                | "</code>"
-  no_fill      | false           | ".nf"                   | ".fi"
-  man_example  | false           | ".EX"                   | ".EE"
-  pod_example  | false           | ".Vb 3"                 | ".Ve"
-  display      | false           | ".DS"                   | ".DE"
-  mdoc_example | false           | ".Bd -literal"          | ".Ed"
-  late_literal | false           | ".Bd -compact -literal" | ".Ed"
-  pre          | true            | "<pre>"                 | "</pre>"
-  xmp          | true            | "<xmp>"                 | "</xmp>"
-  script       | true            | "<script>"              | "</script>"
-  style        | true            | "<style>"               | "</style>"
-  textarea     | true            | "<textarea rows=3>"     | "</textarea>"
-  cdata        | true            | "<![CDATA["             | "]]>"
-  listing      | true            | "<programlisting>"      | "</programlisting>"
-  forum_code   | true            | "[code]"                | "[/code]"
-  named_code   | true            | "[code lang=c]"         | "[/code]"
-  noparse      | true            | "[noparse]"             | "[/noparse]"
-  forum_html   | true            | "[html]"                | "[/html]"
-  forum_php    | true            | "[php]"                 | "[/php]"
-  verbatim     | true            | `\begin{verbatim}`      | `\end{verbatim}`
-  starred      | true            | `\begin{verbatim*}`     | `\end{verbatim*}`
-  lstlisting   | true            | `\begin{lstlisting}`    | `\end{lstlisting}`
-  minted       | true            | `\begin{minted}`        | `\end{minted}`
-  nowiki       | true            | "<nowiki>"              | "</nowiki>"
-  highlighted  | true            | "<syntaxhighlight>"     | "</syntaxhighlight>"
-  source       | true            | "<source lang=c>"       | "</source>"
-}
-
-// Two spellings that share a closing mark are one kind of fence.
-fn Pair.kind(self) -> Pair {
-  match self {
-    :late_literal => :mdoc_example
-    :named_code => :forum_code
-    else => self
-  }
-}
-
-type InlinePair = Pair where it.is_inline
 
 // Each way to set an example apart by indenting it.
 table Block     | is_markdown: Bool | margin: Int | introduction: Str {
@@ -105,14 +63,15 @@ fn Line.pair(self) -> Pair? {
 }
 
 fn Line.may_open(self) -> Bool {
-  self is :opening(_) | :mention(_) | :closing(:backticks | :tildes)
+  self is :opening(_) | :mention(_) or @pair() is some(:backticks | :tildes)
 }
 
 // An example can't hold its own closing mark, nor its own opening mark if it starts in
 // mid-sentence.
 fn Form.can_hold(self, line: Line) -> Bool {
-  if line.pair() is none or line.pair() != @pair() { return true }
-  line is not :closing(_) and self is not :mid_sentence(_)
+  pair = line.pair() else return true
+  if pair != @pair() { return true }
+  line.written() != pair.closing and self is not :mid_sentence(_)
 }
 
 // A file that's being written, and a twin whose examples have prose in place of what they hold. In
@@ -229,7 +188,7 @@ test "no fence's mark reaches out of an example, in any form of fence" {
   for pair in Pair.all {
     for mark in [Line.opening(pair), :mention(pair), :closing(pair)] {
       draft.add_example(form, [mark])
-      if pair is not :backticks | :tildes { draft.add_outer(:closing(pair)) }
+      if pair.kind() is not :backticks | :tildes { draft.add_outer(:closing(pair)) }
       draft.add_example(:own_lines(pair), [])
     }
   }
@@ -335,35 +294,27 @@ test "evidence cites the line of each mark, however many examples share its row"
   }
 }
 
-// What an author does to a text to show it in a fence.
-type Escaping = none_needed | entities | entities_and_colors
+data Wrapping { escaping: Escaping, opening: Text, closing: Text }
 
-table Display    | escaping: Escaping   | opening: Str                | closing: Str {
-  backticks      | :none_needed         | "```"                       | "```"
-  forum_code     | :none_needed         | "[code]"                    | "[/code]"
-  verbatim       | :none_needed         | `\begin{verbatim}`          | `\end{verbatim}`
-  man_example    | :none_needed         | ".EX"                       | ".EE"
-  cdata          | :none_needed         | "<![CDATA["                 | "]]>"
-  xmp            | :none_needed         | "<xmp>"                     | "</xmp>"
-  script         | :none_needed         | "<script>"                  | "</script>"
-  style          | :none_needed         | "<style>"                   | "</style>"
-  highlighted    | :none_needed         | "<syntaxhighlight>"         | "</syntaxhighlight>"
-  source         | :none_needed         | "<source lang=c>"           | "</source>"
-  nowiki         | :none_needed         | "<nowiki>"                  | "</nowiki>"
-  pre_nowiki     | :none_needed         | "<pre><nowiki>"             | "</nowiki></pre>"
-  listing_cdata  | :none_needed         | "<programlisting><![CDATA[" | "]]></programlisting>"
-  script_cdata   | :none_needed         | "<script><![CDATA["         | "]]></script>"
-  escaped_nowiki | :entities            | "<nowiki>"                  | "</nowiki>"
-  pre            | :entities            | "<pre>"                     | "</pre>"
-  listing        | :entities            | "<programlisting>"          | "</programlisting>"
-  textarea       | :entities            | "<textarea>"                | "</textarea>"
-  raw_textarea   | :none_needed         | "<textarea>"                | "</textarea>"
-  code           | :entities            | "<code>"                    | "</code>"
-  pre_code       | :entities_and_colors | "<pre><code>"               | "</code></pre>"
-  capitals       | :entities_and_colors | "<PRE> <CODE>"              | "</CODE></PRE>"
+// Each fence as it's usually filled, and then the other ways to fill some of them.
+fn wrappings() -> List<Wrapping> {
+  others: List<(Escaping, Text, Text)> = [
+    (:entities, "<nowiki>", "</nowiki>"),
+    (:none_needed, "<textarea>", "</textarea>"),
+    (:none_needed, "<pre><nowiki>", "</nowiki></pre>"),
+    (:none_needed, "<programlisting><![CDATA[", "]]></programlisting>"),
+    (:none_needed, "<script><![CDATA[", "]]></script>"),
+    (:entities_and_colors, "<pre><code>", "</code></pre>"),
+    (:entities_and_colors, "<PRE> <CODE>", "</CODE></PRE>"),
+  ]
+  Pair.all.map(pair => Wrapping {
+    escaping: pair.escaping,
+    opening: pair.opening,
+    closing: pair.closing,
+  }) + others.map(((escaping, opening, closing)) => Wrapping { escaping, opening, closing })
 }
 
-fn Display.showing(self, text: Str) -> Text {
+fn Wrapping.showing(self, text: Str) -> Text {
   escaped = text.replace("&", "&amp;").replace("<", "&lt;").replace(">", "&gt;")
   body = match @escaping {
     :none_needed => "{text}"
@@ -375,10 +326,10 @@ fn Display.showing(self, text: Str) -> Text {
 }
 
 test "an example gets the verdict that its text would get as a file, in any fence" {
-  display = each(Display.all)
+  wrapping = each(wrappings())
   text = each(Label.all.map(label => "{sample(label)}")) + each("", "1 &lt; 2\n")
   alone = analyze(text.bytes.lines()).stretches.map(stretch => stretch.verdict.chosen)
-  expect analyze(display.showing(text).bytes.lines()).examples
+  expect analyze(wrapping.showing(text).bytes.lines()).examples
       .map(example => (example.verdict.chosen.label, example.verdict.chosen.score))
     == alone.map(chosen => (chosen.label, chosen.score))
 }
@@ -386,7 +337,7 @@ test "an example gets the verdict that its text would get as a file, in any fenc
 test "a script is plain, alone or in any fence" {
   script = "{each("", "\n")}#!{each("", " ", "\t")}/bin/sh\n{"\n## Step\n\nls\n".repeat(3)}"
   expect analyze(script.bytes.lines()).labels() == [:plain]
-  found = analyze(each(Display.all).showing(script).bytes.lines())
+  found = analyze(each(wrappings()).showing(script).bytes.lines())
   expect found.examples.map(example => example.verdict.chosen.label) == [:plain]
 }
 

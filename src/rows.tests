@@ -1,3 +1,5 @@
+import ./fences/helpers { InlinePair }
+
 // The rows, as in "1:a 2-3: 4:b".
 fn layout(text: Str) -> Text {
   split(text.bytes.lines()).rows
@@ -182,33 +184,10 @@ test "a delimiter that's mentioned, empty or unclosed isn't a fence" {
   expect layout(text) == "1:{text}"
 }
 
-// Each fence that can open in the middle of a line.
-table Pair    | opening: Str         | closing: Str {
-  pre         | "<pre class=a>"      | "</pre>"
-  xmp         | "<XMP>"              | "</xmp>"
-  script      | "<script>"           | "</script>"
-  style       | "<style>"            | "</style>"
-  textarea    | "<textarea>"         | "</textarea>"
-  listing     | "<programlisting>"   | "</programlisting>"
-  cdata       | "<![CDATA["          | "]]>"
-  forum_code  | "[code=html]"        | "[/code]"
-  named_code  | "[code lang=c]"      | "[/code]"
-  noparse     | "[noparse]"          | "[/noparse]"
-  forum_html  | "[html]"             | "[/html]"
-  forum_php   | "[php]"              | "[/php]"
-  verbatim    | `\begin{verbatim}`   | `\end{verbatim}`
-  starred     | `\begin{verbatim*}`  | `\end{verbatim*}`
-  lstlisting  | `\begin{lstlisting}` | `\end{lstlisting}`
-  minted      | `\begin{minted}`     | `\end{minted}`
-  nowiki      | "<nowiki>"           | "</nowiki>"
-  highlighted | "<syntaxhighlight>"  | "</syntaxhighlight>"
-  source      | "<source lang=c>"    | "</source>"
-}
-
 type Phrase = opening | closing | other_kind | long_text | line_break
 
 test "a mark in mid-sentence opens a fence just if the next of its kind closes it" (
-  pair: Pair,
+  pair: InlinePair,
   phrases: List<Phrase>,
 ) {
   var text = "", line = 0, open_line: Int? = none, expected = List<(Int, Int)>()
@@ -216,7 +195,7 @@ test "a mark in mid-sentence opens a fence just if the next of its kind closes i
     text.add(match phrase {
       :opening => "see {pair.opening} here "
       :closing => "{pair.closing} "
-      :other_kind => if pair == :pre { "a [code] b " } else { "a <pre> b " }
+      :other_kind => if pair.kind() == :pre { "a [code] b " } else { "a <pre> b " }
       :long_text => "word ".repeat(250)
       :line_break => "\n"
     })
@@ -232,7 +211,7 @@ test "a mark in mid-sentence opens a fence just if the next of its kind closes i
 }
 
 test "the words and the punctuation around a mark in mid-sentence don't change what it is" (
-  pair: Pair,
+  pair: InlinePair,
 ) {
   lead = each("use ", "use\t", "clé ", "тег ", "if so, ", "use **the** ", "tags: ", "use\n", "é\n ")
   tail = each(" it", "?", "; so", "-tags", "(a.py)", "'s", "\nit")
@@ -244,7 +223,7 @@ test "the words and the punctuation around a mark in mid-sentence don't change w
   expect line_ranges("{sentence}{pair.opening}a{pair.closing}") == [(last, last)]
 }
 
-test "a mark that's in no sentence opens a fence even if that holds another" (pair: Pair) {
+test "a mark that's in no sentence opens a fence even if that holds another" (pair: InlinePair) {
   (lead, tail) = each(("", " a"), ("<p>a</p> ", " a"), ("a:", " a"), ("a.\n", " a"), ("a\n", "\n"))
   text = "{lead}{pair.opening}{tail} {pair.opening} b{pair.closing}"
   expect line_ranges(text) == [(lead.count("\n"), text.count("\n"))]
