@@ -1,6 +1,7 @@
 // What a comment holds counts for no markup.
+import server/scenarios { CommandResult, run_command, write_file }
 import ./analysis { analyze }
-import ./helpers { drawn_lines, sample, sample_lines }
+import ./helpers { drawn_lines, sample, sample_lines, with_files }
 import ./judging { Stretch }
 import ./marks { Label }
 import ./recognizers/markdown
@@ -97,4 +98,38 @@ test "the limit: a mention pairs with a later closing mark, unless either is quo
   )
   text = "Start with {opening} here.\n\n{sample(:markdown)}\nEnd with {closing} here.\n"
   expect analyze(text.bytes.lines()).labels() == [label]
+}
+
+test "a fence in a comment and one beside it are both reported, and one earns points"
+    with scenarios {
+  with_files([], () => {
+    write_file("page", "<div>\n<!-- <pre>[b]Old[/b]</pre> --> <pre>[i]New[/i]</pre>\n</div>\n")
+    expect run_command("page") == CommandResult {
+      stdout: """
+        page: html
+          lines 1-3: html, score 46
+              +24  2 x block tag with its partner (lines 1, 3)
+              +20  1 x fenced example (line 2)
+               +2  1 x comment (line 2)
+            runner-up: plain, score 0
+            embedded at line 2 (<pre>): bbcode, score 24
+                +24  2 x forum tag with its partner (line 2)
+              runner-up: plain, score 0
+            embedded at line 2 (<pre>): bbcode, score 24
+                +24  2 x forum tag with its partner (line 2)
+              runner-up: plain, score 0
+
+        """,
+    }
+  })
+}
+
+test "a fence in a comment doesn't make a heading of a # line above a block" with scenarios {
+  with_files([], () => {
+    write_file("alone", "# Usage\n    make\n")
+    write_file("fenced", "# Usage\n    make\n\n```\nmake\n```\n")
+    write_file("hidden", "# Usage\n    make\n\n<!--\n```\nmake\n```\n-->\n")
+    expect run_command("--brief --min-points 16 alone fenced hidden")
+      == CommandResult { stdout: "alone: plain\nfenced: markdown\nhidden: plain\n" }
+  })
 }

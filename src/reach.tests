@@ -1,6 +1,7 @@
 // How far a document reaches into the text around it.
+import server/scenarios { CommandResult, run_command, write_file }
 import ./analysis { analyze }
-import ./helpers { long_letter, sample }
+import ./helpers { long_letter, sample, with_files }
 import ./marks { Label }
 
 fn line_labels(text: Str) -> List<Label> {
@@ -145,4 +146,68 @@ test "a structure does lengthen a page, and the limit: so does a paragraph with 
 
 test "between a page's structures, an unknown request holds its paragraph" {
   expect_parts([(".TL\nBees\n\n.Zq\n{long_letter}\n.PP\nThey are busy.\n", :roff)])
+}
+
+test "a sort cuts where a root with no end stops, and not inside one that closes" with scenarios {
+  with_files([], () => {
+    write_file(
+      "drawing",
+      "<?xml version='1.0'?>\n<svg height\n\n{long_letter}Type copy <file> to start.\n",
+    )
+    write_file(
+      "saved",
+      "<?xml version='1.0'?>\n<feed>\n<entry>a</entry>\n\n{long_letter}\n<!-- saved -->\n<html>\n<p>Hello</p>\n</html>\n",
+    )
+    write_file(
+      "inner",
+      "<?xml version='1.0'?>\n<feed>\n\n{long_letter}\n<html>\n<p>Hello</p>\n</html>\n</feed>\n",
+    )
+    expect run_command("--sort-into piles drawing saved inner") == CommandResult {
+      stdout: """
+        drawing: xml/000001.1-3.xml, plain/000001.4-16.txt
+        saved: xml/000002.1-4.xml, plain/000002.5-17.txt, html/000002.18-21.html
+        inner: xml/000003.xml
+        1 in html
+        2 in plain
+        3 in xml
+
+        """,
+    }
+  })
+}
+
+test "the limit: a page that was cut off in <pre> only takes a later page that has </pre>"
+    with scenarios {
+  with_files([], () => {
+    write_file(
+      "cut",
+      "<html>\n<h1>Bees</h1>\n<pre>It was cut he\n\n{long_letter}\n<html>\n<pre>a</pre>\n</html>\n",
+    )
+    write_file(
+      "apart",
+      "<html>\n<h1>Bees</h1>\n<pre>It was cut he\n\n{long_letter}\n<html>\n<p>a</p>\n</html>\n",
+    )
+    expect run_command("--brief cut apart")
+      == CommandResult { stdout: "cut: html\napart: plain, html\n" }
+  })
+}
+
+test "outside a page, an unknown request covers only its own line" with scenarios {
+  with_files([], () => {
+    write_file("manual", ".TH A 1\n.SH NAME\na\n\nDear Ann,\n.c files are enclosed.\n{long_letter}")
+    expect run_command("manual") == CommandResult {
+      stdout: """
+        manual: plain, roff
+          lines 1-4: roff, score 40
+              +24  1 x start of a document (line 1)
+              +16  1 x start of a section (line 2)
+            runner-up: plain, score 0
+          lines 5-18: plain, score 0
+            runner-up: roff, score -63
+               +2  1 x unknown request (line 6)
+              -65  13 x line outside its marks (lines 5, 7, 8 ... 18)
+
+        """,
+    }
+  })
 }
