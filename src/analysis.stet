@@ -9,7 +9,8 @@ import ./recognizers/mediawiki
 import ./recognizers/roff
 import ./recognizers/rst
 import ./recognizers/tags
-import ./rows { Row, Split }
+import ./row_reader { Split }
+import ./rows { Row }
 import ./scoring { MinPoints, default_min_points, has_structure }
 
 // A fenced example, and the markup that it's written in. Its lines include those of the fence.
@@ -66,7 +67,7 @@ pub fn analyze(lines: [[u8]], min_points: MinPoints = default_min_points) -> Ana
 
   // A markup is never named without a structure: outside the examples for a stretch, and inside its
   // own fence for an example. An example's verdict comes from that fence, and from nothing else.
-  spec outer = rows.split(lines)
+  spec outer = row_reader.split(lines)
   claim every stretch in result.stretches {
     is_shown(stretch.verdict.chosen.label, find_marks(outer.rows), signs(outer))
   }
@@ -93,7 +94,7 @@ pub fn analyze(lines: [[u8]], min_points: MinPoints = default_min_points) -> Ana
     }
   }
 
-  split = rows.split(lines)
+  split = row_reader.split(lines)
   proof rows.rows_are_apart(split.rows, lines.size)
   Survey { stretches, has_markdown, .. } = survey(split.rows, signs(split), min_points)
   var examples = List<Example>()
@@ -220,7 +221,8 @@ fn survey(outer: [Row], fences: [Sign], min_points: MinPoints) -> Survey {
 // hold.
 pub proof fn examples_change_no_stretch(one: [[u8]], other: [[u8]], min_points: MinPoints) {
   claim if analyze(one, min_points) returns first and analyze(other, min_points) returns second {
-    not are_alike_outside(rows.split(one), rows.split(other)) or first.stretches == second.stretches
+    not are_alike_outside(row_reader.split(one), row_reader.split(other))
+      or first.stretches == second.stretches
   }
 }
 
@@ -241,7 +243,7 @@ spec fn are_alike_outside(one: Split, other: Split) -> Bool {
 fn inside(fence: Fence) -> Split {
   claim every (_, inner) in result.fences { inner.is_within(fence.first_line, fence.last_line + 1) }
 
-  var split = rows.split(fence.body.map(line => line[..]))
+  var split = row_reader.split(fence.body.map(line => line[..]))
 
   // Its evidence has to cite the lines of the file.
   for edit row in split.rows {

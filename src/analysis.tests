@@ -449,7 +449,7 @@ test "a # line just above a block is a heading just if the file has another Mark
   company: List<Company>,
 ) {
   text = "# Usage\n    <p>x</p>\n\n{company.map(other => "{other.text}\n\n").join("")}"
-  first = find_marks(rows.split(text.bytes.lines()).rows).first_where(mark => mark.line == 1)
+  first = find_marks(row_reader.split(text.bytes.lines()).rows).first_where(mark => mark.line == 1)
   expect first?.kind
     == if company.any(other => other.is_structure) { :heading } else { :crowded_heading }
 }
@@ -515,7 +515,7 @@ test "hints name no markup, in a file or in an example, however few points are n
 
 // A markup's points by README.md's words, for a text that has no fences.
 fn points_in(text: Str, label: Label) -> Int? {
-  kinds = find_marks(rows.split(text.bytes.lines()).rows)
+  kinds = find_marks(row_reader.split(text.bytes.lines()).rows)
     .filter(mark => mark.label == label)
     .map(mark => mark.kind)
   if not kinds.any(kind => kind.grade == :structure) { return none }

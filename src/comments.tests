@@ -6,7 +6,7 @@ import ./judging { Stretch }
 import ./marks { Label }
 import ./recognizers/markdown
 import ./recognizers/tags
-import ./rows
+import ./row_reader
 
 fn stretches(text: Str) -> List<Stretch> { analyze(text.bytes.lines()).stretches }
 
@@ -70,7 +70,7 @@ test "a comment runs to the next closing mark, unless another opens first" (toke
     }
   }
 
-  found = rows.split(text.bytes.lines()).rows
+  found = row_reader.split(text.bytes.lines()).rows
   expect markdown.recognize(found).count(mark => mark.kind == :link) == counted + held
   expect tags.recognize(found).count(mark => mark.kind == :comment) == comments
 }

@@ -5,7 +5,7 @@ import ./fences/helpers as fence_helpers { Escaping, InlinePair, Pair }
 import ./helpers { sample, sample_lines }
 import ./judging { Verdict }
 import ./marks { Label }
-import ./rows
+import ./row_reader
 
 // Each way to set an example apart by indenting it.
 table Block     | is_markdown: Bool | margin: Int | introduction: Str {
@@ -148,7 +148,7 @@ fn scores(text: Str) -> List<(Label, Int, Label?, Int?)> {
 
 fn Draft.check(self) {
   lines = @text.bytes.lines()
-  expect rows.split(lines).fences.map(((_, fence)) => (fence.first_line, fence.last_line))
+  expect row_reader.split(lines).fences.map(((_, fence)) => (fence.first_line, fence.last_line))
     == @examples
   expect analyze(lines).stretches == analyze(@twin.bytes.lines()).stretches
   expect scores(@text) == scores(@short_twin)
@@ -258,7 +258,7 @@ test "a block is no example just if it runs into text with a fence open that clo
   margin = " ".repeat(block.margin)
   rest = ending.text.replace("MARGIN", margin).replace("CLOSING", pair.closing)
   text = "{block.introduction}{margin}x\n{margin}{pair.opening}\n{rest}"
-  fence = rows.split(text.bytes.lines()).fences[0].1
+  fence = row_reader.split(text.bytes.lines()).fences[0].1
   opening_line = block.introduction.count("\n") + 1
   expect (fence.first_line, fence.last_line)
     == if block.is_markdown and ending.is_open {

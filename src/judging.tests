@@ -1,8 +1,8 @@
 import ./marks { Kind }
-import ./rows
+import ./row_reader
 
 // Ten paragraphs of one line each, in the even rows.
-fn paragraphs() -> List<Row> { rows.split("text\n\n".repeat(10).bytes.lines()).rows }
+fn paragraphs() -> List<Row> { row_reader.split("text\n\n".repeat(10).bytes.lines()).rows }
 
 fn mark(label: Label, kind: Kind, row: Size) -> Mark {
   Mark { label, kind, row, last_row: row, line: row + 1 }
@@ -36,7 +36,7 @@ test "a paste has to outweigh 16 points between paragraphs, and 24 within one" {
     ("\n\n", Size(20), [Kind.paired_block_tag, :crowded_heading]),
     ("\n", Size(10), [Kind.paired_block_tag, :paired_block_tag]),
   )
-  text = rows.split("text{ending}".repeat(21).bytes.lines()).rows
+  text = row_reader.split("text{ending}".repeat(21).bytes.lines()).rows
   even =
     List.filled(3, mark(:html, :paired_block_tag, 0)) + kinds.map(kind => mark(:html, kind, row))
   expect stretches(text, even, 20).size == 2

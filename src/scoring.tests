@@ -1,4 +1,4 @@
-import ./rows
+import ./row_reader
 
 fn markdown(kind: Kind, row: Size) -> Mark {
   Mark { label: :markdown, kind, row, last_row: row, line: row + 1 }
@@ -32,7 +32,7 @@ test "hints never qualify without a structure, however few points are needed" {
 }
 
 fn points_with(mark: Mark) -> List<Int> {
-  Track(rows.split(["a", "", "b", "c", "d", "", "e"]).rows, [mark], :markdown).points_by_row()
+  Track(row_reader.split(["a", "", "b", "c", "d", "", "e"]).rows, [mark], :markdown).points_by_row()
 }
 
 test "text costs points unless a mark covers it" {
@@ -43,7 +43,7 @@ test "text costs points unless a mark covers it" {
 }
 
 test "the evidence adds up to the points of its rows" (placed: List<(Kind, u8)>, cut: u8) {
-  text = rows.split(["a", "", "b", "c", "d", "", "e"]).rows
+  text = row_reader.split(["a", "", "b", "c", "d", "", "e"]).rows
   track = Track(text, placed.map(((kind, row)) => markdown(kind, row % 7)), :markdown)
   start = Int(cut % 7)
   expect track.evidence(text, start, 7).sum(entry => entry.points)
@@ -51,7 +51,7 @@ test "the evidence adds up to the points of its rows" (placed: List<(Kind, u8)>,
 }
 
 test "evidence is counted by kind, and cites its first lines" {
-  text = rows.split(["a", "", "", "b", "c", "d", "e"]).rows
+  text = row_reader.split(["a", "", "", "b", "c", "d", "e"]).rows
   marks = [5, 4, 3, 2, 2].map(row => Mark { ..markdown(:heading, row), line: text[row].first_line })
   track = Track(text, marks, :markdown)
   expect track.evidence(text, 0, 6) == [

@@ -4,7 +4,7 @@ import random
 import ./analysis { analyze }
 import ./marks { Label }
 import ./recognizers/tags
-import ./rows
+import ./row_reader
 import ./scoring
 
 const punctuation: List<Text> = [
@@ -165,7 +165,7 @@ table After  | is_in_sentence: Bool | text: Str {
 }
 
 fn html_qualifies(text: Str) -> Bool {
-  scoring.qualifies(tags.recognize(rows.split(text.bytes.lines()).rows), :html, 20)
+  scoring.qualifies(tags.recognize(row_reader.split(text.bytes.lines()).rows), :html, 20)
 }
 
 test "a tag that needs no partner can make a page just if it isn't named in a sentence" (

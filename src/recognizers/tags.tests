@@ -1,10 +1,10 @@
-import ../rows
+import ../row_reader
 import ./helpers
 
 fn kinds(text: Str) -> List<Kind> { helpers.kinds(recognize, text) }
 
 fn labels(text: Str) -> List<Label> {
-  recognize(rows.split(text.bytes.lines()).rows)
+  recognize(row_reader.split(text.bytes.lines()).rows)
     .map(mark => mark.label)
     .sorted_by(label => Int(label))
 }
