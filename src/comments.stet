@@ -7,14 +7,14 @@ const opening_mark = "<!--"
 const closing_mark = "-->"
 
 // A row, and a column of its text.
-pub type Place = (Size, Int)
+pub type RowColumn = (Size, Int)
 
 // Where its opening mark starts, and where its closing mark does. In "<!-->" the two overlap.
-pub data Comment { start: Place, end: Place }
+pub data Comment { start: RowColumn, end: RowColumn }
 
 // An opening mark is passed over if another comes before the next closing mark.
 pub fn find_all(rows: [Row]) -> List<Comment> {
-  var comments = List<Comment>(), open: Place? = none
+  var comments = List<Comment>(), open: RowColumn? = none
   for row, Row { text, .. } in rows {
     if open is none and not text.contains(opening_mark) { continue }
     for column, byte in text {

@@ -59,11 +59,11 @@ fn text_above(rows: [Row]) -> [u8] {
 }
 
 // One row's worth of the file, which stops before the line at `end`.
-data Piece { end: Int, text: List<u8> = [], found: List<Fence> = [], jumps: List<Jump> = [] }
+data Reading { end: Int, text: List<u8> = [], found: List<Fence> = [], jumps: List<Jump> = [] }
 
 // Returns the row that starts with the line at `at`, and its fences.
-fn Piece.into_row(take self, at: Int) -> (Row, List<Fence>) {
-  Piece { end, text, found, jumps } = take self
+fn Reading.into_row(take self, at: Int) -> (Row, List<Fence>) {
+  Reading { end, text, found, jumps } = take self
   has_fence = not found.is_empty()
   markdown_fence = found.first_where(fence => fence.host == :markdown)?.counts
   (Row { first_line: at + 1, last_line: end, text, has_fence, markdown_fence, jumps }, found)
@@ -78,7 +78,7 @@ type Reader {
   open_block_end: Int = 0,
 }
 
-fn Reader.read(edit self, lines: [[u8]], at: Int, rows_above: [Row]) -> Piece {
+fn Reader.read(edit self, lines: [[u8]], at: Int, rows_above: [Row]) -> Reading {
   claim at < result.end <= lines.size
   claim every fence in result.found {
     fence.is_within(at, result.end)
@@ -87,7 +87,7 @@ fn Reader.read(edit self, lines: [[u8]], at: Int, rows_above: [Row]) -> Piece {
 
   if lines[at].trim_end().is_empty() {
     blank_count = lines[at..].find_where(line => not line.trim_end().is_empty())
-    return Piece { end: at + (blank_count else (lines.size - at)) }
+    return Reading { end: at + (blank_count else (lines.size - at)) }
   }
 
   is_below_text = rows_above.last() is some(row) and not row.text.is_empty()
@@ -97,7 +97,7 @@ fn Reader.read(edit self, lines: [[u8]], at: Int, rows_above: [Row]) -> Piece {
   found = @block_at(lines, at, rows_above, item_column)
     else @ruled.fence_at(lines, at, text_above(rows_above), item_column, @open_block_end)
     else indented.directive_at(lines, at)
-  if found is some(fence) { return Piece { end: fence.last_line + 1, found: [fence] } }
+  if found is some(fence) { return Reading { end: fence.last_line + 1, found: [fence] } }
   @read_text(lines, at, text_above(rows_above))
 }
 
@@ -157,7 +157,7 @@ fn Reader.leaves_fence_open(
 }
 
 // Where a fence opens in the line, the row goes on with whatever follows its closing delimiter.
-fn Reader.read_text(edit self, lines: [[u8]], first: Int, above: [u8]) -> Piece {
+fn Reader.read_text(edit self, lines: [[u8]], first: Int, above: [u8]) -> Reading {
   claim first < result.end <= lines.size
   claim every fence in result.found {
     fence.is_within(first, result.end) and fence.host is not :markdown | :rst
@@ -193,5 +193,5 @@ fn Reader.read_text(edit self, lines: [[u8]], first: Int, above: [u8]) -> Piece 
   }
 
   text.truncate(text.trim_end().size)
-  Piece { end: at + 1, text, found, jumps }
+  Reading { end: at + 1, text, found, jumps }
 }

@@ -8,10 +8,12 @@ import ./pairing { Bracket }
 const mark_starts = ascii_set("\{}['")
 
 // Where a bracket stands, and the last row up to there that has a word.
-data Place { row: Size, column: Int, last_word_row: Int }
+data BracketSite { row: Size, column: Int, last_word_row: Int }
 
 pub fn recognize(rows: [Row]) -> List<Mark> {
-  var found = Found { label: :mediawiki, rows }, brackets = List<Bracket>(), places = List<Place>()
+  var found = Found { label: :mediawiki, rows }
+  var brackets = List<Bracket>()
+  var sites = List<BracketSite>()
   var last_word_row = -1
   for row, content in rows {
     line = content.text
@@ -21,7 +23,7 @@ pub fn recognize(rows: [Row]) -> List<Mark> {
     while at < line.size {
       if read_bracket(line, at) is some(bracket) {
         brackets.push(bracket)
-        places.push(Place { row, column: at, last_word_row })
+        sites.push(BracketSite { row, column: at, last_word_row })
         at += 2
       } else if read_inline(line, at) is some((kind, length)) {
         found.add(kind, row, at)
@@ -34,9 +36,9 @@ pub fn recognize(rows: [Row]) -> List<Mark> {
 
   for at, partner in pairing.partners(brackets) {
     other = partner else continue
-    if brackets[at].is_closing or places[other].last_word_row < places[at].row { continue }
+    if brackets[at].is_closing or sites[other].last_word_row < sites[at].row { continue }
     kind: Kind = if brackets[at].name == "table".bytes { :table_rule } else { :template }
-    found.add_span(kind, places[at].row, places[other].row, places[at].column)
+    found.add_span(kind, sites[at].row, sites[other].row, sites[at].column)
   }
 
   found.marks
