@@ -14,7 +14,20 @@ import ./rows { Row, Jump, rows_tile }
 const fence_starts = ascii_set("<[`.\\")
 
 // Each fence comes with the position of its row.
-pub data Split { rows: List<Row>, fences: List<(Size, Fence)> }
+pub data Split { rows: List<Row> = [], fences: List<(Size, Fence)> = [] }
+
+fn Split.line_count(self) -> Int { @rows.last()?.last_line else 0 }
+
+// The rows so far cover the lines so far, and hide their fences.
+spec fn Split.is_sound(self) -> Bool {
+  rows_tile(@rows, @line_count()) and hide_all(@rows, @fences)
+}
+
+fn Split.add(edit self, take reading: Reading) {
+  Reading { row, fences } = take reading
+  for fence in take fences { @fences.push((@rows.size, fence)) }
+  @rows.push(row)
+}
 
 spec fn hide_all(rows: [Row], fences: [(Size, Fence)]) -> Bool {
   every (row, fence) in fences { row < rows.size and rows[row].hides(fence) }
@@ -24,20 +37,27 @@ pub fn split(lines: [[u8]]) -> Split {
   claim rows_tile(result.rows, lines.size)
   claim hide_all(result.rows, result.fences)
 
-  var rows = List<Row>(), fences = List<(Size, Fence)>(), at = 0
-  var reader = Reader { ruled: Frozen.of(ruled.Finder(lines)) }
-  while at < lines.size {
-    // The rows so far cover the lines so far, and hide their fences.
-    invariant at <= lines.size and rows_tile(rows, at) and hide_all(rows, fences)
+  var found = Split {}, reader = Reader { ruled: ruled.Finder(lines) }
+  while found.line_count() < lines.size {
+    invariant found.is_sound() and found.line_count() <= lines.size
 
-    (row, found) = reader.read(lines, at, rows).into_row(at)
-    for fence in take found { fences.push((rows.size, fence)) }
-    at = row.last_line
-    rows.push(row)
+    reading = reader.read(lines, found.line_count(), found.rows)
+    if not reader.is_block_left_open(lines, reading, found.rows) {
+      found.add(reading)
+      continue
+    }
+
+    // The block is no example after all, so its lines are read as text.
+    block_end = reading.row.last_line
+    while found.line_count() < block_end {
+      invariant found.is_sound() and found.line_count() <= lines.size
+
+      found.add(reader.read(lines, found.line_count(), found.rows, block_end))
+    }
   }
 
-  comments.defuse(edit rows, edit fences)
-  Split { rows, fences }
+  comments.defuse(edit found.rows, edit found.fences)
+  found
 }
 
 // If the last row is blank, returns the text of the one before it.
@@ -58,56 +78,67 @@ fn text_above(rows: [Row]) -> [u8] {
   if rows is [.., above] and not above.has_fence { above.text[..] } else { [] }
 }
 
-// One row's worth of the file, which stops before the line at `end`.
-data Reading { end: Int, text: List<u8> = [], found: List<Fence> = [], jumps: List<Jump> = [] }
+// One row, and the fences that were taken out of it.
+data Reading { row: Row, fences: List<Fence> }
 
-// Returns the row that starts with the line at `at`, and its fences.
-fn Reading.into_row(take self, at: Int) -> (Row, List<Fence>) {
-  Reading { end, text, found, jumps } = take self
-  has_fence = not found.is_empty()
-  markdown_fence = found.first_where(fence => fence.host == :markdown)?.counts
-  (Row { first_line: at + 1, last_line: end, text, has_fence, markdown_fence, jumps }, found)
+// The row runs from the line at `first` up to the one at `end`.
+fn Reading.new(
+  first: Int,
+  end: Int,
+  take text: List<u8> = [],
+  take fences: List<Fence> = [],
+  take jumps: List<Jump> = [],
+) -> Reading {
+  has_fence = not fences.is_empty()
+  markdown_fence = fences.first_where(fence => fence.host == :markdown)?.counts
+  row = Row { first_line: first + 1, last_line: end, text, has_fence, markdown_fence, jumps }
+  Reading { row, fences }
 }
 
-// An indented block that leaves a fence open is read as text. The last one ends at
-// `open_block_end`.
+// The two finders only remember what spares them a search, so lines can be read more than once.
 type Reader {
-  ruled: Frozen<ruled.Finder>,
+  ruled: ruled.Finder,
   delimited: delimited.Finder = delimited.Finder(),
   lists: lists.Nesting = lists.Nesting(),
-  open_block_end: Int = 0,
 }
 
-fn Reader.read(edit self, lines: [[u8]], at: Int, rows_above: [Row]) -> Reading {
-  claim at < result.end <= lines.size
-  claim every fence in result.found {
-    fence.is_within(at, result.end)
-      and (fence.host is not :markdown | :rst or result.text.size == 0)
-  }
-
-  if lines[at].trim_end().is_empty() {
-    blank_count = lines[at..].find_where(line => not line.trim_end().is_empty())
-    return Reading { end: at + (blank_count else (lines.size - at)) }
-  }
-
-  is_below_text = rows_above.last() is some(row) and not row.text.is_empty()
-  item_column = @lists.advance(lines[at], is_below_text)
-
-  // An indented block comes first, since its first line may look like another fence.
-  found = @block_at(lines, at, rows_above, item_column)
-    else @ruled.fence_at(lines, at, text_above(rows_above), item_column, @open_block_end)
-    else indented.directive_at(lines, at)
-  if found is some(fence) { return Reading { end: fence.last_line + 1, found: [fence] } }
-  @read_text(lines, at, text_above(rows_above))
-}
-
-// The example that indenting sets apart from this line on, unless a fence reaches out of it.
-fn Reader.block_at(
+// Reads the row that starts with the line at `at`. If that's in an indented block which is being
+// read as text, `block_end` is where the block ends.
+fn Reader.read(
   edit self,
   lines: [[u8]],
   at: Int,
   rows_above: [Row],
+  block_end: Int? = none,
+) -> Reading {
+  claim result.row.first_line == at + 1 and at < result.row.last_line <= lines.size
+  claim every fence in result.fences { result.row.hides(fence) }
+
+  if lines[at].trim_end().is_empty() {
+    blank_count = lines[at..].find_where(line => not line.trim_end().is_empty())
+    return Reading(at, at + (blank_count else (lines.size - at)))
+  }
+
+  is_below_text = rows_above.last() is some(row) and not row.text.is_empty()
+  item_column = @lists.advance(lines[at], is_below_text)
+  is_in_block = block_end is not none
+
+  // An indented block comes first, since its first line may look like another fence.
+  found = block_at(lines, at, rows_above, item_column, is_in_block)
+    else @ruled.fence_at(lines, at, text_above(rows_above), item_column, block_end)
+    else indented.directive_at(lines, at)
+  if found is some(fence) { return Reading(at, fence.last_line + 1, fences: [fence]) }
+  @read_text(lines, at, text_above(rows_above), is_in_block)
+}
+
+// The example that indenting sets apart from this line on. In a block that's being read as text,
+// only "::" can introduce one.
+fn block_at(
+  lines: [[u8]],
+  at: Int,
+  rows_above: [Row],
   item_column: Int?,
+  is_in_block: Bool,
 ) -> Fence? {
   claim if result is some(fence) { fence.is_within(at, lines.size) }
 
@@ -116,51 +147,47 @@ fn Reader.block_at(
     return indented.literal_at(lines, at, introduction)
   }
 
-  if at < @open_block_end { return none }
-  block = try indented.block_at(
-    lines,
-    at,
-    above,
-    item_column,
-    is_below_heading_or_fence(lines, rows_above),
-  )
-  end = block.last_line + 1
-  runs_into_text = lines.get(end) is some(next) and not next.trim().is_empty()
-  if runs_into_text and @leaves_fence_open(lines, at, end, rows_above) {
-    @open_block_end = end
-    return none
-  }
-
-  block
+  if is_in_block { return none }
+  indented.block_at(lines, at, above, item_column, is_below_heading_or_fence(lines, rows_above))
 }
 
-// Tries reading a block's lines as text, to see whether a fence in them closes at `end` or later.
-fn Reader.leaves_fence_open(
+// Whether this is an indented block that runs straight into text, with a fence in it that only
+// closes below the block. To find out, it reads the block's lines as text, and keeps none of that.
+fn Reader.is_block_left_open(
   edit self,
   lines: [[u8]],
-  first: Int,
-  end: Int,
+  reading: Reading,
   rows_above: [Row],
 ) -> Bool {
-  var trial = Reader { ..copy self, open_block_end: end }
-  var rows = copy rows_above.last_items(2)
-  var at = first
-  while at < end {
-    (row, _) = trial.read(lines, at, rows).into_row(at)
+  if reading.row.markdown_fence != :not_at_all { return false }
+  block_end = reading.row.last_line
+  runs_into_text = lines.get(block_end) is some(next) and not next.trim().is_empty()
+  if not runs_into_text { return false }
+
+  // Inside a block, reading looks no further up than two rows.
+  var rows = copy rows_above.last_items(2), at = reading.row.first_line - 1
+  lists_before = copy @lists
+  while at < block_end {
+    row = @read(lines, at, rows, block_end).row
     at = row.last_line
     rows.push(row)
   }
 
-  // What never closes needn't be searched for again, unless these lines are going to be reread.
-  if at == end { @delimited = trial.delimited }
-  at > end
+  @lists = lists_before
+  at > block_end
 }
 
 // Where a fence opens in the line, the row goes on with whatever follows its closing delimiter.
-fn Reader.read_text(edit self, lines: [[u8]], first: Int, above: [u8]) -> Reading {
-  claim first < result.end <= lines.size
-  claim every fence in result.found {
-    fence.is_within(first, result.end) and fence.host is not :markdown | :rst
+fn Reader.read_text(
+  edit self,
+  lines: [[u8]],
+  first: Int,
+  above: [u8],
+  is_in_block: Bool,
+) -> Reading {
+  claim result.row.first_line == first + 1 and first < result.row.last_line <= lines.size
+  claim every fence in result.fences {
+    fence.is_within(first, result.row.last_line) and fence.host is not :markdown | :rst
   }
 
   var text = List<u8>(), found = List<Fence>(), jumps = List<Jump>(), at = first, column = 0
@@ -177,7 +204,7 @@ fn Reader.read_text(edit self, lines: [[u8]], first: Int, above: [u8]) -> Readin
       lines,
       Place { line: at, column },
       Lead { above, before: text },
-      is_in_block: at < @open_block_end,
+      is_in_block,
     ) is some((fence, end)) {
       jumps.push(Jump { column: text.size, lines_down: fence.last_line - first })
       at = fence.last_line
@@ -193,5 +220,5 @@ fn Reader.read_text(edit self, lines: [[u8]], first: Int, above: [u8]) -> Readin
   }
 
   text.truncate(text.trim_end().size)
-  Reading { end: at + 1, text, found, jumps }
+  Reading(first, at + 1, text, found, jumps)
 }

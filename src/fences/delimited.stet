@@ -50,6 +50,8 @@ fn Delimiter.marker(self) -> Text {
 // A line and a column of the file, both from 0.
 pub data Place { line: Int, column: Int }
 
+pub Place is Ordered
+
 // Returns where the delimiter with this name ends, if there's one at this place.
 fn Syntax.end(self, name: Str, lines: [[u8]], start: Place) -> Place? {
   claim if result is some(end) { start.line <= end.line < lines.size }
@@ -203,9 +205,9 @@ pub fn starts_with_delimiter(text: [u8]) -> Bool {
     or Delimiter.all.any(delimiter => delimiter.closing_end([text], start) is not none)
 }
 
-// A delimiter that failed to close once is never searched for again, which would be quadratic. Each
-// comes with whether it was an indented request.
-pub type Finder { unclosed: Set<(Delimiter, Bool)> = Set() }
+// `unclosed` has the place where each delimiter opened and then never closed. It isn't searched for
+// from there on, which would be quadratic. Each comes with whether it was an indented request.
+pub type Finder { unclosed: Map<(Delimiter, Bool), Place> = Map() }
 
 pub fn Finder.new() -> Finder { Finder {} }
 
@@ -223,13 +225,11 @@ pub fn Finder.fence_at(
   (delimiter, body_start) = try opening_at(lines, start)
   is_indented = delimiter.is_indented_request(start)
   if is_indented and not is_in_block { return none }
-  if @unclosed.has((delimiter, is_indented))
-      or is_mere_mention(delimiter, lines, start, body_start, lead) {
-    return none
-  }
+  if @unclosed.get((delimiter, is_indented)) is some(since) and since <= start { return none }
+  if is_mere_mention(delimiter, lines, start, body_start, lead) { return none }
 
   (body_end, end) = delimiter.find_closing(lines, body_start, is_indented) else {
-    @unclosed.add((delimiter, is_indented))
+    @unclosed[(delimiter, is_indented)] = start
     return none
   }
 

@@ -12,7 +12,7 @@ pub type Nesting { open: List<Container> = [] }
 pub fn Nesting.new() -> Nesting { Nesting {} }
 
 // Takes the first line of each row that isn't blank. If an earlier item holds that line, returns
-// the column where the item's text starts.
+// the column where the item's text starts. Giving it the same line again changes nothing.
 pub fn Nesting.advance(edit self, line: [u8], is_below_text: Bool) -> Int? {
   column = indent(line)
   text = line.trim()

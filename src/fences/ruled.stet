@@ -113,7 +113,7 @@ pub fn Finder.fence_at(
   at: Int,
   title: [u8],
   item_column: Int?,
-  block_end: Int,
+  block_end: Int?,
 ) -> Fence? {
   claim if result is some(fence) { fence.is_within(at, lines.size) }
 
@@ -127,7 +127,8 @@ pub fn Finder.fence_at(
   last = at + 1 + length
 
   // An example that reaches out of its block isn't indented along with its opening rule.
-  frame = if at < block_end <= last { opening.moved_left(item_column else 0) } else { opening }
+  reaches_out = block_end is some(end) and end <= last
+  frame = if reaches_out { opening.moved_left(item_column else 0) } else { opening }
   Fence {
     host: :markdown,
     marker: if opening.symbol == '`' { "```" } else { "~~~" },
