@@ -1,5 +1,5 @@
 // Everything that's found out about one text.
-import ./fences/fence { Counts, Fence }
+import ./fences/fence { Fence }
 import ./judging { Stretch, Verdict }
 import ./marks { Label, Mark }
 import ./recognizers/bbcode
@@ -26,27 +26,29 @@ pub data Analysis { line_count: Int, stretches: List<Stretch>, examples: List<Ex
 
 // A label needs a structure among the marks that the recognizers found, or a fence of its own. Bare
 // tildes, indented blocks and fences in comments are never enough.
-spec fn is_shown(label: Label, marks: [Mark], fences: [Sign]) -> Bool {
-  label == :plain
-    or has_structure(marks, label)
-    or any fence in fences { fence.host == label and fence.counts == :always }
+spec fn is_shown(label: Label, outer: [Row]) -> Bool {
+  label == :plain or has_structure(find_marks(outer), label) or any row in outer {
+    any sign in row.signs {
+      sign.host == label and sign.style == :marks and not sign.is_in_comment
+    }
+  }
 }
 
 spec fn has_points(label: Label, text: Split, min_points: MinPoints) -> Bool {
-  judging.has_points(label, text.rows, survey(text.rows, signs(text), min_points).marks, min_points)
+  judging.has_points(label, text.rows, survey(text.rows, min_points).marks, min_points)
 }
 
 spec fn comes_from(example: Example, fence: Fence, min_points: MinPoints) -> Bool {
   example == judge_example(fence, min_points)
     and example.first_line == fence.first_line + 1
     and example.last_line == fence.last_line + 1
-    and is_shown(example.verdict.chosen.label, find_marks(inside(fence).rows), signs(inside(fence)))
+    and is_shown(example.verdict.chosen.label, inside(fence).rows)
     and has_points(example.verdict.chosen.label, inside(fence), min_points)
 }
 
 spec fn is_found_in(example: Example, fence: Fence, min_points: MinPoints) -> Bool {
   comes_from(example, fence, min_points)
-    or (fence.counts != :always
+    or (fence.style != :marks
       and any (_, inner) in inside(fence).fences { comes_from(example, inner, min_points) })
 }
 
@@ -54,8 +56,8 @@ spec fn is_found_in(example: Example, fence: Fence, min_points: MinPoints) -> Bo
 // in them have to be there.
 spec fn is_reported(fence: Fence, examples: [Example], min_points: MinPoints) -> Bool {
   examples.has(judge_example(fence, min_points))
-    or (fence.counts != :always and every (_, inner) in inside(fence).fences {
-      inner.counts != :always or examples.has(judge_example(inner, min_points))
+    or (fence.style != :marks and every (_, inner) in inside(fence).fences {
+      inner.style != :marks or examples.has(judge_example(inner, min_points))
     })
 }
 
@@ -68,9 +70,7 @@ pub fn analyze(lines: [[u8]], min_points: MinPoints = default_min_points) -> Ana
   // A markup is never named without a structure: outside the examples for a stretch, and inside its
   // own fence for an example. An example's verdict comes from that fence, and from nothing else.
   spec outer = row_reader.split(lines)
-  claim every stretch in result.stretches {
-    is_shown(stretch.verdict.chosen.label, find_marks(outer.rows), signs(outer))
-  }
+  claim every stretch in result.stretches { is_shown(stretch.verdict.chosen.label, outer.rows) }
 
   claim every example in result.examples {
     any (_, fence) in outer.fences { is_found_in(example, fence, min_points) }
@@ -81,8 +81,8 @@ pub fn analyze(lines: [[u8]], min_points: MinPoints = default_min_points) -> Ana
     has_points(stretch.verdict.chosen.label, outer, min_points)
   }
 
-  // The stretches are worked out from nothing but the rows and the fences' signs.
-  claim result.stretches == survey(outer.rows, signs(outer), min_points).stretches
+  // The stretches are worked out from nothing but the rows.
+  claim result.stretches == survey(outer.rows, min_points).stretches
 
   // No example is missing from the report.
   claim every (_, fence) in outer.fences { is_reported(fence, result.examples, min_points) }
@@ -96,7 +96,7 @@ pub fn analyze(lines: [[u8]], min_points: MinPoints = default_min_points) -> Ana
 
   split = row_reader.split(lines)
   proof rows.rows_are_apart(split.rows, lines.size)
-  Survey { stretches, has_markdown, .. } = survey(split.rows, signs(split), min_points)
+  Survey { stretches, has_markdown, .. } = survey(split.rows, min_points)
   var examples = List<Example>()
   for at, (_, fence) in split.fences {
     invariant every (_, done) in split.fences[..at] { is_reported(done, examples, min_points) }
@@ -137,49 +137,29 @@ fn examples_to_report(
   }
 
   whole = judge_example(fence, min_points)
-  if fence.counts.is_evidence(has_markdown) or is_example_anyway(host, whole.verdict.chosen.label) {
+  if fence.style.is_sure(has_markdown) or is_example_anyway(host, whole.verdict.chosen.label) {
     return [whole]
   }
 
   // It's only text that was set apart, and a fence in that text still holds an example.
   var examples = List<Example>()
   for (_, inner) in inside(fence).fences {
-    if inner.counts == :always { examples.push(judge_example(inner, min_points)) }
+    if inner.style == :marks { examples.push(judge_example(inner, min_points)) }
   }
 
   examples
 }
 
-// For a fence that's no evidence. In Markdown it always holds an example, and elsewhere what it
-// holds has to be in another markup.
+// For a fence that may hold no example. In Markdown it always holds an example, and elsewhere what
+// it holds has to be in another markup.
 fn is_example_anyway(host: Label, guest: Label) -> Bool {
   host == :markdown or (guest != :plain and guest != host)
-}
-
-// All that the text around a fence may know of it. What the fence holds is left out on purpose.
-data Sign { row: Size, first_line: Int, host: Label, counts: Counts }
-  where counts != :in_markdown or host == :markdown
-
-fn signs(split: Split) -> List<Sign> {
-  claim result.size == split.fences.size and every at, (row, fence) in split.fences {
-    result[at].row == row
-      and result[at].first_line == fence.first_line
-      and result[at].host == fence.host
-      and result[at].counts == if fence.is_in_comment { :not_at_all } else { fence.counts }
-  }
-
-  split.fences.map(((row, fence)) => Sign {
-    row,
-    first_line: fence.first_line,
-    host: fence.host,
-    counts: if fence.is_in_comment { :not_at_all } else { fence.counts },
-  })
 }
 
 // A text's marks and stretches, and whether it has a Markdown structure other than bare tildes.
 data Survey { marks: List<Mark>, stretches: List<Stretch>, has_markdown: Bool }
 
-fn survey(outer: [Row], fences: [Sign], min_points: MinPoints) -> Survey {
+fn survey(outer: [Row], min_points: MinPoints) -> Survey {
   spec line_count = if outer.size == 0 { 0 } else { outer[outer.size - 1].last_line }
   claim if rows.rows_tile(outer, line_count) { judging.tile(result.stretches, line_count) }
   claim every stretch in result.stretches { judging.is_explained(stretch.verdict) }
@@ -187,9 +167,7 @@ fn survey(outer: [Row], fences: [Sign], min_points: MinPoints) -> Survey {
     any row in outer { row.last_line == stretch.last_line }
   }
 
-  claim every stretch in result.stretches {
-    is_shown(stretch.verdict.chosen.label, find_marks(outer), fences)
-  }
+  claim every stretch in result.stretches { is_shown(stretch.verdict.chosen.label, outer) }
 
   claim every stretch in result.stretches {
     judging.has_points(stretch.verdict.chosen.label, outer, result.marks, min_points)
@@ -200,16 +178,15 @@ fn survey(outer: [Row], fences: [Sign], min_points: MinPoints) -> Survey {
   claim result.stretches == judging.stretches(outer, result.marks, min_points)
 
   var marks = find_marks(outer)
-  spec found = marks
-  has_markdown = marks.any(mark => mark.label == :markdown and mark.kind.grade == :structure)
-    or fences.any(fence => fence.host == :markdown and fence.counts == :always)
-  for Sign { row, first_line, host, counts } in fences {
-    invariant every mark in marks {
-      mark.kind.grade != :structure or is_shown(mark.label, found, fences)
-    }
+  has_markdown = markdown.is_present(outer, marks)
+  for row, Row { signs, .. } in outer {
+    invariant every mark in marks { mark.kind.grade != :structure or is_shown(mark.label, outer) }
 
-    if counts.is_evidence(has_markdown) {
-      marks.push(Mark { label: host, kind: :fence, row, last_row: row, line: first_line + 1 })
+    for sign in signs {
+      invariant every mark in marks { mark.kind.grade != :structure or is_shown(mark.label, outer) }
+
+      if not sign.is_evidence(has_markdown) { continue }
+      marks.push(Mark { label: sign.host, kind: :fence, row, last_row: row, line: sign.first_line })
     }
   }
 
@@ -221,22 +198,9 @@ fn survey(outer: [Row], fences: [Sign], min_points: MinPoints) -> Survey {
 // hold.
 pub proof fn examples_change_no_stretch(one: [[u8]], other: [[u8]], min_points: MinPoints) {
   claim if analyze(one, min_points) returns first and analyze(other, min_points) returns second {
-    not are_alike_outside(row_reader.split(one), row_reader.split(other))
+    row_reader.split(one).rows != row_reader.split(other).rows
       or first.stretches == second.stretches
   }
-}
-
-spec fn are_alike_outside(one: Split, other: Split) -> Bool {
-  one.rows == other.rows
-    and one.fences.size == other.fences.size
-    and every at, (row, fence) in one.fences {
-      (other_row, other_fence) = other.fences[at]
-      row == other_row
-        and fence.first_line == other_fence.first_line
-        and fence.host == other_fence.host
-        and fence.counts == other_fence.counts
-        and fence.is_in_comment == other_fence.is_in_comment
-    }
 }
 
 // The rows and fences of what a fence holds.
@@ -246,11 +210,7 @@ fn inside(fence: Fence) -> Split {
   var split = row_reader.split(fence.body.map(line => line[..]))
 
   // Its evidence has to cite the lines of the file.
-  for edit row in split.rows {
-    row.first_line += fence.body_line
-    row.last_line += fence.body_line
-  }
-
+  for edit row in split.rows { row.move_down(fence.body_line) }
   for edit found in split.fences { found.1 = found.1.moved_down(fence.body_line) }
   split
 }
@@ -259,15 +219,15 @@ fn inside(fence: Fence) -> Split {
 fn judge_example(fence: Fence, min_points: MinPoints) -> Example {
   claim result.first_line == fence.first_line + 1 and result.last_line == fence.last_line + 1
   claim judging.is_explained(result.verdict)
-  claim is_shown(result.verdict.chosen.label, find_marks(inside(fence).rows), signs(inside(fence)))
+  claim is_shown(result.verdict.chosen.label, inside(fence).rows)
   claim has_points(result.verdict.chosen.label, inside(fence), min_points)
 
-  spec parts = survey(inside(fence).rows, signs(inside(fence)), min_points).stretches
+  spec parts = survey(inside(fence).rows, min_points).stretches
   claim parts.is_empty() or any part in parts { part.verdict == result.verdict }
   claim every part in parts { part.verdict.chosen.score <= result.verdict.chosen.score }
 
   split = inside(fence)
-  verdicts = survey(split.rows, signs(split), min_points).stretches.map(stretch => stretch.verdict)
+  verdicts = survey(split.rows, min_points).stretches.map(stretch => stretch.verdict)
   unmarked = Verdict { chosen: judging.plain_text(), runner_up: none }
   Example {
     first_line: fence.first_line + 1,

@@ -1,6 +1,5 @@
 // Comments between "<!--" and "-->". They're found in the rows, so a mark that an example shows
 // neither opens nor closes one.
-import ./fences/fence { Fence }
 import ./rows { Row }
 
 const opening_mark = "<!--"
@@ -28,20 +27,10 @@ pub fn find_all(rows: [Row]) -> List<Comment> {
   comments
 }
 
-// Leaves nothing in the comments that a recognizer could take for a mark, and flags their fences.
-pub fn defuse(edit rows: [Row], edit fences: [(Size, Fence)]) {
-  comments = find_all(rows)
-  for comment in comments {
+// Leaves nothing in the comments that a recognizer could take for a mark.
+pub fn defuse(edit rows: [Row]) {
+  for comment in find_all(rows) {
     for row in comment.start.0..=comment.end.0 { defuse_row(edit rows[row], row, comment) }
-  }
-
-  for at in 0..fences.size {
-    // A fence that takes whole lines leaves no jump.
-    row = fences[at].0
-    earlier_in_row = at - fences.partition_point(found => found.0 < row)
-    place = (row, rows[row].jumps.get(earlier_in_row)?.column else 0)
-    next = comments.get(comments.partition_point(comment => comment.end < place))
-    fences[at].1.is_in_comment = next is some(comment) and comment.start < place
   }
 }
 
@@ -53,5 +42,8 @@ fn defuse_row(edit row: Row, at: Size, comment: Comment) {
     if not row.text[column].is_space() { row.text[column] = '?' }
   }
 
-  if comment.start.0 < at { row.markdown_fence = none }
+  // A row may have many comments and many fences, so only this comment's are looked at.
+  first_sign = row.signs.partition_point(sign => (at, sign.column) < comment.start)
+  end_sign = row.signs.partition_point(sign => (at, sign.column) < comment.end)
+  for edit sign in row.signs[first_sign..end_sign] { sign.is_in_comment = true }
 }

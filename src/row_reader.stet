@@ -3,13 +3,13 @@
 import ./bytewise { run_length }
 import ./comments
 import ./fences/delimited { Lead, Place }
-import ./fences/fence { Fence }
+import ./fences/fence { Fence, Sign }
 import ./fences/indented
 import ./fences/inline
 import ./fences/lists
 import ./fences/ruled
 import ./recognizers/markdown
-import ./rows { Row, Jump, rows_tile }
+import ./rows { Row, rows_tile }
 
 const fence_starts = ascii_set("<[`.\\")
 
@@ -20,10 +20,15 @@ fn Split.line_count(self) -> Int { @rows.last()?.last_line else 0 }
 
 // The rows so far cover the lines so far, and hide their fences.
 spec fn Split.is_sound(self) -> Bool {
-  rows_tile(@rows, @line_count()) and hide_all(@rows, @fences)
+  rows_tile(@rows, @line_count()) and hide_all(@rows, @fences) and signs_match(@rows, @fences)
 }
 
 fn Split.add(edit self, take reading: Reading) {
+  claim @line_count() == (old reading).row.last_line
+  claim if (old self).is_sound() and (old reading).is_sound_at((old self).line_count()) {
+    @is_sound()
+  }
+
   Reading { row, fences } = take reading
   for fence in take fences { @fences.push((@rows.size, fence)) }
   @rows.push(row)
@@ -33,9 +38,22 @@ spec fn hide_all(rows: [Row], fences: [(Size, Fence)]) -> Bool {
   every (row, fence) in fences { row < rows.size and rows[row].hides(fence) }
 }
 
+// Each fence has a sign in its row, and no sign is made up.
+spec fn signs_match(rows: [Row], fences: [(Size, Fence)]) -> Bool {
+  (every (row, fence) in fences {
+    any sign in rows[row].signs { sign.stands_for(fence) }
+  })
+    and every at, row in rows {
+      every sign in row.signs {
+        any (fence_row, fence) in fences { fence_row == at and sign.stands_for(fence) }
+      }
+    }
+}
+
 pub fn split(lines: [[u8]]) -> Split {
   claim rows_tile(result.rows, lines.size)
   claim hide_all(result.rows, result.fences)
+  claim signs_match(result.rows, result.fences)
 
   var found = Split {}, reader = Reader { ruled: ruled.Finder(lines) }
   while found.line_count() < lines.size {
@@ -56,7 +74,7 @@ pub fn split(lines: [[u8]]) -> Split {
     }
   }
 
-  comments.defuse(edit found.rows, edit found.fences)
+  comments.defuse(edit found.rows)
   found
 }
 
@@ -69,30 +87,24 @@ fn paragraph_above(rows: [Row]) -> [u8]? {
 // closes at the margin.
 fn is_below_heading_or_fence(lines: [[u8]], rows: [Row]) -> Bool {
   above = rows.last_where(row => not row.is_blank()) else return false
+  is_markdown_fence = above.signs is [sign] and sign.host == :markdown
   markdown.hash_level(lines[above.first_line - 1]) is not none
-    or (above.markdown_fence is not none and lines[above.last_line - 1] is ['`' | '~', ..])
+    or (is_markdown_fence and lines[above.last_line - 1] is ['`' | '~', ..])
 }
 
 // The text of the last row, unless that ends an example.
 fn text_above(rows: [Row]) -> [u8] {
-  if rows is [.., above] and not above.has_fence { above.text[..] } else { [] }
+  if rows is [.., above] and above.signs.is_empty() { above.text[..] } else { [] }
 }
 
 // One row, and the fences that were taken out of it.
-data Reading { row: Row, fences: List<Fence> }
+data Reading { row: Row, fences: List<Fence> = [] }
 
-// The row runs from the line at `first` up to the one at `end`.
-fn Reading.new(
-  first: Int,
-  end: Int,
-  take text: List<u8> = [],
-  take fences: List<Fence> = [],
-  take jumps: List<Jump> = [],
-) -> Reading {
-  has_fence = not fences.is_empty()
-  markdown_fence = fences.first_where(fence => fence.host == :markdown)?.counts
-  row = Row { first_line: first + 1, last_line: end, text, has_fence, markdown_fence, jumps }
-  Reading { row, fences }
+// The row starts with the line at `at`. It hides its fences, and has a sign for each.
+spec fn Reading.is_sound_at(self, at: Int) -> Bool {
+  at + 1 == @row.first_line <= @row.last_line
+    and @row.signs.size == @fences.size
+    and every index, fence in @fences { @row.hides(fence) and @row.signs[index].stands_for(fence) }
 }
 
 // The two finders only remember what spares them a search, so lines can be read more than once.
@@ -111,15 +123,15 @@ fn Reader.read(
   rows_above: [Row],
   block_end: Int? = none,
 ) -> Reading {
-  claim result.row.first_line == at + 1 and at < result.row.last_line <= lines.size
-  claim every fence in result.fences { result.row.hides(fence) }
+  claim result.is_sound_at(at) and result.row.last_line <= lines.size
 
   if lines[at].trim_end().is_empty() {
     blank_count = lines[at..].find_where(line => not line.trim_end().is_empty())
-    return Reading(at, at + (blank_count else (lines.size - at)))
+    last_line = at + (blank_count else (lines.size - at))
+    return Reading { row: Row { first_line: at + 1, last_line } }
   }
 
-  is_below_text = rows_above.last() is some(row) and not row.text.is_empty()
+  is_below_text = rows_above.last() is some(above) and not above.text.is_empty()
   item_column = @lists.advance(lines[at], is_below_text)
   is_in_block = block_end is not none
 
@@ -127,7 +139,11 @@ fn Reader.read(
   found = block_at(lines, at, rows_above, item_column, is_in_block)
     else @ruled.fence_at(lines, at, text_above(rows_above), item_column, block_end)
     else indented.directive_at(lines, at)
-  if found is some(fence) { return Reading(at, fence.last_line + 1, fences: [fence]) }
+  if found is some(fence) {
+    row = Row { first_line: at + 1, last_line: fence.last_line + 1, signs: [fence.sign(column: 0)] }
+    return Reading { row, fences: [fence] }
+  }
+
   @read_text(lines, at, text_above(rows_above), is_in_block)
 }
 
@@ -159,7 +175,7 @@ fn Reader.is_block_left_open(
   reading: Reading,
   rows_above: [Row],
 ) -> Bool {
-  if reading.row.markdown_fence != :not_at_all { return false }
+  if not reading.row.is_indented_block() { return false }
   block_end = reading.row.last_line
   runs_into_text = lines.get(block_end) is some(next) and not next.trim().is_empty()
   if not runs_into_text { return false }
@@ -185,12 +201,9 @@ fn Reader.read_text(
   above: [u8],
   is_in_block: Bool,
 ) -> Reading {
-  claim result.row.first_line == first + 1 and first < result.row.last_line <= lines.size
-  claim every fence in result.fences {
-    fence.is_within(first, result.row.last_line) and fence.host is not :markdown | :rst
-  }
+  claim result.is_sound_at(first) and result.row.last_line <= lines.size
 
-  var text = List<u8>(), found = List<Fence>(), jumps = List<Jump>(), at = first, column = 0
+  var text = List<u8>(), fences = List<Fence>(), signs = List<Sign>(), at = first, column = 0
   while column < lines[at].size {
     rest = lines[at][column..]
     if not fence_starts.has(rest[0]) {
@@ -206,10 +219,10 @@ fn Reader.read_text(
       Lead { above, before: text },
       is_in_block,
     ) is some((fence, end)) {
-      jumps.push(Jump { column: text.size, lines_down: fence.last_line - first })
+      signs.push(fence.sign(column: text.size))
       at = fence.last_line
       column = end
-      found.push(fence)
+      fences.push(fence)
       text.push(' ')
     } else {
       // The rest of an unpaired run of backticks isn't a shorter run.
@@ -220,5 +233,5 @@ fn Reader.read_text(
   }
 
   text.truncate(text.trim_end().size)
-  Reading(first, at + 1, text, found, jumps)
+  Reading { row: Row { first_line: first + 1, last_line: at + 1, text, signs }, fences }
 }

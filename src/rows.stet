@@ -2,36 +2,25 @@
 // example with the example taken out. So no recognizer can see an example, and no stretch can end
 // in the middle of one. Nor can a recognizer see what a comment holds.
 import ./bytewise { spaces }
-import ./fences/fence { Counts, Fence }
+import ./fences/fence { Fence, Sign }
 
-// Lines are numbered from 1. `text` has no space at its end. If the row is a fence of Markdown's,
-// `markdown_fence` says when that is evidence.
-pub data Row {
-  first_line: Int,
-  last_line: Int,
-  text: List<u8>,
-  has_fence: Bool,
-  markdown_fence: Counts?,
-  jumps: List<Jump>,
-}
-
-// An example leaves a space at `column`, and the text from there on is this far below the row's
-// first line.
-pub data Jump { column: Int, lines_down: Int }
+// Lines are numbered from 1. `text` has no space at its end. Each fence that was taken out has left
+// a sign, and those are in order.
+pub data Row { first_line: Int, last_line: Int, text: List<u8> = [], signs: List<Sign> = [] }
 
 // The line that has the row's next text, from this column on.
 pub fn Row.line_at(self, column: Int) -> Int {
-  if @jumps.is_empty() { return @first_line }
+  if @signs.is_empty() { return @first_line }
   start = @text.skip(column, spaces)
-  passed = @jumps[..@jumps.partition_point(jump => jump.column <= start)]
-  @first_line + (passed.last()?.lines_down else 0)
+  passed = @signs[..@signs.partition_point(sign => sign.column <= start)]
+  passed.last()?.last_line else @first_line
 }
 
 // Whether the file has a space at this column, which may be outside the row. One that only stands
 // for an example doesn't count.
 pub fn Row.has_space_at(self, column: Int) -> Bool {
-  next_jump = @jumps.get(@jumps.partition_point(jump => jump.column < column))
-  @text.get(column) is some(byte) and spaces.has(byte) and next_jump?.column != column
+  next_sign = @signs.get(@signs.partition_point(sign => sign.column < column))
+  @text.get(column) is some(byte) and spaces.has(byte) and next_sign?.column != column
 }
 
 // Whether only indenting comes before this column. Files that were joined keep their byte-order
@@ -39,10 +28,24 @@ pub fn Row.has_space_at(self, column: Int) -> Bool {
 pub fn Row.starts_at(self, column: Int) -> Bool {
   before = @text[..column].trim_end()
   (before.is_empty() or before == "\u{FEFF}".bytes)
-    and (@jumps.first()?.column else column) >= column
+    and (@signs.first()?.column else column) >= column
 }
 
-pub fn Row.is_blank(self) -> Bool { @text.is_empty() and not @has_fence }
+pub fn Row.is_blank(self) -> Bool { @text.is_empty() and @signs.is_empty() }
+
+// Whether the row is an indented block that no comment hides.
+pub fn Row.is_indented_block(self) -> Bool {
+  @signs is [sign] and sign.style == :indenting and not sign.is_in_comment
+}
+
+pub fn Row.move_down(edit self, lines: Int) {
+  @first_line += lines
+  @last_line += lines
+  for edit sign in @signs {
+    sign.first_line += lines
+    sign.last_line += lines
+  }
+}
 
 // The row has all of the fence's lines. The fences of Markdown and reStructuredText take whole
 // lines, so they leave it no text at all.

@@ -68,7 +68,7 @@ fn read_markdown_block(lines: [[u8]], at: Int, text_column: Int) -> Fence? {
   claim if result is some(fence) { fence.is_within(at, lines.size) }
 
   block = try read_block(lines, at, text_column + markdown_indent)
-  Fence { ..block, host: :markdown, marker: "indented", counts: :not_at_all }
+  Fence { ..block, host: :markdown, marker: "indented", style: :indenting }
 }
 
 pub fn starts_as_markup(text: [u8]) -> Bool { text is ['<' | '.' | '\\', ..] }

@@ -133,7 +133,7 @@ pub fn Finder.fence_at(
     host: :markdown,
     marker: if opening.symbol == '`' { "```" } else { "~~~" },
     language: language_at_start(opening.info),
-    counts: if opening.is_bare_tildes() { :in_markdown } else { :always },
+    style: if opening.is_bare_tildes() { :bare_tildes } else { :marks },
     first_line: at,
     last_line: last,
     body_line: at + 1,

@@ -29,12 +29,17 @@ pub fn recognize(rows: [Row]) -> List<Mark> {
   // Any bracketed words might be a reference, so those that lead nowhere are just brackets.
   references.resolve(edit found, unresolved: :stray_bracket)
   lightweight.find_hints(rows, edit found)
-  if has_structure(rows, found.marks) { confirm_headings(rows, edit found.marks) }
+  if is_present(rows, found.marks) { confirm_headings(rows, edit found.marks) }
   found.marks
 }
 
-fn has_structure(rows: [Row], marks: [Mark]) -> Bool {
-  marks.any(mark => mark.kind.grade == :structure) or rows.any(row => row.markdown_fence == :always)
+// Whether a text has a Markdown structure, among these marks or its fences, other than bare tildes.
+// Only then do bare tildes count, and headings just above an indented block.
+pub fn is_present(rows: [Row], marks: [Mark]) -> Bool {
+  marks.any(mark => mark.label == :markdown and mark.kind.grade == :structure)
+    or rows.any(
+      row => row.signs.any(sign => sign.host == :markdown and sign.is_evidence(has_markdown: false))
+    )
 }
 
 // In a text that's known to have Markdown, an indented block doesn't crowd a heading.
@@ -68,7 +73,7 @@ fn heading_kind(rows: [Row], at: Int) -> Kind? {
 
 // An indented block with no blank line above it may be a program's own text, as below "# else".
 fn may_be_code(rows: [Row], at: Int) -> Bool {
-  rows.get(at)?.markdown_fence == :not_at_all and not rows[at - 1].is_blank()
+  rows.get(at) is some(row) and row.is_indented_block() and not rows[at - 1].is_blank()
 }
 
 // In most fences, an example starts with a blank row: the rest of the opening line.
