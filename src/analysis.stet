@@ -1,4 +1,5 @@
 // Everything that's found out about one text.
+import ./comments { Comment }
 import ./fences/fence { Fence }
 import ./judging { Stretch, Verdict }
 import ./marks { Label, Mark }
@@ -26,23 +27,28 @@ pub data Analysis { line_count: Int, stretches: List<Stretch>, examples: List<Ex
 
 // A label needs a structure among the marks that the recognizers found, or a fence of its own. Bare
 // tildes, indented blocks and fences in comments are never enough.
-spec fn is_shown(label: Label, outer: [Row]) -> Bool {
-  label == :plain or has_structure(find_marks(outer), label) or any row in outer {
+spec fn is_shown(label: Label, marks: [Mark], outer: [Row]) -> Bool {
+  label == :plain or has_structure(marks, label) or any row in outer {
     any sign in row.signs {
       sign.host == label and sign.style == :marks and not sign.is_in_comment
     }
   }
 }
 
+spec fn is_shown_in(label: Label, text: Split) -> Bool {
+  is_shown(label, find_marks(text.rows, text.comments), text.rows)
+}
+
 spec fn has_points(label: Label, text: Split, min_points: MinPoints) -> Bool {
-  judging.has_points(label, text.rows, survey(text.rows, min_points).marks, min_points)
+  marks = survey(text.rows, text.comments, min_points).marks
+  judging.has_points(label, text.rows, marks, min_points)
 }
 
 spec fn comes_from(example: Example, fence: Fence, min_points: MinPoints) -> Bool {
   example == judge_example(fence, min_points)
     and example.first_line == fence.first_line + 1
     and example.last_line == fence.last_line + 1
-    and is_shown(example.verdict.chosen.label, inside(fence).rows)
+    and is_shown_in(example.verdict.chosen.label, inside(fence))
     and has_points(example.verdict.chosen.label, inside(fence), min_points)
 }
 
@@ -70,7 +76,7 @@ pub fn analyze(lines: [[u8]], min_points: MinPoints = default_min_points) -> Ana
   // A markup is never named without a structure: outside the examples for a stretch, and inside its
   // own fence for an example. An example's verdict comes from that fence, and from nothing else.
   spec outer = row_reader.split(lines)
-  claim every stretch in result.stretches { is_shown(stretch.verdict.chosen.label, outer.rows) }
+  claim every stretch in result.stretches { is_shown_in(stretch.verdict.chosen.label, outer) }
 
   claim every example in result.examples {
     any (_, fence) in outer.fences { is_found_in(example, fence, min_points) }
@@ -81,8 +87,8 @@ pub fn analyze(lines: [[u8]], min_points: MinPoints = default_min_points) -> Ana
     has_points(stretch.verdict.chosen.label, outer, min_points)
   }
 
-  // The stretches are worked out from nothing but the rows.
-  claim result.stretches == survey(outer.rows, min_points).stretches
+  // The stretches are worked out from nothing but the rows and their comments.
+  claim result.stretches == survey(outer.rows, outer.comments, min_points).stretches
 
   // No example is missing from the report.
   claim every (_, fence) in outer.fences { is_reported(fence, result.examples, min_points) }
@@ -96,7 +102,7 @@ pub fn analyze(lines: [[u8]], min_points: MinPoints = default_min_points) -> Ana
 
   split = row_reader.split(lines)
   proof rows.rows_are_apart(split.rows, lines.size)
-  Survey { stretches, has_markdown, .. } = survey(split.rows, min_points)
+  Survey { stretches, has_markdown, .. } = survey(split.rows, split.comments, min_points)
   var examples = List<Example>()
   for at, (_, fence) in split.fences {
     invariant every (_, done) in split.fences[..at] { is_reported(done, examples, min_points) }
@@ -159,7 +165,7 @@ fn is_example_anyway(host: Label, guest: Label) -> Bool {
 // A text's marks and stretches, and whether it has a Markdown structure other than bare tildes.
 data Survey { marks: List<Mark>, stretches: List<Stretch>, has_markdown: Bool }
 
-fn survey(outer: [Row], min_points: MinPoints) -> Survey {
+fn survey(outer: [Row], comments: [Comment], min_points: MinPoints) -> Survey {
   spec line_count = if outer.size == 0 { 0 } else { outer[outer.size - 1].last_line }
   claim if rows.rows_tile(outer, line_count) { judging.tile(result.stretches, line_count) }
   claim every stretch in result.stretches { judging.is_explained(stretch.verdict) }
@@ -167,23 +173,30 @@ fn survey(outer: [Row], min_points: MinPoints) -> Survey {
     any row in outer { row.last_line == stretch.last_line }
   }
 
-  claim every stretch in result.stretches { is_shown(stretch.verdict.chosen.label, outer) }
+  claim every stretch in result.stretches {
+    is_shown(stretch.verdict.chosen.label, find_marks(outer, comments), outer)
+  }
 
   claim every stretch in result.stretches {
     judging.has_points(stretch.verdict.chosen.label, outer, result.marks, min_points)
   }
 
   // All that was found is judged, so what's claimed of the scores holds for these stretches.
-  claim find_marks(outer).is_prefix_of(result.marks)
+  claim find_marks(outer, comments).is_prefix_of(result.marks)
   claim result.stretches == judging.stretches(outer, result.marks, min_points)
 
-  var marks = find_marks(outer)
+  var marks = find_marks(outer, comments)
+  spec found = marks
   has_markdown = markdown.is_present(outer, marks)
   for row, Row { signs, .. } in outer {
-    invariant every mark in marks { mark.kind.grade != :structure or is_shown(mark.label, outer) }
+    invariant every mark in marks {
+      mark.kind.grade != :structure or is_shown(mark.label, found, outer)
+    }
 
     for sign in signs {
-      invariant every mark in marks { mark.kind.grade != :structure or is_shown(mark.label, outer) }
+      invariant every mark in marks {
+        mark.kind.grade != :structure or is_shown(mark.label, found, outer)
+      }
 
       if not sign.is_evidence(has_markdown) { continue }
       marks.push(Mark { label: sign.host, kind: :fence, row, last_row: row, line: sign.first_line })
@@ -195,12 +208,16 @@ fn survey(outer: [Row], min_points: MinPoints) -> Survey {
 }
 
 // Two texts get the same stretches, evidence and all, if they only differ in what their fences
-// hold.
+// hold. Their comments are then the same too, by row_reader.comments_follow_rows.
 pub proof fn examples_change_no_stretch(one: [[u8]], other: [[u8]], min_points: MinPoints) {
   claim if analyze(one, min_points) returns first and analyze(other, min_points) returns second {
-    row_reader.split(one).rows != row_reader.split(other).rows
+    not are_alike_outside(row_reader.split(one), row_reader.split(other))
       or first.stretches == second.stretches
   }
+}
+
+spec fn are_alike_outside(one: Split, other: Split) -> Bool {
+  one.rows == other.rows and one.comments == other.comments
 }
 
 // The rows and fences of what a fence holds.
@@ -219,15 +236,16 @@ fn inside(fence: Fence) -> Split {
 fn judge_example(fence: Fence, min_points: MinPoints) -> Example {
   claim result.first_line == fence.first_line + 1 and result.last_line == fence.last_line + 1
   claim judging.is_explained(result.verdict)
-  claim is_shown(result.verdict.chosen.label, inside(fence).rows)
+  claim is_shown_in(result.verdict.chosen.label, inside(fence))
   claim has_points(result.verdict.chosen.label, inside(fence), min_points)
 
-  spec parts = survey(inside(fence).rows, min_points).stretches
+  spec parts = survey(inside(fence).rows, inside(fence).comments, min_points).stretches
   claim parts.is_empty() or any part in parts { part.verdict == result.verdict }
   claim every part in parts { part.verdict.chosen.score <= result.verdict.chosen.score }
 
   split = inside(fence)
-  verdicts = survey(split.rows, min_points).stretches.map(stretch => stretch.verdict)
+  verdicts =
+    survey(split.rows, split.comments, min_points).stretches.map(stretch => stretch.verdict)
   unmarked = Verdict { chosen: judging.plain_text(), runner_up: none }
   Example {
     first_line: fence.first_line + 1,
@@ -238,8 +256,8 @@ fn judge_example(fence: Fence, min_points: MinPoints) -> Example {
   }
 }
 
-fn find_marks(outer: [Row]) -> List<Mark> {
-  var marks = tags.recognize(outer)
+fn find_marks(outer: [Row], comments: [Comment]) -> List<Mark> {
+  var marks = tags.recognize(outer, comments)
   marks.append(bbcode.recognize(outer))
   marks.append(markdown.recognize(outer))
   marks.append(roff.recognize(outer))

@@ -15,6 +15,11 @@ fn outline(text: Str, min_points: MinPoints = default_min_points) -> Text {
     .join(", ")
 }
 
+fn marks_in(text: Str) -> List<Mark> {
+  split = row_reader.split(text.bytes.lines())
+  find_marks(split.rows, split.comments)
+}
+
 const markups: List<Label> = Label.all.filter(label => label != :plain)
 
 fn line_count(text: Str) -> Int { text.lines().size }
@@ -449,7 +454,7 @@ test "a # line just above a block is a heading just if the file has another Mark
   company: List<Company>,
 ) {
   text = "# Usage\n    <p>x</p>\n\n{company.map(other => "{other.text}\n\n").join("")}"
-  first = find_marks(row_reader.split(text.bytes.lines()).rows).first_where(mark => mark.line == 1)
+  first = marks_in(text).first_where(mark => mark.line == 1)
   expect first?.kind
     == if company.any(other => other.is_structure) { :heading } else { :crowded_heading }
 }
@@ -515,9 +520,7 @@ test "hints name no markup, in a file or in an example, however few points are n
 
 // A markup's points by README.md's words, for a text that has no fences.
 fn points_in(text: Str, label: Label) -> Int? {
-  kinds = find_marks(row_reader.split(text.bytes.lines()).rows)
-    .filter(mark => mark.label == label)
-    .map(mark => mark.kind)
+  kinds = marks_in(text).filter(mark => mark.label == label).map(mark => mark.kind)
   if not kinds.any(kind => kind.grade == :structure) { return none }
   hints = kinds.filter(kind => kind.grade == :hint).sum(kind => kind.points)
   kinds.sum(kind => kind.points) - max(hints - 8, 0)

@@ -12,7 +12,7 @@ pub type RowColumn = (Size, Int)
 pub data Comment { start: RowColumn, end: RowColumn }
 
 // An opening mark is passed over if another comes before the next closing mark.
-pub fn find_all(rows: [Row]) -> List<Comment> {
+fn find_all(rows: [Row]) -> List<Comment> {
   var comments = List<Comment>(), open: RowColumn? = none
   for row, Row { text, .. } in rows {
     if open is none and not text.contains(opening_mark) { continue }
@@ -27,11 +27,15 @@ pub fn find_all(rows: [Row]) -> List<Comment> {
   comments
 }
 
-// Leaves nothing in the comments that a recognizer could take for a mark.
-pub fn defuse(edit rows: [Row]) {
-  for comment in find_all(rows) {
+// Returns the rows with nothing in their comments that a recognizer could take for a mark, and
+// those comments in order.
+pub fn defuse(take rows: List<Row>) -> (List<Row>, List<Comment>) {
+  comments = find_all(rows)
+  for comment in comments {
     for row in comment.start.0..=comment.end.0 { defuse_row(edit rows[row], row, comment) }
   }
+
+  (rows, comments)
 }
 
 // The comment's own marks and its spaces stay, so each row is as long and as blank as it was.

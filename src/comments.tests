@@ -70,9 +70,9 @@ test "a comment runs to the next closing mark, unless another opens first" (toke
     }
   }
 
-  found = row_reader.split(text.bytes.lines()).rows
-  expect markdown.recognize(found).count(mark => mark.kind == :link) == counted + held
-  expect tags.recognize(found).count(mark => mark.kind == :comment) == comments
+  found = row_reader.split(text.bytes.lines())
+  expect markdown.recognize(found.rows).count(mark => mark.kind == :link) == counted + held
+  expect tags.recognize(found.rows, found.comments).count(mark => mark.kind == :comment) == comments
 }
 
 test "of the fences in a comment's row, just those outside it earn points" {

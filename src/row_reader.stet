@@ -1,7 +1,7 @@
 // Splits a file's lines into rows, by finding its fences and its comments. The modules in fences/
 // each know one kind of fence, and this one decides which of them is asked first.
 import ./bytewise { run_length }
-import ./comments
+import ./comments { Comment }
 import ./fences/delimited { Lead, Place }
 import ./fences/fence { Fence, Sign }
 import ./fences/indented
@@ -14,7 +14,11 @@ import ./rows { Row, rows_tile }
 const fence_starts = ascii_set("<[`.\\")
 
 // Each fence comes with the position of its row.
-pub data Split { rows: List<Row> = [], fences: List<(Size, Fence)> = [] }
+pub data Split {
+  rows: List<Row> = [],
+  fences: List<(Size, Fence)> = [],
+  comments: List<Comment> = [],
+}
 
 fn Split.line_count(self) -> Int { @rows.last()?.last_line else 0 }
 
@@ -55,6 +59,23 @@ pub fn split(lines: [[u8]]) -> Split {
   claim hide_all(result.rows, result.fences)
   claim signs_match(result.rows, result.fences)
 
+  Split { rows, fences, .. } = take_out_fences(lines)
+  (defused, found) = comments.defuse(rows)
+  Split { rows: defused, fences, comments: found }
+}
+
+// Comments are found from the rows alone, so no example has a say in them.
+pub proof fn comments_follow_rows(one: [[u8]], other: [[u8]]) {
+  claim if split(one) returns first and split(other) returns second {
+    take_out_fences(one).rows != take_out_fences(other).rows
+      or (first.rows == second.rows and first.comments == second.comments)
+  }
+}
+
+// The rows before any comment is looked for.
+pub fn take_out_fences(lines: [[u8]]) -> Split {
+  claim result.is_sound() and result.line_count() == lines.size
+
   var found = Split {}, reader = Reader { ruled: ruled.Finder(lines) }
   while found.line_count() < lines.size {
     invariant found.is_sound() and found.line_count() <= lines.size
@@ -74,7 +95,6 @@ pub fn split(lines: [[u8]]) -> Split {
     }
   }
 
-  comments.defuse(edit found.rows)
   found
 }
 

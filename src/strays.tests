@@ -165,7 +165,8 @@ table After  | is_in_sentence: Bool | text: Str {
 }
 
 fn html_qualifies(text: Str) -> Bool {
-  scoring.qualifies(tags.recognize(row_reader.split(text.bytes.lines()).rows), :html, 20)
+  split = row_reader.split(text.bytes.lines())
+  scoring.qualifies(tags.recognize(split.rows, split.comments), :html, 20)
 }
 
 test "a tag that needs no partner can make a page just if it isn't named in a sentence" (

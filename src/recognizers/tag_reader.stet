@@ -1,6 +1,6 @@
 // Finds the things in angle brackets, for the recognizer of HTML and XML.
 import ../bytewise { spaces }
-import ../comments
+import ../comments { Comment }
 import ../rows { Row }
 
 const name_bytes =
@@ -23,14 +23,13 @@ pub data Tag {
   document: Int = 0,
 }
 
-pub fn read_all(rows: [Row]) -> List<Tag> {
-  all_comments = comments.find_all(rows)
+pub fn read_all(rows: [Row], comments: [Comment]) -> List<Tag> {
   var tags = List<Tag>(), next_comment = 0, document = 0
   for row, content in rows {
     if announces_document(content) { document += 1 }
     for column, byte in content.text {
       if byte != '<' { continue }
-      if all_comments.get(next_comment) is some(comment) and comment.start == (row, column) {
+      if comments.get(next_comment) is some(comment) and comment.start == (row, column) {
         last_row = comment.end.0
         tags.push(Tag { form: :comment, name: [], attributes: [], row, column, last_row, document })
         next_comment += 1

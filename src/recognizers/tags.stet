@@ -2,6 +2,7 @@
 // decides: all that's in it is HTML if it has an HTML name, and otherwise XML. MediaWiki's few
 // tags of its own are found here too.
 import ../bytewise { is_word_byte, name_set }
+import ../comments { Comment }
 import ../marks { Found, Kind, Label, Mark }
 import ../rows { Row }
 import ./pairing { Bracket }
@@ -26,8 +27,8 @@ const wiki_names = name_set("ref references gallery noinclude includeonly")
 // These need no closing tag, and unlike <input> or <option> they aren't placeholders in manuals.
 const lone_names = name_set("br hr p li dt dd tr td th")
 
-pub fn recognize(rows: [Row]) -> List<Mark> {
-  tags = tag_reader.read_all(rows)
+pub fn recognize(rows: [Row], comments: [Comment]) -> List<Mark> {
+  tags = tag_reader.read_all(rows, comments)
   partners = find_partners(rows, tags)
   ends = find_ends(rows, tags, partners)
   labels = find_labels(tags, ends)

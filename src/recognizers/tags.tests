@@ -1,12 +1,16 @@
 import ../row_reader
-import ./helpers
 
-fn kinds(text: Str) -> List<Kind> { helpers.kinds(recognize, text) }
+fn marks_in(text: Str) -> List<Mark> {
+  split = row_reader.split(text.bytes.lines())
+  recognize(split.rows, split.comments)
+}
+
+fn kinds(text: Str) -> List<Kind> {
+  marks_in(text).sorted_by(mark => mark.row).map(mark => mark.kind)
+}
 
 fn labels(text: Str) -> List<Label> {
-  recognize(row_reader.split(text.bytes.lines()).rows)
-    .map(mark => mark.label)
-    .sorted_by(label => Int(label))
+  marks_in(text).map(mark => mark.label).sorted_by(label => Int(label))
 }
 
 test "tags pair up, in any case and across lines" {
