@@ -10,36 +10,47 @@ const attribute_bytes = ascii_set_where(c => c.is_letter() or c.is_digit() or c 
 // How a delimiter goes on after its name.
 type Syntax = angle_tag | square_tag | request | complete
 
-table Delimiter | host: Label | syntax: Syntax | shown: Display | opening: Str         | closing: Str {
-  pre           | :html       | :angle_tag     | :element       | "<pre"               | "</pre"
-  xmp           | :html       | :angle_tag     | :literal       | "<xmp"               | "</xmp"
-  code          | :html       | :angle_tag     | :element       | "<code"              | "</code"
-  script        | :html       | :angle_tag     | :program       | "<script"            | "</script"
-  style         | :html       | :angle_tag     | :program       | "<style"             | "</style"
-  textarea      | :html       | :angle_tag     | :entities      | "<textarea"          | "</textarea"
-  listing       | :xml        | :angle_tag     | :element       | "<programlisting"    | "</programlisting"
-  cdata         | :xml        | :complete      | :literal       | "<![CDATA["          | "]]>"
-  forum_code    | :bbcode     | :square_tag    | :literal       | "[code"              | "[/code"
-  noparse       | :bbcode     | :square_tag    | :literal       | "[noparse"           | "[/noparse"
-  forum_html    | :bbcode     | :square_tag    | :literal       | "[html"              | "[/html"
-  forum_php     | :bbcode     | :square_tag    | :literal       | "[php"               | "[/php"
-  no_fill       | :roff       | :request       | :literal       | ".nf"                | ".fi"
-  man_example   | :roff       | :request       | :literal       | ".EX"                | ".EE"
-  pod_example   | :roff       | :request       | :literal       | ".Vb"                | ".Ve"
-  mdoc_example  | :roff       | :request       | :literal       | ".Bd"                | ".Ed"
-  display       | :roff       | :request       | :literal       | ".DS"                | ".DE"
-  verbatim      | :latex      | :complete      | :literal       | `\begin{verbatim}`   | `\end{verbatim}`
-  starred       | :latex      | :complete      | :literal       | `\begin{verbatim*}`  | `\end{verbatim*}`
-  lstlisting    | :latex      | :complete      | :literal       | `\begin{lstlisting}` | `\end{lstlisting}`
-  minted        | :latex      | :complete      | :literal       | `\begin{minted}`     | `\end{minted}`
-  nowiki        | :mediawiki  | :angle_tag     | :entities      | "<nowiki"            | "</nowiki"
-  highlighted   | :mediawiki  | :angle_tag     | :literal       | "<syntaxhighlight"   | "</syntaxhighlight"
-  source        | :mediawiki  | :angle_tag     | :literal       | "<source"            | "</source"
+// What sets one fence apart from the others of its syntax.
+type Special =
+  | nothing
+  | must_end_line               // anywhere else it only quotes a word or two
+  | takes_settings              // a language after "=", or attributes if the first is name=value
+  | needs_option(Str)           // which a report names too
+  | needs_first_attribute(Str)  // without which it's an ordinary tag of HTML or XML
+  | reported_as(Str)
+
+table Delimiter | host: Label | syntax: Syntax | shown: Display | opening: Str | closing: Str
+    | special: Special {
+  pre          | :html      | :angle_tag  | :element  | "<pre"               | "</pre"             | :nothing
+  xmp          | :html      | :angle_tag  | :literal  | "<xmp"               | "</xmp"             | :nothing
+  code         | :html      | :angle_tag  | :element  | "<code"              | "</code"            | :must_end_line
+  script       | :html      | :angle_tag  | :program  | "<script"            | "</script"          | :nothing
+  style        | :html      | :angle_tag  | :program  | "<style"             | "</style"           | :nothing
+  textarea     | :html      | :angle_tag  | :entities | "<textarea"          | "</textarea"        | :nothing
+  listing      | :xml       | :angle_tag  | :element  | "<programlisting"    | "</programlisting"  | :nothing
+  cdata        | :xml       | :complete   | :literal  | "<![CDATA["          | "]]>"               | :nothing
+  forum_code   | :bbcode    | :square_tag | :literal  | "[code"              | "[/code"            | :takes_settings
+  noparse      | :bbcode    | :square_tag | :literal  | "[noparse"           | "[/noparse"         | :nothing
+  forum_html   | :bbcode    | :square_tag | :literal  | "[html"              | "[/html"            | :nothing
+  forum_php    | :bbcode    | :square_tag | :literal  | "[php"               | "[/php"             | :nothing
+  no_fill      | :roff      | :request    | :literal  | ".nf"                | ".fi"               | :nothing
+  man_example  | :roff      | :request    | :literal  | ".EX"                | ".EE"               | :nothing
+  pod_example  | :roff      | :request    | :literal  | ".Vb"                | ".Ve"               | :nothing
+  mdoc_example | :roff      | :request    | :literal  | ".Bd"                | ".Ed"               | :needs_option("-literal")
+  display      | :roff      | :request    | :literal  | ".DS"                | ".DE"               | :nothing
+  verbatim     | :latex     | :complete   | :literal  | `\begin{verbatim}`   | `\end{verbatim}`    | :nothing
+  starred      | :latex     | :complete   | :literal  | `\begin{verbatim*}`  | `\end{verbatim*}`   | :reported_as(`\begin{verbatim}`)
+  lstlisting   | :latex     | :complete   | :literal  | `\begin{lstlisting}` | `\end{lstlisting}`  | :nothing
+  minted       | :latex     | :complete   | :literal  | `\begin{minted}`     | `\end{minted}`      | :nothing
+  nowiki       | :mediawiki | :angle_tag  | :entities | "<nowiki"            | "</nowiki"          | :nothing
+  highlighted  | :mediawiki | :angle_tag  | :literal  | "<syntaxhighlight"   | "</syntaxhighlight" | :nothing
+  source       | :mediawiki | :angle_tag  | :literal  | "<source"            | "</source"          | :needs_first_attribute("lang")
 }
 
+// How a report names the fence.
 fn Delimiter.marker(self) -> Text {
-  if self == :starred { return Delimiter.verbatim.opening }
-  if self == :mdoc_example { return "{@opening} -literal" }
+  if @special is :reported_as(name) { return name }
+  if @special is :needs_option(option) { return "{@opening} {option}" }
   match @syntax {
     :angle_tag => "{@opening}>"
     :square_tag => "{@opening}]"
@@ -107,22 +118,22 @@ fn Delimiter.opening_end(self, lines: [[u8]], start: Place) -> Place? {
 
   if lines[start.line][start.column] != @opening[0] { return none }
   end = try (@syntax.end(@opening, lines, start) else @end_of_attributes(lines, start))
-  if self == :mdoc_example and not is_literal(lines[start.line]) { return none }
-
-  // HTML and XML have a <source> too, which holds no example.
-  if self == :source and not starts_with_lang(unwrapped(lines, start, end)[@opening.size..]) {
-    return none
+  is_fence = match @special {
+    :needs_option(option) => has_option(lines[start.line], option)
+    :needs_first_attribute(name) =>
+      first_attribute(unwrapped(lines, start, end)[@opening.size..]).equals_no_case_ascii(name)
+    :nothing | :must_end_line | :takes_settings | :reported_as(_) => true
   }
 
-  end
+  if is_fence { end } else { none }
 }
 
-// [code] may have attributes too, if the first is name=value. So "[code of conduct]" is no tag.
+// The first attribute has to be name=value, so "[code of conduct]" is no tag.
 fn Delimiter.end_of_attributes(self, lines: [[u8]], start: Place) -> Place? {
   claim if result is some(end) { start.line == end.line < lines.size }
 
   text = lines[start.line][start.column..]
-  if self != :forum_code or not text.starts_with_no_case_ascii(@opening) { return none }
+  if @special is not :takes_settings or not text.starts_with_no_case_ascii(@opening) { return none }
   rest = ahead(text, @opening.size)
   name_start = rest.skip(0, spaces)
   name_end = rest.skip(name_start, attribute_bytes)
@@ -130,14 +141,23 @@ fn Delimiter.end_of_attributes(self, lines: [[u8]], start: Place) -> Place? {
   Place { ..start, column: start.column + @opening.size + (try rest.find(']')) + 1 }
 }
 
-// Whether a .Bd has this among its options, which end where a comment starts.
-fn is_literal(request: [u8]) -> Bool {
-  request.cut_bytes(`\"`).0.words().any(word => word == "-literal".bytes)
+// A request's options end where a comment starts.
+fn has_option(request: [u8], option: Str) -> Bool {
+  request.cut_bytes(`\"`).0.words().any(word => word == option.bytes)
 }
 
-fn starts_with_lang(attributes: [u8]) -> Bool {
+fn first_attribute(attributes: [u8]) -> [u8] {
   text = attributes.trim_start()
-  text[..text.find_in_or_end(name_ends)].equals_no_case_ascii("lang")
+  text[..text.find_in_or_end(name_ends)]
+}
+
+// Reads the language from the opening delimiter, as in [code=html] or <source lang="html">.
+fn Delimiter.language(self, written: [u8]) -> Text? {
+  if @special is :takes_settings and written.strip_prefix(@opening) is some(['=', ..]) {
+    return language_at_start(written[@opening.size + 1..])
+  }
+
+  language_at_start(try written.cut_bytes("lang=\"").1)
 }
 
 fn Delimiter.closing_end(self, lines: [[u8]], start: Place) -> Place? {
@@ -237,7 +257,7 @@ pub fn Finder.fence_at(
   fence = Fence {
     host: delimiter.host,
     marker: delimiter.marker(),
-    language: language(unwrapped(lines, start, body_start)),
+    language: delimiter.language(unwrapped(lines, start, body_start)),
     first_line: start.line,
     last_line: end.line,
     body_line: body_start.line,
@@ -262,8 +282,7 @@ fn unwrapped(lines: [[u8]], start: Place, end: Place) -> List<u8> {
 }
 
 // A sentence such as "use the <pre> tag" mustn't hide all that's between it and a later example's
-// </pre>. And <code> is only a fence where it ends its line, since it's mostly used for single
-// words. The opening delimiter runs from `start` to `end`.
+// </pre>. The opening delimiter runs from `start` to `end`.
 fn is_mere_mention(
   delimiter: Delimiter,
   lines: [[u8]],
@@ -272,7 +291,7 @@ fn is_mere_mention(
   lead: Lead,
 ) -> Bool {
   after = ahead(lines[end.line], end.column)
-  if delimiter == :code { return not after.trim().is_empty() }
+  if delimiter.special is :must_end_line { return not after.trim().is_empty() }
   is_quoted = lines[start.line].get(start.column - 1) is some('\\' | '"' | '\'' | '(')
   if is_quoted {
     return delimiter.find_closing([after], Place { line: 0, column: 0 }) is none
@@ -295,9 +314,4 @@ fn Lead.is_mid_sentence(self, after: [u8]) -> Bool {
 
   // The sentence may have been wrapped just before the mark.
   (has_word(@above.last_items(1)) or @above.ends_with(",")) and not after.trim().is_empty()
-}
-
-// Reads the language from an opening delimiter such as [code=html].
-fn language(opening: [u8]) -> Text? {
-  language_at_start(try (opening.strip_prefix("[code=") else opening.cut_bytes("lang=\"").1))
 }
