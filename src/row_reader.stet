@@ -2,11 +2,13 @@
 // each know one kind of fence, and this one decides which of them is asked first.
 import ./bytewise { run_length }
 import ./comments { Comment }
-import ./fences/delimited { Lead, Place }
+import ./fences/delimited
+import ./fences/delimiters { Place }
 import ./fences/fence { Fence, Sign }
 import ./fences/indented
 import ./fences/inline
 import ./fences/lists
+import ./fences/mentions { Lead }
 import ./fences/ruled
 import ./recognizers/markdown
 import ./rows { Row, rows_tile }

@@ -1,6 +1,6 @@
 // Forum brackets, such as [b]bold[/b] and [quote=Ann].
 import ../bytewise { ahead, letters, name_set }
-import ../fences/delimited
+import ../fences/delimiters
 import ../marks { Found, Mark }
 import ../rows { Row }
 import ./pairing { Bracket }
@@ -40,7 +40,7 @@ pub fn recognize(rows: [Row]) -> List<Mark> {
 // The tags of fences count too, such as [code].
 pub fn ends_with_tag(line: [u8]) -> Bool {
   start = opening_of_last_bracket(line) else return false
-  read_tag(ahead(line, start + 1)) is not none or delimited.starts_with_delimiter(line[start..])
+  read_tag(ahead(line, start + 1)) is not none or delimiters.starts_with_delimiter(line[start..])
 }
 
 // If the line ends with "]", returns where its "[" is. A tag may hold others, as [quote=[A]Ann]
