@@ -3,7 +3,7 @@ import ../bytewise { spaces }
 import ../comments { Comment }
 import ../rows { Row }
 
-const name_bytes =
+pub const name_bytes =
   ascii_set_where(c => c is 'a'..='z' | 'A'..='Z' | '0'..='9' | '-' | '_' | ':' | '.')
 
 const angle_brackets = ascii_set("<>")
@@ -12,7 +12,6 @@ const quotes = ascii_set("\"'")
 pub type Form = opening | closing | empty | declaration | comment
 
 // `name` is in lower case. A doctype's is that of the root element that it announces.
-// `document` goes up at each line that announces the start of one, or at the comments just above.
 pub data Tag {
   form: Form,
   name: List<u8>,
@@ -20,44 +19,24 @@ pub data Tag {
   row: Size,
   column: Int,
   last_row: Size,
-  document: Int = 0,
 }
 
 pub fn read_all(rows: [Row], comments: [Comment]) -> List<Tag> {
-  var tags = List<Tag>(), next_comment = 0, document = 0
+  var tags = List<Tag>(), next_comment = 0
   for row, content in rows {
-    if announces_document(content) { document += 1 }
     for column, byte in content.text {
       if byte != '<' { continue }
       if comments.get(next_comment) is some(comment) and comment.start == (row, column) {
         last_row = comment.end.0
-        tags.push(Tag { form: :comment, name: [], attributes: [], row, column, last_row, document })
+        tags.push(Tag { form: :comment, name: [], attributes: [], row, column, last_row })
         next_comment += 1
       } else if read_tag(rows, row, column + 1) is some(tag) {
-        tags.push(Tag { ..tag, document })
+        tags.push(tag)
       }
     }
   }
 
-  for at in reverse 1..tags.size {
-    if tags[at - 1].is_prolog_of(tags[at]) { tags[at - 1].document = tags[at].document }
-  }
-
   tags
-}
-
-// It goes by the text, since the tag may be too damaged to read.
-fn announces_document(row: Row) -> Bool {
-  column = row.text.find('<') else return false
-  text = row.text[column + 1..]
-  is_start = text.starts_with_no_case_ascii("?xml")
-    or text.starts_with_no_case_ascii("!doctype")
-    or text[..text.skip(0, name_bytes)].equals_no_case_ascii("html")
-  is_start and row.starts_at(column)
-}
-
-pub fn Tag.is_prolog_of(self, next: Tag) -> Bool {
-  @form is :declaration | :comment and next.row <= @last_row + 2
 }
 
 // Reads what follows a "<", which may go on for several rows.

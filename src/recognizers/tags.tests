@@ -1,3 +1,4 @@
+import ../marks { Label }
 import ../row_reader
 
 fn marks_in(text: Str) -> List<Mark> {
