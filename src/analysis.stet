@@ -256,7 +256,7 @@ fn judge_example(fence: Fence, min_points: MinPoints) -> Example {
   }
 }
 
-fn find_marks(outer: [Row], comments: [Comment]) -> List<Mark> {
+pub fn find_marks(outer: [Row], comments: [Comment]) -> List<Mark> {
   var marks = tags.recognize(outer, comments)
   marks.append(bbcode.recognize(outer))
   marks.append(markdown.recognize(outer))

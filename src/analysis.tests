@@ -1,28 +1,11 @@
 // Whole texts, from their lines to their stretches.
 import ./fences/helpers as fence_helpers { Pair, fenced }
-import ./helpers { drawn_lines, sample }
+import ./helpers {
+  Company, analyze_text, drawn_lines, embedded, fence_count, line_count, marks_in, markups, outline,
+  sample, with_indent,
+}
 import ./judging { Candidate }
 import ./report
-
-fn analyze_text(text: Str, min_points: MinPoints = default_min_points) -> Analysis {
-  analyze(text.bytes.lines(), min_points)
-}
-
-// As in "1-2 plain, 3-9 html".
-fn outline(text: Str, min_points: MinPoints = default_min_points) -> Text {
-  analyze_text(text, min_points).stretches
-    .map(stretch => "{stretch.first_line}-{stretch.last_line} {stretch.verdict.chosen.label.name}")
-    .join(", ")
-}
-
-fn marks_in(text: Str) -> List<Mark> {
-  split = row_reader.split(text.bytes.lines())
-  find_marks(split.rows, split.comments)
-}
-
-const markups: List<Label> = Label.all.filter(label => label != :plain)
-
-fn line_count(text: Str) -> Int { text.lines().size }
 
 test "each sample is one stretch of its own label" {
   label = each(markups + [:plain])
@@ -197,10 +180,6 @@ table Shared    | owner: Label? | text: Str {
   literal       | :rst          | "Like so::\n\n   x"
 }
 
-fn fence_count(candidate: judging.Candidate) -> Int {
-  candidate.evidence.filter(entry => entry.what == "fenced example").sum(entry => entry.count)
-}
-
 test "where Markdown and reStructuredText tie, the one with more fences takes it all" (
   paragraphs: List<Shared>,
 ) {
@@ -236,8 +215,6 @@ test "each stretch settles its own tie" {
     == "1-8 markdown, 9-16 html, 17-28 rst"
 }
 
-fn indented(text: Str) -> Text { text.lines().map(line => "    {line}\n").join("") }
-
 test "an indented example is embedded, and its host keeps its label" {
   (host, introduction) = each(
     (Label.markdown, "Like so:"),
@@ -245,16 +222,9 @@ test "an indented example is embedded, and its host keeps its label" {
     (Label.rst, ".. code-block:: text"),
   )
   guest = each(markups + [:plain])
-  found = analyze_text("{sample(host)}\n{introduction}\n\n{indented(sample(guest).repeat(3))}")
+  found = analyze_text("{sample(host)}\n{introduction}\n\n{with_indent(sample(guest).repeat(3))}")
   expect found.labels() == [host]
   expect found.examples.map(embedded => embedded.verdict.chosen.label) == [guest]
-}
-
-// As in "3-5 html".
-fn embedded(text: Str, min_points: MinPoints = default_min_points) -> Text {
-  analyze_text(text, min_points).examples
-    .map(example => "{example.first_line}-{example.last_line} {example.verdict.chosen.label.name}")
-    .join(", ")
 }
 
 test "a C header doesn't become Markdown by indenting the code below its # lines" {
@@ -296,20 +266,20 @@ test "an example under a numbered step or a nested bullet is embedded" {
 }
 
 test "an example may open on the first line of a numbered step" {
-  fence = "# Guide\n\n## Steps\n\n1) ```\n{indented(sample(:html))}   ```\n"
+  fence = "# Guide\n\n## Steps\n\n1) ```\n{with_indent(sample(:html))}   ```\n"
   expect (outline(fence), embedded(fence)) == ("1-13 markdown", "5-13 html")
-  directive = "{sample(:rst)}\n1. .. code::\n\n{indented(sample(:html))}"
+  directive = "{sample(:rst)}\n1. .. code::\n\n{with_indent(sample(:html))}"
   expect (outline(directive), embedded(directive)) == ("1-16 rst", "8-16 html")
 }
 
 test "a step with two literal blocks has two examples" {
-  page = indented(sample(:html))
+  page = with_indent(sample(:html))
   text = "{sample(:rst)}\n- Write this::\n\n{page}\n  Or this::\n\n{page}"
   expect (outline(text), embedded(text)) == ("1-26 rst", "10-16 html, 20-26 html")
 }
 
 test "a fence in a list or a quotation is closed by its own rule, and by no other" {
-  page = indented(sample(:html))
+  page = with_indent(sample(:html))
   (text, examples) = each(
     ("1. Type:\n   ```\n\n{page}    ```\n", "6-15 html"),
     ("- Type:\n\n    ```\n    > ```\n{page}    ```\n", "7-16 html"),
@@ -323,20 +293,20 @@ test "what an example in a list holds changes nothing outside it" (inside: List<
   head = "{sample(each(markups + [:plain]))}\n- Open it.\n  1.  Type this:\n\n"
   tail = "\n      Then save.\n\n- Send it.\n"
   start = each("x\nx\nx\n", "```\nx\n```\n", ".. code:: c\n\n  x\n")
-  with_marks = indented(indented(indented("{start}{drawn_lines(inside)}x\n")))
-  with_prose = indented(indented(indented("x\n".repeat(inside.size + 4))))
+  with_marks = with_indent(with_indent(with_indent("{start}{drawn_lines(inside)}x\n")))
+  with_prose = with_indent(with_indent(with_indent("x\n".repeat(inside.size + 4))))
   expect analyze_text("{head}{with_marks}{tail}").stretches
     == analyze_text("{head}{with_prose}{tail}").stretches
 }
 
 test "in plain text, an indented block is only reported if it has markup" {
   expect analyze_text("He said:\n\n    Buzz.\n").examples.is_empty()
-  found = analyze_text("He wrote:\n\n{indented(sample(:html))}")
+  found = analyze_text("He wrote:\n\n{with_indent(sample(:html))}")
   expect found.labels() == [:plain] and found.examples.size == 1
 }
 
 test "a paper's verbatim text is reported even if it's indented" {
-  verbatim = indented(fenced(:verbatim, sample(:html)))
+  verbatim = with_indent(fenced(:verbatim, sample(:html)))
   text = "\\begin\{document}\n\\section\{Bees}\nLike so:\n\n{verbatim}\n\\end\{document}\n"
   expect (outline(text), embedded(text)) == ("1-15 latex", "5-13 html")
 }
@@ -345,8 +315,8 @@ test "indenting or dividers around a fence never keep its example out of the rep
   host = each(Label.all)
   example = fenced(each(Pair.all), sample(each(Label.html, :bbcode, :plain)))
   (head, body, tail) = each(
-    ("Like so:\n\n", indented(example), ""),
-    ("Like so:\n\n", indented("{"Read on.\n".repeat(9)}{example}{"Read on.\n".repeat(9)}"), ""),
+    ("Like so:\n\n", with_indent(example), ""),
+    ("Like so:\n\n", with_indent("{"Read on.\n".repeat(9)}{example}{"Read on.\n".repeat(9)}"), ""),
     ("~~~~~\n", example, "~~~~~\n"),
   )
   above = "{sample(host)}\n{head}"
@@ -401,19 +371,6 @@ test "without a Markdown structure, bare tildes score nothing and only embed ano
   expect fence_count(verdict.chosen) == 0 and verdict.runner_up?.label != :markdown
   expect found.examples.map(example => example.verdict.chosen.label)
     == if guest == :plain or guest == host { [] } else { [guest, guest] }
-}
-
-// Text that may come with bare tildes, and whether it has a Markdown structure.
-table Company    | is_structure: Bool | text: Str {
-  heading        | true               | "## Bees"
-  underline      | true               | "Bees\n===="
-  link           | true               | "[Bees](/bees)"
-  backticks      | true               | "```\nx\n```"
-  named_tildes   | true               | "~~~ sh\nx\n~~~"
-  class_tildes   | true               | "~~~ \{.sh}\nx\n~~~"
-  bare_tildes    | false              | "~~~\n## Bees\n\n## Ants\n~~~"
-  hints          | false              | "- *One*\n- `Two`"
-  indented_block | false              | "Like so:\n\n    x"
 }
 
 test "bare tildes are Markdown's fence just if the file has another of its structures" (
@@ -493,7 +450,7 @@ test "an example needs as many points as a file, and only those inside it count"
 
 test "so does a fenced example in a block that isn't reported" {
   prose = "Read on.\n".repeat(9)
-  text = "Like so:\n\n{indented("{prose}{fenced(:pre, "# Ants\n")}{prose}")}"
+  text = "Like so:\n\n{with_indent("{prose}{fenced(:pre, "# Ants\n")}{prose}")}"
   expect embedded(text, 16) == "12-14 markdown"
   expect embedded(text, 17) == "12-14 plain"
 }

@@ -1,27 +1,11 @@
 // What an example holds changes nothing outside it. These tests draw whole files, with every way to
 // fence an example, and with the marks of fences both inside the examples and between them.
 import ./analysis { analyze }
-import ./fences/helpers as fence_helpers { Escaping, InlinePair, Pair }
-import ./helpers { sample, sample_lines }
+import ./fences/helpers as fence_helpers { Block, Escaping, InlinePair, Line, Pair, example_lines }
+import ./helpers { sample }
 import ./judging { Verdict }
 import ./marks { Label }
 import ./row_reader
-
-// Each way to set an example apart by indenting it.
-table Block     | is_markdown: Bool | margin: Int | introduction: Str {
-  below_prose   | true              | 4           | "Like so:\n\n"
-  below_bracket | true              | 4           | "Like so [1]\n\n"
-  below_heading | true              | 4           | "## Usage\n"
-  literal       | false             | 2           | "Like so::\n\n"
-  directive     | false             | 3           | ".. code-block:: text\n\n"
-  spaced        | false             | 3           | "..  code:: text\n\n"
-  in_item       | true              | 7           | "1. Type this:\n\n"
-}
-
-// How far below the start of its introduction the example starts. A directive is part of it.
-fn Block.first_line(self) -> Int {
-  if self is :directive | :spaced { 0 } else { @introduction.count("\n") }
-}
 
 type Form =
   | own_lines(Pair)
@@ -39,31 +23,8 @@ fn Form.pair(self) -> Pair? {
   }
 }
 
-// The lines of the samples, and others whose meaning depends on the lines around them.
-const texts: List<Text> = sample_lines
-  + ["x", "`", "- a", "    x", "Like so::", ".. code:: c", "#!/bin/sh", "<!--", "-->"]
-  + ["[bee]: /bees", "See [bee].", ".. _bees: /bees"]
-
-type Line = text(u8) | opening(Pair) | closing(Pair) | mention(Pair)
-
-fn Line.written(self) -> Text {
-  match self {
-    :text(pick) => texts[pick % texts.size]
-    :opening(pair) => pair.opening
-    :closing(pair) => pair.closing
-    :mention(pair) => "Use the {pair.opening} mark."
-  }
-}
-
-fn Line.pair(self) -> Pair? {
-  match self {
-    :text(_) => none
-    :opening(pair) | :closing(pair) | :mention(pair) => pair.kind()
-  }
-}
-
-fn Line.may_open(self) -> Bool {
-  self is :opening(_) | :mention(_) or @pair() is some(:backticks | :tildes)
+fn may_open(line: Line) -> Bool {
+  line is :opening(_) | :mention(_) or line.pair() is some(:backticks | :tildes)
 }
 
 // An example can't hold its own closing mark, nor its own opening mark if it starts in
@@ -100,7 +61,7 @@ fn Draft.add_outer(edit self, line: Line) {
   @add("{line.written().trim_start()}\n")  // If it were indented, a block above would go on.
   @ends_with_text = true
   pair = line.pair() else return
-  if line.may_open() { @left_open.add(pair) }
+  if may_open(line) { @left_open.add(pair) }
 }
 
 fn Draft.add_example(edit self, form: Form, lines: [Line]) {
@@ -133,7 +94,7 @@ fn Draft.add_example(edit self, form: Form, lines: [Line]) {
   @ends_with_text = false
 
   // This is a limit of rule 2 as well. If the block ran into text, a fence could reach out of it.
-  if form is :indented(block) and block.is_markdown and lines.any(line => line.may_open()) {
+  if form is :indented(block) and block.is_markdown and lines.any(line => may_open(line)) {
     @add("\n")
   }
 }
@@ -199,7 +160,7 @@ test "no fence's mark reaches out of an example, in any form of fence" {
 test "no line reaches out of an example, into one of any form just below it" {
   form = each(all_forms())
   var draft = Draft {}
-  for pick in 0..texts.size {
+  for pick in 0..example_lines.size {
     draft.add_example(form, [:text(u8(pick))])
     draft.add_example(:bare_tildes, [])
   }
@@ -226,7 +187,7 @@ test "a fence that's open where its block runs into text is read as if it opened
 ) {
   margin = each("    ", "\t", "      ")
   held = [indented_lines, later_lines].map(lines => {
-    lines.filter(line => Form.own_lines(pair).can_hold(line)).map(line => "{line.written()}\n")
+    lines.filter(line => line.written() != pair.closing).map(line => "{line.written()}\n")
   })
 
   start = held[0].map(line => "{margin}{line}").join("") + each("", "{margin}x\n")

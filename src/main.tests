@@ -1,7 +1,6 @@
 // These tests run the real main on a simulated machine.
-import file_details
 import server/scenarios { CommandResult, main_host, run_command, start_command, write_file }
-import ./helpers { long_letter, with_files }
+import ./helpers { long_letter, report_on, with_files }
 
 const post = "[quote=Ann]Is it [b]on[/b]?[/quote]\nYes.\n\nBob [sic]\n"
 
@@ -36,8 +35,6 @@ test "an example is reported under its stretch, with the file's line numbers" wi
       """
   })
 }
-
-fn report_on(text: Str) -> Text { run_command("", input: text).stdout }
 
 test "a post's example may open in mid-sentence and close lines later" with scenarios {
   text = """

@@ -1,21 +1,7 @@
 // How far a document reaches into the text around it.
 import server/scenarios { CommandResult, run_command, write_file }
-import ./analysis { analyze }
-import ./helpers { long_letter, sample, with_files }
+import ./helpers { expect_parts, line_labels, long_letter, sample, with_files }
 import ./marks { Label }
-
-fn line_labels(text: Str) -> List<Label> {
-  analyze(text.bytes.lines()).stretches.flat_map(stretch => {
-    List.filled(stretch.last_line - stretch.first_line + 1, stretch.verdict.chosen.label)
-  })
-}
-
-// Each line of the parts has that part's label. A blank line goes between two parts.
-fn expect_parts(parts: [(Text, Label)]) {
-  text = parts.map(part => part.0).join("\n")
-  expected = parts.flat_map(((part, label)) => List.filled(part.count("\n") + 1, label))
-  expect (text, line_labels("{text}\n")) == (text, expected)
-}
 
 // Each way for a document to announce its start.
 table Start     | label: Label | root: Str | text: Str {

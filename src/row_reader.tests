@@ -1,29 +1,4 @@
-import ./fences/helpers { InlinePair }
-
-// The rows, as in "1:a 2-3: 4:b".
-fn layout(text: Str) -> Text {
-  split(text.bytes.lines()).rows
-    .map(row => {
-      last = if row.last_line > row.first_line { "-{row.last_line}" } else { "" }
-      "{row.first_line}{last}:{row.text.utf8_lossy()}"
-    })
-    .join(" ")
-}
-
-// Each fence's marker, language and body, as in "```html(a|b)".
-fn examples(text: Str) -> Text {
-  split(text.bytes.lines()).fences
-    .map(((_, fence)) => {
-      body = fence.body.map(line => line.utf8_lossy()).join("|")
-      "{fence.marker}{fence.language else ""}({body})"
-    })
-    .join(" ")
-}
-
-// Each fence's first and last line, counted from 0.
-fn line_ranges(text: Str) -> List<(Int, Int)> {
-  split(text.bytes.lines()).fences.map(((_, fence)) => (fence.first_line, fence.last_line))
-}
+import ./fences/helpers { InlinePair, examples, layout, line_ranges }
 
 test "blank lines share a row" { expect layout("a \n\n \nb") == "1:a 2-3: 4:b" }
 

@@ -1,5 +1,7 @@
-// The tests' own list of fences. It's written from NOTES.md, and takes nothing from the program's
-// tables, so that a slip there can't change both.
+// The tests' own list of fences, and their helpers. The list is written from NOTES.md, and takes
+// nothing from the program's tables, so that a slip there can't change both.
+import ../helpers { sample_lines }
+import ../row_reader
 
 // What an author does to a text to show it in a fence.
 pub type Escaping = none_needed | entities | entities_and_colors
@@ -49,3 +51,68 @@ pub fn Pair.kind(self) -> Pair {
 }
 
 pub fn fenced(pair: Pair, body: Str) -> Text { "{pair.opening}\n{body}{pair.closing}\n" }
+
+// Each way to set an example apart by indenting it.
+pub table Block | is_markdown: Bool | margin: Int | introduction: Str {
+  below_prose   | true              | 4           | "Like so:\n\n"
+  below_bracket | true              | 4           | "Like so [1]\n\n"
+  below_heading | true              | 4           | "## Usage\n"
+  literal       | false             | 2           | "Like so::\n\n"
+  directive     | false             | 3           | ".. code-block:: text\n\n"
+  spaced        | false             | 3           | "..  code:: text\n\n"
+  in_item       | true              | 7           | "1. Type this:\n\n"
+}
+
+// How far below the start of its introduction the example starts. A directive is part of it.
+pub fn Block.first_line(self) -> Int {
+  if self is :directive | :spaced { 0 } else { @introduction.count("\n") }
+}
+
+// The lines of the samples, and others whose meaning depends on the lines around them.
+pub const example_lines: List<Text> = sample_lines
+  + ["x", "`", "- a", "    x", "Like so::", ".. code:: c", "#!/bin/sh", "<!--", "-->"]
+  + ["[bee]: /bees", "See [bee].", ".. _bees: /bees"]
+
+pub type Line = text(u8) | opening(Pair) | closing(Pair) | mention(Pair)
+
+pub fn Line.written(self) -> Text {
+  match self {
+    :text(pick) => example_lines[pick % example_lines.size]
+    :opening(pair) => pair.opening
+    :closing(pair) => pair.closing
+    :mention(pair) => "Use the {pair.opening} mark."
+  }
+}
+
+pub fn Line.pair(self) -> Pair? {
+  match self {
+    :text(_) => none
+    :opening(pair) | :closing(pair) | :mention(pair) => pair.kind()
+  }
+}
+
+// The rows, as in "1:a 2-3: 4:b".
+pub fn layout(text: Str) -> Text {
+  row_reader.split(text.bytes.lines()).rows
+    .map(row => {
+      last = if row.last_line > row.first_line { "-{row.last_line}" } else { "" }
+      "{row.first_line}{last}:{row.text.utf8_lossy()}"
+    })
+    .join(" ")
+}
+
+// Each fence's marker, language and body, as in "```html(a|b)".
+pub fn examples(text: Str) -> Text {
+  row_reader.split(text.bytes.lines()).fences
+    .map(((_, fence)) => {
+      body = fence.body.map(line => line.utf8_lossy()).join("|")
+      "{fence.marker}{fence.language else ""}({body})"
+    })
+    .join(" ")
+}
+
+// Each fence's first and last line, counted from 0.
+pub fn line_ranges(text: Str) -> List<(Int, Int)> {
+  row_reader.split(text.bytes.lines()).fences
+    .map(((_, fence)) => (fence.first_line, fence.last_line))
+}
