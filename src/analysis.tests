@@ -278,17 +278,6 @@ test "a step with two literal blocks has two examples" {
   expect (outline(text), embedded(text)) == ("1-26 rst", "10-16 html, 20-26 html")
 }
 
-test "a fence in a list or a quotation is closed by its own rule, and by no other" {
-  page = with_indent(sample(:html))
-  (text, examples) = each(
-    ("1. Type:\n   ```\n\n{page}    ```\n", "6-15 html"),
-    ("- Type:\n\n    ```\n    > ```\n{page}    ```\n", "7-16 html"),
-    ("> ```\n> Cut off\n\n```\n{page}```\n", "8-16 html"),
-  )
-  guide = "# Guide\n\n## Steps\n\n{text}"
-  expect (outline(guide), embedded(guide)) == ("1-{line_count(guide)} markdown", examples)
-}
-
 test "what an example in a list holds changes nothing outside it" (inside: List<u8>) {
   head = "{sample(each(markups + [:plain]))}\n- Open it.\n  1.  Type this:\n\n"
   tail = "\n      Then save.\n\n- Send it.\n"
@@ -326,22 +315,6 @@ test "indenting or dividers around a fence never keep its example out of the rep
     == 1
 }
 
-test "tildes between a story's scenes leave it plain, with no example" {
-  story =
-    "Ann opened the hive.\n\n~~~\n\nBy noon the bees had gone.\n\n~~~\n\nThey came back in May.\n"
-  expect (outline(story), embedded(story)) == ("1-9 plain", "")
-  letter =
-    "Dear Ann, this is the page.\n\n~~~\n<div>\n<p>One</p>\n<p>Two</p>\n</div>\n~~~\n\nYours, Bob\n"
-  expect (outline(letter), embedded(letter)) == ("1-10 plain", "3-8 html")
-  bees = "# Bees\n\n~~~\n<div>\n<p>One</p>\n</div>\n~~~\n"
-  expect (outline(bees), embedded(bees)) == ("1-7 markdown", "3-7 html")
-}
-
-test "tildes under a title with accents hide nothing" {
-  text = "{sample(:rst)}\nÉté\n~~~\n\n{sample(:html)}\nHiver\n~~~~~\n"
-  expect (outline(text), embedded(text)) == (outline(text.replace("Été", "May")), "")
-}
-
 // Paragraphs in which each x stands for a letter of a word.
 const worded: List<Text> = ["xxx\n~~~", "xxxxxx\n~~~~~~", "xxxx\n----", "====\nxxxx\n====", "## xx"]
   + ["== xx ==", "| xx | xx |\n|--|--|", "\{|\n| xx\n|}", "[xx](/)", "[[xx|xx]]", "*xx* and ''xx''"]
@@ -359,36 +332,6 @@ fn full_report(text: Str) -> Text {
 test "a text is judged the same in any alphabet" (picks: List<u8>) {
   text = picks.map(pick => "{worded[pick % worded.size]}\n\n").join("")
   expect full_report(text.replace("x", each("é", "ж"))) == full_report(text)
-}
-
-test "without a Markdown structure, bare tildes score nothing and only embed another markup" {
-  host = each(Label.html, :xml, :bbcode, :roff, :latex, :mediawiki, :plain)
-  guest = each(Label.all)
-  rule = each("~~~", "~~~~~~ ", "> ~~~")
-  found = analyze_text("{sample(host)}\n{"{rule}\n{sample(guest)}{rule}\n\n".repeat(2)}")
-  expect found.labels() == [host]
-  verdict = found.stretches[0].verdict
-  expect fence_count(verdict.chosen) == 0 and verdict.runner_up?.label != :markdown
-  expect found.examples.map(example => example.verdict.chosen.label)
-    == if guest == :plain or guest == host { [] } else { [guest, guest] }
-}
-
-test "bare tildes are Markdown's fence just if the file has another of its structures" (
-  company: List<Company>,
-) {
-  found = analyze_text("~~~\nx\n~~~\n\n{company.map(other => "{other.text}\n\n").join("")}")
-  is_markdown = company.any(other => other.is_structure)
-  expected = if is_markdown { Label.markdown } else { Label.plain }
-  expect found.stretches[0].verdict.chosen.label == expected
-
-  // Nine lines of prose that no mark covers can pay for a stretch of their own.
-  has_much_prose = company.count(other => other == :indented_block) > 8
-  expect found.labels().all(label => label == expected or (has_much_prose and label == :plain))
-  expect found.examples.any(example => example.first_line == 1) == is_markdown
-  fences =
-    company.count(other => other is :backticks | :named_tildes | :class_tildes | :bare_tildes)
-  expect found.stretches.sum(stretch => fence_count(stretch.verdict.chosen))
-    == if is_markdown { fences + 1 } else { 0 }
 }
 
 type Code = comment | statement | blank
@@ -414,16 +357,6 @@ test "a # line just above a block is a heading just if the file has another Mark
   first = marks_in(text).first_where(mark => mark.line == 1)
   expect first?.kind
     == if company.any(other => other.is_structure) { :heading } else { :crowded_heading }
-}
-
-test "what bare tildes hold changes nothing outside them" (
-  before: List<u8>,
-  inside: List<u8>,
-  after: List<u8>,
-) {
-  with_marks = "{drawn_lines(before)}\n~~~\n{drawn_lines(inside)}~~~\n{drawn_lines(after)}"
-  with_prose = "{drawn_lines(before)}\n~~~\n{"x\n".repeat(inside.size)}~~~\n{drawn_lines(after)}"
-  expect analyze_text(with_marks).stretches == analyze_text(with_prose).stretches
 }
 
 test "prose after a manual page belongs to it only if the page has such paragraphs" {

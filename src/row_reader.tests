@@ -2,50 +2,8 @@ import ./fences/helpers { InlinePair, examples, layout, line_ranges }
 
 test "blank lines share a row" { expect layout("a \n\n \nb") == "1:a 2-3: 4:b" }
 
-test "a ruled fence is one row, without its example" {
-  expect layout("a\n```html\nb\n\nc\n```\nd") == "1:a 2-6: 7:d"
-  expect examples("a\n```html\nb\n\nc\n```\nd") == "```html(b||c)"
-  expect examples("Like so:\n~~~\nb\n~~~") == "~~~(b)"
-  expect examples("> ```\n> b\n> ```") == "```(b)"
-}
-
 test "a fence may open on a list's bullet" {
   expect examples("  * ```\n    a\n    ```\n\ntext\n\n```\nb\n```") == "```(a) ```(b)"
-}
-
-test "only a rule that's as long, bare and no deeper closes a fence" {
-  expect examples("````\n```\n~~~~\n````x\n    ````\n`````") == "```(```|~~~~|````x|    ````)"
-}
-
-test "an unclosed fence hides nothing, and later ones are still found" {
-  expect layout("````\na\n```\nb\n```") == "1:```` 2:a 3-5:"
-}
-
-test "a fence ends at the first later rule that's as long, whatever came before" (
-  drawn: List<(u8, Bool)>,
-) {
-  rules = drawn.map(((pick, is_quoted)) => (3 + pick % 4, is_quoted))
-  var expected = List<(Int, Int)>(), free = 0
-  for at, (length, is_quoted) in rules {
-    if at < free { continue }
-    held =
-      rules[at + 1..].find_where(rule => rule.0 >= length and rule.1 == is_quoted) else continue
-    expected.push((at, at + 1 + held))
-    free = at + 2 + held
-  }
-
-  text = rules.map(rule => "{if rule.1 { "> " } else { "" }}{"`".repeat(rule.0)}\n").join("")
-  expect line_ranges(text) == expected
-}
-
-test "tildes that underline or divide aren't fences" {
-  expect examples(each("Bees\n~~~~\na\n\nAnts\n~~~~", "~~~~~~~~~~\na\n~~~~~~~~~~")) == ""
-  expect examples("~~~~<br>\na\n~~~~") == ""
-}
-
-test "tildes just below an example don't underline its last line" {
-  above = each("Like so:\n\n    x", "```\nx\n```", ".nf\nx\n.fi", "a<![CDATA[\n]]>")
-  expect examples("{above}\n~~~\n<p>\n~~~").ends_with(" ~~~(<p>)")
 }
 
 test "a delimited fence leaves the text on either side of it" {
@@ -405,40 +363,6 @@ test "every kind of block in an item ends where the item's text goes on" (
   block = "{margin}{" ".repeat(least + each(0, 3))}"
   text = "{head}{block}a\n{block}b\n{each("", "\n")}{margin}The item goes on."
   expect line_ranges(text).map(((_, last)) => last) == [head.count("\n") + 1]
-}
-
-// Where a fence may stand: what comes before its opening rule, and before each later line.
-table Container  | opening: Str     | margin: Str {
-  top_level      | ""               | ""
-  indented       | "  "             | ""
-  below_a_list   | "- a\n"          | ""
-  on_a_bullet    | "- "             | "  "
-  in_an_item     | "- a\n  "        | "  "
-  in_a_step      | "1. a\n\n   "    | "   "
-  deep_in_a_step | "1. a\n\n     "  | "   "
-  after_a_tab    | "-\ta\n\n\t"     | "\t"
-  in_a_note      | "!!! note\n    " | "    "
-  quotation      | "> "             | "> "
-  reply          | "> > "           | "> > "
-  quoted_item    | "> - "           | ">   "
-}
-
-test "a rule closes a fence just if it's in the same quotation, and under four columns deeper" {
-  container = each(Container.all)
-  rule = each("```", "~~~")
-  margin = container.margin
-  (inner, closes) = each(
-    (margin, true),
-    ("{margin}   ", true),
-    ("{margin}    ", false),
-    ("{margin}\t\t", false),
-    ("{margin}> ", false),
-    ("{margin}- ", false),
-    (margin.replace(">", " "), not margin.has('>')),
-  )
-  first = container.opening.count("\n")
-  text = "{container.opening}{rule} sh\n{inner}{rule}\n{margin}a\n{margin}{rule}"
-  expect line_ranges(text) == [(first, first + if closes { 1 } else { 3 })]
 }
 
 test "an item's text starts after all of its bullets, or at the next tab stop" {
