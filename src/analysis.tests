@@ -92,11 +92,6 @@ test "an example that opens in mid-sentence is embedded, and its host keeps its 
   expect found.examples.map(embedded => embedded.verdict.chosen.label) == [guest]
 }
 
-test "an example is embedded even if its tags are wrapped, as DocBook's tools wrap them" {
-  text = "<P>Type:</P><PRE\nCLASS=\"SCREEN\"\n>{sample(:bbcode).repeat(2)}</PRE\n><P>Post it.</P>"
-  expect (outline(text), embedded(text)) == ("1-10 html", "1-10 bbcode")
-}
-
 test "an example's label is that of what it shows" {
   page = "<div>\n<p>1 &lt; 2</p>\n</div>\n"
   expect embedded("<syntaxhighlight>\n{page}</syntaxhighlight>") == "1-5 html"

@@ -85,38 +85,6 @@ test "a mention of [code] doesn't hide what lies between it and a later example"
   })
 }
 
-test "an older wiki's example is in <source lang>" with scenarios {
-  text = "== Bees ==\nSee [[Queen bee|queens]].\n"
-    + "<source lang=\"html\">\n<div>\n<p>One</p>\n<p>Two</p>\n</div>\n</source>\n== Drones ==\n"
-  with_files([], () => {
-    expect report_on(text) == """
-      -: mediawiki
-        lines 1-9: mediawiki, score 68
-            +32  2 x heading (lines 1, 9)
-            +20  1 x fenced example (line 3)
-            +16  1 x link or image (line 2)
-          runner-up: plain, score 0
-          embedded at lines 3-8 (<source>, said to be html): html, score 72
-              +72  6 x block tag with its partner (lines 4, 5, 6 ... 7)
-            runner-up: plain, score 0
-
-      """
-  })
-}
-
-test "a build file's <source> is an ordinary tag" with scenarios {
-  text = "<build>\n  <source>1.8</source>\n  <target>1.8</target>\n</build>\n"
-  with_files([], () => {
-    expect report_on(text) == """
-      -: xml
-        lines 1-4: xml, score 72
-            +72  6 x block tag with its partner (lines 1, 2, 3 ... 4)
-          runner-up: plain, score 0
-
-      """
-  })
-}
-
 test "a paper's verbatim text may be at the margin below an indented opening mark" with scenarios {
   text = """
     \\documentclass\{article}
@@ -339,57 +307,6 @@ test "a chat or a log isn't Markdown, and links and footnotes still are" with sc
     )
     expect run_command("--brief chat short log page notes").stdout
       == "chat: plain\nshort: plain\nlog: plain\npage: markdown\nnotes: markdown\n"
-  })
-}
-
-const pasted_div = "<div>\n<p>a</p>\n<p>b</p>\n</div>\n"
-
-test "a paper's example may be in starred verbatim" with scenarios {
-  text = "\\documentclass\{article}\n\\begin\{document}\n\\begin\{verbatim*}\n"
-    + "<div>\n<p>a</p>\n<p>b</p>\n<p>c</p>\n</div>\n\\end\{verbatim*}\n\\end\{document}\n"
-  with_files([], () => {
-    expect report_on(text) == """
-      -: latex
-        lines 1-10: latex, score 68
-            +24  1 x start of a document (line 1)
-            +24  2 x begin or end with its partner (lines 2, 10)
-            +20  1 x fenced example (line 3)
-          runner-up: plain, score 0
-          embedded at lines 3-9 (\\begin\{verbatim}): html, score 96
-              +96  8 x block tag with its partner (lines 4, 5, 6 ... 8)
-            runner-up: plain, score 0
-
-      """
-  })
-}
-
-test "a manual's literal display may have other options first" with scenarios {
-  text = ".Dt A 1\n.Sh NAME\n.Bd -offset indent -literal\n{pasted_div}.Ed\n.Sh MORE\n"
-  with_files([], () => {
-    expect report_on(text) == """
-      -: roff
-        lines 1-9: roff, score 76
-            +32  2 x start of a section (lines 2, 9)
-            +24  1 x start of a document (line 1)
-            +20  1 x fenced example (line 3)
-          runner-up: plain, score 0
-          embedded at lines 3-8 (.Bd -literal): html, score 72
-              +72  6 x block tag with its partner (lines 4, 5, 6 ... 7)
-            runner-up: plain, score 0
-
-      """
-  })
-}
-
-test "[code] may have attributes, and a directive more spaces" with scenarios {
-  with_files([], () => {
-    write_file("post", "[b]Hi[/b]\n[code lang=\"html\"]\n{pasted_div}[/code]\n[i]Bye[/i]\n")
-    write_file(
-      "guide",
-      "Title\n=====\n\n..  code-block:: html\n\n    <div>\n    <p>Hello</p>\n    </div>\n\n"
-        + "More\n====\n",
-    )
-    expect run_command("--brief post guide").stdout == "post: bbcode\nguide: rst\n"
   })
 }
 

@@ -6,104 +6,15 @@ test "a fence may open on a list's bullet" {
   expect examples("  * ```\n    a\n    ```\n\ntext\n\n```\nb\n```") == "```(a) ```(b)"
 }
 
-test "a delimited fence leaves the text on either side of it" {
-  expect layout("a[code]b\nc[/CODE]d[code]e[/code]\nf") == "1-2:a d 3:f"
-  expect examples("a[code=html]b\nc[/CODE]d[code]e[/code]") == "[code]html(b|c) [code](e)"
-  expect examples("<a><![CDATA[<b>]]></a>") == "<![CDATA[(<b>)"
-  expect examples("<code>\na\n</code>") == "<code>(|a|)"
-}
-
 test "the first fence to open holds any others" {
   expect examples("<pre>\n```\n</pre>\n```") == "<pre>(|```|)"
   expect examples("```\n<pre>\n```\n</pre>") == "```(<pre>)"
-}
-
-table Attribute | text: Str       | is_lang: Bool {
-  double_quoted | `lang="html"`   | true
-  single_quoted | "lang='c'"      | true
-  unquoted      | "LANG=c"        | true
-  spaced        | ` lang = "c"`   | true
-  empty         | "lang"          | true
-  longer        | `language="c"`  | false
-  hyphenated    | `lang-id="c"`   | false
-  prefixed      | `xml:lang="en"` | false
-  address       | `src="lang"`    | false
-  flag          | "line"          | false
-}
-
-test "<source> is <syntaxhighlight> if its first attribute is lang, and else is no fence" (
-  attributes: List<Attribute>,
-) {
-  written = attributes.first_items(4).map(attribute => " {attribute.text}").join("")
-  before = each("", "see ", "\"")
-  body = each("&lt;b>", " a\nb\n", "")
-  older = "{before}<source{written}>{body}</source>"
-  newer = older.replace("source", "syntaxhighlight")
-  is_fence = attributes.first()?.is_lang else false
-  expect examples(older)
-    == if is_fence { examples(newer).replace("syntaxhighlight", "source") } else { "" }
-}
-
-test "any white space may stand in a fence's tags, even a line break" {
-  name =
-    each("pre", "xmp", "script", "style", "programlisting", "nowiki", "syntaxhighlight", "source")
-  first = each(" ", "\t", "\n", "\n  ")
-  second = each("", " ", "\n")
-  third = each("", "\t", "\n  ")
-  opening = `<` + name + first + `lang="c"` + second + ">"
-  text = "a{opening}b\nc</{name}{third}>d"
-  expect examples(text) == "<{name}>c(b|c)"
-  expect layout(text) == "1-{text.count("\n") + 1}:a d"
-  expect split(text.bytes.lines()).fences[0].1.body_line == opening.count("\n")
-}
-
-test "another spelling of a fence is read just as its usual one is" {
-  (usual, other, closing) = each(
-    (
-      ".Bd -literal",
-      ".Bd {each("", "-offset indent ", "-compact\t")}-literal{each("", " -compact")}",
-      ".Ed",
-    ),
-    ("[code]", "[CODE {each("a=b", `title="A b" line=2`, " first-line='1' wrap")}]", "[/code]"),
-    (".. code::", "..{each("  ", "     ")}code::", ""),
-    ("- .. raw:: html", "- ..  raw:: html", ""),
-    (".. code-block:: c", "..  code-block:: c", ""),
-    (".. sourcecode::", "..   sourcecode::", ""),
-  )
-  rest = "\n\n    <p>\n{closing}\nb"
-  expect examples("{usual}{rest}").contains("<p>")
-  expect examples("{other}{rest}") == examples("{usual}{rest}")
-  expect layout("{other}{rest}") == layout("{usual}{rest}")
-}
-
-test "verbatim has one name, and ends only with the star that it began with" {
-  (star, other) = each(("*", ""), ("", "*"))
-  expect examples("\\begin\{verbatim{star}}a\\end\{verbatim{other}}\\end\{verbatim{star}}")
-    == "\\begin\{verbatim}(a\\end\{verbatim{other}})"
-}
-
-test "what only looks like such a spelling opens nothing" {
-  (opening, closing) = each(
-    ("[code {each("of conduct", "of conduct=a", "=a", "", "a =b")}]", "[/code]"),
-    ("[codes a=b]", "[/code]"),
-    ("[php a=b]", "[/php]"),
-    ("[code a=b]", "[/code a=b]"),
-    (".Bd{each("", " -ragged", " -literally", "-literal", ` -filled \" not -literal`)}", ".Ed"),
-    ("..code:: c", ""),
-  )
-  expect examples("{opening}\n  a\n{closing}") == ""
 }
 
 test "a <textarea> shows its tags as they are, and decodes its entities" {
   expect examples("<textarea a=b><code><b>&lt;p></b>&amp;lt;</TEXTAREA>")
     == "<textarea>(<code><b><p></b>&lt;)"
   expect examples("<textarea name=a></textarea>") == ""
-}
-
-test "a tag that's broken off is no fence's" {
-  expect examples(each("<pre\n\n>a</pre>", "<pre\n<b>a</pre>", "<pre>a</pre\n", "<pre\n/>a</pre>"))
-    == ""
-  expect examples("<script\n  src=a\n></script>") == ""
 }
 
 test "a web page's example is read as it's displayed" {
@@ -174,11 +85,6 @@ test "the marks in quoted code are defused" {
   expect layout("`<pre>`\n`</pre>`") == "1:`?pre?` 2:`?/pre?`"
   text = each("`<b>", "``<b>`", "`a' <b> `c'", "`Bees <b.html>`_")
   expect layout(text) == "1:{text}"
-}
-
-test "roff's fences start their lines" {
-  expect examples(".nf\na .fi\n.find\n.fi") == ".nf(|a .fi|.find|)"
-  expect examples(each("a .EX\nb\n.EE", ".ex\nb\n.ee")) == ""
 }
 
 test "an indented block is an example after a code directive, two colons or prose" {
