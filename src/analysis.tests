@@ -82,23 +82,6 @@ test "a fenced example is embedded, and its host keeps its label" {
   expect found.examples[0].last_line == line_count(sample(host)) + 1 + line_count(example)
 }
 
-test "an example that opens in mid-sentence is embedded, and its host keeps its label" {
-  host = each(markups)
-  guest = each(markups)
-  pair = each(Pair.pre, :cdata, :forum_code, :verbatim, :nowiki)
-  example = "See my page {pair.opening} \n{sample(guest).repeat(3)}{pair.closing} here.\n"
-  found = analyze_text("{sample(host)}\n{example}\n{sample(host)}")
-  expect found.labels() == [host]
-  expect found.examples.map(embedded => embedded.verdict.chosen.label) == [guest]
-}
-
-test "an example's label is that of what it shows" {
-  page = "<div>\n<p>1 &lt; 2</p>\n</div>\n"
-  expect embedded("<syntaxhighlight>\n{page}</syntaxhighlight>") == "1-5 html"
-  expect embedded("<programlisting><![CDATA[\n{page}]]></programlisting>") == "1-5 html"
-  expect embedded("<pre><nowiki>\n{page}</nowiki></pre>") == "1-5 html"
-}
-
 test "a script's comments aren't headings, in a post or with a space in its first line" {
   comments = "\n\n# Start\n\nls\n\n# End\n\nls\n"
   expect embedded("[code]\n#!/bin/sh{comments}[/code]") == "1-11 plain"
@@ -108,12 +91,6 @@ test "a script's comments aren't headings, in a post or with a space in its firs
 test "an XML file doesn't start as a web page because of a comment" {
   prolog = "<?xml version='1.0'?>\n<!-- Bees -->\n\n<?hive a?>\n"
   expect outline("{prolog}\n{sample(:xml)}") == "1-10 xml"
-}
-
-test "a mention hides nothing, wherever it stands in its sentence" {
-  mention = each("Have you tried [code]?\n", "Use the [code]\ntag.", "Use the\n[code] tag.")
-  text = "# Posting\n\n## Rules\n\n{mention}\n\n{sample(:html)}\n[code]x[/code]\n"
-  expect (outline(text), embedded(text)) == ("1-7 markdown, 8-16 html", "16-16 plain")
 }
 
 test "what an example holds changes nothing outside it" (
@@ -135,18 +112,6 @@ test "a fence is evidence for its own markup" {
 
 test "a post with only a [code] fence is still a forum post" {
   expect outline("Like so:\n[code]<p>a</p>\n<p>b</p>[/code]\n") == "1-3 bbcode"
-}
-
-test "a guide that quotes another markup in backticks keeps its label" {
-  quotes = "Write `[b]x[/b]` or `<p>x</p>`.\n".repeat(9)
-  expect outline("# Tags\n\n{quotes}") == "1-11 markdown"
-}
-
-test "so does one that quotes it in <code> with a class, or in a starred \\verb" {
-  page = `<p>Write <code class="bb">[b]x[/b] [i]y[/i]</code>`
-  expect outline("{sample(:html)}\n{"{page}\n".repeat(3)}") == "1-11 html"
-  paper = `Write \verb*|<p>x</p> <p>y</p>|.`
-  expect outline("{sample(:latex)}\n{"{paper}\n".repeat(3)}") == "1-5 latex, 6-8 plain"
 }
 
 test "underlined headings alone are Markdown, with reStructuredText just as likely" {

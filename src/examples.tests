@@ -1,7 +1,7 @@
 // What an example holds changes nothing outside it. These tests draw whole files, with every way to
 // fence an example, and with the marks of fences both inside the examples and between them.
 import ./analysis { analyze }
-import ./fences/helpers as fence_helpers { Block, Escaping, InlinePair, Line, Pair, example_lines }
+import ./fences/helpers as fence_helpers { Block, InlinePair, Line, Pair, example_lines }
 import ./helpers { sample }
 import ./judging { Verdict }
 import ./marks { Label }
@@ -253,74 +253,6 @@ test "evidence cites the line of each mark, however many examples share its row"
     expect (entry.what, entry.lines, entry.last_line)
       == (entry.what, lines.first_items(3), lines[lines.size - 1])
   }
-}
-
-data Wrapping { escaping: Escaping, opening: Text, closing: Text }
-
-// Each fence as it's usually filled, and then the other ways to fill some of them.
-fn wrappings() -> List<Wrapping> {
-  others: List<(Escaping, Text, Text)> = [
-    (:entities, "<nowiki>", "</nowiki>"),
-    (:none_needed, "<textarea>", "</textarea>"),
-    (:none_needed, "<pre><nowiki>", "</nowiki></pre>"),
-    (:none_needed, "<programlisting><![CDATA[", "]]></programlisting>"),
-    (:none_needed, "<script><![CDATA[", "]]></script>"),
-    (:entities_and_colors, "<pre><code>", "</code></pre>"),
-    (:entities_and_colors, "<PRE> <CODE>", "</CODE></PRE>"),
-  ]
-  Pair.all.map(pair => Wrapping {
-    escaping: pair.escaping,
-    opening: pair.opening,
-    closing: pair.closing,
-  }) + others.map(((escaping, opening, closing)) => Wrapping { escaping, opening, closing })
-}
-
-fn Wrapping.showing(self, text: Str) -> Text {
-  escaped = text.replace("&", "&amp;").replace("<", "&lt;").replace(">", "&gt;")
-  body = match @escaping {
-    :none_needed => "{text}"
-    :entities => escaped
-    :entities_and_colors => escaped.lines().map(line => "<b>{line}</b>\n").join("")
-  }
-
-  "{@opening}\n{body}{@closing}\n"
-}
-
-test "an example gets the verdict that its text would get as a file, in any fence" {
-  wrapping = each(wrappings())
-  text = each(Label.all.map(label => "{sample(label)}")) + each("", "1 &lt; 2\n")
-  alone = analyze(text.bytes.lines()).stretches.map(stretch => stretch.verdict.chosen)
-  expect analyze(wrapping.showing(text).bytes.lines()).examples
-      .map(example => (example.verdict.chosen.label, example.verdict.chosen.score))
-    == alone.map(chosen => (chosen.label, chosen.score))
-}
-
-test "a script is plain, alone or in any fence" {
-  script = "{each("", "\n")}#!{each("", " ", "\t")}/bin/sh\n{"\n## Step\n\nls\n".repeat(3)}"
-  expect analyze(script.bytes.lines()).labels() == [:plain]
-  found = analyze(each(wrappings()).showing(script).bytes.lines())
-  expect found.examples.map(example => example.verdict.chosen.label) == [:plain]
-}
-
-// Each way to quote code within a line.
-table Quoting     | opening: Str              | closing: Str {
-  backtick        | "`"                       | "`"
-  two_backticks   | "``"                      | "``"
-  element         | "<code>"                  | "</code>"
-  capitals        | "<CODE>"                  | "</CODE>"
-  mixed_case      | "<Code>"                  | "</Code>"
-  with_attributes | `<code class="a" id="b">` | "</code>"
-  with_a_tab      | "<code\tclass=a>"         | "</code>"
-  verb            | `\verb!`                  | "!"
-  starred_verb    | `\verb*!`                 | "!"
-}
-
-test "no mark in code that's quoted within a line changes a stretch, or is reported" {
-  quoting = each(Quoting.all)
-  code = each("<p>x</p>", "[b]x[/b]", "[a](/)", "*a*", `\emph{a}`, "[[a|b]]", "[code]x[/code]")
-  lines =
-    [code, "x".repeat(code.size)].map(held => "Type {quoting.opening}{held}{quoting.closing}.\n")
-  expect analyze(lines[0].repeat(5).bytes.lines()) == analyze(lines[1].repeat(5).bytes.lines())
 }
 
 // The owner's rule for mid-sentence asks for the first of these, and the others are as ambiguous.

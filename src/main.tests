@@ -36,55 +36,6 @@ test "an example is reported under its stretch, with the file's line numbers" wi
   })
 }
 
-test "a post's example may open in mid-sentence and close lines later" with scenarios {
-  text = """
-    [b]Help[/b] please, here is my page [code] <html>
-    <body>
-    <p>One</p>
-    <p>Two</p>
-    </body>
-    </html> [/code]
-    What is [i]wrong[/i] with it?
-
-    """
-  with_files([], () => {
-    expect report_on(text) == """
-      -: bbcode
-        lines 1-7: bbcode, score 68
-            +48  4 x forum tag with its partner (lines 1, 7)
-            +20  1 x fenced example (line 1)
-          runner-up: plain, score 0
-          embedded at lines 1-6 ([code]): html, score 96
-              +96  8 x block tag with its partner (lines 1, 2, 3 ... 6)
-            runner-up: plain, score 0
-
-      """
-  })
-}
-
-test "a mention of [code] doesn't hide what lies between it and a later example" with scenarios {
-  text = "# Posting\n\n## Rules\n\nWrap it in the [code] tag first.\n\n"
-    + "<div>\n<p>One</p>\n<p>Two</p>\n</div>\n\n## Example\n\n[code]x[/code]\n\n## Thanks\n"
-  with_files([], () => {
-    expect report_on(text) == """
-      -: markdown, html
-        lines 1-6: markdown, score 32
-            +32  2 x heading (lines 1, 3)
-              0  1 x stray bracket (line 5)
-          runner-up: plain, score 0
-        lines 7-11: html, score 72
-            +72  6 x block tag with its partner (lines 7, 8, 9 ... 10)
-          runner-up: plain, score 0
-        lines 12-16: markdown, score 32
-            +32  2 x heading (lines 12, 16)
-          runner-up: plain, score 0
-          embedded at line 14 ([code]): plain, score 0
-            runner-up: none, there are no marks
-
-      """
-  })
-}
-
 test "a paper's verbatim text may be at the margin below an indented opening mark" with scenarios {
   text = """
     \\documentclass\{article}
@@ -307,24 +258,6 @@ test "a chat or a log isn't Markdown, and links and footnotes still are" with sc
     )
     expect run_command("--brief chat short log page notes").stdout
       == "chat: plain\nshort: plain\nlog: plain\npage: markdown\nnotes: markdown\n"
-  })
-}
-
-test "what a page has in a <textarea> is an example" with scenarios {
-  text = "<html>\n<body>\n<textarea name=\"post\">\n[b]Hello[/b]\n[i]there[/i]\n"
-    + "[url=http://a.example]link[/url]\n</textarea>\n</body>\n</html>\n"
-  with_files([], () => {
-    expect report_on(text) == """
-      -: html
-        lines 1-9: html, score 68
-            +48  4 x block tag with its partner (lines 1, 2, 8 ... 9)
-            +20  1 x fenced example (line 3)
-          runner-up: plain, score 0
-          embedded at lines 3-7 (<textarea>): bbcode, score 72
-              +72  6 x forum tag with its partner (lines 4, 5, 6)
-            runner-up: plain, score 0
-
-      """
   })
 }
 

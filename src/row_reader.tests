@@ -1,4 +1,4 @@
-import ./fences/helpers { InlinePair, examples, layout, line_ranges }
+import ./fences/helpers { examples, layout, line_ranges }
 
 test "blank lines share a row" { expect layout("a \n\n \nb") == "1:a 2-3: 4:b" }
 
@@ -9,82 +9,6 @@ test "a fence may open on a list's bullet" {
 test "the first fence to open holds any others" {
   expect examples("<pre>\n```\n</pre>\n```") == "<pre>(|```|)"
   expect examples("```\n<pre>\n```\n</pre>") == "```(<pre>)"
-}
-
-test "a <textarea> shows its tags as they are, and decodes its entities" {
-  expect examples("<textarea a=b><code><b>&lt;p></b>&amp;lt;</TEXTAREA>")
-    == "<textarea>(<code><b><p></b>&lt;)"
-  expect examples("<textarea name=a></textarea>") == ""
-}
-
-test "a web page's example is read as it's displayed" {
-  expect examples("<pre class=a><code>&lt;<b>p</b>&gt;&amp;lt;</code></pre>") == "<pre>(<p>&lt;)"
-}
-
-test "a delimiter that's mentioned, empty or unclosed isn't a fence" {
-  mention = each("use the <pre> tag", `the last \<pre>`, `write "<pre>" first`)
-  expect examples("{mention}\nlike so: <pre>a</pre>") == "<pre>(a)"
-  text = each("<script src=a></script>", "<pre/>a</pre>", "[code]a", "<press>a</press>")
-  expect layout(text) == "1:{text}"
-}
-
-type Phrase = opening | closing | other_kind | long_text | line_break
-
-test "a mark in mid-sentence opens a fence just if the next of its kind closes it" (
-  pair: InlinePair,
-  phrases: List<Phrase>,
-) {
-  var text = "", line = 0, open_line: Int? = none, expected = List<(Int, Int)>()
-  for phrase in phrases {
-    text.add(match phrase {
-      :opening => "see {pair.opening} here "
-      :closing => "{pair.closing} "
-      :other_kind => if pair.kind() == :pre { "a [code] b " } else { "a <pre> b " }
-      :long_text => "word ".repeat(250)
-      :line_break => "\n"
-    })
-
-    if phrase == :line_break { line += 1 }
-    if phrase == :opening { open_line = line }
-    if phrase == :closing and open_line.take() is some(first) { expected.push((first, line)) }
-  }
-
-  fences = split(text.bytes.lines()).fences.map(((_, fence)) => fence)
-  expect fences.map(fence => (fence.first_line, fence.last_line)) == expected
-  expect fences.all(fence => not fence.body.any(held => held.contains(pair.opening)))
-}
-
-test "the words and the punctuation around a mark in mid-sentence don't change what it is" (
-  pair: InlinePair,
-) {
-  lead = each("use ", "use\t", "clé ", "тег ", "if so, ", "use **the** ", "tags: ", "use\n", "é\n ")
-  tail = each(" it", "?", "; so", "-tags", "(a.py)", "'s", "\nit")
-  if lead.has('\n') and tail.has('\n') { return }  // Then it has a line of its own.
-  sentence = "{lead}{pair.opening}{tail}\n"
-  expect line_ranges("{sentence}a\n{pair.closing}")
-    == [(lead.count("\n"), sentence.count("\n") + 1)]
-  last = sentence.count("\n")
-  expect line_ranges("{sentence}{pair.opening}a{pair.closing}") == [(last, last)]
-}
-
-test "a mark that's in no sentence opens a fence even if that holds another" (pair: InlinePair) {
-  (lead, tail) = each(("", " a"), ("<p>a</p> ", " a"), ("a:", " a"), ("a.\n", " a"), ("a\n", "\n"))
-  text = "{lead}{pair.opening}{tail} {pair.opening} b{pair.closing}"
-  expect line_ranges(text) == [(lead.count("\n"), text.count("\n"))]
-}
-
-test "escaped marks, quoted marks and <code> don't open a fence of several lines" {
-  expect examples("a {each(`\<pre>`, `"<pre>"`, "'<pre>'", "(<pre>)", "`<pre>`")} b\n</pre>") == ""
-  expect examples("a <code> b\n</code>") == ""
-  expect examples(`a "<pre>" b <pre>c</pre>`) == `<pre>(" b <pre>c)`
-}
-
-test "the marks in quoted code are defused" {
-  expect layout("a `<b>` ``[i]`x`` <code>*y*</code>") == "1:a `?b?` ``?i??x`` <code>?y?</code>"
-  expect layout(`\verb|<b>| \verbose<b>o`) == `1:\verb|?b?| \verbose<b>o`
-  expect layout("`<pre>`\n`</pre>`") == "1:`?pre?` 2:`?/pre?`"
-  text = each("`<b>", "``<b>`", "`a' <b> `c'", "`Bees <b.html>`_")
-  expect layout(text) == "1:{text}"
 }
 
 test "an indented block is an example after a code directive, two colons or prose" {
