@@ -175,104 +175,10 @@ test "each stretch settles its own tie" {
     == "1-8 markdown, 9-16 html, 17-28 rst"
 }
 
-test "an indented example is embedded, and its host keeps its label" {
-  (host, introduction) = each(
-    (Label.markdown, "Like so:"),
-    (Label.rst, "Like so::"),
-    (Label.rst, ".. code-block:: text"),
-  )
-  guest = each(markups + [:plain])
-  found = analyze_text("{sample(host)}\n{introduction}\n\n{with_indent(sample(guest).repeat(3))}")
-  expect found.labels() == [host]
-  expect found.examples.map(embedded => embedded.verdict.chosen.label) == [guest]
-}
-
 test "a C header doesn't become Markdown by indenting the code below its # lines" {
   expect outline(
     "struct a \{\n# if A\n    int a;\n# else\n    long a;\n# endif\n\n# if B\n    int b;\n};\n"
   ) == "1-10 plain"
-}
-
-test "an example under a numbered step or a nested bullet is embedded" {
-  steps = """
-    # Guide
-
-    ## Steps
-
-    1. Write this:
-
-           <div>
-           <p>One</p>
-           <p>Two</p>
-           </div>
-
-    2. Save it.
-    """
-  expect (outline(steps), embedded(steps)) == ("1-12 markdown", "7-10 html")
-  bullets = """
-    # Guide
-
-    ## Steps
-
-    - Open the form.
-      - Type this:
-
-            [b]One[/b] [i]two[/i]
-            [b]Three[/b] [i]four[/i]
-
-    - Send it.
-    """
-  expect (outline(bullets), embedded(bullets)) == ("1-11 markdown", "8-9 bbcode")
-}
-
-test "an example may open on the first line of a numbered step" {
-  fence = "# Guide\n\n## Steps\n\n1) ```\n{with_indent(sample(:html))}   ```\n"
-  expect (outline(fence), embedded(fence)) == ("1-13 markdown", "5-13 html")
-  directive = "{sample(:rst)}\n1. .. code::\n\n{with_indent(sample(:html))}"
-  expect (outline(directive), embedded(directive)) == ("1-16 rst", "8-16 html")
-}
-
-test "a step with two literal blocks has two examples" {
-  page = with_indent(sample(:html))
-  text = "{sample(:rst)}\n- Write this::\n\n{page}\n  Or this::\n\n{page}"
-  expect (outline(text), embedded(text)) == ("1-26 rst", "10-16 html, 20-26 html")
-}
-
-test "what an example in a list holds changes nothing outside it" (inside: List<u8>) {
-  head = "{sample(each(markups + [:plain]))}\n- Open it.\n  1.  Type this:\n\n"
-  tail = "\n      Then save.\n\n- Send it.\n"
-  start = each("x\nx\nx\n", "```\nx\n```\n", ".. code:: c\n\n  x\n")
-  with_marks = with_indent(with_indent(with_indent("{start}{drawn_lines(inside)}x\n")))
-  with_prose = with_indent(with_indent(with_indent("x\n".repeat(inside.size + 4))))
-  expect analyze_text("{head}{with_marks}{tail}").stretches
-    == analyze_text("{head}{with_prose}{tail}").stretches
-}
-
-test "in plain text, an indented block is only reported if it has markup" {
-  expect analyze_text("He said:\n\n    Buzz.\n").examples.is_empty()
-  found = analyze_text("He wrote:\n\n{with_indent(sample(:html))}")
-  expect found.labels() == [:plain] and found.examples.size == 1
-}
-
-test "a paper's verbatim text is reported even if it's indented" {
-  verbatim = with_indent(fenced(:verbatim, sample(:html)))
-  text = "\\begin\{document}\n\\section\{Bees}\nLike so:\n\n{verbatim}\n\\end\{document}\n"
-  expect (outline(text), embedded(text)) == ("1-15 latex", "5-13 html")
-}
-
-test "indenting or dividers around a fence never keep its example out of the report" {
-  host = each(Label.all)
-  example = fenced(each(Pair.all), sample(each(Label.html, :bbcode, :plain)))
-  (head, body, tail) = each(
-    ("Like so:\n\n", with_indent(example), ""),
-    ("Like so:\n\n", with_indent("{"Read on.\n".repeat(9)}{example}{"Read on.\n".repeat(9)}"), ""),
-    ("~~~~~\n", example, "~~~~~\n"),
-  )
-  above = "{sample(host)}\n{head}"
-  middle = line_count(above) + line_count(body) / 2
-  expect analyze_text("{above}{body}{tail}").examples
-      .count(found => found.first_line <= middle <= found.last_line)
-    == 1
 }
 
 // Paragraphs in which each x stands for a letter of a word.

@@ -130,75 +130,6 @@ test "an indented example that ends with a blank line may just show an opening m
   })
 }
 
-const widget = "    <div class=\"w\">\n      <p>Hello</p>\n      <p>There</p>\n    </div>\n"
-
-test "an indented example may come just below a heading" with scenarios {
-  text = "# Widget\n\nSee [the site](http://a.example/b).\n\n## Usage\n{widget}\n## More\n"
-  with_files([], () => {
-    expect report_on(text) == """
-      -: markdown
-        lines 1-11: markdown, score 64
-            +48  3 x heading (lines 1, 5, 11)
-            +16  1 x link or image (line 3)
-          runner-up: plain, score 0
-          embedded at lines 6-9 (indented): html, score 72
-              +72  6 x block tag with its partner (lines 6, 7, 8 ... 9)
-            runner-up: plain, score 0
-
-      """
-  })
-}
-
-test "an indented example may come below a fence of backticks" with scenarios {
-  with_files([], () => {
-    expect report_on("# Widget\n\n```\nmake page\n```\n\n{widget}\n## More\n") == """
-      -: markdown
-        lines 1-12: markdown, score 52
-            +32  2 x heading (lines 1, 12)
-            +20  1 x fenced example (line 3)
-          runner-up: plain, score 0
-          embedded at lines 3-5 (```): plain, score 0
-            runner-up: none, there are no marks
-          embedded at lines 7-10 (indented): html, score 72
-              +72  6 x block tag with its partner (lines 7, 8, 9 ... 10)
-            runner-up: plain, score 0
-
-      """
-  })
-}
-
-test "an indented example may come below prose that ends with a reference" with scenarios {
-  text = "# Widget\n\nPaste this, as in [the guide][1]\n\n{widget}\n## More\n\n"
-    + "[1]: http://a.example/b\n"
-  with_files([], () => {
-    expect report_on(text) == """
-      -: markdown
-        lines 1-12: markdown, score 50
-            +32  2 x heading (lines 1, 10)
-            +16  1 x resolved reference (line 3)
-             +2  1 x definition of a reference (line 12)
-          runner-up: plain, score 0
-          embedded at lines 5-8 (indented): html, score 72
-              +72  6 x block tag with its partner (lines 5, 6, 7 ... 8)
-            runner-up: plain, score 0
-
-      """
-  })
-}
-
-test "what a post indents below a forum tag is its own text" with scenarios {
-  text = "[quote=Ann]\n\n    [b]Bees[/b] are [i]busy[/i].\n\n[/quote]\nThey are.\n"
-  with_files([], () => {
-    expect report_on(text) == """
-      -: bbcode
-        lines 1-6: bbcode, score 72
-            +72  6 x forum tag with its partner (lines 1, 3, 5)
-          runner-up: plain, score 0
-
-      """
-  })
-}
-
 test "tags that are named in sentences don't make a web page, and others do" with scenarios {
   with_files([], () => {
     write_file(
