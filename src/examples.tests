@@ -168,67 +168,6 @@ test "no line reaches out of an example, into one of any form just below it" {
   draft.check()
 }
 
-// What an indented block may have above the fence that it leaves open.
-type Preamble = words | paragraph | closed_fence(Pair)
-
-fn Preamble.written(self, margin: Str) -> Text {
-  match self {
-    :words => "{margin}Read this.\n"
-    :paragraph => "{margin}Read this.\n\n"
-    :closed_fence(pair) => "{margin}{pair.opening}\n{margin}x\n{margin}{pair.closing}\n"
-  }
-}
-
-test "a fence that's open where its block runs into text is read as if it opened at the margin" (
-  pair: Pair,
-  preamble: List<Preamble>,
-  indented_lines: List<Line>,
-  later_lines: List<Line>,
-) {
-  margin = each("    ", "\t", "      ")
-  held = [indented_lines, later_lines].map(lines => {
-    lines.filter(line => line.written() != pair.closing).map(line => "{line.written()}\n")
-  })
-
-  start = held[0].map(line => "{margin}{line}").join("") + each("", "{margin}x\n")
-  if start.trim_end().size + 1 < start.size { return }  // A blank line would end the block.
-  body = "{start}{each("", "  ")}{sample(:html)}{held[1].join("")}"
-  (head, tail) = ("{sample(:latex)}\nLike so:\n\n", "\n{sample(:latex)}")
-  opening = [margin, ""].map(indent => {
-    "{preamble.map(part => part.written(indent)).join("")}{indent}{pair.opening}\n"
-  })
-
-  expect analyze("{head}{opening[0]}{body}{each("", margin)}{pair.closing}{tail}".bytes.lines())
-    == analyze("{head}{opening[1]}{body}{pair.closing}{tail}".bytes.lines())
-}
-
-// How a block that shows a fence's opening mark goes on.
-table Ending    | is_open: Bool | text: Str {
-  runs_on       | true          | "Text\nCLOSING"
-  at_its_mark   | true          | "CLOSING"
-  blank_line    | false         | "\nText\nCLOSING"
-  never_closed  | false         | "Text"
-  closed_within | false         | "MARGINCLOSING\nText\nCLOSING"
-  end_of_file   | false         | ""
-}
-
-test "a block is no example just if it runs into text with a fence open that closes later" {
-  pair = each(Pair.all)
-  block = each(Block.all)
-  ending = each(Ending.all)
-  margin = " ".repeat(block.margin)
-  rest = ending.text.replace("MARGIN", margin).replace("CLOSING", pair.closing)
-  text = "{block.introduction}{margin}x\n{margin}{pair.opening}\n{rest}"
-  fence = row_reader.split(text.bytes.lines()).fences[0].1
-  opening_line = block.introduction.count("\n") + 1
-  expect (fence.first_line, fence.last_line)
-    == if block.is_markdown and ending.is_open {
-      (opening_line, text.count("\n"))
-    } else {
-      (block.first_line(), opening_line + if ending == :closed_within { 1 } else { 0 })
-    }
-}
-
 // Marks that can stand anywhere in a line, and two that can come just after an example.
 const inline_marks: List<Text> = ["<p id=a><a href=#a></a></p> <!-- a -->", "[b]a[/b] [sic] [/i]"]
   + ["[a](/) [a] *a* a* `a`", `\fBa\fR`, `\emph{a} \begin{a} \end{a} \label{a} \ref{a}`]

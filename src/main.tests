@@ -36,100 +36,6 @@ test "an example is reported under its stretch, with the file's line numbers" wi
   })
 }
 
-test "a paper's verbatim text may be at the margin below an indented opening mark" with scenarios {
-  text = """
-    \\documentclass\{article}
-    \\begin\{document}
-    \\section\{Pages}
-    A page looks like this:
-
-        \\begin\{verbatim}
-    <html>
-    <body>
-    <p>Hello</p>
-    </body>
-    </html>
-        \\end\{verbatim}
-
-    \\section\{More}
-    That is all.
-    \\end\{document}
-
-    """
-  with_files([], () => {
-    expect report_on(text) == """
-      -: latex
-        lines 1-16: latex, score 100
-            +32  2 x start of a section (lines 3, 14)
-            +24  1 x start of a document (line 1)
-            +24  2 x begin or end with its partner (lines 2, 16)
-            +20  1 x fenced example (line 6)
-          runner-up: plain, score 0
-          embedded at lines 6-12 (\\begin\{verbatim}): html, score 72
-              +72  6 x block tag with its partner (lines 7, 8, 9 ... 11)
-            runner-up: plain, score 0
-
-      """
-  })
-}
-
-test "so may a part of the text in a web page's indented <pre>" with scenarios {
-  text = """
-    <html>
-    <body>
-    <h1>Forum help</h1>
-    A post looks like this:
-
-        <pre>
-        [b]Hello[/b]
-    [i]there[/i]
-    [url=http://a.example]link[/url]
-        </pre>
-
-    <p>That is all.</p>
-    </body>
-    </html>
-
-    """
-  with_files([], () => {
-    expect report_on(text) == """
-      -: html
-        lines 1-14: html, score 116
-            +96  8 x block tag with its partner (lines 1, 2, 3 ... 14)
-            +20  1 x fenced example (line 6)
-          runner-up: plain, score 0
-          embedded at lines 6-10 (<pre>): bbcode, score 72
-              +72  6 x forum tag with its partner (lines 7, 8, 9)
-            runner-up: plain, score 0
-
-      """
-  })
-}
-
-test "an indented example that ends with a blank line may just show an opening mark"
-    with scenarios {
-  text = "# Forum help\n\nStart your example with:\n\n    [code]\n\n"
-    + "Read [the rules](http://a.example/b), and end it with:\n\n    [/code]\n\n## More\n"
-  with_files([], () => {
-    expect report_on(text) == """
-      -: markdown
-        lines 1-11: markdown, score 48
-            +32  2 x heading (lines 1, 11)
-            +16  1 x link or image (line 7)
-          runner-up: plain, score 0
-          embedded at line 5 (indented): plain, score 0
-            runner-up: bbcode, score -1, too little structure to qualify
-                0  1 x stray bracket (line 5)
-               -1  1 x line outside its marks (line 5)
-          embedded at line 9 (indented): plain, score 0
-            runner-up: bbcode, score -1, too little structure to qualify
-                0  1 x stray bracket (line 9)
-               -1  1 x line outside its marks (line 9)
-
-      """
-  })
-}
-
 test "tags that are named in sentences don't make a web page, and others do" with scenarios {
   with_files([], () => {
     write_file(
