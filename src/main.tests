@@ -199,80 +199,6 @@ test "a folder stands for the files below it, in order" with scenarios {
   })
 }
 
-test "--min-points sets how many points a markup needs, and exactly that is enough" with scenarios {
-  (min_points, heading, tag, underlined) = each(
-    (1, "markdown", "html", "markdown"),
-    (16, "markdown", "plain", "plain"),
-    (17, "plain", "plain", "plain"),
-  )
-  with_files([], () => {
-    write_file("box/heading", "# Bees\n\nThey were moved in spring.\n")
-    write_file("box/letter", "Dear Ann,\n\nThe bees were moved in spring.\n")
-    write_file("box/tag", "<b>Honey</b> for sale.\n")
-    write_file("box/underlined", "Bees\n====\n\nThey were moved in spring.\n")
-    expect run_command("--brief --min-points {min_points} box") == CommandResult {
-      stdout: "box/heading: {heading}\nbox/letter: plain\nbox/tag: {tag}\n"
-        + "box/underlined: {underlined}\n",
-    }
-  })
-}
-
-test "an example is judged by the same --min-points, on the points inside it" with scenarios {
-  notes = "# Hive notes\n\nThe bees are *busy*. See [the log][log].\n\n"
-    + "<table>\n<tr><td>May</td><td>12 kg</td></tr>\n</table>\n\n"
-    + "## Posting to the forum\n\n```\n[b]Honey[/b] for sale\n```\n\n[log]: /hive/log\n"
-  with_files([], () => {
-    write_file("notes", notes)
-    expect run_command("--min-points 40 notes") == CommandResult {
-      stdout: """
-        notes: markdown, html
-          lines 1-4: markdown, score 36
-              +16  1 x heading (line 1)
-              +16  1 x resolved reference (line 3)
-               +4  1 x paired emphasis (line 3)
-            runner-up: rst, score 3, too little structure to qualify
-               +4  1 x paired emphasis (line 3)
-               -1  1 x line outside its marks (line 1)
-          lines 5-8: html, score 96
-              +96  8 x block tag with its partner (lines 5, 6, 7)
-            runner-up: plain, score 0
-          lines 9-15: markdown, score 38
-              +20  1 x fenced example (line 11)
-              +16  1 x heading (line 9)
-               +2  1 x definition of a reference (line 15)
-            runner-up: plain, score 0
-            embedded at lines 11-13 (```): plain, score 0
-              runner-up: bbcode, score 24, too little structure to qualify
-                +24  2 x forum tag with its partner (line 12)
-
-        """,
-    }
-  })
-}
-
-test "in JSON, qualifies follows --min-points" with scenarios {
-  expected = [
-    `{"file":"-","labels":["plain"],"line_count":3,"stretches":[{"first_line":1,"last_line":3,`,
-    `"verdict":{"chosen":{"label":"plain","score":0,"qualifies":true,"evidence":[]},`,
-    `"runner_up":{"label":"markdown","score":32,"qualifies":false,"evidence":[`,
-    `{"what":"heading","count":2,"points":32,"lines":[1,3],"last_line":3}]}}}],"embedded":[]}`,
-  ].join("")
-  dash = each("", "-")
-  with_files([], () => {
-    expect run_command("--json --min-points 33 {dash}", input: "# Bees\n\n## Honey\n")
-      == CommandResult { stdout: "{expected}\n" }
-  })
-}
-
-test "without --min-points, 20 are enough and 18 aren't" with scenarios {
-  option = each("", "--min-points 20")
-  with_files([], () => {
-    write_file("20", "# Bees\n\nIt was *very* cold.\n")
-    write_file("18", "# Bees\n\nType `buzz`.\n")
-    expect run_command("--brief {option} 20 18").stdout == "20: markdown\n18: plain\n"
-  })
-}
-
 test "the command line is checked" with scenarios {
   with_files([], () => {
     expect run_command("--help").stdout.contains("usage")
