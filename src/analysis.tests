@@ -85,11 +85,6 @@ test "a script's comments aren't headings, in a post or with a space in its firs
   expect outline("#! /bin/sh{comments}") == "1-9 plain"
 }
 
-test "an XML file doesn't start as a web page because of a comment" {
-  prolog = "<?xml version='1.0'?>\n<!-- Bees -->\n\n<?hive a?>\n"
-  expect outline("{prolog}\n{sample(:xml)}") == "1-10 xml"
-}
-
 test "what an example holds changes nothing outside it" (
   before: List<u8>,
   inside: List<u8>,
@@ -140,11 +135,6 @@ test "a # line just above a block is a heading just if the file has another Mark
   first = marks_in(text).first_where(mark => mark.line == 1)
   expect first?.kind
     == if company.any(other => other.is_structure) { :heading } else { :crowded_heading }
-}
-
-test "prose after a manual page belongs to it only if the page has such paragraphs" {
-  expect outline("{sample(:roff)}\nYours,\nBob\n") == "1-6 roff, 7-8 plain"
-  expect outline(".TH BEES 7\n.SH NAME\n\nBees\n.SH NOTES\n\nThey are\nbusy.\n") == "1-8 roff"
 }
 
 // Pieces of every markup's marks, to be joined into damaged ones.

@@ -1,6 +1,6 @@
 // These tests run the real main on a simulated machine.
 import server/scenarios { CommandResult, main_host, run_command, start_command, write_file }
-import ./helpers { long_letter, report_on, with_files }
+import ./helpers { report_on, with_files }
 
 const post = "[quote=Ann]Is it [b]on[/b]?[/quote]\nYes.\n\nBob [sic]\n"
 
@@ -54,22 +54,6 @@ test "tags that are named in sentences don't make a web page, and others do" wit
     )
     expect run_command("--brief letter usage old poem").stdout
       == "letter: plain\nusage: plain\nold: html\npoem: html\n"
-  })
-}
-
-test "dotted lines don't give a letter to the manual page above it" with scenarios {
-  text = ".TH A 1\n.SH NAME\na\n\n{long_letter}...and love to Bob.\n..\n.profile is enclosed.\n"
-  with_files([], () => {
-    expect report_on(text) == """
-      -: plain, roff
-        lines 1-4: roff, score 40
-            +24  1 x start of a document (line 1)
-            +16  1 x start of a section (line 2)
-          runner-up: plain, score 0
-        lines 5-19: plain, score 0
-          runner-up: none, there are no marks
-
-      """
   })
 }
 

@@ -6,15 +6,20 @@ import tasks
 import server/scenarios {
   CommandResult, main_host, read_file, read_file_bytes, run_command, start_command, write_file,
 }
+import ./helpers { in_units, sample, with_files }
 import ./judging { Stretch }
-import ./helpers { in_units, long_letter, sample, with_files }
 import ./marks { Label }
 
 const letter = "Dear Ann,\n\nThe bees were moved in spring.\n"
+
 const notes_top = "# Hive notes\n\nThe bees are *busy*. See [the log][log].\n\n"
+
 const notes_table = "<table>\n<tr><td>May</td><td>12 kg</td></tr>\n</table>\n\n"
+
 const notes_end = "## Posting to the forum\n\n```\n[b]Honey[/b] for sale\n```\n\n[log]: /hive/log\n"
+
 const notes = "{notes_top}{notes_table}{notes_end}"
+
 const image = "\u{1}\u{0}\u{2}\u{3}".repeat(6)
 
 // Everything below a folder, with the folders in it, in order of name.
@@ -66,30 +71,6 @@ test "each stretch is copied to its pile, and the pieces can be judged again" wi
 
           """,
       }
-  })
-}
-
-test "a document that was cut off doesn't take what follows it to its pile" with scenarios {
-  feed = "<?xml version=\"1.0\"?>\n<feed>\n<entry>a</entry>\n"
-  cut_page = "<html>\n<body>\n<p>Hello</p>\n<p>It was cut he\n\n{long_letter}"
-  page = "<!DOCTYPE html>\n<html>\n<body><p>Hello</p></body>\n</html>\n"
-  with_files([], () => {
-    write_file("feed", "{feed}<entry>b\n\n{long_letter}\n{page}")
-    write_file("cut", "{cut_page}Type copy <file> to start.\n")
-    write_file("old", "<html>\n<body>\n<h1>Bees</h1>\n\n{long_letter}\n<hr>\n")
-    write_file("two", "{cut_page}\n{feed}</feed>\n")
-    expect run_command("--sort-into piles feed cut old two") == CommandResult {
-      stdout: """
-        feed: xml/000001.1-5.xml, plain/000001.6-18.txt, html/000001.19-22.html
-        cut: html/000002.1-5.html, plain/000002.6-18.txt
-        old: html/000003.html
-        two: html/000004.1-5.html, plain/000004.6-18.txt, xml/000004.19-22.xml
-        4 in html
-        3 in plain
-        2 in xml
-
-        """,
-    }
   })
 }
 

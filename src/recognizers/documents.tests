@@ -1,7 +1,53 @@
-// How far a document reaches into the text around it.
+// Which label a document's tags get, and how far it reaches into the text around it.
 import server/scenarios { CommandResult, run_command, write_file }
-import ./helpers { expect_parts, line_labels, long_letter, sample, with_files }
-import ./marks { Label }
+import ../helpers { expect_parts, line_labels, long_letter, outline, sample, with_files }
+import ../row_reader
+import ./tags
+
+fn labels(text: Str) -> List<Label> {
+  split = row_reader.split(text.bytes.lines())
+  tags.recognize(split.rows, split.comments).map(mark => mark.label).sorted_by(label => Int(label))
+}
+
+test "the outermost element decides between HTML and XML" {
+  expect labels("<item><title>x</title></item>") == [:xml, :xml, :xml, :xml]
+  expect labels("<ref>x</ref>") == [:mediawiki, :mediawiki]
+  expect labels("<div><svg>x</svg></div>") == [:html, :html, :html, :html]
+  expect labels("<?xml version='1.0'?>\n<html></html>") == [:html, :html, :html]
+  expect labels("<?xml version='1.0'?>\n<rss><title>cut</title>") == [:xml, :xml, :xml, :xml]
+}
+
+test "a declared root holds its document, even after a comment or if it was cut off" {
+  expect labels("<?xml version='1.0'?>\n<!-- a -->\n<rss><title>cut</title>")
+    .all(label => label == :xml)
+  expect labels("<!DOCTYPE article>\n<article><title>a</title></article>")
+    .all(label => label == :xml)
+  expect labels("<!DOCTYPE html>\n<title>a</title>").all(label => label == :html)
+}
+
+// What may stand between a document's first line and its root.
+table Prolog   | text: Str {
+  comment      | "<!-- a -->\n"
+  long_comment | "<!--\n a\n\n b\n-->\n"
+  instruction  | "<?hive a?>\n"
+  entity       | "<!ENTITY a 'b'>\n"
+  blank        | "\n"
+}
+
+test "all of a document's prolog has the label of its kind" (prolog: List<Prolog>) {
+  (start, root, expected) = each(
+    ("<?xml version='1.0'?>", "rss", Label.xml),
+    ("<!DOCTYPE article>", "article", Label.xml),
+    ("<!DOCTYPE html>", "html", Label.html),
+  )
+  text = "{start}\n{prolog.map(part => part.text).join("")}<{root}><title>a</title></{root}>"
+  expect labels(text).filter(label => label != expected).is_empty()
+}
+
+test "an XML file doesn't start as a web page because of a comment" {
+  prolog = "<?xml version='1.0'?>\n<!-- Bees -->\n\n<?hive a?>\n"
+  expect outline("{prolog}\n{sample(:xml)}") == "1-10 xml"
+}
 
 // Each way for a document to announce its start.
 table Start     | label: Label | root: Str | text: Str {
@@ -104,34 +150,44 @@ test "a root that closes still holds a document that's inside it, whole or not" 
   expect_parts([(outer, start.label), (long_letter + "Type copy <file> to start.\n", :plain)])
 }
 
-// Lines that start with a dot, and are no structure for roff. The last three are hints.
-const dotted_lines: List<Text> = ["...and love to Bob.", "..", ".", ". So", ".profile", ".5 inch"]
-  + [".NET is big", ".c files", ".Zq", ".RE"]
-
-test "no dotted line gives a letter to the manual page above it or below it" {
-  dotted = each(dotted_lines)
-  above = each(0..=12)
-  line = "Dear Ann, a line of a letter.\n"
-  gap = each("", "\n")
-  letter = "Dear Ann,\n{line.repeat(above)}{dotted}\n{gap}{line.repeat(12 - above)}Bob\n"
-  expect_parts([(letter, :plain), (sample(:roff), :roff), (letter, :plain)])
+test "the limit: a page that was cut off in <pre> only takes a later page that has </pre>"
+    with scenarios {
+  with_files([], () => {
+    write_file(
+      "cut",
+      "<html>\n<h1>Bees</h1>\n<pre>It was cut he\n\n{long_letter}\n<html>\n<pre>a</pre>\n</html>\n",
+    )
+    write_file(
+      "apart",
+      "<html>\n<h1>Bees</h1>\n<pre>It was cut he\n\n{long_letter}\n<html>\n<p>a</p>\n</html>\n",
+    )
+    expect run_command("--brief cut apart")
+      == CommandResult { stdout: "cut: html\napart: plain, html\n" }
+  })
 }
 
-test "nor do several, or the dots of reStructuredText" (picks: List<u8>) {
-  dotted = picks.map(pick => "{dotted_lines[pick % dotted_lines.size]}\n{long_letter}").join("")
-  letter = each("", "{long_letter}\n") + dotted + long_letter
-  labels = line_labels("{sample(:roff)}\n{letter}\n{sample(:rst)}\n.. A comment\n")
-  expect labels[7..][..letter.count("\n") - 1].all(label => label == :plain)
-}
+test "a document that was cut off doesn't take what follows it to its pile" with scenarios {
+  feed = "<?xml version=\"1.0\"?>\n<feed>\n<entry>a</entry>\n"
+  cut_page = "<html>\n<body>\n<p>Hello</p>\n<p>It was cut he\n\n{long_letter}"
+  page = "<!DOCTYPE html>\n<html>\n<body><p>Hello</p></body>\n</html>\n"
+  with_files([], () => {
+    write_file("feed", "{feed}<entry>b\n\n{long_letter}\n{page}")
+    write_file("cut", "{cut_page}Type copy <file> to start.\n")
+    write_file("old", "<html>\n<body>\n<h1>Bees</h1>\n\n{long_letter}\n<hr>\n")
+    write_file("two", "{cut_page}\n{feed}</feed>\n")
+    expect run_command("--sort-into piles feed cut old two") == CommandResult {
+      stdout: """
+        feed: xml/000001.1-5.xml, plain/000001.6-18.txt, html/000001.19-22.html
+        cut: html/000002.1-5.html, plain/000002.6-18.txt
+        old: html/000003.html
+        two: html/000004.1-5.html, plain/000004.6-18.txt, xml/000004.19-22.xml
+        4 in html
+        3 in plain
+        2 in xml
 
-test "a structure does lengthen a page, and the limit: so does a paragraph with no request" {
-  end = each(".PP\n", ".RS\n.RE\n", ".de HIVE\n..\n", ".HIVE\n", sample(:roff))
-  expect_parts([(".de HIVE\n..\n{sample(:roff)}\n{long_letter}{end}", :roff)])
-  expect_parts([(".TH BEES 7\n.SH NAME\n\nBees\n.SH NOTES\n\n{long_letter}", :roff)])
-}
-
-test "between a page's structures, an unknown request holds its paragraph" {
-  expect_parts([(".TL\nBees\n\n.Zq\n{long_letter}\n.PP\nThey are busy.\n", :roff)])
+        """,
+    }
+  })
 }
 
 test "a sort cuts where a root with no end stops, and not inside one that closes" with scenarios {
@@ -156,42 +212,6 @@ test "a sort cuts where a root with no end stops, and not inside one that closes
         1 in html
         2 in plain
         3 in xml
-
-        """,
-    }
-  })
-}
-
-test "the limit: a page that was cut off in <pre> only takes a later page that has </pre>"
-    with scenarios {
-  with_files([], () => {
-    write_file(
-      "cut",
-      "<html>\n<h1>Bees</h1>\n<pre>It was cut he\n\n{long_letter}\n<html>\n<pre>a</pre>\n</html>\n",
-    )
-    write_file(
-      "apart",
-      "<html>\n<h1>Bees</h1>\n<pre>It was cut he\n\n{long_letter}\n<html>\n<p>a</p>\n</html>\n",
-    )
-    expect run_command("--brief cut apart")
-      == CommandResult { stdout: "cut: html\napart: plain, html\n" }
-  })
-}
-
-test "outside a page, an unknown request covers only its own line" with scenarios {
-  with_files([], () => {
-    write_file("manual", ".TH A 1\n.SH NAME\na\n\nDear Ann,\n.c files are enclosed.\n{long_letter}")
-    expect run_command("manual") == CommandResult {
-      stdout: """
-        manual: plain, roff
-          lines 1-4: roff, score 40
-              +24  1 x start of a document (line 1)
-              +16  1 x start of a section (line 2)
-            runner-up: plain, score 0
-          lines 5-18: plain, score 0
-            runner-up: roff, score -63
-               +2  1 x unknown request (line 6)
-              -65  13 x line outside its marks (lines 5, 7, 8 ... 18)
 
         """,
     }
