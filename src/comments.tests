@@ -133,3 +133,21 @@ test "a fence in a comment doesn't make a heading of a # line above a block" wit
       == CommandResult { stdout: "alone: plain\nfenced: markdown\nhidden: plain\n" }
   })
 }
+
+test "what's in a comment doesn't change a page's label, unless it never closes" with scenarios {
+  link = "See [the site](http://a.example/b).\n"
+  with_files([], () => {
+    write_file(
+      "credit",
+      "<!DOCTYPE html>\n<!-- Made by Ann <webmaster> -->\n<html>\n<body><p>Hello</p></body>\n</html>\n",
+    )
+    write_file("ended", "<html>\n<body>\n<!-- </body></html> -->\nHello\n</body>\n</html>\n")
+    write_file(
+      "draft",
+      "<html>\n<body>\n<p>Hello</p>\n<!--\n# Bees\n\n## Hives\n\n{link}\n## Honey\n-->\n</body>\n</html>\n",
+    )
+    write_file("open", "# Bees\n\nA comment starts with <!-- in a page.\n\n## Hives\n\n{link}")
+    expect run_command("--brief credit ended draft open").stdout
+      == "credit: html\nended: html\ndraft: html\nopen: markdown\n"
+  })
+}

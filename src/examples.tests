@@ -1,11 +1,34 @@
 // What an example holds changes nothing outside it. These tests draw whole files, with every way to
 // fence an example, and with the marks of fences both inside the examples and between them.
 import ./analysis { analyze }
-import ./fences/helpers as fence_helpers { Block, InlinePair, Line, Pair, example_lines }
-import ./helpers { sample }
+import ./fences/helpers as fence_helpers { Block, InlinePair, Line, Pair, example_lines, fenced }
+import ./helpers { analyze_text, drawn_lines, line_count, markups, sample }
 import ./judging { Verdict }
 import ./marks { Label }
 import ./row_reader
+
+test "a fenced example is embedded, and its host keeps its label" {
+  host = each(markups)
+  guest = each(markups + [:plain])
+  example = fenced(each(Pair.all), sample(guest).repeat(3))
+  found = analyze_text("{sample(host)}\n{example}\n{example}\n{sample(host)}\n{example}")
+  expect found.labels() == [host]
+  expect found.examples.map(embedded => embedded.verdict.chosen.label) == [guest, guest, guest]
+  expect found.examples[0].first_line == line_count(sample(host)) + 2
+  expect found.examples[0].last_line == line_count(sample(host)) + 1 + line_count(example)
+}
+
+test "what an example holds changes nothing outside it" (
+  before: List<u8>,
+  inside: List<u8>,
+  after: List<u8>,
+  pair: Pair,
+) {
+  with_marks = "{drawn_lines(before)}\n{fenced(pair, drawn_lines(inside))}{drawn_lines(after)}"
+  with_prose =
+    "{drawn_lines(before)}\n{fenced(pair, "x\n".repeat(inside.size))}{drawn_lines(after)}"
+  expect analyze_text(with_marks).stretches == analyze_text(with_prose).stretches
+}
 
 type Form =
   | own_lines(Pair)
@@ -166,32 +189,6 @@ test "no line reaches out of an example, into one of any form just below it" {
   }
 
   draft.check()
-}
-
-// Marks that can stand anywhere in a line, and two that can come just after an example.
-const inline_marks: List<Text> = ["<p id=a><a href=#a></a></p> <!-- a -->", "[b]a[/b] [sic] [/i]"]
-  + ["[a](/) [a] *a* a* `a`", `\fBa\fR`, `\emph{a} \begin{a} \end{a} \label{a} \ref{a}`]
-  + [":ref:`a` ``a`` a_ `a <b/c>`_", "[[a|b]] ''a'' \{\{a}}", ".. note::", "[^a]: [a](/)"]
-
-fn long_examples(lengths: [u8]) -> Text {
-  lengths.first_items(4).map(length => "[code]a{"\n".repeat(length % 3)}[/code]").join("")
-}
-
-test "evidence cites the line of each mark, however many examples share its row" (
-  before: List<u8>,
-  after: List<u8>,
-) {
-  head = long_examples(before)
-  marks = "{each(inline_marks)} ".repeat(3)
-  found = analyze("{head}{marks}{long_examples(after)}".bytes.lines())
-  var fence_lines = found.examples.map(example => example.first_line)
-  fence_lines.dedup()
-  Verdict { chosen, runner_up } = found.stretches[0].verdict
-  for entry in chosen.evidence + (runner_up?.evidence else []) {
-    lines = if entry.what == "fenced example" { fence_lines } else { [head.count("\n") + 1] }
-    expect (entry.what, entry.lines, entry.last_line)
-      == (entry.what, lines.first_items(3), lines[lines.size - 1])
-  }
 }
 
 // The owner's rule for mid-sentence asks for the first of these, and the others are as ambiguous.

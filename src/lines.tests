@@ -1,4 +1,5 @@
-import ./helpers { Form, LineEnd, encoded }
+import server/scenarios
+import ./helpers { Form, LineEnd, encoded, report_on, with_files }
 
 test "each kind of line ending gives the same lines" (lengths: List<u8>, ending: LineEnd) {
   written = lengths.map(length => "x".repeat(length % 3))
@@ -94,4 +95,10 @@ test "however damaged a file is, the bytes up to a line's end hold just the line
     expect head.last() is some('\n' | '\r')
     expect split(head[leading_zeros(head)..]) == all_lines[..at + 1]
   }
+}
+
+test "padding after a file's last line doesn't undo its closing fence" with scenarios {
+  text = "# Tags\n\n```\n<div>\n<p>One</p>\n</div>\n```"
+  padding = each("\u{0}".repeat(40), "\u{1A}")
+  with_files([], () => { expect report_on("{text}{padding}") == report_on(text) })
 }

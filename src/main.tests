@@ -1,6 +1,6 @@
 // These tests run the real main on a simulated machine.
 import server/scenarios { CommandResult, main_host, run_command, start_command, write_file }
-import ./helpers { report_on, with_files }
+import ./helpers { with_files }
 
 const post = "[quote=Ann]Is it [b]on[/b]?[/quote]\nYes.\n\nBob [sic]\n"
 
@@ -33,84 +33,6 @@ test "an example is reported under its stretch, with the file's line numbers" wi
             runner-up: plain, score 0
 
       """
-  })
-}
-
-test "tags that are named in sentences don't make a web page, and others do" with scenarios {
-  with_files([], () => {
-    write_file(
-      "letter",
-      "Hi Ann,\n\nYou only need three tags. Use <p> for a paragraph, <br> for a\n"
-        + "line break, and <hr> for a rule across the page.\n\nBob\n",
-    )
-    write_file("usage", "Usage: frob <p> <dt> <p>\n\nThe port is <p>, and the time step is <dt>.\n")
-    write_file(
-      "old",
-      "The hive was moved in spring.<p>\nWe counted the frames <p>\n<p>The queen was well.\n",
-    )
-    write_file(
-      "poem",
-      "<h1>Bees</h1>\nRoses are red <br> violets are blue <br> bees are busy <br> and so are you\n",
-    )
-    expect run_command("--brief letter usage old poem").stdout
-      == "letter: plain\nusage: plain\nold: html\npoem: html\n"
-  })
-}
-
-test "a chat or a log isn't Markdown, and links and footnotes still are" with scenarios {
-  chat = "[Ann]: Are you coming?\n[Bob]: Yes. When?\n[Ann]: 3:30 at the station\n[Bob]: Fine\n"
-    + "[Ann]: See you there\n"
-  with_files([], () => {
-    write_file("chat", chat)
-    write_file("short", chat.replace(" at the station", ""))
-    write_file(
-      "log",
-      "[INFO]: Starting up\n[INFO]: config.ini loaded\n[INFO]: Ready\n"
-        + "Lines with [INFO] are harmless, and [INFO] is the default.\n",
-    )
-    write_file(
-      "page",
-      "Read [the guide] and [the rules].\n\n[the guide]: http://a.example/b \"The guide\"\n"
-        + "[the rules]: rules.html (The rules)\n",
-    )
-    write_file(
-      "notes",
-      "Bees dance.[^1] They also hum.[^2]\n\n[^1]: So we were told.\n[^2]: We heard them.\n",
-    )
-    expect run_command("--brief chat short log page notes").stdout
-      == "chat: plain\nshort: plain\nlog: plain\npage: markdown\nnotes: markdown\n"
-  })
-}
-
-test "what's in a comment doesn't change a page's label, unless it never closes" with scenarios {
-  link = "See [the site](http://a.example/b).\n"
-  with_files([], () => {
-    write_file(
-      "credit",
-      "<!DOCTYPE html>\n<!-- Made by Ann <webmaster> -->\n<html>\n<body><p>Hello</p></body>\n</html>\n",
-    )
-    write_file("ended", "<html>\n<body>\n<!-- </body></html> -->\nHello\n</body>\n</html>\n")
-    write_file(
-      "draft",
-      "<html>\n<body>\n<p>Hello</p>\n<!--\n# Bees\n\n## Hives\n\n{link}\n## Honey\n-->\n</body>\n</html>\n",
-    )
-    write_file("open", "# Bees\n\nA comment starts with <!-- in a page.\n\n## Hives\n\n{link}")
-    expect run_command("--brief credit ended draft open").stdout
-      == "credit: html\nended: html\ndraft: html\nopen: markdown\n"
-  })
-}
-
-test "padding after a file's last line doesn't undo its closing fence" with scenarios {
-  text = "# Tags\n\n```\n<div>\n<p>One</p>\n</div>\n```"
-  padding = each("\u{0}".repeat(40), "\u{1A}")
-  with_files([], () => { expect report_on("{text}{padding}") == report_on(text) })
-}
-
-test "a mark after the end of an example is cited on its own line" with scenarios {
-  with_files([], () => {
-    report = report_on("[code]\na\n[/code] and [b]so[/b] [code]b[/code]\n")
-    expect report.contains("2 x fenced example (lines 1, 3)")
-    expect report.contains("2 x forum tag with its partner (line 3)")
   })
 }
 

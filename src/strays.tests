@@ -1,11 +1,47 @@
 // Stray asterisks and brackets leave a file plain. Some mixes of them with words do spell a real
 // structure, so these tests say which, without the recognizers' help.
 import random
+import server/scenarios { run_command, write_file }
 import ./analysis { analyze }
+import ./helpers { analyze_text, with_files }
 import ./marks { Label }
 import ./recognizers/tags
 import ./row_reader
 import ./scoring
+
+table Scrap    | text: Str {
+  asterisk     | "*"
+  open_square  | "["
+  close_square | "]"
+  open_round   | "("
+  close_round  | ")"
+  open_curly   | "\{"
+  close_curly  | "}"
+  tag_name     | "b"
+  word         | "code"
+  number       | "1"
+  space        | " "
+  comma        | ", "
+  line_break   | "\n"
+  divider      | "\n\n~~~\n"
+}
+
+test "no mix of words, asterisks, brackets and dividers is markup" (scraps: List<Scrap>) {
+  text = scraps.map(scrap => scrap.text).join("").repeat(each(1, 20))
+  found = analyze_text(text, each(1, 20))
+  expect found.labels() == [:plain] and found.examples.is_empty()
+}
+
+test "accidental punctuation leaves a file plain" {
+  text = each(
+    "It costs 2 * 3 pounds* [sic], which is *far* too much [1].\n\n* Or so he says.\n",
+    "From: Ann <ann@example.org>\n\n> Is a < b, or b > c?\n\nSee a[i] and x[b].\n",
+    "usage: diff <a> <b> [options] <input>\n",
+    "#!/bin/sh\n# Counts the\n# bees.\n\n# Start\n\nls *.txt\n",
+    "To do:\n\n- **feed** the bees\n- *paint* the hive\n",
+  )
+  expect analyze_text(text, each(1, 20)).labels() == [:plain]
+}
 
 const punctuation: List<Text> = [
   "*",
@@ -207,4 +243,50 @@ test "everyday angle brackets, bars, dots and slashes leave a file plain" {
     "<<< Ann >>> <-- here --> <3 </3",
   )
   expect markups("{line}\n".repeat(each(1, 20))).is_empty()
+}
+
+test "tags that are named in sentences don't make a web page, and others do" with scenarios {
+  with_files([], () => {
+    write_file(
+      "letter",
+      "Hi Ann,\n\nYou only need three tags. Use <p> for a paragraph, <br> for a\n"
+        + "line break, and <hr> for a rule across the page.\n\nBob\n",
+    )
+    write_file("usage", "Usage: frob <p> <dt> <p>\n\nThe port is <p>, and the time step is <dt>.\n")
+    write_file(
+      "old",
+      "The hive was moved in spring.<p>\nWe counted the frames <p>\n<p>The queen was well.\n",
+    )
+    write_file(
+      "poem",
+      "<h1>Bees</h1>\nRoses are red <br> violets are blue <br> bees are busy <br> and so are you\n",
+    )
+    expect run_command("--brief letter usage old poem").stdout
+      == "letter: plain\nusage: plain\nold: html\npoem: html\n"
+  })
+}
+
+test "a chat or a log isn't Markdown, and links and footnotes still are" with scenarios {
+  chat = "[Ann]: Are you coming?\n[Bob]: Yes. When?\n[Ann]: 3:30 at the station\n[Bob]: Fine\n"
+    + "[Ann]: See you there\n"
+  with_files([], () => {
+    write_file("chat", chat)
+    write_file("short", chat.replace(" at the station", ""))
+    write_file(
+      "log",
+      "[INFO]: Starting up\n[INFO]: config.ini loaded\n[INFO]: Ready\n"
+        + "Lines with [INFO] are harmless, and [INFO] is the default.\n",
+    )
+    write_file(
+      "page",
+      "Read [the guide] and [the rules].\n\n[the guide]: http://a.example/b \"The guide\"\n"
+        + "[the rules]: rules.html (The rules)\n",
+    )
+    write_file(
+      "notes",
+      "Bees dance.[^1] They also hum.[^2]\n\n[^1]: So we were told.\n[^2]: We heard them.\n",
+    )
+    expect run_command("--brief chat short log page notes").stdout
+      == "chat: plain\nshort: plain\nlog: plain\npage: markdown\nnotes: markdown\n"
+  })
 }

@@ -1,3 +1,5 @@
+import ../helpers as text_helpers { Company, analyze_text, embedded, marks_in, outline }
+import ../marks { Label }
 import ./helpers
 
 fn kinds(text: Str) -> List<Kind> { helpers.kinds(recognize, text) }
@@ -88,4 +90,41 @@ test "a list counts once" {
 test "code in backticks is a hint, and the marks in it are nothing" {
   expect kinds("Write `*a*` or `[a](a.png)`.") == [:inline_code]
   expect kinds("Write `this' or `that'.").is_empty()
+}
+
+test "a script's comments aren't headings, in a post or with a space in its first line" {
+  comments = "\n\n# Start\n\nls\n\n# End\n\nls\n"
+  expect embedded("[code]\n#!/bin/sh{comments}[/code]") == "1-11 plain"
+  expect outline("#! /bin/sh{comments}") == "1-9 plain"
+}
+
+test "a C header doesn't become Markdown by indenting the code below its # lines" {
+  expect outline(
+    "struct a \{\n# if A\n    int a;\n# else\n    long a;\n# endif\n\n# if B\n    int b;\n};\n"
+  ) == "1-10 plain"
+}
+
+type Code = comment | statement | blank
+
+test "indenting a program's statements never gives it a markup" (code: List<Code>) {
+  labels = ["", "    "].map(margin => {
+    text = code.map(line => match line {
+      :comment => "# step\n{margin}run();\n"
+      :statement => "{margin}run();\n"
+      :blank => "\n"
+    })
+
+    analyze_text(text.join("")).labels()
+  })
+
+  expect labels == [[Label.plain], [Label.plain]]
+}
+
+test "a # line just above a block is a heading just if the file has another Markdown structure" (
+  company: List<Company>,
+) {
+  text = "# Usage\n    <p>x</p>\n\n{company.map(other => "{other.text}\n\n").join("")}"
+  first = marks_in(text).first_where(mark => mark.line == 1)
+  expect first?.kind
+    == if company.any(other => other.is_structure) { :heading } else { :crowded_heading }
 }
