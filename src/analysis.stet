@@ -223,12 +223,12 @@ spec fn are_alike_outside(one: Split, other: Split) -> Bool {
 // The rows and fences of what a fence holds.
 fn inside(fence: Fence) -> Split {
   claim every (_, inner) in result.fences { inner.is_within(fence.first_line, fence.last_line + 1) }
+  claim row_reader.signs_match(result.rows, result.fences)
 
   var split = row_reader.split(fence.body.map(line => line[..]))
 
   // Its evidence has to cite the lines of the file.
-  for edit row in split.rows { row.move_down(fence.body_line) }
-  for edit found in split.fences { found.1 = found.1.moved_down(fence.body_line) }
+  split.move_down(fence.body_line)
   split
 }
 

@@ -40,15 +40,28 @@ fn Split.add(edit self, take reading: Reading) {
   @rows.push(row)
 }
 
+pub fn Split.move_down(edit self, lines: Int) {
+  claim if signs_match(old @rows, old @fences) { signs_match(@rows, @fences) }
+  claim @fences.size == (old @fences).size and every at, (row, fence) in @fences {
+    row == (old @fences)[at].0 and fence == (old @fences)[at].1.moved_down(lines)
+  }
+
+  for edit row in @rows { row.move_down(lines) }
+  for edit found in @fences { found.1 = found.1.moved_down(lines) }
+  prove @rows.size == (old @rows).size
+    and every at, row in @rows { row.is_moved_from((old @rows)[at], lines) }
+}
+
 spec fn hide_all(rows: [Row], fences: [(Size, Fence)]) -> Bool {
   every (row, fence) in fences { row < rows.size and rows[row].hides(fence) }
 }
 
-// Each fence has a sign in its row, and no sign is made up.
-spec fn signs_match(rows: [Row], fences: [(Size, Fence)]) -> Bool {
-  (every (row, fence) in fences {
-    any sign in rows[row].signs { sign.stands_for(fence) }
-  })
+// Each fence has one sign in its row, and no sign is made up.
+pub spec fn signs_match(rows: [Row], fences: [(Size, Fence)]) -> Bool {
+  rows.sum(row => row.signs.size) == fences.size
+    and (every (row, fence) in fences {
+      row < rows.size and any sign in rows[row].signs { sign.stands_for(fence) }
+    })
     and every at, row in rows {
       every sign in row.signs {
         any (fence_row, fence) in fences { fence_row == at and sign.stands_for(fence) }
@@ -224,6 +237,7 @@ fn Reader.read_text(
   is_in_block: Bool,
 ) -> Reading {
   claim result.is_sound_at(first) and result.row.last_line <= lines.size
+  claim every fence in result.fences { fence.host is not :markdown | :rst }
 
   var text = List<u8>(), fences = List<Fence>(), signs = List<Sign>(), at = first, column = 0
   while column < lines[at].size {

@@ -39,11 +39,21 @@ pub fn Row.is_indented_block(self) -> Bool {
 }
 
 pub fn Row.move_down(edit self, lines: Int) {
+  claim @is_moved_from(old self, lines)
+
   @first_line += lines
   @last_line += lines
   for edit sign in @signs {
     sign.first_line += lines
     sign.last_line += lines
+  }
+}
+
+// Its signs stand for the same fences as before, this many lines further down.
+pub spec fn Row.is_moved_from(self, before: Row, lines: Int) -> Bool {
+  @signs.size == before.signs.size and every at, sign in @signs {
+    was = before.signs[at]
+    sign.host == was.host and sign.style == was.style and sign.first_line == was.first_line + lines
   }
 }
 
