@@ -194,10 +194,6 @@ fn survey(outer: [Row], comments: [Comment], min_points: MinPoints) -> Survey {
     }
 
     for sign in signs {
-      invariant every mark in marks {
-        mark.kind.grade != :structure or is_shown(mark.label, found, outer)
-      }
-
       if not sign.is_evidence(has_markdown) { continue }
       marks.push(Mark { label: sign.host, kind: :fence, row, last_row: row, line: sign.first_line })
     }

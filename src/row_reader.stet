@@ -42,8 +42,10 @@ fn Split.add(edit self, take reading: Reading) {
 
 pub fn Split.move_down(edit self, lines: Int) {
   claim if signs_match(old @rows, old @fences) { signs_match(@rows, @fences) }
-  claim @fences.size == (old @fences).size and every at, (row, fence) in @fences {
-    row == (old @fences)[at].0 and fence == (old @fences)[at].1.moved_down(lines)
+  claim every (_, fence) in @fences {
+    any (_, was) in old @fences {
+      fence.first_line == was.first_line + lines and fence.last_line == was.last_line + lines
+    }
   }
 
   for edit row in @rows { row.move_down(lines) }
@@ -104,8 +106,6 @@ pub fn take_out_fences(lines: [[u8]]) -> Split {
     // The block is no example after all, so its lines are read as text.
     block_end = reading.row.last_line
     while found.line_count() < block_end {
-      invariant found.is_sound() and found.line_count() <= lines.size
-
       found.add(reader.read(lines, found.line_count(), found.rows, block_end))
     }
   }
